@@ -1,0 +1,17 @@
+// These tests break each rule in `State.rules` on purpose. The routes never do, so nothing else
+// would notice if a rule were weakened or removed.
+
+fn is_allowed(user_id: Str, make_edit: fn(edit State)) -> Bool {
+  before = State {}
+  role = if user_id == "registrar" { registrar_role } else { 0 }
+  var after = copy before, tx = saved_state.fake_tx(user_id, Moment.epoch(), role)
+  make_edit(edit after)
+  saved_state.run_rules(before, after, edit tx)
+  tx.broken_rule is none
+}
+
+test "only the registrar changes the federation's records" {
+  user = each("registrar", "ann", "")
+  may = user == "registrar"
+  expect is_allowed(user, state => state.clubs.put("gog", Club { name: "GOG" })) == may
+}
