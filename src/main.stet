@@ -9,11 +9,13 @@ import server/members
 import server/saved_state
 import ./routes/accounts
 import ./routes/clubs
+import ./routes/coaches
 import ./state { database, registrar_role }
 
 fn add_routes(edit router: http.Router<Text>) {
   accounts.add_routes(edit router)
   clubs.add_routes(edit router)
+  coaches.add_routes(edit router)
   router.health("/healthz", () => true)
 }
 

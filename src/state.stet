@@ -7,7 +7,11 @@ pub const registrar_role = 1
 
 pub data Club { name: Name }
 
-pub type State { pub clubs: store.Table<Text, Club> = store.Table() }
+pub type State {
+  pub clubs: store.Table<Text, Club> = store.Table(),
+  pub coaches: store.Table<Text, Text> = store.Table(),  // each coach's club, by account id
+}
+
 pub State is store.Tables
 
 pub const database = saved_state.Database<State>.new()
@@ -17,9 +21,10 @@ pub State is saved_state.Stored {
 
   fn rules(before: State, after: State, edit tx: Tx) {
     // A new table won't compile until it's listed here.
-    State { clubs } = after
+    State { clubs, coaches } = after
 
     records_untouched = clubs.all_changes(before.clubs, (_, _, _) => false)
+      and coaches.all_changes(before.coaches, (_, _, _) => false)
     tx.guard_rule(
       "only the registrar changes the federation's records",
       tx.role >= registrar_role or records_untouched,

@@ -14,4 +14,5 @@ test "only the registrar changes the federation's records" {
   user = each("registrar", "ann", "")
   may = user == "registrar"
   expect is_allowed(user, state => state.clubs.put("gog", Club { name: "GOG" })) == may
+  expect is_allowed(user, state => state.coaches.put("ann", "gog")) == may
 }

@@ -1,0 +1,20 @@
+// Who may see what. The registrar's own routes take `http.Staff`, and every other route asks here.
+import error
+import server/http { SignedIn }
+import ./state { State, registrar_role }
+
+type Role = registrar | coach(Text)
+
+// Someone who works for the federation or for one of its clubs.
+pub check Viewer { role: Role }
+
+fn identify(state: State, user_id: Str, account_role: Int) -> Viewer {
+  if account_role >= registrar_role { return Viewer { role: :registrar } }
+  club = state.coaches.get(user_id)
+    else fail error.forbidden("the registrar hasn't appointed you as a coach", code: "not_a_coach")
+  Viewer { role: :coach(club) }
+}
+
+pub fn viewer_for(state: State, caller: SignedIn<Text>) -> Viewer {
+  identify(state, caller.id, caller.role)
+}

@@ -1,0 +1,29 @@
+import server/scenarios
+import /src/scenes { log_in, sign_up, with_server }
+
+with scenarios
+
+test "an account opens nothing before its appointment or after its dismissal" {
+  with_server(() => {
+    (registrar, ann) = (log_in("registrar"), sign_up("ann"))
+    expect registrar.put("/clubs/gog", `{"name":"GOG"}`).status() == 200
+    expect ann.get("/clubs").text_at("error") == "not_a_coach"
+    expect ann.put("/coaches/ann", `{"club":"gog"}`).status() == 403
+
+    expect registrar.put("/coaches/ann", `{"club":"gog"}`).status() == 200
+    expect ann.get("/clubs").text_at("clubs.0.id") == "gog"
+    expect registrar.get("/coaches").json_at("coaches") == `[{"login":"ann","club":"gog"}]`
+
+    expect registrar.delete("/coaches/ann").status() == 204
+    expect ann.get("/clubs").status() == 403
+  })
+}
+
+test "an appointment needs an account and a club" {
+  with_server(() => {
+    registrar = log_in("registrar")
+    expect registrar.put("/coaches/ann", `{"club":"gog"}`).status() == 404
+    _ = sign_up("ann")
+    expect registrar.put("/coaches/ann", `{"club":"gog"}`).text_at("field") == "club"
+  })
+}
