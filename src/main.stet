@@ -10,12 +10,14 @@ import server/saved_state
 import ./routes/accounts
 import ./routes/clubs
 import ./routes/coaches
+import ./routes/seasons
 import ./state { database, registrar_role }
 
 fn add_routes(edit router: http.Router<Text>) {
   accounts.add_routes(edit router)
   clubs.add_routes(edit router)
   coaches.add_routes(edit router)
+  seasons.add_routes(edit router)
   router.health("/healthz", () => true)
 }
 
@@ -30,7 +32,7 @@ pub fn main() {
   http_config = http.Config {
     max_body: 65_536,
     staff_role: registrar_role,
-    logged_params: ["club"],
+    logged_params: ["club", "season"],
   }
 
   // Check the settings first, since opening the data may upgrade it, and that can't be undone.

@@ -1,7 +1,9 @@
 // The stored data, and the rules that every change to it has to follow.
+import time
 import server/saved_state { Tx }
 import server/store
 import ./names { Name }
+import ./rulebook { Edition, Rulebook, Rules }
 
 pub const registrar_role = 1
 
@@ -10,21 +12,28 @@ pub data Club { name: Name }
 pub type State {
   pub clubs: store.Table<Text, Club> = store.Table(),
   pub coaches: store.Table<Text, Text> = store.Table(),  // each coach's club, by account id
+  pub rules_by_season: store.Table<time.Year, Rules> = store.Table(),
 }
 
 pub State is store.Tables
 
 pub const database = saved_state.Database<State>.new()
 
+pub fn State.rulebook(self) -> Rulebook {
+  editions = @rules_by_season.all().to_list().map(((season, rules)) => Edition { season, rules })
+  Rulebook { editions }
+}
+
 pub State is saved_state.Stored {
   keeps_members = true
 
   fn rules(before: State, after: State, edit tx: Tx) {
     // A new table won't compile until it's listed here.
-    State { clubs, coaches } = after
+    State { clubs, coaches, rules_by_season } = after
 
     records_untouched = clubs.all_changes(before.clubs, (_, _, _) => false)
       and coaches.all_changes(before.coaches, (_, _, _) => false)
+      and rules_by_season.all_changes(before.rules_by_season, (_, _, _) => false)
     tx.guard_rule(
       "only the registrar changes the federation's records",
       tx.role >= registrar_role or records_untouched,

@@ -15,4 +15,6 @@ test "only the registrar changes the federation's records" {
   may = user == "registrar"
   expect is_allowed(user, state => state.clubs.put("gog", Club { name: "GOG" })) == may
   expect is_allowed(user, state => state.coaches.put("ann", "gog")) == may
+  expect is_allowed(user, state => state.rules_by_season.put(2026, Rules { age_groups: Map() }))
+    == may
 }

@@ -1,0 +1,33 @@
+// The rules that the registrar sets. They're kept by season, so that next year's rules don't change
+// this year's verdicts.
+import json { Json }
+import time
+import ./names { Id }
+
+// A season runs from 1 July to 30 June, and is named by the year in which it begins.
+pub fn season_of(date: time.Date) -> Int {
+  if date.month >= 7 { date.year } else { date.year - 1 }
+}
+
+// The age that a player reaches in the year in which the season begins. A whole year group so moves
+// up together, and nobody outgrows their team in the middle of a season.
+pub fn age_in(season: Int, born: time.Date) -> Int { season - born.year }
+
+pub type Age = Int where 0 <= it <= 150
+
+pub data AgeLimits is Json { min_age: Age? = none, max_age: Age? = none }
+  where (min_age else 0) <= (max_age else 150), "min_age can't be above max_age"
+
+pub data Rules is Json { age_groups: Map<Id, AgeLimits> }
+
+// A season's rules stay in force until a later season has its own.
+pub data Edition is Json { season: time.Year, rules: Rules }
+
+pub data Rulebook is Json { editions: List<Edition> }
+  where every i in 1..editions.size { editions[i - 1].season < editions[i].season }
+
+// Returns none for a season before the first that has rules.
+pub fn Rulebook.rules_for(self, season: Int) -> read Rules? {
+  edition = try @editions.last_where(edition => edition.season <= season)
+  edition.rules
+}
