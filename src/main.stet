@@ -11,6 +11,7 @@ import ./routes/accounts
 import ./routes/clubs
 import ./routes/coaches
 import ./routes/seasons
+import ./routes/teams
 import ./state { database, registrar_role }
 
 fn add_routes(edit router: http.Router<Text>) {
@@ -18,6 +19,7 @@ fn add_routes(edit router: http.Router<Text>) {
   clubs.add_routes(edit router)
   coaches.add_routes(edit router)
   seasons.add_routes(edit router)
+  teams.add_routes(edit router)
   router.health("/healthz", () => true)
 }
 
@@ -32,7 +34,7 @@ pub fn main() {
   http_config = http.Config {
     max_body: 65_536,
     staff_role: registrar_role,
-    logged_params: ["club", "season"],
+    logged_params: ["club", "season", "team"],
   }
 
   // Check the settings first, since opening the data may upgrade it, and that can't be undone.

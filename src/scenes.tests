@@ -1,6 +1,7 @@
 // Helpers for the tests that run the real server on a simulated network, disk and clock. The clock
 // starts on Monday 2027-03-01, just after 10:00 in Denmark.
-import server/scenarios { TestClient, anonymous, as_user }
+import json
+import server/scenarios { Reply, TestClient, anonymous, as_user }
 import ./main
 
 pub fn with_server(scene: fn()) {
@@ -15,4 +16,40 @@ pub fn sign_up(name: Str) -> TestClient {
 pub fn log_in(name: Str) -> TestClient {
   as_user(name)
     .with_login(anonymous().post("/login", "name={name}&password={name}+password", :form))
+}
+
+// Sends a PUT that has to succeed.
+pub fn save(client: TestClient, path: Str, body: Str) -> Reply {
+  reply = client.put(path, body)
+  expect reply.status() == 200
+  reply
+}
+
+pub const standard_rules = `{"age_groups":{"u15":{"max_age":14},"senior":{"min_age":16}}}`
+
+pub fn team_json(club: Str, age_group: Str, rank: Int) -> Text {
+  json.object()
+    .put("club", club)
+    .put("name", "{club} {age_group} {rank}")
+    .put("age_group", age_group)
+    .put("category", "women")
+    .put("rank", rank)
+    .finish()
+}
+
+// Adds a club with three women's teams, such as gog-1, gog-2 and gog-u15.
+pub fn add_club(registrar: TestClient, club: Str) {
+  _ = save(registrar, "/clubs/{club}", json.object().put("name", club).finish())
+  _ = save(registrar, "/teams/{club}-1", team_json(club, "senior", 1))
+  _ = save(registrar, "/teams/{club}-2", team_json(club, "senior", 2))
+  _ = save(registrar, "/teams/{club}-u15", team_json(club, "u15", 1))
+}
+
+// Sets the rules from 2026 on, adds the clubs gog and ajax, and returns the registrar.
+pub fn set_up_federation() -> TestClient {
+  registrar = log_in("registrar")
+  _ = save(registrar, "/rules/2026", standard_rules)
+  for club in ["gog", "ajax"] { add_club(registrar, club) }
+
+  registrar
 }

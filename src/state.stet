@@ -4,15 +4,23 @@ import server/saved_state { Tx }
 import server/store
 import ./names { Name }
 import ./rulebook { Edition, Rulebook, Rules }
+import ./team { Team }
 
 pub const registrar_role = 1
 
 pub data Club { name: Name }
 
+pub data TeamIndexes { club: store.Index<Text> }
+
+pub TeamIndexes is store.Indexes<Text, Team> {
+  fn add_keys(edit self, _id: Text, team: Team) { @club.add(team.club) }
+}
+
 pub type State {
   pub clubs: store.Table<Text, Club> = store.Table(),
   pub coaches: store.Table<Text, Text> = store.Table(),  // each coach's club, by account id
   pub rules_by_season: store.Table<time.Year, Rules> = store.Table(),
+  pub teams: store.Table<Text, Team, store.InMemory, TeamIndexes> = store.Table(),
 }
 
 pub State is store.Tables
@@ -24,16 +32,21 @@ pub fn State.rulebook(self) -> Rulebook {
   Rulebook { editions }
 }
 
+pub fn State.teams_of(self, club: Str) -> List<(Text, Team)> {
+  @teams.all_with_key(it => it.club, club).to_list()
+}
+
 pub State is saved_state.Stored {
   keeps_members = true
 
   fn rules(before: State, after: State, edit tx: Tx) {
     // A new table won't compile until it's listed here.
-    State { clubs, coaches, rules_by_season } = after
+    State { clubs, coaches, rules_by_season, teams } = after
 
     records_untouched = clubs.all_changes(before.clubs, (_, _, _) => false)
       and coaches.all_changes(before.coaches, (_, _, _) => false)
       and rules_by_season.all_changes(before.rules_by_season, (_, _, _) => false)
+      and teams.all_changes(before.teams, (_, _, _) => false)
     tx.guard_rule(
       "only the registrar changes the federation's records",
       tx.role >= registrar_role or records_untouched,

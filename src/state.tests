@@ -1,6 +1,10 @@
 // These tests break each rule in `State.rules` on purpose. The routes never do, so nothing else
 // would notice if a rule were weakened or removed.
 
+fn team_of(club: names.Id) -> Team {
+  Team { club, name: "First team", age_group: "senior", category: :women, rank: 1 }
+}
+
 fn is_allowed(user_id: Str, make_edit: fn(edit State)) -> Bool {
   before = State {}
   role = if user_id == "registrar" { registrar_role } else { 0 }
@@ -17,4 +21,5 @@ test "only the registrar changes the federation's records" {
   expect is_allowed(user, state => state.coaches.put("ann", "gog")) == may
   expect is_allowed(user, state => state.rules_by_season.put(2026, Rules { age_groups: Map() }))
     == may
+  expect is_allowed(user, state => state.teams.put("gog-1", team_of("gog"))) == may
 }

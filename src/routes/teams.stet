@@ -1,0 +1,39 @@
+// The routes for a club's teams.
+import error
+import format
+import json { Json }
+import server/http { Request, Response, SignedIn, Staff }
+import server/verbs { Verbs }
+import /src/access
+import /src/names { Id }
+import /src/state { database }
+import /src/team { Team }
+
+pub fn add_routes(edit router: http.Router<Text>) {
+  router.read("GET /clubs/:club/teams", list_teams)
+
+  // allow(mass-assignment): the registrar sets every field of a team.
+  router.write("PUT /teams/:team", save_team)
+}
+
+data TeamView is Json { id: Text, team: format.Flat<Team> }
+data TeamList is Json { teams: List<TeamView> }
+
+fn list_teams(caller: SignedIn<Text>, request: Request, club: Id) -> TeamList {
+  database.read(request, state => {
+    _ = access.viewer_for(state, caller)
+    _ = error.found(state.clubs.get(club))
+    teams = state.teams_of(club).map(((id, team)) => TeamView { id, team: format.Flat(team) })
+    TeamList { teams }
+  })
+}
+
+fn save_team(registrar: Staff<Text>, request: Request, team: Id, input: Team) -> Response {
+  database.write(request, registrar, (state, _) => {
+    _ = error.check_field("club", state.clubs.get(input.club), "isn't a known club")
+    edition = state.rulebook().editions.find_where(it => it.rules.age_groups.has(input.age_group))
+    _ = error.check_field("age_group", edition, "isn't in any season's rules")
+    state.teams.put(team, input)
+    http.json_of(200, TeamView { id: team, team: format.Flat(input) })
+  })
+}
