@@ -1,4 +1,4 @@
-fn date(text: Str) -> time.Date { time.Date.read(text) else panic("that's a date") }
+import ./samples { date }
 
 expect season_of(date("2027-06-30")) == 2026
 expect season_of(date("2027-07-01")) == 2027

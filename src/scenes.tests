@@ -53,3 +53,17 @@ pub fn set_up_federation() -> TestClient {
 
   registrar
 }
+
+pub fn player_json(id: Str, club: Str, born: Str = "2000-05-05") -> Text {
+  json.object()
+    .put("id", id)
+    .put("name", "{id} Hansen")
+    .put("born", born)
+    .put("gender", "female")
+    .object("license", json.object().put("club", club).put("from", "2026-07-01"))
+    .finish()
+}
+
+pub fn add_player(registrar: TestClient, id: Str, club: Str, born: Str = "2000-05-05") {
+  expect registrar.post("/players", player_json(id, club, born)).status() == 201
+}

@@ -3,6 +3,7 @@ import time
 import server/saved_state { Tx }
 import server/store
 import ./names { Name }
+import ./player { Player }
 import ./rulebook { Edition, Rulebook, Rules }
 import ./team { Team }
 
@@ -21,6 +22,7 @@ pub type State {
   pub coaches: store.Table<Text, Text> = store.Table(),  // each coach's club, by account id
   pub rules_by_season: store.Table<time.Year, Rules> = store.Table(),
   pub teams: store.Table<Text, Team, store.InMemory, TeamIndexes> = store.Table(),
+  pub players: store.Table<Text, Player> = store.Table(),
 }
 
 pub State is store.Tables
@@ -41,12 +43,13 @@ pub State is saved_state.Stored {
 
   fn rules(before: State, after: State, edit tx: Tx) {
     // A new table won't compile until it's listed here.
-    State { clubs, coaches, rules_by_season, teams } = after
+    State { clubs, coaches, rules_by_season, teams, players } = after
 
     records_untouched = clubs.all_changes(before.clubs, (_, _, _) => false)
       and coaches.all_changes(before.coaches, (_, _, _) => false)
       and rules_by_season.all_changes(before.rules_by_season, (_, _, _) => false)
       and teams.all_changes(before.teams, (_, _, _) => false)
+      and players.all_changes(before.players, (_, _, _) => false)
     tx.guard_rule(
       "only the registrar changes the federation's records",
       tx.role >= registrar_role or records_untouched,

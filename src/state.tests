@@ -1,5 +1,6 @@
 // These tests break each rule in `State.rules` on purpose. The routes never do, so nothing else
 // would notice if a rule were weakened or removed.
+import ./samples
 
 fn team_of(club: names.Id) -> Team {
   Team { club, name: "First team", age_group: "senior", category: :women, rank: 1 }
@@ -22,4 +23,5 @@ test "only the registrar changes the federation's records" {
   expect is_allowed(user, state => state.rules_by_season.put(2026, Rules { age_groups: Map() }))
     == may
   expect is_allowed(user, state => state.teams.put("gog-1", team_of("gog"))) == may
+  expect is_allowed(user, state => state.players.put("ida", samples.player("gog"))) == may
 }

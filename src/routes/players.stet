@@ -1,0 +1,108 @@
+// The registrar's routes for players and their licenses.
+import error
+import format
+import json { Json }
+import time { Date }
+import server/http { Request, Response, Staff }
+import server/verbs { Verbs }
+import /src/names { Id, Name }
+import /src/player { Gender, Person, Player }
+import /src/registration { Conflict, License, Registration }
+import /src/state { State, database }
+
+pub fn add_routes(edit router: http.Router<Text>) {
+  // allow(mass-assignment): the registrar sets every field of a license.
+  router.write("POST /players", add_player)
+  router.read("GET /players/:player", show_player)
+
+  // allow(mass-assignment): the registrar sets every field of a person.
+  router.write("PUT /players/:player", correct_person)
+  router.write("PUT /players/:player/licenses/:from", save_license)
+  router.write("DELETE /players/:player/licenses/:from", remove_license)
+}
+
+data PlayerView is Json { id: Text, person: format.Flat<Person>, licenses: List<License> }
+
+fn view(id: Str, player: Player) -> PlayerView {
+  PlayerView { id, person: format.Flat(player.person), licenses: player.registration.licenses }
+}
+
+fn check_club(state: State, club: Str) {
+  _ = error.check_field("club", state.clubs.get(club), "isn't a known club")
+}
+
+data NewPlayer is Json { id: Id, name: Name, born: Date, gender: Gender, license: License }
+
+fn add_player(registrar: Staff<Text>, request: Request, new: NewPlayer) -> Response {
+  database.write(request, registrar, (state, _) => {
+    if state.players.has(new.id) { fail error.conflict("a player has that id", code: "taken") }
+    check_club(state, new.license.club)
+    person = Person { name: new.name, born: new.born, gender: new.gender }
+    player = Player { person, registration: Registration(new.license) }
+    state.players.insert(new.id, player)
+    http.json_of(201, view(new.id, player))
+  })
+}
+
+fn show_player(_: Staff<Text>, request: Request, player: Id) -> PlayerView {
+  database.read(request, state => view(player, error.found(state.players.get(player))))
+}
+
+fn correct_person(
+  registrar: Staff<Text>,
+  request: Request,
+  player: Id,
+  person: Person,
+) -> Response {
+  database.write(request, registrar, (state, _) => {
+    stored = error.found(state.players.get(player))
+    save_player(edit state, player, Player { ..stored, person })
+  })
+}
+
+data LicenseInput is Json { club: Id, valid_through: Date? = none }
+
+fn save_license(
+  registrar: Staff<Text>,
+  request: Request,
+  player: Id,
+  from: Date,
+  input: LicenseInput,
+) -> Response {
+  error.check(from <= (input.valid_through else from), "a license can't end before it begins")
+  license = License { club: input.club, from, valid_through: input.valid_through }
+  database.write(request, registrar, (state, _) => {
+    check_club(state, license.club)
+    change_registration(edit state, player, registration => registration.with_license(license))
+  })
+}
+
+fn remove_license(registrar: Staff<Text>, request: Request, player: Id, from: Date) -> Response {
+  database.write(request, registrar, (state, _) => {
+    change_registration(edit state, player, registration => {
+      _ = error.found(registration.licenses.find_where(license => license.from == from))
+      registration.without_license(from)
+    })
+  })
+}
+
+fn change_registration(
+  edit state: State,
+  id: Str,
+  change: fn(Registration) -> Registration fails Conflict | error.Error,
+) -> Response {
+  stored = error.found(state.players.get(id))
+  registration = change(stored.registration) catch Conflict(conflict) { fail refusal(conflict) }
+  save_player(edit state, id, Player { ..stored, registration })
+}
+
+fn refusal(conflict: Conflict) -> error.Error {
+  match conflict {
+    :no_license => error.conflict("a player has to keep one license", code: "last_license")
+  }
+}
+
+fn save_player(edit state: State, id: Str, player: Player) -> Response {
+  state.players.put(id, player)
+  http.json_of(200, view(id, player))
+}

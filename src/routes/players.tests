@@ -1,0 +1,35 @@
+import server/scenarios
+import /src/scenes { player_json, save, set_up_federation, with_server }
+
+with scenarios
+
+test "a player is licensed, transferred and corrected" {
+  with_server(() => {
+    registrar = set_up_federation()
+    scenes.add_player(registrar, "ida", "gog")
+    _ = save(registrar, "/players/ida/licenses/2027-01-01", `{"club":"ajax"}`)
+    _ = save(registrar, "/players/ida", `{"name":"Ida Ø","born":"2001-02-03","gender":"female"}`)
+
+    ida = registrar.get("/players/ida")
+    expect ida.text_at("name") == "Ida Ø" and ida.text_at("born") == "2001-02-03"
+    expect ida.json_at("licenses")
+      == `[{"club":"gog","from":"2026-07-01"},{"club":"ajax","from":"2027-01-01"}]`
+
+    expect registrar.delete("/players/ida/licenses/2027-01-01").int_at("licenses.size") == 1
+    expect registrar.delete("/players/ida/licenses/2027-01-01").status() == 404
+    expect registrar.delete("/players/ida/licenses/2026-07-01").text_at("error") == "last_license"
+  })
+}
+
+test "a taken id, an unknown club and a license that ends before it begins are refused" {
+  with_server(() => {
+    registrar = set_up_federation()
+    scenes.add_player(registrar, "ida", "gog")
+    expect registrar.post("/players", player_json("ida", "ajax")).status() == 409
+    expect registrar.post("/players", player_json("liv", "nowhere")).status() == 400
+
+    path = "/players/ida/licenses/2027-01-01"
+    expect registrar.put(path, `{"club":"nowhere"}`).status() == 400
+    expect registrar.put(path, `{"club":"gog","valid_through":"2026-12-31"}`).status() == 400
+  })
+}
