@@ -10,34 +10,71 @@ import ./names { Id }
 pub data License is Json { club: Id, from: Date, valid_through: Date? = none }
   where from <= (valid_through else from), "valid_through can't be before from"
 
-pub type Registration { pub readonly licenses: List<License> }
+// `club` is the borrower. The lender is the club that the player is registered to.
+pub data Loan is Json { club: Id, from: Date, through: Date } where from <= through
+
+pub type Registration { pub readonly licenses: List<License>, pub readonly loans: List<Loan> = [] }
   claim @licenses.size > 0
   // allow(slow-guard): a career has a few dozen licenses, and only the registrar adds them.
   claim are_in_order(@licenses)
+  // allow(slow-guard): the same goes for loans.
+  claim are_apart(@loans)
 
 pub Registration is store.Row, Equal
 
-pub type Conflict = no_license
+pub type Conflict =
+  | no_license
+  | overlapping_loans
+  | loan_before_license
+  | loan_to_own_club
+  | transfer_during_loan
 
 pub fn Registration.new(first: License) -> Registration { Registration { licenses: [first] } }
-
-// Every edit goes through here, so an edit that's refused changes nothing.
-fn checked(take licenses: List<License>) -> Registration {
-  proved require are_in_order(licenses)
-
-  if licenses.is_empty() { fail Conflict.no_license }
-  Registration { licenses }
-}
 
 // Adds a license, in place of any that begins on the same date.
 pub fn Registration.with_license(self, license: License) -> Registration {
   earlier = @licenses.filter(other => other.from < license.from)
   later = @licenses.filter(other => other.from > license.from)
-  checked(earlier + [license] + later)
+  checked(earlier + [license] + later, @loans)
 }
 
 pub fn Registration.without_license(self, from: Date) -> Registration {
-  checked(@licenses.filter(license => license.from != from))
+  checked(@licenses.filter(license => license.from != from), @loans)
+}
+
+// Adds a loan, in place of any that begins on the same date.
+pub fn Registration.with_loan(self, loan: Loan) -> Registration {
+  earlier = @loans.filter(other => other.from < loan.from)
+  later = @loans.filter(other => other.from > loan.from)
+  if earlier.any(other => other.through >= loan.from)
+      or later.any(other => other.from <= loan.through) {
+    fail Conflict.overlapping_loans
+  }
+
+  checked(@licenses, earlier + [loan] + later)
+}
+
+pub fn Registration.without_loan(self, from: Date) -> Registration {
+  checked(@licenses, @loans.filter(loan => loan.from != from))
+}
+
+// Every edit ends here, since a change to the licenses can leave a loan without its lender.
+fn checked(take licenses: List<License>, take loans: List<Loan>) -> Registration {
+  proved require are_in_order(licenses) and are_apart(loans)
+
+  if licenses.is_empty() { fail Conflict.no_license }
+  registration = Registration { licenses, loans }
+  for loan in registration.loans { registration.check_lender(loan) }
+
+  registration
+}
+
+fn Registration.check_lender(self, loan: Loan) {
+  lender = @license_on(loan.from)?.club else fail Conflict.loan_before_license
+  if lender == loan.club { fail Conflict.loan_to_own_club }
+  if @licenses.any(it => loan.from < it.from <= loan.through and it.club != lender) {
+    fail Conflict.transfer_during_loan
+  }
 }
 
 // Returns none before the player's first license.
@@ -51,6 +88,18 @@ pub fn Registration.license_on(self, date: Date) -> read License? {
   @licenses.last_where(license => license.from <= date)
 }
 
+pub fn Registration.plays_for(self, club: Str, date: Date) -> Bool {
+  claim result == @belongs_to(club, date)
+
+  if @loans.first_where(loan => loan.from <= date <= loan.through) is some(loan) {
+    return loan.club == club
+  }
+
+  @license_on(date) is some(license) and license.club == club
+}
+
+// What the claims mean by their terms
+
 // A license is in force once it has begun, until a later one begins.
 pub spec fn Registration.is_in_force(self, license: License, date: Date) -> Bool {
   license.from <= date and every other in @licenses { not license.from < other.from <= date }
@@ -60,8 +109,27 @@ pub spec fn Registration.is_registered_to(self, club: Str, date: Date) -> Bool {
   any license in @licenses { license.club == club and @is_in_force(license, date) }
 }
 
+// A player on loan belongs to the borrower, and any other to the club that they're registered to.
+pub spec fn Registration.belongs_to(self, club: Str, date: Date) -> Bool {
+  is_lent_here = any loan in @loans { loan.club == club and loan.from <= date <= loan.through }
+  is_at_home = every loan in @loans { date < loan.from or loan.through < date }
+  is_lent_here or (is_at_home and @is_registered_to(club, date))
+}
+
+pub proof fn never_two_clubs(registration: Registration, one: Text, other: Text, date: Date) {
+  require registration.plays_for(one, date) and registration.plays_for(other, date)
+
+  claim one == other
+}
+
 spec fn are_in_order(licenses: [License]) -> Bool {
   every later in 0..licenses.size {
     every earlier in 0..later { licenses[earlier].from < licenses[later].from }
+  }
+}
+
+spec fn are_apart(loans: [Loan]) -> Bool {
+  every later in 0..loans.size {
+    every earlier in 0..later { loans[earlier].through < loans[later].from }
   }
 }

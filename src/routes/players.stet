@@ -1,4 +1,4 @@
-// The registrar's routes for players and their licenses.
+// The registrar's routes for players, their licenses and their loans.
 import error
 import format
 import json { Json }
@@ -7,7 +7,7 @@ import server/http { Request, Response, Staff }
 import server/verbs { Verbs }
 import /src/names { Id, Name }
 import /src/player { Gender, Person, Player }
-import /src/registration { Conflict, License, Registration }
+import /src/registration { Conflict, License, Loan, Registration }
 import /src/state { State, database }
 
 pub fn add_routes(edit router: http.Router<Text>) {
@@ -19,12 +19,20 @@ pub fn add_routes(edit router: http.Router<Text>) {
   router.write("PUT /players/:player", correct_person)
   router.write("PUT /players/:player/licenses/:from", save_license)
   router.write("DELETE /players/:player/licenses/:from", remove_license)
+  router.write("PUT /players/:player/loans/:from", save_loan)
+  router.write("DELETE /players/:player/loans/:from", remove_loan)
 }
 
-data PlayerView is Json { id: Text, person: format.Flat<Person>, licenses: List<License> }
+data PlayerView is Json {
+  id: Text,
+  person: format.Flat<Person>,
+  licenses: List<License>,
+  loans: List<Loan>,
+}
 
 fn view(id: Str, player: Player) -> PlayerView {
-  PlayerView { id, person: format.Flat(player.person), licenses: player.registration.licenses }
+  Registration { licenses, loans } = player.registration
+  PlayerView { id, person: format.Flat(player.person), licenses, loans }
 }
 
 fn check_club(state: State, club: Str) {
@@ -86,6 +94,32 @@ fn remove_license(registrar: Staff<Text>, request: Request, player: Id, from: Da
   })
 }
 
+data LoanInput is Json { club: Id, through: Date }
+
+fn save_loan(
+  registrar: Staff<Text>,
+  request: Request,
+  player: Id,
+  from: Date,
+  input: LoanInput,
+) -> Response {
+  error.check(from <= input.through, "a loan can't end before it begins")
+  loan = Loan { club: input.club, from, through: input.through }
+  database.write(request, registrar, (state, _) => {
+    check_club(state, loan.club)
+    change_registration(edit state, player, registration => registration.with_loan(loan))
+  })
+}
+
+fn remove_loan(registrar: Staff<Text>, request: Request, player: Id, from: Date) -> Response {
+  database.write(request, registrar, (state, _) => {
+    change_registration(edit state, player, registration => {
+      _ = error.found(registration.loans.find_where(loan => loan.from == from))
+      registration.without_loan(from)
+    })
+  })
+}
+
 fn change_registration(
   edit state: State,
   id: Str,
@@ -99,6 +133,13 @@ fn change_registration(
 fn refusal(conflict: Conflict) -> error.Error {
   match conflict {
     :no_license => error.conflict("a player has to keep one license", code: "last_license")
+    :overlapping_loans => error.conflict("two loans would share a day", code: "overlapping_loans")
+    :loan_before_license =>
+      error.conflict("a loan would begin before the first license", code: "loan_before_license")
+    :loan_to_own_club =>
+      error.conflict("the player would be lent to their own club", code: "loan_to_own_club")
+    :transfer_during_loan =>
+      error.conflict("a transfer would fall within a loan", code: "transfer_during_loan")
   }
 }
 

@@ -33,3 +33,18 @@ test "a taken id, an unknown club and a license that ends before it begins are r
     expect registrar.put(path, `{"club":"gog","valid_through":"2026-12-31"}`).status() == 400
   })
 }
+
+test "a transfer has to wait until the loan is shortened" {
+  with_server(() => {
+    registrar = set_up_federation()
+    scenes.add_player(registrar, "ida", "gog")
+    (loan, transfer) = ("/players/ida/loans/2027-02-01", "/players/ida/licenses/2027-03-01")
+    expect registrar.put(loan, `{"club":"ajax","through":"2027-01-31"}`).status() == 400
+    _ = save(registrar, loan, `{"club":"ajax","through":"2027-04-30"}`)
+    expect registrar.put(transfer, `{"club":"ajax"}`).text_at("error") == "transfer_during_loan"
+
+    _ = save(registrar, loan, `{"club":"ajax","through":"2027-02-28"}`)
+    expect save(registrar, transfer, `{"club":"ajax"}`).text_at("loans.0.through") == "2027-02-28"
+    expect registrar.delete(loan).int_at("loans.size") == 0
+  })
+}
