@@ -10,6 +10,7 @@ import server/saved_state
 import ./routes/accounts
 import ./routes/clubs
 import ./routes/coaches
+import ./routes/matches
 import ./routes/players
 import ./routes/seasons
 import ./routes/teams
@@ -22,6 +23,7 @@ fn add_routes(edit router: http.Router<Text>) {
   seasons.add_routes(edit router)
   teams.add_routes(edit router)
   players.add_routes(edit router)
+  matches.add_routes(edit router)
   router.health("/healthz", () => true)
 }
 
@@ -36,7 +38,7 @@ pub fn main() {
   http_config = http.Config {
     max_body: 65_536,
     staff_role: registrar_role,
-    logged_params: ["club", "season", "team", "player"],
+    logged_params: ["club", "season", "team", "player", "id"],
   }
 
   // Check the settings first, since opening the data may upgrade it, and that can't be undone.

@@ -67,3 +67,18 @@ pub fn player_json(id: Str, club: Str, born: Str = "2000-05-05") -> Text {
 pub fn add_player(registrar: TestClient, id: Str, club: Str, born: Str = "2000-05-05") {
   expect registrar.post("/players", player_json(id, club, born)).status() == 201
 }
+
+pub fn match_json(home: Str, away: Str, starts: Str, status: Str = "scheduled") -> Text {
+  json.object()
+    .put("home", home)
+    .put("away", away)
+    .put("starts", starts)
+    .put("status", status)
+    .finish()
+}
+
+// Gives a team a home match against the team that matches it at ajax, as gog-2 against ajax-2.
+pub fn schedule(registrar: TestClient, id: Str, team: Str, starts: Str, status: Str = "scheduled") {
+  opponent = "ajax-{team.cut('-').1 else panic("a team's id has a hyphen")}"
+  _ = save(registrar, "/matches/{id}", match_json(team, opponent, starts, status))
+}

@@ -2,10 +2,12 @@
 import time
 import server/saved_state { Tx }
 import server/store
+import ./fixture { Match }
 import ./names { Name }
 import ./player { Player }
 import ./rulebook { Edition, Rulebook, Rules }
 import ./team { Team }
+import ./wall_time { WallTime }
 
 pub const registrar_role = 1
 
@@ -17,12 +19,28 @@ pub TeamIndexes is store.Indexes<Text, Team> {
   fn add_keys(edit self, _id: Text, team: Team) { @club.add(team.club) }
 }
 
+pub data MatchIndexes {
+  team: store.Index<(Text, WallTime)>,
+  // A match that was entered twice would serve two matches of a suspension.
+  booking: store.Index<(Text, WallTime)>,
+}
+
+pub MatchIndexes is store.Indexes<Text, Match> {
+  fn add_keys(edit self, _id: Text, game: Match) {
+    for team in [game.home, game.away] {
+      @team.add((team, game.starts))
+      if game.is_on() { @booking.add_unique((team, game.starts)) }
+    }
+  }
+}
+
 pub type State {
   pub clubs: store.Table<Text, Club> = store.Table(),
   pub coaches: store.Table<Text, Text> = store.Table(),  // each coach's club, by account id
   pub rules_by_season: store.Table<time.Year, Rules> = store.Table(),
   pub teams: store.Table<Text, Team, store.InMemory, TeamIndexes> = store.Table(),
   pub players: store.Table<Text, Player> = store.Table(),
+  pub matches: store.Table<Text, Match, store.InMemory, MatchIndexes> = store.Table(),
 }
 
 pub State is store.Tables
@@ -38,18 +56,23 @@ pub fn State.teams_of(self, club: Str) -> List<(Text, Team)> {
   @teams.all_with_key(it => it.club, club).to_list()
 }
 
+pub fn State.has_matches(self, team: Str) -> Bool {
+  @matches.all_by(it => it.team).under(team).limit(1).count() > 0
+}
+
 pub State is saved_state.Stored {
   keeps_members = true
 
   fn rules(before: State, after: State, edit tx: Tx) {
     // A new table won't compile until it's listed here.
-    State { clubs, coaches, rules_by_season, teams, players } = after
+    State { clubs, coaches, rules_by_season, teams, players, matches } = after
 
     records_untouched = clubs.all_changes(before.clubs, (_, _, _) => false)
       and coaches.all_changes(before.coaches, (_, _, _) => false)
       and rules_by_season.all_changes(before.rules_by_season, (_, _, _) => false)
       and teams.all_changes(before.teams, (_, _, _) => false)
       and players.all_changes(before.players, (_, _, _) => false)
+      and matches.all_changes(before.matches, (_, _, _) => false)
     tx.guard_rule(
       "only the registrar changes the federation's records",
       tx.role >= registrar_role or records_untouched,

@@ -17,6 +17,7 @@ fn is_allowed(user_id: Str, make_edit: fn(edit State)) -> Bool {
 
 test "only the registrar changes the federation's records" {
   user = each("registrar", "ann", "")
+  game = Match { home: "a", away: "b", starts: wall_time.earliest, status: :scheduled }
   may = user == "registrar"
   expect is_allowed(user, state => state.clubs.put("gog", Club { name: "GOG" })) == may
   expect is_allowed(user, state => state.coaches.put("ann", "gog")) == may
@@ -24,4 +25,5 @@ test "only the registrar changes the federation's records" {
     == may
   expect is_allowed(user, state => state.teams.put("gog-1", team_of("gog"))) == may
   expect is_allowed(user, state => state.players.put("ida", samples.player("gog"))) == may
+  expect is_allowed(user, state => state.matches.put("m1", game)) == may
 }

@@ -33,6 +33,14 @@ fn save_team(registrar: Staff<Text>, request: Request, team: Id, input: Team) ->
     _ = error.check_field("club", state.clubs.get(input.club), "isn't a known club")
     edition = state.rulebook().editions.find_where(it => it.rules.age_groups.has(input.age_group))
     _ = error.check_field("age_group", edition, "isn't in any season's rules")
+
+    // Any other edit would change old verdicts behind the registrar's back.
+    if state.teams.get(team) is some(stored)
+        and Team { ..stored, name: input.name } != input
+        and state.has_matches(team) {
+      fail error.conflict("a team that has matches can only be renamed", code: "team_in_use")
+    }
+
     state.teams.put(team, input)
     http.json_of(200, TeamView { id: team, team: format.Flat(input) })
   })

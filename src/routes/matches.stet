@@ -1,0 +1,72 @@
+// The routes for the match calendar.
+import error
+import json { Json }
+import time
+import server/http { Request, Response, SignedIn, Staff }
+import server/verbs { Verbs }
+import /src/access
+import /src/fixture { Match, Status }
+import /src/names { Id }
+import /src/rulebook { season_of }
+import /src/state { State, database }
+import /src/wall_time { WallTime }
+
+pub fn add_routes(edit router: http.Router<Text>) {
+  router.read("GET /teams/:team/matches", list_matches)
+  router.read("GET /matches/:id", show_match)
+  router.write("PUT /matches/:id", save_match)
+}
+
+data MatchView is Json { id: Text, home: Text, away: Text, starts: WallTime, status: Text }
+
+fn view(id: Str, game: Match) -> MatchView {
+  MatchView { id, home: game.home, away: game.away, starts: game.starts, status: game.status.name }
+}
+
+const page_size = 200
+
+data Wanted is http.Query { from: time.Date? = none, cursor: Text = "" }
+data MatchPage is Json { matches: List<MatchView>, next: Text? }
+
+fn list_matches(caller: SignedIn<Text>, request: Request, team: Id, wanted: Wanted) -> MatchPage {
+  database.read(request, state => {
+    _ = access.viewer_for(state, caller)
+    _ = error.found(state.teams.get(team))
+    from = wanted.from.map(date => WallTime { date }) else wall_time.earliest
+    rows = state.matches.all_by(it => it.team).under(team).from((team, from))
+    page = rows.page(wanted.cursor, page_size, (id, game) => view(id, game))
+    MatchPage { matches: page.items, next: page.next }
+  })
+}
+
+fn show_match(caller: SignedIn<Text>, request: Request, id: Id) -> MatchView {
+  database.read(request, state => {
+    _ = access.viewer_for(state, caller)
+    view(id, error.found(state.matches.get(id)))
+  })
+}
+
+data MatchInput is Json { home: Id, away: Id, starts: WallTime, status: Status = :scheduled }
+
+fn save_match(registrar: Staff<Text>, request: Request, id: Id, input: MatchInput) -> Response {
+  error.check(input.home != input.away, "a team can't play itself")
+  game = Match { home: input.home, away: input.away, starts: input.starts, status: input.status }
+  database.write(request, registrar, (state, _) => {
+    check_team(state, "home", game.home, game.starts)
+    check_team(state, "away", game.away, game.starts)
+    if state.matches.has_conflict(id, game) {
+      fail error.conflict("one of the teams has another match at that time", code: "double_booked")
+    }
+
+    state.matches.put(id, game)
+    http.json_of(200, view(id, game))
+  })
+}
+
+fn check_team(state: State, field: Str, id: Str, starts: WallTime) {
+  team = error.check_field(field, state.teams.get(id), "isn't a known team")
+  rulebook = state.rulebook()
+  if not (rulebook.rules_for(season_of(starts.date))?.age_groups.has(team.age_group) else false) {
+    fail error.conflict("that season has no rules for the team's age group", code: "no_rules")
+  }
+}

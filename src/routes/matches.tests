@@ -1,0 +1,54 @@
+import server/scenarios
+import /src/scenes { match_json, save, schedule, set_up_federation, team_json, with_server }
+
+with scenarios
+
+test "a team's matches are listed by their start, and a postponed one can be scheduled again" {
+  with_server(() => {
+    registrar = set_up_federation()
+    schedule(registrar, "m1", "gog-1", "2027-03-13T14:00")
+    schedule(registrar, "m2", "gog-1", "2027-03-06T14:00")
+    schedule(registrar, "m3", "gog-2", "2027-03-06T14:00")
+    expect registrar.get("/teams/ajax-1/matches").int_at("matches.size") == 2
+    expect registrar.get("/teams/gog-1/matches").text_at("matches.0.id") == "m2"
+    expect registrar.get("/teams/gog-1/matches?from=2027-03-07").text_at("matches.0.id") == "m1"
+
+    schedule(registrar, "m2", "gog-1", "2027-03-06T14:00", "postponed")
+    expect registrar.get("/matches/m2").text_at("status") == "postponed"
+    schedule(registrar, "m2", "gog-1", "2027-03-20T14:00")
+    expect registrar.get("/teams/gog-1/matches").text_at("matches.1.id") == "m2"
+  })
+}
+
+test "a match needs two known teams, and rules for its season" {
+  with_server(() => {
+    registrar = set_up_federation()
+    put = "/matches/m1"
+    expect registrar.put(put, match_json("gog-1", "gog-1", "2027-03-06T14:00")).status() == 400
+    expect registrar.put(put, match_json("gog-1", "kif-1", "2027-03-06T14:00")).status() == 400
+    too_early = match_json("gog-1", "ajax-1", "2026-06-30T14:00")
+    expect registrar.put(put, too_early).text_at("error") == "no_rules"
+  })
+}
+
+test "a team can't have two matches at once, unless one is off" {
+  with_server(() => {
+    registrar = set_up_federation()
+    schedule(registrar, "m1", "gog-1", "2027-03-06T14:00")
+    clash = match_json("gog-2", "ajax-1", "2027-03-06T14:00")
+    expect registrar.put("/matches/m2", clash).text_at("error") == "double_booked"
+    schedule(registrar, "m1", "gog-1", "2027-03-06T14:00", each("postponed", "canceled"))
+    _ = save(registrar, "/matches/m2", clash)
+  })
+}
+
+test "a team that has matches can only be renamed" {
+  with_server(() => {
+    registrar = set_up_federation()
+    _ = save(registrar, "/teams/gog-1", team_json("gog", "senior", 3))
+    schedule(registrar, "m1", "gog-1", "2027-03-06T14:00")
+    expect registrar.put("/teams/gog-1", team_json("gog", "senior", 1)).status() == 409
+    renamed = team_json("gog", "senior", 3).replace("gog senior 3", "Old Girls")
+    expect save(registrar, "/teams/gog-1", renamed).text_at("name") == "Old Girls"
+  })
+}
