@@ -18,3 +18,11 @@ fn identify(state: State, user_id: Str, account_role: Int) -> Viewer {
 pub fn viewer_for(state: State, caller: SignedIn<Text>) -> Viewer {
   identify(state, caller.id, caller.role)
 }
+
+// Whether the viewer may see this club's players.
+pub fn Viewer.acts_for(self, club: Str) -> Bool {
+  match @role {
+    :registrar => true
+    :coach(own) => own == club
+  }
+}

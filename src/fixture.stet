@@ -1,8 +1,16 @@
-// A match in the calendar.
+// A match in the calendar, and its sheet once it has been played.
 import ./names { Id }
 import ./wall_time { WallTime }
 
-pub type Status = scheduled | postponed | canceled
+// A handball squad has 16 players, so this only limits the size of a request.
+pub type Players = List<Id>
+  where it.size <= 50 and Set.of(it).size == it.size, "must list up to 50 players, each once"
+
+// Who took part.
+pub data Sheet { home: Players, away: Players }
+
+// Only a played match has a sheet, so nobody can have appeared in one that was postponed.
+pub type Status = scheduled | postponed | canceled | played(Sheet)
 
 // A postponed match keeps its old start until it's scheduled again.
 pub data Match { home: Id, away: Id, starts: WallTime, status: Status } where home != away
@@ -10,7 +18,12 @@ pub data Match { home: Id, away: Id, starts: WallTime, status: Status } where ho
 // Whether it takes up its place in the calendar.
 pub fn Match.is_on(self) -> Bool {
   match @status {
-    :scheduled => true
+    :scheduled | :played(_) => true
     :postponed | :canceled => false
   }
+}
+
+// Everyone on the sheet, if there is one.
+pub fn Match.players(self) -> List<Id> {
+  if @status is :played(sheet) { sheet.home + sheet.away } else { [] }
 }

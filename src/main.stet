@@ -13,6 +13,7 @@ import ./routes/coaches
 import ./routes/matches
 import ./routes/players
 import ./routes/seasons
+import ./routes/sheets
 import ./routes/teams
 import ./state { database, registrar_role }
 
@@ -24,6 +25,7 @@ fn add_routes(edit router: http.Router<Text>) {
   teams.add_routes(edit router)
   players.add_routes(edit router)
   matches.add_routes(edit router)
+  sheets.add_routes(edit router)
   router.health("/healthz", () => true)
 }
 

@@ -82,3 +82,20 @@ pub fn schedule(registrar: TestClient, id: Str, team: Str, starts: Str, status: 
   opponent = "ajax-{team.cut('-').1 else panic("a team's id has a hyphen")}"
   _ = save(registrar, "/matches/{id}", match_json(team, opponent, starts, status))
 }
+
+// Records or corrects a sheet, with these players for the home team.
+pub fn record_sheet(registrar: TestClient, id: Str, players: List<Text>) -> Reply {
+  sheet = json.object().put("home", players).put("away", List<Text>()).finish()
+  save(registrar, "/matches/{id}/sheet", sheet)
+}
+
+pub fn play(registrar: TestClient, id: Str, team: Str, starts: Str, players: List<Text>) -> Reply {
+  schedule(registrar, id, team, starts)
+  record_sheet(registrar, id, players)
+}
+
+pub fn appoint_coach(registrar: TestClient, name: Str, club: Str) -> TestClient {
+  coach = sign_up(name)
+  _ = save(registrar, "/coaches/{name}", json.object().put("club", club).finish())
+  coach
+}

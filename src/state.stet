@@ -52,6 +52,9 @@ pub fn State.rulebook(self) -> Rulebook {
   Rulebook { editions }
 }
 
+// For an id that's stored in another row.
+pub fn State.team(self, id: Str) -> Team { @teams.get(id) else panic("teams are never removed") }
+
 pub fn State.teams_of(self, club: Str) -> List<(Text, Team)> {
   @teams.all_with_key(it => it.club, club).to_list()
 }
@@ -77,5 +80,13 @@ pub State is saved_state.Stored {
       "only the registrar changes the federation's records",
       tx.role >= registrar_role or records_untouched,
     )
+
+    sheets_fit = matches.all_changes(before.matches, (_, old_match, new_match) => {
+      new_match?.status is not some(:played(_))
+        or old_match?.status is some(:scheduled | :played(_))
+    })
+
+    kept_sheets_fit = tx.keeps_rule("only a scheduled match can become a played one", sheets_fit)
+    proved require kept_sheets_fit
   }
 }

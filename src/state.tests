@@ -6,8 +6,14 @@ fn team_of(club: names.Id) -> Team {
   Team { club, name: "First team", age_group: "senior", category: :women, rank: 1 }
 }
 
+fn match_that_is(status: fixture.Status) -> Match {
+  Match { home: "gog-1", away: "ajax-1", starts: wall_time.earliest, status }
+}
+
 fn is_allowed(user_id: Str, make_edit: fn(edit State)) -> Bool {
-  before = State {}
+  var before = State {}
+  before.matches.put("off", match_that_is(:postponed))
+  before.matches.put("on", match_that_is(:scheduled))
   role = if user_id == "registrar" { registrar_role } else { 0 }
   var after = copy before, tx = saved_state.fake_tx(user_id, Moment.epoch(), role)
   make_edit(edit after)
@@ -17,7 +23,6 @@ fn is_allowed(user_id: Str, make_edit: fn(edit State)) -> Bool {
 
 test "only the registrar changes the federation's records" {
   user = each("registrar", "ann", "")
-  game = Match { home: "a", away: "b", starts: wall_time.earliest, status: :scheduled }
   may = user == "registrar"
   expect is_allowed(user, state => state.clubs.put("gog", Club { name: "GOG" })) == may
   expect is_allowed(user, state => state.coaches.put("ann", "gog")) == may
@@ -25,5 +30,11 @@ test "only the registrar changes the federation's records" {
     == may
   expect is_allowed(user, state => state.teams.put("gog-1", team_of("gog"))) == may
   expect is_allowed(user, state => state.players.put("ida", samples.player("gog"))) == may
-  expect is_allowed(user, state => state.matches.put("m1", game)) == may
+  expect is_allowed(user, state => state.matches.remove("on")) == may
+}
+
+test "only a scheduled match can become a played one" {
+  played = match_that_is(:played(fixture.Sheet { home: [], away: [] }))
+  id = each("on", "off", "new")
+  expect is_allowed("registrar", state => state.matches.put(id, played)) == (id == "on")
 }

@@ -1,5 +1,6 @@
 // A time as the match calendar gives it, on Danish clocks and to the minute: 2027-03-06T14:00.
 import time { Date }
+import tzdata
 
 pub type MinuteOfDay = Int where 0 <= it < 24 * 60
 
@@ -7,6 +8,17 @@ pub data WallTime { date: Date, minute: MinuteOfDay = 0 }
 pub WallTime is Ordered
 
 pub const earliest = WallTime { date: Date { year: 0, month: 1, day: 1 } }
+
+const denmark = tzdata.load("Europe/Copenhagen") else panic("the tz database has Copenhagen")
+
+pub fn in_denmark(moment: Moment) -> WallTime {
+  local = denmark.to_local(moment)
+  on(local.date, local.time)
+}
+
+fn on(date: Date, clock: time.TimeOfDay) -> WallTime {
+  WallTime { date, minute: clock.hour * 60 + clock.minute }
+}
 
 pub WallTime is Shown {
   fn text(self) -> Text {
@@ -21,7 +33,6 @@ pub WallTime is FromText {
     (day, rest) = text.cut('T')
     clock = try rest
     if clock.size != "14:00".size { return none }
-    time_of_day = try time.TimeOfDay.parse(clock)
-    WallTime { date: try Date.read(day), minute: time_of_day.hour * 60 + time_of_day.minute }
+    on(try Date.read(day), try time.TimeOfDay.parse(clock))
   }
 }

@@ -10,3 +10,8 @@ test "a time with a zone, seconds or an impossible part is refused" {
   )
   expect WallTime.read(text) is none
 }
+
+fn danish(utc: Str) -> Text { "{in_denmark(time.parse(utc) else panic("that's a time"))}" }
+
+expect danish("2027-03-06T23:30:00Z") == "2027-03-07T00:30"
+expect danish("2027-06-05T12:00:59Z") == "2027-06-05T14:00"

@@ -20,7 +20,14 @@ pub fn add_routes(edit router: http.Router<Text>) {
 data MatchView is Json { id: Text, home: Text, away: Text, starts: WallTime, status: Text }
 
 fn view(id: Str, game: Match) -> MatchView {
-  MatchView { id, home: game.home, away: game.away, starts: game.starts, status: game.status.name }
+  status = match game.status {
+    :scheduled => "scheduled"
+    :postponed => "postponed"
+    :canceled => "canceled"
+    :played(_) => "played"
+  }
+
+  MatchView { id, home: game.home, away: game.away, starts: game.starts, status }
 }
 
 const page_size = 200
@@ -46,12 +53,26 @@ fn show_match(caller: SignedIn<Text>, request: Request, id: Id) -> MatchView {
   })
 }
 
-data MatchInput is Json { home: Id, away: Id, starts: WallTime, status: Status = :scheduled }
+// The statuses that can be set without a sheet.
+type Plan = scheduled | postponed | canceled
+
+table status_of(plan: Plan) -> Status {
+  :scheduled => :scheduled
+  :postponed => :postponed
+  :canceled  => :canceled
+}
+
+data MatchInput is Json { home: Id, away: Id, starts: WallTime, status: Plan = :scheduled }
 
 fn save_match(registrar: Staff<Text>, request: Request, id: Id, input: MatchInput) -> Response {
   error.check(input.home != input.away, "a team can't play itself")
-  game = Match { home: input.home, away: input.away, starts: input.starts, status: input.status }
+  status = status_of(input.status)
+  game = Match { home: input.home, away: input.away, starts: input.starts, status }
   database.write(request, registrar, (state, _) => {
+    if state.matches.get(id)?.status is some(:played(_)) {
+      fail error.conflict("the match's sheet has to be withdrawn first", code: "already_played")
+    }
+
     check_team(state, "home", game.home, game.starts)
     check_team(state, "away", game.away, game.starts)
     if state.matches.has_conflict(id, game) {

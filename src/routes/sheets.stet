@@ -1,0 +1,73 @@
+// The routes for match sheets. Recording one is what makes a match played.
+import error
+import json { Json }
+import server/http { Request, Response, SignedIn, Staff }
+import server/verbs { Verbs }
+import /src/access { Viewer }
+import /src/fixture { Match, Players, Sheet }
+import /src/names { Id }
+import /src/state { State, database }
+import /src/wall_time
+
+pub fn add_routes(edit router: http.Router<Text>) {
+  router.read("GET /matches/:id/sheet", show_sheet)
+  router.write("PUT /matches/:id/sheet", record_sheet)
+  router.write("DELETE /matches/:id/sheet", withdraw_sheet)
+}
+
+// A coach is only shown their own club's side.
+data SheetView is Json { home: Players?, away: Players? }
+
+fn show_sheet(caller: SignedIn<Text>, request: Request, id: Id) -> SheetView {
+  database.read(request, state => {
+    viewer = access.viewer_for(state, caller)
+    game = error.found(state.matches.get(id))
+    :played(sheet) = game.status else fail error.not_found("the match has no sheet")
+    SheetView {
+      home: side_view(state, viewer, game.home, sheet.home),
+      away: side_view(state, viewer, game.away, sheet.away),
+    }
+  })
+}
+
+fn side_view(state: State, viewer: Viewer, team: Str, players: Players) -> Players? {
+  if viewer.acts_for(state.team(team).club) { players } else { none }
+}
+
+data SheetInput is Json { home: Players, away: Players }
+
+// A sheet says what happened, so it may list a player who wasn't eligible.
+fn record_sheet(registrar: Staff<Text>, request: Request, id: Id, input: SheetInput) -> Response {
+  error.check(not input.home.any(player => input.away.has(player)), "a player is on both sides")
+  database.write(request, registrar, (state, tx) => {
+    game = error.found(state.matches.get(id))
+    if not game.is_on() {
+      fail error.conflict("the match has to be scheduled again first", code: "match_is_off")
+    }
+
+    if game.starts > wall_time.in_denmark(tx.now) {
+      fail error.conflict("the match hasn't started yet", code: "not_started")
+    }
+
+    check_players(state, "home", input.home)
+    check_players(state, "away", input.away)
+    sheet = Sheet { home: input.home, away: input.away }
+    state.matches.put(id, Match { ..game, status: :played(sheet) })
+    http.empty(200)
+  })
+}
+
+fn check_players(state: State, side: Str, players: Players) {
+  for at, player in players {
+    _ = error.check_field("{side}[{at}]", state.players.get(player), "isn't a known player")
+  }
+}
+
+fn withdraw_sheet(registrar: Staff<Text>, request: Request, id: Id) -> Response {
+  database.write(request, registrar, (state, _) => {
+    game = error.found(state.matches.get(id))
+    if game.status is not :played(_) { fail error.not_found("the match has no sheet") }
+    state.matches.put(id, Match { ..game, status: :scheduled })
+    http.empty(200)
+  })
+}

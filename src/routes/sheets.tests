@@ -1,0 +1,59 @@
+import server/scenarios
+import /src/scenes {
+  add_player, appoint_coach, match_json, play, save, schedule, set_up_federation, with_server,
+}
+
+with scenarios
+
+test "a coach sees only their own side of a sheet" {
+  with_server(() => {
+    registrar = set_up_federation()
+    add_player(registrar, "ida", "gog")
+    add_player(registrar, "liv", "ajax")
+    schedule(registrar, "m1", "gog-1", "2027-02-06T14:00")
+    _ = save(registrar, "/matches/m1/sheet", `{"home":["ida"],"away":["liv"]}`)
+    expect registrar.get("/matches/m1").text_at("status") == "played"
+
+    seen = appoint_coach(registrar, "ann", "gog").get("/matches/m1/sheet")
+    expect seen.contains("ida") and not seen.contains("liv")
+    expect registrar.get("/matches/m1/sheet").contains("liv")
+  })
+}
+
+test "a match that's off, or hasn't started in Denmark, can't have a sheet" {
+  with_server(() => {
+    (registrar, empty) = (set_up_federation(), `{"home":[],"away":[]}`)
+    schedule(registrar, "m1", "gog-1", "2027-02-06T14:00", each("postponed", "canceled"))
+    expect registrar.put("/matches/m1/sheet", empty).text_at("error") == "match_is_off"
+
+    schedule(registrar, "m1", "gog-1", "2027-03-01T10:30")
+    expect registrar.put("/matches/m1/sheet", empty).text_at("error") == "not_started"
+    schedule(registrar, "m1", "gog-1", "2027-03-01T09:30")
+    _ = save(registrar, "/matches/m1/sheet", empty)
+  })
+}
+
+test "a sheet lists known players, once each" {
+  with_server(() => {
+    registrar = set_up_federation()
+    add_player(registrar, "ida", "gog")
+    schedule(registrar, "m1", "gog-1", "2027-02-06T14:00")
+    path = "/matches/m1/sheet"
+    expect registrar.put(path, `{"home":["ida","ida"],"away":[]}`).status() == 400
+    expect registrar.put(path, `{"home":["ida"],"away":["ida"]}`).status() == 400
+    expect registrar.put(path, `{"home":["ida","liv"],"away":[]}`).text_at("field") == "home[1]"
+  })
+}
+
+test "a played match can't be changed until its sheet is withdrawn" {
+  with_server(() => {
+    registrar = set_up_federation()
+    _ = play(registrar, "m1", "gog-1", "2027-02-06T14:00", [])
+    postponed = match_json("gog-1", "ajax-1", "2027-02-06T14:00", "postponed")
+    expect registrar.put("/matches/m1", postponed).text_at("error") == "already_played"
+
+    expect registrar.delete("/matches/m1/sheet").status() == 200
+    expect registrar.get("/matches/m1/sheet").status() == 404
+    _ = save(registrar, "/matches/m1", postponed)
+  })
+}
