@@ -98,6 +98,24 @@ pub fn Registration.plays_for(self, club: Str, date: Date) -> Bool {
   @license_on(date) is some(license) and license.club == club
 }
 
+pub fn Registration.is_licensed(self, date: Date) -> Bool {
+  claim result == @has_valid_license(date)
+
+  @license_on(date) is some(license) and date <= (license.valid_through else date)
+}
+
+// Whether the date is one of the first `days` days after a change of club.
+pub fn Registration.transferred_within(self, days: Int, date: Date) -> Bool {
+  claim result == not @has_waited(days, date)
+
+  for i in 1..@licenses.size {
+    is_transfer = @licenses[i].club != @licenses[i - 1].club
+    if is_transfer and 0 <= time.days_between(@licenses[i].from, date) < days { return true }
+  }
+
+  false
+}
+
 // What the claims mean by their terms
 
 // A license is in force once it has begun, until a later one begins.
@@ -114,6 +132,20 @@ pub spec fn Registration.belongs_to(self, club: Str, date: Date) -> Bool {
   is_lent_here = any loan in @loans { loan.club == club and loan.from <= date <= loan.through }
   is_at_home = every loan in @loans { date < loan.from or loan.through < date }
   is_lent_here or (is_at_home and @is_registered_to(club, date))
+}
+
+pub spec fn Registration.has_valid_license(self, date: Date) -> Bool {
+  any license in @licenses {
+    @is_in_force(license, date) and not (license.valid_through is some(last) and last < date)
+  }
+}
+
+// Every license that began in the last `days` days was the player's first, or a renewal.
+pub spec fn Registration.has_waited(self, days: Int, date: Date) -> Bool {
+  every i in 1..@licenses.size {
+    began = @licenses[i].from.day_number()
+    if began <= date.day_number() < began + days { @licenses[i].club == @licenses[i - 1].club }
+  }
 }
 
 pub proof fn never_two_clubs(registration: Registration, one: Text, other: Text, date: Date) {

@@ -18,7 +18,11 @@ pub type Age = Int where 0 <= it <= 150
 pub data AgeLimits is Json { min_age: Age? = none, max_age: Age? = none }
   where (min_age else 0) <= (max_age else 150), "min_age can't be above max_age"
 
-pub data Rules is Json { age_groups: Map<Id, AgeLimits> }
+pub data Rules is Json {
+  age_groups: Map<Id, AgeLimits>,
+  // A transferred player may play this many days after their new license begins.
+  transfer_wait_days: Size,
+}
 
 // A season's rules stay in force until a later season has its own.
 pub data Edition is Json { season: time.Year, rules: Rules }
@@ -28,6 +32,14 @@ pub data Rulebook is Json { editions: List<Edition> }
 
 // Returns none for a season before the first that has rules.
 pub fn Rulebook.rules_for(self, season: Int) -> read Rules? {
+  claim (result is none) == @editions.all(edition => edition.season > season)
+  claim every i in 0..@editions.size {
+    is_replaced = i + 1 < @editions.size and @editions[i + 1].season <= season
+    if @editions[i].season <= season and not is_replaced {
+      result is some(rules) and identical(rules, @editions[i].rules)
+    }
+  }
+
   edition = try @editions.last_where(edition => edition.season <= season)
   edition.rules
 }

@@ -5,7 +5,10 @@ expect season_of(date("2027-07-01")) == 2027
 expect age_in(2026, date("2012-01-01")) == 14 and age_in(2026, date("2012-12-31")) == 14
 
 fn edition(season: time.Year, group: Id) -> Edition {
-  Edition { season, rules: Rules { age_groups: Map.of_pairs([(group, AgeLimits {})]) } }
+  Edition {
+    season,
+    rules: Rules { ..samples.standard_rules(), age_groups: Map.of_pairs([(group, AgeLimits {})]) },
+  }
 }
 
 test "a season's rules hold until they're replaced, and never for an earlier season" {

@@ -3,6 +3,7 @@
 import json
 import server/scenarios { Reply, TestClient, anonymous, as_user }
 import ./main
+import ./samples
 
 pub fn with_server(scene: fn()) {
   settings = ["REGISTRAR_NAME=registrar", "REGISTRAR_PASSWORD=registrar password"]
@@ -25,8 +26,6 @@ pub fn save(client: TestClient, path: Str, body: Str) -> Reply {
   reply
 }
 
-pub const standard_rules = `{"age_groups":{"u15":{"max_age":14},"senior":{"min_age":16}}}`
-
 pub fn team_json(club: Str, age_group: Str, rank: Int) -> Text {
   json.object()
     .put("club", club)
@@ -48,7 +47,7 @@ pub fn add_club(registrar: TestClient, club: Str) {
 // Sets the rules from 2026 on, adds the clubs gog and ajax, and returns the registrar.
 pub fn set_up_federation() -> TestClient {
   registrar = log_in("registrar")
-  _ = save(registrar, "/rules/2026", standard_rules)
+  _ = save(registrar, "/rules/2026", json.encode(samples.standard_rules()))
   for club in ["gog", "ajax"] { add_club(registrar, club) }
 
   registrar

@@ -2,10 +2,6 @@
 // would notice if a rule were weakened or removed.
 import ./samples
 
-fn team_of(club: names.Id) -> Team {
-  Team { club, name: "First team", age_group: "senior", category: :women, rank: 1 }
-}
-
 fn match_that_is(status: fixture.Status) -> Match {
   Match { home: "gog-1", away: "ajax-1", starts: wall_time.earliest, status }
 }
@@ -26,9 +22,8 @@ test "only the registrar changes the federation's records" {
   may = user == "registrar"
   expect is_allowed(user, state => state.clubs.put("gog", Club { name: "GOG" })) == may
   expect is_allowed(user, state => state.coaches.put("ann", "gog")) == may
-  expect is_allowed(user, state => state.rules_by_season.put(2026, Rules { age_groups: Map() }))
-    == may
-  expect is_allowed(user, state => state.teams.put("gog-1", team_of("gog"))) == may
+  expect is_allowed(user, state => state.rules_by_season.put(2026, samples.standard_rules())) == may
+  expect is_allowed(user, state => state.teams.put("gog-1", samples.team_of("gog"))) == may
   expect is_allowed(user, state => state.players.put("ida", samples.player("gog"))) == may
   expect is_allowed(user, state => state.matches.remove("on")) == may
 }

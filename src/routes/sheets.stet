@@ -4,10 +4,12 @@ import json { Json }
 import server/http { Request, Response, SignedIn, Staff }
 import server/verbs { Verbs }
 import /src/access { Viewer }
+import /src/careers
+import /src/eligibility { Reason }
 import /src/fixture { Match, Players, Sheet }
 import /src/names { Id }
 import /src/state { State, database }
-import /src/wall_time
+import /src/wall_time { WallTime }
 
 pub fn add_routes(edit router: http.Router<Text>) {
   router.read("GET /matches/:id/sheet", show_sheet)
@@ -15,8 +17,10 @@ pub fn add_routes(edit router: http.Router<Text>) {
   router.write("DELETE /matches/:id/sheet", withdraw_sheet)
 }
 
+data AppearanceView is Json { player: Text, name: Text, eligible: Bool, reasons: List<Reason> }
+
 // A coach is only shown their own club's side.
-data SheetView is Json { home: Players?, away: Players? }
+data SheetView is Json { home: List<AppearanceView>?, away: List<AppearanceView>? }
 
 fn show_sheet(caller: SignedIn<Text>, request: Request, id: Id) -> SheetView {
   database.read(request, state => {
@@ -24,14 +28,32 @@ fn show_sheet(caller: SignedIn<Text>, request: Request, id: Id) -> SheetView {
     game = error.found(state.matches.get(id))
     :played(sheet) = game.status else fail error.not_found("the match has no sheet")
     SheetView {
-      home: side_view(state, viewer, game.home, sheet.home),
-      away: side_view(state, viewer, game.away, sheet.away),
+      home: side_view(state, viewer, game.home, game.starts, sheet.home),
+      away: side_view(state, viewer, game.away, game.starts, sheet.away),
     }
   })
 }
 
-fn side_view(state: State, viewer: Viewer, team: Str, players: Players) -> Players? {
-  if viewer.acts_for(state.team(team).club) { players } else { none }
+fn side_view(
+  state: State,
+  viewer: Viewer,
+  team_id: Str,
+  starts: WallTime,
+  players: Players,
+) -> List<AppearanceView>? {
+  team = state.team(team_id)
+  if not viewer.acts_for(team.club) { return none }
+  rulebook = state.rulebook()
+  players.map(player => {
+    career = careers.load(state, player)
+    reasons = career.reasons(rulebook, team, starts)
+    AppearanceView {
+      player,
+      name: career.player.person.name,
+      eligible: reasons.is_empty(),
+      reasons,
+    }
+  })
 }
 
 data SheetInput is Json { home: Players, away: Players }

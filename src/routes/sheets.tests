@@ -57,3 +57,15 @@ test "a played match can't be changed until its sheet is withdrawn" {
     _ = save(registrar, "/matches/m1", postponed)
   })
 }
+
+test "a sheet shows who wasn't eligible, by the records as they are now" {
+  with_server(() => {
+    registrar = set_up_federation()
+    add_player(registrar, "ida", "ajax")
+    _ = play(registrar, "m1", "gog-1", "2027-02-06T14:00", ["ida"])
+    expect registrar.get("/matches/m1/sheet").json_at("home.0.reasons") == `["not_in_club"]`
+
+    _ = save(registrar, "/players/ida/loans/2027-02-01", `{"club":"gog","through":"2027-02-28"}`)
+    expect registrar.get("/matches/m1/sheet").json_at("home.0.eligible") == "true"
+  })
+}
