@@ -1,6 +1,7 @@
 // Who may see what. The registrar's own routes take `http.Staff`, and every other route asks here.
 import error
 import server/http { SignedIn }
+import server/saved_state { Tx }
 import ./state { State, registrar_role }
 
 type Role = registrar | coach(Text)
@@ -19,10 +20,18 @@ pub fn viewer_for(state: State, caller: SignedIn<Text>) -> Viewer {
   identify(state, caller.id, caller.role)
 }
 
+pub fn writer_for(state: State, tx: Tx) -> Viewer { identify(state, tx.user_id, tx.role) }
+
 // Whether the viewer may see this club's players.
 pub fn Viewer.acts_for(self, club: Str) -> Bool {
   match @role {
     :registrar => true
     :coach(own) => own == club
+  }
+}
+
+pub fn Viewer.permit(self, club: Str) {
+  if not @acts_for(club) {
+    fail error.forbidden("that's another club's", code: "other_club")
   }
 }

@@ -10,6 +10,7 @@ import server/saved_state
 import ./routes/accounts
 import ./routes/clubs
 import ./routes/coaches
+import ./routes/lineups
 import ./routes/matches
 import ./routes/players
 import ./routes/seasons
@@ -26,6 +27,7 @@ fn add_routes(edit router: http.Router<Text>) {
   players.add_routes(edit router)
   matches.add_routes(edit router)
   sheets.add_routes(edit router)
+  lineups.add_routes(edit router)
   router.health("/healthz", () => true)
 }
 

@@ -98,6 +98,15 @@ pub fn Registration.plays_for(self, club: Str, date: Date) -> Bool {
   @license_on(date) is some(license) and license.club == club
 }
 
+// Whether the player is registered or lent to the club on this date or any later one.
+pub fn Registration.has_ties_to(self, club: Str, from: Date) -> Bool {
+  claim if @belongs_to(club, from) { result }
+
+  (@license_on(from) is some(current) and current.club == club)
+    or @licenses.any(license => license.club == club and from < license.from)
+    or @loans.any(loan => loan.club == club and from <= loan.through)
+}
+
 pub fn Registration.is_licensed(self, date: Date) -> Bool {
   claim result == @has_valid_license(date)
 

@@ -2,7 +2,7 @@
 import time
 import server/saved_state { Tx }
 import server/store
-import ./fixture { Match }
+import ./fixture { Match, Players }
 import ./names { Name }
 import ./player { Player }
 import ./rulebook { Edition, Rulebook, Rules }
@@ -12,6 +12,7 @@ import ./wall_time { WallTime }
 pub const registrar_role = 1
 
 pub data Club { name: Name }
+pub data Lineup { players: Players }
 
 pub data TeamIndexes { club: store.Index<Text> }
 
@@ -41,6 +42,7 @@ pub type State {
   pub teams: store.Table<Text, Team, store.InMemory, TeamIndexes> = store.Table(),
   pub players: store.Table<Text, Player> = store.Table(),
   pub matches: store.Table<Text, Match, store.InMemory, MatchIndexes> = store.Table(),
+  pub lineups: store.Table<(Text, Text), Lineup> = store.Table(),  // by match and team
 }
 
 pub State is store.Tables
@@ -59,6 +61,10 @@ pub fn State.teams_of(self, club: Str) -> List<(Text, Team)> {
   @teams.all_with_key(it => it.club, club).to_list()
 }
 
+pub fn State.has_player(self, club: Str, player_id: Str, from: time.Date) -> Bool {
+  @players.get(player_id) is some(player) and player.registration.has_ties_to(club, from)
+}
+
 pub fn State.has_matches(self, team: Str) -> Bool {
   @matches.all_by(it => it.team).under(team).limit(1).count() > 0
 }
@@ -68,7 +74,7 @@ pub State is saved_state.Stored {
 
   fn rules(before: State, after: State, edit tx: Tx) {
     // A new table won't compile until it's listed here.
-    State { clubs, coaches, rules_by_season, teams, players, matches } = after
+    State { clubs, coaches, rules_by_season, teams, players, matches, lineups } = after
 
     records_untouched = clubs.all_changes(before.clubs, (_, _, _) => false)
       and coaches.all_changes(before.coaches, (_, _, _) => false)
@@ -76,10 +82,19 @@ pub State is saved_state.Stored {
       and teams.all_changes(before.teams, (_, _, _) => false)
       and players.all_changes(before.players, (_, _, _) => false)
       and matches.all_changes(before.matches, (_, _, _) => false)
+    is_registrar = tx.role >= registrar_role
     tx.guard_rule(
       "only the registrar changes the federation's records",
-      tx.role >= registrar_role or records_untouched,
+      is_registrar or records_untouched,
     )
+
+    own_lineups = lineups.all_changes(before.lineups, ((_, team), _, _) => {
+      before.coaches.get(tx.user_id) is some(club) and before.teams.get(team)?.club == club
+    })
+
+    kept_own_lineups =
+      tx.keeps_rule("a coach changes only their own club's lineups", is_registrar or own_lineups)
+    proved require kept_own_lineups
 
     sheets_fit = matches.all_changes(before.matches, (_, old_match, new_match) => {
       new_match?.status is not some(:played(_))

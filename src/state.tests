@@ -8,6 +8,9 @@ fn match_that_is(status: fixture.Status) -> Match {
 
 fn is_allowed(user_id: Str, make_edit: fn(edit State)) -> Bool {
   var before = State {}
+  before.teams.put("gog-1", samples.team_of("gog"))
+  before.coaches.put("ann", "gog")
+  before.coaches.put("bo", "ajax")
   before.matches.put("off", match_that_is(:postponed))
   before.matches.put("on", match_that_is(:scheduled))
   role = if user_id == "registrar" { registrar_role } else { 0 }
@@ -21,9 +24,9 @@ test "only the registrar changes the federation's records" {
   user = each("registrar", "ann", "")
   may = user == "registrar"
   expect is_allowed(user, state => state.clubs.put("gog", Club { name: "GOG" })) == may
-  expect is_allowed(user, state => state.coaches.put("ann", "gog")) == may
+  expect is_allowed(user, state => state.coaches.put("ann", "ajax")) == may
   expect is_allowed(user, state => state.rules_by_season.put(2026, samples.standard_rules())) == may
-  expect is_allowed(user, state => state.teams.put("gog-1", samples.team_of("gog"))) == may
+  expect is_allowed(user, state => state.teams.put("gog-2", samples.team_of("gog"))) == may
   expect is_allowed(user, state => state.players.put("ida", samples.player("gog"))) == may
   expect is_allowed(user, state => state.matches.remove("on")) == may
 }
@@ -32,4 +35,10 @@ test "only a scheduled match can become a played one" {
   played = match_that_is(:played(fixture.Sheet { home: [], away: [] }))
   id = each("on", "off", "new")
   expect is_allowed("registrar", state => state.matches.put(id, played)) == (id == "on")
+}
+
+test "a coach changes only their own club's lineups" {
+  user = each("registrar", "ann", "bo", "")
+  is_saved = is_allowed(user, state => state.lineups.put(("on", "gog-1"), Lineup { players: [] }))
+  expect is_saved == (user == "registrar" or user == "ann")
 }

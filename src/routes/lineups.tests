@@ -1,0 +1,57 @@
+import server/scenarios
+import /src/scenes { add_player, appoint_coach, save, schedule, set_up_federation, with_server }
+
+with scenarios
+
+const lineup = "/matches/saturday/lineups/gog-2"
+
+// Ann coaches gog, whose second team plays on Saturday. Ida is a senior there.
+fn before_saturday(scene: fn(scenarios.TestClient, scenarios.TestClient)) {
+  with_server(() => {
+    registrar = set_up_federation()
+    add_player(registrar, "ida", "gog")
+    schedule(registrar, "saturday", "gog-2", "2027-03-06T14:00")
+    scene(registrar, appoint_coach(registrar, "ann", "gog"))
+  })
+}
+
+test "a coach gets each player's verdict, and a fresh one on reading it again" {
+  before_saturday((registrar, ann) => {
+    add_player(registrar, "mie", "gog", born: "2012-04-04")
+    verdicts = save(ann, lineup, `{"players":["ida","mie"]}`)
+    expect verdicts.json_at("all_eligible") == "false"
+    expect verdicts.json_at("players.0.eligible") == "true"
+    expect verdicts.json_at("players.1.reasons") == `["too_young"]`
+
+    _ = save(registrar, "/players/mie", `{"name":"Mie","born":"2002-04-04","gender":"female"}`)
+    expect ann.get(lineup).json_at("all_eligible") == "true"
+  })
+}
+
+test "a lineup tells nothing about another club's player, or one who has left" {
+  before_saturday((registrar, ann) => {
+    unknown = save(ann, lineup, `{"players":["liv"]}`).body
+    add_player(registrar, "liv", each("ajax", "gog"), born: "2012-04-04")
+    _ = save(registrar, "/players/liv/licenses/2027-03-06", `{"club":"ajax"}`)
+    expect ann.get(lineup).body == unknown
+  })
+}
+
+test "only the club's own coach can submit or read its lineup" {
+  before_saturday((registrar, ann) => {
+    _ = save(ann, lineup, `{"players":["ida"]}`)
+    bo = appoint_coach(registrar, "bo", "ajax")
+    expect bo.get(lineup).status() == 403 and bo.put(lineup, `{"players":[]}`).status() == 403
+    expect ann.put("/matches/saturday/lineups/gog-1", `{"players":[]}`).status() == 404
+  })
+}
+
+test "a lineup follows its match through a postponement" {
+  before_saturday((registrar, ann) => {
+    _ = save(ann, lineup, `{"players":["ida"]}`)
+    schedule(registrar, "saturday", "gog-2", "2027-03-06T14:00", "postponed")
+    expect ann.get(lineup).text_at("error") == "not_scheduled"
+    schedule(registrar, "saturday", "gog-2", "2027-03-20T14:00")
+    expect ann.get(lineup).text_at("starts") == "2027-03-20T14:00"
+  })
+}
