@@ -1,12 +1,14 @@
 // Whether a player may appear for a team. No verdict is ever stored, so none can be out of date.
 import time { Date }
 import ./player { Player }
-import ./rulebook { Rulebook, Rules, age_in, season_of }
+import ./rulebook { Bar, Rulebook, Rules, age_in, season_of }
 import ./team { Team }
 import ./wall_time { WallTime }
 
+pub data Appearance { match_id: Text, team_id: Text, team: Team, starts: WallTime }
+
 // All that a verdict depends on about one player.
-pub data Career { player: Player }
+pub data Career { player: Player, appearances: List<Appearance> = [] }
 
 pub type Reason =
   | not_in_club
@@ -16,6 +18,7 @@ pub type Reason =
   | too_young
   | too_old
   | transfer_wait
+  | played_for_stronger_team
 
 // Returns everything that keeps the player out of a match that starts at this time.
 pub fn Career.reasons(self, rulebook: Rulebook, team: Team, at: WallTime) -> List<Reason> {
@@ -38,7 +41,29 @@ pub fn Career.reasons(self, rulebook: Rulebook, team: Team, at: WallTime) -> Lis
     found.push(:transfer_wait)
   }
 
+  if @is_barred(rules.stronger_team_bar, team, at) { found.push(:played_for_stronger_team) }
+
   found
+}
+
+// An appearance counts whether or not the player was eligible for it.
+fn Career.is_barred(self, bar: Bar, team: Team, at: WallTime) -> Bool {
+  claim result == (stronger_matches(self, bar, team, at) >= bar.matches)
+
+  // Nobody is barred for good, or by a match that comes later.
+  claim if result {
+    any it in @appearances {
+      it.starts < at and at.date.day_number() < it.starts.date.day_number() + bar.within_days
+    }
+  }
+
+  recent = @appearances.count(appearance => {
+    appearance.starts < at
+      and time.days_between(appearance.starts.date, at.date) < bar.within_days
+      and appearance.team.is_stronger_than(team)
+  })
+
+  recent >= bar.matches
 }
 
 table admits(category: team.Category, gender: player.Gender) -> Bool {
@@ -57,6 +82,20 @@ spec fn may_play(career: Career, rules: Rules, team: Team, at: WallTime) -> Bool
     and registration.has_waited(rules.transfer_wait_days, at.date)
     and not shut_out
     and is_of_age(person.born, rules, team, at.date)
+    and stronger_matches(career, rules.stronger_team_bar, team, at)
+      < rules.stronger_team_bar.matches
+}
+
+spec fn stronger_matches(career: Career, bar: Bar, team: Team, at: WallTime) -> Int {
+  first_day = at.date.day_number() - bar.within_days + 1
+  career.appearances.count(it => {
+    it.team.rank < team.rank
+      and it.team.club == team.club
+      and it.team.age_group == team.age_group
+      and it.team.category == team.category
+      and first_day <= it.starts.date.day_number()
+      and it.starts < at
+  })
 }
 
 spec fn is_of_age(born: Date, rules: Rules, team: Team, date: Date) -> Bool {

@@ -64,3 +64,24 @@ test "nobody is cleared where there are no rules" {
   expect ida().verdict(team_of("gog", age_group: "u16")) == [:no_rules]
   expect ida().reasons(Rulebook { editions: [] }, team_of("gog"), at(saturday)) == [:no_rules]
 }
+
+fn after_playing(team: Team, starts: [Str]) -> Career {
+  appearances = starts.map(it => Appearance { match_id: it, team_id: "t", team, starts: at(it) })
+  Career { ..ida(), appearances }
+}
+
+test "two matches for a stronger team bar the weaker ones, until the first is three weeks old" {
+  career = after_playing(team_of("gog", 2), ["2027-02-20T14:00", "2027-02-27T14:00"])
+  third = team_of("gog", 3)
+  expect career.verdict(third, each("2027-02-27T12:00", "2027-03-13T00:00")) == []
+  expect career.verdict(third, each("2027-02-27T16:00", "2027-03-12T23:59"))
+    == [:played_for_stronger_team]
+  expect career.verdict(team_of("gog", each(1, 2))) == []
+}
+
+test "matches for another club, age group or category bar nothing" {
+  other =
+    each(team_of("ajax"), team_of("gog", 1, "u15"), Team { ..team_of("gog"), category: :mixed })
+  career = after_playing(other, ["2027-02-20T14:00", "2027-02-27T14:00"])
+  expect career.verdict(team_of("gog", 2)) == []
+}

@@ -27,3 +27,9 @@ pub fn Match.is_on(self) -> Bool {
 pub fn Match.players(self) -> List<Id> {
   if @status is :played(sheet) { sheet.home + sheet.away } else { [] }
 }
+
+// Returns none unless the player is on the sheet.
+pub fn Match.team_of(self, player: Str) -> Str? {
+  :played(sheet) = @status else return none
+  if sheet.home.has(player) { @home } else if sheet.away.has(player) { @away } else { none }
+}

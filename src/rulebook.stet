@@ -18,10 +18,17 @@ pub type Age = Int where 0 <= it <= 150
 pub data AgeLimits is Json { min_age: Age? = none, max_age: Age? = none }
   where (min_age else 0) <= (max_age else 150), "min_age can't be above max_age"
 
+pub type MatchCount = Int where 1 <= it
+
+// A player is barred from a team while they've played this many matches for the club's stronger
+// teams within this many days, of which the day of the match is the last.
+pub data Bar is Json { matches: MatchCount, within_days: Size }
+
 pub data Rules is Json {
   age_groups: Map<Id, AgeLimits>,
   // A transferred player may play this many days after their new license begins.
   transfer_wait_days: Size,
+  stronger_team_bar: Bar,
 }
 
 // A season's rules stay in force until a later season has its own.
@@ -42,4 +49,11 @@ pub fn Rulebook.rules_for(self, season: Int) -> read Rules? {
 
   edition = try @editions.last_where(edition => edition.season <= season)
   edition.rules
+}
+
+// How many days back any season's bar can look.
+pub fn Rulebook.longest_window(self) -> Size {
+  claim @editions.all(edition => edition.rules.stronger_team_bar.within_days <= result)
+
+  @editions.map(edition => edition.rules.stronger_team_bar.within_days).max() else 0
 }

@@ -3,7 +3,7 @@ import time
 import ./names { Id }
 import ./player { Person, Player }
 import ./registration { License, Registration }
-import ./rulebook { AgeLimits, Edition, Rulebook, Rules }
+import ./rulebook { AgeLimits, Bar, Edition, Rulebook, Rules }
 import ./team { Rank, Team }
 import ./wall_time { WallTime }
 
@@ -27,7 +27,11 @@ pub fn standard_rules() -> Rules {
   var age_groups = Map<Id, AgeLimits>()
   age_groups["u15"] = AgeLimits { max_age: 14 }
   age_groups["senior"] = AgeLimits { min_age: 16 }
-  Rules { age_groups, transfer_wait_days: 14 }
+  Rules {
+    age_groups,
+    transfer_wait_days: 14,
+    stronger_team_bar: Bar { matches: 2, within_days: 21 },
+  }
 }
 
 pub fn rulebook_of(rules: Rules) -> Rulebook {

@@ -22,6 +22,7 @@ pub TeamIndexes is store.Indexes<Text, Team> {
 
 pub data MatchIndexes {
   team: store.Index<(Text, WallTime)>,
+  player: store.Index<(Text, WallTime)>,
   // A match that was entered twice would serve two matches of a suspension.
   booking: store.Index<(Text, WallTime)>,
 }
@@ -32,6 +33,8 @@ pub MatchIndexes is store.Indexes<Text, Match> {
       @team.add((team, game.starts))
       if game.is_on() { @booking.add_unique((team, game.starts)) }
     }
+
+    for player in game.players() { @player.add((player, game.starts)) }
   }
 }
 

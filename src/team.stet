@@ -8,3 +8,10 @@ pub type Category = women | men | mixed
 pub type Rank = Int where 1 <= it
 
 pub data Team is Json { club: Id, name: Name, age_group: Id, category: Category, rank: Rank }
+
+pub fn Team.is_stronger_than(self, other: Team) -> Bool {
+  @club == other.club
+    and @age_group == other.age_group
+    and @category == other.category
+    and @rank < other.rank
+}

@@ -47,7 +47,7 @@ fn verdicts(state: State, side: Side, players: [Id]) -> Verdicts {
       return PlayerVerdict { player, name: none, eligible: false, reasons: [:not_in_club] }
     }
 
-    career = careers.load(state, player)
+    career = careers.load(state, rulebook, player, side.starts)
     reasons = career.reasons(rulebook, side.team, side.starts)
     PlayerVerdict { player, name: career.player.person.name, eligible: reasons.is_empty(), reasons }
   })

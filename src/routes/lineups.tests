@@ -55,3 +55,14 @@ test "a lineup follows its match through a postponement" {
     expect ann.get(lineup).text_at("starts") == "2027-03-20T14:00"
   })
 }
+
+test "a second match for the first team bars a player from the second, at home or away" {
+  before_saturday((registrar, ann) => {
+    _ = scenes.play(registrar, "m1", "gog-1", "2027-02-14T00:00", ["ida"])
+    expect save(ann, lineup, `{"players":["ida"]}`).json_at("all_eligible") == "true"
+
+    _ = save(registrar, "/matches/m2", scenes.match_json("ajax-1", "gog-1", "2027-02-27T14:00"))
+    _ = save(registrar, "/matches/m2/sheet", `{"home":[],"away":["ida"]}`)
+    expect ann.get(lineup).json_at("players.0.reasons") == `["played_for_stronger_team"]`
+  })
+}
