@@ -2,18 +2,20 @@
 import time { Date }
 import ./player { Player }
 import ./rulebook { Bar, Rulebook, Rules, age_in, season_of }
+import ./suspension { Term }
 import ./team { Team }
 import ./wall_time { WallTime }
 
 pub data Appearance { match_id: Text, team_id: Text, team: Team, starts: WallTime }
 
 // All that a verdict depends on about one player.
-pub data Career { player: Player, appearances: List<Appearance> = [] }
+pub data Career { player: Player, appearances: List<Appearance> = [], terms: List<Term> = [] }
 
 pub type Reason =
   | not_in_club
   | no_license
   | wrong_category
+  | suspended
   | no_rules
   | too_young
   | too_old
@@ -30,6 +32,7 @@ pub fn Career.reasons(self, rulebook: Rulebook, team: Team, at: WallTime) -> Lis
   if not registration.plays_for(team.club, at.date) { found.push(:not_in_club) }
   if not registration.is_licensed(at.date) { found.push(:no_license) }
   if not admits(team.category, person.gender) { found.push(:wrong_category) }
+  if @terms.any(term => term.matches_left(at) > 0) { found.push(:suspended) }
 
   season = season_of(at.date)
   rules = rulebook.rules_for(season) else return found + [:no_rules]
@@ -81,6 +84,7 @@ spec fn may_play(career: Career, rules: Rules, team: Team, at: WallTime) -> Bool
     and registration.has_valid_license(at.date)
     and registration.has_waited(rules.transfer_wait_days, at.date)
     and not shut_out
+    and career.terms.all(term => at < term.suspension.starts or is_served_by(term, at))
     and is_of_age(person.born, rules, team, at.date)
     and stronger_matches(career, rules.stronger_team_bar, team, at)
       < rules.stronger_team_bar.matches
@@ -102,4 +106,8 @@ spec fn is_of_age(born: Date, rules: Rules, team: Team, date: Date) -> Bool {
   limits = rules.age_groups.get(team.age_group) else return false
   age = date.year - born.year - (if date.month <= 6 { 1 } else { 0 })
   (limits.min_age else age) <= age <= (limits.max_age else age)
+}
+
+spec fn is_served_by(term: Term, at: WallTime) -> Bool {
+  term.served.count(fixture => fixture.starts < at) >= term.suspension.matches
 }

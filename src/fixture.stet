@@ -29,7 +29,7 @@ pub fn Match.players(self) -> List<Id> {
 }
 
 // Returns none unless the player is on the sheet.
-pub fn Match.team_of(self, player: Str) -> Str? {
+pub fn Match.team_of(self, player: Id) -> Str? {
   :played(sheet) = @status else return none
   if sheet.home.has(player) { @home } else if sheet.away.has(player) { @away } else { none }
 }

@@ -15,6 +15,7 @@ import ./routes/matches
 import ./routes/players
 import ./routes/seasons
 import ./routes/sheets
+import ./routes/suspensions
 import ./routes/teams
 import ./state { database, registrar_role }
 
@@ -28,6 +29,7 @@ fn add_routes(edit router: http.Router<Text>) {
   matches.add_routes(edit router)
   sheets.add_routes(edit router)
   lineups.add_routes(edit router)
+  suspensions.add_routes(edit router)
   router.health("/healthz", () => true)
 }
 

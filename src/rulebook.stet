@@ -18,7 +18,7 @@ pub type Age = Int where 0 <= it <= 150
 pub data AgeLimits is Json { min_age: Age? = none, max_age: Age? = none }
   where (min_age else 0) <= (max_age else 150), "min_age can't be above max_age"
 
-pub type MatchCount = Int where 1 <= it
+pub type MatchCount = Int where 1 <= it <= 10_000  // more than any career has
 
 // A player is barred from a team while they've played this many matches for the club's stronger
 // teams within this many days, of which the day of the match is the last.

@@ -98,3 +98,11 @@ pub fn appoint_coach(registrar: TestClient, name: Str, club: Str) -> TestClient 
   _ = save(registrar, "/coaches/{name}", json.object().put("club", club).finish())
   coach
 }
+
+pub fn suspension_json(team: Str, starts: Str, matches: Int) -> Text {
+  json.object().put("team", team).put("starts", starts).put("matches", matches).finish()
+}
+
+pub fn suspend(registrar: TestClient, player: Str, team: Str, starts: Str, matches: Int) -> Reply {
+  save(registrar, "/players/{player}/suspensions/red-card", suspension_json(team, starts, matches))
+}

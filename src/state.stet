@@ -6,6 +6,7 @@ import ./fixture { Match, Players }
 import ./names { Name }
 import ./player { Player }
 import ./rulebook { Edition, Rulebook, Rules }
+import ./suspension { Suspension }
 import ./team { Team }
 import ./wall_time { WallTime }
 
@@ -45,7 +46,8 @@ pub type State {
   pub teams: store.Table<Text, Team, store.InMemory, TeamIndexes> = store.Table(),
   pub players: store.Table<Text, Player> = store.Table(),
   pub matches: store.Table<Text, Match, store.InMemory, MatchIndexes> = store.Table(),
-  pub lineups: store.Table<(Text, Text), Lineup> = store.Table(),  // by match and team
+  pub lineups: store.Table<(Text, Text), Lineup> = store.Table(),          // by match and team
+  pub suspensions: store.Table<(Text, Text), Suspension> = store.Table(),  // by player and id
 }
 
 pub State is store.Tables
@@ -77,7 +79,7 @@ pub State is saved_state.Stored {
 
   fn rules(before: State, after: State, edit tx: Tx) {
     // A new table won't compile until it's listed here.
-    State { clubs, coaches, rules_by_season, teams, players, matches, lineups } = after
+    State { clubs, coaches, rules_by_season, teams, players, matches, lineups, suspensions } = after
 
     records_untouched = clubs.all_changes(before.clubs, (_, _, _) => false)
       and coaches.all_changes(before.coaches, (_, _, _) => false)
@@ -85,6 +87,7 @@ pub State is saved_state.Stored {
       and teams.all_changes(before.teams, (_, _, _) => false)
       and players.all_changes(before.players, (_, _, _) => false)
       and matches.all_changes(before.matches, (_, _, _) => false)
+      and suspensions.all_changes(before.suspensions, (_, _, _) => false)
     is_registrar = tx.role >= registrar_role
     tx.guard_rule(
       "only the registrar changes the federation's records",

@@ -22,6 +22,7 @@ fn is_allowed(user_id: Str, make_edit: fn(edit State)) -> Bool {
 
 test "only the registrar changes the federation's records" {
   user = each("registrar", "ann", "")
+  ban = Suspension { team: "gog-1", starts: wall_time.earliest, matches: 1 }
   may = user == "registrar"
   expect is_allowed(user, state => state.clubs.put("gog", Club { name: "GOG" })) == may
   expect is_allowed(user, state => state.coaches.put("ann", "ajax")) == may
@@ -29,6 +30,7 @@ test "only the registrar changes the federation's records" {
   expect is_allowed(user, state => state.teams.put("gog-2", samples.team_of("gog"))) == may
   expect is_allowed(user, state => state.players.put("ida", samples.player("gog"))) == may
   expect is_allowed(user, state => state.matches.remove("on")) == may
+  expect is_allowed(user, state => state.suspensions.put(("ida", "red-card"), ban)) == may
 }
 
 test "only a scheduled match can become a played one" {

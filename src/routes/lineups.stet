@@ -36,7 +36,14 @@ fn find_side(state: State, viewer: Viewer, match_id: Str, team_id: Str) -> Side 
   Side { team, starts: game.starts }
 }
 
-data PlayerVerdict is Json { player: Text, name: Text?, eligible: Bool, reasons: List<Reason> }
+data PlayerVerdict is Json {
+  player: Text,
+  name: Text? = none,
+  eligible: Bool,
+  reasons: List<Reason>,
+  matches_to_serve: Int? = none,
+}
+
 data Verdicts is Json { starts: WallTime, all_eligible: Bool, players: List<PlayerVerdict> }
 
 fn verdicts(state: State, side: Side, players: [Id]) -> Verdicts {
@@ -44,12 +51,19 @@ fn verdicts(state: State, side: Side, players: [Id]) -> Verdicts {
   judged = players.map(player => {
     // A coach can type any id, so another club's player looks the same as one who doesn't exist.
     if not state.has_player(side.team.club, player, side.starts.date) {
-      return PlayerVerdict { player, name: none, eligible: false, reasons: [:not_in_club] }
+      return PlayerVerdict { player, eligible: false, reasons: [:not_in_club] }
     }
 
     career = careers.load(state, rulebook, player, side.starts)
     reasons = career.reasons(rulebook, side.team, side.starts)
-    PlayerVerdict { player, name: career.player.person.name, eligible: reasons.is_empty(), reasons }
+    matches_left = career.terms.sum(term => term.matches_left(side.starts))
+    PlayerVerdict {
+      player,
+      name: career.player.person.name,
+      eligible: reasons.is_empty(),
+      reasons,
+      matches_to_serve: if matches_left > 0 { matches_left } else { none },
+    }
   })
 
   Verdicts { starts: side.starts, all_eligible: judged.all(it => it.eligible), players: judged }

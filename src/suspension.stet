@@ -1,0 +1,127 @@
+// How suspensions are served: one after another, each in the matches of one team.
+import ./fixture { Match }
+import ./names { Id }
+import ./rulebook { MatchCount }
+import ./wall_time { WallTime }
+
+// It applies to every match from `starts` on, whatever the team, until `team` has played `matches`
+// without the player.
+pub data Suspension { team: Id, starts: WallTime, matches: MatchCount }
+
+pub type Outcome = sat_out | took_part | still_to_play | off
+
+// One of the serving team's matches, as it concerns the suspended player.
+pub data Fixture { id: Text, starts: WallTime, outcome: Outcome }
+
+pub fn fixture_for(player: Id, id: Str, game: Match) -> Fixture {
+  claim result.starts == game.starts
+  claim (result.outcome is :sat_out)
+    == (game.status is :played(_) and not game.players().has(player))
+  claim if game.status is :postponed | :canceled { result.outcome is :off }
+
+  outcome: Outcome = match game.status {
+    :played(_) => if game.team_of(player) is none { :sat_out } else { :took_part }
+    :scheduled => :still_to_play
+    :postponed | :canceled => :off
+  }
+
+  Fixture { id, starts: game.starts, outcome }
+}
+
+// A suspension, and its team's matches in the order of their starts.
+pub data Sentence { id: Text, suspension: Suspension, fixtures: List<Fixture> }
+
+// A suspension, and the matches in which it has been served.
+pub data Term { id: Text, suspension: Suspension, served: List<Fixture> }
+
+// How many matches the player still has to sit out at this time.
+pub fn Term.matches_left(self, at: WallTime) -> Int {
+  if at < @suspension.starts { return 0 }
+  @suspension.matches - @served.count(fixture => fixture.starts < at)
+}
+
+// Which matches are free to serve a suspension, once those before it have taken theirs.
+type Turn = first | after(WallTime) | waiting
+
+fn Turn.is_free(self, starts: WallTime) -> Bool {
+  match self {
+    :first => true
+    :after(last) => last < starts
+    :waiting => false
+  }
+}
+
+// Serves the sentences in the order given.
+pub fn serve(sentences: [Sentence]) -> List<Term> {
+  claim result.size == sentences.size
+  claim every i in 0..sentences.size { result[i].suspension == sentences[i].suspension }
+
+  // Nobody is let off before they've sat out that many matches that were really played.
+  claim every i in 0..sentences.size {
+    every at: WallTime {
+      result[i].served.count(it => it.starts < at) <= sentences[i].sat_out_by(at)
+    }
+  }
+
+  // The first suspension is credited with every such match, until it has enough.
+  claim if sentences.size > 0 { is_credited_in_full(result[0].served, sentences[0]) }
+
+  // No match serves two suspensions.
+  claim are_consecutive(result)
+
+  var terms = List<Term>(), turn = Turn.first
+  for sentence in sentences {
+    invariant if terms.is_empty() {
+      turn is :first
+    } else {
+      is_credited_in_full(terms[0].served, sentences[0])
+    }
+
+    invariant every term in terms {
+      every it in term.served { not turn.is_free(it.starts) }
+    }
+
+    served = serving_matches(sentence, turn)
+    turn = match served.max_by(fixture => fixture.starts) {
+      some(last) if served.size == sentence.suspension.matches => :after(last.starts)
+      else => :waiting
+    }
+
+    terms.push(Term { id: sentence.id, suspension: sentence.suspension, served })
+  }
+
+  terms
+}
+
+fn serving_matches(sentence: Sentence, turn: Turn) -> List<Fixture> {
+  claim if turn is :first { is_credited_in_full(result, sentence) }
+
+  Sentence { suspension, fixtures, .. } = sentence
+  counted = fixtures.filter(fixture => {
+    turn.is_free(fixture.starts)
+      and suspension.starts <= fixture.starts
+      and fixture.outcome is :sat_out
+  })
+
+  copy counted.first_items(suspension.matches)
+}
+
+// How many matches the team had played without the player by this time, since the suspension began.
+spec fn Sentence.sat_out_by(self, at: WallTime) -> Int {
+  @fixtures.count(it => it.outcome is :sat_out and @suspension.starts <= it.starts < at)
+}
+
+spec fn is_credited_in_full(served: [Fixture], sentence: Sentence) -> Bool {
+  sat_out = sentence.fixtures.count(
+    it => it.outcome is :sat_out and sentence.suspension.starts <= it.starts
+  )
+  served.size == min(sentence.suspension.matches, sat_out)
+}
+
+spec fn are_consecutive(terms: [Term]) -> Bool {
+  every later in 0..terms.size {
+    every earlier in 0..later {
+      terms[earlier].served.all(one => terms[later].served.all(other => one.starts < other.starts))
+    }
+  }
+}
