@@ -9,10 +9,9 @@ import ./wall_time { WallTime }
 // Returns a career that can be judged at `from` or any later time. It leaves out the appearances
 // that are too old to matter by then.
 pub fn load(state: State, rulebook: Rulebook, player_id: Id, from: WallTime) -> Career {
-  player = state.players.get(player_id) else panic("players are never removed")
   since = from.date.plus_days(-rulebook.longest_window()) else wall_time.earliest.date
   Career {
-    player,
+    player: state.player(player_id),
     appearances: appearances_since(state, player_id, WallTime { date: since }),
     terms: suspension.serve(sentences(state, player_id)),
   }

@@ -9,6 +9,8 @@ pub fn season_of(date: time.Date) -> Int {
   if date.month >= 7 { date.year } else { date.year - 1 }
 }
 
+pub fn first_day_of(season: Int) -> time.Date? { time.Date.of(season, 7, 1) }
+
 // The age that a player reaches in the year in which the season begins. A whole year group so moves
 // up together, and nobody outgrows their team in the middle of a season.
 pub fn age_in(season: Int, born: time.Date) -> Int { season - born.year }

@@ -59,8 +59,12 @@ pub fn State.rulebook(self) -> Rulebook {
   Rulebook { editions }
 }
 
-// For an id that's stored in another row.
+// These two are for an id that's known to exist, such as one that's stored in another row.
 pub fn State.team(self, id: Str) -> Team { @teams.get(id) else panic("teams are never removed") }
+
+pub fn State.player(self, id: Str) -> Player {
+  @players.get(id) else panic("players are never removed")
+}
 
 pub fn State.teams_of(self, club: Str) -> List<(Text, Team)> {
   @teams.all_with_key(it => it.club, club).to_list()

@@ -31,6 +31,24 @@ pub fn fixture_for(player: Id, id: Str, game: Match) -> Fixture {
 // A suspension, and its team's matches in the order of their starts.
 pub data Sentence { id: Text, suspension: Suspension, fixtures: List<Fixture> }
 
+// Supposes that the player sits out each scheduled match.
+pub fn Sentence.as_planned(self) -> Sentence {
+  // A postponed match doesn't count toward an expected return either.
+  claim result.fixtures.size == @fixtures.size
+  claim every i in 0..@fixtures.size {
+    if @fixtures[i].outcome is :off { result.fixtures[i].outcome is :off }
+  }
+
+  fixtures = @fixtures.map(fixture => {
+    Fixture {
+      ..fixture,
+      outcome: if fixture.outcome is :still_to_play { :sat_out } else { fixture.outcome },
+    }
+  })
+
+  Sentence { ..self, fixtures }
+}
+
 // A suspension, and the matches in which it has been served.
 pub data Term { id: Text, suspension: Suspension, served: List<Fixture> }
 

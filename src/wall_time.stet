@@ -20,6 +20,12 @@ fn on(date: Date, clock: time.TimeOfDay) -> WallTime {
   WallTime { date, minute: clock.hour * 60 + clock.minute }
 }
 
+// Returns none at the end of the year 9999.
+pub fn WallTime.next_minute(self) -> WallTime? {
+  if MinuteOfDay.of(@minute + 1) is some(minute) { return WallTime { date: @date, minute } }
+  WallTime { date: try @date.plus_days(1) }
+}
+
 pub WallTime is Shown {
   fn text(self) -> Text {
     "{@date}T{(@minute / 60).zero_pad(2)}:{(@minute % 60).zero_pad(2)}"

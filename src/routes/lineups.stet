@@ -1,16 +1,15 @@
 // The routes by which a coach asks who may play. A lineup is saved without its verdicts, which are
 // worked out each time that it's read.
 import error
+import format
 import json { Json }
 import server/http { Request, Response, SignedIn }
 import server/verbs { Verbs }
 import /src/access { Viewer }
-import /src/careers
-import /src/eligibility { Reason }
 import /src/fixture { Players }
 import /src/names { Id }
 import /src/state { Lineup, State, database }
-import /src/team { Team }
+import /src/verdicts { Verdict, verdict_for }
 import /src/wall_time { WallTime }
 
 pub fn add_routes(edit router: http.Router<Text>) {
@@ -19,7 +18,7 @@ pub fn add_routes(edit router: http.Router<Text>) {
 }
 
 // One team's part in a match that's still to be played.
-data Side { team: Team, starts: WallTime }
+data Side { club: Text, team: Text, starts: WallTime }
 
 fn find_side(state: State, viewer: Viewer, match_id: Str, team_id: Str) -> Side {
   team = error.found(state.teams.get(team_id))
@@ -33,40 +32,27 @@ fn find_side(state: State, viewer: Viewer, match_id: Str, team_id: Str) -> Side 
     fail error.conflict("the match is postponed, canceled or already played", code: "not_scheduled")
   }
 
-  Side { team, starts: game.starts }
+  Side { club: team.club, team: team_id, starts: game.starts }
 }
 
-data PlayerVerdict is Json {
-  player: Text,
-  name: Text? = none,
-  eligible: Bool,
-  reasons: List<Reason>,
-  matches_to_serve: Int? = none,
-}
-
+data PlayerVerdict is Json { player: Text, name: Text?, verdict: format.Flat<Verdict> }
 data Verdicts is Json { starts: WallTime, all_eligible: Bool, players: List<PlayerVerdict> }
 
-fn verdicts(state: State, side: Side, players: [Id]) -> Verdicts {
+fn judge(state: State, side: Side, players: [Id]) -> Verdicts {
   rulebook = state.rulebook()
   judged = players.map(player => {
     // A coach can type any id, so another club's player looks the same as one who doesn't exist.
-    if not state.has_player(side.team.club, player, side.starts.date) {
-      return PlayerVerdict { player, eligible: false, reasons: [:not_in_club] }
+    if not state.has_player(side.club, player, side.starts.date) {
+      stranger = Verdict { eligible: false, reasons: [:not_in_club] }
+      return PlayerVerdict { player, name: none, verdict: format.Flat(stranger) }
     }
 
-    career = careers.load(state, rulebook, player, side.starts)
-    reasons = career.reasons(rulebook, side.team, side.starts)
-    matches_left = career.terms.sum(term => term.matches_left(side.starts))
-    PlayerVerdict {
-      player,
-      name: career.player.person.name,
-      eligible: reasons.is_empty(),
-      reasons,
-      matches_to_serve: if matches_left > 0 { matches_left } else { none },
-    }
+    verdict = verdict_for(state, rulebook, player, side.team, side.starts)
+    PlayerVerdict { player, name: state.player(player).person.name, verdict: format.Flat(verdict) }
   })
 
-  Verdicts { starts: side.starts, all_eligible: judged.all(it => it.eligible), players: judged }
+  all_eligible = judged.all(it => it.verdict.value.eligible)
+  Verdicts { starts: side.starts, all_eligible, players: judged }
 }
 
 data LineupInput is Json { players: Players }
@@ -81,13 +67,13 @@ fn submit_lineup(
   database.write(request, caller, (state, tx) => {
     side = find_side(state, access.writer_for(state, tx), id, team)
     state.lineups.put((id, team), Lineup { players: input.players })
-    http.json_of(200, verdicts(state, side, input.players))
+    http.json_of(200, judge(state, side, input.players))
   })
 }
 
 fn show_lineup(caller: SignedIn<Text>, request: Request, id: Id, team: Id) -> Verdicts {
   database.read(request, state => {
     side = find_side(state, access.viewer_for(state, caller), id, team)
-    verdicts(state, side, error.found(state.lineups.get((id, team))).players)
+    judge(state, side, error.found(state.lineups.get((id, team))).players)
   })
 }

@@ -66,3 +66,39 @@ test "a second match for the first team bars a player from the second, at home o
     expect ann.get(lineup).json_at("players.0.reasons") == `["played_for_stronger_team"]`
   })
 }
+
+test "a postponement puts a suspended player's return off by a match" {
+  before_saturday((registrar, ann) => {
+    _ = scenes.suspend(registrar, "ida", "gog-2", "2027-03-01T00:00", 2)
+    for day in [13, 20, 27] {
+      schedule(registrar, "march-{day}", "gog-2", "2027-03-{day}T14:00")
+    }
+
+    expect save(ann, lineup, `{"players":["ida"]}`).json_at("players.0.expected_return")
+      == `{"from":"2027-03-13T14:01","first_match":"march-20","starts":"2027-03-20T14:00"}`
+
+    schedule(registrar, "march-13", "gog-2", "2027-03-13T14:00", "postponed")
+    expect ann.get(lineup).text_at("players.0.expected_return.first_match") == "march-27"
+
+    // The calendar now has too few matches to tell.
+    for day in [20, 27] {
+      schedule(registrar, "march-{day}", "gog-2", "2027-03-{day}T14:00", "canceled")
+    }
+
+    expect not ann.get(lineup).contains("expected_return")
+  })
+}
+
+test "a player is expected for Saturday, but not cleared, until Wednesday's match is played" {
+  before_saturday((registrar, ann) => {
+    _ = scenes.suspend(registrar, "ida", "gog-1", "2027-03-01T00:00", 1)
+    schedule(registrar, "wednesday", "gog-1", "2027-03-03T19:00")
+    verdicts = save(ann, lineup, `{"players":["ida"]}`)
+    expect verdicts.json_at("players.0.eligible") == "false"
+    expect verdicts.text_at("players.0.expected_return.first_match") == "saturday"
+
+    scenarios.wait(72h)
+    _ = scenes.record_sheet(registrar, "wednesday", [])
+    expect ann.get(lineup).json_at("players.0.eligible") == "true"
+  })
+}

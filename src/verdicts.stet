@@ -1,0 +1,60 @@
+// What a coach is told about one player and one team.
+import json { Json }
+import ./careers
+import ./eligibility { Career, Reason }
+import ./forecast
+import ./names { Id }
+import ./rulebook { Rulebook }
+import ./state { State }
+import ./wall_time { WallTime }
+
+// `from` is the earliest start of a match that the player could be in. The other two are about the
+// first such match in the team's calendar, if it has one.
+pub data Return is Json { from: WallTime, first_match: Text? = none, starts: WallTime? = none }
+
+pub data Verdict is Json {
+  eligible: Bool,
+  reasons: List<Reason>,
+  matches_to_serve: Int? = none,
+  expected_return: Return? = none,
+}
+
+pub fn verdict_for(
+  state: State,
+  rulebook: Rulebook,
+  player: Id,
+  team_id: Str,
+  at: WallTime,
+) -> Verdict {
+  career = careers.load(state, rulebook, player, at)
+  reasons = career.reasons(rulebook, state.team(team_id), at)
+  if reasons.is_empty() { return Verdict { eligible: true, reasons } }
+
+  matches_left = career.terms.sum(term => term.matches_left(at))
+  planned = forecast.as_planned(career, careers.sentences(state, player))
+  Verdict {
+    eligible: false,
+    reasons,
+    matches_to_serve: if matches_left > 0 { matches_left } else { none },
+    expected_return: expected_return(state, rulebook, planned, team_id, at),
+  }
+}
+
+fn expected_return(
+  state: State,
+  rulebook: Rulebook,
+  planned: Career,
+  team_id: Str,
+  at: WallTime,
+) -> Return? {
+  team = state.team(team_id)
+  from = try forecast.earliest_return(planned, rulebook, team, at)
+  for row in state.matches.all_by(it => it.team).under(team_id).from((team_id, from)) {
+    game = row.value()
+    if game.status is :scheduled and planned.reasons(rulebook, team, game.starts).is_empty() {
+      return Return { from, first_match: row.key(), starts: game.starts }
+    }
+  }
+
+  Return { from }
+}
