@@ -3,7 +3,7 @@ import time
 import server/saved_state { Tx }
 import server/store
 import ./fixture { Match, Players }
-import ./names { Name }
+import ./names { Id, Name }
 import ./player { Player }
 import ./rulebook { Edition, Rulebook, Rules }
 import ./suspension { Suspension }
@@ -39,6 +39,12 @@ pub MatchIndexes is store.Indexes<Text, Match> {
   }
 }
 
+pub data SuspensionIndexes { team: store.Index<Text> }
+
+pub SuspensionIndexes is store.Indexes<(Text, Text), Suspension> {
+  fn add_keys(edit self, _key: (Text, Text), suspension: Suspension) { @team.add(suspension.team) }
+}
+
 pub type State {
   pub clubs: store.Table<Text, Club> = store.Table(),
   pub coaches: store.Table<Text, Text> = store.Table(),  // each coach's club, by account id
@@ -46,8 +52,10 @@ pub type State {
   pub teams: store.Table<Text, Team, store.InMemory, TeamIndexes> = store.Table(),
   pub players: store.Table<Text, Player> = store.Table(),
   pub matches: store.Table<Text, Match, store.InMemory, MatchIndexes> = store.Table(),
-  pub lineups: store.Table<(Text, Text), Lineup> = store.Table(),          // by match and team
-  pub suspensions: store.Table<(Text, Text), Suspension> = store.Table(),  // by player and id
+  pub lineups: store.Table<(Text, Text), Lineup> = store.Table(),  // by match and team
+  // by player and id
+  pub suspensions: store.Table<(Text, Text), Suspension, store.InMemory, SuspensionIndexes> =
+    store.Table(),
 }
 
 pub State is store.Tables
@@ -72,6 +80,11 @@ pub fn State.teams_of(self, club: Str) -> List<(Text, Team)> {
 
 pub fn State.has_player(self, club: Str, player_id: Str, from: time.Date) -> Bool {
   @players.get(player_id) is some(player) and player.registration.has_ties_to(club, from)
+}
+
+// The players who have, or once had, a suspension to serve in this team's matches.
+pub fn State.suspended_in(self, team: Str) -> List<Id> {
+  @suspensions.all_with_key(it => it.team, team).keys().map(((player, _)) => Id(player))
 }
 
 pub fn State.has_matches(self, team: Str) -> Bool {

@@ -7,6 +7,7 @@ import server/http { Request, Response, Staff }
 import server/verbs { Verbs }
 import /src/names { Id, Name }
 import /src/player { Gender, Person, Player }
+import /src/recheck { ChangedVerdict }
 import /src/registration { Conflict, License, Loan, Registration }
 import /src/state { State, database }
 
@@ -122,7 +123,7 @@ fn remove_loan(registrar: Staff<Text>, request: Request, player: Id, from: Date)
 
 fn change_registration(
   edit state: State,
-  id: Str,
+  id: Id,
   change: fn(Registration) -> Registration fails Conflict | error.Error,
 ) -> Response {
   stored = error.found(state.players.get(id))
@@ -143,7 +144,9 @@ fn refusal(conflict: Conflict) -> error.Error {
   }
 }
 
-fn save_player(edit state: State, id: Str, player: Player) -> Response {
-  state.players.put(id, player)
-  http.json_of(200, view(id, player))
+data Rechecked is Json { player: format.Flat<PlayerView>, changed_verdicts: List<ChangedVerdict> }
+
+fn save_player(edit state: State, id: Id, player: Player) -> Response {
+  changed_verdicts = recheck.edit_player(edit state, id, draft => draft.players.put(id, player))
+  http.json_of(200, Rechecked { player: format.Flat(view(id, player)), changed_verdicts })
 }

@@ -5,6 +5,7 @@ import server/http { Request, Response, Staff }
 import server/verbs { Verbs }
 import /src/careers
 import /src/names { Id }
+import /src/recheck { ChangedVerdict }
 import /src/rulebook { MatchCount }
 import /src/state { State, database }
 import /src/suspension { Suspension }
@@ -58,20 +59,21 @@ fn save_suspension(
       fail error.conflict("the player has never been with that team's club", code: "not_in_club")
     }
 
-    state.suspensions.put((player, id), Suspension {
-      team: input.team,
-      starts: input.starts,
-      matches: input.matches,
-    })
-
-    http.json_of(200, view(state, player))
+    ban = Suspension { team: input.team, starts: input.starts, matches: input.matches }
+    change(edit state, player, draft => draft.suspensions.put((player, id), ban))
   })
 }
 
 fn lift_suspension(registrar: Staff<Text>, request: Request, player: Id, id: Id) -> Response {
   database.write(request, registrar, (state, _) => {
     _ = error.found(state.suspensions.get((player, id)))
-    state.suspensions.remove((player, id))
-    http.json_of(200, view(state, player))
+    change(edit state, player, draft => draft.suspensions.remove((player, id)))
   })
+}
+
+data Rechecked is Json { suspensions: List<SuspensionView>, changed_verdicts: List<ChangedVerdict> }
+
+fn change(edit state: State, player: Id, make_edit: fn(edit State)) -> Response {
+  changed_verdicts = recheck.edit_player(edit state, player, make_edit)
+  http.json_of(200, Rechecked { suspensions: view(state, player).suspensions, changed_verdicts })
 }
