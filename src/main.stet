@@ -10,6 +10,7 @@ import server/saved_state
 import ./routes/accounts
 import ./routes/clubs
 import ./routes/coaches
+import ./routes/eligible_teams
 import ./routes/lineups
 import ./routes/matches
 import ./routes/players
@@ -30,6 +31,7 @@ fn add_routes(edit router: http.Router<Text>) {
   sheets.add_routes(edit router)
   lineups.add_routes(edit router)
   suspensions.add_routes(edit router)
+  eligible_teams.add_routes(edit router)
   router.health("/healthz", () => true)
 }
 

@@ -98,6 +98,11 @@ pub fn Registration.plays_for(self, club: Str, date: Date) -> Bool {
   @license_on(date) is some(license) and license.club == club
 }
 
+// Every club that the player has a license or a loan with, on any date.
+pub fn Registration.clubs(self) -> List<Id> {
+  Set.of(@licenses.map(license => license.club) + @loans.map(loan => loan.club)).keys()
+}
+
 // Whether the player is registered or lent to the club on this date or any later one.
 pub fn Registration.has_ties_to(self, club: Str, from: Date) -> Bool {
   claim if @belongs_to(club, from) { result }

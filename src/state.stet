@@ -21,6 +21,14 @@ pub TeamIndexes is store.Indexes<Text, Team> {
   fn add_keys(edit self, _id: Text, team: Team) { @club.add(team.club) }
 }
 
+pub data PlayerIndexes { club: store.Index<Text> }
+
+pub PlayerIndexes is store.Indexes<Text, Player> {
+  fn add_keys(edit self, _id: Text, player: Player) {
+    for club in player.registration.clubs() { @club.add(club) }
+  }
+}
+
 pub data MatchIndexes {
   team: store.Index<(Text, WallTime)>,
   player: store.Index<(Text, WallTime)>,
@@ -50,7 +58,7 @@ pub type State {
   pub coaches: store.Table<Text, Text> = store.Table(),  // each coach's club, by account id
   pub rules_by_season: store.Table<time.Year, Rules> = store.Table(),
   pub teams: store.Table<Text, Team, store.InMemory, TeamIndexes> = store.Table(),
-  pub players: store.Table<Text, Player> = store.Table(),
+  pub players: store.Table<Text, Player, store.InMemory, PlayerIndexes> = store.Table(),
   pub matches: store.Table<Text, Match, store.InMemory, MatchIndexes> = store.Table(),
   pub lineups: store.Table<(Text, Text), Lineup> = store.Table(),  // by match and team
   // by player and id
@@ -76,6 +84,12 @@ pub fn State.player(self, id: Str) -> Player {
 
 pub fn State.teams_of(self, club: Str) -> List<(Text, Team)> {
   @teams.all_with_key(it => it.club, club).to_list()
+}
+
+// The players who are registered or lent to a club on this date or later.
+pub fn State.squad(self, club: Str, from: time.Date) -> List<Id> {
+  ever = @players.all_with_key(it => it.club, club).keys()
+  ever.filter(id => @has_player(club, id, from)).map(id => Id(id))
 }
 
 pub fn State.has_player(self, club: Str, player_id: Str, from: time.Date) -> Bool {

@@ -13,6 +13,7 @@ import /src/verdicts { Verdict, verdict_for }
 import /src/wall_time { WallTime }
 
 pub fn add_routes(edit router: http.Router<Text>) {
+  router.read("GET /matches/:id/squads/:team", show_squad)
   router.read("GET /matches/:id/lineups/:team", show_lineup)
   router.write("PUT /matches/:id/lineups/:team", submit_lineup)
 }
@@ -75,5 +76,13 @@ fn show_lineup(caller: SignedIn<Text>, request: Request, id: Id, team: Id) -> Ve
   database.read(request, state => {
     side = find_side(state, access.viewer_for(state, caller), id, team)
     judge(state, side, error.found(state.lineups.get((id, team))).players)
+  })
+}
+
+// The verdicts of all of the club's players, for a coach who has yet to pick a lineup.
+fn show_squad(caller: SignedIn<Text>, request: Request, id: Id, team: Id) -> Verdicts {
+  database.read(request, state => {
+    side = find_side(state, access.viewer_for(state, caller), id, team)
+    judge(state, side, state.squad(side.club, side.starts.date))
   })
 }

@@ -102,3 +102,15 @@ test "a player is expected for Saturday, but not cleared, until Wednesday's matc
     expect ann.get(lineup).json_at("players.0.eligible") == "true"
   })
 }
+
+test "a squad has the club's own players and those that it borrows" {
+  before_saturday((registrar, ann) => {
+    for player in ["liv", "sif"] { add_player(registrar, player, "ajax") }
+    _ = save(registrar, "/players/liv/loans/2027-03-06", `{"club":"gog","through":"2027-03-06"}`)
+    _ = save(registrar, "/players/sif/loans/2027-03-05", `{"club":"gog","through":"2027-03-05"}`)
+    squad = ann.get("/matches/saturday/squads/gog-2")
+    expect squad.int_at("players.size") == 2 and squad.text_at("players.1.player") == "liv"
+    expect squad.json_at("all_eligible") == "true"
+    expect ann.get("/matches/saturday/squads/ajax-2").status() == 403
+  })
+}

@@ -55,7 +55,7 @@ fn save_suspension(
   database.write(request, registrar, (state, _) => {
     registration = error.found(state.players.get(player)).registration
     team = error.check_field("team", state.teams.get(input.team), "isn't a known team")
-    if not registration.has_ties_to(team.club, wall_time.earliest.date) {
+    if not registration.clubs().has(team.club) {
       fail error.conflict("the player has never been with that team's club", code: "not_in_club")
     }
 
