@@ -18,6 +18,7 @@ import ./routes/seasons
 import ./routes/sheets
 import ./routes/suspensions
 import ./routes/teams
+import ./routes/violations
 import ./state { database, registrar_role }
 
 fn add_routes(edit router: http.Router<Text>) {
@@ -32,6 +33,7 @@ fn add_routes(edit router: http.Router<Text>) {
   lineups.add_routes(edit router)
   suspensions.add_routes(edit router)
   eligible_teams.add_routes(edit router)
+  violations.add_routes(edit router)
   router.health("/healthz", () => true)
 }
 

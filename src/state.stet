@@ -32,6 +32,7 @@ pub PlayerIndexes is store.Indexes<Text, Player> {
 pub data MatchIndexes {
   team: store.Index<(Text, WallTime)>,
   player: store.Index<(Text, WallTime)>,
+  played: store.Index<WallTime>,
   // A match that was entered twice would serve two matches of a suspension.
   booking: store.Index<(Text, WallTime)>,
 }
@@ -43,6 +44,7 @@ pub MatchIndexes is store.Indexes<Text, Match> {
       if game.is_on() { @booking.add_unique((team, game.starts)) }
     }
 
+    if game.status is :played(_) { @played.add(game.starts) }
     for player in game.players() { @player.add((player, game.starts)) }
   }
 }
