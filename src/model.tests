@@ -1,0 +1,124 @@
+// A slow, plain version of the rules, which shares no code with the real ones. Its world is two
+// clubs over ten weeks. Days count from 0, and a time is a number of minutes since day 0 began.
+
+pub const day = 24 * 60
+pub const last_day = 70
+pub const new_season_day = 16  // Day 0 is 15 June 2027.
+
+pub data Team { id: Text, club: Text, is_youth: Bool, rank: Int }
+pub data Rules { wait_days: Int, bar_matches: Int, bar_days: Int }
+pub data License { club: Text, from: Int, through: Int? }
+pub data Loan { club: Text, from: Int, through: Int }
+pub data Ban { team: Text, starts: Int, matches: Int }
+
+// Licenses and bans are in the order of their starts.
+pub data Player { id: Text, born: Int, licenses: List<License>, loan: Loan?, bans: List<Ban> }
+
+pub type Status = scheduled | postponed | canceled | played
+pub data Side { team: Team, players: List<Text> }
+pub data Match { id: Text, starts: Int, status: Status, sides: List<Side> }
+
+pub data World { old_rules: Rules, new_rules: Rules, players: List<Player>, matches: List<Match> }
+
+// Every time at which anything can change: midnight, a throw-off, and the minute after one.
+pub fn every_time() -> List<Int> {
+  var times = List<Int>()
+  for d in 0..=last_day {
+    for minute in [0, 720, 721, 960, 961] { times.push(d * day + minute) }
+  }
+
+  times
+}
+
+// The names of the reasons, in alphabetical order. If `is_forecast`, scheduled matches count as
+// played without the player.
+pub fn World.reasons(self, player: Player, team: Team, at: Int, is_forecast: Bool) -> List<Text> {
+  today = at / day
+  (season, rules) = if today < new_season_day { (2026, @old_rules) } else { (2027, @new_rules) }
+  var club = "", is_licensed = false, is_waiting = false
+  for license in player.licenses {
+    if license.from > today { break }
+    if club != "" and club != license.club and today < license.from + rules.wait_days {
+      is_waiting = true
+    }
+
+    club = license.club
+    is_licensed = today <= (license.through else today)
+  }
+
+  if player.loan is some(loan) and loan.from <= today <= loan.through { club = loan.club }
+
+  stronger = @matches.count(game => {
+    game.status is :played
+      and game.starts < at
+      and game.starts / day > today - rules.bar_days
+      and game.sides.any(side => {
+        side.players.has(player.id)
+          and side.team.club == team.club
+          and side.team.is_youth == team.is_youth
+          and side.team.rank < team.rank
+      })
+  })
+
+  var found = List<Text>()
+  if not is_licensed { found.push("no_license") }
+  if club != team.club { found.push("not_in_club") }
+  if stronger >= rules.bar_matches { found.push("played_for_stronger_team") }
+  if @matches_to_serve(player, at, is_forecast) > 0 { found.push("suspended") }
+  if team.is_youth and season - player.born > 14 { found.push("too_old") }
+  if not team.is_youth and season - player.born < 16 { found.push("too_young") }
+  if is_waiting { found.push("transfer_wait") }
+  found
+}
+
+// Goes through the throw-offs in order. Each takes at most one match off the oldest open ban.
+pub fn World.matches_to_serve(self, player: Player, at: Int, is_forecast: Bool) -> Int {
+  var open = player.bans.filter(ban => ban.starts <= at)
+  var throw_offs = @matches.map(game => game.starts).filter(starts => starts < at).sorted()
+  throw_offs.dedup()
+  for starts in throw_offs {
+    ban = open.first() else break
+    is_served = @matches.any(game => {
+      game.starts == starts
+        and starts >= ban.starts
+        and (game.status is :played or (is_forecast and game.status is :scheduled))
+        and game.sides.any(side => side.team.id == ban.team)
+        and game.sides.all(side => not side.players.has(player.id))
+    })
+
+    if is_served { open[0].matches -= 1 }
+    open.retain(it => it.matches > 0)
+  }
+
+  open.sum(ban => ban.matches)
+}
+
+pub fn World.earliest_return(self, player: Player, team: Team, at: Int) -> Int? {
+  every_time().first_where(time => time >= at and @reasons(player, team, time, true).is_empty())
+}
+
+pub fn World.first_match_back(self, player: Player, team: Team, at: Int) -> Text? {
+  open = @matches.filter(game => {
+    game.status is :scheduled
+      and game.starts >= at
+      and game.sides.any(side => side.team == team)
+      and @reasons(player, team, game.starts, true).is_empty()
+  })
+
+  open.min_by(game => game.starts)?.id
+}
+
+// Judges every appearance that there is. The key is the player, the match and the team.
+pub fn World.violations(self) -> Map<(Text, Text, Text), List<Text>> {
+  var found = Map<(Text, Text, Text), List<Text>>()
+  for game in @matches {
+    for side in game.sides {
+      for player in @players.filter(it => side.players.has(it.id)) {
+        reasons = @reasons(player, side.team, game.starts, false)
+        if not reasons.is_empty() { found[(player.id, game.id, side.team.id)] = reasons }
+      }
+    }
+  }
+
+  found
+}
