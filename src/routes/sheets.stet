@@ -27,6 +27,7 @@ fn show_sheet(caller: SignedIn<Text>, request: Request, id: Id) -> SheetView {
   database.read(request, state => {
     viewer = access.viewer_for(state, caller)
     game = error.found(state.matches.get(id))
+    if not viewer.acts_for(state.team(game.home).club) { viewer.permit(state.team(game.away).club) }
     :played(sheet) = game.status else fail error.not_found("the match has no sheet")
     SheetView {
       home: side_view(state, viewer, game.home, game.starts, sheet.home),

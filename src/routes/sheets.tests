@@ -17,6 +17,9 @@ test "a coach sees only their own side of a sheet" {
     seen = appoint_coach(registrar, "ann", "gog").get("/matches/m1/sheet")
     expect seen.contains("ida") and not seen.contains("liv")
     expect registrar.get("/matches/m1/sheet").contains("liv")
+
+    scenes.add_club(registrar, "kif")
+    expect appoint_coach(registrar, "cy", "kif").get("/matches/m1/sheet").status() == 403
   })
 }
 

@@ -1,0 +1,142 @@
+// Tests of the whole server: who may call what, races, crashes, and generated requests.
+import json
+import tasks
+import server/access_test { Customer }
+import server/request_search
+import server/scenarios { Reply, TestClient }
+import ./scenes {
+  add_player, log_in, play, save, schedule, set_up_federation, suspend, with_server,
+}
+
+with scenarios
+
+test "of two overlapping loans that are sent at once, one is refused" {
+  with_server(() => {
+    registrar = set_up_federation()
+    add_player(registrar, "ida", "gog")
+    statuses = simulate(only: [], () => tasks.map_index(2, i => {
+      loan = `{"club":"ajax","through":"2027-04-30"}`
+      registrar.put("/players/ida/loans/2027-04-0{i + 1}", loan).status()
+    }))
+
+    expect statuses.sorted() == [200, 409]
+    expect registrar.get("/players/ida").int_at("loans.size") == 1
+  })
+}
+
+test "when a postponement races with a sheet, the match serves only if the sheet won" {
+  with_server(() => {
+    registrar = set_up_federation()
+    add_player(registrar, "ida", "gog")
+    _ = suspend(registrar, "ida", "gog-1", "2027-02-01T00:00", 1)
+    schedule(registrar, "m1", "gog-1", "2027-02-06T14:00")
+    requests: List<(Text, Text)> = [
+      ("/matches/m1/sheet", `{"home":[],"away":[]}`),
+      ("/matches/m1", scenes.match_json("gog-1", "ajax-1", "2027-02-06T14:00", "postponed")),
+    ]
+
+    statuses = simulate(
+      only: [],
+      () => tasks.map_index(2, i => registrar.put(requests[i].0, requests[i].1).status()),
+    )
+    expect statuses.sorted() == [200, 409]
+    served = registrar.get("/players/ida/suspensions").int_at("suspensions.0.served_in.size")
+    expect served == if statuses[0] == 200 { 1 } else { 0 }
+  })
+}
+
+fn take_ida_off(registrar: TestClient) -> Reply {
+  registrar.with_header("idempotency-key", "k").put("/matches/m1/sheet", `{"home":[],"away":[]}`)
+}
+
+test "whatever fails, a correction is kept, and a retry still reports what it changed" {
+  with_server(() => {
+    registrar = set_up_federation()
+    add_player(registrar, "ida", "gog")
+    _ = play(registrar, "m1", "gog-1", "2027-01-09T14:00", ["ida"])
+    _ = play(registrar, "m2", "gog-1", "2027-01-16T14:00", ["ida"])
+    _ = play(registrar, "m3", "gog-2", "2027-01-23T14:00", ["ida"])
+
+    reply = simulate(() => take_ida_off(registrar))
+    if reply.end is :status(200) {
+      expect registrar.get("/violations?from=2027-01-01").json_at("violations") == "[]"
+    }
+
+    expect take_ida_off(registrar).text_at("changed_verdicts.0.match") == "m3"
+    expect registrar.get("/violations?from=2027-01-01").json_at("violations") == "[]"
+  })
+}
+
+fn with_federation(scene: fn()) {
+  with_server(() => {
+    _ = set_up_federation()
+    scene()
+  })
+}
+
+// Gives a club a player with one record of each kind. Her name is how a leak is recognized.
+fn add_player_with_records(registrar: TestClient, player: Str, club: Str, name: Str) {
+  add_player(registrar, player, club)
+  person = json.object().put("name", "Ida {name}").put("born", "2000-05-05").put("gender", "female")
+  _ = save(registrar, "/players/{player}", person.finish())
+  renewal = json.object().put("club", club).finish()
+  _ = save(registrar, "/players/{player}/licenses/2027-01-01", renewal)
+  loan = `{"club":"ajax","through":"2027-05-31"}`
+  _ = save(registrar, "/players/{player}/loans/2027-05-01", loan)
+  _ = suspend(registrar, player, "{club}-1", "2027-01-01T00:00", 2)
+}
+
+// A customer is a club, with a coach, a player, a played match and a lineup for the next.
+fn set_up_club(name: Str) -> Customer {
+  registrar = log_in("registrar")
+  (club, player) = ("club-{name[0]}", "player-{name[0]}")
+  scenes.add_club(registrar, club)
+  add_player_with_records(registrar, player, club, name)
+  for (id, starts) in [("{club}-played", "2027-02-06T14:00"), ("{club}-next", "2027-03-06T14:00")] {
+    _ = save(registrar, "/matches/{id}", scenes.match_json("{club}-1", "{club}-2", starts))
+  }
+
+  _ = scenes.record_sheet(registrar, "{club}-played", [player])
+
+  spare = scenes.appoint_coach(registrar, "{name}-spare", club)
+  first_session = scenes.appoint_coach(registrar, name, club)
+  change = json.object().put("old_password", "{name} password").put("new_password", "left wing 7")
+  coach = first_session.with_login(save(first_session, "/password", change.finish()))
+  lineup = json.object().put("players", [player]).finish()
+  _ = save(coach, "/matches/{club}-next/lineups/{club}-1", lineup)
+  expect coach.get("/matches/{club}-next/squads/{club}-1").status() == 200
+  expect coach.get("/players/{player}/teams?at=2027-03-06T14:00").status() == 200
+
+  Customer {
+    people: [coach],
+    staff: [registrar],
+    staff_only: [
+      "/coaches/*",
+      "/violations",
+      "PUT DELETE /rules/:season",
+      "PUT /clubs/:club",
+      "PUT /teams/:team",
+      "PUT /matches/:id",
+      "PUT DELETE /matches/:id/sheet",
+      "/players/* except /players/:player/teams",
+    ],
+    leavers: [(spare, registrar.new_request("DELETE", "/coaches/{name}-spare", ""))],
+  }
+}
+
+test "a coach can use no route of the registrar's, and see no other club's players" {
+  set_time_limit(5m)
+  access_test.run(with_federation, set_up_club, [
+    // The rules, the clubs, their teams and the calendar are the same for every coach.
+    :shared("GET /rules"),
+    :shared("GET /clubs"),
+    :shared("GET /clubs/:club/teams"),
+    :shared("GET /teams/:team/matches"),
+    :shared("GET /matches/:id"),
+  ])
+}
+
+test "no sequence of requests breaks a rule" (seed: request_search.Seed) {
+  set_time_limit(5m)
+  request_search.run(with_federation, seed, set_up_club)
+}
