@@ -6,6 +6,7 @@ import ./eligibility { Appearance, Reason }
 import ./fixture { Match, Status }
 import ./names { Id }
 import ./state { State }
+import ./suspension
 import ./wall_time { WallTime }
 
 // `was` is empty for a player who wasn't on the sheet before, and `now` for one who was taken off.
@@ -31,7 +32,26 @@ pub fn set_status(edit state: State, id: Str, game: Match, status: Status) -> Li
   var players = Set.of(game.players() + edited.players())
   for team in [game.home, game.away] { players.extend(state.suspended_in(team)) }
 
-  changed_verdicts(before, state, players.keys(), game.starts)
+  changed = players.keys().flat_map(player => {
+    changed_verdicts(before, state, player, game.starts, reach(before, state, player, game.starts))
+  })
+
+  changed.sorted_by(it => (it.starts, it.match_id[..], it.player[..], it.team[..]))
+}
+
+// The latest time at which an edit to a sheet can matter to this player: when the match is too old
+// to count toward a bar, and every suspension that it affects is over, both before and after.
+fn reach(before: State, after: State, player: Id, edited: WallTime) -> WallTime {
+  date = edited.date.plus_days(after.rulebook().longest_window()) else return wall_time.latest
+  var through = WallTime { ..edited, date }
+  was = suspension.serve(careers.sentences(before, player))
+  now = suspension.serve(careers.sentences(after, player))
+  for term in was + now {
+    if was.has(term) and now.has(term) { continue }
+    through = max(through, term.last_match() else return wall_time.latest)
+  }
+
+  through
 }
 
 // Makes an edit to one player's own records, which can't change anyone else's verdicts.
@@ -42,42 +62,39 @@ pub fn edit_player(
 ) -> List<ChangedVerdict> {
   before = copy state
   make_edit(edit state)
-  changed_verdicts(before, state, [player], wall_time.earliest)
+  changed_verdicts(before, state, player, wall_time.earliest, wall_time.latest)
+    .sorted_by(it => it.starts)
 }
 
 fn changed_verdicts(
   before: State,
   after: State,
-  players: [Id],
+  player: Id,
   from: WallTime,
+  through: WallTime,
 ) -> List<ChangedVerdict> {
-  var changed = List<ChangedVerdict>()
-  for player in players {
-    (was, now) = (violations(before, player, from), violations(after, player, from))
-    for key in differing_keys(was, now) {
-      Slot { match_id, team, starts } = key
-      changed.push(ChangedVerdict {
-        player,
-        match_id,
-        team,
-        starts,
-        was: was.get(key) else [],
-        now: now.get(key) else [],
-      })
+  was = violations(before, player, from, through)
+  now = violations(after, player, from, through)
+  differing_keys(was, now).map(key => {
+    Slot { match_id, team, starts } = key
+    ChangedVerdict {
+      player,
+      match_id,
+      team,
+      starts,
+      was: was.get(key) else [],
+      now: now.get(key) else [],
     }
-  }
-
-  changed.sort_by(it => (it.starts, it.match_id[..], it.player[..], it.team[..]))
-  changed
+  })
 }
 
 data Slot { match_id: Text, team: Text, starts: WallTime }
 type Violations = Map<Slot, List<Reason>>
 
-// The player's appearances from this time on that they weren't eligible for.
-fn violations(state: State, player: Id, from: WallTime) -> Violations {
+// The player's appearances between these times that they weren't eligible for.
+fn violations(state: State, player: Id, from: WallTime, through: WallTime) -> Violations {
   rulebook = state.rulebook()
-  career = careers.load(state, rulebook, player, from)
+  career = careers.load(state, rulebook, player, from, through)
   var found = Violations()
   for appearance in career.appearances {
     Appearance { match_id, team_id, team, starts } = appearance

@@ -58,6 +58,12 @@ pub fn Term.matches_left(self, at: WallTime) -> Int {
   @suspension.matches - @served.count(fixture => fixture.starts < at)
 }
 
+// The start of the match that completed it, if one has.
+pub fn Term.last_match(self) -> WallTime? {
+  if @served.size < @suspension.matches { return none }
+  @served.map(fixture => fixture.starts).max()
+}
+
 // Which matches are free to serve a suspension, once those before it have taken theirs.
 type Turn = first | after(WallTime) | waiting
 
@@ -95,17 +101,14 @@ pub fn serve(sentences: [Sentence]) -> List<Term> {
       is_credited_in_full(terms[0].served, sentences[0])
     }
 
-    invariant every term in terms {
-      every it in term.served { not turn.is_free(it.starts) }
+    invariant every earlier in terms {
+      every it in earlier.served { not turn.is_free(it.starts) }
     }
 
     served = serving_matches(sentence, turn)
-    turn = match served.max_by(fixture => fixture.starts) {
-      some(last) if served.size == sentence.suspension.matches => :after(last.starts)
-      else => :waiting
-    }
-
-    terms.push(Term { id: sentence.id, suspension: sentence.suspension, served })
+    term = Term { id: sentence.id, suspension: sentence.suspension, served }
+    turn = if term.last_match() is some(last) { :after(last) } else { :waiting }
+    terms.push(term)
   }
 
   terms

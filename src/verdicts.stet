@@ -26,7 +26,7 @@ pub fn verdict_for(
   team_id: Str,
   at: WallTime,
 ) -> Verdict {
-  career = careers.load(state, rulebook, player, at)
+  career = careers.load(state, rulebook, player, at, wall_time.latest)
   reasons = career.reasons(rulebook, state.team(team_id), at)
   if reasons.is_empty() { return Verdict { eligible: true, reasons } }
 

@@ -8,6 +8,7 @@ pub data WallTime { date: Date, minute: MinuteOfDay = 0 }
 pub WallTime is Ordered
 
 pub const earliest = WallTime { date: Date { year: 0, month: 1, day: 1 } }
+pub const latest = WallTime { date: Date { year: 9999, month: 12, day: 31 }, minute: 24 * 60 - 1 }
 
 const denmark = tzdata.load("Europe/Copenhagen") else panic("the tz database has Copenhagen")
 

@@ -47,7 +47,7 @@ fn side_view(
   if not viewer.acts_for(team.club) { return none }
   rulebook = state.rulebook()
   players.map(player => {
-    career = careers.load(state, rulebook, player, starts)
+    career = careers.load(state, rulebook, player, starts, starts)
     reasons = career.reasons(rulebook, team, starts)
     AppearanceView {
       player,

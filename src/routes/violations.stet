@@ -15,7 +15,7 @@ pub fn add_routes(edit router: http.Router<Text>) {
 }
 
 // A page covers this many sheets, however few violations they have, so that its work is bounded.
-const sheets_per_page = 100
+const sheets_per_page = 50
 
 data Wanted is http.Query { from: Date, cursor: Text = "" }
 data Violation { player: Text, match_id: Text, team: Text, starts: WallTime, reasons: List<Reason> }
@@ -38,7 +38,7 @@ fn list_violations(_: Staff<Text>, request: Request, wanted: Wanted) -> Violatio
 fn violations_in(state: State, rulebook: Rulebook, match_id: Str, game: Match) -> List<Violation> {
   game.players().filter_map(player => {
     team = game.team_of(player) else panic("the player is on the sheet")
-    career = careers.load(state, rulebook, player, game.starts)
+    career = careers.load(state, rulebook, player, game.starts, game.starts)
     reasons = career.reasons(rulebook, state.team(team), game.starts)
     if reasons.is_empty() { return none }
     Violation { player, match_id, team, starts: game.starts, reasons }
