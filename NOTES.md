@@ -16,3 +16,20 @@ SPEC.md doesn't settle these. Each has the answer that the program uses until th
 4. When an old match sheet is corrected, every later appearance that depended on it is checked again, and the registrar is told which verdicts changed.
 5. The expected return is the earliest time at which the player could play, if the calendar holds.
 6. Only the registrar changes the federation's records, and a coach sees only their own club's players and lineups.
+
+## Other rules
+- A season's rules stay in force until a later season has its own. A match is judged by the rules of its own season, also when the transfer or the earlier matches were in the season before. Changing the rules reports no changed verdicts, so look at /violations afterward.
+- A player's age is the one that they reach in the year in which the season begins.
+- A player whose license has expired stays registered to the club, but may not play.
+- The wait after a transfer also applies to a loan during it. A first license, a renewal and a loan start no wait.
+- A loan includes both of its dates. It can't share a day with another loan, begin before the first license, go to the player's own club, or span a transfer.
+- The day of the match is the last of a bar's `within_days`. Teams of equal rank don't bar each other. Only recorded sheets count toward a bar, and lineups don't. An appearance counts even if the player wasn't eligible for it.
+- A match that a suspended player takes part in doesn't serve the suspension. Several suspensions are served one after another, in the order of their starts. The player is free for any match that starts after the last one served, even on the same day.
+- A suspension's team has to belong to a club that the player has a license or a loan with.
+- A verdict rests only on matches that have a sheet. The expected return supposes that every scheduled match, including one whose sheet is overdue, is played without the player. It's left out if the records and the calendar give no date.
+- A sheet may list a player who wasn't eligible. It's refused before the match starts, and for a match that's postponed or canceled.
+- A played match can't be edited until its sheet is withdrawn, which makes it scheduled again. A team can't have two matches with the same start, unless one is postponed or canceled.
+- A team that has matches can only be renamed. Clubs, teams, players and matches are never deleted.
+- Lineups and squads are only for scheduled matches. A lineup is saved even if it has ineligible players. It holds up to 50 players, as does each side of a sheet.
+- An account opens nothing until the registrar appoints it, to one club. A coach who forgets their password joins again under a new name.
+- A coach's own players are those who are registered or lent to the club on the date asked about, or later. Any other id in a lineup gets just `not_in_club`, whether or not it exists.
