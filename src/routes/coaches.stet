@@ -1,4 +1,5 @@
 // The routes by which the registrar appoints and dismisses coaches, who are named by their logins.
+// No mail is sent, so a login that looks like an address is never confirmed, and is only a name.
 import error
 import json { Json }
 import server/http { Request, Response, Staff }
@@ -29,7 +30,7 @@ fn list_coaches(_: Staff<Text>, request: Request) -> CoachList {
 
 fn appoint(registrar: Staff<Text>, request: Request, login: Str, input: Appointment) -> Response {
   database.write(request, registrar, (state, tx) => {
-    member = error.found(tx.members.by_name(login))
+    member = error.found(tx.members.any_by_name(login))
     _ = error.check_field("club", state.clubs.get(input.club), "isn't a known club")
     state.coaches.put(member.id, input.club)
 
@@ -41,7 +42,7 @@ fn appoint(registrar: Staff<Text>, request: Request, login: Str, input: Appointm
 
 fn dismiss(registrar: Staff<Text>, request: Request, login: Str) -> Response {
   database.write(request, registrar, (state, tx) => {
-    member = error.found(tx.members.by_name(login))
+    member = error.found(tx.members.any_by_name(login))
     _ = error.found(state.coaches.get(member.id))
     state.coaches.remove(member.id)
     tx.withhold_stored_responses(member.id)

@@ -27,3 +27,12 @@ test "an appointment needs an account and a club" {
     expect registrar.put("/coaches/ann", `{"club":"gog"}`).text_at("field") == "club"
   })
 }
+
+test "a coach whose login is an email address can be appointed and dismissed" {
+  with_server(() => {
+    registrar = scenes.set_up_federation()
+    ann = scenes.appoint_coach(registrar, "ann@example.com", "gog")
+    expect ann.get("/clubs").status() == 200
+    expect registrar.delete("/coaches/ann@example.com").status() == 204
+  })
+}
