@@ -6,6 +6,8 @@ import ./names { Id }
 
 // A season runs from 1 July to 30 June, and is named by the year in which it begins.
 pub fn season_of(date: time.Date) -> Int {
+  claim result * 12 + 7 <= date.year * 12 + date.month <= (result + 1) * 12 + 6
+
   if date.month >= 7 { date.year } else { date.year - 1 }
 }
 
