@@ -4,6 +4,7 @@
 pub const day = 24 * 60
 pub const last_day = 70
 pub const new_season_day = 16  // Day 0 is 15 June 2027.
+pub const next_season_day = new_season_day + 366
 
 pub data Team { id: Text, club: Text, is_youth: Bool, rank: Int }
 pub data Rules { wait_days: Int, bar_matches: Int, bar_days: Int }
@@ -27,14 +28,16 @@ pub fn every_time() -> List<Int> {
     for minute in [0, 720, 721, 960, 961] { times.push(d * day + minute) }
   }
 
-  times
+  // After the ten weeks, the only change is that the youngest players come of age.
+  times + [next_season_day * day]
 }
 
 // The names of the reasons, in alphabetical order. If `is_forecast`, scheduled matches count as
 // played without the player.
 pub fn World.reasons(self, player: Player, team: Team, at: Int, is_forecast: Bool) -> List<Text> {
   today = at / day
-  (season, rules) = if today < new_season_day { (2026, @old_rules) } else { (2027, @new_rules) }
+  season = 2026 + [new_season_day, next_season_day].count(first_day => first_day <= today)
+  rules = if season == 2026 { @old_rules } else { @new_rules }
   var club = "", is_licensed = false, is_waiting = false
   for license in player.licenses {
     if license.from > today { break }

@@ -148,7 +148,7 @@ fn random_player(edit rng: Rng, id: Str) -> model.Player {
 // Storing it
 
 fn date_of(days: Int) -> Date {
-  samples.date("2027-06-15").plus_days(days) else panic("the model covers ten weeks")
+  samples.date("2027-06-15").plus_days(days) else panic("the model ends in 2028")
 }
 
 fn time_of(minutes: Int) -> WallTime {
