@@ -62,3 +62,16 @@ test "a backdated transfer, loan, suspension or birth date rechecks the player's
     expect changes(birth) == ["ida in m1:  -> too_young"]
   })
 }
+
+test "an appearance that stays ineligible is reported when its reasons change" {
+  with_server(() => {
+    registrar = set_up_federation()
+    add_player(registrar, "ida", "ajax")
+    _ = play(registrar, "m1", "gog-1", "2027-01-09T14:00", ["ida"])
+
+    expect changes(suspend(registrar, "ida", "ajax-1", "2027-01-01T00:00", 1))
+      == ["ida in m1: not_in_club -> not_in_club suspended"]
+    transfer = save(registrar, "/players/ida/licenses/2027-01-01", `{"club":"gog"}`)
+    expect changes(transfer) == ["ida in m1: not_in_club suspended -> suspended transfer_wait"]
+  })
+}

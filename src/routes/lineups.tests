@@ -114,3 +114,23 @@ test "a squad has the club's own players and those that it borrows" {
     expect ann.get("/matches/saturday/squads/ajax-2").status() == 403
   })
 }
+
+test "a suspension that begins on the day of the match applies from its own minute" {
+  before_saturday((registrar, ann) => {
+    (clock, reasons) = each(("09:00", `["suspended"]`), ("14:00", `["suspended"]`), ("14:01", "[]"))
+    _ = scenes.suspend(registrar, "ida", "gog-1", "2027-03-06T{clock}", 1)
+    expect save(ann, lineup, `{"players":["ida"]}`).json_at("players.0.reasons") == reasons
+    expect ann.get(lineup).json_at("players.0.reasons") == reasons
+    expect ann.get("/matches/saturday/squads/gog-2").json_at("players.0.reasons") == reasons
+  })
+}
+
+test "the first team's match in the morning counts toward a bar in the afternoon" {
+  before_saturday((registrar, ann) => {
+    _ = scenes.play(registrar, "m1", "gog-1", "2027-02-27T14:00", ["ida"])
+    scenarios.wait(5 * 24h + 2h)
+    _ = scenes.play(registrar, "m2", "gog-1", "2027-03-06T10:00", ["ida"])
+    expect save(ann, lineup, `{"players":["ida"]}`).json_at("players.0.reasons")
+      == `["played_for_stronger_team"]`
+  })
+}

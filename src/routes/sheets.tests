@@ -52,12 +52,14 @@ test "a played match can't be changed until its sheet is withdrawn" {
   with_server(() => {
     registrar = set_up_federation()
     _ = play(registrar, "m1", "gog-1", "2027-02-06T14:00", [])
-    postponed = match_json("gog-1", "ajax-1", "2027-02-06T14:00", "postponed")
-    expect registrar.put("/matches/m1", postponed).text_at("error") == "already_played"
+    status = each("postponed", "canceled", "scheduled")
+    edited = match_json("gog-1", "ajax-1", "2027-02-06T14:00", status)
+    expect registrar.put("/matches/m1", edited).text_at("error") == "already_played"
+    expect registrar.get("/matches/m1/sheet").status() == 200
 
     expect registrar.delete("/matches/m1/sheet").status() == 200
     expect registrar.get("/matches/m1/sheet").status() == 404
-    _ = save(registrar, "/matches/m1", postponed)
+    _ = save(registrar, "/matches/m1", edited)
   })
 }
 
@@ -70,5 +72,22 @@ test "a sheet shows who wasn't eligible, by the records as they are now" {
 
     _ = save(registrar, "/players/ida/loans/2027-02-01", `{"club":"gog","through":"2027-02-28"}`)
     expect registrar.get("/matches/m1/sheet").json_at("home.0.eligible") == "true"
+  })
+}
+
+test "a sheet is judged at its throw-off, after what happened earlier that day" {
+  with_server(() => {
+    registrar = set_up_federation()
+    for player in ["ida", "liv", "sif"] { add_player(registrar, player, "gog") }
+    _ = play(registrar, "m1", "gog-1", "2027-01-30T14:00", ["ida"])
+    _ = play(registrar, "m2", "gog-1", "2027-02-06T10:00", ["ida"])
+    _ = scenes.suspend(registrar, "liv", "gog-1", "2027-02-06T14:00", 1)
+    _ = scenes.suspend(registrar, "sif", "gog-1", "2027-02-06T14:01", 1)
+    _ = play(registrar, "m3", "gog-2", "2027-02-06T14:00", ["ida", "liv", "sif"])
+
+    sheet = registrar.get("/matches/m3/sheet")
+    expect sheet.json_at("home.0.reasons") == `["played_for_stronger_team"]`
+    expect sheet.json_at("home.1.reasons") == `["suspended"]`
+    expect sheet.json_at("home.2.reasons") == "[]"
   })
 }

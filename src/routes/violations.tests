@@ -36,3 +36,17 @@ test "a page with no violations still leads to the next" {
     expect second.text_at("violations.0.match") == "last" and not second.contains(`"next"`)
   })
 }
+
+test "each side's players are judged for their own team, at the throw-off" {
+  with_server(() => {
+    registrar = set_up_federation()
+    for player in ["ida", "liv", "sif"] { add_player(registrar, player, "ajax") }
+    _ = scenes.suspend(registrar, "sif", "ajax-1", "2027-02-06T09:00", 1)
+    scenes.schedule(registrar, "m1", "gog-1", "2027-02-06T14:00")
+    _ = save(registrar, "/matches/m1/sheet", `{"home":["ida"],"away":["liv","sif"]}`)
+
+    page = json.decode<ViolationPage>(registrar.get("/violations?from=2027-02-06").body)
+    expect page.violations.map(it => "{it.player} for {it.team}: {it.reasons[0].name}")
+      == ["ida for gog-1: not_in_club", "sif for ajax-1: suspended"]
+  })
+}
