@@ -4,12 +4,14 @@ import time { Date }
 import ./eligibility { Reason }
 import ./fixture { Match, Sheet }
 import ./model { World, day }
-import ./names { Id }
+import ./names { Id, Name }
+import ./player { Person, Player }
 import ./registration { License, Loan, Registration }
-import ./rulebook { Bar, Rules }
+import ./rulebook { AgeLimits, Bar, Rules }
 import ./samples
 import ./state { State }
 import ./suspension { Suspension }
+import ./team { Category, Team }
 import ./wall_time { WallTime }
 
 pub fn names_of(reasons: [Reason]) -> List<Text> {
@@ -18,22 +20,37 @@ pub fn names_of(reasons: [Reason]) -> List<Text> {
 
 // Generating a federation
 
-pub const teams: List<model.Team> = [
-  model.Team { id: "gog-1", club: "gog", is_youth: false, rank: 1 },
-  model.Team { id: "gog-2", club: "gog", is_youth: false, rank: 2 },
-  model.Team { id: "gog-3", club: "gog", is_youth: false, rank: 3 },
-  model.Team { id: "gog-u15", club: "gog", is_youth: true, rank: 1 },
-  model.Team { id: "ajax-1", club: "ajax", is_youth: false, rank: 1 },
-  model.Team { id: "ajax-2", club: "ajax", is_youth: false, rank: 2 },
-]
-
+const clubs: List<Text> = ["gog", "ajax", "kif"]
 const player_ids: List<Text> = ["ida", "liv", "sif"]
 
 pub fn pick<T: Copy>(edit rng: Rng, choices: [T]) -> T { choices[rng.below(choices.size)] }
 
 fn random_throw_off(edit rng: Rng) -> Int { rng.below(36) * day + pick(edit rng, [720, 960]) }
 
+// Most teams differ from an earlier one in their rank alone, or in one thing more, since those are
+// the pairs that a bar has to tell apart. Ranks may be equal.
+fn random_teams(edit rng: Rng) -> List<model.Team> {
+  category = pick(edit rng, [model.Category.women, :women, :men, :mixed])
+  var teams: List<model.Team> = [
+    model.Team { id: "t0", club: "gog", is_youth: false, category, rank: 1 },
+  ]
+  for number in 1..6 {
+    var team = model.Team { ..pick(edit rng, teams), id: "t{number}", rank: 1 + rng.below(3) }
+    match rng.below(8) {
+      0 | 1 => team.club = pick(edit rng, clubs)
+      2 => team.is_youth = not team.is_youth
+      3 => team.category = pick(edit rng, model.Category.all)
+      else => {}
+    }
+
+    teams.push(team)
+  }
+
+  teams
+}
+
 pub fn random_world(edit rng: Rng) -> World {
+  teams = random_teams(edit rng)
   var matches = List<model.Match>()
   for number in 0..40 {
     (home, away, starts) =
@@ -57,8 +74,14 @@ pub fn random_world(edit rng: Rng) -> World {
     )
   }
 
-  players = player_ids.map(id => random_player(edit rng, id))
-  World { old_rules: random_rules(edit rng), new_rules: random_rules(edit rng), players, matches }
+  players = player_ids.map(id => random_player(edit rng, id, teams))
+  World {
+    old_rules: random_rules(edit rng),
+    new_rules: random_rules(edit rng),
+    teams,
+    players,
+    matches,
+  }
 }
 
 // Draws a new sheet if the status is `played`.
@@ -72,15 +95,21 @@ pub fn with_status(edit rng: Rng, game: model.Match, status: model.Status) -> mo
 }
 
 fn random_rules(edit rng: Rng) -> model.Rules {
-  model.Rules { wait_days: rng.below(10), bar_matches: 1 + rng.below(3), bar_days: rng.below(20) }
+  model.Rules {
+    wait_days: rng.below(10),
+    bar_matches: 1 + rng.below(3),
+    bar_days: rng.below(20),
+    senior_age: 15 + rng.below(2),
+    youth_age: 14 + rng.below(2),
+  }
 }
 
-fn random_player(edit rng: Rng, id: Str) -> model.Player {
+fn random_player(edit rng: Rng, id: Str, teams: [model.Team]) -> model.Player {
   var licenses = List<model.License>(), from = rng.below(3)
   for _ in 0..=rng.below(3) {
     through = if rng.below(4) == 0 { some(from + rng.below(15)) } else { none }
     licenses.push(model.License {
-      club: pick<Text>(edit rng, ["gog", "gog", "ajax"]),
+      club: pick<Text>(edit rng, ["gog", "gog", "gog", "ajax", "kif"]),
       from,
       through,
     })
@@ -88,25 +117,41 @@ fn random_player(edit rng: Rng, id: Str) -> model.Player {
     from += 1 + rng.below(15)
   }
 
-  // The loan falls within one license, so that it has one lender.
-  var loan: model.Loan? = none
-  lender = rng.below(licenses.size)
-  (first, next) = (licenses[lender].from + rng.below(5), licenses.get(lender + 1)?.from else 50)
-  if first < next and rng.below(2) == 0 {
-    club = if licenses[lender].club == "gog" { "ajax" } else { "gog" }
-    loan = model.Loan { club, from: first, through: first + rng.below(next - first) }
+  // Each loan falls within one license, so that it has one lender. It may begin the day after the
+  // last one ends.
+  var loans = List<model.Loan>()
+  for number, license in licenses {
+    next = licenses.get(number + 1)?.from else 50
+    var first = license.from + rng.below(5)
+    while first < next and rng.below(3) == 0 {
+      club = pick(edit rng, clubs.filter(it => it != license.club))
+      through = first + rng.below(next - first)
+      loans.push(model.Loan { club, from: first, through })
+      first = through + 1 + rng.below(3)
+    }
   }
 
-  bans = List.filled_by(rng.below(4), _ => {
-    model.Ban {
-      team: pick(edit rng, teams).id,
-      starts: random_throw_off(edit rng),
-      matches: 1 + rng.below(2),
-    }
-  })
+  var bans = List<model.Ban>()
+  for _ in 0..rng.below(4) { bans = with_ban(bans, random_ban(edit rng, bans, teams)) }
 
-  born = pick(edit rng, [2000, 2000, 2000, 2011, 2012])  // The last two cross an age limit.
-  model.Player { id, born, licenses, loan, bans: bans.sorted_by(ban => ban.starts) }
+  born = pick(edit rng, [2000, 2000, 2000, 2011, 2012])         // The last two cross an age limit.
+  is_male = (teams[0].category is :men) != (rng.below(5) == 0)  // Most suit the first team.
+  model.Player { id, born, is_male, licenses, loans, bans }
+}
+
+// Its id says nothing about its start, which is often that of another ban.
+fn random_ban(edit rng: Rng, others: [model.Ban], teams: [model.Team]) -> model.Ban {
+  is_tied = not others.is_empty() and rng.below(4) == 0
+  model.Ban {
+    id: "s{rng.below(10)}",
+    team: pick(edit rng, teams).id,
+    starts: if is_tied { pick(edit rng, others).starts } else { random_throw_off(edit rng) },
+    matches: 1 + rng.below(2),
+  }
+}
+
+fn with_ban(bans: [model.Ban], ban: model.Ban) -> List<model.Ban> {
+  (bans.filter(it => it.id != ban.id) + [ban]).sorted_by(it => (it.starts, it.id[..]))
 }
 
 // Storing it
@@ -121,7 +166,21 @@ pub fn time_of(minutes: Int) -> WallTime {
 
 fn rules_of(rules: model.Rules) -> Rules {
   stronger_team_bar = Bar { matches: rules.bar_matches, within_days: rules.bar_days }
-  Rules { ..samples.standard_rules(), transfer_wait_days: rules.wait_days, stronger_team_bar }
+  var age_groups = Map<Id, AgeLimits>()
+  age_groups["youth"] = AgeLimits { max_age: rules.youth_age }
+  age_groups["senior"] = AgeLimits { min_age: rules.senior_age }
+  Rules { age_groups, transfer_wait_days: rules.wait_days, stronger_team_bar }
+}
+
+fn team_of(team: model.Team) -> Team {
+  Team {
+    club: Id(team.club),
+    name: Name(team.id),
+    age_group: if team.is_youth { "youth" } else { "senior" },
+    category: Category.from_name(team.category.name)
+      else panic("the model has the same categories"),
+    rank: team.rank,
+  }
 }
 
 pub fn match_of(game: model.Match) -> Match {
@@ -144,40 +203,77 @@ fn registration_of(player: model.Player) -> Registration {
 
   var registration = Registration(licenses[0])
   for license in reverse licenses { registration = registration.with_license(license) }
-  loan = player.loan else return registration
-  registration.with_loan(Loan {
-    club: Id(loan.club),
-    from: date_of(loan.from),
-    through: date_of(loan.through),
+  for loan in player.loans {
+    registration = registration.with_loan(Loan {
+      club: Id(loan.club),
+      from: date_of(loan.from),
+      through: date_of(loan.through),
+    })
+  }
+
+  registration
+}
+
+fn person_of(player: model.Player) -> Person {
+  Person {
+    name: Name("{player.id} Hansen"),
+    born: samples.date("{player.born}-09-09"),
+    gender: if player.is_male { :male } else { :female },
+  }
+}
+
+fn store_player(edit state: State, player: model.Player) {
+  state.players.put(player.id, Player {
+    person: person_of(player),
+    registration: registration_of(player),
   })
+
+  for ban in player.bans {
+    state.suspensions.put((player.id, ban.id), Suspension {
+      team: Id(ban.team),
+      starts: time_of(ban.starts),
+      matches: ban.matches,
+    })
+  }
 }
 
 pub fn stored(world: World) -> State {
   var state = State {}
   state.rules_by_season.put(2026, rules_of(world.old_rules))
   state.rules_by_season.put(2027, rules_of(world.new_rules))
-  for team in teams {
-    age_group = if team.is_youth { "u15" } else { "senior" }
-    state.teams.put(team.id, samples.team_of(Id(team.club), team.rank, Id(age_group)))
-  }
-
+  for team in world.teams { state.teams.put(team.id, team_of(team)) }
   for game in world.matches { state.matches.put(game.id, match_of(game)) }
-  for player in world.players {
-    var row = samples.player("gog")
-    row.person.born = samples.date("{player.born}-09-09")
-    row.registration = registration_of(player)
-    state.players.put(player.id, row)
-
-    // Later days get lower ids, so that serving them in the order of their ids would be noticed.
-    for number, ban in player.bans {
-      id = "{900 - ban.starts / day}-{ban.starts % day}-{number}"
-      state.suspensions.put((player.id, id), Suspension {
-        team: Id(ban.team),
-        starts: time_of(ban.starts),
-        matches: ban.matches,
-      })
-    }
-  }
+  for player in world.players { store_player(edit state, player) }
 
   state
+}
+
+// Agreeing with the model would mean little if these cases stopped coming up.
+test "generated federations have every kind of reason, tie and loan" {
+  var rng = random.new(1), seen = Map<Text, Int>()
+  for _ in 0..100 {
+    world = random_world(edit rng)
+    var kinds = Set.of(world.violations().values().flat_map(reasons => reasons))
+    for team in world.teams {
+      kinds.add(team.category.name)
+      if world.teams.count(it => model.Team { ..it, id: team.id } == team) > 1 {
+        kinds.add("equal ranks")
+      }
+    }
+
+    for player in world.players {
+      if player.loans.size > 1 { kinds.add("several loans") }
+      if Set.of(player.bans.map(ban => ban.starts)).size < player.bans.size {
+        kinds.add("tied bans")
+      }
+    }
+
+    for kind in kinds { seen.increment(kind) }
+  }
+
+  // Both seasons have rules for both age groups.
+  reasons = Reason.all.filter(it => it is not :no_rules).map(it => copy it.name)
+  for kind in reasons + ["women", "men", "mixed", "equal ranks", "several loans", "tied bans"] {
+    expect (seen.get(kind) else 0) >= 10
+  }
 }

@@ -1,4 +1,4 @@
-// A slow, plain version of the rules, which shares no code with the real ones. Its world is two
+// A slow, plain version of the rules, which shares no code with the real ones. Its world is three
 // clubs over ten weeks. Days count from 0, and a time is a number of minutes since day 0 began.
 
 pub const day = 24 * 60
@@ -6,20 +6,34 @@ pub const last_day = 70
 pub const new_season_day = 16  // Day 0 is 15 June 2027.
 pub const next_season_day = new_season_day + 366
 
-pub data Team { id: Text, club: Text, is_youth: Bool, rank: Int }
-pub data Rules { wait_days: Int, bar_matches: Int, bar_days: Int }
+pub type Category = women | men | mixed
+pub data Team { id: Text, club: Text, is_youth: Bool, category: Category, rank: Int }
+pub data Rules { wait_days: Int, bar_matches: Int, bar_days: Int, senior_age: Int, youth_age: Int }
 pub data License { club: Text, from: Int, through: Int? }
 pub data Loan { club: Text, from: Int, through: Int }
-pub data Ban { team: Text, starts: Int, matches: Int }
+pub data Ban { id: Text, team: Text, starts: Int, matches: Int }
 
-// Licenses and bans are in the order of their starts.
-pub data Player { id: Text, born: Int, licenses: List<License>, loan: Loan?, bans: List<Ban> }
+// Licenses are in the order of their starts, and bans in that of their starts and then their ids.
+pub data Player {
+  id: Text,
+  born: Int,
+  is_male: Bool,
+  licenses: List<License>,
+  loans: List<Loan>,
+  bans: List<Ban>,
+}
 
 pub type Status = scheduled | postponed | canceled | played
 pub data Side { team: Team, players: List<Text> }
 pub data Match { id: Text, starts: Int, status: Status, sides: List<Side> }
 
-pub data World { old_rules: Rules, new_rules: Rules, players: List<Player>, matches: List<Match> }
+pub data World {
+  old_rules: Rules,
+  new_rules: Rules,
+  teams: List<Team>,
+  players: List<Player>,
+  matches: List<Match>,
+}
 
 // Every time at which anything can change: midnight, a throw-off, and the minute after one.
 pub fn every_time() -> List<Int> {
@@ -49,7 +63,9 @@ pub fn World.reasons(self, player: Player, team: Team, at: Int, is_forecast: Boo
     is_licensed = today <= (license.through else today)
   }
 
-  if player.loan is some(loan) and loan.from <= today <= loan.through { club = loan.club }
+  for loan in player.loans {
+    if loan.from <= today <= loan.through { club = loan.club }
+  }
 
   stronger = @matches.count(game => {
     game.status is :played
@@ -59,6 +75,7 @@ pub fn World.reasons(self, player: Player, team: Team, at: Int, is_forecast: Boo
         side.players.has(player.id)
           and side.team.club == team.club
           and side.team.is_youth == team.is_youth
+          and side.team.category == team.category
           and side.team.rank < team.rank
       })
   })
@@ -68,9 +85,11 @@ pub fn World.reasons(self, player: Player, team: Team, at: Int, is_forecast: Boo
   if club != team.club { found.push("not_in_club") }
   if stronger >= rules.bar_matches { found.push("played_for_stronger_team") }
   if @matches_to_serve(player, at, is_forecast) > 0 { found.push("suspended") }
-  if team.is_youth and season - player.born > 14 { found.push("too_old") }
-  if not team.is_youth and season - player.born < 16 { found.push("too_young") }
+  if team.is_youth and season - player.born > rules.youth_age { found.push("too_old") }
+  if not team.is_youth and season - player.born < rules.senior_age { found.push("too_young") }
   if is_waiting { found.push("transfer_wait") }
+  if team.category is :women and player.is_male { found.push("wrong_category") }
+  if team.category is :men and not player.is_male { found.push("wrong_category") }
   found
 }
 

@@ -1,6 +1,6 @@
 // Compares the real rules with the model in model.tests, on generated federations.
 import random
-import ./federations { match_of, names_of, pick, random_world, stored, teams, time_of, with_status }
+import ./federations { match_of, names_of, pick, random_world, stored, time_of, with_status }
 import ./model { day }
 import ./recheck
 
@@ -11,7 +11,7 @@ test "verdicts and returns agree with the model" (seed: u64) {
   times = model.every_time().filter(it => it < 40 * day)
   for _ in 0..20 {
     (player, team, at) =
-      (pick(edit rng, world.players), pick(edit rng, teams), pick(edit rng, times))
+      (pick(edit rng, world.players), pick(edit rng, world.teams), pick(edit rng, times))
     verdict = verdict_for(state, state.rulebook(), Id(player.id), team.id, time_of(at))
     expect names_of(verdict.reasons) == world.reasons(player, team, at, false)
     expect verdict.eligible == verdict.reasons.is_empty()
