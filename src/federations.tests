@@ -6,6 +6,7 @@ import ./fixture { Match, Sheet }
 import ./model { World, day }
 import ./names { Id, Name }
 import ./player { Person, Player }
+import ./recheck { ChangedVerdict }
 import ./registration { License, Loan, Registration }
 import ./rulebook { AgeLimits, Bar, Rules }
 import ./samples
@@ -16,6 +17,24 @@ import ./wall_time { WallTime }
 
 pub fn names_of(reasons: [Reason]) -> List<Text> {
   reasons.map(reason => copy reason.name).sorted()
+}
+
+// Expects that the report has each change between the two worlds once, oldest first, and no others.
+pub fn expect_changes(report: [ChangedVerdict], before: World, after: World) {
+  reported = report.map(it => {
+    model.Change {
+      player: it.player,
+      match_id: it.match_id,
+      team: it.team,
+      starts: minutes_of(it.starts),
+      was: names_of(it.was),
+      now: names_of(it.now),
+    }
+  })
+
+  expected = model.changes(before, after)
+  expect Set.of(reported) == expected and reported.size == expected.size
+  expect reported.map(it => it.starts).is_sorted()
 }
 
 // Generating a federation
@@ -104,7 +123,7 @@ fn random_rules(edit rng: Rng) -> model.Rules {
   }
 }
 
-fn random_player(edit rng: Rng, id: Str, teams: [model.Team]) -> model.Player {
+pub fn random_player(edit rng: Rng, id: Str, teams: [model.Team]) -> model.Player {
   var licenses = List<model.License>(), from = rng.below(3)
   for _ in 0..=rng.below(3) {
     through = if rng.below(4) == 0 { some(from + rng.below(15)) } else { none }
@@ -164,6 +183,8 @@ pub fn time_of(minutes: Int) -> WallTime {
   WallTime { date: date_of(minutes / day), minute: minutes % day }
 }
 
+pub fn minutes_of(at: WallTime) -> Int { time.days_between(date_of(0), at.date) * day + at.minute }
+
 fn rules_of(rules: model.Rules) -> Rules {
   stronger_team_bar = Bar { matches: rules.bar_matches, within_days: rules.bar_days }
   var age_groups = Map<Id, AgeLimits>()
@@ -222,7 +243,9 @@ fn person_of(player: model.Player) -> Person {
   }
 }
 
-fn store_player(edit state: State, player: model.Player) {
+// Replaces all of the player's records.
+pub fn store_player(edit state: State, player: model.Player) {
+  for key in state.suspensions.all().under(player.id).keys() { state.suspensions.remove(key) }
   state.players.put(player.id, Player {
     person: person_of(player),
     registration: registration_of(player),

@@ -144,3 +144,34 @@ pub fn World.violations(self) -> Map<(Text, Text, Text), List<Text>> {
 
   found
 }
+
+pub data Change {
+  player: Text,
+  match_id: Text,
+  team: Text,
+  starts: Int,
+  was: List<Text>,
+  now: List<Text>,
+}
+
+// Judges every appearance in both worlds, and lists those that differ, in no particular order.
+pub fn changes(before: World, after: World) -> Set<Change> {
+  (was, now) = (before.violations(), after.violations())
+  var found = Set<Change>()
+  for key in was.keys() + now.keys() {
+    if was.get(key) == now.get(key) { continue }
+    (player, match_id, team) = key
+    game =
+      after.matches.first_where(it => it.id == match_id) else panic("matches are never removed")
+    found.add(Change {
+      player,
+      match_id,
+      team,
+      starts: game.starts,
+      was: was.get(key) else [],
+      now: now.get(key) else [],
+    })
+  }
+
+  found
+}

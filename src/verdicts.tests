@@ -1,6 +1,8 @@
 // Compares the real rules with the model in model.tests, on generated federations.
 import random
-import ./federations { match_of, names_of, pick, random_world, stored, time_of, with_status }
+import ./federations {
+  expect_changes, match_of, names_of, pick, random_world, stored, time_of, with_status,
+}
 import ./model { day }
 import ./recheck
 
@@ -31,16 +33,36 @@ test "a corrected sheet reports just the verdicts that change, of all that there
     game = world.matches[index]
     if game.status is :postponed | :canceled { continue }
 
-    var violations = world.violations()
+    before = copy world
     corrected =
       with_status(edit rng, game, pick(edit rng, [model.Status.played, :played, :scheduled]))
     world.matches[index] = corrected
-    for it in recheck.set_status(edit state, game.id, match_of(game), match_of(corrected).status) {
-      key = (it.player, it.match_id, it.team)
-      expect it.was != it.now and names_of(it.was) == (violations.swap_remove(key) else [])
-      if not it.now.is_empty() { violations[key] = names_of(it.now) }
-    }
+    report = recheck.set_status(edit state, game.id, match_of(game), match_of(corrected).status)
+    expect_changes(report, before, world)
+  }
+}
 
-    expect violations == world.violations()
+test "so does a correction to a player's licenses, loans, suspensions or person" (seed: u64) {
+  var rng = random.new(seed)
+  var world = random_world(edit rng), state = stored(world)
+  for _ in 0..10 {
+    index = rng.below(world.players.size)
+    player = world.players[index]
+    other = federations.random_player(edit rng, player.id, world.teams)
+    corrected = pick(edit rng, [
+      model.Player { ..player, licenses: other.licenses, loans: other.loans },
+      model.Player { ..player, loans: [] },
+      model.Player { ..player, bans: other.bans },
+      model.Player { ..player, born: other.born, is_male: other.is_male },
+    ])
+
+    before = copy world
+    world.players[index] = corrected
+    report = recheck.edit_player(
+      edit state,
+      Id(player.id),
+      draft => federations.store_player(edit draft, corrected),
+    )
+    expect_changes(report, before, world)
   }
 }
