@@ -1,5 +1,6 @@
 // Who may see what. The registrar's own routes take `http.Staff`, and every other route asks here.
 import error
+import time
 import server/http { SignedIn }
 import server/saved_state { Tx }
 import ./state { State, registrar_role }
@@ -27,6 +28,14 @@ pub fn Viewer.acts_for(self, club: Str) -> Bool {
   match @role {
     :registrar => true
     :coach(own) => own == club
+  }
+}
+
+// Whether the viewer may see this player's name and verdict on a date.
+pub fn Viewer.may_see(self, state: State, player: Str, date: time.Date) -> Bool {
+  match @role {
+    :registrar => true
+    :coach(own) => state.has_player(own, player, date)
   }
 }
 

@@ -18,7 +18,7 @@ pub fn add_routes(edit router: http.Router<Text>) {
   router.write("DELETE /matches/:id/sheet", withdraw_sheet)
 }
 
-data AppearanceView is Json { player: Text, name: Text, eligible: Bool, reasons: List<Reason> }
+data AppearanceView is Json { player: Text, name: Text?, eligible: Bool, reasons: List<Reason> }
 
 // A coach is only shown their own club's side.
 data SheetView is Json { home: List<AppearanceView>?, away: List<AppearanceView>? }
@@ -47,6 +47,11 @@ fn side_view(
   if not viewer.acts_for(team.club) { return none }
   rulebook = state.rulebook()
   players.map(player => {
+    // A mistyped id on a sheet mustn't show a coach another club's player.
+    if not viewer.may_see(state, player, starts.date) {
+      return AppearanceView { player, name: none, eligible: false, reasons: [:not_in_club] }
+    }
+
     career = careers.load(state, rulebook, player, starts, starts)
     reasons = career.reasons(rulebook, team, starts)
     AppearanceView {

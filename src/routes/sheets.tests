@@ -23,6 +23,18 @@ test "a coach sees only their own side of a sheet" {
   })
 }
 
+test "only the registrar is told about another club's player who is on a coach's side" {
+  with_server(() => {
+    registrar = set_up_federation()
+    add_player(registrar, "liv", "ajax", born: "2012-04-04")
+    _ = play(registrar, "m1", "gog-1", "2027-02-06T14:00", ["liv"])
+    expect appoint_coach(registrar, "ann", "gog").get("/matches/m1/sheet").json_at("home.0")
+      == `{"player":"liv","eligible":false,"reasons":["not_in_club"]}`
+    expect registrar.get("/matches/m1/sheet").json_at("home.0")
+      == `{"player":"liv","name":"liv Hansen","eligible":false,"reasons":["not_in_club","too_young"]}`
+  })
+}
+
 test "a match that's off, or hasn't started in Denmark, can't have a sheet" {
   with_server(() => {
     (registrar, empty) = (set_up_federation(), `{"home":[],"away":[]}`)
