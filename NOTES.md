@@ -30,6 +30,6 @@ SPEC.md doesn't settle these. Each has the answer that the program uses until th
 - A sheet may list a player who wasn't eligible. It's refused before the match starts, and for a match that's postponed or canceled.
 - A played match can't be edited until its sheet is withdrawn, which makes it scheduled again. A team can't have two matches with the same start, unless one is postponed or canceled.
 - A team that has matches can only be renamed. Clubs, teams, players and matches are never deleted.
-- Lineups and squads are only for scheduled matches. A lineup is saved even if it has ineligible players. It holds up to 50 players, as does each side of a sheet.
+- Lineups and squads are only for scheduled matches. A lineup is saved even if it has ineligible players. It holds up to 50 players, as does each side of a sheet. It's deleted if its team is taken out of the match.
 - An account opens nothing until the registrar appoints it, to one club. Anyone can take any free login, even an email address, so the registrar should get it from the coach. A coach who forgets their password joins again under a new name.
 - A coach's own players are those who are registered or lent to the club on the date asked about, or later. Any other id in a lineup gets just `not_in_club`, whether or not it exists. So does one on the coach's side of a sheet, where only the registrar sees the name and the other reasons.

@@ -79,9 +79,18 @@ fn save_match(registrar: Staff<Text>, request: Request, id: Id, input: MatchInpu
       fail error.conflict("one of the teams has another match at that time", code: "double_booked")
     }
 
+    drop_lineups_of_replaced_teams(edit state, id, game)
     state.matches.put(id, game)
     http.json_of(200, view(id, game))
   })
+}
+
+// A team that has no matches can move to another club, whose coach mustn't inherit its lineups.
+fn drop_lineups_of_replaced_teams(edit state: State, id: Str, game: Match) {
+  stored = state.matches.get(id) else return
+  for team in [stored.home, stored.away] {
+    if team != game.home and team != game.away { state.lineups.remove((id, team)) }
+  }
 }
 
 fn check_team(state: State, field: Str, id: Str, starts: WallTime) {
