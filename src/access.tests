@@ -6,14 +6,15 @@ import ./scenes { add_player, appoint_coach, save, schedule, set_up_federation, 
 
 with scenarios
 
-// Ida of gog and Liv of ajax have met once, and meet again on Saturday. Returns gog's coach, a
-// member who isn't a coach, and a stranger.
-fn set_up_rivals(registrar: TestClient, sheet: Str) -> List<TestClient> {
+// Ida of gog and Liv of ajax have met twice, and meet again on Saturday. One sheet has Liv on the
+// wrong side. Returns gog's coach, a member who isn't a coach, and a stranger.
+fn set_up_rivals(registrar: TestClient) -> List<TestClient> {
   scenes.add_club(registrar, "kif")
   add_player(registrar, "ida", "gog")
   add_player(registrar, "liv", "ajax")
   schedule(registrar, "played", "gog-1", "2027-02-06T14:00")
-  _ = save(registrar, "/matches/played/sheet", sheet)
+  _ = save(registrar, "/matches/played/sheet", `{"home":["ida"],"away":["liv"]}`)
+  _ = scenes.play(registrar, "mistyped", "gog-1", "2027-02-13T14:00", ["ida", "liv"])
   schedule(registrar, "saturday", "gog-1", "2027-03-06T14:00")
   ann = appoint_coach(registrar, "ann", "gog")
   _ = save(ann, "/matches/saturday/lineups/gog-1", `{"players":["ida","liv","sif"]}`)
@@ -22,6 +23,7 @@ fn set_up_rivals(registrar: TestClient, sheet: Str) -> List<TestClient> {
 
 const reads: List<Text> = [
   "/matches/played/sheet",
+  "/matches/mistyped/sheet",
   "/matches/saturday/lineups/gog-1",
   "/matches/saturday/lineups/ajax-1",
   "/matches/saturday/squads/gog-1",
@@ -42,12 +44,9 @@ fn record_secrets(registrar: TestClient) -> scenarios.Reply {
 
 test "nothing that a coach is sent depends on another club's players or lineups" {
   set_time_limit(5m)
-
-  // In the second, the registrar has put Liv on the wrong side.
-  sheet = each(`{"home":["ida"],"away":["liv"]}`, `{"home":["ida","liv"],"away":[]}`)
   two_worlds.run(with_server, worlds => {
     registrar = set_up_federation()
-    outsiders = set_up_rivals(registrar, sheet)
+    outsiders = set_up_rivals(registrar)
     _ = worlds.secretly(owner: registrar, outsiders: outsiders, () => record_secrets(registrar))
     worlds.also_get(reads)
   })
