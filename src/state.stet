@@ -122,10 +122,11 @@ pub State is saved_state.Stored {
       and matches.all_changes(before.matches, (_, _, _) => false)
       and suspensions.all_changes(before.suspensions, (_, _, _) => false)
     is_registrar = tx.role >= registrar_role
-    tx.guard_rule(
+    kept_records = tx.keeps_rule(
       "only the registrar changes the federation's records",
       is_registrar or records_untouched,
     )
+    proved require kept_records
 
     own_lineups = lineups.all_changes(before.lineups, ((_, team), _, _) => {
       before.coaches.get(tx.user_id) is some(club) and before.teams.get(team)?.club == club
@@ -142,5 +143,31 @@ pub State is saved_state.Stored {
 
     kept_sheets_fit = tx.keeps_rule("only a scheduled match can become a played one", sheets_fit)
     proved require kept_sheets_fit
+
+    // Any other edit would change later verdicts, and only a sheet's own routes recheck those.
+    played_stays = matches.all_changes(before.matches, (_, old_match, new_match) => {
+      was = old_match else return true
+      was.status is not :played(_)
+        or (new_match is some(now) and now.is_on() and Match { ..now, status: was.status } == was)
+    })
+
+    kept_played_stays = tx.keeps_rule("only the sheet of a played match can change", played_stays)
+    proved require kept_played_stays
+
+    only_renamed = teams.all_changes(before.teams, (id, old_team, new_team) => {
+      was = old_team else return true
+      not before.has_matches(id)
+        or (new_team is some(now) and Team { ..was, name: now.name } == now)
+    })
+
+    kept_only_renamed = tx.keeps_rule("a team that has matches can only be renamed", only_renamed)
+    proved require kept_only_renamed
+
+    none_deleted = clubs.all_changes(before.clubs, (_, _, club) => club is not none)
+      and teams.all_changes(before.teams, (_, _, team) => team is not none)
+      and players.all_changes(before.players, (_, _, player) => player is not none)
+      and matches.all_changes(before.matches, (_, _, game) => game is not none)
+    kept_none_deleted = tx.keeps_rule("no club, team, player or match is deleted", none_deleted)
+    proved require kept_none_deleted
   }
 }

@@ -6,13 +6,19 @@ fn match_that_is(status: fixture.Status) -> Match {
   Match { home: "gog-1", away: "ajax-1", starts: wall_time.earliest, status }
 }
 
+fn played_by(home: Players) -> Match { match_that_is(:played(fixture.Sheet { home, away: [] })) }
+
 fn is_allowed(user_id: Str, make_edit: fn(edit State)) -> Bool {
   var before = State {}
   before.teams.put("gog-1", samples.team_of("gog"))
+  before.teams.put("gog-3", samples.team_of("gog", 3))
+  before.clubs.put("ajax", Club { name: "Ajax" })
+  before.players.put("liv", samples.player("ajax"))
   before.coaches.put("ann", "gog")
   before.coaches.put("bo", "ajax")
   before.matches.put("off", match_that_is(:postponed))
   before.matches.put("on", match_that_is(:scheduled))
+  before.matches.put("played", played_by(["liv"]))
   role = if user_id == "registrar" { registrar_role } else { 0 }
   var after = copy before, tx = saved_state.fake_tx(user_id, Moment.epoch(), role)
   make_edit(edit after)
@@ -29,7 +35,7 @@ test "only the registrar changes the federation's records" {
   expect is_allowed(user, state => state.rules_by_season.put(2026, samples.standard_rules())) == may
   expect is_allowed(user, state => state.teams.put("gog-2", samples.team_of("gog"))) == may
   expect is_allowed(user, state => state.players.put("ida", samples.player("gog"))) == may
-  expect is_allowed(user, state => state.matches.remove("on")) == may
+  expect is_allowed(user, state => state.matches.put("on", match_that_is(:canceled))) == may
   expect is_allowed(user, state => state.suspensions.put(("ida", "red-card"), ban)) == may
 }
 
@@ -43,4 +49,41 @@ test "a coach changes only their own club's lineups" {
   user = each("registrar", "ann", "bo", "")
   is_saved = is_allowed(user, state => state.lineups.put(("on", "gog-1"), Lineup { players: [] }))
   expect is_saved == (user == "registrar" or user == "ann")
+}
+
+test "a played match's sheet can be corrected or withdrawn, and nothing else about it can change" {
+  (edited, may) = each(
+    (played_by([]), true),
+    (match_that_is(:scheduled), true),
+    (match_that_is(:postponed), false),
+    (match_that_is(:canceled), false),
+    (Match { ..played_by(["liv"]), starts: wall_time.latest }, false),
+    (Match { ..played_by(["liv"]), home: "gog-3" }, false),
+    (Match { ..match_that_is(:scheduled), away: "gog-3" }, false),
+  )
+  expect is_allowed("registrar", state => state.matches.put("played", edited)) == may
+}
+
+test "a team that has matches can only be renamed" {
+  team = samples.team_of("gog")
+  expect is_allowed("registrar", state => state.teams.put("gog-1", Team {
+    ..team,
+    name: "Old Girls",
+  }))
+
+  edited = each(
+    Team { ..team, club: "ajax" },
+    Team { ..team, age_group: "u15" },
+    Team { ..team, category: :mixed },
+    Team { ..team, rank: 2 },
+  )
+  id = each("gog-1", "gog-3")
+  expect is_allowed("registrar", state => state.teams.put(id, edited)) == (id == "gog-3")
+}
+
+test "no club, team, player or match is deleted" {
+  expect not is_allowed("registrar", state => state.clubs.remove("ajax"))
+  expect not is_allowed("registrar", state => state.teams.remove("gog-3"))
+  expect not is_allowed("registrar", state => state.players.remove("liv"))
+  expect not is_allowed("registrar", state => state.matches.remove("on"))
 }
