@@ -39,7 +39,7 @@ pub fn expect_changes(report: [ChangedVerdict], before: World, after: World) {
 
 // Generating a federation
 
-const clubs: List<Text> = ["gog", "ajax", "kif"]
+pub const clubs: List<Text> = ["gog", "ajax", "kif"]
 const player_ids: List<Text> = ["ida", "liv", "sif"]
 
 pub fn pick<T: Copy>(edit rng: Rng, choices: [T]) -> T { choices[rng.below(choices.size)] }
@@ -175,7 +175,7 @@ fn with_ban(bans: [model.Ban], ban: model.Ban) -> List<model.Ban> {
 
 // Storing it
 
-fn date_of(days: Int) -> Date {
+pub fn date_of(days: Int) -> Date {
   samples.date("2027-06-15").plus_days(days) else panic("the model ends in 2028")
 }
 
@@ -185,7 +185,7 @@ pub fn time_of(minutes: Int) -> WallTime {
 
 pub fn minutes_of(at: WallTime) -> Int { time.days_between(date_of(0), at.date) * day + at.minute }
 
-fn rules_of(rules: model.Rules) -> Rules {
+pub fn rules_of(rules: model.Rules) -> Rules {
   stronger_team_bar = Bar { matches: rules.bar_matches, within_days: rules.bar_days }
   var age_groups = Map<Id, AgeLimits>()
   age_groups["youth"] = AgeLimits { max_age: rules.youth_age }
@@ -193,7 +193,7 @@ fn rules_of(rules: model.Rules) -> Rules {
   Rules { age_groups, transfer_wait_days: rules.wait_days, stronger_team_bar }
 }
 
-fn team_of(team: model.Team) -> Team {
+pub fn team_of(team: model.Team) -> Team {
   Team {
     club: Id(team.club),
     name: Name(team.id),
@@ -235,7 +235,7 @@ fn registration_of(player: model.Player) -> Registration {
   registration
 }
 
-fn person_of(player: model.Player) -> Person {
+pub fn person_of(player: model.Player) -> Person {
   Person {
     name: Name("{player.id} Hansen"),
     born: samples.date("{player.born}-09-09"),

@@ -175,3 +175,14 @@ pub fn changes(before: World, after: World) -> Set<Change> {
 
   found
 }
+
+fn Player.registered_club(self, today: Int) -> Text? {
+  @licenses.last_where(it => it.from <= today)?.club
+}
+
+// Whether the player is registered or lent to the club on this day or a later one.
+pub fn Player.is_tied_to(self, club: Str, today: Int) -> Bool {
+  any d in today..=last_day {
+    @registered_club(d) == club or @loans.any(it => it.club == club and it.from <= d <= it.through)
+  }
+}

@@ -1,0 +1,216 @@
+// Enters a generated federation through the routes, and compares their replies with the model.
+import json { Json }
+import random { Rng }
+import server/scenarios { Reply, TestClient }
+import ./eligibility { Reason }
+import ./federations { date_of, names_of, pick, time_of }
+import ./model { World, day }
+import ./scenes { save, with_server }
+import ./verdicts { Return }
+
+with scenarios
+
+test "every verdict that a coach or the registrar is sent agrees with the model" (seed: u64) {
+  set_time_limit(5m)
+  with_server(() => {
+    var rng = random.new(seed)
+    world = random_world(edit rng)
+    registrar = enter(world)
+    expect_violations(registrar, world)
+    for club in federations.clubs {
+      coach = scenes.appoint_coach(registrar, "{club}-coach", club)
+      for game in world.matches { expect_match(coach, club, world, game) }
+      for player in world.players {
+        at = pick(edit rng, model.every_time().filter(it => it < 40 * day))
+        expect_teams(coach, club, world, player, at)
+      }
+    }
+  })
+}
+
+// The routes refuse a suspension with a club that the player has never been with.
+fn random_world(edit rng: Rng) -> World {
+  var world = federations.random_world(edit rng)
+  for index, player in copy world.players {
+    world.players[index].bans = player.bans.filter(ban => may_serve(world, player, ban))
+  }
+
+  world
+}
+
+fn may_serve(world: World, player: model.Player, ban: model.Ban) -> Bool {
+  world.teams.any(team => team.id == ban.team and player.is_tied_to(team.club, 0))
+}
+
+// Entering a federation
+
+// Returns the registrar.
+fn enter(world: World) -> TestClient {
+  // A sheet is refused before its match, so skip the summer.
+  scenarios.kill()
+  scenarios.wait(200 * 24h)
+  scenarios.start([])
+
+  registrar = scenes.log_in("registrar")
+  _ = save(registrar, "/rules/2026", json.encode(federations.rules_of(world.old_rules)))
+  _ = save(registrar, "/rules/2027", json.encode(federations.rules_of(world.new_rules)))
+  for club in federations.clubs { _ = save(registrar, "/clubs/{club}", `{"name":"A club"}`) }
+  for team in world.teams {
+    _ = save(registrar, "/teams/{team.id}", json.encode(federations.team_of(team)))
+  }
+
+  for player in world.players { enter_player(registrar, player) }
+  for game in world.matches {
+    expect put_match(registrar, game).status() == 200
+    if game.status is :played { expect put_sheet(registrar, game).status() == 200 }
+  }
+
+  registrar
+}
+
+fn enter_player(registrar: TestClient, player: model.Player) {
+  // Her first license is from before the model begins, so that it can be deleted afterward.
+  scenes.add_player(registrar, player.id, "gog")
+  expect put_person(registrar, player).status() == 200
+  for license in player.licenses {
+    expect put_license(registrar, player, license).status() == 200
+  }
+
+  expect registrar.delete("/players/{player.id}/licenses/2026-07-01").status() == 200
+  for loan in player.loans { expect put_loan(registrar, player, loan).status() == 200 }
+  for ban in player.bans { expect put_ban(registrar, player, ban).status() == 200 }
+}
+
+fn put_person(registrar: TestClient, player: model.Player) -> Reply {
+  registrar.put("/players/{player.id}", json.encode(federations.person_of(player)))
+}
+
+fn put_license(registrar: TestClient, player: model.Player, license: model.License) -> Reply {
+  body = json.object().put("club", license.club).put("valid_through", license.through.map(date_of))
+  registrar.put("/players/{player.id}/licenses/{date_of(license.from)}", body.finish())
+}
+
+fn put_loan(registrar: TestClient, player: model.Player, loan: model.Loan) -> Reply {
+  body = json.object().put("club", loan.club).put("through", date_of(loan.through))
+  registrar.put("/players/{player.id}/loans/{date_of(loan.from)}", body.finish())
+}
+
+fn put_ban(registrar: TestClient, player: model.Player, ban: model.Ban) -> Reply {
+  body = scenes.suspension_json(ban.team, "{time_of(ban.starts)}", ban.matches)
+  registrar.put("/players/{player.id}/suspensions/{ban.id}", body)
+}
+
+// A played match is sent as a scheduled one, and needs its sheet next.
+fn put_match(registrar: TestClient, game: model.Match) -> Reply {
+  status = if game.status is :played { "scheduled" } else { game.status.name }
+  (home, away) = (game.sides[0].team.id, game.sides[1].team.id)
+  registrar.put(
+    "/matches/{game.id}",
+    scenes.match_json(home, away, "{time_of(game.starts)}", status),
+  )
+}
+
+fn put_sheet(registrar: TestClient, game: model.Match) -> Reply {
+  body = json.object().put("home", game.sides[0].players).put("away", game.sides[1].players)
+  registrar.put("/matches/{game.id}/sheet", body.finish())
+}
+
+// Comparing the replies
+
+// A verdict, as any of the routes sends it.
+data Sent {
+  player: Text = "",
+  match_id: Text = "",
+  team: Text = "",
+  name: Text? = none,
+  eligible: Bool = false,
+  reasons: List<Reason>,
+  matches_to_serve: Int = 0,
+  expected_return: Return? = none,
+}
+
+Sent is Json { match_id as "match" }
+
+fn sent_in(reply: Reply, field: Str) -> List<Sent> { json.decode<List<Sent>>(reply.json_at(field)) }
+
+fn expect_violations(registrar: TestClient, world: World) {
+  sent = sent_in(registrar.get("/violations?from={date_of(0)}"), "violations")
+  expected = world.violations()
+  expect Map.of(sent, it => ((it.player, it.match_id, it.team), names_of(it.reasons))) == expected
+  expect sent.size == expected.size
+}
+
+// Reads all that the club's coach can about a match.
+fn expect_match(coach: TestClient, club: Str, world: World, game: model.Match) {
+  for index, side in game.sides {
+    if side.team.club != club { continue }
+    match game.status {
+      :scheduled => expect_lineup(coach, world, game, side.team)
+      :played => {
+        sent =
+          sent_in(coach.get("/matches/{game.id}/sheet"), if index == 0 { "home" } else { "away" })
+        expect sent.map(it => it.player) == side.players
+        for it in sent { expect_reasons(it, world, side.team, game.starts) }
+      }
+      :postponed | :canceled =>
+        expect coach.get("/matches/{game.id}/squads/{side.team.id}").status() == 409
+    }
+  }
+}
+
+fn expect_lineup(coach: TestClient, world: World, game: model.Match, team: model.Team) {
+  (path, ids) = ("/matches/{game.id}/lineups/{team.id}", world.players.map(it => it.id))
+  lineup = save(coach, path, json.object().put("players", ids).finish())
+  expect coach.get(path).body == lineup.body
+
+  sent = sent_in(lineup, "players")
+  expect sent.map(it => it.player) == ids
+  expect lineup.json_at("all_eligible") == "{sent.all(it => it.eligible)}"
+  for index, it in sent {
+    expect_reasons(it, world, team, game.starts)
+    if it.name is none {
+      expect it.matches_to_serve == 0 and it.expected_return is none
+    } else {
+      expect_return(it, world, world.players[index], team, game.starts)
+    }
+  }
+
+  squad = sent_in(coach.get("/matches/{game.id}/squads/{team.id}"), "players")
+  expect squad == sent.filter(it => it.name is not none)
+}
+
+// A coach is told nothing about a player who isn't the club's, but for that.
+fn expect_reasons(sent: Sent, world: World, team: model.Team, at: Int) {
+  player = world.players.first_where(it => it.id == sent.player) else panic("it's a known player")
+  expect sent.eligible == sent.reasons.is_empty()
+  if player.is_tied_to(team.club, at / day) {
+    expect sent.name == "{player.id} Hansen"
+    expect names_of(sent.reasons) == world.reasons(player, team, at, false)
+  } else {
+    expect sent.name is none and sent.reasons == [:not_in_club]
+  }
+}
+
+fn expect_return(sent: Sent, world: World, player: model.Player, team: model.Team, at: Int) {
+  expect sent.matches_to_serve == world.matches_to_serve(player, at, false)
+  if sent.eligible {
+    expect sent.expected_return is none
+  } else {
+    expect sent.expected_return?.from == world.earliest_return(player, team, at).map(time_of)
+    expect sent.expected_return?.first_match == world.first_match_back(player, team, at)
+  }
+}
+
+fn expect_teams(coach: TestClient, club: Str, world: World, player: model.Player, at: Int) {
+  reply = coach.get("/players/{player.id}/teams?at={time_of(at)}")
+  expect reply.status() == if player.is_tied_to(club, at / day) { 200 } else { 404 }
+  if reply.status() == 404 { return }
+
+  (sent, teams) = (sent_in(reply, "teams"), world.teams.filter(it => it.club == club))
+  expect sent.map(it => it.team) == teams.map(it => it.id)
+  for index, it in sent {
+    expect names_of(it.reasons) == world.reasons(player, teams[index], at, false)
+    expect it.eligible == it.reasons.is_empty()
+    expect_return(it, world, player, teams[index], at)
+  }
+}
