@@ -159,7 +159,7 @@ pub fn random_player(edit rng: Rng, id: Str, teams: [model.Team]) -> model.Playe
 }
 
 // Its id says nothing about its start, which is often that of another ban.
-fn random_ban(edit rng: Rng, others: [model.Ban], teams: [model.Team]) -> model.Ban {
+pub fn random_ban(edit rng: Rng, others: [model.Ban], teams: [model.Team]) -> model.Ban {
   is_tied = not others.is_empty() and rng.below(4) == 0
   model.Ban {
     id: "s{rng.below(10)}",
@@ -169,7 +169,7 @@ fn random_ban(edit rng: Rng, others: [model.Ban], teams: [model.Team]) -> model.
   }
 }
 
-fn with_ban(bans: [model.Ban], ban: model.Ban) -> List<model.Ban> {
+pub fn with_ban(bans: [model.Ban], ban: model.Ban) -> List<model.Ban> {
   (bans.filter(it => it.id != ban.id) + [ban]).sorted_by(it => (it.starts, it.id[..]))
 }
 

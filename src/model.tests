@@ -186,3 +186,23 @@ pub fn Player.is_tied_to(self, club: Str, today: Int) -> Bool {
     @registered_club(d) == club or @loans.any(it => it.club == club and it.from <= d <= it.through)
   }
 }
+
+// Whether the records can stand. On each day of a loan, it's the only one, and the player is
+// registered to the same other club.
+pub fn Player.is_consistent(self) -> Bool {
+  not @licenses.is_empty() and every loan in @loans {
+    lender = @registered_club(loan.from)
+    lender is not none and lender != loan.club and every d in loan.from..=loan.through {
+      @registered_club(d) == lender and @loans.count(it => it.from <= d <= it.through) == 1
+    }
+  }
+}
+
+pub fn Match.is_on(self) -> Bool { @status is :scheduled | :played }
+
+pub fn World.is_double_booked(self) -> Bool {
+  bookings = @matches
+    .filter(game => game.is_on())
+    .flat_map(game => game.sides.map(side => (side.team.id, game.starts)))
+  Set.of(bookings).size < bookings.size
+}

@@ -5,6 +5,7 @@ import server/scenarios { Reply, TestClient }
 import ./eligibility { Reason }
 import ./federations { date_of, names_of, pick, time_of }
 import ./model { World, day }
+import ./recheck { ChangedVerdict }
 import ./scenes { save, with_server }
 import ./verdicts { Return }
 
@@ -27,6 +28,40 @@ test "every verdict that a coach or the registrar is sent agrees with the model"
     }
   })
 }
+
+test "a correction is refused or rechecked just as the model says" (seed: u64) {
+  set_time_limit(5m)
+  with_server(() => {
+    var rng = random.new(seed)
+    var world = random_world(edit rng)
+    registrar = enter(world)
+    for _ in 0..30 {
+      var edited = copy world
+      (reply, is_valid) = if rng.below(3) == 0 {
+        correct_match(edit rng, registrar, edit edited, rng.below(world.matches.size))
+      } else {
+        correct_player(
+          edit rng,
+          registrar,
+          world,
+          edit edited.players[rng.below(world.players.size)],
+        )
+      }
+
+      expect reply.status() == if is_valid { 200 } else { 409 }
+      if is_valid {
+        report = json.decode<Rechecked>(reply.body).changed_verdicts
+        federations.expect_changes(report, world, edited)
+        world = edited
+      }
+
+      expect_violations(registrar, world)
+    }
+  })
+}
+
+// An edit to the calendar reports nothing, so it has to change no verdict.
+data Rechecked is Json { changed_verdicts: List<ChangedVerdict> = [] }
 
 // The routes refuse a suspension with a club that the player has never been with.
 fn random_world(edit rng: Rng) -> World {
@@ -113,6 +148,83 @@ fn put_match(registrar: TestClient, game: model.Match) -> Reply {
 fn put_sheet(registrar: TestClient, game: model.Match) -> Reply {
   body = json.object().put("home", game.sides[0].players).put("away", game.sides[1].players)
   registrar.put("/matches/{game.id}/sheet", body.finish())
+}
+
+// Correcting it
+
+// Each of these makes a random edit to both the model and the server. It returns the reply, and
+// whether the model allows the edit.
+fn correct_match(
+  edit rng: Rng,
+  registrar: TestClient,
+  edit world: World,
+  index: Int,
+) -> (Reply, Bool) {
+  game = copy world.matches[index]
+  status = pick(edit rng, model.Status.all)
+  var edited = federations.with_status(edit rng, game, status)
+  world.matches[index] = edited
+  if status is :played { return (put_sheet(registrar, edited), game.is_on()) }
+  if status is :scheduled and game.status is :played and rng.below(4) > 0 {
+    return (registrar.delete("/matches/{game.id}/sheet"), true)
+  }
+
+  edited.starts = pick(edit rng, [game.starts, pick(edit rng, world.matches).starts])
+  world.matches[index] = edited
+  (put_match(registrar, edited), game.status is not :played and not world.is_double_booked())
+}
+
+type Record = person | license | loan | ban
+
+fn correct_player(
+  edit rng: Rng,
+  registrar: TestClient,
+  world: World,
+  edit player: model.Player,
+) -> (Reply, Bool) {
+  (path, removes) = ("/players/{player.id}", rng.below(3) == 0)
+
+  // The new record often begins on the day that another begins or ends, or the day after.
+  edges = player.licenses.map(it => it.from) + player.loans.flat_map(it => [it.from, it.through])
+  from = min(pick(edit rng, [rng.below(36), pick(edit rng, edges)]) + rng.below(2), 50)
+  (club, through) = (pick(edit rng, federations.clubs), from + rng.below(10))
+  reply = match pick(edit rng, Record.all) {
+    :person => {
+      player.born = pick(edit rng, [2000, 2011, 2012])
+      player.is_male = rng.below(2) == 0
+      put_person(registrar, player)
+    }
+    :license if removes => {
+      removed = player.licenses.remove(rng.below(player.licenses.size))
+      registrar.delete("{path}/licenses/{date_of(removed.from)}")
+    }
+    :license => {
+      license = model.License { club, from, through: pick(edit rng, [none, some(through)]) }
+      player.licenses =
+        (player.licenses.filter(it => it.from != from) + [license]).sorted_by(it => it.from)
+      put_license(registrar, player, license)
+    }
+    :loan if removes and not player.loans.is_empty() => {
+      removed = player.loans.remove(rng.below(player.loans.size))
+      registrar.delete("{path}/loans/{date_of(removed.from)}")
+    }
+    :loan => {
+      loan = model.Loan { club, from, through }
+      player.loans = player.loans.filter(it => it.from != from) + [loan]
+      put_loan(registrar, player, loan)
+    }
+    :ban if removes and not player.bans.is_empty() => {
+      removed = player.bans.remove(rng.below(player.bans.size))
+      registrar.delete("{path}/suspensions/{removed.id}")
+    }
+    :ban => {
+      ban = federations.random_ban(edit rng, player.bans, world.teams)
+      player.bans = federations.with_ban(player.bans, ban)
+      return (put_ban(registrar, player, ban), may_serve(world, player, ban))
+    }
+  }
+
+  (reply, player.is_consistent())
 }
 
 // Comparing the replies
