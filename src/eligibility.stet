@@ -26,6 +26,9 @@ pub type Reason =
 pub fn Career.reasons(self, rulebook: Rulebook, team: Team, at: WallTime) -> List<Reason> {
   claim result.is_empty()
     == (rulebook.rules_for(season_of(at.date)) is some(rules) and may_play(self, rules, team, at))
+  claim every reason: Reason {
+    result.has(reason) == applies(reason, self, rulebook, team, at)
+  }
 
   Player { person, registration } = @player
   var found = List<Reason>()
@@ -79,15 +82,51 @@ table admits(category: team.Category, gender: player.Gender) -> Bool {
 // The rules as the claims state them, apart from the code that applies them.
 spec fn may_play(career: Career, rules: Rules, team: Team, at: WallTime) -> Bool {
   Player { person, registration } = career.player
-  shut_out = if person.gender is :male { team.category is :women } else { team.category is :men }
   registration.belongs_to(team.club, at.date)
     and registration.has_valid_license(at.date)
     and registration.has_waited(rules.transfer_wait_days, at.date)
-    and not shut_out
-    and career.terms.all(term => at < term.suspension.starts or is_served_by(term, at))
+    and not is_shut_out(person, team)
+    and not is_suspended(career.terms, at)
     and is_of_age(person.born, rules, team, at.date)
     and stronger_matches(career, rules.stronger_team_bar, team, at)
       < rules.stronger_team_bar.matches
+}
+
+// Without rules for the team's age group, the reasons that depend on the rules aren't given.
+spec fn applies(
+  reason: Reason,
+  career: Career,
+  rulebook: Rulebook,
+  team: Team,
+  at: WallTime,
+) -> Bool {
+  Player { person, registration } = career.player
+  match reason {
+    :not_in_club => return not registration.belongs_to(team.club, at.date)
+    :no_license => return not registration.has_valid_license(at.date)
+    :wrong_category => return is_shut_out(person, team)
+    :suspended => return is_suspended(career.terms, at)
+    else => {}
+  }
+
+  rules = rulebook.rules_for(season_of(at.date)) else return reason is :no_rules
+  limits = rules.age_groups.get(team.age_group) else return reason is :no_rules
+  (age, bar) = (age_on(person.born, at.date), rules.stronger_team_bar)
+  match reason {
+    :too_young => age < (limits.min_age else age)
+    :too_old => age > (limits.max_age else age)
+    :transfer_wait => not registration.has_waited(rules.transfer_wait_days, at.date)
+    :played_for_stronger_team => stronger_matches(career, bar, team, at) >= bar.matches
+    else => false
+  }
+}
+
+spec fn is_shut_out(person: player.Person, team: Team) -> Bool {
+  if person.gender is :male { team.category is :women } else { team.category is :men }
+}
+
+pub spec fn is_suspended(terms: [Term], at: WallTime) -> Bool {
+  any term in terms { term.suspension.starts <= at and not is_served_by(term, at) }
 }
 
 spec fn stronger_matches(career: Career, bar: Bar, team: Team, at: WallTime) -> Int {
@@ -104,8 +143,12 @@ spec fn stronger_matches(career: Career, bar: Bar, team: Team, at: WallTime) -> 
 
 spec fn is_of_age(born: Date, rules: Rules, team: Team, date: Date) -> Bool {
   limits = rules.age_groups.get(team.age_group) else return false
-  age = date.year - born.year - (if date.month <= 6 { 1 } else { 0 })
+  age = age_on(born, date)
   (limits.min_age else age) <= age <= (limits.max_age else age)
+}
+
+spec fn age_on(born: Date, date: Date) -> Int {
+  date.year - born.year - (if date.month <= 6 { 1 } else { 0 })
 }
 
 spec fn is_served_by(term: Term, at: WallTime) -> Bool {
