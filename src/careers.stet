@@ -4,7 +4,7 @@ import ./eligibility { Appearance, Career }
 import ./names { Id }
 import ./rulebook { Rulebook }
 import ./state { State }
-import ./suspension { Fixture, Sentence, Suspension }
+import ./suspension { Fixture, Sentence, Suspension, Term }
 import ./wall_time { WallTime }
 
 // Returns a career that can be judged at any time from `from` to `through`.
@@ -15,11 +15,14 @@ pub fn load(
   from: WallTime,
   through: WallTime,
 ) -> Career {
+  claim state.players.row(player_id) is some(player) and identical(result.player, player)
+  claim result.terms == terms(state, player_id)
+
   since = from.date.plus_days(-rulebook.longest_window()) else wall_time.earliest.date
   Career {
     player: state.player(player_id),
     appearances: appearances(state, player_id, WallTime { date: since }, through),
-    terms: suspension.serve(sentences(state, player_id)),
+    terms: terms(state, player_id),
   }
 }
 
@@ -40,9 +43,27 @@ fn appearances(state: State, player_id: Id, from: WallTime, through: WallTime) -
   found
 }
 
+// Returns a player's suspensions, each with the matches in which it has been served.
+pub fn terms(state: State, player_id: Id) -> List<Term> {
+  claim are_terms_of(result, state, player_id)
+
+  suspension.serve(sentences(state, player_id))
+}
+
 // Returns a player's suspensions in the order in which they're served, which is that of their
 // starts, and then of their ids.
 pub fn sentences(state: State, player_id: Id) -> List<Sentence> {
+  claim every id: Text {
+    if state.suspensions.row((player_id, id)) is some(ban) {
+      any it in result { it.id == id and it.suspension == ban }
+    }
+  }
+
+  claim every it in result { state.suspensions.row((player_id, it.id)) == it.suspension }
+  claim every it in result {
+    every fixture in it.fixtures { is_on_record(fixture, state, player_id, it.suspension.team) }
+  }
+
   bans = state.suspensions.all().under(player_id).to_list().sorted_by(((_, ban)) => ban.starts)
   var found = List<Sentence>(), taken_through = wall_time.earliest
   for ((_, id), ban) in bans {
@@ -62,6 +83,8 @@ fn fixtures_for(
   ban: Suspension,
   taken_through: WallTime,
 ) -> List<Fixture> {
+  claim every fixture in result { is_on_record(fixture, state, player_id, ban.team) }
+
   var found = List<Fixture>(), free = 0
   for row in state.matches.all_by(it => it.team).under(ban.team).from((ban.team, ban.starts)) {
     if free == ban.matches { break }
@@ -71,4 +94,42 @@ fn fixtures_for(
   }
 
   found
+}
+
+// What the claims mean by their terms
+
+// The terms are the player's stored suspensions, and each was served only in matches that count.
+pub spec fn are_terms_of(terms: [Term], state: State, player_id: Id) -> Bool {
+  has_all = every id: Text {
+    if state.suspensions.row((player_id, id)) is some(ban) {
+      any term in terms { term.id == id and term.suspension == ban }
+    }
+  }
+
+  has_all and every term in terms {
+    state.suspensions.row((player_id, term.id)) == term.suspension
+      and every it in term.served { counts_toward(term.suspension, it, state, player_id) }
+  }
+}
+
+// The suspension's team has played the stored match without the player, since the suspension began.
+// So it wasn't postponed or canceled.
+pub spec fn counts_toward(ban: Suspension, fixture: Fixture, state: State, player_id: Id) -> Bool {
+  game = state.matches.row(fixture.id) else return false
+  :played(sheet) = game.status else return false
+  (game.home == ban.team or game.away == ban.team)
+    and ban.starts <= game.starts
+    and fixture.starts == game.starts
+    and not sheet.home.has(player_id)
+    and not sheet.away.has(player_id)
+}
+
+pub spec fn is_on_record(fixture: Fixture, state: State, player_id: Id, team: Id) -> Bool {
+  game = state.matches.row(fixture.id) else return false
+  (game.home == team or game.away == team) and fixture.starts == game.starts and match game.status {
+    :played(sheet) => fixture.outcome
+      == if sheet.home.has(player_id) or sheet.away.has(player_id) { :took_part } else { :sat_out }
+    :scheduled => fixture.outcome is :still_to_play
+    :postponed | :canceled => fixture.outcome is :off
+  }
 }

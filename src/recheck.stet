@@ -6,7 +6,6 @@ import ./eligibility { Appearance, Reason }
 import ./fixture { Match, Status }
 import ./names { Id }
 import ./state { State }
-import ./suspension
 import ./wall_time { WallTime }
 
 // `was` is empty for a player who wasn't on the sheet before, and `now` for one who was taken off.
@@ -44,8 +43,8 @@ pub fn set_status(edit state: State, id: Str, game: Match, status: Status) -> Li
 fn reach(before: State, after: State, player: Id, edited: WallTime) -> WallTime {
   date = edited.date.plus_days(after.rulebook().longest_window()) else return wall_time.latest
   var through = WallTime { ..edited, date }
-  was = suspension.serve(careers.sentences(before, player))
-  now = suspension.serve(careers.sentences(after, player))
+  was = careers.terms(before, player)
+  now = careers.terms(after, player)
   for term in was + now {
     if was.has(term) and now.has(term) { continue }
     through = max(through, term.last_match() else return wall_time.latest)

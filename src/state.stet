@@ -39,14 +39,21 @@ pub data MatchIndexes {
 
 pub MatchIndexes is store.Indexes<Text, Match> {
   fn add_keys(edit self, _id: Text, game: Match) {
-    for team in [game.home, game.away] {
-      @team.add((team, game.starts))
-      if game.is_on() { @booking.add_unique((team, game.starts)) }
+    // A proof can't tell what an index has if a loop here adds to it.
+    @team.add((game.home, game.starts))
+    @team.add((game.away, game.starts))
+    if game.is_on() {
+      @booking.add_unique((game.home, game.starts))
+      @booking.add_unique((game.away, game.starts))
     }
 
     if game.status is :played(_) { @played.add(game.starts) }
-    for player in game.players() { @player.add((player, game.starts)) }
+    add_appearances(edit @player, game)
   }
+}
+
+fn add_appearances(edit index: store.Index<(Text, WallTime)>, game: Match) {
+  for player in game.players() { index.add((player, game.starts)) }
 }
 
 pub data SuspensionIndexes { team: store.Index<Text> }

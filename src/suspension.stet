@@ -14,10 +14,11 @@ pub type Outcome = sat_out | took_part | still_to_play | off
 pub data Fixture { id: Text, starts: WallTime, outcome: Outcome }
 
 pub fn fixture_for(player: Id, id: Str, game: Match) -> Fixture {
-  claim result.starts == game.starts
+  claim result.id == id and result.starts == game.starts
   claim (result.outcome is :sat_out)
     == (game.status is :played(_) and not game.players().has(player))
   claim if game.status is :postponed | :canceled { result.outcome is :off }
+  claim (result.outcome is :still_to_play) == (game.status is :scheduled)
 
   outcome: Outcome = match game.status {
     :played(_) => if game.team_of(player) is none { :sat_out } else { :took_part }
@@ -78,12 +79,22 @@ fn Turn.is_free(self, starts: WallTime) -> Bool {
 // Serves the sentences in the order given.
 pub fn serve(sentences: [Sentence]) -> List<Term> {
   claim result.size == sentences.size
-  claim every i in 0..sentences.size { result[i].suspension == sentences[i].suspension }
+  claim every i in 0..sentences.size {
+    result[i].id == sentences[i].id and result[i].suspension == sentences[i].suspension
+  }
 
   // Nobody is let off before they've sat out that many matches that were really played.
   claim every i in 0..sentences.size {
     every at: WallTime {
       result[i].served.count(it => it.starts < at) <= sentences[i].sat_out_by(at)
+    }
+  }
+
+  claim every i in 0..sentences.size {
+    every it in result[i].served {
+      sentences[i].fixtures.has(it)
+        and it.outcome is :sat_out
+        and sentences[i].suspension.starts <= it.starts
     }
   }
 

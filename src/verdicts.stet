@@ -26,6 +26,26 @@ pub fn verdict_for(
   team_id: Str,
   at: WallTime,
 ) -> Verdict {
+  claim result.eligible == result.reasons.is_empty()
+
+  // Nobody is cleared for a club that they don't belong to that day, or without a valid license.
+  claim if result.eligible {
+    state.players.row(player) is some(stored)
+      and state.teams.row(team_id) is some(team)
+      and stored.registration.belongs_to(team.club, at.date)
+      and stored.registration.has_valid_license(at.date)
+  }
+
+  // Nor is anyone cleared by a match that was postponed, or that is still to be played.
+  claim every id: Text {
+    if result.eligible and state.suspensions.row((player, id)) is some(ban) and ban.starts <= at {
+      any term in careers.terms(state, player) {
+        ban.matches <= term.served.count(it => it.starts < at)
+          and every it in term.served { careers.counts_toward(ban, it, state, player) }
+      }
+    }
+  }
+
   career = careers.load(state, rulebook, player, at, wall_time.latest)
   reasons = career.reasons(rulebook, state.team(team_id), at)
   if reasons.is_empty() { return Verdict { eligible: true, reasons } }

@@ -28,7 +28,7 @@ data SuspensionView is Json {
 data SuspensionList is Json { suspensions: List<SuspensionView> }
 
 fn view(state: State, player: Id) -> SuspensionList {
-  suspensions = suspension.serve(careers.sentences(state, player)).map(term => {
+  suspensions = careers.terms(state, player).map(term => {
     Suspension { team, starts, matches } = term.suspension
     SuspensionView { id: term.id, team, starts, matches, served_in: term.served.map(it => it.id) }
   })
