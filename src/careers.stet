@@ -1,6 +1,6 @@
 // Gathers from the store what a verdict depends on, and no more, since a career can be decades
 // long.
-import ./eligibility { Appearance, Career }
+import ./eligibility { Appearance, Career, are_judged_alike }
 import ./names { Id }
 import ./rulebook { Rulebook }
 import ./state { State }
@@ -18,12 +18,44 @@ pub fn load(
   claim state.players.row(player_id) is some(player) and identical(result.player, player)
   claim result.terms == terms(state, player_id)
 
+  // What's left out changes no verdict.
+  claim every whole: Career {
+    if is_whole_career(whole, state, player_id) {
+      stands_in_for(result, whole, rulebook, from, through)
+    }
+  }
+
   since = from.date.plus_days(-rulebook.longest_window()) else wall_time.earliest.date
-  Career {
+  career = Career {
     player: state.player(player_id),
     appearances: appearances(state, player_id, WallTime { date: since }, through),
     terms: terms(state, player_id),
   }
+
+  prove WallTime { date: since } <= from
+  prove every at: WallTime {
+    if from.date.day_number() <= at.date.day_number() + rulebook.longest_window() {
+      WallTime { date: since } <= at
+    }
+  }
+
+  prove every whole: Career {
+    if is_whole_career(whole, state, player_id) {
+      is_excerpt(career.appearances, whole.appearances, WallTime { date: since }, through)
+    }
+  }
+
+  prove every whole: Career {
+    every at: WallTime {
+      if is_whole_career(whole, state, player_id) and from <= at <= through {
+        are_judged_alike(career, whole, rulebook, at)
+      }
+    }
+  } by {
+    eligibility.only_recent_matches_matter(career, whole, rulebook, at)
+  }
+
+  career
 }
 
 fn appearances(state: State, player_id: Id, from: WallTime, through: WallTime) -> List<Appearance> {
@@ -97,6 +129,65 @@ fn fixtures_for(
 }
 
 // What the claims mean by their terms
+
+// The career has all of the player's records, and the store's index gives any stretch of it. A
+// proof can't see into that index, so it's careers.tests that shows that each player has such a
+// career.
+pub spec fn is_whole_career(career: Career, state: State, player_id: Id) -> Bool {
+  has_every_sheet = every it: Appearance {
+    career.appearances.has(it) == is_on_sheet(it, state, player_id)
+  }
+
+  is_indexed = every from: WallTime {
+    every through: WallTime {
+      is_excerpt(appearances(state, player_id, from, through), career.appearances, from, through)
+    }
+  }
+
+  state.players.row(player_id) is some(player)
+    and identical(career.player, player)
+    and career.terms == terms(state, player_id)
+    and career.appearances.all_distinct(it => it)
+    and has_every_sheet
+    and is_indexed
+}
+
+pub spec fn is_on_sheet(appearance: Appearance, state: State, player_id: Id) -> Bool {
+  game = state.matches.row(appearance.match_id) else return false
+  game.starts == appearance.starts
+    and game.team_of(player_id) == appearance.team_id
+    and state.teams.row(appearance.team_id) == appearance.team
+}
+
+spec fn is_excerpt(
+  found: [Appearance],
+  all: [Appearance],
+  from: WallTime,
+  through: WallTime,
+) -> Bool {
+  found.all_distinct(it => it) and every it: Appearance {
+    found.has(it) == (all.has(it) and from <= it.starts <= through)
+  }
+}
+
+// Between these times, the two have the same appearances and get the same verdicts.
+pub spec fn stands_in_for(
+  loaded: Career,
+  whole: Career,
+  rulebook: Rulebook,
+  from: WallTime,
+  through: WallTime,
+) -> Bool {
+  has_same_matches = every it: Appearance {
+    if from <= it.starts {
+      loaded.appearances.has(it) == (whole.appearances.has(it) and it.starts <= through)
+    }
+  }
+
+  has_same_matches and every at: WallTime {
+    if from <= at <= through { are_judged_alike(loaded, whole, rulebook, at) }
+  }
+}
 
 // The terms are the player's stored suspensions, and each was served only in matches that count.
 pub spec fn are_terms_of(terms: [Term], state: State, player_id: Id) -> Bool {

@@ -93,7 +93,7 @@ spec fn may_play(career: Career, rules: Rules, team: Team, at: WallTime) -> Bool
 }
 
 // Without rules for the team's age group, the reasons that depend on the rules aren't given.
-spec fn applies(
+pub spec fn applies(
   reason: Reason,
   career: Career,
   rulebook: Rulebook,
@@ -130,15 +130,17 @@ pub spec fn is_suspended(terms: [Term], at: WallTime) -> Bool {
 }
 
 spec fn stronger_matches(career: Career, bar: Bar, team: Team, at: WallTime) -> Int {
+  career.appearances.count(it => counts_toward_bar(it, bar, team, at))
+}
+
+spec fn counts_toward_bar(appearance: Appearance, bar: Bar, team: Team, at: WallTime) -> Bool {
   first_day = at.date.day_number() - bar.within_days + 1
-  career.appearances.count(it => {
-    it.team.rank < team.rank
-      and it.team.club == team.club
-      and it.team.age_group == team.age_group
-      and it.team.category == team.category
-      and first_day <= it.starts.date.day_number()
-      and it.starts < at
-  })
+  appearance.team.rank < team.rank
+    and appearance.team.club == team.club
+    and appearance.team.age_group == team.age_group
+    and appearance.team.category == team.category
+    and first_day <= appearance.starts.date.day_number()
+    and appearance.starts < at
 }
 
 spec fn is_of_age(born: Date, rules: Rules, team: Team, date: Date) -> Bool {
@@ -153,4 +155,58 @@ spec fn age_on(born: Date, date: Date) -> Int {
 
 spec fn is_served_by(term: Term, at: WallTime) -> Bool {
   term.served.count(fixture => fixture.starts < at) >= term.suspension.matches
+}
+
+pub spec fn are_judged_alike(one: Career, other: Career, rulebook: Rulebook, at: WallTime) -> Bool {
+  every team: Team {
+    every reason: Reason {
+      applies(reason, one, rulebook, team, at) == applies(reason, other, rulebook, team, at)
+    }
+  }
+}
+
+// A verdict depends on no match that's later, or further back than the longest window.
+pub proof fn only_recent_matches_matter(
+  one: Career,
+  other: Career,
+  rulebook: Rulebook,
+  at: WallTime,
+) {
+  require identical(one.player, other.player)
+  require is_suspended(one.terms, at) == is_suspended(other.terms, at)
+  require one.appearances.all_distinct(it => it), other.appearances.all_distinct(it => it)
+  require every it: Appearance {
+    if it.starts < at
+        and at.date.day_number() < it.starts.date.day_number() + rulebook.longest_window() {
+      one.appearances.has(it) == other.appearances.has(it)
+    }
+  }
+
+  claim are_judged_alike(one, other, rulebook, at)
+
+  if rulebook.rules_for(season_of(at.date)) is some(rules) {
+    bar = rules.stronger_team_bar
+    prove bar.within_days <= rulebook.longest_window()
+    prove every team: Team {
+      stronger_matches(one, bar, team, at) == stronger_matches(other, bar, team, at)
+    } by {
+      counts_agree(one.appearances, other.appearances, it => counts_toward_bar(it, bar, team, at))
+    }
+  }
+}
+
+proof fn counts_agree(one: [Appearance], other: [Appearance], counts: fn(Appearance) -> Bool) {
+  require one.all_distinct(it => it), other.all_distinct(it => it)
+  require every it in one {
+    if counts(it) { other.has(it) }
+  }
+
+  require every it in other {
+    if counts(it) { one.has(it) }
+  }
+
+  claim one.count(counts) == other.count(counts)
+
+  pigeonhole(one.filter(counts), it => it, other.filter(counts))
+  pigeonhole(other.filter(counts), it => it, one.filter(counts))
 }

@@ -27,6 +27,13 @@ pub fn verdict_for(
   at: WallTime,
 ) -> Verdict {
   claim result.eligible == result.reasons.is_empty()
+  claim every whole: Career {
+    if careers.is_whole_career(whole, state, player) and state.teams.row(team_id) is some(team) {
+      every reason: Reason {
+        result.reasons.has(reason) == eligibility.applies(reason, whole, rulebook, team, at)
+      }
+    }
+  }
 
   // Nobody is cleared for a club that they don't belong to that day, or without a valid license.
   claim if result.eligible {
