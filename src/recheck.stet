@@ -2,9 +2,10 @@
 // only to tell the registrar: every later read is right without it.
 import json { Json }
 import ./careers
-import ./eligibility { Appearance, Reason }
+import ./eligibility { Appearance, Career, Reason, applies }
 import ./fixture { Match, Status }
 import ./names { Id }
+import ./rulebook { Rulebook }
 import ./state { State }
 import ./wall_time { WallTime }
 
@@ -59,6 +60,8 @@ pub fn edit_player(
   player: Id,
   make_edit: fn(edit State),
 ) -> List<ChangedVerdict> {
+  claim every it: Appearance { is_rechecked(it, player, old state, state, result) }
+
   before = copy state
   make_edit(edit state)
   changed_verdicts(before, state, player, wall_time.earliest, wall_time.latest)
@@ -72,42 +75,116 @@ fn changed_verdicts(
   from: WallTime,
   through: WallTime,
 ) -> List<ChangedVerdict> {
+  claim every it: Appearance {
+    if from <= it.starts <= through { is_rechecked(it, player, before, after, result) }
+  }
+
   was = violations(before, player, from, through)
   now = violations(after, player, from, through)
   differing_keys(was, now).map(key => {
-    Slot { match_id, team, starts } = key
     ChangedVerdict {
       player,
-      match_id,
-      team,
-      starts,
+      match_id: key.match_id,
+      team: key.team_id,
+      starts: key.starts,
       was: was.get(key) else [],
       now: now.get(key) else [],
     }
   })
 }
 
-data Slot { match_id: Text, team: Text, starts: WallTime }
-type Violations = Map<Slot, List<Reason>>
+type Violations = Map<Appearance, List<Reason>>
 
 // The player's appearances between these times that they weren't eligible for.
 fn violations(state: State, player: Id, from: WallTime, through: WallTime) -> Violations {
+  claim every whole: Career {
+    every it: Appearance {
+      if careers.is_whole_career(whole, state, player) and from <= it.starts <= through {
+        are_reasons_against(result.get(it) else [], it, whole, state.rulebook())
+      }
+    }
+  }
+
   rulebook = state.rulebook()
   career = careers.load(state, rulebook, player, from, through)
   var found = Violations()
-  for appearance in career.appearances {
-    Appearance { match_id, team_id, team, starts } = appearance
-    if starts < from { continue }
-    reasons = career.reasons(rulebook, team, starts)
-    if not reasons.is_empty() { found[Slot { match_id, team: team_id, starts }] = reasons }
+  for done, appearance in career.appearances {
+    invariant every it: Appearance {
+      every reason: Reason {
+        (found.get(it) else []).has(reason)
+          == (career.appearances[..done].has(it)
+            and from <= it.starts
+            and applies(reason, career, rulebook, it.team, it.starts))
+      }
+    }
+
+    if appearance.starts < from { continue }
+    reasons = career.reasons(rulebook, appearance.team, appearance.starts)
+    if not reasons.is_empty() { found[appearance] = reasons }
   }
 
   found
 }
 
-fn differing_keys(was: Violations, now: Violations) -> List<Slot> {
-  claim every key: Slot { result.has(key) == (was.get(key) != now.get(key)) }
+fn differing_keys(was: Violations, now: Violations) -> List<Appearance> {
+  claim every key: Appearance { result.has(key) == (was.get(key) != now.get(key)) }
 
   was.keys().filter(key => was.get(key) != now.get(key))
     + now.keys().filter(key => not was.has(key))
+}
+
+// What the claims mean by their terms
+
+// If the edit changed the appearance's verdict, as judged on the player's whole career, then the
+// report has it, with the old reasons and the new.
+pub spec fn is_rechecked(
+  appearance: Appearance,
+  player: Id,
+  before: State,
+  after: State,
+  report: [ChangedVerdict],
+) -> Bool {
+  every was: Career {
+    every now: Career {
+      is_changed = any reason: Reason {
+        counts_against(reason, appearance, was, before.rulebook())
+          != counts_against(reason, appearance, now, after.rulebook())
+      }
+
+      if careers.is_whole_career(was, before, player)
+          and careers.is_whole_career(now, after, player)
+          and is_changed {
+        any it in report {
+          it.player == player
+            and it.match_id == appearance.match_id
+            and it.team == appearance.team_id
+            and it.starts == appearance.starts
+            and are_reasons_against(it.was, appearance, was, before.rulebook())
+            and are_reasons_against(it.now, appearance, now, after.rulebook())
+        }
+      }
+    }
+  }
+}
+
+spec fn are_reasons_against(
+  reasons: [Reason],
+  appearance: Appearance,
+  career: Career,
+  rulebook: Rulebook,
+) -> Bool {
+  every reason: Reason {
+    reasons.has(reason) == counts_against(reason, appearance, career, rulebook)
+  }
+}
+
+// Nothing counts against an appearance that isn't on a sheet.
+spec fn counts_against(
+  reason: Reason,
+  appearance: Appearance,
+  career: Career,
+  rulebook: Rulebook,
+) -> Bool {
+  career.appearances.has(appearance)
+    and applies(reason, career, rulebook, appearance.team, appearance.starts)
 }
