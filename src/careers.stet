@@ -131,8 +131,7 @@ fn fixtures_for(
 // What the claims mean by their terms
 
 // The career has all of the player's records, and the store's index gives any stretch of it. A
-// proof can't see into that index, so it's careers.tests that shows that each player has such a
-// career.
+// proof can't see into that index, so careers.tests shows that each player has such a career.
 pub spec fn is_whole_career(career: Career, state: State, player_id: Id) -> Bool {
   has_every_sheet = every it: Appearance {
     career.appearances.has(it) == is_on_sheet(it, state, player_id)

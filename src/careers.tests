@@ -1,8 +1,9 @@
 // Tests what the proofs suppose about the store's indexes, which they can't see into.
 import random
-import ./federations { pick }
+import ./federations { match_of, pick, random_world, stored, with_status }
 import ./fixture { Match, Sheet, Status }
 import ./team { Team }
+import ./model
 
 // One id begins with another, as keys in an index may.
 const player_ids: List<Id> = ["id", "ida", "ida-2"]
@@ -54,6 +55,23 @@ test "the index gives each appearance between two times once, however matches ar
     for player in player_ids {
       expected = on_sheets(state, player).filter(it => from <= it.starts <= through)
       expect appearances(state, player, from, through) == expected.sorted_by(it => it.starts)
+    }
+  }
+}
+
+test "a sheet leaves a player's suspensions alone unless one is with a team in the match" (
+  seed: u64,
+) {
+  var rng = random.new(seed)
+  world = random_world(edit rng)
+  var state = stored(world)
+  for game in world.matches.filter(it => it.is_on()) {
+    before = copy state
+    status = pick(edit rng, [model.Status.played, :scheduled])
+    state.matches.put(game.id, match_of(with_status(edit rng, game, status)))
+    for player in world.players {
+      if player.bans.any(ban => game.sides.any(side => side.team.id == ban.team)) { continue }
+      expect terms(state, Id(player.id)) == terms(before, Id(player.id))
     }
   }
 }

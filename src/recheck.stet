@@ -1,12 +1,13 @@
 // Finds the recorded appearances whose verdicts an edit changes. Verdicts aren't stored, so this is
 // only to tell the registrar: every later read is right without it.
 import json { Json }
-import ./careers
-import ./eligibility { Appearance, Career, Reason, applies }
+import ./careers { is_on_sheet }
+import ./eligibility { Appearance, Career, Reason, applies, are_judged_alike, is_suspended }
 import ./fixture { Match, Status }
 import ./names { Id }
 import ./rulebook { Rulebook }
 import ./state { State }
+import ./suspension { Term }
 import ./wall_time { WallTime }
 
 // `was` is empty for a player who wasn't on the sheet before, and `now` for one who was taken off.
@@ -23,34 +24,126 @@ pub ChangedVerdict is Json { match_id as "match" }
 
 // Records, corrects or withdraws a match's sheet.
 pub fn set_status(edit state: State, id: Str, game: Match, status: Status) -> List<ChangedVerdict> {
+  proved require state.matches.row(id) == game
+  claim state.matches.row(id) == Match { ..game, status }
+
+  // No changed verdict is missed, whoever's it is, in this match or any later one.
+  claim every effect: Effect {
+    if effect.is_of(old state, state) and effect.spares_other_teams(game, state) {
+      every it: Appearance {
+        if game.starts <= it.starts { effect.is_reported(it, state.rulebook(), result) }
+      }
+    }
+  }
+
   before = copy state
   edited = Match { ..game, status }
   state.matches.put(id, edited)
+  rulebook = state.rulebook()
+  players = players_concerned(state, game, edited)
 
-  // A sheet counts toward the bars of those who are on it, and toward the suspensions that either
-  // team serves. Neither reaches back in time.
-  var players = Set.of(game.players() + edited.players())
-  for team in [game.home, game.away] { players.extend(state.suspended_in(team)) }
+  prove differ_only_at(before, state, game.starts)
+  prove every player: Id {
+    every it: Appearance {
+      players.has(player) or is_on_sheet(it, before, player) == is_on_sheet(it, state, player)
+    }
+  }
 
-  changed = players.keys().flat_map(player => {
-    changed_verdicts(before, state, player, game.starts, reach(before, state, player, game.starts))
-  })
+  prove every effect: Effect {
+    every at: WallTime {
+      if effect.is_of(before, state)
+          and effect.spares_other_teams(game, state)
+          and not players.has(effect.player) {
+        are_judged_alike(effect.was, effect.now, rulebook, at)
+      }
+    }
+  } by {
+    eligibility.only_recent_matches_matter(effect.was, effect.now, rulebook, at)
+  }
+
+  changed =
+    players.flat_map(player => changed_by_sheet(before, state, rulebook, player, game.starts))
+  prove every effect: Effect {
+    every it: Appearance {
+      if effect.is_of(before, state) and players.has(effect.player) and game.starts <= it.starts {
+        effect.is_reported(it, rulebook, changed)
+      }
+    }
+  }
 
   changed.sorted_by(it => (it.starts, it.match_id[..], it.player[..], it.team[..]))
 }
 
-// The latest time at which an edit to a sheet can matter to this player: when the match is too old
-// to count toward a bar, and every suspension that it affects is over, both before and after.
-fn reach(before: State, after: State, player: Id, edited: WallTime) -> WallTime {
-  date = edited.date.plus_days(after.rulebook().longest_window()) else return wall_time.latest
+// A sheet counts toward the bars of those who are on it, and toward the suspensions that either
+// team serves.
+fn players_concerned(state: State, game: Match, edited: Match) -> List<Id> {
+  claim every player: Id {
+    if game.players().has(player)
+        or edited.players().has(player)
+        or has_suspension_in(game, player, state) {
+      result.has(player)
+    }
+  }
+
+  suspended = state.suspended_in(game.home) + state.suspended_in(game.away)
+  Set.of(game.players() + edited.players() + suspended).keys()
+}
+
+// Neither a bar nor a suspension reaches back in time, so this begins at the edited match.
+fn changed_by_sheet(
+  before: State,
+  after: State,
+  rulebook: Rulebook,
+  player: Id,
+  edited: WallTime,
+) -> List<ChangedVerdict> {
+  proved require differ_only_at(before, after, edited)
+  claim every effect: Effect {
+    every it: Appearance {
+      if effect.player == player and effect.is_of(before, after) and edited <= it.starts {
+        effect.is_reported(it, rulebook, result)
+      }
+    }
+  }
+
+  through = reach(careers.terms(before, player), careers.terms(after, player), rulebook, edited)
+  prove every effect: Effect {
+    every at: WallTime {
+      if effect.player == player and effect.is_of(before, after) and through < at {
+        are_judged_alike(effect.was, effect.now, rulebook, at)
+      }
+    }
+  } by {
+    eligibility.only_recent_matches_matter(effect.was, effect.now, rulebook, at)
+  }
+
+  changed_verdicts(before, after, rulebook, player, edited, through)
+}
+
+// The latest time at which an edit to a sheet can matter to a player: when the match is too old to
+// count toward a bar, and every suspension that it affects is over, both before and after.
+fn reach(was: [Term], now: [Term], rulebook: Rulebook, edited: WallTime) -> WallTime {
+  claim edited <= result
+  claim every at: WallTime {
+    if result < at {
+      edited.date.day_number() + rulebook.longest_window() <= at.date.day_number()
+        and is_suspended(was, at) == is_suspended(now, at)
+    }
+  }
+
+  date = edited.date.plus_days(rulebook.longest_window()) else return wall_time.latest
   var through = WallTime { ..edited, date }
-  was = careers.terms(before, player)
-  now = careers.terms(after, player)
-  for term in was + now {
+  for done, term in was + now {
+    invariant every it in (was + now)[..done] {
+      (was.has(it) and now.has(it)) or it.is_over_by(through)
+    }
+
     if was.has(term) and now.has(term) { continue }
     through = max(through, term.last_match() else return wall_time.latest)
   }
 
+  prove every it in was { now.has(it) or it.is_over_by(through) }
+  prove every it in now { was.has(it) or it.is_over_by(through) }
   through
 }
 
@@ -60,27 +153,37 @@ pub fn edit_player(
   player: Id,
   make_edit: fn(edit State),
 ) -> List<ChangedVerdict> {
-  claim every it: Appearance { is_rechecked(it, player, old state, state, result) }
+  claim identical(state.rules_by_season, (old state).rules_by_season)
+  claim every effect: Effect {
+    if effect.player == player and effect.is_of(old state, state) {
+      every it: Appearance { effect.is_reported(it, state.rulebook(), result) }
+    }
+  }
 
   before = copy state
   make_edit(edit state)
-  changed_verdicts(before, state, player, wall_time.earliest, wall_time.latest)
+  changed_verdicts(before, state, state.rulebook(), player, wall_time.earliest, wall_time.latest)
     .sorted_by(it => it.starts)
 }
 
 fn changed_verdicts(
   before: State,
   after: State,
+  rulebook: Rulebook,
   player: Id,
   from: WallTime,
   through: WallTime,
 ) -> List<ChangedVerdict> {
-  claim every it: Appearance {
-    if from <= it.starts <= through { is_rechecked(it, player, before, after, result) }
+  claim every effect: Effect {
+    every it: Appearance {
+      if effect.player == player and effect.is_of(before, after) and from <= it.starts <= through {
+        effect.is_reported(it, rulebook, result)
+      }
+    }
   }
 
-  was = violations(before, player, from, through)
-  now = violations(after, player, from, through)
+  was = violations(before, rulebook, player, from, through)
+  now = violations(after, rulebook, player, from, through)
   differing_keys(was, now).map(key => {
     ChangedVerdict {
       player,
@@ -96,16 +199,21 @@ fn changed_verdicts(
 type Violations = Map<Appearance, List<Reason>>
 
 // The player's appearances between these times that they weren't eligible for.
-fn violations(state: State, player: Id, from: WallTime, through: WallTime) -> Violations {
+fn violations(
+  state: State,
+  rulebook: Rulebook,
+  player: Id,
+  from: WallTime,
+  through: WallTime,
+) -> Violations {
   claim every whole: Career {
     every it: Appearance {
       if careers.is_whole_career(whole, state, player) and from <= it.starts <= through {
-        are_reasons_against(result.get(it) else [], it, whole, state.rulebook())
+        are_reasons_against(result.get(it) else [], it, whole, rulebook)
       }
     }
   }
 
-  rulebook = state.rulebook()
   career = careers.load(state, rulebook, player, from, through)
   var found = Violations()
   for done, appearance in career.appearances {
@@ -135,36 +243,39 @@ fn differing_keys(was: Violations, now: Violations) -> List<Appearance> {
 
 // What the claims mean by their terms
 
-// If the edit changed the appearance's verdict, as judged on the player's whole career, then the
-// report has it, with the old reasons and the new.
-pub spec fn is_rechecked(
+// One player's whole career, before an edit and after it.
+pub spec data Effect { player: Id, was: Career, now: Career }
+
+pub spec fn Effect.is_of(self, before: State, after: State) -> Bool {
+  careers.is_whole_career(@was, before, @player) and careers.is_whole_career(@now, after, @player)
+}
+
+// If the appearance's verdict changed, the report has it, with the old reasons and the new.
+pub spec fn Effect.is_reported(
+  self,
   appearance: Appearance,
-  player: Id,
-  before: State,
-  after: State,
+  rulebook: Rulebook,
   report: [ChangedVerdict],
 ) -> Bool {
-  every was: Career {
-    every now: Career {
-      is_changed = any reason: Reason {
-        counts_against(reason, appearance, was, before.rulebook())
-          != counts_against(reason, appearance, now, after.rulebook())
-      }
-
-      if careers.is_whole_career(was, before, player)
-          and careers.is_whole_career(now, after, player)
-          and is_changed {
-        any it in report {
-          it.player == player
-            and it.match_id == appearance.match_id
-            and it.team == appearance.team_id
-            and it.starts == appearance.starts
-            and are_reasons_against(it.was, appearance, was, before.rulebook())
-            and are_reasons_against(it.now, appearance, now, after.rulebook())
-        }
-      }
-    }
+  is_unchanged = every reason: Reason {
+    counts_against(reason, appearance, @was, rulebook)
+      == counts_against(reason, appearance, @now, rulebook)
   }
+
+  is_unchanged or any it in report {
+    it.player == @player
+      and it.match_id == appearance.match_id
+      and it.team == appearance.team_id
+      and it.starts == appearance.starts
+      and are_reasons_against(it.was, appearance, @was, rulebook)
+      and are_reasons_against(it.now, appearance, @now, rulebook)
+  }
+}
+
+// A sheet changes how a player's suspensions are served only if one is with a team in that match.
+// A proof doesn't know the order of a team's index, so careers.tests shows that this always holds.
+pub spec fn Effect.spares_other_teams(self, game: Match, state: State) -> Bool {
+  @was.terms == @now.terms or has_suspension_in(game, @player, state)
 }
 
 spec fn are_reasons_against(
@@ -187,4 +298,20 @@ spec fn counts_against(
 ) -> Bool {
   career.appearances.has(appearance)
     and applies(reason, career, rulebook, appearance.team, appearance.starts)
+}
+
+spec fn has_suspension_in(game: Match, player: Id, state: State) -> Bool {
+  any id: Text {
+    state.suspensions.row((player, id)) is some(ban)
+      and (ban.team == game.home or ban.team == game.away)
+  }
+}
+
+// The two have the same players, and the same sheets but for those at this time.
+spec fn differ_only_at(before: State, after: State, edited: WallTime) -> Bool {
+  identical(before.players, after.players) and every player: Id {
+    every it: Appearance {
+      it.starts == edited or is_on_sheet(it, before, player) == is_on_sheet(it, after, player)
+    }
+  }
 }

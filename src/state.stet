@@ -107,6 +107,12 @@ pub fn State.has_player(self, club: Str, player_id: Str, from: time.Date) -> Boo
 
 // The players who have, or once had, a suspension to serve in this team's matches.
 pub fn State.suspended_in(self, team: Str) -> List<Id> {
+  claim every player: Id {
+    every id: Text {
+      if @suspensions.row((player, id)) is some(ban) and ban.team == team { result.has(player) }
+    }
+  }
+
   @suspensions.all_with_key(it => it.team, team).keys().map(((player, _)) => Id(player))
 }
 

@@ -61,6 +61,8 @@ pub fn Term.matches_left(self, at: WallTime) -> Int {
 
 // The start of the match that completed it, if one has.
 pub fn Term.last_match(self) -> WallTime? {
+  claim if result is some(last) { @is_over_by(last) }
+
   if @served.size < @suspension.matches { return none }
   @served.map(fixture => fixture.starts).max()
 }
@@ -136,6 +138,10 @@ fn serving_matches(sentence: Sentence, turn: Turn) -> List<Fixture> {
   })
 
   copy counted.first_items(suspension.matches)
+}
+
+pub spec fn Term.is_over_by(self, last: WallTime) -> Bool {
+  @suspension.matches <= @served.size and every it in @served { it.starts <= last }
 }
 
 // How many matches the team had played without the player by this time, since the suspension began.
