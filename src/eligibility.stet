@@ -6,6 +6,8 @@ import ./suspension { Term }
 import ./team { Team }
 import ./wall_time { WallTime }
 
+part proofs/eligibility
+
 pub data Appearance { match_id: Text, team_id: Text, team: Team, starts: WallTime }
 
 // All that a verdict depends on about one player.
@@ -26,6 +28,7 @@ pub type Reason =
 pub fn Career.reasons(self, rulebook: Rulebook, team: Team, at: WallTime) -> List<Reason> {
   claim result.is_empty()
     == (rulebook.rules_for(season_of(at.date)) is some(rules) and may_play(self, rules, team, at))
+  claim result.is_empty() == is_free(self, rulebook, team, at)
   claim every reason: Reason {
     result.has(reason) == applies(reason, self, rulebook, team, at)
   }
@@ -121,6 +124,10 @@ pub spec fn applies(
   }
 }
 
+pub spec fn is_free(career: Career, rulebook: Rulebook, team: Team, at: WallTime) -> Bool {
+  every reason: Reason { not applies(reason, career, rulebook, team, at) }
+}
+
 spec fn is_shut_out(person: player.Person, team: Team) -> Bool {
   if person.gender is :male { team.category is :women } else { team.category is :men }
 }
@@ -163,50 +170,4 @@ pub spec fn are_judged_alike(one: Career, other: Career, rulebook: Rulebook, at:
       applies(reason, one, rulebook, team, at) == applies(reason, other, rulebook, team, at)
     }
   }
-}
-
-// A verdict depends on no match that's later, or further back than the longest window.
-pub proof fn only_recent_matches_matter(
-  one: Career,
-  other: Career,
-  rulebook: Rulebook,
-  at: WallTime,
-) {
-  require identical(one.player, other.player)
-  require is_suspended(one.terms, at) == is_suspended(other.terms, at)
-  require one.appearances.all_distinct(it => it), other.appearances.all_distinct(it => it)
-  require every it: Appearance {
-    if it.starts < at
-        and at.date.day_number() < it.starts.date.day_number() + rulebook.longest_window() {
-      one.appearances.has(it) == other.appearances.has(it)
-    }
-  }
-
-  claim are_judged_alike(one, other, rulebook, at)
-
-  if rulebook.rules_for(season_of(at.date)) is some(rules) {
-    bar = rules.stronger_team_bar
-    prove bar.within_days <= rulebook.longest_window()
-    prove every team: Team {
-      stronger_matches(one, bar, team, at) == stronger_matches(other, bar, team, at)
-    } by {
-      counts_agree(one.appearances, other.appearances, it => counts_toward_bar(it, bar, team, at))
-    }
-  }
-}
-
-proof fn counts_agree(one: [Appearance], other: [Appearance], counts: fn(Appearance) -> Bool) {
-  require one.all_distinct(it => it), other.all_distinct(it => it)
-  require every it in one {
-    if counts(it) { other.has(it) }
-  }
-
-  require every it in other {
-    if counts(it) { one.has(it) }
-  }
-
-  claim one.count(counts) == other.count(counts)
-
-  pigeonhole(one.filter(counts), it => it, other.filter(counts))
-  pigeonhole(other.filter(counts), it => it, one.filter(counts))
 }

@@ -40,6 +40,13 @@ pub fn Sentence.as_planned(self) -> Sentence {
     if @fixtures[i].outcome is :off { result.fixtures[i].outcome is :off }
   }
 
+  claim result.suspension == @suspension
+  claim every i in 0..@fixtures.size {
+    result.fixtures[i].starts == @fixtures[i].starts
+      and (result.fixtures[i].outcome is :sat_out)
+        == (@fixtures[i].outcome is :sat_out | :still_to_play)
+  }
+
   fixtures = @fixtures.map(fixture => {
     Fixture {
       ..fixture,
@@ -52,6 +59,7 @@ pub fn Sentence.as_planned(self) -> Sentence {
 
 // A suspension, and the matches in which it has been served.
 pub data Term { id: Text, suspension: Suspension, served: List<Fixture> }
+  where served.size <= suspension.matches
 
 // How many matches the player still has to sit out at this time.
 pub fn Term.matches_left(self, at: WallTime) -> Int {
@@ -61,7 +69,10 @@ pub fn Term.matches_left(self, at: WallTime) -> Int {
 
 // The start of the match that completed it, if one has.
 pub fn Term.last_match(self) -> WallTime? {
-  claim if result is some(last) { @is_over_by(last) }
+  claim (result is none) == (@served.size < @suspension.matches)
+  claim if result is some(last) {
+    @is_over_by(last) and any it in @served { it.starts == last }
+  }
 
   if @served.size < @suspension.matches { return none }
   @served.map(fixture => fixture.starts).max()

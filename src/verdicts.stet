@@ -53,12 +53,33 @@ pub fn verdict_for(
     }
   }
 
+  claim every whole: Career {
+    if careers.is_whole_career(whole, state, player)
+        and state.teams.row(team_id) is some(team)
+        and not result.eligible {
+      foreseen = forecast.as_planned(whole, careers.sentences(state, player))
+      forecast.is_earliest(result.expected_return?.from, foreseen, rulebook, team, at)
+    }
+  }
+
   career = careers.load(state, rulebook, player, at, wall_time.latest)
-  reasons = career.reasons(rulebook, state.team(team_id), at)
+  team = state.team(team_id)
+  reasons = career.reasons(rulebook, team, at)
   if reasons.is_empty() { return Verdict { eligible: true, reasons } }
 
   matches_left = career.terms.sum(term => term.matches_left(at))
   planned = forecast.as_planned(career, careers.sentences(state, player))
+  prove every whole: Career {
+    every later: WallTime {
+      if careers.is_whole_career(whole, state, player) and at <= later {
+        eligibility.is_free(planned, rulebook, team, later)
+          == eligibility.is_free(Career { ..whole, terms: planned.terms }, rulebook, team, later)
+      }
+    }
+  } by {
+    eligibility.alike_with_other_terms(career, whole, planned.terms, rulebook, team, later)
+  }
+
   Verdict {
     eligible: false,
     reasons,
@@ -74,6 +95,9 @@ fn expected_return(
   team_id: Str,
   at: WallTime,
 ) -> Return? {
+  claim state.teams.row(team_id) is some(stored)
+    and forecast.is_earliest(result?.from, planned, rulebook, stored, at)
+
   team = state.team(team_id)
   from = try forecast.earliest_return(planned, rulebook, team, at)
   for row in state.matches.all_by(it => it.team).under(team_id).from((team_id, from)) {

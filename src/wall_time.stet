@@ -23,6 +23,8 @@ fn on(date: Date, clock: time.TimeOfDay) -> WallTime {
 
 // Returns none at the end of the year 9999.
 pub fn WallTime.next_minute(self) -> WallTime? {
+  claim every at: WallTime { (self < at) == (result is some(next) and next <= at) }
+
   if MinuteOfDay.of(@minute + 1) is some(minute) { return WallTime { date: @date, minute } }
   WallTime { date: try @date.plus_days(1) }
 }
