@@ -91,12 +91,18 @@ fn set_up_club(name: Str) -> Customer {
   registrar = log_in("registrar")
   (club, player) = ("club-{name[0]}", "player-{name[0]}")
   scenes.add_club(registrar, club)
+  for category in ["men", "mixed"] {
+    _ = save(registrar, "/teams/{club}-{category}", scenes.team_json(club, "senior", 1, category))
+  }
+
   add_player_with_records(registrar, player, club, name)
   for (id, starts) in [("{club}-played", "2027-02-06T14:00"), ("{club}-next", "2027-03-06T14:00")] {
     _ = save(registrar, "/matches/{id}", scenes.match_json("{club}-1", "{club}-2", starts))
   }
 
-  _ = scenes.record_sheet(registrar, "{club}-played", [player])
+  for number in 2..=4 { add_player(registrar, "{player}{number}", club) }
+  sheet = json.object().put("home", [player, "{player}2"]).put("away", ["{player}3", "{player}4"])
+  _ = save(registrar, "/matches/{club}-played/sheet", sheet.finish())
 
   spare = scenes.appoint_coach(registrar, "{name}-spare", club)
   first_session = scenes.appoint_coach(registrar, name, club)

@@ -26,12 +26,12 @@ pub fn save(client: TestClient, path: Str, body: Str) -> Reply {
   reply
 }
 
-pub fn team_json(club: Str, age_group: Str, rank: Int) -> Text {
+pub fn team_json(club: Str, age_group: Str, rank: Int, category: Str = "women") -> Text {
   json.object()
     .put("club", club)
     .put("name", "{club} {age_group} {rank}")
     .put("age_group", age_group)
-    .put("category", "women")
+    .put("category", category)
     .put("rank", rank)
     .finish()
 }

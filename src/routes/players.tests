@@ -48,3 +48,13 @@ test "a transfer has to wait until the loan is shortened" {
     expect registrar.delete(loan).int_at("loans.size") == 0
   })
 }
+
+// The access test in main.tests can't try this route, since each of its requests works only once.
+test "a coach can't register a player, even to their own club" {
+  with_server(() => {
+    registrar = set_up_federation()
+    ann = scenes.appoint_coach(registrar, "ann", "gog")
+    expect ann.post("/players", scenes.player_json("ida", "gog")).status() == 403
+    expect registrar.get("/players/ida").status() == 404
+  })
+}
