@@ -32,13 +32,6 @@ pub fn load(
     terms: terms(state, player_id),
   }
 
-  prove WallTime { date: since } <= from
-  prove every at: WallTime {
-    if from.date.day_number() <= at.date.day_number() + rulebook.longest_window() {
-      WallTime { date: since } <= at
-    }
-  }
-
   prove every whole: Career {
     if is_whole_career(whole, state, player_id) {
       is_excerpt(career.appearances, whole.appearances, WallTime { date: since }, through)

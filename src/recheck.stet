@@ -43,6 +43,8 @@ pub fn set_status(edit state: State, id: Str, game: Match, status: Status) -> Li
   players = players_concerned(state, game, edited)
 
   prove differ_only_at(before, state, game.starts)
+
+  // Everyone else has the same sheets as before, and so the same verdicts.
   prove every player: Id {
     every it: Appearance {
       players.has(player) or is_on_sheet(it, before, player) == is_on_sheet(it, state, player)

@@ -22,7 +22,6 @@ pub proof fn only_recent_matches_matter(
 
   if rulebook.rules_for(season_of(at.date)) is some(rules) {
     bar = rules.stronger_team_bar
-    prove bar.within_days <= rulebook.longest_window()
     prove every team: Team {
       stronger_matches(one, bar, team, at) == stronger_matches(other, bar, team, at)
     } by {
@@ -58,11 +57,4 @@ pub proof fn alike_with_other_terms(
   require are_judged_alike(one, other, rulebook, at)
   claim is_free(Career { ..one, terms }, rulebook, team, at)
     == is_free(Career { ..other, terms }, rulebook, team, at)
-
-  prove every reason: Reason {
-    applies(reason, Career { ..one, terms }, rulebook, team, at)
-      == applies(reason, Career { ..other, terms }, rulebook, team, at)
-  } by {
-    prove applies(reason, one, rulebook, team, at) == applies(reason, other, rulebook, team, at)
-  }
 }

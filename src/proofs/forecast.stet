@@ -31,6 +31,7 @@ spec fn is_set_by(rules: Rules, date: Date, career: Career, team: Team) -> Bool 
       and first_day_of(career.player.person.born.year + min_age) == date)
 }
 
+// A player who's free at `later` has been so since the last turning point, or else since `at`.
 proof fn free_from_a_turning_point(
   career: Career,
   rulebook: Rulebook,
@@ -45,10 +46,11 @@ proof fn free_from_a_turning_point(
     or any it in points { at < it <= later and is_free(career, rulebook, team, it) }
 
   latest = points.filter(it => at < it <= later).max() else at
-  prove every it in points { not latest < it <= later }
   nothing_frees_between(career, rulebook, team, points, latest, later)
 }
 
+// Without a turning point in between, a reason that applies at `early` still applies at `late`. The
+// steps go through the reasons in turn.
 proof fn nothing_frees_between(
   career: Career,
   rulebook: Rulebook,
@@ -78,16 +80,10 @@ proof fn nothing_frees_between(
     if it.through.plus_days(1) is some(date) { not first < date.day_number() <= last }
   }
 
-  prove every it in registration.loans { not early.date <= it.through < late.date }
-  prove not applies(:not_in_club, career, rulebook, team, late)
   prove not applies(:not_in_club, career, rulebook, team, early)
-  prove not applies(:no_license, career, rulebook, team, late)
   prove not applies(:no_license, career, rulebook, team, early)
   prove not applies(:wrong_category, career, rulebook, team, late)
   prove not applies(:suspended, career, rulebook, team, late)
-  prove every term in career.terms {
-    if term.last_match() is some(it) { not early <= it < late }
-  }
 
   prove not applies(:suspended, career, rulebook, team, early)
   prove every it in rulebook.editions {
@@ -101,7 +97,6 @@ proof fn nothing_frees_between(
   prove not applies(:no_rules, career, rulebook, team, late)
   if rulebook.rules_for(season_of(late.date)) is some(rules) {
     prove rulebook.rules_for(season_of(early.date)) is some(same) and identical(same, rules)
-    prove any it in rulebook.editions { identical(it.rules, rules) }
     prove every date: Date {
       if is_set_by(rules, date, career, team) { is_turning_day(date, career, rulebook, team) }
     }
@@ -112,7 +107,6 @@ proof fn nothing_frees_between(
       }
     }
 
-    prove not applies(:transfer_wait, career, rulebook, team, late)
     prove not applies(:transfer_wait, career, rulebook, team, early)
     prove every it in career.appearances {
       if it.starts.date.plus_days(rules.stronger_team_bar.within_days) is some(date) {
@@ -124,16 +118,13 @@ proof fn nothing_frees_between(
       not first < it.starts.date.day_number() + rules.stronger_team_bar.within_days <= last
     }
 
-    prove not applies(:played_for_stronger_team, career, rulebook, team, late)
+    // So no match has dropped out of the bar's window.
     prove not applies(:played_for_stronger_team, career, rulebook, team, early)
-    prove not applies(:too_old, career, rulebook, team, late)
-    prove not applies(:too_old, career, rulebook, team, early)
+
+    // Nor has the player come of age.
     prove if rules.age_groups.get(team.age_group)?.min_age is some(min_age)
         and first_day_of(career.player.person.born.year + min_age) is some(date) {
       not early.date < date <= late.date
     }
-
-    prove not applies(:too_young, career, rulebook, team, late)
-    prove not applies(:too_young, career, rulebook, team, early)
   }
 }
