@@ -50,3 +50,32 @@ test "a suspension is for at least one match, of a club that the player has been
       == 409
   })
 }
+
+test "a player's last tie to a suspension's club can't be corrected away until it's lifted" {
+  with_server(() => {
+    registrar = set_up_federation()
+    add_player(registrar, "ida", "ajax")
+    _ = suspend(registrar, "ida", "ajax-1", "2027-02-01T00:00", 1)
+    (license, corrected) = ("/players/ida/licenses/2026-07-01", `{"club":"gog"}`)
+    refusal = registrar.put(license, corrected)
+    expect refusal.status() == 409 and refusal.text_at("error") == "suspended_in_club"
+
+    expect registrar.delete("/players/ida/suspensions/red-card").status() == 200
+    _ = save(registrar, license, corrected)
+  })
+}
+
+test "a team can't take a suspension to a club that the player has never been with" {
+  with_server(() => {
+    registrar = set_up_federation()
+    add_player(registrar, "ida", "gog")
+    _ = suspend(registrar, "ida", "gog-2", "2027-02-01T00:00", 1)
+    _ = save(registrar, "/teams/gog-2", scenes.team_json("gog", "senior", 3))
+    moved = scenes.team_json("ajax", "senior", 3)
+    refusal = registrar.put("/teams/gog-2", moved)
+    expect refusal.status() == 409 and refusal.text_at("error") == "team_in_use"
+
+    _ = save(registrar, "/players/ida/licenses/2027-01-01", `{"club":"ajax"}`)
+    _ = save(registrar, "/teams/gog-2", moved)
+  })
+}
