@@ -116,6 +116,17 @@ pub fn State.suspended_in(self, team: Str) -> List<Id> {
   @suspensions.all_with_key(it => it.team, team).keys().map(((player, _)) => Id(player))
 }
 
+pub fn State.suspensions_of(self, player: Str) -> List<Suspension> {
+  @suspensions.all().under(player).values()
+}
+
+// Whether the team belongs to a club that the player has a license or a loan with, on any date.
+pub fn State.may_serve_in(self, player_id: Str, team_id: Str) -> Bool {
+  @players.get(player_id) is some(player)
+    and @teams.get(team_id) is some(team)
+    and player.registration.clubs().has(team.club)
+}
+
 pub fn State.has_matches(self, team: Str) -> Bool {
   @matches.all_by(it => it.team).under(team).limit(1).count() > 0
 }
@@ -176,6 +187,27 @@ pub State is saved_state.Stored {
     kept_only_renamed = tx.keeps_rule("a team that has matches can only be renamed", only_renamed)
     proved require kept_only_renamed
 
+    // An edit to any of three tables can break this. A suspension that's older than the rule may
+    // break it already, and that mustn't block other edits.
+    bans_fit = suspensions.all_changes(before.suspensions, ((player, _), _, new_ban) => {
+      ban = new_ban else return true
+      after.may_serve_in(player, ban.team)
+    })
+
+    players_fit = players.all_changes(before.players, (player, _, _) => {
+      after.suspensions_of(player).all(ban => keeps_tie(before, after, player, ban.team))
+    })
+
+    teams_fit = teams.all_changes(before.teams, (team, _, _) => {
+      after.suspended_in(team).all(player => keeps_tie(before, after, player, team))
+    })
+
+    kept_bans_fit = tx.keeps_rule(
+      "a suspension stays with a club that the player has been with",
+      bans_fit and players_fit and teams_fit,
+    )
+    proved require kept_bans_fit
+
     none_deleted = clubs.all_changes(before.clubs, (_, _, club) => club is not none)
       and teams.all_changes(before.teams, (_, _, team) => team is not none)
       and players.all_changes(before.players, (_, _, player) => player is not none)
@@ -183,4 +215,8 @@ pub State is saved_state.Stored {
     kept_none_deleted = tx.keeps_rule("no club, team, player or match is deleted", none_deleted)
     proved require kept_none_deleted
   }
+}
+
+fn keeps_tie(before: State, after: State, player: Str, team: Str) -> Bool {
+  after.may_serve_in(player, team) or not before.may_serve_in(player, team)
 }

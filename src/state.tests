@@ -8,12 +8,17 @@ fn match_that_is(status: fixture.Status) -> Match {
 
 fn played_by(home: Players) -> Match { match_that_is(:played(fixture.Sheet { home, away: [] })) }
 
+fn ban_in(team: Id) -> Suspension { Suspension { team, starts: wall_time.earliest, matches: 1 } }
+
 fn is_allowed(user_id: Str, make_edit: fn(edit State)) -> Bool {
   var before = State {}
   before.teams.put("gog-1", samples.team_of("gog"))
   before.teams.put("gog-3", samples.team_of("gog", 3))
   before.clubs.put("ajax", Club { name: "Ajax" })
   before.players.put("liv", samples.player("ajax"))
+  before.teams.put("ajax-2", samples.team_of("ajax", 2))
+  before.suspensions.put(("liv", "red-card"), ban_in("ajax-2"))
+  before.suspensions.put(("liv", "older-than-its-rule"), ban_in("gog-3"))
   before.coaches.put("ann", "gog")
   before.coaches.put("bo", "ajax")
   before.matches.put("off", match_that_is(:postponed))
@@ -28,7 +33,7 @@ fn is_allowed(user_id: Str, make_edit: fn(edit State)) -> Bool {
 
 test "only the registrar changes the federation's records" {
   user = each("registrar", "ann", "")
-  ban = Suspension { team: "gog-1", starts: wall_time.earliest, matches: 1 }
+  ban = ban_in("ajax-2")
   may = user == "registrar"
   expect is_allowed(user, state => state.clubs.put("gog", Club { name: "GOG" })) == may
   expect is_allowed(user, state => state.coaches.put("ann", "ajax")) == may
@@ -36,7 +41,7 @@ test "only the registrar changes the federation's records" {
   expect is_allowed(user, state => state.teams.put("gog-2", samples.team_of("gog"))) == may
   expect is_allowed(user, state => state.players.put("ida", samples.player("gog"))) == may
   expect is_allowed(user, state => state.matches.put("on", match_that_is(:canceled))) == may
-  expect is_allowed(user, state => state.suspensions.put(("ida", "red-card"), ban)) == may
+  expect is_allowed(user, state => state.suspensions.put(("liv", "blue-card"), ban)) == may
 }
 
 test "only a scheduled match can become a played one" {
@@ -86,4 +91,18 @@ test "no club, team, player or match is deleted" {
   expect not is_allowed("registrar", state => state.teams.remove("gog-3"))
   expect not is_allowed("registrar", state => state.players.remove("liv"))
   expect not is_allowed("registrar", state => state.matches.remove("on"))
+}
+
+test "a suspension stays with a club that the player has been with" {
+  (club, team) = each((Id("ajax"), Id("ajax-2")), (Id("gog"), Id("gog-1")))
+  may = club == "ajax"
+  ban = ban_in(team)
+  expect is_allowed("registrar", state => state.suspensions.put(("liv", "blue-card"), ban)) == may
+
+  moved = samples.team_of(club, 4)
+  expect is_allowed("registrar", state => state.teams.put("ajax-2", moved)) == may
+
+  var corrected = samples.player(club)
+  corrected.person.name = "Liv"
+  expect is_allowed("registrar", state => state.players.put("liv", corrected)) == may
 }

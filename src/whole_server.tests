@@ -224,7 +224,7 @@ fn correct_player(
     }
   }
 
-  (reply, player.is_consistent())
+  (reply, player.is_consistent() and player.bans.all(ban => may_serve(world, player, ban)))
 }
 
 // Comparing the replies
