@@ -25,7 +25,7 @@ SPEC.md doesn't settle these. Each has the answer that the program uses until th
 - A loan includes both of its dates. It can't share a day with another loan, begin before the first license, go to the player's own club, or span a transfer.
 - The day of the match is the last of a bar's `within_days`. Teams of equal rank don't bar each other. Only recorded sheets count toward a bar, and lineups don't. An appearance counts even if the player wasn't eligible for it.
 - A match that a suspended player takes part in doesn't serve the suspension. Several suspensions are served one after another, in the order of their starts. The player is free for any match that starts after the last one served, even on the same day.
-- A suspension's team has to belong to a club that the player has a license or a loan with.
+- A suspension's team has to belong to a club that the player has a license or a loan with. A correction to a license, a loan or a team's club that would break this is refused, so lift the suspension first, and record it again afterward.
 - A verdict rests only on matches that have a sheet. The expected return supposes that every scheduled match, including one whose sheet is overdue, is played without the player. It's left out if the records and the calendar give no date.
 - A sheet may list a player who wasn't eligible. It's refused before the match starts, and for a match that's postponed or canceled.
 - A played match can't be edited until its sheet is withdrawn, which makes it scheduled again. A team can't have two matches with the same start, unless one is postponed or canceled.

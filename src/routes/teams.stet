@@ -41,6 +41,15 @@ fn save_team(registrar: Staff<Text>, request: Request, team: Id, input: Team) ->
       fail error.conflict("a team that has matches can only be renamed", code: "team_in_use")
     }
 
+    if state.teams.get(team)?.club != input.club
+        and state.suspended_in(team)
+          .any(id => not state.player(id).registration.clubs().has(input.club)) {
+      fail error.conflict(
+        "a player who has never been with that club has a suspension with the team",
+        code: "team_in_use",
+      )
+    }
+
     state.teams.put(team, input)
     http.json_of(200, TeamView { id: team, team: format.Flat(input) })
   })
