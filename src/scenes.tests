@@ -53,6 +53,12 @@ pub fn set_up_federation() -> TestClient {
   registrar
 }
 
+pub fn rules_json_without(age_group: Str) -> Text {
+  var rules = samples.standard_rules()
+  rules.age_groups.retain((id, _) => id != age_group)
+  json.encode(rules)
+}
+
 pub fn player_json(id: Str, club: Str, born: Str = "2000-05-05") -> Text {
   json.object()
     .put("id", id)

@@ -52,3 +52,13 @@ test "a team that has matches can only be renamed" {
     expect save(registrar, "/teams/gog-1", renamed).text_at("name") == "Old Girls"
   })
 }
+
+test "a match can be canceled after its age group has been dropped from the rules" {
+  with_server(() => {
+    registrar = set_up_federation()
+    schedule(registrar, "m1", "gog-u15", "2027-09-04T10:00")
+    _ = save(registrar, "/rules/2027", scenes.rules_json_without("u15"))
+    schedule(registrar, "m1", "gog-u15", "2027-09-04T10:00", "canceled")
+    expect registrar.get("/matches/m1").text_at("status") == "canceled"
+  })
+}
