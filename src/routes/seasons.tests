@@ -1,7 +1,7 @@
 import json
 import server/scenarios
 import /src/samples
-import /src/scenes { log_in, with_server }
+import /src/scenes { log_in, save, schedule, with_server }
 
 with scenarios
 
@@ -25,5 +25,38 @@ test "an age group that nobody could be in is refused" {
   with_server(() => {
     rules = rules_json().replace(`"max_age":14`, `"min_age":15,"max_age":14`)
     expect log_in("registrar").put("/rules/2026", rules).status() == 400
+  })
+}
+
+test "when an age group loses its rules, only new teams and scheduling in it are refused" {
+  with_server(() => {
+    registrar = scenes.set_up_federation()
+    scenes.add_player(registrar, "mia", "gog", "2013-05-05")
+    _ = scenes.play(registrar, "played", "gog-u15", "2027-02-06T10:00", [])
+    schedule(registrar, "next", "gog-u15", "2027-09-04T10:00")
+
+    without = scenes.rules_json_without("u15")
+    match each("withdrawn", "replaced", "followed") {
+      "withdrawn" => expect registrar.delete("/rules/2026").status() == 204
+      "replaced" => _ = save(registrar, "/rules/2026", without)
+      else => _ = save(registrar, "/rules/2027", without)
+    }
+
+    _ = scenes.record_sheet(registrar, "played", ["mia"])
+    _ = scenes.suspend(registrar, "mia", "gog-u15", "2027-02-07T00:00", 1)
+    _ = save(registrar, "/matches/next/lineups/gog-u15", `{"players":["mia"]}`)
+    expect registrar.delete("/matches/played/sheet").status() == 200
+    team = scenes.team_json("gog", "u15", 1)
+    _ = save(registrar, "/teams/gog-u15", team.replace("gog u15 1", "Piger"))
+    for status in ["postponed", "canceled"] {
+      schedule(registrar, "next", "gog-u15", "2027-09-04T10:00", status)
+    }
+
+    again = scenes.match_json("gog-u15", "ajax-u15", "2027-09-04T10:00")
+    expect registrar.put("/matches/next", again).text_at("error") == "no_rules"
+    is_in_a_season = registrar.get("/rules").contains("u15")
+    for id in ["new", "gog-2"] {
+      expect registrar.put("/teams/{id}", team).status() == if is_in_a_season { 200 } else { 400 }
+    }
   })
 }
