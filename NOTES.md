@@ -19,6 +19,7 @@ SPEC.md doesn't settle these. Each has the answer that the program uses until th
 
 ## Other rules
 - A season's rules stay in force until a later season has its own. A match is judged by the rules of its own season, also when the transfer or the earlier matches were in the season before. Changing the rules reports no changed verdicts, so look at /violations afterward.
+- A match can be scheduled only if its season has rules for both teams' age groups, and a team can only be put in an age group that some season has. If those rules are later taken away, the match can still be postponed or canceled, and the team renamed.
 - A player's age is the one that they reach in the year in which the season begins.
 - A player whose license has expired stays registered to the club, but may not play.
 - The wait after a transfer also applies to a loan during it. A first license, a renewal and a loan start no wait.

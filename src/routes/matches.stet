@@ -73,8 +73,8 @@ fn save_match(registrar: Staff<Text>, request: Request, id: Id, input: MatchInpu
       fail error.conflict("the match's sheet has to be withdrawn first", code: "already_played")
     }
 
-    check_team(state, "home", game.home, game.starts)
-    check_team(state, "away", game.away, game.starts)
+    check_team(state, "home", game.home, game)
+    check_team(state, "away", game.away, game)
     if state.matches.has_conflict(id, game) {
       fail error.conflict("one of the teams has another match at that time", code: "double_booked")
     }
@@ -93,10 +93,13 @@ fn drop_lineups_of_replaced_teams(edit state: State, id: Str, game: Match) {
   }
 }
 
-fn check_team(state: State, field: Str, id: Str, starts: WallTime) {
+fn check_team(state: State, field: Str, id: Str, game: Match) {
   team = error.check_field(field, state.teams.get(id), "isn't a known team")
   rulebook = state.rulebook()
-  if not (rulebook.rules_for(season_of(starts.date))?.age_groups.has(team.age_group) else false) {
+  rules = rulebook.rules_for(season_of(game.starts.date))
+
+  // A match has to be called off if its rules are gone, so only one that's on needs them.
+  if game.is_on() and not (rules?.age_groups.has(team.age_group) else false) {
     fail error.conflict("that season has no rules for the team's age group", code: "no_rules")
   }
 }

@@ -31,8 +31,10 @@ fn list_teams(caller: SignedIn<Text>, request: Request, club: Id) -> TeamList {
 fn save_team(registrar: Staff<Text>, request: Request, team: Id, input: Team) -> Response {
   database.write(request, registrar, (state, _) => {
     _ = error.check_field("club", state.clubs.get(input.club), "isn't a known club")
-    edition = state.rulebook().editions.find_where(it => it.rules.age_groups.has(input.age_group))
-    _ = error.check_field("age_group", edition, "isn't in any season's rules")
+    if state.teams.get(team)?.age_group != input.age_group {
+      edition = state.rulebook().editions.find_where(it => it.rules.age_groups.has(input.age_group))
+      _ = error.check_field("age_group", edition, "isn't in any season's rules")
+    }
 
     // Any other edit would change old verdicts behind the registrar's back.
     if state.teams.get(team) is some(stored)
