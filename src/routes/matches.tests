@@ -1,5 +1,6 @@
 import server/scenarios
 import /src/scenes { match_json, save, schedule, set_up_federation, team_json, with_server }
+import /src/state { Lineup }
 
 with scenarios
 
@@ -61,4 +62,14 @@ test "a match can be canceled after its age group has been dropped from the rule
     schedule(registrar, "m1", "gog-u15", "2027-09-04T10:00", "canceled")
     expect registrar.get("/matches/m1").text_at("status") == "canceled"
   })
+}
+
+// No route makes such a lineup, but data that an earlier version saved may have one.
+test "a team that's put into a match doesn't inherit a lineup that was left behind" {
+  var state = State {}
+  game = Match { home: "gog-1", away: "ajax-2", starts: wall_time.earliest, status: :scheduled }
+  state.matches.put("m1", game)
+  state.lineups.put(("m1", "gog-2"), Lineup { players: ["ida"] })
+  drop_lineups_of_replaced_teams(edit state, "m1", Match { ..game, home: "gog-2" })
+  expect not state.lineups.has(("m1", "gog-2"))
 }
