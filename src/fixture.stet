@@ -23,6 +23,8 @@ pub fn Match.is_on(self) -> Bool {
   }
 }
 
+pub fn Match.has_team(self, team: Str) -> Bool { team == @home or team == @away }
+
 // Everyone on the sheet, if there is one.
 pub fn Match.players(self) -> List<Id> {
   if @status is :played(sheet) { sheet.home + sheet.away } else { [] }

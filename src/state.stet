@@ -160,6 +160,18 @@ pub State is saved_state.Stored {
       tx.keeps_rule("a coach changes only their own club's lineups", is_registrar or own_lineups)
     proved require kept_own_lineups
 
+    none_inherited = matches.all_changes(before.matches, (id, old_match, new_match) => {
+      was = old_match else return true
+      now = new_match else return true
+      [was.home, was.away, now.home, now.away].all(
+        team => (was.has_team(team) and now.has_team(team)) or not lineups.has((id, team))
+      )
+    })
+
+    kept_none_inherited =
+      tx.keeps_rule("a team that enters or leaves a match has no lineup for it", none_inherited)
+    proved require kept_none_inherited
+
     sheets_fit = matches.all_changes(before.matches, (_, old_match, new_match) => {
       new_match?.status is not some(:played(_))
         or old_match?.status is some(:scheduled | :played(_))

@@ -106,3 +106,13 @@ test "a suspension stays with a club that the player has been with" {
   corrected.person.name = "Liv"
   expect is_allowed("registrar", state => state.players.put("liv", corrected)) == may
 }
+
+test "a team that enters or leaves a match has no lineup for it" {
+  team = each("gog-1", "gog-3", "ajax-1")
+  is_saved = is_allowed("registrar", state => {
+    state.lineups.put(("on", team), Lineup { players: [] })
+    state.matches.put("on", Match { ..match_that_is(:scheduled), home: "gog-3" })
+  })
+
+  expect is_saved == (team == "ajax-1")
+}
