@@ -25,9 +25,7 @@ fn find_side(state: State, viewer: Viewer, match_id: Str, team_id: Str) -> Side 
   team = error.found(state.teams.get(team_id))
   viewer.permit(team.club)
   game = error.found(state.matches.get(match_id))
-  if team_id != game.home and team_id != game.away {
-    fail error.not_found("the team isn't in that match")
-  }
+  if not game.has_team(team_id) { fail error.not_found("the team isn't in that match") }
 
   if game.status is not :scheduled {
     fail error.conflict("the match is postponed, canceled or already played", code: "not_scheduled")

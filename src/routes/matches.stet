@@ -86,10 +86,11 @@ fn save_match(registrar: Staff<Text>, request: Request, id: Id, input: MatchInpu
 }
 
 // A team that has no matches can move to another club, whose coach mustn't inherit its lineups.
+// This covers a team that enters the match too, since old data may still have a lineup for it.
 fn drop_lineups_of_replaced_teams(edit state: State, id: Str, game: Match) {
   stored = state.matches.get(id) else return
-  for team in [stored.home, stored.away] {
-    if team != game.home and team != game.away { state.lineups.remove((id, team)) }
+  for team in [stored.home, stored.away, game.home, game.away] {
+    if stored.has_team(team) != game.has_team(team) { state.lineups.remove((id, team)) }
   }
 }
 
