@@ -71,6 +71,7 @@ fn appearances(state: State, player_id: Id, from: WallTime, through: WallTime) -
 // Returns a player's suspensions, each with the matches in which it has been served.
 pub fn terms(state: State, player_id: Id) -> List<Term> {
   claim are_terms_of(result, state, player_id)
+  claim suspension.are_consecutive(result)
 
   suspension.serve(sentences(state, player_id))
 }

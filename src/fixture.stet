@@ -32,6 +32,12 @@ pub fn Match.players(self) -> List<Id> {
 
 // Returns none unless the player is on the sheet.
 pub fn Match.team_of(self, player: Id) -> Str? {
+  // Nobody is judged for a team whose side of the sheet they aren't on.
+  claim if result is some(team) {
+    @status is :played(sides)
+      and ((team == @home and sides.home.has(player)) or (team == @away and sides.away.has(player)))
+  }
+
   :played(sheet) = @status else return none
   if sheet.home.has(player) { @home } else if sheet.away.has(player) { @away } else { none }
 }

@@ -100,6 +100,10 @@ pub fn Registration.plays_for(self, club: Str, date: Date) -> Bool {
 
 // Every club that the player has a license or a loan with, on any date.
 pub fn Registration.clubs(self) -> List<Id> {
+  claim every club: Id {
+    result.has(club) == (@licenses.any(it => it.club == club) or @loans.any(it => it.club == club))
+  }
+
   Set.of(@licenses.map(license => license.club) + @loans.map(loan => loan.club)).keys()
 }
 

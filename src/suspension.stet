@@ -167,7 +167,7 @@ spec fn is_credited_in_full(served: [Fixture], sentence: Sentence) -> Bool {
   served.size == min(sentence.suspension.matches, sat_out)
 }
 
-spec fn are_consecutive(terms: [Term]) -> Bool {
+pub spec fn are_consecutive(terms: [Term]) -> Bool {
   every later in 0..terms.size {
     every earlier in 0..later {
       terms[earlier].served.all(one => terms[later].served.all(other => one.starts < other.starts))

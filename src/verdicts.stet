@@ -47,7 +47,8 @@ pub fn verdict_for(
   claim every id: Text {
     if result.eligible and state.suspensions.row((player, id)) is some(ban) and ban.starts <= at {
       any term in careers.terms(state, player) {
-        ban.matches <= term.served.count(it => it.starts < at)
+        term.id == id
+          and ban.matches <= term.served.count(it => it.starts < at)
           and every it in term.served { careers.counts_toward(ban, it, state, player) }
       }
     }
