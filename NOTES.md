@@ -5,9 +5,13 @@ SPEC.md doesn't settle these. Each has the answer that the program uses until th
 
 - **What is "playing repeatedly for a stronger team"?** A number of matches within a number of days, both set by the registrar. A rule such as "both of the first team's last two matches" can't be expressed.
 - **Does playing up an age group bar a player from their own?** No. Only a club's teams in the same age group and category are compared.
-- **Whose matches serve a suspension?** Those of one team, which the registrar names. That doesn't change with a transfer or a loan. Meanwhile the player may play for no team.
+- **Whose matches serve a suspension?** Those of one team, which the registrar names. That doesn't change with a transfer or a loan. Meanwhile the player may play for no team. It can be a team that the player could never play for, such as the men's for a woman. If it has no more matches, neither this suspension nor a later one ends. Naming another team counts that team's matches from the suspension's start, even those before the player joined it.
 - **May a player on loan also play for their own club?** No, only for the borrowing club.
 - **Does a walkover serve a suspension?** No. It's recorded as canceled, since it wasn't played.
+- **How does a registrar leave?** No route removes one. Starting with a new `REGISTRAR_NAME` leaves the old account with all its rights, so a successor should take over that account and change its password.
+- **Should a verdict warn of an overdue sheet?** It doesn't, so a player can be cleared although the missing sheets would bar them.
+- **May a coach look back to before a player joined the club?** Yes. A club with a later license or loan can ask about any earlier date, and so learns of old suspensions.
+- **Can one person have two ids?** Nothing stops it. Each id is a player, with a club and suspensions of its own.
 
 ## What must always hold
 1. A postponed match never counts toward a suspension. Only a match that was played, without the player, does.
