@@ -1,5 +1,7 @@
-import server/scenarios
+import server/scenarios { Reply, TestClient }
+import /src/samples { at }
 import /src/scenes { add_player, play, save, schedule, set_up_federation, suspend, with_server }
+import /src/verdicts { Return, Verdict }
 
 with scenarios
 
@@ -77,5 +79,97 @@ test "a team can't take a suspension to a club that the player has never been wi
 
     _ = save(registrar, "/players/ida/licenses/2027-01-01", `{"club":"ajax"}`)
     _ = save(registrar, "/teams/gog-2", moved)
+  })
+}
+
+// Ida and Eva are with gog, until Ida transfers to ajax on 1 October. Returns the registrar.
+fn set_up_autumn() -> TestClient {
+  registrar = set_up_federation()
+  scenes.add_club(registrar, "fif")
+  _ = save(registrar, "/teams/gog-men", scenes.team_json("gog", "senior", 1, "men"))
+  for player in ["ida", "eva"] { add_player(registrar, player, "gog") }
+  _ = save(registrar, "/players/ida/licenses/2026-10-01", `{"club":"ajax"}`)
+
+  for (id, home, away, day) in [
+    ("g1", "gog-1", "fif-1", "09-12"),
+    ("g2", "gog-1", "fif-1", "10-03"),
+    ("a1", "ajax-1", "fif-1", "09-05"),
+    ("a2", "ajax-1", "fif-1", "09-19"),
+    ("a3", "ajax-1", "fif-1", "10-24"),
+    ("a4", "ajax-1", "fif-1", "10-31"),
+    ("men", "gog-men", "fif-2", "09-12"),
+    ("u15", "gog-u15", "fif-u15", "09-12"),
+  ] {
+    _ = save(registrar, "/matches/{id}", scenes.match_json(home, away, "2026-{day}T14:00"))
+  }
+
+  for id in ["g1", "g2", "a1", "a2", "men", "u15"] { _ = scenes.record_sheet(registrar, id, []) }
+
+  registrar
+}
+
+const september = "2026-09-01T00:00"
+
+fn served_in(reply: Reply) -> Text { reply.json_at("suspensions.0.served_in") }
+
+// Expects that Ida is suspended for this match of ajax-1, and returns when she's expected back.
+fn idas_return(registrar: TestClient, id: Str, to_serve: Int) -> Return? {
+  lineup = save(registrar, "/matches/{id}/lineups/ajax-1", `{"players":["ida"]}`)
+  verdict = json.decode<Verdict>(lineup.json_at("players.0"))
+  expect verdict.reasons == [:suspended] and verdict.matches_to_serve == to_serve
+  verdict.expected_return
+}
+
+test "a club's matches from before the player joined it serve nothing" {
+  with_server(() => {
+    registrar = set_up_autumn()
+    expect served_in(suspend(registrar, "ida", "ajax-1", september, 2)) == "[]"
+    expect idas_return(registrar, "a3", to_serve: 2) == Return { from: at("2026-10-31T14:01") }
+  })
+}
+
+test "nor do its matches after she has left, whether they're played or expected" {
+  with_server(() => {
+    registrar = set_up_autumn()
+    expect served_in(suspend(registrar, "ida", "gog-1", september, 2)) == `["g1"]`
+    expect idas_return(registrar, "a3", to_serve: 1) is none
+
+    expect registrar.delete("/matches/g2/sheet").status() == 200
+    expect idas_return(registrar, "a3", to_serve: 1) is none
+  })
+}
+
+test "a match of another category or age group serves nothing" {
+  with_server(() => {
+    registrar = set_up_autumn()
+    add_player(registrar, "mia", "gog", "2013-05-05")
+    (player, team) = each(("eva", "gog-men"), ("eva", "gog-u15"), ("mia", "gog-1"))
+    expect served_in(suspend(registrar, player, team, september, 1)) == "[]"
+  })
+}
+
+test "no other reason keeps a match from serving" {
+  with_server(() => {
+    registrar = set_up_autumn()
+    _ = play(registrar, "second", "gog-2", "2026-09-12T14:00", [])
+    license = "/players/eva/licenses/2026-07-01"
+    reason = each("no_license", "transfer_wait", "played_for_stronger_team", "no_rules")
+    match reason {
+      "no_license" => _ = save(registrar, license, `{"club":"gog","valid_through":"2026-08-31"}`)
+      "transfer_wait" => {
+        _ = save(registrar, license, `{"club":"fif"}`)
+        _ = save(registrar, "/players/eva/licenses/2026-09-10", `{"club":"gog"}`)
+      }
+      "played_for_stronger_team" => {
+        for day in [29, 30] {
+          _ = play(registrar, "m{day}", "gog-1", "2026-08-{day}T14:00", ["eva"])
+        }
+      }
+      else => expect registrar.delete("/rules/2026").status() == 204
+    }
+
+    expect registrar.get("/players/eva/teams?at=2026-09-12T14:00").contains(reason)
+    expect served_in(suspend(registrar, "eva", "gog-1", september, 1)) == `["g1"]`
+    expect served_in(suspend(registrar, "eva", "gog-2", september, 1)) == `["second"]`
   })
 }
