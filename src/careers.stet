@@ -196,8 +196,8 @@ pub spec fn are_terms_of(terms: [Term], state: State, player_id: Id) -> Bool {
   }
 }
 
-// The suspension's team has played the stored match without the player, since the suspension began.
-// So it wasn't postponed or canceled.
+// The suspension's team has played the stored match since the suspension began, without the player,
+// who could have been picked for it. So it wasn't postponed or canceled.
 pub spec fn counts_toward(ban: Suspension, fixture: Fixture, state: State, player_id: Id) -> Bool {
   game = state.matches.row(fixture.id) else return false
   :played(sheet) = game.status else return false
@@ -206,6 +206,14 @@ pub spec fn counts_toward(ban: Suspension, fixture: Fixture, state: State, playe
     and fixture.starts == game.starts
     and not sheet.home.has(player_id)
     and not sheet.away.has(player_id)
+    and is_candidate(player_id, ban.team, game.starts, state)
+}
+
+// By the stored records and rules, the player could have been picked for the team at this time.
+pub spec fn is_candidate(player_id: Id, team_id: Id, at: WallTime, state: State) -> Bool {
+  state.players.row(player_id) is some(player)
+    and state.teams.row(team_id) is some(team)
+    and eligibility.could_be_picked(player, state.rulebook(), team, at)
 }
 
 pub spec fn is_on_record(fixture: Fixture, state: State, player_id: Id, team: Id) -> Bool {

@@ -75,3 +75,13 @@ test "a sheet leaves a player's suspensions alone unless one is with a team in t
     }
   }
 }
+
+test "each suspension is served in just the matches that the model says" (seed: u64) {
+  var rng = random.new(seed)
+  world = random_world(edit rng)
+  state = stored(world)
+  for player in world.players {
+    served = terms(state, Id(player.id)).flat_map(term => term.served.map(it => (term.id, it.id)))
+    expect served == world.served(player, false).map(it => (it.ban, it.match_id))
+  }
+}

@@ -128,6 +128,15 @@ pub spec fn is_free(career: Career, rulebook: Rulebook, team: Team, at: WallTime
   every reason: Reason { not applies(reason, career, rulebook, team, at) }
 }
 
+// A match is only one that the player misses if they could have been picked for it.
+pub spec fn could_be_picked(player: Player, rulebook: Rulebook, team: Team, at: WallTime) -> Bool {
+  career = Career { player }
+  not applies(:not_in_club, career, rulebook, team, at)
+    and not applies(:wrong_category, career, rulebook, team, at)
+    and not applies(:too_young, career, rulebook, team, at)
+    and not applies(:too_old, career, rulebook, team, at)
+}
+
 spec fn is_shut_out(person: player.Person, team: Team) -> Bool {
   if person.gender is :male { team.category is :women } else { team.category is :men }
 }

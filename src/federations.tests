@@ -93,14 +93,9 @@ pub fn random_world(edit rng: Rng) -> World {
     )
   }
 
-  players = player_ids.map(id => random_player(edit rng, id, teams))
-  World {
-    old_rules: random_rules(edit rng),
-    new_rules: random_rules(edit rng),
-    teams,
-    players,
-    matches,
-  }
+  (old_rules, new_rules) = (random_rules(edit rng), random_rules(edit rng))
+  world = World { old_rules, new_rules, teams, players: [], matches }
+  World { ..world, players: player_ids.map(id => random_player(edit rng, id, world)) }
 }
 
 // Draws a new sheet if the status is `played`.
@@ -123,7 +118,7 @@ fn random_rules(edit rng: Rng) -> model.Rules {
   }
 }
 
-pub fn random_player(edit rng: Rng, id: Str, teams: [model.Team]) -> model.Player {
+pub fn random_player(edit rng: Rng, id: Str, world: World) -> model.Player {
   var licenses = List<model.License>(), from = rng.below(3)
   for _ in 0..=rng.below(3) {
     through = if rng.below(4) == 0 { some(from + rng.below(15)) } else { none }
@@ -150,23 +145,34 @@ pub fn random_player(edit rng: Rng, id: Str, teams: [model.Team]) -> model.Playe
     }
   }
 
-  var bans = List<model.Ban>()
-  for _ in 0..rng.below(4) { bans = with_ban(bans, random_ban(edit rng, bans, teams)) }
+  born = pick(edit rng, [2000, 2000, 2000, 2011, 2012])  // The last two cross an age limit.
+  is_male = (world.teams[0].category is :men) != (rng.below(5) == 0)  // Most suit the first team.
+  var player = model.Player { id, born, is_male, licenses, loans, bans: [] }
+  for _ in 0..rng.below(4) {
+    player.bans = with_ban(player.bans, random_ban(edit rng, player, world))
+  }
 
-  born = pick(edit rng, [2000, 2000, 2000, 2011, 2012])         // The last two cross an age limit.
-  is_male = (teams[0].category is :men) != (rng.below(5) == 0)  // Most suit the first team.
-  model.Player { id, born, is_male, licenses, loans, bans }
+  player
 }
 
 // Its id says nothing about its start, which is often that of another ban.
-pub fn random_ban(edit rng: Rng, others: [model.Ban], teams: [model.Team]) -> model.Ban {
-  is_tied = not others.is_empty() and rng.below(4) == 0
+pub fn random_ban(edit rng: Rng, player: model.Player, world: World) -> model.Ban {
+  is_tied = not player.bans.is_empty() and rng.below(4) == 0
+  early = min(random_throw_off(edit rng), random_throw_off(edit rng))
+  starts = if is_tied { pick(edit rng, player.bans).starts } else { early }
   model.Ban {
     id: "s{rng.below(10)}",
-    team: pick(edit rng, teams).id,
-    starts: if is_tied { pick(edit rng, others).starts } else { random_throw_off(edit rng) },
+    team: random_serving_team(edit rng, player, world, starts),
+    starts,
     matches: 1 + rng.below(2),
   }
+}
+
+// It's usually one that the player could be picked for, or few bans would ever be served.
+fn random_serving_team(edit rng: Rng, player: model.Player, world: World, at: Int) -> Text {
+  own = world.teams.filter(team => world.reasons_not_to_pick(player, team, at).is_empty())
+  if own.is_empty() or rng.below(4) == 0 { return pick(edit rng, world.teams).id }
+  pick(edit rng, own).id
 }
 
 pub fn with_ban(bans: [model.Ban], ban: model.Ban) -> List<model.Ban> {
@@ -289,6 +295,14 @@ test "generated federations have every kind of reason, tie and loan" {
       if Set.of(player.bans.map(ban => ban.starts)).size < player.bans.size {
         kinds.add("tied bans")
       }
+
+      served = world.served(player, false)
+      if Set.of(served.map(it => it.ban)).size > 1 { kinds.add("several bans served") }
+      for ban in player.bans {
+        for team in world.teams.filter(it => it.id == ban.team) {
+          kinds.extend(world.reasons_not_to_pick(player, team, ban.starts).map(it => "ban, {it}"))
+        }
+      }
     }
 
     for kind in kinds { seen.increment(kind) }
@@ -296,7 +310,8 @@ test "generated federations have every kind of reason, tie and loan" {
 
   // Both seasons have rules for both age groups.
   reasons = Reason.all.filter(it => it is not :no_rules).map(it => copy it.name)
-  for kind in reasons + ["women", "men", "mixed", "equal ranks", "several loans", "tied bans"] {
+  bans = model.picking_reasons.map(it => "ban, {it}") + ["tied bans", "several bans served"]
+  for kind in reasons + bans + ["women", "men", "mixed", "equal ranks", "several loans"] {
     expect (seen.get(kind) else 0) >= 10
   }
 }

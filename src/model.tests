@@ -93,26 +93,39 @@ pub fn World.reasons(self, player: Player, team: Team, at: Int, is_forecast: Boo
   found
 }
 
-// Goes through the throw-offs in order. Each takes at most one match off the oldest open ban.
 pub fn World.matches_to_serve(self, player: Player, at: Int, is_forecast: Bool) -> Int {
-  var open = player.bans.filter(ban => ban.starts <= at)
-  var throw_offs = @matches.map(game => game.starts).filter(starts => starts < at).sorted()
-  throw_offs.dedup()
-  for starts in throw_offs {
-    ban = open.first() else break
-    is_served = @matches.any(game => {
-      game.starts == starts
-        and starts >= ban.starts
-        and (game.status is :played or (is_forecast and game.status is :scheduled))
-        and game.sides.any(side => side.team.id == ban.team)
-        and game.sides.all(side => not side.players.has(player.id))
-    })
+  given = player.bans.filter(ban => ban.starts <= at).sum(ban => ban.matches)
+  if given == 0 { return 0 }
+  given - @served(player, is_forecast).count(it => it.starts < at)
+}
 
-    if is_served { open[0].matches -= 1 }
+pub data Served { ban: Text, match_id: Text, team: Text, starts: Int }
+
+// Goes through the throw-offs in order. Each takes at most one match off the oldest open ban.
+pub fn World.served(self, player: Player, is_forecast: Bool) -> List<Served> {
+  var open = copy player.bans, found = List<Served>()
+  for game in @matches.sorted_by(it => it.starts) {
+    ban = open.first() else break
+    side = game.sides.first_where(it => it.team.id == ban.team) else continue
+    serves = game.starts >= ban.starts
+      and found.last()?.starts != game.starts
+      and (game.status is :played or (is_forecast and game.status is :scheduled))
+      and game.sides.all(it => not it.players.has(player.id))
+      and @reasons_not_to_pick(player, side.team, game.starts).is_empty()
+    if not serves { continue }
+
+    found.push(Served { ban: ban.id, match_id: game.id, team: side.team.id, starts: game.starts })
+    open[0].matches -= 1
     open.retain(it => it.matches > 0)
   }
 
-  open.sum(ban => ban.matches)
+  found
+}
+
+pub const picking_reasons: List<Text> = ["not_in_club", "wrong_category", "too_young", "too_old"]
+
+pub fn World.reasons_not_to_pick(self, player: Player, team: Team, at: Int) -> List<Text> {
+  @reasons(Player { ..player, bans: [] }, team, at, false).filter(it => picking_reasons.has(it))
 }
 
 pub fn World.earliest_return(self, player: Player, team: Team, at: Int) -> Int? {

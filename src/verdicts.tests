@@ -48,7 +48,7 @@ test "so does a correction to a player's licenses, loans, suspensions or person"
   for _ in 0..10 {
     index = rng.below(world.players.size)
     player = world.players[index]
-    other = federations.random_player(edit rng, player.id, world.teams)
+    other = federations.random_player(edit rng, player.id, world)
     corrected = pick(edit rng, [
       model.Player { ..player, licenses: other.licenses, loans: other.loans },
       model.Player { ..player, loans: [] },

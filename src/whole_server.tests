@@ -218,7 +218,7 @@ fn correct_player(
       registrar.delete("{path}/suspensions/{removed.id}")
     }
     :ban => {
-      ban = federations.random_ban(edit rng, player.bans, world.teams)
+      ban = federations.random_ban(edit rng, player, world)
       player.bans = federations.with_ban(player.bans, ban)
       return (put_ban(registrar, player, ban), may_serve(world, player, ban))
     }
