@@ -5,7 +5,7 @@ SPEC.md doesn't settle these. Each has the answer that the program uses until th
 
 - **What is "playing repeatedly for a stronger team"?** A number of matches within a number of days, both set by the registrar. A rule such as "both of the first team's last two matches" can't be expressed.
 - **Does playing up an age group bar a player from their own?** No. Only a club's teams in the same age group and category are compared.
-- **Whose matches serve a suspension?** Those of one team, which the registrar names. That doesn't change with a transfer or a loan. Meanwhile the player may play for no team. It can be a team that the player could never play for, such as the men's for a woman. If it has no more matches, neither this suspension nor a later one ends. Naming another team counts that team's matches from the suspension's start, even those before the player joined it.
+- **Whose matches serve a suspension?** Those of one team, which the registrar names. That doesn't change with a transfer or a loan. Meanwhile the player may play for no team. If it has no more matches that the player could be picked for, neither this suspension nor a later one ends.
 - **May a player on loan also play for their own club?** No, only for the borrowing club.
 - **Does a walkover serve a suspension?** No. It's recorded as canceled, since it wasn't played.
 - **How does a registrar leave?** No route removes one. Starting with a new `REGISTRAR_NAME` leaves the old account with all its rights, so a successor should take over that account and change its password.
@@ -14,7 +14,7 @@ SPEC.md doesn't settle these. Each has the answer that the program uses until th
 - **Can one person have two ids?** Nothing stops it. Each id is a player, with a club and suspensions of its own.
 
 ## What must always hold
-1. A postponed match never counts toward a suspension. Only a match that was played, without the player, does.
+1. A postponed match never counts toward a suspension. Only a match that was played without the player, and that they could have been picked for, does.
 2. A player is registered to exactly one club on any date from their first license on. Only a recorded loan lets them play for another, and never for two at once.
 3. A coach is told that a player may play exactly when no rule stands in the way: license, club, transfer, age group, category, suspension or matches for a stronger team.
 4. When an old match sheet is corrected, every later appearance that depended on it is checked again, and the registrar is told which verdicts changed.
@@ -29,6 +29,7 @@ SPEC.md doesn't settle these. Each has the answer that the program uses until th
 - The wait after a transfer also applies to a loan during it. A first license, a renewal and a loan start no wait.
 - A loan includes both of its dates. It can't share a day with another loan, begin before the first license, go to the player's own club, or span a transfer.
 - The day of the match is the last of a bar's `within_days`. Teams of equal rank don't bar each other. Only recorded sheets count toward a bar, and lineups don't. An appearance counts even if the player wasn't eligible for it.
+- A player could be picked for a match unless `not_in_club`, `wrong_category`, `too_young` or `too_old` applies to that team on that date. No other reason keeps a match from serving a suspension, or from counting toward an expected return. A suspension with a team that the player can't be picked for is accepted.
 - A match that a suspended player takes part in doesn't serve the suspension. Several suspensions are served one after another, in the order of their starts. The player is free for any match that starts after the last one served, even on the same day.
 - A suspension's team has to belong to a club that the player has a license or a loan with. A correction to a license, a loan or a team's club that would break this is refused, so lift the suspension first, and record it again afterward.
 - A verdict rests only on matches that have a sheet. The expected return supposes that every scheduled match, including one whose sheet is overdue, is played without the player. It's left out if the records and the calendar give no date.

@@ -87,7 +87,7 @@ pub fn sentences(state: State, player_id: Id) -> List<Sentence> {
 
   claim every it in result { state.suspensions.row((player_id, it.id)) == it.suspension }
   claim every it in result {
-    every fixture in it.fixtures { is_on_record(fixture, state, player_id, it.suspension.team) }
+    every fixture in it.fixtures { could_serve(it.suspension, fixture, state, player_id) }
   }
 
   bans = state.suspensions.all().under(player_id).to_list().sorted_by(((_, ban)) => ban.starts)
@@ -101,22 +101,39 @@ pub fn sentences(state: State, player_id: Id) -> List<Sentence> {
   found
 }
 
-// Stops once there are enough matches to serve the suspension, even if earlier suspensions take
-// every one up to `taken_through`.
+// Leaves out the matches that the player couldn't have been picked for. Stops once there are enough
+// to serve the suspension, even if earlier suspensions take every one up to `taken_through`.
 fn fixtures_for(
   state: State,
   player_id: Id,
   ban: Suspension,
   taken_through: WallTime,
 ) -> List<Fixture> {
-  claim every fixture in result { is_on_record(fixture, state, player_id, ban.team) }
+  claim every fixture in result { could_serve(ban, fixture, state, player_id) }
 
-  var found = List<Fixture>(), free = 0
-  for row in state.matches.all_by(it => it.team).under(ban.team).from((ban.team, ban.starts)) {
-    if free == ban.matches { break }
-    fixture = suspension.fixture_for(player_id, row.key(), row.value())
-    if fixture.outcome is :sat_out and fixture.starts > taken_through { free += 1 }
-    found.push(fixture)
+  career = Career { player: state.player(player_id) }
+  (rulebook, team) = (state.rulebook(), state.team(ban.team))
+  var found = List<Fixture>(), free = 0, next = some(ban.starts)
+  while next.take() is some(from) {
+    invariant every fixture in found { could_serve(ban, fixture, state, player_id) }
+
+    for row in state.matches.all_by(it => it.team).under(ban.team).from((ban.team, from)) {
+      invariant every fixture in found { could_serve(ban, fixture, state, player_id) }
+
+      if free == ban.matches { return found }
+      fixture = row.read(game => suspension.fixture_for(player_id, row.key(), game))
+
+      // Skip ahead, or a suspension that can't be served would read the team's whole calendar.
+      if not career.can_be_picked(rulebook, team, fixture.starts) {
+        next = career.next_chance(fixture.starts)
+        break
+      }
+
+      prove is_on_record(fixture, state, player_id, ban.team)
+      prove is_candidate(player_id, ban.team, fixture.starts, state)
+      if fixture.outcome is :sat_out and fixture.starts > taken_through { free += 1 }
+      found.push(fixture)
+    }
   }
 
   found
@@ -207,6 +224,12 @@ pub spec fn counts_toward(ban: Suspension, fixture: Fixture, state: State, playe
     and not sheet.home.has(player_id)
     and not sheet.away.has(player_id)
     and is_candidate(player_id, ban.team, game.starts, state)
+}
+
+// It's a match of the suspension's team, as it's stored, that the player could be picked for.
+pub spec fn could_serve(ban: Suspension, fixture: Fixture, state: State, player_id: Id) -> Bool {
+  is_on_record(fixture, state, player_id, ban.team)
+    and is_candidate(player_id, ban.team, fixture.starts, state)
 }
 
 // By the stored records and rules, the player could have been picked for the team at this time.

@@ -1,7 +1,7 @@
 // Whether a player may appear for a team. No verdict is ever stored, so none can be out of date.
 import time { Date }
 import ./player { Player }
-import ./rulebook { Bar, Rulebook, Rules, age_in, season_of }
+import ./rulebook { Bar, Rulebook, Rules, age_in, first_day_of, season_of }
 import ./suspension { Term }
 import ./team { Team }
 import ./wall_time { WallTime }
@@ -53,6 +53,42 @@ pub fn Career.reasons(self, rulebook: Rulebook, team: Team, at: WallTime) -> Lis
   if @is_barred(rules.stronger_team_bar, team, at) { found.push(:played_for_stronger_team) }
 
   found
+}
+
+// Whether the team is one for this player at this time, even if something else keeps them out.
+pub fn Career.can_be_picked(self, rulebook: Rulebook, team: Team, at: WallTime) -> Bool {
+  claim result == could_be_picked(@player, rulebook, team, at)
+
+  not @reasons(rulebook, team, at)
+    .any(it => it is :not_in_club | :wrong_category | :too_young | :too_old)
+}
+
+// The next time at which the player may become one who can be picked for a team: when a season, a
+// license or a loan begins, or a loan ends. Returns none if that's past the year 9999.
+pub fn Career.next_chance(self, at: WallTime) -> WallTime? {
+  claim if result is some(next) { at < next }
+  claim every later: WallTime {
+    if at <= later and not (result is some(next) and next <= later) {
+      is_picked_alike(@player, at, later)
+    }
+  }
+
+  registration = @player.registration
+  days = registration.licenses.map(license => license.from)
+    + registration.loans.map(loan => loan.from)
+    + registration.loans.filter_map(loan => loan.through.plus_days(1))
+    + [season_of(at.date) + 1].filter_map(season => first_day_of(season))
+  first = days.filter(day => day > at.date).min()
+  prove every later: WallTime {
+    if at <= later and not (first is some(day) and day <= later.date) {
+      is_picked_alike(@player, at, later)
+    }
+  } by {
+    prove every day in days { not at.date < day <= later.date }
+    picked_alike_between(@player, at, later)
+  }
+
+  WallTime { date: try first }
 }
 
 // An appearance counts whether or not the player was eligible for it.
@@ -135,6 +171,14 @@ pub spec fn could_be_picked(player: Player, rulebook: Rulebook, team: Team, at: 
     and not applies(:wrong_category, career, rulebook, team, at)
     and not applies(:too_young, career, rulebook, team, at)
     and not applies(:too_old, career, rulebook, team, at)
+}
+
+spec fn is_picked_alike(player: Player, one: WallTime, other: WallTime) -> Bool {
+  every rulebook: Rulebook {
+    every team: Team {
+      could_be_picked(player, rulebook, team, one) == could_be_picked(player, rulebook, team, other)
+    }
+  }
 }
 
 spec fn is_shut_out(person: player.Person, team: Team) -> Bool {

@@ -5,7 +5,7 @@ import ./rulebook { MatchCount }
 import ./wall_time { WallTime }
 
 // It applies to every match from `starts` on, whatever the team, until `team` has played `matches`
-// without the player.
+// without the player that they could have been picked for.
 pub data Suspension { team: Id, starts: WallTime, matches: MatchCount }
 
 pub type Outcome = sat_out | took_part | still_to_play | off
@@ -29,7 +29,8 @@ pub fn fixture_for(player: Id, id: Str, game: Match) -> Fixture {
   Fixture { id, starts: game.starts, outcome }
 }
 
-// A suspension, and its team's matches in the order of their starts.
+// A suspension, and its team's matches that the player could be picked for, in the order of their
+// starts.
 pub data Sentence { id: Text, suspension: Suspension, fixtures: List<Fixture> }
 
 // Supposes that the player sits out each scheduled match.

@@ -58,3 +58,32 @@ pub proof fn alike_with_other_terms(
   claim is_free(Career { ..one, terms }, rulebook, team, at)
     == is_free(Career { ..other, terms }, rulebook, team, at)
 }
+
+// Who can be picked stays the same while no season, license or loan begins, and no loan ends.
+proof fn picked_alike_between(player: Player, early: WallTime, late: WallTime) {
+  require early <= late
+  require every it in player.registration.licenses { not early.date < it.from <= late.date }
+  require every it in player.registration.loans { not early.date < it.from <= late.date }
+  require every it in player.registration.loans {
+    if it.through.plus_days(1) is some(date) { not early.date < date <= late.date }
+  }
+
+  require if first_day_of(season_of(early.date) + 1) is some(date) {
+    not early.date < date <= late.date
+  }
+
+  claim is_picked_alike(player, early, late)
+
+  registration = player.registration
+  (first, last) = (early.date.day_number(), late.date.day_number())
+  prove every it in registration.loans {
+    if it.through.plus_days(1) is some(date) { not first < date.day_number() <= last }
+  }
+
+  prove every it in registration.loans { not first <= it.through.day_number() < last }
+  prove every it in registration.loans { not early.date <= it.through < late.date }
+  prove season_of(early.date) == season_of(late.date)
+  prove every club: Text {
+    registration.belongs_to(club, early.date) == registration.belongs_to(club, late.date)
+  }
+}
