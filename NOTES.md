@@ -1,25 +1,17 @@
 # Notes
 
 ## Open questions
-SPEC.md doesn't settle these. Each has the answer that the program uses until the owner says otherwise.
-
-- **What is "playing repeatedly for a stronger team"?** A number of matches within a number of days, both set by the registrar. A rule such as "both of the first team's last two matches" can't be expressed.
-- **Does playing up an age group bar a player from their own?** No. Only a club's teams in the same age group and category are compared.
-- **Whose matches serve a suspension?** Those of one team, which the registrar names. That doesn't change with a transfer or a loan. Meanwhile the player may play for no team. If it has no more matches that the player could be picked for, neither this suspension nor a later one ends.
-- **May a player on loan also play for their own club?** No, only for the borrowing club.
-- **Does a walkover serve a suspension?** No. It's recorded as canceled, since it wasn't played.
-- **How does a registrar leave?** No route removes one. Starting with a new `REGISTRAR_NAME` leaves the old account with all its rights, so a successor should take over that account and change its password.
-- **Should a verdict warn of an overdue sheet?** It doesn't, so a player can be cleared although the missing sheets would bar them.
-- **May a coach look back to before a player joined the club?** Yes. A club with a later license or loan can ask about any earlier date, and so learns of old suspensions.
-- **Can one person have two ids?** Nothing stops it. Each id is a player, with a club and suspensions of its own.
+None.
 
 ## What must always hold
-1. A postponed match never counts toward a suspension. Only a match that was played without the player, and that they could have been picked for, does.
+1. A postponed match never counts toward a suspension. A suspension is served only in matches that were played without the player, by the team that it was with at that time, and that they could have been picked for. No match counts twice.
 2. A player is registered to exactly one club on any date from their first license on. Only a recorded loan lets them play for another, and never for two at once.
 3. A coach is told that a player may play exactly when no rule stands in the way: license, club, transfer, age group, category, suspension or matches for a stronger team.
 4. When an old match sheet is corrected, every later appearance that depended on it is checked again, and the registrar is told which verdicts changed.
 5. The expected return is the earliest time at which the player could play, if the calendar holds.
 6. Only the registrar changes the federation's records, and a coach sees only their own club's players and lineups.
+7. A correction to a player's licenses, loans, person or suspensions that changes what was served reports every verdict that it changes.
+8. There's always at least one registrar, from the first start with `REGISTRAR_NAME` on. A dismissed one has none of a registrar's rights.
 
 ## Other rules
 - A season's rules stay in force until a later season has its own. A match is judged by the rules of its own season, also when the transfer or the earlier matches were in the season before. Changing the rules reports no changed verdicts, so look at /violations afterward.
@@ -27,15 +19,21 @@ SPEC.md doesn't settle these. Each has the answer that the program uses until th
 - A player's age is the one that they reach in the year in which the season begins.
 - A player whose license has expired stays registered to the club, but may not play.
 - The wait after a transfer also applies to a loan during it. A first license, a renewal and a loan start no wait.
-- A loan includes both of its dates. It can't share a day with another loan, begin before the first license, go to the player's own club, or span a transfer.
+- A loan includes both of its dates. It can't share a day with another loan, begin before the first license, go to the player's own club, or span a transfer. Meanwhile the player may play only for the borrowing club.
+- A bar is a number of matches for stronger teams within a number of days. Only a club's teams in the same age group and category are compared, so playing up an age group bars nobody from their own.
+- A bar's `within_days` can be at most 365, and 0 turns the bar off. Rules that were stored with more still apply.
 - The day of the match is the last of a bar's `within_days`. Teams of equal rank don't bar each other. Only recorded sheets count toward a bar, and lineups don't. An appearance counts even if the player wasn't eligible for it.
+- A suspension is with the team that the registrar names, and then with each team in its `continues`, from that entry's `from` on. What was served earlier stays served. A transfer or a loan doesn't move it. Until it's served the player may play for no team, and no later suspension of theirs is served.
+- `continues` has up to ten entries, each with a known team and a `from` that's later than `starts` and than the entry before. Replies leave it out if it's empty, and saving a suspension without it removes it.
 - A player could be picked for a match unless `not_in_club`, `wrong_category`, `too_young` or `too_old` applies to that team on that date. No other reason keeps a match from serving a suspension, or from counting toward an expected return. A suspension with a team that the player can't be picked for is accepted.
-- A match that a suspended player takes part in doesn't serve the suspension. Several suspensions are served one after another, in the order of their starts. The player is free for any match that starts after the last one served, even on the same day.
-- A suspension's team has to belong to a club that the player has a license or a loan with. A correction to a license, a loan or a team's club that would break this is refused, so lift the suspension first, and record it again afterward.
-- A verdict rests only on matches that have a sheet. The expected return supposes that every scheduled match, including one whose sheet is overdue, is played without the player. It's left out if the records and the calendar give no date.
+- A match that a suspended player takes part in doesn't serve the suspension. Nor does a walkover, which is recorded as canceled. Several suspensions are served one after another, in the order of their starts. The player is free for any match that starts after the last one served, even on the same day.
+- Each of a suspension's teams has to belong to a club that the player has a license or a loan with. A correction to a license, a loan or a team's club that would break this is refused, so lift the suspension first, and record it again afterward.
+- A verdict rests only on matches that have a sheet, and doesn't warn of one that's overdue. The expected return supposes that every scheduled match, including one whose sheet is overdue, is played without the player. It's left out if the records and the calendar give no date.
 - A sheet may list a player who wasn't eligible. It's refused before the match starts, and for a match that's postponed or canceled.
 - A played match can't be edited until its sheet is withdrawn, which makes it scheduled again. A team can't have two matches with the same start, unless one is postponed or canceled.
 - A team that has matches can only be renamed. Clubs, teams, players and matches are never deleted.
 - Lineups and squads are only for scheduled matches. A lineup is saved even if it has ineligible players. It holds up to 50 players, as does each side of a sheet. It's deleted if its team is taken out of the match.
 - An account opens nothing until the registrar appoints it, to one club. Anyone can take any free login, even an email address, so the registrar should get it from the coach. A coach who forgets their password joins again under a new name.
-- A coach's own players are those who are registered or lent to the club on the date asked about, or later. Any other id in a lineup gets just `not_in_club`, whether or not it exists. So does one on the coach's side of a sheet, where only the registrar sees the name and the other reasons.
+- A registrar can dismiss any registrar but themselves. The account is then like one that has just joined, and loses any appointment as a coach that it had. That holds at once, in open sessions and for repeated requests, and a start with its name in `REGISTRAR_NAME` doesn't undo it.
+- Each id is a player, with a club and suspensions of its own. Nothing stops one person from having two.
+- A coach's own players are those who are registered or lent to the club on the date asked about, or later. So a coach can look back to before a player joined the club, and learn of old suspensions. Any other id in a lineup gets just `not_in_club`, whether or not it exists. So does one on the coach's side of a sheet, where only the registrar sees the name and the other reasons.
