@@ -1,6 +1,7 @@
 // Gathers from the store what a verdict depends on, and no more, since a career can be decades
 // long.
 import ./eligibility { Appearance, Career, are_judged_alike }
+import ./fixture { Match }
 import ./names { Id }
 import ./rulebook { Rulebook }
 import ./state { State }
@@ -112,25 +113,32 @@ fn fixtures_for(
   claim every fixture in result { could_serve(ban, fixture, state, player_id) }
 
   career = Career { player: state.player(player_id) }
-  (rulebook, team) = (state.rulebook(), state.team(ban.team))
+  rulebook = state.rulebook()
   var found = List<Fixture>(), free = 0, next = some(ban.starts)
-  while next.take() is some(from) {
+  while next is some(from) {
     invariant every fixture in found { could_serve(ban, fixture, state, player_id) }
 
-    for row in state.matches.all_by(it => it.team).under(ban.team).from((ban.team, from)) {
+    stint = ban.stint_at(from)
+    team = state.team(stint.team)
+    next = stint.until
+    for row in state.matches.all_by(it => it.team).under(stint.team).from((stint.team, from)) {
       invariant every fixture in found { could_serve(ban, fixture, state, player_id) }
 
       if free == ban.matches { return found }
       fixture = row.read(game => suspension.fixture_for(player_id, row.key(), game))
+      if stint.is_over(fixture.starts) { break }
 
       // Skip ahead, or a suspension that can't be served would read the team's whole calendar.
       if not career.can_be_picked(rulebook, team, fixture.starts) {
-        next = career.next_chance(fixture.starts)
+        next = [stint.until, career.next_chance(fixture.starts)].filter_map(time => time).min()
         break
       }
 
-      prove is_on_record(fixture, state, player_id, ban.team)
-      prove is_candidate(player_id, ban.team, fixture.starts, state)
+      prove ban.is_with(stint.team, fixture.starts)
+      prove state.matches.row(fixture.id) is some(game)
+        and game.has_team(stint.team)
+        and is_on_record(fixture, game, player_id)
+      prove is_candidate(player_id, stint.team, fixture.starts, state)
       if fixture.outcome is :sat_out and fixture.starts > taken_through { free += 1 }
       found.push(fixture)
     }
@@ -213,23 +221,29 @@ pub spec fn are_terms_of(terms: [Term], state: State, player_id: Id) -> Bool {
   }
 }
 
-// The suspension's team has played the stored match since the suspension began, without the player,
-// who could have been picked for it. So it wasn't postponed or canceled.
+// The serving team has played the stored match without the player, since the suspension began. So
+// it wasn't postponed or canceled.
 pub spec fn counts_toward(ban: Suspension, fixture: Fixture, state: State, player_id: Id) -> Bool {
   game = state.matches.row(fixture.id) else return false
   :played(sheet) = game.status else return false
-  (game.home == ban.team or game.away == ban.team)
+  has_serving_team(ban, game, state, player_id)
     and ban.starts <= game.starts
     and fixture.starts == game.starts
     and not sheet.home.has(player_id)
     and not sheet.away.has(player_id)
-    and is_candidate(player_id, ban.team, game.starts, state)
 }
 
-// It's a match of the suspension's team, as it's stored, that the player could be picked for.
+// It's a stored match that serves the suspension if the player sits it out.
 pub spec fn could_serve(ban: Suspension, fixture: Fixture, state: State, player_id: Id) -> Bool {
-  is_on_record(fixture, state, player_id, ban.team)
-    and is_candidate(player_id, ban.team, fixture.starts, state)
+  game = state.matches.row(fixture.id) else return false
+  is_on_record(fixture, game, player_id) and has_serving_team(ban, game, state, player_id)
+}
+
+// One of the match's teams had the suspension at that time, and could have picked the player.
+pub spec fn has_serving_team(ban: Suspension, game: Match, state: State, player_id: Id) -> Bool {
+  (ban.is_with(game.home, game.starts) and is_candidate(player_id, game.home, game.starts, state))
+    or (ban.is_with(game.away, game.starts)
+      and is_candidate(player_id, game.away, game.starts, state))
 }
 
 // By the stored records and rules, the player could have been picked for the team at this time.
@@ -239,9 +253,8 @@ pub spec fn is_candidate(player_id: Id, team_id: Id, at: WallTime, state: State)
     and eligibility.could_be_picked(player, state.rulebook(), team, at)
 }
 
-pub spec fn is_on_record(fixture: Fixture, state: State, player_id: Id, team: Id) -> Bool {
-  game = state.matches.row(fixture.id) else return false
-  (game.home == team or game.away == team) and fixture.starts == game.starts and match game.status {
+pub spec fn is_on_record(fixture: Fixture, game: Match, player_id: Id) -> Bool {
+  fixture.starts == game.starts and match game.status {
     :played(sheet) => fixture.outcome
       == if sheet.home.has(player_id) or sheet.away.has(player_id) { :took_part } else { :sat_out }
     :scheduled => fixture.outcome is :still_to_play

@@ -70,7 +70,7 @@ test "a sheet leaves a player's suspensions alone unless one is with a team in t
     status = pick(edit rng, [model.Status.played, :scheduled])
     state.matches.put(game.id, match_of(with_status(edit rng, game, status)))
     for player in world.players {
-      if player.bans.any(ban => game.sides.any(side => side.team.id == ban.team)) { continue }
+      if player.bans.any(ban => game.sides.any(side => ban.has_team(side.team.id))) { continue }
       expect terms(state, Id(player.id)) == terms(before, Id(player.id))
     }
   }
@@ -78,7 +78,8 @@ test "a sheet leaves a player's suspensions alone unless one is with a team in t
 
 test "each suspension is served in just the matches that the model says" (seed: u64) {
   var rng = random.new(seed)
-  world = random_world(edit rng)
+  var world = random_world(edit rng)
+  world.players += federations.random_bench(edit rng, world)
   state = stored(world)
   for player in world.players {
     served = terms(state, Id(player.id)).flat_map(term => term.served.map(it => (term.id, it.id)))

@@ -11,7 +11,7 @@ import ./registration { License, Loan, Registration }
 import ./rulebook { AgeLimits, Bar, Rules }
 import ./samples
 import ./state { State }
-import ./suspension { Suspension }
+import ./suspension { Continuation, Continuations, Suspension }
 import ./team { Category, Team }
 import ./wall_time { WallTime }
 
@@ -98,6 +98,11 @@ pub fn random_world(edit rng: Rng) -> World {
   World { ..world, players: player_ids.map(id => random_player(edit rng, id, world)) }
 }
 
+// More players, who are on no sheet. They miss enough matches for a long ban to be served.
+pub fn random_bench(edit rng: Rng, world: World) -> List<model.Player> {
+  List.filled_by(20, number => random_player(edit rng, "reserve{number}", world))
+}
+
 // Draws a new sheet if the status is `played`.
 pub fn with_status(edit rng: Rng, game: model.Match, status: model.Status) -> model.Match {
   var sides = game.sides.map(side => model.Side { team: side.team, players: [] })
@@ -160,11 +165,24 @@ pub fn random_ban(edit rng: Rng, player: model.Player, world: World) -> model.Ba
   is_tied = not player.bans.is_empty() and rng.below(4) == 0
   early = min(random_throw_off(edit rng), random_throw_off(edit rng))
   starts = if is_tied { pick(edit rng, player.bans).starts } else { early }
+
+  // It often moves at its new team's throw-off or the minute after. That team may have had it
+  // before.
+  var moves = List<model.Move>(), from = starts
+  while moves.size < 10 and rng.below(2) == 0 {
+    team = random_serving_team(edit rng, player, world, from)
+    games = world.matches.filter(it => it.sides.any(side => side.team.id == team))
+    throw_offs = games.map(it => it.starts).filter(it => from < it < from + 14 * day)
+    from = pick(edit rng, throw_offs + [from + day]) + pick(edit rng, [0, 0, 1])
+    moves.push(model.Move { team, from })
+  }
+
   model.Ban {
     id: "s{rng.below(10)}",
     team: random_serving_team(edit rng, player, world, starts),
     starts,
-    matches: 1 + rng.below(2),
+    matches: 1 + rng.below(2 + moves.size),
+    moves,
   }
 }
 
@@ -249,6 +267,10 @@ pub fn person_of(player: model.Player) -> Person {
   }
 }
 
+pub fn continues_of(ban: model.Ban) -> Continuations {
+  ban.moves.map(it => Continuation { team: Id(it.team), from: time_of(it.from) })
+}
+
 // Replaces all of the player's records.
 pub fn store_player(edit state: State, player: model.Player) {
   for key in state.suspensions.all().under(player.id).keys() { state.suspensions.remove(key) }
@@ -262,6 +284,7 @@ pub fn store_player(edit state: State, player: model.Player) {
       team: Id(ban.team),
       starts: time_of(ban.starts),
       matches: ban.matches,
+      continues: continues_of(ban),
     })
   }
 }
@@ -314,4 +337,20 @@ test "generated federations have every kind of reason, tie and loan" {
   for kind in reasons + bans + ["women", "men", "mixed", "equal ranks", "several loans"] {
     expect (seen.get(kind) else 0) >= 10
   }
+}
+
+test "and bans that are served with two teams, or in a match that starts just as they move" {
+  var rng = random.new(1), with_two_teams = 0, as_it_moves = 0
+  for _ in 0..50 {
+    world = random_world(edit rng)
+    for player in random_bench(edit rng, world) {
+      for ban in player.bans {
+        served = world.served(player, false).filter(it => it.ban == ban.id)
+        if Set.of(served.map(it => it.team)).size > 1 { with_two_teams += 1 }
+        if served.any(it => ban.moves.any(move => move.from == it.starts)) { as_it_moves += 1 }
+      }
+    }
+  }
+
+  expect with_two_teams >= 25 and as_it_moves >= 25
 }

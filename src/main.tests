@@ -4,9 +4,12 @@ import tasks
 import server/access_test { Customer }
 import server/request_search
 import server/scenarios { Reply, TestClient }
+import ./names { Id }
+import ./samples
 import ./scenes {
   add_player, log_in, play, save, schedule, set_up_federation, suspend, with_server,
 }
+import ./suspension { Continuation }
 
 with scenarios
 
@@ -83,7 +86,8 @@ fn add_player_with_records(registrar: TestClient, player: Str, club: Str, name: 
   _ = save(registrar, "/players/{player}/licenses/2027-01-01", renewal)
   loan = `{"club":"ajax","through":"2027-05-31"}`
   _ = save(registrar, "/players/{player}/loans/2027-05-01", loan)
-  _ = suspend(registrar, player, "{club}-1", "2027-01-01T00:00", 2)
+  continued = Continuation { team: Id("{club}-2"), from: samples.at("2027-03-01T00:00") }
+  _ = suspend(registrar, player, "{club}-1", "2027-01-01T00:00", 2, [continued])
 }
 
 // A customer is a club, with a coach, a player, a played match and a lineup for the next.

@@ -11,7 +11,8 @@ pub data Team { id: Text, club: Text, is_youth: Bool, category: Category, rank: 
 pub data Rules { wait_days: Int, bar_matches: Int, bar_days: Int, senior_age: Int, youth_age: Int }
 pub data License { club: Text, from: Int, through: Int? }
 pub data Loan { club: Text, from: Int, through: Int }
-pub data Ban { id: Text, team: Text, starts: Int, matches: Int }
+pub data Move { team: Text, from: Int }
+pub data Ban { id: Text, team: Text, starts: Int, matches: Int, moves: List<Move> }
 
 // Licenses are in the order of their starts, and bans in that of their starts and then their ids.
 pub data Player {
@@ -99,6 +100,8 @@ pub fn World.matches_to_serve(self, player: Player, at: Int, is_forecast: Bool) 
   given - @served(player, is_forecast).count(it => it.starts < at)
 }
 
+pub fn Ban.has_team(self, id: Str) -> Bool { @team == id or @moves.any(it => it.team == id) }
+
 pub data Served { ban: Text, match_id: Text, team: Text, starts: Int }
 
 // Goes through the throw-offs in order. Each takes at most one match off the oldest open ban.
@@ -106,7 +109,12 @@ pub fn World.served(self, player: Player, is_forecast: Bool) -> List<Served> {
   var open = copy player.bans, found = List<Served>()
   for game in @matches.sorted_by(it => it.starts) {
     ban = open.first() else break
-    side = game.sides.first_where(it => it.team.id == ban.team) else continue
+    var serving_team = copy ban.team
+    for move in ban.moves {
+      if move.from <= game.starts { serving_team = move.team }
+    }
+
+    side = game.sides.first_where(it => it.team.id == serving_team) else continue
     serves = game.starts >= ban.starts
       and found.last()?.starts != game.starts
       and (game.status is :played or (is_forecast and game.status is :scheduled))

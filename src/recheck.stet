@@ -305,7 +305,7 @@ spec fn counts_against(
 spec fn has_suspension_in(game: Match, player: Id, state: State) -> Bool {
   any id: Text {
     state.suspensions.row((player, id)) is some(ban)
-      and (ban.team == game.home or ban.team == game.away)
+      and (ban.names(game.home) or ban.names(game.away))
   }
 }
 

@@ -4,6 +4,7 @@ import json
 import server/scenarios { Reply, TestClient, anonymous, as_user }
 import ./main
 import ./samples
+import ./suspension { Continuation }
 
 pub fn with_server(scene: fn()) {
   settings = ["REGISTRAR_NAME=registrar", "REGISTRAR_PASSWORD=registrar password"]
@@ -105,10 +106,28 @@ pub fn appoint_coach(registrar: TestClient, name: Str, club: Str) -> TestClient 
   coach
 }
 
-pub fn suspension_json(team: Str, starts: Str, matches: Int) -> Text {
-  json.object().put("team", team).put("starts", starts).put("matches", matches).finish()
+pub fn suspension_json(
+  team: Str,
+  starts: Str,
+  matches: Int,
+  continues: List<Continuation> = [],
+) -> Text {
+  var body = json.object().put("team", team).put("starts", starts).put("matches", matches)
+  if not continues.is_empty() { body = body.put("continues", continues) }
+  body.finish()
 }
 
-pub fn suspend(registrar: TestClient, player: Str, team: Str, starts: Str, matches: Int) -> Reply {
-  save(registrar, "/players/{player}/suspensions/red-card", suspension_json(team, starts, matches))
+pub fn suspend(
+  registrar: TestClient,
+  player: Str,
+  team: Str,
+  starts: Str,
+  matches: Int,
+  continues: List<Continuation> = [],
+) -> Reply {
+  save(
+    registrar,
+    "/players/{player}/suspensions/red-card",
+    suspension_json(team, starts, matches, continues),
+  )
 }

@@ -59,7 +59,13 @@ fn add_appearances(edit index: store.Index<(Text, WallTime)>, game: Match) {
 pub data SuspensionIndexes { team: store.Index<Text> }
 
 pub SuspensionIndexes is store.Indexes<(Text, Text), Suspension> {
-  fn add_keys(edit self, _key: (Text, Text), suspension: Suspension) { @team.add(suspension.team) }
+  fn add_keys(edit self, _key: (Text, Text), suspension: Suspension) {
+    claim every team: Text {
+      @team.has(team) == ((old @team).has(team) or suspension.names(team))
+    }
+
+    for team in suspension.teams() { @team.add(team) }
+  }
 }
 
 pub type State {
@@ -109,7 +115,7 @@ pub fn State.has_player(self, club: Str, player_id: Str, from: time.Date) -> Boo
 pub fn State.suspended_in(self, team: Str) -> List<Id> {
   claim every player: Id {
     every id: Text {
-      if @suspensions.row((player, id)) is some(ban) and ban.team == team { result.has(player) }
+      if @suspensions.row((player, id)) is some(ban) and ban.names(team) { result.has(player) }
     }
   }
 
@@ -203,11 +209,12 @@ pub State is saved_state.Stored {
     // break it already, and that mustn't block other edits.
     bans_fit = suspensions.all_changes(before.suspensions, ((player, _), _, new_ban) => {
       ban = new_ban else return true
-      after.may_serve_in(player, ban.team)
+      ban.teams().all(team => after.may_serve_in(player, team))
     })
 
     players_fit = players.all_changes(before.players, (player, _, _) => {
-      after.suspensions_of(player).all(ban => keeps_tie(before, after, player, ban.team))
+      after.suspensions_of(player)
+        .all(ban => ban.teams().all(team => keeps_tie(before, after, player, team)))
     })
 
     teams_fit = teams.all_changes(before.teams, (team, _, _) => {

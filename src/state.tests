@@ -10,6 +10,13 @@ fn played_by(home: Players) -> Match { match_that_is(:played(fixture.Sheet { hom
 
 fn ban_in(team: Id) -> Suspension { Suspension { team, starts: wall_time.earliest, matches: 1 } }
 
+fn continued_in(team: Id) -> Suspension {
+  Suspension {
+    ..ban_in("ajax-2"),
+    continues: [suspension.Continuation { team, from: wall_time.latest }],
+  }
+}
+
 fn is_allowed(user_id: Str, make_edit: fn(edit State)) -> Bool {
   var before = State {}
   before.teams.put("gog-1", samples.team_of("gog"))
@@ -19,6 +26,9 @@ fn is_allowed(user_id: Str, make_edit: fn(edit State)) -> Bool {
   before.teams.put("ajax-2", samples.team_of("ajax", 2))
   before.suspensions.put(("liv", "red-card"), ban_in("ajax-2"))
   before.suspensions.put(("liv", "older-than-its-rule"), ban_in("gog-3"))
+  before.teams.put("kif-1", samples.team_of("kif"))
+  before.players.put("sif", samples.player("kif"))
+  before.suspensions.put(("sif", "red-card"), continued_in("kif-1"))
   before.coaches.put("ann", "gog")
   before.coaches.put("bo", "ajax")
   before.matches.put("off", match_that_is(:postponed))
@@ -99,12 +109,26 @@ test "a suspension stays with a club that the player has been with" {
   ban = ban_in(team)
   expect is_allowed("registrar", state => state.suspensions.put(("liv", "blue-card"), ban)) == may
 
+  continued = continued_in(team)
+  expect is_allowed("registrar", state => state.suspensions.put(("liv", "blue-card"), continued))
+    == may
+
   moved = samples.team_of(club, 4)
   expect is_allowed("registrar", state => state.teams.put("ajax-2", moved)) == may
 
   var corrected = samples.player(club)
   corrected.person.name = "Liv"
   expect is_allowed("registrar", state => state.players.put("liv", corrected)) == may
+}
+
+test "so does each team that it continues with" {
+  club = each(Id("kif"), Id("gog"))
+  moved = samples.team_of(club, 4)
+  expect is_allowed("registrar", state => state.teams.put("kif-1", moved)) == (club == "kif")
+
+  var corrected = samples.player(club)
+  corrected.person.name = "Sif"
+  expect is_allowed("registrar", state => state.players.put("sif", corrected)) == (club == "kif")
 }
 
 test "a team that enters or leaves a match has no lineup for it" {

@@ -1,12 +1,55 @@
-// How suspensions are served: one after another, each in the matches of one team.
+// How suspensions are served: one after another, each in the matches of one team at a time.
+import json { Json }
 import ./fixture { Match }
 import ./names { Id }
 import ./rulebook { MatchCount }
 import ./wall_time { WallTime }
 
-// It applies to every match from `starts` on, whatever the team, until `team` has played `matches`
-// without the player that they could have been picked for.
-pub data Suspension { team: Id, starts: WallTime, matches: MatchCount }
+// From this time on, this team's matches serve a suspension in place of the previous team's.
+pub data Continuation is Json { team: Id, from: WallTime }
+
+pub type Continuations = List<Continuation> where it.size <= 10, "must have up to 10 entries"
+
+// It applies to every match from `starts` on, whatever the team, until the player has missed
+// `matches` that they could have been picked for. Those are `team`'s until it `continues`
+// elsewhere.
+pub data Suspension {
+  team: Id,
+  starts: WallTime,
+  matches: MatchCount,
+  continues: Continuations = [],
+} where are_in_order(starts, continues)
+
+pub fn are_in_order(starts: WallTime, continues: [Continuation]) -> Bool {
+  every i in 0..continues.size {
+    starts < continues[i].from
+      and every earlier in 0..i { continues[earlier].from < continues[i].from }
+  }
+}
+
+// Every team that it's with at some time. One may come more than once.
+pub fn Suspension.teams(self) -> List<Id> {
+  claim every team: Id { result.has(team) == @names(team) }
+
+  [@team] + @continues.map(it => it.team)
+}
+
+// The team that a suspension is with, and when it next continues with another, if it does.
+pub data Stint { team: Id, until: WallTime? }
+
+pub fn Stint.is_over(self, at: WallTime) -> Bool { @until is some(until) and until <= at }
+
+pub fn Suspension.stint_at(self, at: WallTime) -> Stint {
+  claim not result.is_over(at)
+  claim every later: WallTime {
+    if at <= later and not result.is_over(later) { @is_with(result.team, later) }
+  }
+
+  Stint {
+    team: @continues.last_where(it => it.from <= at)?.team else @team,
+    until: @continues.first_where(it => at < it.from)?.from,
+  }
+}
 
 pub type Outcome = sat_out | took_part | still_to_play | off
 
@@ -29,7 +72,7 @@ pub fn fixture_for(player: Id, id: Str, game: Match) -> Fixture {
   Fixture { id, starts: game.starts, outcome }
 }
 
-// A suspension, and its team's matches that the player could be picked for, in the order of their
+// A suspension, and its teams' matches that the player could be picked for, in the order of their
 // starts.
 pub data Sentence { id: Text, suspension: Suspension, fixtures: List<Fixture> }
 
@@ -150,6 +193,19 @@ fn serving_matches(sentence: Sentence, turn: Turn) -> List<Fixture> {
   })
 
   copy counted.first_items(suspension.matches)
+}
+
+pub spec fn Suspension.names(self, team: Str) -> Bool {
+  @team == team or any it in @continues { it.team == team }
+}
+
+// It's with its first team until a continuation begins, and then with the latest that has begun.
+pub spec fn Suspension.is_with(self, team: Str, at: WallTime) -> Bool {
+  (@team == team and every it in @continues { at < it.from }) or any it in @continues {
+    it.team == team
+      and it.from <= at
+      and every other in @continues { not it.from < other.from <= at }
+  }
 }
 
 pub spec fn Term.is_over_by(self, last: WallTime) -> Bool {

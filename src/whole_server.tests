@@ -74,7 +74,7 @@ fn random_world(edit rng: Rng) -> World {
 }
 
 fn may_serve(world: World, player: model.Player, ban: model.Ban) -> Bool {
-  world.teams.any(team => team.id == ban.team and player.is_tied_to(team.club, 0))
+  world.teams.all(team => not ban.has_team(team.id) or player.is_tied_to(team.club, 0))
 }
 
 // Entering a federation
@@ -131,7 +131,12 @@ fn put_loan(registrar: TestClient, player: model.Player, loan: model.Loan) -> Re
 }
 
 fn put_ban(registrar: TestClient, player: model.Player, ban: model.Ban) -> Reply {
-  body = scenes.suspension_json(ban.team, "{time_of(ban.starts)}", ban.matches)
+  body = scenes.suspension_json(
+    ban.team,
+    "{time_of(ban.starts)}",
+    ban.matches,
+    federations.continues_of(ban),
+  )
   registrar.put("/players/{player.id}/suspensions/{ban.id}", body)
 }
 

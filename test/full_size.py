@@ -104,6 +104,15 @@ def check(api):
     assert [it["match"] for it in changed] == ["m2-1"] * 2 * SIDE + ["m2-2"] * 2 * SIDE
     assert api.timed("DELETE", "/matches/m1-2/sheet")["changed_verdicts"] == []
 
+    # The longest suspension goes back and forth between two teams, and she plays for one of them.
+    moves = [{"team": f"ajax-{1 + number % 2}", "from": throw_off(9 * 70 * number)}
+             for number in range(1, 11)]
+    longest = api.timed("PUT", "/players/ajax0/suspensions/red-card",
+                        {"team": "ajax-1", "starts": throw_off(0), "matches": 10_000,
+                         "continues": moves})
+    assert len(longest["suspensions"][0]["served_in"]) == 2 + 5 * 70
+    assert len(longest["changed_verdicts"]) == ROUNDS - 3
+
     # A transfer that was never recorded puts a whole career in the wrong.
     moved = api.timed("PUT", "/players/gog0/licenses/2001-08-01", {"club": "ajax"})
     assert len(moved["changed_verdicts"]) == ROUNDS - 3

@@ -128,8 +128,8 @@ fn change_registration(
 ) -> Response {
   stored = error.found(state.players.get(id))
   registration = change(stored.registration) catch Conflict(conflict) { fail refusal(conflict) }
-  for ban in state.suspensions_of(id) {
-    club = state.team(ban.team).club
+  for team in state.suspensions_of(id).flat_map(ban => ban.teams()) {
+    club = state.team(team).club
     if stored.registration.clubs().has(club) and not registration.clubs().has(club) {
       fail error.conflict(
         "the player's suspension with that club has to be lifted first",

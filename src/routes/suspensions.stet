@@ -8,7 +8,7 @@ import /src/names { Id }
 import /src/recheck { ChangedVerdict }
 import /src/rulebook { MatchCount }
 import /src/state { State, database }
-import /src/suspension { Suspension }
+import /src/suspension { Continuations, Suspension }
 import /src/wall_time { WallTime }
 
 pub fn add_routes(edit router: http.Router<Text>) {
@@ -22,6 +22,7 @@ data SuspensionView is Json {
   team: Text,
   starts: WallTime,
   matches: Int,
+  continues: Continuations?,
   served_in: List<Text>,
 }
 
@@ -29,8 +30,15 @@ data SuspensionList is Json { suspensions: List<SuspensionView> }
 
 fn view(state: State, player: Id) -> SuspensionList {
   suspensions = careers.terms(state, player).map(term => {
-    Suspension { team, starts, matches } = term.suspension
-    SuspensionView { id: term.id, team, starts, matches, served_in: term.served.map(it => it.id) }
+    Suspension { team, starts, matches, continues } = term.suspension
+    SuspensionView {
+      id: term.id,
+      team,
+      starts,
+      matches,
+      continues: if continues.is_empty() { none } else { continues },
+      served_in: term.served.map(it => it.id),
+    }
   })
 
   SuspensionList { suspensions }
@@ -43,7 +51,12 @@ fn list_suspensions(_: Staff<Text>, request: Request, player: Id) -> SuspensionL
   })
 }
 
-data SuspensionInput is Json { team: Id, starts: WallTime, matches: MatchCount }
+data SuspensionInput is Json {
+  team: Id,
+  starts: WallTime,
+  matches: MatchCount,
+  continues: Continuations = [],
+}
 
 fn save_suspension(
   registrar: Staff<Text>,
@@ -52,16 +65,26 @@ fn save_suspension(
   id: Id,
   input: SuspensionInput,
 ) -> Response {
+  SuspensionInput { team, starts, matches, continues } = input
+  error.check(
+    suspension.are_in_order(starts, continues),
+    "each from must be later than starts, and than the one before",
+  )
+  ban = Suspension { team, starts, matches, continues }
   database.write(request, registrar, (state, _) => {
-    registration = error.found(state.players.get(player)).registration
-    team = error.check_field("team", state.teams.get(input.team), "isn't a known team")
-    if not registration.clubs().has(team.club) {
+    _ = error.found(state.players.get(player))
+    check_team(state, "team", team)
+    for at, it in continues { check_team(state, "continues[{at}].team", it.team) }
+    if not ban.teams().all(it => state.may_serve_in(player, it)) {
       fail error.conflict("the player has never been with that team's club", code: "not_in_club")
     }
 
-    ban = Suspension { team: input.team, starts: input.starts, matches: input.matches }
     change(edit state, player, draft => draft.suspensions.put((player, id), ban))
   })
+}
+
+fn check_team(state: State, field: Str, team: Str) {
+  _ = error.check_field(field, state.teams.get(team), "isn't a known team")
 }
 
 fn lift_suspension(registrar: Staff<Text>, request: Request, player: Id, id: Id) -> Response {

@@ -1,6 +1,7 @@
 import server/scenarios { Reply, TestClient }
 import /src/samples { at }
 import /src/scenes { add_player, play, save, schedule, set_up_federation, suspend, with_server }
+import /src/suspension { Continuation }
 import /src/verdicts { Return, Verdict }
 
 with scenarios
@@ -171,5 +172,131 @@ test "no other reason keeps a match from serving" {
     expect registrar.get("/players/eva/teams?at=2026-09-12T14:00").contains(reason)
     expect served_in(suspend(registrar, "eva", "gog-1", september, 1)) == `["g1"]`
     expect served_in(suspend(registrar, "eva", "gog-2", september, 1)) == `["second"]`
+  })
+}
+
+fn with_team(team: Id, from: Str) -> Continuation { Continuation { team, from: at(from) } }
+
+fn carry_idas_on(registrar: TestClient) -> Reply {
+  suspend(registrar, "ida", "gog-1", september, 2, [with_team("ajax-1", "2026-10-01T00:00")])
+}
+
+test "the rest of a suspension is expected to be served with the team that it continues with" {
+  with_server(() => {
+    registrar = set_up_autumn()
+    expect served_in(carry_idas_on(registrar)) == `["g1"]`
+    expect idas_return(registrar, "a3", to_serve: 1)
+      == Return { from: at("2026-10-24T14:01"), first_match: "a4", starts: at("2026-10-31T14:00") }
+
+    _ = save(
+      registrar,
+      "/matches/a3",
+      scenes.match_json("ajax-1", "fif-1", "2026-10-24T14:00", "postponed"),
+    )
+    expect idas_return(registrar, "a4", to_serve: 1) == Return { from: at("2026-10-31T14:01") }
+  })
+}
+
+fn idas_a4(was: Str, now: Str) -> Text {
+  `[{"player":"ida","match":"a4","team":"ajax-1","starts":"2026-10-31T14:00",`
+    + "\"was\":{was},\"now\":{now}\}]"
+}
+
+test "whatever changes how a continued suspension was served reports the verdicts that change" {
+  with_server(() => {
+    registrar = set_up_autumn()
+    (cleared, suspended) = (idas_a4(`["suspended"]`, "[]"), idas_a4("[]", `["suspended"]`))
+    _ = suspend(registrar, "ida", "gog-1", september, 2)
+    _ = scenes.record_sheet(registrar, "a3", [])
+    expect scenes.record_sheet(registrar, "a4", ["ida"]).json_at("changed_verdicts") == suspended
+
+    continued = carry_idas_on(registrar)
+    expect served_in(continued) == `["g1","a3"]`
+      and continued.json_at("changed_verdicts") == cleared
+
+    (reply, still_served) = match each("loan", "sheet", "suspension") {
+      "loan" => (
+        save(registrar, "/players/ida/loans/2026-09-12", `{"club":"fif","through":"2026-09-12"}`),
+        `["a3"]`,
+      )
+      "sheet" => (registrar.delete("/matches/a3/sheet"), `["g1"]`)
+      else => (suspend(registrar, "ida", "gog-1", september, 2), `["g1"]`)
+    }
+
+    expect reply.json_at("changed_verdicts") == suspended
+    expect served_in(registrar.get("/players/ida/suspensions")) == still_served
+  })
+}
+
+test "replies show continues unless it's empty, and saving without it removes it" {
+  with_server(() => {
+    registrar = set_up_autumn()
+    for reply in [carry_idas_on(registrar), registrar.get("/players/ida/suspensions")] {
+      expect reply.json_at("suspensions.0.continues")
+        == `[{"team":"ajax-1","from":"2026-10-01T00:00"}]`
+    }
+
+    body =
+      `{"team":"gog-1","starts":"2026-09-01T00:00","matches":2` + each("\}", `,"continues":[]}`)
+    expect not save(registrar, "/players/ida/suspensions/red-card", body).contains("continues")
+    expect not registrar.get("/players/ida/suspensions").contains("continues")
+  })
+}
+
+test "a match serves once, even if the suspension moves between its two teams as it starts" {
+  with_server(() => {
+    registrar = set_up_autumn()
+    _ = save(registrar, "/matches/derby", scenes.match_json("gog-1", "gog-2", "2026-09-20T14:00"))
+    _ = scenes.record_sheet(registrar, "derby", [])
+    moves = [
+      with_team("gog-2", "2026-09-20T{each("13:59", "14:00", "14:01")}"),
+      with_team("gog-1", "2026-10-03T14:00"),
+    ]
+    expect served_in(suspend(registrar, "eva", "gog-1", september, 5, moves))
+      == `["g1","derby","g2"]`
+  })
+}
+
+fn evas_status(registrar: TestClient, continues: List<Continuation>) -> Int {
+  body = scenes.suspension_json("gog-1", september, 1, continues)
+  registrar.put("/players/eva/suspensions/red-card", body).status()
+}
+
+test "a suspension continues up to ten times, in order, and with known teams" {
+  with_server(() => {
+    registrar = set_up_autumn()
+    daily = List.filled_by(11, i => with_team("gog-2", "2026-10-{i + 10}T00:00"))
+    expect evas_status(registrar, [with_team("gog-2", september)]) == 400
+    expect evas_status(registrar, [with_team("gog-2", "2026-08-31T23:59")]) == 400
+    expect evas_status(registrar, [daily[0], daily[0]]) == 400
+    expect evas_status(registrar, [daily[0], daily[2], daily[1]]) == 400
+    expect evas_status(registrar, [
+      with_team("ajax-1", "2026-10-01T00:00"),
+      with_team("gog-9", "2026-10-02T00:00"),
+    ]) == 400
+    expect evas_status(registrar, daily) == 400
+    expect registrar.get("/players/eva/suspensions").json_at("suspensions") == "[]"
+
+    expect evas_status(registrar, copy daily[..10]) == 200
+    expect evas_status(registrar, [with_team("gog-2", "2026-09-01T00:01")]) == 200
+  })
+}
+
+test "a team that a suspension continues with stays tied to the player's clubs" {
+  with_server(() => {
+    registrar = set_up_autumn()
+    november = with_team(each(Id("ajax-1"), Id("ajax-2")), "2026-11-01T00:00")
+    expect evas_status(registrar, [november]) == 409
+    loan = "/players/eva/loans/2026-11-01"
+    _ = save(registrar, loan, `{"club":"ajax","through":"2026-11-30"}`)
+    expect evas_status(registrar, [november]) == 200
+
+    refusal = registrar.delete(loan)
+    expect refusal.status() == 409 and refusal.text_at("error") == "suspended_in_club"
+    moved = registrar.put("/teams/{november.team}", scenes.team_json("fif", "senior", 3))
+    expect moved.status() == 409 and moved.text_at("error") == "team_in_use"
+
+    expect evas_status(registrar, []) == 200
+    expect registrar.delete(loan).status() == 200
   })
 }
