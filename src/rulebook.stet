@@ -28,6 +28,10 @@ pub type MatchCount = Int where 1 <= it <= 10_000  // more than any career has
 // teams within this many days, of which the day of the match is the last.
 pub data Bar is Json { matches: MatchCount, within_days: Size }
 
+// Every verdict reads as far back as any season's bar looks, so one long bar slows them all. This
+// isn't a limit of Bar's own, since rules that were stored with more still have to open.
+pub const max_within_days = 365
+
 pub data Rules is Json {
   age_groups: Map<Id, AgeLimits>,
   // A transferred player may play this many days after their new license begins.

@@ -3,8 +3,10 @@ import random
 import ./federations {
   expect_changes, match_of, names_of, pick, random_world, stored, time_of, with_status,
 }
+import ./fixture { Match, Sheet, Status }
 import ./model { day }
 import ./recheck
+import ./samples
 
 test "verdicts and returns agree with the model" (seed: u64) {
   var rng = random.new(seed)
@@ -65,4 +67,23 @@ test "so does a correction to a player's licenses, loans, suspensions or person"
     )
     expect_changes(report, before, world)
   }
+}
+
+test "a bar that was stored with more than 365 days still applies" {
+  var rules = samples.standard_rules(), state = State {}
+  rules.stronger_team_bar = rulebook.Bar { matches: 1, within_days: 1000 }
+  state.rules_by_season.put(2020, rules)
+  for rank in 1..=2 { state.teams.put("gog-{rank}", samples.team_of("gog", rank)) }
+  state.players.put("ida", samples.player("gog"))
+  status = Status.played(Sheet { home: ["ida"], away: [] })
+  state.matches.put("m1", Match {
+    home: "gog-1",
+    away: "gog-2",
+    starts: samples.at("2025-01-01T14:00"),
+    status,
+  })
+
+  verdict = verdict_for(state, state.rulebook(), "ida", "gog-2", samples.at("2027-01-01T14:00"))
+  expect verdict.reasons == [:played_for_stronger_team]
+  expect verdict.expected_return?.from == samples.at("2027-09-28T00:00")
 }

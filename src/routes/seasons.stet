@@ -4,7 +4,7 @@ import time
 import server/http { Request, Response, SignedIn, Staff }
 import server/verbs { Verbs }
 import /src/access
-import /src/rulebook { Edition, Rulebook, Rules }
+import /src/rulebook { Edition, Rulebook, Rules, max_within_days }
 import /src/state { database }
 
 pub fn add_routes(edit router: http.Router<Text>) {
@@ -28,6 +28,10 @@ fn set_rules(
   season: time.Year,
   rules: Rules,
 ) -> Response {
+  error.check(
+    rules.stronger_team_bar.within_days <= max_within_days,
+    "within_days can't be above 365",
+  )
   database.write(request, registrar, (state, _) => {
     state.rules_by_season.put(season, rules)
     http.json_of(200, Edition { season, rules })

@@ -28,6 +28,28 @@ test "an age group that nobody could be in is refused" {
   })
 }
 
+test "a bar looks back up to 365 days, and 0 turns it off" {
+  with_server(() => {
+    registrar = scenes.set_up_federation()
+    scenes.add_player(registrar, "ida", "gog")
+    for day in [10, 17] {
+      _ = scenes.play(registrar, "m{day}", "gog-1", "2027-01-{day}T14:00", ["ida"])
+    }
+
+    days = each(0, 365)
+    _ = save(registrar, "/rules/2026", rules_json().replace(":21", ":{days}"))
+    teams = registrar.get("/players/ida/teams?at=2027-01-17T18:00")
+    expect teams.contains("played_for_stronger_team") == (days > 0)
+
+    stored = registrar.get("/rules").body
+    for season in [2026, 2027] {
+      expect registrar.put("/rules/{season}", rules_json().replace(":21", ":366")).status() == 400
+    }
+
+    expect registrar.get("/rules").body == stored
+  })
+}
+
 test "when an age group loses its rules, only new teams and scheduling in it are refused" {
   with_server(() => {
     registrar = scenes.set_up_federation()
