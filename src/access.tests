@@ -49,5 +49,6 @@ test "nothing that a coach is sent depends on another club's players or lineups"
     outsiders = set_up_rivals(registrar)
     _ = worlds.secretly(owner: registrar, outsiders: outsiders, () => record_secrets(registrar))
     worlds.also_get(reads)
+    for outsider in outsiders { _ = outsider.delete("/registrars/registrar") }
   })
 }

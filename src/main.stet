@@ -14,6 +14,7 @@ import ./routes/eligible_teams
 import ./routes/lineups
 import ./routes/matches
 import ./routes/players
+import ./routes/registrars
 import ./routes/seasons
 import ./routes/sheets
 import ./routes/suspensions
@@ -25,6 +26,7 @@ fn add_routes(edit router: http.Router<Text>) {
   accounts.add_routes(edit router)
   clubs.add_routes(edit router)
   coaches.add_routes(edit router)
+  registrars.add_routes(edit router)
   seasons.add_routes(edit router)
   teams.add_routes(edit router)
   players.add_routes(edit router)

@@ -122,6 +122,7 @@ fn set_up_club(name: Str) -> Customer {
     staff: [registrar],
     staff_only: [
       "/coaches/*",
+      "/registrars/*",
       "/violations",
       "PUT DELETE /rules/:season",
       "PUT /clubs/:club",

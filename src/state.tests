@@ -1,5 +1,6 @@
 // These tests break each rule in `State.rules` on purpose. The routes never do, so nothing else
 // would notice if a rule were weakened or removed.
+import server/members
 import ./samples
 
 fn match_that_is(status: fixture.Status) -> Match {
@@ -139,4 +140,22 @@ test "a team that enters or leaves a match has no lineup for it" {
   })
 
   expect is_saved == (team == "ajax-1")
+}
+
+test "a registrar is dismissed only by another, and isn't left a coach" {
+  var sign_up = saved_state.fake_tx("", Moment.epoch())
+  former = members.add_account(edit sign_up, "former", members.no_password(), database).id
+  (user_id, role, is_coach, may) = each(
+    ("successor", registrar_role, false, true),
+    ("successor", registrar_role, true, false),
+    (former[..], registrar_role, false, false),
+    ("ann", 0, false, false),
+  )
+
+  var state = State {}, tx = saved_state.fake_tx(user_id, Moment.epoch(), role)
+  if is_coach { state.coaches.put(former, "gog") }
+  tx.members = sign_up.members
+  members.set_role(edit tx, former, 0, members.allowed_by_app(), database)
+  saved_state.run_rules(state, state, edit tx)
+  expect (tx.broken_rule is none) == may
 }

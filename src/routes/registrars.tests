@@ -1,0 +1,112 @@
+import tasks
+import server/scenarios { TestClient }
+import /src/scenes { add_player, appoint_coach, log_in, save, set_up_federation, with_server }
+
+with scenarios
+
+fn restart_with(name: Str) {
+  scenarios.start(["REGISTRAR_NAME={name}", "REGISTRAR_PASSWORD={name} password"])
+}
+
+fn add_registrar(name: Str) -> TestClient {
+  restart_with(name)
+  log_in(name)
+}
+
+fn logins(registrar: TestClient) -> List<Text> {
+  json.decode<RegistrarList>(registrar.get("/registrars").body).registrars.map(it => it.login)
+}
+
+fn expect_no_rights(client: TestClient) {
+  expect client.put("/clubs/kif", `{"name":"KIF"}`).status() == 403
+  expect client.delete("/registrars/successor").status() == 403
+  for path in ["/players/ida", "/players/ida/teams", "/clubs", "/registrars"] {
+    expect client.get(path).status() == 403
+  }
+}
+
+test "registrars are listed in order of login, and only for registrars" {
+  with_server(() => {
+    ann = appoint_coach(set_up_federation(), "ann", "gog")
+    successor = add_registrar("successor")
+    expect successor.get("/registrars").body
+      == `{"registrars":[{"login":"registrar"},{"login":"successor"}]}`
+    expect logins(add_registrar("deputy")) == ["deputy", "registrar", "successor"]
+
+    expect ann.get("/registrars").status() == 403
+    expect ann.delete("/registrars/registrar").status() == 403
+  })
+}
+
+test "only another registrar can be dismissed" {
+  with_server(() => {
+    ann = appoint_coach(set_up_federation(), "ann", "gog")
+    successor = add_registrar("successor")
+    for login in ["successor", "SUCCESSOR"] {
+      expect successor.delete("/registrars/{login}").status() == 409
+    }
+
+    for login in ["ann", "nobody"] {
+      expect successor.delete("/registrars/{login}").status() == 404
+    }
+
+    expect ann.get("/clubs").status() == 200
+
+    expect successor.delete("/registrars/registrar").status() == 204
+    expect successor.delete("/registrars/registrar").status() == 404
+    expect logins(successor) == ["successor"]
+  })
+}
+
+test "a dismissed registrar opens nothing until they're appointed, even if they were a coach too" {
+  with_server(() => {
+    former = set_up_federation()
+    add_player(former, "ida", "gog")
+    if each(false, true) { _ = save(former, "/coaches/registrar", `{"club":"gog"}`) }
+    successor = add_registrar("successor")
+    expect successor.delete("/registrars/registrar").status() == 204
+    expect_no_rights(former)
+
+    restart_with("registrar")
+    for session in [former, log_in("registrar")] { expect_no_rights(session) }
+    expect logins(successor) == ["successor"]
+
+    _ = save(successor, "/coaches/registrar", `{"club":"gog"}`)
+    expect former.get("/players/ida/teams").status() == 200
+    expect former.get("/players/ida").status() == 403
+  })
+}
+
+test "a dismissed registrar who repeats a request isn't sent its reply again" {
+  with_server(() => {
+    former = set_up_federation()
+    add_player(former, "ida", "gog")
+    scenes.schedule(former, "m1", "gog-1", "2027-03-06T14:00")
+    (path, body, status) = each(
+      ("/players/ida/licenses/2027-01-01", `{"club":"gog"}`, 403),
+      ("/matches/m1/lineups/gog-1", `{"players":["ida"]}`, 409),
+    )
+    repeater = former.with_header("idempotency-key", "k")
+    expect save(repeater, path, body).contains("ida Hansen")
+
+    expect add_registrar("successor").delete("/registrars/registrar").status() == 204
+    repeat = repeater.put(path, body)
+    expect repeat.status() == status and not repeat.contains("Hansen")
+  })
+}
+
+test "if two registrars dismiss each other at once, exactly one remains" {
+  with_server(() => {
+    names: List<Text> = ["registrar", "successor"]
+    clients = [log_in("registrar"), add_registrar("successor")]
+    statuses = simulate(
+      only: [],
+      () => tasks.map_index(2, i => clients[i].delete("/registrars/{names[1 - i]}").status()),
+    )
+
+    expect statuses.sorted() == [204, 403]
+    winner = if statuses[0] == 204 { 0 } else { 1 }
+    expect logins(clients[winner]) == [names[winner]]
+    expect clients[1 - winner].get("/registrars").status() == 403
+  })
+}
