@@ -158,14 +158,15 @@ pub State is saved_state.Stored {
     )
     proved require kept_records
 
-    // So one always remains. The store refuses a change whose caller has been dismissed meanwhile.
+    // This is only guarded, since a proof doesn't know that a change begins with no new roles.
     by_another = tx.members.new_roles().all(it => {
-      it.role >= registrar_role or (is_registrar and it.id != tx.user_id and not coaches.has(it.id))
+      it.role >= registrar_role
+        or (tx.members.get(tx.user_id) is some(caller)
+          and caller.role >= registrar_role
+          and not coaches.has(it.id))
     })
 
-    kept_by_another =
-      tx.keeps_rule("a registrar is dismissed only by another, and isn't left a coach", by_another)
-    proved require kept_by_another
+    tx.guard_rule("a registrar is dismissed by one who remains, and isn't left a coach", by_another)
 
     own_lineups = lineups.all_changes(before.lineups, ((_, team), _, _) => {
       before.coaches.get(tx.user_id) is some(club) and before.teams.get(team)?.club == club

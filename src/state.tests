@@ -142,20 +142,26 @@ test "a team that enters or leaves a match has no lineup for it" {
   expect is_saved == (team == "ajax-1")
 }
 
-test "a registrar is dismissed only by another, and isn't left a coach" {
-  var sign_up = saved_state.fake_tx("", Moment.epoch())
-  former = members.add_account(edit sign_up, "former", members.no_password(), database).id
-  (user_id, role, is_coach, may) = each(
-    ("successor", registrar_role, false, true),
-    ("successor", registrar_role, true, false),
-    (former[..], registrar_role, false, false),
-    ("ann", 0, false, false),
-  )
+fn add_account(edit tx: Tx, name: Str, role: Int) -> Text {
+  id = members.add_account(edit tx, name, members.no_password(), database).id
+  members.set_role(edit tx, id, role, members.allowed_by_app(), database)
+  id
+}
 
-  var state = State {}, tx = saved_state.fake_tx(user_id, Moment.epoch(), role)
+test "a registrar is dismissed by one who remains, and isn't left a coach" {
+  var set_up = saved_state.fake_tx("", Moment.epoch())
+  former = add_account(edit set_up, "former", registrar_role)
+  successor = add_account(edit set_up, "successor", registrar_role)
+  (caller, is_coach, is_mutual) = (each(former, successor), each(false, true), each(false, true))
+
+  var state = State {}, tx = saved_state.fake_tx(caller, Moment.epoch(), registrar_role)
   if is_coach { state.coaches.put(former, "gog") }
-  tx.members = sign_up.members
+  tx.members = set_up.members
   members.set_role(edit tx, former, 0, members.allowed_by_app(), database)
+  if is_mutual {
+    members.set_role(edit tx, successor, 0, members.allowed_by_app(), database)
+  }
+
   saved_state.run_rules(state, state, edit tx)
-  expect (tx.broken_rule is none) == may
+  expect (tx.broken_rule is none) == (caller == successor and not is_coach and not is_mutual)
 }
