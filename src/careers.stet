@@ -118,7 +118,7 @@ fn fixtures_for(
   while next is some(from) {
     invariant every fixture in found { could_serve(ban, fixture, state, player_id) }
 
-    stint = ban.stint_at(from)
+    stint = ban.stint_from(from)
     team = state.team(stint.team)
     next = stint.until
     for row in state.matches.all_by(it => it.team).under(stint.team).from((stint.team, from)) {
@@ -126,7 +126,7 @@ fn fixtures_for(
 
       if free == ban.matches { return found }
       fixture = row.read(game => suspension.fixture_for(player_id, row.key(), game))
-      if stint.is_over(fixture.starts) { break }
+      if not stint.covers(fixture.starts) { break }
 
       // Skip ahead, or a suspension that can't be served would read the team's whole calendar.
       if not career.can_be_picked(rulebook, team, fixture.starts) {
@@ -134,10 +134,10 @@ fn fixtures_for(
         break
       }
 
-      prove ban.is_with(stint.team, fixture.starts)
       prove state.matches.row(fixture.id) is some(game)
         and game.has_team(stint.team)
         and is_on_record(fixture, game, player_id)
+      prove ban.is_with(stint.team, fixture.starts)
       prove is_candidate(player_id, stint.team, fixture.starts, state)
       if fixture.outcome is :sat_out and fixture.starts > taken_through { free += 1 }
       found.push(fixture)

@@ -34,20 +34,24 @@ pub fn Suspension.teams(self) -> List<Id> {
   [@team] + @continues.map(it => it.team)
 }
 
-// The team that a suspension is with, and when it next continues with another, if it does.
-pub data Stint { team: Id, until: WallTime? }
+// A time during which a suspension is with one team. It ends just before `until`.
+pub data Stint { team: Id, from: WallTime, until: WallTime? }
 
-pub fn Stint.is_over(self, at: WallTime) -> Bool { @until is some(until) and until <= at }
+pub fn Stint.covers(self, at: WallTime) -> Bool {
+  @from <= at and not (@until is some(until) and until <= at)
+}
 
-pub fn Suspension.stint_at(self, at: WallTime) -> Stint {
-  claim not result.is_over(at)
-  claim every later: WallTime {
-    if at <= later and not result.is_over(later) { @is_with(result.team, later) }
+// The stint that lasts from this time until the suspension next continues with a team, if it does.
+pub fn Suspension.stint_from(self, from: WallTime) -> Stint {
+  claim result.from == from and result.covers(from)
+  claim every at: WallTime {
+    if result.covers(at) { @is_with(result.team, at) }
   }
 
   Stint {
-    team: @continues.last_where(it => it.from <= at)?.team else @team,
-    until: @continues.first_where(it => at < it.from)?.from,
+    team: @continues.last_where(it => it.from <= from)?.team else @team,
+    from,
+    until: @continues.first_where(it => from < it.from)?.from,
   }
 }
 
