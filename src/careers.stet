@@ -130,7 +130,8 @@ fn fixtures_for(
 
       // Skip ahead, or a suspension that can't be served would read the team's whole calendar.
       if not career.can_be_picked(rulebook, team, fixture.starts) {
-        next = [stint.until, career.next_chance(fixture.starts)].filter_map(time => time).min()
+        next =
+          [stint.until, career.next_chance(team, fixture.starts)].filter_map(time => time).min()
         break
       }
 

@@ -63,17 +63,23 @@ pub fn Career.can_be_picked(self, rulebook: Rulebook, team: Team, at: WallTime) 
     .any(it => it is :not_in_club | :wrong_category | :too_young | :too_old)
 }
 
-// The next time at which the player may become one who can be picked for a team: when a season, a
-// license or a loan begins, or a loan ends. Returns none if that's past the year 9999.
-pub fn Career.next_chance(self, at: WallTime) -> WallTime? {
+// The next time at which a player who can't be picked for the team may become one who can: when a
+// season, a license or a loan begins, or a loan ends. Returns none if they've left its club for
+// good.
+pub fn Career.next_chance(self, team: Team, at: WallTime) -> WallTime? {
   claim if result is some(next) { at < next }
-  claim every later: WallTime {
-    if at <= later and not (result is some(next) and next <= later) {
-      is_picked_alike(@player, at, later)
+
+  // Skipping to it passes over no match that they could be picked for.
+  claim every rulebook: Rulebook {
+    every later: WallTime {
+      if at <= later and could_be_picked(@player, rulebook, team, later) {
+        could_be_picked(@player, rulebook, team, at) or (result is some(next) and next <= later)
+      }
     }
   }
 
   registration = @player.registration
+  if not registration.has_ties_to(team.club, at.date) { return none }
   days = registration.licenses.map(license => license.from)
     + registration.loans.map(loan => loan.from)
     + registration.loans.filter_map(loan => loan.through.plus_days(1))

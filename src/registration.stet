@@ -109,7 +109,9 @@ pub fn Registration.clubs(self) -> List<Id> {
 
 // Whether the player is registered or lent to the club on this date or any later one.
 pub fn Registration.has_ties_to(self, club: Str, from: Date) -> Bool {
-  claim if @belongs_to(club, from) { result }
+  claim every date: Date {
+    if from <= date and @belongs_to(club, date) { result }
+  }
 
   (@license_on(from) is some(current) and current.club == club)
     or @licenses.any(license => license.club == club and from < license.from)

@@ -11,7 +11,7 @@ SQUAD = 1000  # players in each club
 SIDE = 50  # the most that one side of a sheet may list
 ROUNDS = 800  # matches for each team, one every nine days
 SUSPENDED = 200  # players whom the first team once had suspended
-LEFT = 200  # players who left the club with a suspension that none of its matches can serve
+STUCK = 200  # players with a suspension that none of its team's matches can serve
 FIRST_DAY = datetime.date(2001, 9, 1)
 LOGIN = {"name": "registrar", "password": "seven metre throw"}
 
@@ -82,9 +82,12 @@ def fill(api):
     for number in range(SUSPENDED):
         api.call("PUT", f"/players/gog{SQUAD - 1 - number}/suspensions/red-card",
                  {"team": "gog-1", "starts": throw_off(9 * number), "matches": 3})
-    for number in range(LEFT):
+    for number in range(STUCK):
         player = f"/players/ajax{SQUAD - 1 - number}"
-        api.call("PUT", f"{player}/licenses/2001-08-01", {"club": "kif"})
+        if number % 4 == 0:
+            api.call("PUT", player, {"name": "Leif", "born": "1985-01-01", "gender": "male"})
+        else:
+            api.call("PUT", f"{player}/licenses/2001-08-01", {"club": "kif"})
         api.call("PUT", f"{player}/suspensions/red-card",
                  {"team": "ajax-1", "starts": throw_off(0), "matches": 3})
     schedule(api, "next", 2, 9 * ROUNDS)
