@@ -145,19 +145,7 @@ pub fn serve(sentences: [Sentence]) -> List<Term> {
   }
 
   // Nobody is let off before they've sat out that many matches that were really played.
-  claim every i in 0..sentences.size {
-    every at: WallTime {
-      result[i].served.count(it => it.starts < at) <= sentences[i].sat_out_by(at)
-    }
-  }
-
-  claim every i in 0..sentences.size {
-    every it in result[i].served {
-      sentences[i].fixtures.has(it)
-        and it.outcome is :sat_out
-        and sentences[i].suspension.starts <= it.starts
-    }
-  }
+  claim every i in 0..sentences.size { is_earned(result[i].served, sentences[i]) }
 
   // The first suspension is credited with every such match, until it has enough.
   claim if sentences.size > 0 { is_credited_in_full(result[0].served, sentences[0]) }
@@ -166,7 +154,9 @@ pub fn serve(sentences: [Sentence]) -> List<Term> {
   claim are_consecutive(result)
 
   var terms = List<Term>(), turn = Turn.first
-  for sentence in sentences {
+  for done, sentence in sentences {
+    invariant terms.size == done
+    invariant every i in 0..done { is_earned(terms[i].served, sentences[i]) }
     invariant if terms.is_empty() {
       turn is :first
     } else {
@@ -188,6 +178,7 @@ pub fn serve(sentences: [Sentence]) -> List<Term> {
 
 fn serving_matches(sentence: Sentence, turn: Turn) -> List<Fixture> {
   claim if turn is :first { is_credited_in_full(result, sentence) }
+  claim is_earned(result, sentence)
 
   Sentence { suspension, fixtures, .. } = sentence
   counted = fixtures.filter(fixture => {
@@ -219,6 +210,17 @@ pub spec fn Term.is_over_by(self, last: WallTime) -> Bool {
 // How many matches the team had played without the player by this time, since the suspension began.
 spec fn Sentence.sat_out_by(self, at: WallTime) -> Int {
   @fixtures.count(it => it.outcome is :sat_out and @suspension.starts <= it.starts < at)
+}
+
+// Each of these is one of the sentence's matches that was sat out, and they never outnumber those.
+pub spec fn is_earned(served: [Fixture], sentence: Sentence) -> Bool {
+  is_never_ahead = every at: WallTime {
+    served.count(it => it.starts < at) <= sentence.sat_out_by(at)
+  }
+
+  is_never_ahead and every it in served {
+    sentence.fixtures.has(it) and it.outcome is :sat_out and sentence.suspension.starts <= it.starts
+  }
 }
 
 spec fn is_credited_in_full(served: [Fixture], sentence: Sentence) -> Bool {
