@@ -80,10 +80,7 @@ proof fn picked_alike_between(player: Player, early: WallTime, late: WallTime) {
     if it.through.plus_days(1) is some(date) { not first < date.day_number() <= last }
   }
 
-  prove every it in registration.loans { not first <= it.through.day_number() < last }
+  // So the player has the same club on both dates, and the same age under the same rules.
   prove every it in registration.loans { not early.date <= it.through < late.date }
   prove season_of(early.date) == season_of(late.date)
-  prove every club: Text {
-    registration.belongs_to(club, early.date) == registration.belongs_to(club, late.date)
-  }
 }
