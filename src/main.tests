@@ -73,6 +73,12 @@ test "whatever fails, a correction is kept, and a retry still reports what it ch
 fn with_federation(scene: fn()) {
   with_server(() => {
     _ = set_up_federation()
+
+    // Each club's set-up dismisses one of these.
+    for name in access_test.names {
+      scenarios.start(["REGISTRAR_NAME=deputy-{name[0]}", "REGISTRAR_PASSWORD=deputy password"])
+    }
+
     scene()
   })
 }
@@ -116,6 +122,7 @@ fn set_up_club(name: Str) -> Customer {
   _ = save(coach, "/matches/{club}-next/lineups/{club}-1", lineup)
   expect coach.get("/matches/{club}-next/squads/{club}-1").status() == 200
   expect coach.get("/players/{player}/teams?at=2027-03-06T14:00").status() == 200
+  expect registrar.delete("/registrars/deputy-{name[0]}").status() == 204
 
   Customer {
     people: [coach],
