@@ -12,6 +12,9 @@ None.
 6. Only the registrar changes the federation's records, and a coach sees only their own club's players and lineups.
 7. A correction to a player's licenses, loans, person or suspensions that changes what was served reports every verdict that it changes.
 8. There's always at least one registrar, from the first start with `REGISTRAR_NAME` on. A dismissed one has none of a registrar's rights.
+9. A player who's cleared with no warning is still eligible once the sheets are in, if they list nobody beyond the saved lineups and nothing else has changed.
+10. A lineup never changes anyone's eligibility, or anything that another club's coach is sent.
+11. When a sheet or a correction to a player makes a planned player ineligible, the registrar is told.
 
 ## Other rules
 - A season's rules stay in force until a later season has its own. A match is judged by the rules of its own season, also when the transfer or the earlier matches were in the season before. Changing the rules reports no changed verdicts, so look at /violations afterward.
@@ -28,11 +31,18 @@ None.
 - A player could be picked for a match unless `not_in_club`, `wrong_category`, `too_young` or `too_old` applies to that team on that date. No other reason keeps a match from serving a suspension, or from counting toward an expected return. A suspension with a team that the player can't be picked for is accepted.
 - A match that a suspended player takes part in doesn't serve the suspension. Nor does a walkover, which is recorded as canceled. Several suspensions are served one after another, in the order of their starts. The player is free for any match that starts after the last one served, even on the same day.
 - Each of a suspension's teams has to belong to a club that the player has a license or a loan with. A correction to a license, a loan or a team's club that would break this is refused, so lift the suspension first, and record it again afterward.
-- A verdict rests only on matches that have a sheet, and doesn't warn of one that's overdue. The expected return supposes that every scheduled match, including one whose sheet is overdue, is played without the player. It's left out if the records and the calendar give no date.
+- Eligibility rests only on matches that have a sheet. One whose sheet is overdue can only cause warnings, through its lineups. The expected return supposes that every scheduled match, including one whose sheet is overdue, is played without the player. It's left out if the records and the calendar give no date.
 - A sheet may list a player who wasn't eligible. It's refused before the match starts, and for a match that's postponed or canceled.
 - A played match can't be edited until its sheet is withdrawn, which makes it scheduled again. A team can't have two matches with the same start, unless one is postponed or canceled.
 - A team that has matches can only be renamed. Clubs, teams, players and matches are never deleted.
 - Lineups and squads are only for scheduled matches. A lineup is saved even if it has ineligible players. It holds up to 50 players, as does each side of a sheet. It's deleted if its team is taken out of the match.
+- A player is planned for a team in a match while they're in its saved lineup and the match is scheduled, even if its sheet is overdue or they're ineligible. If a postponed or canceled match is scheduled again, or a sheet is withdrawn, its lineups count again, at its current start.
+- Warnings come only from the club's own lineups and sides of sheets, and refuse nothing. An ineligible player gets them too, but an id that isn't one of the club's own players gets none. A squad judges each player as if they were in that lineup.
+- A match counts once toward `may_be_barred`, even if the player is in both of its lineups. The bar is that of the weaker team's match, by its season, and there's none where `no_rules` applies.
+- `would_bar` doesn't name a match where the player is already barred, or is no longer one of the club's own, since they get no `may_be_barred` there.
+- A clash's 90 minutes are by the clock, also across midnight and when summer time begins or ends. Two matches for the same team don't clash.
+- A club's overview covers up to 31 days, and matches outside them still cause warnings. An empty lineup is `missing`.
+- `changed_lineups` has the reasons as the lineup shows them, so just `not_in_club` for a player who isn't the club's own. It leaves out a change in warnings alone, and the match whose sheet was recorded or withdrawn. Changing the rules or the calendar, or adding a player, reports no changed lineups, so look at the clubs' overviews afterward.
 - An account opens nothing until the registrar appoints it, to one club. Anyone can take any free login, even an email address, so the registrar should get it from the coach. A coach who forgets their password joins again under a new name.
 - A registrar can dismiss any registrar but themselves. The account is then like one that has just joined, and loses any appointment as a coach that it had. That holds at once, in open sessions and for repeated requests, and a start with its name in `REGISTRAR_NAME` doesn't undo it.
 - Each id is a player, with a club and suspensions of its own. Nothing stops one person from having two.
