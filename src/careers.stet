@@ -52,7 +52,12 @@ pub fn load(
   career
 }
 
-fn appearances(state: State, player_id: Id, from: WallTime, through: WallTime) -> List<Appearance> {
+pub fn appearances(
+  state: State,
+  player_id: Id,
+  from: WallTime,
+  through: WallTime,
+) -> List<Appearance> {
   var found = List<Appearance>()
   played = state.matches.all_by(it => it.player)
   for row in played.from((player_id, from)).through((player_id, through)) {

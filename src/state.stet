@@ -33,6 +33,7 @@ pub data MatchIndexes {
   team: store.Index<(Text, WallTime)>,
   player: store.Index<(Text, WallTime)>,
   played: store.Index<WallTime>,
+  scheduled: store.Index<(Text, WallTime)>,  // by team
   // A match that was entered twice would serve two matches of a suspension.
   booking: store.Index<(Text, WallTime)>,
 }
@@ -45,6 +46,11 @@ pub MatchIndexes is store.Indexes<Text, Match> {
     if game.is_on() {
       @booking.add_unique((game.home, game.starts))
       @booking.add_unique((game.away, game.starts))
+    }
+
+    if game.status is :scheduled {
+      @scheduled.add((game.home, game.starts))
+      @scheduled.add((game.away, game.starts))
     }
 
     if game.status is :played(_) { @played.add(game.starts) }

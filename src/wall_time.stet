@@ -21,6 +21,13 @@ fn on(date: Date, clock: time.TimeOfDay) -> WallTime {
   WallTime { date, minute: clock.hour * 60 + clock.minute }
 }
 
+pub fn end_of(date: Date) -> WallTime { WallTime { date, minute: 24 * 60 - 1 } }
+
+// By the clock, so an hour that summer time skips or repeats counts once.
+pub fn WallTime.minutes_until(self, other: WallTime) -> Int {
+  time.days_between(@date, other.date) * 24 * 60 + other.minute - @minute
+}
+
 // Returns none at the end of the year 9999.
 pub fn WallTime.next_minute(self) -> WallTime? {
   claim every at: WallTime { (self < at) == (result is some(next) and next <= at) }

@@ -6,11 +6,14 @@ import json { Json }
 import server/http { Request, Response, SignedIn }
 import server/verbs { Verbs }
 import /src/access { Viewer }
+import /src/eligibility { Appearance }
 import /src/fixture { Players }
 import /src/names { Id }
+import /src/plans { Plan }
 import /src/state { Lineup, State, database }
 import /src/verdicts { Verdict, verdict_for }
 import /src/wall_time { WallTime }
+import /src/warnings { Warning }
 
 pub fn add_routes(edit router: http.Router<Text>) {
   router.read("GET /matches/:id/squads/:team", show_squad)
@@ -19,9 +22,7 @@ pub fn add_routes(edit router: http.Router<Text>) {
 }
 
 // One team's part in a match that's still to be played.
-data Side { club: Text, team: Text, starts: WallTime }
-
-fn find_side(state: State, viewer: Viewer, match_id: Str, team_id: Str) -> Side {
+fn find_side(state: State, viewer: Viewer, match_id: Str, team_id: Str) -> Appearance {
   team = error.found(state.teams.get(team_id))
   viewer.permit(team.club)
   game = error.found(state.matches.get(match_id))
@@ -31,23 +32,36 @@ fn find_side(state: State, viewer: Viewer, match_id: Str, team_id: Str) -> Side 
     fail error.conflict("the match is postponed, canceled or already played", code: "not_scheduled")
   }
 
-  Side { club: team.club, team: team_id, starts: game.starts }
+  Appearance { match_id, team_id, team, starts: game.starts }
 }
 
-data PlayerVerdict is Json { player: Text, name: Text?, verdict: format.Flat<Verdict> }
+data PlayerVerdict is Json {
+  player: Text,
+  name: Text?,
+  verdict: format.Flat<Verdict>,
+  warnings: List<Warning>? = none,
+}
+
 data Verdicts is Json { starts: WallTime, all_eligible: Bool, players: List<PlayerVerdict> }
 
-fn judge(state: State, side: Side, players: [Id]) -> Verdicts {
+fn judge(state: State, side: Appearance, players: [Id]) -> Verdicts {
   rulebook = state.rulebook()
+  outlooks = plans.outlooks(state, [Plan { side, players }])
   judged = players.map(player => {
     // A coach can type any id, so another club's player looks the same as one who doesn't exist.
-    if not state.has_player(side.club, player, side.starts.date) {
+    if not state.has_player(side.team.club, player, side.starts.date) {
       stranger = Verdict { eligible: false, reasons: [:not_in_club] }
       return PlayerVerdict { player, name: none, verdict: format.Flat(stranger) }
     }
 
-    verdict = verdict_for(state, rulebook, player, side.team, side.starts)
-    PlayerVerdict { player, name: state.player(player).person.name, verdict: format.Flat(verdict) }
+    outlook = outlooks.get(player) else panic("each known player has an outlook")
+    warnings = outlook.warnings(side)
+    PlayerVerdict {
+      player,
+      name: state.player(player).person.name,
+      verdict: format.Flat(verdict_for(state, rulebook, player, side.team_id, side.starts)),
+      warnings: if warnings.is_empty() { none } else { warnings },
+    }
   })
 
   all_eligible = judged.all(it => it.verdict.value.eligible)
@@ -81,6 +95,6 @@ fn show_lineup(caller: SignedIn<Text>, request: Request, id: Id, team: Id) -> Ve
 fn show_squad(caller: SignedIn<Text>, request: Request, id: Id, team: Id) -> Verdicts {
   database.read(request, state => {
     side = find_side(state, access.viewer_for(state, caller), id, team)
-    judge(state, side, state.squad(side.club, side.starts.date))
+    judge(state, side, state.squad(side.team.club, side.starts.date))
   })
 }
