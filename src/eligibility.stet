@@ -108,13 +108,20 @@ fn Career.is_barred(self, bar: Bar, team: Team, at: WallTime) -> Bool {
     }
   }
 
-  recent = @appearances.count(appearance => {
-    appearance.starts < at
-      and time.days_between(appearance.starts.date, at.date) < bar.within_days
-      and appearance.team.is_stronger_than(team)
-  })
+  @appearances.count(it => it.counts_toward(bar, team, at)) >= bar.matches
+}
 
-  recent >= bar.matches
+// Whether it counts toward barring the player from this team's match at this time.
+pub fn Appearance.counts_toward(self, bar: Bar, team: Team, at: WallTime) -> Bool {
+  @starts < at
+    and time.days_between(@starts.date, at.date) < bar.within_days
+    and @team.is_stronger_than(team)
+}
+
+// The bar that applies to this team's match at this time. There's none where `no_rules` applies.
+pub fn bar_for(rulebook: Rulebook, team: Team, at: WallTime) -> Bar? {
+  rules = try rulebook.rules_for(season_of(at.date))
+  if rules.age_groups.has(team.age_group) { rules.stronger_team_bar } else { none }
 }
 
 table admits(category: team.Category, gender: player.Gender) -> Bool {

@@ -3,6 +3,7 @@
 import ./careers
 import ./eligibility { Appearance, Career }
 import ./names { Id }
+import ./rulebook { Rulebook }
 import ./state { State }
 import ./wall_time { WallTime }
 import ./warnings { Outlook }
@@ -40,13 +41,14 @@ fn by_player(plans: [Plan], players: Set<Id>) -> Map<Id, List<Appearance>> {
 
 // Returns an outlook for each known player in these plans, which are one club's and in the order of
 // their starts. They stand in for the lineups that are saved for the same sides.
-pub fn outlooks(state: State, asked: [Plan]) -> Map<Id, Outlook> {
+pub fn outlooks(state: State, rulebook: Rulebook, asked: [Plan]) -> Map<Id, Outlook> {
   first = asked.first()?.side else return Map()
   last = asked[asked.size - 1].side
 
-  // A clash can be on the other side of midnight.
-  from = WallTime { date: first.starts.date.plus_days(-1) else wall_time.earliest.date }
-  through = wall_time.end_of(last.starts.date.plus_days(1) else wall_time.latest.date)
+  // Bars link matches up to a window apart, and a clash can cross midnight even if they're off.
+  days = max(rulebook.longest_window(), 1)
+  from = WallTime { date: first.starts.date.plus_days(-days) else wall_time.earliest.date }
+  through = wall_time.end_of(last.starts.date.plus_days(days) else wall_time.latest.date)
   others = between(state, first.team.club, from, through)
     .filter(saved => not asked.any(it => it.side == saved.side))
 
@@ -54,7 +56,7 @@ pub fn outlooks(state: State, asked: [Plan]) -> Map<Id, Outlook> {
   for id, planned in by_player(others + asked, Set.of(asked.flat_map(it => it.players))) {
     player = state.players.get(id) else continue
     career = Career { player, appearances: careers.appearances(state, id, from, through) }
-    found[id] = Outlook(career, planned)
+    found[id] = Outlook(career, planned, rulebook, first.starts)
   }
 
   found

@@ -1,23 +1,68 @@
 // What a club's other lineups may mean for a player. A warning never changes who is eligible.
 import json { Json }
 import ./eligibility { Appearance, Career }
+import ./rulebook { Bar, Rulebook }
+import ./wall_time { WallTime }
 
-pub type Kind = clash
+// A player's warnings are sent in this order.
+pub type Kind = may_be_barred | would_bar | clash
 
 pub data Warning is Json { kind: Kind, matches: List<Text> }
 
-// Where a player has played, and where one club plans for them to.
-pub type Outlook { career: Career, planned: List<Appearance> }
+// A planned match that the player isn't barred from, but would be if they played wherever they're
+// planned.
+data Risk { side: Appearance, bar: Bar }
 
-pub fn Outlook.new(take career: Career, take planned: List<Appearance>) -> Outlook {
-  Outlook { career, planned }
+// Where a player has played, and where one club plans for them to.
+pub type Outlook { career: Career, planned: List<Appearance>, risks: List<Risk> }
+
+// It gives the warnings for matches that start at `from` or later.
+pub fn Outlook.new(
+  take career: Career,
+  take planned: List<Appearance>,
+  rulebook: Rulebook,
+  from: WallTime,
+) -> Outlook {
+  risks = planned.filter_map(side => {
+    // A player who has left the club is only told that, and so can't be warned of a bar.
+    is_own = career.player.registration.has_ties_to(side.team.club, side.starts.date)
+    if side.starts < from or not is_own { return none }
+    bar = try eligibility.bar_for(rulebook, side.team, side.starts)
+    if may_be_barred(career, planned, bar, side) { Risk { side, bar } } else { none }
+  })
+
+  Outlook { career, planned, risks }
+}
+
+fn may_be_barred(career: Career, planned: [Appearance], bar: Bar, side: Appearance) -> Bool {
+  played = career.appearances.count(it => it.counts_toward(bar, side.team, side.starts))
+  played < bar.matches <= played + match_ids(counting(planned, bar, side)).size
+}
+
+fn counting(planned: [Appearance], bar: Bar, side: Appearance) -> List<Appearance> {
+  planned.filter(it => it.counts_toward(bar, side.team, side.starts))
 }
 
 // Returns the warnings for one of the places where the player is planned.
 pub fn Outlook.warnings(self, here: Appearance) -> List<Warning> {
-  clashes =
-    @planned.filter(it => is_clash(it, here)) + @career.appearances.filter(it => is_clash(it, here))
-  [Warning { kind: :clash, matches: match_ids(clashes) }].filter(it => not it.matches.is_empty())
+  Kind.all
+    .map(kind => Warning { kind, matches: match_ids(@causes(kind, here)) })
+    .filter(warning => not warning.matches.is_empty())
+}
+
+// The appearances, planned or made, whose matches a warning names.
+fn Outlook.causes(self, kind: Kind, here: Appearance) -> List<Appearance> {
+  match kind {
+    :may_be_barred => {
+      risk = @risks.first_where(it => it.side == here) else return []
+      counting(@planned, risk.bar, here)
+    }
+    :would_bar => @risks
+      .filter(it => here.counts_toward(it.bar, it.side.team, it.side.starts))
+      .map(it => it.side)
+    :clash => @planned.filter(it => is_clash(it, here))
+      + @career.appearances.filter(it => is_clash(it, here))
+  }
 }
 
 const clash_minutes = 90

@@ -46,7 +46,7 @@ data Verdicts is Json { starts: WallTime, all_eligible: Bool, players: List<Play
 
 fn judge(state: State, side: Appearance, players: [Id]) -> Verdicts {
   rulebook = state.rulebook()
-  outlooks = plans.outlooks(state, [Plan { side, players }])
+  outlooks = plans.outlooks(state, rulebook, [Plan { side, players }])
   judged = players.map(player => {
     // A coach can type any id, so another club's player looks the same as one who doesn't exist.
     if not state.has_player(side.team.club, player, side.starts.date) {
