@@ -39,7 +39,7 @@ fn record_secrets(registrar: TestClient) -> scenarios.Reply {
   _ = save(registrar, "/players/liv/licenses/2027-02-01", `{"club":"kif"}`)
   _ = save(registrar, "/players/liv/loans/2027-03-01", `{"club":"ajax","through":"2027-04-01"}`)
   add_player(registrar, "sif", "ajax")
-  save(registrar, "/matches/saturday/lineups/ajax-1", `{"players":["liv","sif"]}`)
+  save(registrar, "/matches/saturday/lineups/ajax-1", `{"players":["liv","sif","ida"]}`)
 }
 
 test "nothing that a coach is sent depends on another club's players or lineups" {

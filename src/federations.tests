@@ -10,13 +10,18 @@ import ./recheck { ChangedVerdict }
 import ./registration { License, Loan, Registration }
 import ./rulebook { AgeLimits, Bar, Rules }
 import ./samples
-import ./state { State }
+import ./state { Lineup, State }
 import ./suspension { Continuation, Continuations, Suspension }
 import ./team { Category, Team }
 import ./wall_time { WallTime }
+import ./warnings { Warning }
 
 pub fn names_of(reasons: [Reason]) -> List<Text> {
   reasons.map(reason => copy reason.name).sorted()
+}
+
+pub fn model_warnings(warnings: [Warning]) -> List<model.Warning> {
+  warnings.map(it => model.Warning { kind: it.kind.name, matches: it.matches })
 }
 
 // Expects that the report has each change between the two worlds once, oldest first, and no others.
@@ -101,6 +106,33 @@ pub fn random_world(edit rng: Rng) -> World {
 // More players, who are on no sheet. They miss enough matches for a long ban to be served.
 pub fn random_bench(edit rng: Rng, world: World) -> List<model.Player> {
   List.filled_by(20, number => random_player(edit rng, "reserve{number}", world))
+}
+
+// Most sides get a lineup, whatever the match's status, and whichever club the players are with.
+pub fn with_lineups(edit rng: Rng, take world: World) -> World {
+  for game in copy world.matches {
+    for side in game.sides {
+      if rng.below(5) == 0 { continue }
+      world.lineups[(game.id, side.team.id)] = player_ids.filter(_ => rng.below(3) > 0)
+    }
+  }
+
+  world
+}
+
+// Has lineups, and its matches in the twelve days around the change of season. Some are 89 or 90
+// minutes apart, or close to midnight. The model has no expected returns for it, since those times
+// aren't in `every_time`.
+pub fn random_busy_world(edit rng: Rng) -> World {
+  var world = random_world(edit rng)
+  for game in replace(edit world.matches, []) {
+    starts = (10 + rng.below(12)) * day + pick(edit rng, [20, 720, 720, 809, 810, 1430])
+    status = pick(edit rng, [game.status, :scheduled])
+    world.matches.push(with_status(edit rng, model.Match { ..game, starts }, status))
+    if world.is_double_booked() { _ = world.matches.pop() }
+  }
+
+  with_lineups(edit rng, world)
 }
 
 // Draws a new sheet if the status is `played`.
@@ -296,6 +328,9 @@ pub fn stored(world: World) -> State {
   for team in world.teams { state.teams.put(team.id, team_of(team)) }
   for game in world.matches { state.matches.put(game.id, match_of(game)) }
   for player in world.players { store_player(edit state, player) }
+  for key, players in world.lineups {
+    state.lineups.put(key, Lineup { players: players.map(id => Id(id)) })
+  }
 
   state
 }
@@ -353,4 +388,18 @@ test "and bans that are served with two teams, or in a match that starts just as
   }
 
   expect with_two_teams >= 25 and as_it_moves >= 25
+}
+
+test "and each kind of warning, also for several matches" {
+  var rng = random.new(1), seen = Map<(Text, Bool), Int>()
+  for _ in 0..100 {
+    world = random_busy_world(edit rng)
+    for game in world.matches.filter(it => it.status is :scheduled) {
+      for warning in world.warnings(world.players[0], game, game.sides[0].team) {
+        seen.increment((warning.kind, warning.matches.size > 1))
+      }
+    }
+  }
+
+  expect seen.size == 6 and seen.all((_, count) => count >= 10)
 }

@@ -34,6 +34,7 @@ pub data World {
   teams: List<Team>,
   players: List<Player>,
   matches: List<Match>,
+  lineups: Map<(Text, Text), List<Text>> = Map(),  // by match and team
 }
 
 // Every time at which anything can change: midnight, a throw-off, and the minute after one.
@@ -226,4 +227,75 @@ pub fn World.is_double_booked(self) -> Bool {
     .filter(game => game.is_on())
     .flat_map(game => game.sides.map(side => (side.team.id, game.starts)))
   Set.of(bookings).size < bookings.size
+}
+
+pub fn World.lineup(self, game: Match, team: Team) -> List<Text> {
+  @lineups.get((game.id, team.id)) else []
+}
+
+fn World.is_planned(self, player: Player, game: Match, team: Team) -> Bool {
+  game.status is :scheduled and @lineup(game, team).has(player.id)
+}
+
+pub data Warning { kind: Text, matches: List<Text> }
+
+// Judges the player as if they were in the team's lineup for the match.
+pub fn World.warnings(self, player: Player, game: Match, team: Team) -> List<Warning> {
+  if not player.is_tied_to(team.club, game.starts / day) { return [] }
+  var world = copy self
+  world.lineups.get_or_insert((game.id, team.id), []).push(player.id)
+
+  would_bar = @matches.filter(later => {
+    later.starts > game.starts and later.sides.any(side => {
+      world.is_planned(player, later, side.team)
+        and is_stronger(team, side.team)
+        and world.may_be_barred_by(player, later, side.team).has(game)
+    })
+  })
+
+  clash = @matches.filter(other => {
+    game.starts - 90 < other.starts < game.starts + 90 and other.sides.any(side => {
+      side.team.club == team.club
+        and side.team != team
+        and (world.is_planned(player, other, side.team) or side.players.has(player.id))
+    })
+  })
+
+  found: List<(Text, List<Match>)> = [
+    ("may_be_barred", world.may_be_barred_by(player, game, team)),
+    ("would_bar", would_bar),
+    ("clash", clash),
+  ]
+  found.filter(it => not it.1.is_empty()).map(((kind, games)) => {
+    Warning { kind, matches: games.sorted_by(it => (it.starts, it.id[..])).map(it => it.id) }
+  })
+}
+
+// Plays every planned match, and asks for the verdict again.
+fn World.may_be_barred_by(self, player: Player, game: Match, team: Team) -> List<Match> {
+  var played = copy self
+  for edit other in played.matches {
+    if other.status is not :scheduled { continue }
+    other.status = :played
+    for edit side in other.sides {
+      side.players = @lineups.get((other.id, side.team.id)) else []
+    }
+  }
+
+  if not player.is_tied_to(team.club, game.starts / day)
+      or @reasons(player, team, game.starts, false).has("played_for_stronger_team")
+      or not played.reasons(player, team, game.starts, false).has("played_for_stronger_team") {
+    return []
+  }
+
+  rules = if game.starts / day < new_season_day { @old_rules } else { @new_rules }
+  @matches.filter(other => {
+    other.starts < game.starts
+      and other.starts / day > game.starts / day - rules.bar_days
+      and other.sides.any(it => @is_planned(player, other, it.team) and is_stronger(it.team, team))
+  })
+}
+
+fn is_stronger(one: Team, other: Team) -> Bool {
+  one.rank < other.rank and Team { ..one, id: other.id, rank: other.rank } == other
 }

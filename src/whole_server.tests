@@ -8,6 +8,7 @@ import ./model { World, day }
 import ./recheck { ChangedVerdict }
 import ./scenes { save, with_server }
 import ./verdicts { Return }
+import ./warnings { Warning }
 
 with scenarios
 
@@ -65,7 +66,8 @@ data Rechecked is Json { changed_verdicts: List<ChangedVerdict> = [] }
 
 // The routes refuse a suspension with a club that the player has never been with.
 fn random_world(edit rng: Rng) -> World {
-  var world = federations.random_world(edit rng)
+  drawn = federations.random_world(edit rng)
+  var world = federations.with_lineups(edit rng, drawn)
   for index, player in copy world.players {
     world.players[index].bans = player.bans.filter(ban => may_serve(world, player, ban))
   }
@@ -96,11 +98,25 @@ fn enter(world: World) -> TestClient {
 
   for player in world.players { enter_player(registrar, player) }
   for game in world.matches {
+    enter_lineups(registrar, world, game)
     expect put_match(registrar, game).status() == 200
     if game.status is :played { expect put_sheet(registrar, game).status() == 200 }
   }
 
   registrar
+}
+
+// Only a scheduled match takes a lineup.
+fn enter_lineups(registrar: TestClient, world: World, game: model.Match) {
+  expect put_match(registrar, model.Match { ..game, status: :scheduled }).status() == 200
+  for side in game.sides {
+    players = world.lineups.get((game.id, side.team.id)) else continue
+    _ = put_lineup(registrar, game, side.team, players)
+  }
+}
+
+fn put_lineup(client: TestClient, game: model.Match, team: model.Team, ids: List<Text>) -> Reply {
+  save(client, "/matches/{game.id}/lineups/{team.id}", json.object().put("players", ids).finish())
 }
 
 fn enter_player(registrar: TestClient, player: model.Player) {
@@ -244,6 +260,7 @@ data Sent {
   reasons: List<Reason>,
   matches_to_serve: Int = 0,
   expected_return: Return? = none,
+  warnings: List<Warning> = [],
 }
 
 Sent is Json { match_id as "match" }
@@ -277,7 +294,7 @@ fn expect_match(coach: TestClient, club: Str, world: World, game: model.Match) {
 
 fn expect_lineup(coach: TestClient, world: World, game: model.Match, team: model.Team) {
   (path, ids) = ("/matches/{game.id}/lineups/{team.id}", world.players.map(it => it.id))
-  lineup = save(coach, path, json.object().put("players", ids).finish())
+  lineup = put_lineup(coach, game, team, ids)
   expect coach.get(path).body == lineup.body
 
   sent = sent_in(lineup, "players")
@@ -285,6 +302,8 @@ fn expect_lineup(coach: TestClient, world: World, game: model.Match, team: model
   expect lineup.json_at("all_eligible") == "{sent.all(it => it.eligible)}"
   for index, it in sent {
     expect_reasons(it, world, team, game.starts)
+    expect federations.model_warnings(it.warnings)
+      == world.warnings(world.players[index], game, team)
     if it.name is none {
       expect it.matches_to_serve == 0 and it.expected_return is none
     } else {
@@ -292,6 +311,8 @@ fn expect_lineup(coach: TestClient, world: World, game: model.Match, team: model
     }
   }
 
+  // A squad says the same with the federation's own lineup back in place.
+  _ = put_lineup(coach, game, team, world.lineup(game, team))
   squad = sent_in(coach.get("/matches/{game.id}/squads/{team.id}"), "players")
   expect squad == sent.filter(it => it.name is not none)
 }

@@ -1,4 +1,7 @@
+import random
 import server/scenarios
+import /src/federations { pick, random_busy_world, stored }
+import /src/model { World }
 import /src/scenes { add_player, appoint_coach, save, schedule, set_up_federation, with_server }
 
 with scenarios
@@ -151,5 +154,94 @@ test "a lineup doesn't pass to another club with a team that was taken out of it
     _ = save(registrar, "/teams/gog-2", scenes.team_json("ajax", "senior", 3))
     schedule(registrar, "saturday", "gog-2", "2027-03-06T14:00")
     expect appoint_coach(registrar, "bo", "ajax").get(lineup).status() == 404
+  })
+}
+
+// Generated federations
+
+// Calls `check` for each team in each scheduled match.
+fn each_side(world: World, check: fn(model.Match, model.Team)) {
+  for game in world.matches.filter(it => it.status is :scheduled) {
+    for side in game.sides { check(game, side.team) }
+  }
+}
+
+fn judge_all(state: State, world: World, game: model.Match, team: model.Team) -> Verdicts {
+  side = Appearance {
+    match_id: game.id,
+    team_id: team.id,
+    team: federations.team_of(team),
+    starts: federations.time_of(game.starts),
+  }
+
+  judge(state, side, world.players.map(it => Id(it.id)))
+}
+
+test "warnings agree with the model" (seed: u64) {
+  var rng = random.new(seed)
+  world = random_busy_world(edit rng)
+  state = stored(world)
+  each_side(world, (game, team) => {
+    for at, sent in judge_all(state, world, game, team).players {
+      expect federations.model_warnings(sent.warnings else [])
+        == world.warnings(world.players[at], game, team)
+    }
+  })
+}
+
+test "whoever is cleared with no warning is still eligible once the sheets are in" (seed: u64) {
+  var rng = random.new(seed)
+  world = random_busy_world(edit rng)
+  var played = copy world
+  for edit game in played.matches {
+    if game.status is not :scheduled { continue }
+    (home, away) = (world.lineup(game, game.sides[0].team), world.lineup(game, game.sides[1].team))
+    game.status = :played
+    game.sides[0].players = home.filter(id => rng.below(if away.has(id) { 2 } else { 8 }) > 0)
+    game.sides[1].players = away.filter(id => not game.sides[0].players.has(id))
+  }
+
+  (before, after) = (stored(world), stored(played))
+  each_side(world, (game, team) => {
+    for sent in judge_all(before, world, game, team).players {
+      if not sent.verdict.value.eligible or sent.warnings is not none { continue }
+      at = federations.time_of(game.starts)
+      expect verdict_for(after, after.rulebook(), Id(sent.player), team.id, at).eligible
+    }
+  })
+}
+
+test "a club's lineups change no eligibility, and nothing that another club is sent" (seed: u64) {
+  var rng = random.new(seed)
+  world = random_busy_world(edit rng)
+  club = pick(edit rng, world.teams).club
+  var without = copy world
+  without.lineups.retain(((_, id), _) => world.teams.any(it => it.id == id and it.club != club))
+
+  (one, other) = (stored(world), stored(without))
+  each_side(world, (game, team) => {
+    (was, now) = (judge_all(one, world, game, team), judge_all(other, world, game, team))
+    expect was.all_eligible == now.all_eligible
+    expect was.players.map(it => it.verdict.value) == now.players.map(it => it.verdict.value)
+    if team.club != club { expect json.encode(was) == json.encode(now) }
+  })
+}
+
+test "a lineup that old data has for a team that's no longer in the match plans nobody" (
+  seed: u64,
+) {
+  var rng = random.new(seed)
+  world = random_busy_world(edit rng)
+  var stale = copy world
+  for game in world.matches {
+    for team in world.teams.filter(team => game.sides.all(it => it.team != team)) {
+      stale.lineups[(game.id, team.id)] = world.players.map(it => it.id)
+    }
+  }
+
+  (one, other) = (stored(world), stored(stale))
+  each_side(world, (game, team) => {
+    expect json.encode(judge_all(one, world, game, team))
+      == json.encode(judge_all(other, world, game, team))
   })
 }
