@@ -28,6 +28,8 @@ const reads: List<Text> = [
   "/matches/saturday/lineups/ajax-1",
   "/matches/saturday/squads/gog-1",
   "/matches/saturday/squads/ajax-1",
+  "/clubs/gog/lineups?from=2027-03-01&through=2027-03-31",
+  "/clubs/ajax/lineups?from=2027-03-01&through=2027-03-31",
   "/players/liv/teams",
   "/players/sif/teams",
 ]

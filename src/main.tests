@@ -121,6 +121,7 @@ fn set_up_club(name: Str) -> Customer {
   lineup = json.object().put("players", [player]).finish()
   _ = save(coach, "/matches/{club}-next/lineups/{club}-1", lineup)
   expect coach.get("/matches/{club}-next/squads/{club}-1").status() == 200
+  expect coach.get("/clubs/{club}/lineups?from=2027-03-01&through=2027-03-31").status() == 200
   expect coach.get("/players/{player}/teams?at=2027-03-06T14:00").status() == 200
   expect registrar.delete("/registrars/deputy-{name[0]}").status() == 204
 

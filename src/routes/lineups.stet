@@ -3,6 +3,7 @@
 import error
 import format
 import json { Json }
+import time { Date }
 import server/http { Request, Response, SignedIn }
 import server/verbs { Verbs }
 import /src/access { Viewer }
@@ -10,15 +11,17 @@ import /src/eligibility { Appearance }
 import /src/fixture { Players }
 import /src/names { Id }
 import /src/plans { Plan }
+import /src/rulebook { Rulebook }
 import /src/state { Lineup, State, database }
 import /src/verdicts { Verdict, verdict_for }
 import /src/wall_time { WallTime }
-import /src/warnings { Warning }
+import /src/warnings { Outlook, Warning }
 
 pub fn add_routes(edit router: http.Router<Text>) {
   router.read("GET /matches/:id/squads/:team", show_squad)
   router.read("GET /matches/:id/lineups/:team", show_lineup)
   router.write("PUT /matches/:id/lineups/:team", submit_lineup)
+  router.read("GET /clubs/:club/lineups", show_overview)
 }
 
 // One team's part in a match that's still to be played.
@@ -47,25 +50,32 @@ data Verdicts is Json { starts: WallTime, all_eligible: Bool, players: List<Play
 fn judge(state: State, side: Appearance, players: [Id]) -> Verdicts {
   rulebook = state.rulebook()
   outlooks = plans.outlooks(state, rulebook, [Plan { side, players }])
-  judged = players.map(player => {
-    // A coach can type any id, so another club's player looks the same as one who doesn't exist.
-    if not state.has_player(side.team.club, player, side.starts.date) {
-      stranger = Verdict { eligible: false, reasons: [:not_in_club] }
-      return PlayerVerdict { player, name: none, verdict: format.Flat(stranger) }
-    }
-
-    outlook = outlooks.get(player) else panic("each known player has an outlook")
-    warnings = outlook.warnings(side)
-    PlayerVerdict {
-      player,
-      name: state.player(player).person.name,
-      verdict: format.Flat(verdict_for(state, rulebook, player, side.team_id, side.starts)),
-      warnings: if warnings.is_empty() { none } else { warnings },
-    }
-  })
-
+  judged = players.map(player => judge_player(state, rulebook, outlooks, side, player))
   all_eligible = judged.all(it => it.verdict.value.eligible)
   Verdicts { starts: side.starts, all_eligible, players: judged }
+}
+
+fn judge_player(
+  state: State,
+  rulebook: Rulebook,
+  outlooks: Map<Id, Outlook>,
+  side: Appearance,
+  player: Id,
+) -> PlayerVerdict {
+  // A coach can type any id, so another club's player looks the same as one who doesn't exist.
+  if not state.has_player(side.team.club, player, side.starts.date) {
+    stranger = Verdict { eligible: false, reasons: [:not_in_club] }
+    return PlayerVerdict { player, name: none, verdict: format.Flat(stranger) }
+  }
+
+  outlook = outlooks.get(player) else panic("each known player has an outlook")
+  warnings = outlook.warnings(side)
+  PlayerVerdict {
+    player,
+    name: state.player(player).person.name,
+    verdict: format.Flat(verdict_for(state, rulebook, player, side.team_id, side.starts)),
+    warnings: if warnings.is_empty() { none } else { warnings },
+  }
 }
 
 data LineupInput is Json { players: Players }
@@ -97,4 +107,65 @@ fn show_squad(caller: SignedIn<Text>, request: Request, id: Id, team: Id) -> Ver
     side = find_side(state, access.viewer_for(state, caller), id, team)
     judge(state, side, state.squad(side.team.club, side.starts.date))
   })
+}
+
+const max_overview_days = 31
+
+// Both are needed, and one refusal covers both. If each had its own, access.tests would try each of
+// its words in all three inputs at once, which is a million requests and more than a test may send.
+data Dates is http.Query { from: Date? = none, through: Date? = none }
+
+type Readiness = missing | ineligible | warning | clear
+
+// `players` has just those who are ineligible or have a warning.
+data Entry {
+  match_id: Text,
+  team: Text,
+  starts: WallTime,
+  status: Readiness,
+  players: List<PlayerVerdict>,
+}
+
+Entry is Json { match_id as "match" }
+data Overview is Json { lineups: List<Entry> }
+
+fn show_overview(caller: SignedIn<Text>, request: Request, club: Id, dates: Dates) -> Overview {
+  (some(from), some(through)) =
+    (dates.from, dates.through) else fail error.bad_request("from and through are both needed")
+  error.check(from <= through, "from can't be after through")
+  error.check(
+    time.days_between(from, through) < max_overview_days,
+    "from and through can cover at most 31 days",
+  )
+  database.read(request, state => {
+    viewer = access.viewer_for(state, caller)
+    _ = error.found(state.clubs.get(club))
+    viewer.permit(club)
+    overview(state, club, from, through)
+  })
+}
+
+fn overview(state: State, club: Str, from: Date, through: Date) -> Overview {
+  rulebook = state.rulebook()
+  asked = plans.between(state, club, WallTime { date: from }, wall_time.end_of(through))
+  outlooks = plans.outlooks(state, rulebook, asked)
+  lineups = asked.map(plan => {
+    side = plan.side
+    judged = plan.players.map(player => judge_player(state, rulebook, outlooks, side, player))
+    Entry {
+      match_id: side.match_id,
+      team: side.team_id,
+      starts: side.starts,
+      status: readiness(judged),
+      players: judged.filter(it => not it.verdict.value.eligible or it.warnings is not none),
+    }
+  })
+
+  Overview { lineups }
+}
+
+fn readiness(lineup: [PlayerVerdict]) -> Readiness {
+  if lineup.is_empty() { return :missing }
+  if lineup.any(it => not it.verdict.value.eligible) { return :ineligible }
+  if lineup.any(it => it.warnings is not none) { :warning } else { :clear }
 }

@@ -3,6 +3,7 @@ import server/scenarios
 import /src/federations { pick, random_busy_world, stored }
 import /src/model { World }
 import /src/scenes { add_player, appoint_coach, save, schedule, set_up_federation, with_server }
+import /src/weekend { Weekend, with_weekend }
 
 with scenarios
 
@@ -157,6 +158,84 @@ test "a lineup doesn't pass to another club with a team that was taken out of it
   })
 }
 
+// The club's overview
+
+fn overview_path(from: Str, through: Str, club: Str = "gog") -> Text {
+  "/clubs/{club}/lineups?from={from}&through={through}"
+}
+
+// A line for each entry, such as "a1 warning: ida".
+fn entries(gog: Weekend, from: Str, through: Str) -> List<Text> {
+  reply = gog.coach.get(overview_path(from, through))
+  List.filled_by(reply.int_at("lineups.size"), at => {
+    players = List.filled_by(
+      reply.int_at("lineups.{at}.players.size"),
+      number => reply.text_at("lineups.{at}.players.{number}.player"),
+    )
+    "{reply.text_at("lineups.{at}.match")} {reply.text_at("lineups.{at}.status")}: {players.join(" ")}"
+  })
+}
+
+test "an overview says which of the weekend's lineups need attention, and for whom" {
+  with_weekend(gog => {
+    (saturday, sunday) = ("2026-10-10", "2026-10-11")
+    gog.schedule("c1", "gog-3", "2026-10-10T14:00")
+    expect entries(gog, saturday, sunday) == ["a1 warning: ida", "c1 missing: ", "b1 warning: ida"]
+    both_days = gog.coach.get(overview_path(saturday, sunday))
+    expect both_days.json_at("lineups.1")
+      == `{"match":"c1","team":"gog-3","starts":"2026-10-10T14:00","status":"missing","players":[]}`
+    expect both_days.json_at("lineups.2.players.0")
+      == gog.lineup("b1", "gog-2").json_at("players.0")
+    expect gog.coach.get(overview_path(sunday, sunday)).json_at("lineups")
+      == "[{both_days.json_at("lineups.2")}]"
+
+    _ = scenes.suspend(gog.registrar, "eva", "gog-1", "2026-10-08T00:00", 1)
+    expect entries(gog, saturday, sunday)
+      == ["a1 ineligible: ida eva", "c1 missing: ", "b1 ineligible: ida eva"]
+
+    _ = gog.submit("b1", "gog-2", ["ida"])
+    _ = gog.submit("a1", "gog-1", [])
+    expect entries(gog, saturday, sunday) == ["a1 missing: ", "c1 missing: ", "b1 clear: "]
+  })
+}
+
+test "an overview has its dates from the first minute to the last" {
+  with_weekend(gog => {
+    for at, starts in ["04T23:59", "05T00:00", "06T23:59", "07T00:00"] {
+      gog.schedule("m{at}", "gog-1", "2026-12-{starts}")
+    }
+
+    expect entries(gog, "2026-12-05", "2026-12-06") == ["m1 missing: ", "m2 missing: "]
+    expect gog.coach.get(overview_path("9999-12-31", "9999-12-31")).body == `{"lineups":[]}`
+  })
+}
+
+test "an overview needs two dates, in order, that cover at most 31 days" {
+  with_weekend(gog => {
+    expect gog.coach.get(overview_path("2026-10-01", "2026-10-31")).status() == 200
+    path = each(
+      overview_path("2026-10-01", "2026-11-01"),
+      overview_path("2026-10-11", "2026-10-10"),
+      overview_path("2026-10-10", ""),
+      "/clubs/gog/lineups?from=2026-10-10",
+      "/clubs/gog/lineups?through=2026-10-10",
+    )
+    expect gog.coach.get(path).status() == 400
+  })
+}
+
+test "an overview is for the club's own coach and the registrar" {
+  with_weekend(gog => {
+    path = overview_path("2026-10-10", "2026-10-11")
+    expect gog.registrar.get(path).body == gog.coach.get(path).body
+    expect appoint_coach(gog.registrar, "bo", "fif").get(path).status() == 403
+    expect scenes.sign_up("cy").get(path).status() == 403
+    for client in [gog.coach, gog.registrar] {
+      expect client.get(overview_path("2026-10-10", "2026-10-11", "kif")).status() == 404
+    }
+  })
+}
+
 // Generated federations
 
 // Calls `check` for each team in each scheduled match.
@@ -166,15 +245,17 @@ fn each_side(world: World, check: fn(model.Match, model.Team)) {
   }
 }
 
-fn judge_all(state: State, world: World, game: model.Match, team: model.Team) -> Verdicts {
-  side = Appearance {
+fn side_of(game: model.Match, team: model.Team) -> Appearance {
+  Appearance {
     match_id: game.id,
     team_id: team.id,
     team: federations.team_of(team),
     starts: federations.time_of(game.starts),
   }
+}
 
-  judge(state, side, world.players.map(it => Id(it.id)))
+fn judge_all(state: State, world: World, game: model.Match, team: model.Team) -> Verdicts {
+  judge(state, side_of(game, team), world.players.map(it => Id(it.id)))
 }
 
 test "warnings agree with the model" (seed: u64) {
@@ -244,4 +325,27 @@ test "a lineup that old data has for a team that's no longer in the match plans 
     expect json.encode(judge_all(one, world, game, team))
       == json.encode(judge_all(other, world, game, team))
   })
+}
+
+test "an overview shows each lineup on its dates as the lineup's own reply does" (seed: u64) {
+  var rng = random.new(seed)
+  world = random_busy_world(edit rng)
+  (state, club, first) = (stored(world), pick(edit rng, world.teams).club, 8 + rng.below(12))
+  last = first + rng.below(8)
+
+  var expected = List<Entry>()
+  each_side(world, (game, team) => {
+    if team.club != club or not first <= game.starts / model.day <= last { return }
+    own = judge(state, side_of(game, team), world.lineup(game, team).map(id => Id(id)))
+    players = own.players.filter(it => it.verdict.value.reasons != [] or it.warnings is not none)
+    var status = Readiness.clear
+    if not players.is_empty() { status = :warning }
+    if not own.all_eligible { status = :ineligible }
+    if own.players.is_empty() { status = :missing }
+    expected.push(Entry { match_id: game.id, team: team.id, starts: own.starts, status, players })
+  })
+
+  (from, through) = (federations.date_of(first), federations.date_of(last))
+  expect json.encode(overview(state, club, from, through).lineups)
+    == json.encode(expected.sorted_by(it => (it.starts, it.match_id[..], it.team[..])))
 }
