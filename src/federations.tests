@@ -6,7 +6,7 @@ import ./fixture { Match, Sheet }
 import ./model { World, day }
 import ./names { Id, Name }
 import ./player { Person, Player }
-import ./recheck { ChangedVerdict }
+import ./recheck { ChangedVerdict, Report }
 import ./registration { License, Loan, Registration }
 import ./rulebook { AgeLimits, Bar, Rules }
 import ./samples
@@ -25,8 +25,16 @@ pub fn model_warnings(warnings: [Warning]) -> List<model.Warning> {
 }
 
 // Expects that the report has each change between the two worlds once, oldest first, and no others.
-pub fn expect_changes(report: [ChangedVerdict], before: World, after: World) {
-  reported = report.map(it => {
+pub fn expect_changes(report: Report, before: World, after: World) {
+  expect_listed(report.changed_verdicts, model.changes(before, after))
+  lineups = report.changed_lineups else []
+  expect_listed(lineups, model.lineup_changes(before, after))
+  expect lineups.map(it => (it.starts, it.match_id, it.player, it.team)).is_sorted()
+  expect report.changed_lineups?.size != 0
+}
+
+fn expect_listed(changes: [ChangedVerdict], expected: Set<model.Change>) {
+  reported = changes.map(it => {
     model.Change {
       player: it.player,
       match_id: it.match_id,
@@ -37,7 +45,6 @@ pub fn expect_changes(report: [ChangedVerdict], before: World, after: World) {
     }
   })
 
-  expected = model.changes(before, after)
   expect Set.of(reported) == expected and reported.size == expected.size
   expect reported.map(it => it.starts).is_sorted()
 }

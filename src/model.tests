@@ -299,3 +299,38 @@ fn World.may_be_barred_by(self, player: Player, game: Match, team: Team) -> List
 fn is_stronger(one: Team, other: Team) -> Bool {
   one.rank < other.rank and Team { ..one, id: other.id, rank: other.rank } == other
 }
+
+fn World.reasons_in_lineup(self, player: Player, team: Team, at: Int) -> List<Text> {
+  if player.is_tied_to(team.club, at / day) {
+    @reasons(player, team, at, false)
+  } else {
+    ["not_in_club"]
+  }
+}
+
+// Judges everyone who is planned in both worlds, and lists those whose reasons differ.
+pub fn lineup_changes(before: World, after: World) -> Set<Change> {
+  var found = Set<Change>()
+  for number, game in after.matches {
+    for side in game.sides {
+      for index, player in after.players {
+        (old_game, old_player) = (before.matches[number], before.players[index])
+        if not after.is_planned(player, game, side.team) { continue }
+        if not before.is_planned(old_player, old_game, side.team) { continue }
+        was = before.reasons_in_lineup(old_player, side.team, old_game.starts)
+        now = after.reasons_in_lineup(player, side.team, game.starts)
+        if was == now { continue }
+        found.add(Change {
+          player: player.id,
+          match_id: game.id,
+          team: side.team.id,
+          starts: game.starts,
+          was,
+          now,
+        })
+      }
+    }
+  }
+
+  found
+}

@@ -27,6 +27,17 @@ pub fn between(state: State, club: Str, from: WallTime, through: WallTime) -> Li
   found
 }
 
+// Where these clubs plan for each of these players to be, from this time on.
+pub fn of_players(
+  state: State,
+  clubs: [Id],
+  players: [Id],
+  from: WallTime,
+) -> Map<Id, List<Appearance>> {
+  plans = Set.of(clubs).keys().flat_map(club => between(state, club, from, wall_time.latest))
+  by_player(plans, Set.of(players))
+}
+
 // Where each of these players is planned. It leaves out those who aren't.
 fn by_player(plans: [Plan], players: Set<Id>) -> Map<Id, List<Appearance>> {
   var found = Map<Id, List<Appearance>>()

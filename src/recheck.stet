@@ -1,10 +1,11 @@
-// Finds the recorded appearances whose verdicts an edit changes. Verdicts aren't stored, so this is
-// only to tell the registrar: every later read is right without it.
+// Finds the appearances, recorded or planned, whose verdicts an edit changes. Verdicts aren't
+// stored, so this is only to tell the registrar: every later read is right without it.
 import json { Json }
 import ./careers { is_on_sheet }
 import ./eligibility { Appearance, Career, Reason, applies, are_judged_alike, is_suspended }
 import ./fixture { Match, Status }
 import ./names { Id }
+import ./plans
 import ./rulebook { Rulebook }
 import ./state { State }
 import ./suspension { Term }
@@ -22,8 +23,25 @@ pub data ChangedVerdict {
 
 pub ChangedVerdict is Json { match_id as "match" }
 
+// `changed_lineups` is none if it would be empty, so that a reply leaves it out.
+pub data Report is Json {
+  changed_verdicts: List<ChangedVerdict>,
+  changed_lineups: List<ChangedVerdict>? = none,
+}
+
+fn report(take changed_verdicts: List<ChangedVerdict>, lineups: [ChangedVerdict]) -> Report {
+  Report {
+    changed_verdicts,
+    changed_lineups: if lineups.is_empty() { none } else { in_order(lineups) },
+  }
+}
+
+fn in_order(changed: [ChangedVerdict]) -> List<ChangedVerdict> {
+  changed.sorted_by(it => (it.starts, it.match_id[..], it.player[..], it.team[..]))
+}
+
 // Records, corrects or withdraws a match's sheet.
-pub fn set_status(edit state: State, id: Str, game: Match, status: Status) -> List<ChangedVerdict> {
+pub fn set_status(edit state: State, id: Str, game: Match, status: Status) -> Report {
   proved require state.matches.row(id) == game
   claim state.matches.row(id) == Match { ..game, status }
 
@@ -31,7 +49,9 @@ pub fn set_status(edit state: State, id: Str, game: Match, status: Status) -> Li
   claim every effect: Effect {
     if effect.is_of(old state, state) and effect.spares_other_teams(game, state) {
       every it: Appearance {
-        if game.starts <= it.starts { effect.is_reported(it, state.rulebook(), result) }
+        if game.starts <= it.starts {
+          effect.is_reported(it, state.rulebook(), result.changed_verdicts)
+        }
       }
     }
   }
@@ -73,7 +93,7 @@ pub fn set_status(edit state: State, id: Str, game: Match, status: Status) -> Li
     }
   }
 
-  changed.sorted_by(it => (it.starts, it.match_id[..], it.player[..], it.team[..]))
+  report(in_order(changed), lineups_changed_by_sheet(before, state, rulebook, players, game.starts))
 }
 
 // A sheet counts toward the bars of those who are on it, and toward the suspensions that either
@@ -108,6 +128,58 @@ fn changed_by_sheet(
     }
   }
 
+  through = reach_for(before, after, rulebook, player, edited)
+  changed_verdicts(before, after, rulebook, player, edited, through)
+}
+
+// A sheet only bears on later matches. So this also leaves out its own, which planned nobody either
+// before the edit or after it.
+fn lineups_changed_by_sheet(
+  before: State,
+  after: State,
+  rulebook: Rulebook,
+  players: [Id],
+  edited: WallTime,
+) -> List<ChangedVerdict> {
+  proved require differ_only_at(before, after, edited)
+
+  clubs = players.flat_map(player => own_clubs(after, player, edited))
+  planned = plans.of_players(after, clubs, players, edited)
+  players.flat_map(player => {
+    sides = planned.get(player) else return []
+    through = reach_for(before, after, rulebook, player, edited)
+    changed_lineups(
+      before,
+      after,
+      rulebook,
+      player,
+      sides.filter(it => edited < it.starts <= through),
+    )
+  })
+}
+
+// The clubs whose lineups can say more of a player than `not_in_club`, from this time on.
+fn own_clubs(state: State, player: Id, from: WallTime) -> List<Id> {
+  registration = state.player(player).registration
+  registration.clubs().filter(club => registration.has_ties_to(club, from.date))
+}
+
+fn reach_for(
+  before: State,
+  after: State,
+  rulebook: Rulebook,
+  player: Id,
+  edited: WallTime,
+) -> WallTime {
+  proved require differ_only_at(before, after, edited)
+  claim every effect: Effect {
+    every at: WallTime {
+      if effect.player == player and effect.is_of(before, after) and result < at {
+        are_judged_alike(effect.was, effect.now, rulebook, at)
+      }
+    }
+  }
+
   through = reach(careers.terms(before, player), careers.terms(after, player), rulebook, edited)
   prove every effect: Effect {
     every at: WallTime {
@@ -119,7 +191,7 @@ fn changed_by_sheet(
     eligibility.only_recent_matches_matter(effect.was, effect.now, rulebook, at)
   }
 
-  changed_verdicts(before, after, rulebook, player, edited, through)
+  through
 }
 
 // The latest time at which an edit to a sheet can matter to a player: when the match is too old to
@@ -150,22 +222,60 @@ fn reach(was: [Term], now: [Term], rulebook: Rulebook, edited: WallTime) -> Wall
 }
 
 // Makes an edit to one player's own records, which can't change anyone else's verdicts.
-pub fn edit_player(
-  edit state: State,
-  player: Id,
-  make_edit: fn(edit State),
-) -> List<ChangedVerdict> {
+pub fn edit_player(edit state: State, player: Id, make_edit: fn(edit State)) -> Report {
   claim identical(state.rules_by_season, (old state).rules_by_season)
   claim every effect: Effect {
     if effect.player == player and effect.is_of(old state, state) {
-      every it: Appearance { effect.is_reported(it, state.rulebook(), result) }
+      every it: Appearance {
+        effect.is_reported(it, state.rulebook(), result.changed_verdicts)
+      }
     }
   }
 
   before = copy state
   make_edit(edit state)
-  changed_verdicts(before, state, state.rulebook(), player, wall_time.earliest, wall_time.latest)
-    .sorted_by(it => it.starts)
+  (rulebook, from) = (state.rulebook(), wall_time.earliest)
+  clubs = own_clubs(before, player, from) + own_clubs(state, player, from)
+  planned = plans.of_players(state, clubs, [player], from)
+  report(
+    changed_verdicts(before, state, rulebook, player, from, wall_time.latest)
+      .sorted_by(it => it.starts),
+    changed_lineups(before, state, rulebook, player, planned.get(player) else []),
+  )
+}
+
+fn changed_lineups(
+  before: State,
+  after: State,
+  rulebook: Rulebook,
+  player: Id,
+  sides: [Appearance],
+) -> List<ChangedVerdict> {
+  times = sides.map(side => side.starts)
+  (some(from), some(through)) = (times.min(), times.max()) else return []
+  old_career = careers.load(before, rulebook, player, from, through)
+  new_career = careers.load(after, rulebook, player, from, through)
+  sides
+    .map(side => {
+      ChangedVerdict {
+        player,
+        match_id: side.match_id,
+        team: side.team_id,
+        starts: side.starts,
+        was: reasons_in_lineup(old_career, rulebook, side),
+        now: reasons_in_lineup(new_career, rulebook, side),
+      }
+    })
+    .filter(it => it.was != it.now)
+}
+
+// A lineup says no more than `not_in_club` of a player who isn't the club's own.
+fn reasons_in_lineup(career: Career, rulebook: Rulebook, side: Appearance) -> List<Reason> {
+  if not career.player.registration.has_ties_to(side.team.club, side.starts.date) {
+    return [:not_in_club]
+  }
+
+  career.reasons(rulebook, side.team, side.starts)
 }
 
 fn changed_verdicts(

@@ -1,12 +1,18 @@
+import tasks
 import server/scenarios { Reply }
 import ./scenes { add_player, play, record_sheet, save, set_up_federation, suspend, with_server }
+import ./weekend { both, with_weekend }
 
 with scenarios
 
-data Rechecked is Json { changed_verdicts: List<ChangedVerdict> }
+fn changes(reply: Reply) -> List<Text> { lines(json.decode<Report>(reply.body).changed_verdicts) }
 
-fn changes(reply: Reply) -> List<Text> {
-  json.decode<Rechecked>(reply.body).changed_verdicts.map(it => {
+fn lineup_changes(reply: Reply) -> List<Text> {
+  lines(json.decode<Report>(reply.body).changed_lineups else [])
+}
+
+fn lines(changed: [ChangedVerdict]) -> List<Text> {
+  changed.map(it => {
     "{it.player} in {it.match_id}: {it.was.map(r => r.name).join(" ")} -> {it.now.map(r => r.name).join(" ")}"
   })
 }
@@ -73,5 +79,60 @@ test "an appearance that stays ineligible is reported when its reasons change" {
       == ["ida in m1: not_in_club -> not_in_club suspended"]
     transfer = save(registrar, "/players/ida/licenses/2027-01-01", `{"club":"gog"}`)
     expect changes(transfer) == ["ida in m1: not_in_club suspended -> suspended transfer_wait"]
+  })
+}
+
+test "the registrar is told when Saturday's sheet spoils Sunday's lineup, or mends it" {
+  with_weekend(gog => {
+    expect record_sheet(gog.registrar, "a1", both).json_at("changed_lineups")
+      == `[{"player":"ida","match":"b1","team":"gog-2","starts":"2026-10-11T14:00","was":[],"now":["played_for_stronger_team"]}]`
+    expect gog.warnings("b1", "gog-2") == []
+
+    expect lineup_changes(record_sheet(gog.registrar, "a1", ["eva"]))
+      == ["ida in b1: played_for_stronger_team -> "]
+    expect gog.warnings("b1", "gog-2") == []
+
+    expect gog.registrar.delete("/matches/a1/sheet").body == `{"changed_verdicts":[]}`
+    expect gog.warnings("b1", "gog-2") == ["ida may_be_barred a1"]
+    expect gog.warnings("a1", "gog-1") == ["ida would_bar b1"]
+  })
+}
+
+test "a suspension is reported for her own club's lineups, and so is the sheet that serves it" {
+  with_weekend(gog => {
+    bo = scenes.appoint_coach(gog.registrar, "bo", "fif")
+    _ = save(bo, "/matches/a1/lineups/fif-1", `{"players":["ida","eva"]}`)
+    reply = suspend(gog.registrar, "eva", "gog-1", "2026-10-08T00:00", 1)
+    expect changes(reply) == []
+    expect lineup_changes(reply) == ["eva in a1:  -> suspended", "eva in b1:  -> suspended"]
+    expect reply.text_at("changed_lineups.0.team") == "gog-1"
+    expect gog.lineup("b1", "gog-2").text_at("players.1.expected_return.from") == "2026-10-11T14:00"
+
+    expect lineup_changes(record_sheet(gog.registrar, "a1", [])) == ["eva in b1: suspended -> "]
+    expect lineup_changes(gog.registrar.delete("/matches/a1/sheet")) == ["eva in b1:  -> suspended"]
+  })
+}
+
+test "a transfer is reported for both clubs' lineups, with the reasons that each shows" {
+  with_weekend(gog => {
+    _ = save(gog.registrar, "/matches/b1/lineups/fif-2", `{"players":["eva"]}`)
+    transfer = save(gog.registrar, "/players/eva/licenses/2026-10-11", `{"club":"fif"}`)
+    expect lineup_changes(transfer)
+      == ["eva in b1: not_in_club -> transfer_wait", "eva in b1:  -> not_in_club"]
+    expect lineup_changes(gog.registrar.delete("/players/eva/licenses/2026-10-11"))
+      == ["eva in b1: transfer_wait -> not_in_club", "eva in b1: not_in_club -> "]
+  })
+}
+
+test "when a lineup races with a suspension, either its coach or the registrar is told" {
+  with_weekend(gog => {
+    gog.schedule("c1", "gog-3", "2026-12-05T14:00")
+    replies = simulate(only: [], () => tasks.map_index(2, i => {
+      if i == 0 { return gog.submit("c1", "gog-3", ["eva"]) }
+      suspend(gog.registrar, "eva", "gog-1", "2026-12-01T00:00", 1)
+    }))
+
+    was_cleared = replies[0].json_at("all_eligible") == "true"
+    expect lineup_changes(replies[1]) == if was_cleared { ["eva in c1:  -> suspended"] } else { [] }
   })
 }

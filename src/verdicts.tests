@@ -27,9 +27,15 @@ test "verdicts and returns agree with the model" (seed: u64) {
   }
 }
 
+fn random_world_with_lineups(edit rng: random.Rng) -> model.World {
+  if rng.below(2) == 0 { return federations.random_busy_world(edit rng) }
+  world = random_world(edit rng)
+  federations.with_lineups(edit rng, world)
+}
+
 test "a corrected sheet reports just the verdicts that change, of all that there are" (seed: u64) {
   var rng = random.new(seed)
-  var world = random_world(edit rng), state = stored(world)
+  var world = random_world_with_lineups(edit rng), state = stored(world)
   for _ in 0..10 {
     index = rng.below(world.matches.size)
     game = world.matches[index]
@@ -46,7 +52,7 @@ test "a corrected sheet reports just the verdicts that change, of all that there
 
 test "so does a correction to a player's licenses, loans, suspensions or person" (seed: u64) {
   var rng = random.new(seed)
-  var world = random_world(edit rng), state = stored(world)
+  var world = random_world_with_lineups(edit rng), state = stored(world)
   for _ in 0..10 {
     index = rng.below(world.players.size)
     player = world.players[index]

@@ -5,7 +5,7 @@ import server/scenarios { Reply, TestClient }
 import ./eligibility { Reason }
 import ./federations { date_of, names_of, pick, time_of }
 import ./model { World, day }
-import ./recheck { ChangedVerdict }
+import ./recheck { Report }
 import ./scenes { save, with_server }
 import ./verdicts { Return }
 import ./warnings { Warning }
@@ -51,8 +51,13 @@ test "a correction is refused or rechecked just as the model says" (seed: u64) {
 
       expect reply.status() == if is_valid { 200 } else { 409 }
       if is_valid {
-        report = json.decode<Rechecked>(reply.body).changed_verdicts
-        federations.expect_changes(report, world, edited)
+        if reply.contains("changed_verdicts") {
+          federations.expect_changes(json.decode<Report>(reply.body), world, edited)
+        } else {
+          // An edit to the calendar reports nothing, so it has to change no recorded verdict.
+          expect model.changes(world, edited).is_empty() and reply.contains(`"status"`)
+        }
+
         world = edited
       }
 
@@ -60,9 +65,6 @@ test "a correction is refused or rechecked just as the model says" (seed: u64) {
     }
   })
 }
-
-// An edit to the calendar reports nothing, so it has to change no verdict.
-data Rechecked is Json { changed_verdicts: List<ChangedVerdict> = [] }
 
 // The routes refuse a suspension with a club that the player has never been with.
 fn random_world(edit rng: Rng) -> World {

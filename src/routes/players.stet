@@ -7,7 +7,7 @@ import server/http { Request, Response, Staff }
 import server/verbs { Verbs }
 import /src/names { Id, Name }
 import /src/player { Gender, Person, Player }
-import /src/recheck { ChangedVerdict }
+import /src/recheck { Report }
 import /src/registration { Conflict, License, Loan, Registration }
 import /src/state { State, database }
 
@@ -154,9 +154,12 @@ fn refusal(conflict: Conflict) -> error.Error {
   }
 }
 
-data Rechecked is Json { player: format.Flat<PlayerView>, changed_verdicts: List<ChangedVerdict> }
+data Rechecked is Json { player: format.Flat<PlayerView>, report: format.Flat<Report> }
 
 fn save_player(edit state: State, id: Id, player: Player) -> Response {
-  changed_verdicts = recheck.edit_player(edit state, id, draft => draft.players.put(id, player))
-  http.json_of(200, Rechecked { player: format.Flat(view(id, player)), changed_verdicts })
+  report = recheck.edit_player(edit state, id, draft => draft.players.put(id, player))
+  http.json_of(200, Rechecked {
+    player: format.Flat(view(id, player)),
+    report: format.Flat(report),
+  })
 }

@@ -8,7 +8,7 @@ import /src/careers
 import /src/eligibility { Reason }
 import /src/fixture { Match, Players, Sheet }
 import /src/names { Id }
-import /src/recheck { ChangedVerdict }
+import /src/recheck
 import /src/state { State, database }
 import /src/wall_time { WallTime }
 
@@ -64,7 +64,6 @@ fn side_view(
 }
 
 data SheetInput is Json { home: Players, away: Players }
-data Rechecked is Json { changed_verdicts: List<ChangedVerdict> }
 
 // A sheet says what happened, so it may list a player who wasn't eligible.
 fn record_sheet(registrar: Staff<Text>, request: Request, id: Id, input: SheetInput) -> Response {
@@ -82,8 +81,7 @@ fn record_sheet(registrar: Staff<Text>, request: Request, id: Id, input: SheetIn
     check_players(state, "home", input.home)
     check_players(state, "away", input.away)
     sheet = Sheet { home: input.home, away: input.away }
-    changed_verdicts = recheck.set_status(edit state, id, game, :played(sheet))
-    http.json_of(200, Rechecked { changed_verdicts })
+    http.json_of(200, recheck.set_status(edit state, id, game, :played(sheet)))
   })
 }
 
@@ -97,7 +95,6 @@ fn withdraw_sheet(registrar: Staff<Text>, request: Request, id: Id) -> Response 
   database.write(request, registrar, (state, _) => {
     game = error.found(state.matches.get(id))
     if game.status is not :played(_) { fail error.not_found("the match has no sheet") }
-    changed_verdicts = recheck.set_status(edit state, id, game, :scheduled)
-    http.json_of(200, Rechecked { changed_verdicts })
+    http.json_of(200, recheck.set_status(edit state, id, game, :scheduled))
   })
 }

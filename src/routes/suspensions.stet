@@ -1,11 +1,12 @@
 // The registrar's routes for suspensions.
 import error
+import format
 import json { Json }
 import server/http { Request, Response, Staff }
 import server/verbs { Verbs }
 import /src/careers
 import /src/names { Id }
-import /src/recheck { ChangedVerdict }
+import /src/recheck { Report }
 import /src/rulebook { MatchCount }
 import /src/state { State, database }
 import /src/suspension { Continuations, Suspension }
@@ -94,9 +95,9 @@ fn lift_suspension(registrar: Staff<Text>, request: Request, player: Id, id: Id)
   })
 }
 
-data Rechecked is Json { suspensions: List<SuspensionView>, changed_verdicts: List<ChangedVerdict> }
+data Rechecked is Json { suspensions: List<SuspensionView>, report: format.Flat<Report> }
 
 fn change(edit state: State, player: Id, make_edit: fn(edit State)) -> Response {
-  changed_verdicts = recheck.edit_player(edit state, player, make_edit)
-  http.json_of(200, Rechecked { suspensions: view(state, player).suspensions, changed_verdicts })
+  report = format.Flat(recheck.edit_player(edit state, player, make_edit))
+  http.json_of(200, Rechecked { suspensions: view(state, player).suspensions, report })
 }
