@@ -36,11 +36,16 @@ pub fn Outlook.new(
 
 fn may_be_barred(career: Career, planned: [Appearance], bar: Bar, side: Appearance) -> Bool {
   played = career.appearances.count(it => it.counts_toward(bar, side.team, side.starts))
-  played < bar.matches <= played + match_ids(counting(planned, bar, side)).size
-}
+  if played >= bar.matches { return false }
 
-fn counting(planned: [Appearance], bar: Bar, side: Appearance) -> List<Appearance> {
-  planned.filter(it => it.counts_toward(bar, side.team, side.starts))
+  // A player can be in both of a match's lineups, but only on one side of its sheet.
+  var counted = Set<Text>()
+  for it in planned {
+    if it.counts_toward(bar, side.team, side.starts) { counted.add(it.match_id) }
+    if played + counted.size >= bar.matches { return true }
+  }
+
+  false
 }
 
 // Returns the warnings for one of the places where the player is planned.
@@ -55,7 +60,7 @@ fn Outlook.causes(self, kind: Kind, here: Appearance) -> List<Appearance> {
   match kind {
     :may_be_barred => {
       risk = @risks.first_where(it => it.side == here) else return []
-      counting(@planned, risk.bar, here)
+      @planned.filter(it => it.counts_toward(risk.bar, here.team, here.starts))
     }
     :would_bar => @risks
       .filter(it => here.counts_toward(it.bar, it.side.team, it.side.starts))
