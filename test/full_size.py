@@ -1,5 +1,7 @@
 #!/usr/bin/env python3
-"""Runs the built server with full sheets and twenty seasons of history, and kills it once."""
+"""Runs the built server with full sheets and twenty seasons of history, and kills it once.
+
+Then it plans a season for a club of 40 teams."""
 import datetime
 import http.client
 import json
@@ -12,6 +14,8 @@ SIDE = 50  # the most that one side of a sheet may list
 ROUNDS = 800  # matches for each team, one every nine days
 SUSPENDED = 200  # players whom the first team once had suspended
 STUCK = 200  # players with a suspension that none of its team's matches can serve
+TEAMS = 40  # in the big club
+WEEKS = 40  # for which it has saved lineups
 FIRST_DAY = datetime.date(2001, 9, 1)
 LOGIN = {"name": "registrar", "password": "seven metre throw"}
 
@@ -57,9 +61,13 @@ def schedule(api, match, rank, day):
              {"home": f"gog-{rank}", "away": f"ajax-{rank}", "starts": throw_off(day)})
 
 
-def fill(api):
+def set_rules(api, within_days):
     api.call("PUT", "/rules/2001", {"age_groups": {"senior": {}}, "transfer_wait_days": 14,
-                                    "stronger_team_bar": {"matches": 2, "within_days": 21}})
+                                    "stronger_team_bar": {"matches": 2, "within_days": within_days}})
+
+
+def fill(api):
+    set_rules(api, within_days=21)
     api.call("PUT", "/clubs/kif", {"name": "kif"})
     for club in ("gog", "ajax"):
         api.call("PUT", f"/clubs/{club}", {"name": club})
@@ -76,6 +84,7 @@ def fill(api):
         for rank in (1, 2):
             match, first = f"m{rank}-{number}", SIDE * (rank - 1)
             schedule(api, match, rank, 9 * number + rank)
+            api.call("PUT", f"/matches/{match}/lineups/gog-{rank}", {"players": side("gog", first)})
             api.call("PUT", f"/matches/{match}/sheet",
                      {"home": side("gog", first), "away": side("ajax", first)})
 
@@ -100,6 +109,16 @@ def check(api):
     assert sum(it["eligible"] for it in squad["players"]) == SQUAD - SIDE
     api.timed("GET", "/players/gog0/teams")
 
+    # The first team's last two sheets are withdrawn, so its lineups count again.
+    api.call("DELETE", f"/matches/m1-{ROUNDS - 2}/sheet")
+    assert "changed_lineups" not in api.timed("DELETE", f"/matches/m1-{ROUNDS - 1}/sheet")
+    lineup = api.timed("GET", "/matches/next/lineups/gog-2")
+    assert all(it["warnings"][0]["kind"] == "may_be_barred" for it in lineup["players"])
+    for number in (ROUNDS - 2, ROUNDS - 1):
+        spoiled = api.timed("PUT", f"/matches/m1-{number}/sheet",
+                            {"home": side("gog"), "away": side("ajax")})
+    assert len(spoiled["changed_lineups"]) == SIDE
+
     # The oldest sheets turn out to have had the second teams' players on them.
     swapped = {"home": side("gog", SIDE), "away": side("ajax", SIDE)}
     assert api.timed("PUT", "/matches/m1-0/sheet", swapped)["changed_verdicts"] == []
@@ -122,6 +141,57 @@ def check(api):
     return api.timed("GET", "/violations?from=2001-07-01")
 
 
+def plan_season(api, club, size, squads, within_days):
+    """Each team plays weekly with `size` players. With fewer squads than teams, they share them."""
+    print(f"{TEAMS} teams, {squads} squads of {size}, a bar of {within_days} days")
+    set_rules(api, within_days)
+    for name in (club, f"{club}-rival"):
+        api.call("PUT", f"/clubs/{name}", {"name": name})
+        for team in range(TEAMS):
+            api.call("PUT", f"/teams/{name}-{team}", {"club": name, "name": name, "rank": team + 1,
+                                                     "age_group": "senior", "category": "women"})
+    players = [f"{club}{number}" for number in range(size * squads)]
+    for player in players:
+        api.call("POST", "/players", {"id": player, "name": "æ" * 100, "born": "1985-01-01",
+                                      "gender": "female",
+                                      "license": {"club": club, "from": "2001-07-01"}})
+
+    # The matches are put off while the lineups go in, so that no reply has the others to warn of.
+    matches = {f"{club}-{team}-{week}": (team, week)
+               for week in range(WEEKS) for team in range(TEAMS)}
+
+    def put_match(match, status):
+        team, week = matches[match]
+        api.call("PUT", f"/matches/{match}", {"home": f"{club}-{team}", "away": f"{club}-rival-{team}",
+                                              "starts": throw_off(7 * week), "status": status})
+
+    for match, (team, _) in matches.items():
+        put_match(match, "scheduled")
+        api.call("PUT", f"/matches/{match}/lineups/{club}-{team}",
+                 {"players": players[size * (team % squads):][:size]})
+        put_match(match, "postponed")
+    for match in matches:
+        put_match(match, "scheduled")
+
+    first, last = (FIRST_DAY + datetime.timedelta(days=day) for day in (70, 100))
+    month = api.timed("GET", f"/clubs/{club}/lineups?from={first}&through={last}")["lineups"]
+    assert len(month) == 5 * TEAMS
+    status, warned = ("clear", 0) if squads == TEAMS else ("warning", size)
+    assert all(it["status"] == status and len(it["players"]) == warned for it in month)
+
+    squad = {"players": players[:size]}
+    assert api.timed("PUT", f"/matches/{club}-0-0/lineups/{club}-0", squad)["all_eligible"]
+    assert len(api.timed("GET", f"/matches/{club}-0-10/squads/{club}-0")["players"]) == len(players)
+    for week in (0, 1):
+        sheet = api.timed("PUT", f"/matches/{club}-0-{week}/sheet",
+                          {"home": players[:size], "away": []})
+    weaker, weeks_barred = TEAMS // squads - 1, min((within_days - 1) // 7, WEEKS - 1) - 1
+    assert len(sheet.get("changed_lineups", [])) == size * weaker * weeks_barred
+    ban = api.timed("PUT", f"/players/{players[0]}/suspensions/red-card",
+                    {"team": f"{club}-0", "starts": throw_off(8), "matches": 1})
+    assert len(ban["changed_lineups"]) == (weaker + 1) * (WEEKS - 2)
+
+
 server = start()
 try:
     api = Client()
@@ -132,6 +202,11 @@ try:
     server.wait()
     server = start()
     assert Client().call("GET", "/violations?from=2001-07-01") == violations
+
+    api = Client()
+    plan_season(api, "big", size=16, squads=TEAMS, within_days=21)
+    plan_season(api, "thin", size=16, squads=1, within_days=21)
+    plan_season(api, "full", size=SIDE, squads=TEAMS // 2, within_days=365)
 
     server.terminate()
     assert server.wait(timeout=30) == 0
