@@ -113,6 +113,8 @@ fn Career.is_barred(self, bar: Bar, team: Team, at: WallTime) -> Bool {
 
 // Whether it counts toward barring the player from this team's match at this time.
 pub fn Appearance.counts_toward(self, bar: Bar, team: Team, at: WallTime) -> Bool {
+  claim result == counts_toward_bar(self, bar, team, at)
+
   @starts < at
     and time.days_between(@starts.date, at.date) < bar.within_days
     and @team.is_stronger_than(team)
@@ -120,6 +122,11 @@ pub fn Appearance.counts_toward(self, bar: Bar, team: Team, at: WallTime) -> Boo
 
 // The bar that applies to this team's match at this time. There's none where `no_rules` applies.
 pub fn bar_for(rulebook: Rulebook, team: Team, at: WallTime) -> Bar? {
+  claim every career: Career {
+    applies(:played_for_stronger_team, career, rulebook, team, at)
+      == (result is some(bar) and stronger_matches(career, bar, team, at) >= bar.matches)
+  }
+
   rules = try rulebook.rules_for(season_of(at.date))
   if rules.age_groups.has(team.age_group) { rules.stronger_team_bar } else { none }
 }
@@ -202,11 +209,11 @@ pub spec fn is_suspended(terms: [Term], at: WallTime) -> Bool {
   any term in terms { term.suspension.starts <= at and not is_served_by(term, at) }
 }
 
-spec fn stronger_matches(career: Career, bar: Bar, team: Team, at: WallTime) -> Int {
+pub spec fn stronger_matches(career: Career, bar: Bar, team: Team, at: WallTime) -> Int {
   career.appearances.count(it => counts_toward_bar(it, bar, team, at))
 }
 
-spec fn counts_toward_bar(appearance: Appearance, bar: Bar, team: Team, at: WallTime) -> Bool {
+pub spec fn counts_toward_bar(appearance: Appearance, bar: Bar, team: Team, at: WallTime) -> Bool {
   first_day = at.date.day_number() - bar.within_days + 1
   appearance.team.rank < team.rank
     and appearance.team.club == team.club

@@ -34,15 +34,55 @@ pub fn of_players(
   players: [Id],
   from: WallTime,
 ) -> Map<Id, List<Appearance>> {
-  plans = Set.of(clubs).keys().flat_map(club => between(state, club, from, wall_time.latest))
+  claim every player: Id {
+    every side: Appearance {
+      if is_indexed(state)
+          and is_planned(state, player, side)
+          and clubs.has(side.team.club)
+          and players.has(player)
+          and from <= side.starts {
+        (result.get(player) else []).has(side)
+      }
+    }
+  }
+
+  distinct_clubs = Set.of(clubs).keys()
+  plans = distinct_clubs.flat_map(club => between(state, club, from, wall_time.latest))
+  prove every club in distinct_clubs {
+    every plan in between(state, club, from, wall_time.latest) { plans.has(plan) }
+  }
+
+  prove every player: Id {
+    every side: Appearance {
+      if is_indexed(state)
+          and is_planned(state, player, side)
+          and clubs.has(side.team.club)
+          and from <= side.starts {
+        any plan in plans { plan.side == side and plan.players.has(player) }
+      }
+    }
+  } by {
+    prove distinct_clubs.has(side.team.club)
+    prove any plan in between(state, side.team.club, from, wall_time.latest) {
+      plan.side == side and plan.players.has(player)
+    }
+  }
+
   by_player(plans, Set.of(players))
 }
 
 // Where each of these players is planned. It leaves out those who aren't.
 fn by_player(plans: [Plan], players: Set<Id>) -> Map<Id, List<Appearance>> {
+  claim every plan in plans { is_filed(plan.side, plan.players, players, result) }
+
   var found = Map<Id, List<Appearance>>()
-  for plan in plans {
-    for player in plan.players {
+  for done, plan in plans {
+    invariant every it in plans[..done] { is_filed(it.side, it.players, players, found) }
+
+    for at, player in plan.players {
+      invariant every it in plans[..done] { is_filed(it.side, it.players, players, found) }
+      invariant is_filed(plan.side, plan.players[..at], players, found)
+
       if players.has(player) { found.get_or_insert(player, []).push(plan.side) }
     }
   }
@@ -71,4 +111,44 @@ pub fn outlooks(state: State, rulebook: Rulebook, asked: [Plan]) -> Map<Id, Outl
   }
 
   found
+}
+
+// What the claims mean by their terms
+
+// The player is in the team's saved lineup, and the match is scheduled.
+pub spec fn is_planned(state: State, player: Id, side: Appearance) -> Bool {
+  game = state.matches.row(side.match_id) else return false
+  lineup = state.lineups.row((side.match_id, side.team_id)) else return false
+  game.status is :scheduled
+    and game.starts == side.starts
+    and game.has_team(side.team_id)
+    and state.teams.row(side.team_id) == side.team
+    and lineup.players.has(player)
+}
+
+// A club's calendar leads to every planned player. A proof can't see into the store's index, so
+// plans.tests shows that this always holds.
+pub spec fn is_indexed(state: State) -> Bool {
+  every from: WallTime {
+    every player: Id {
+      every side: Appearance {
+        if is_planned(state, player, side) and from <= side.starts {
+          any plan in between(state, side.team.club, from, wall_time.latest) {
+            plan.side == side and plan.players.has(player)
+          }
+        }
+      }
+    }
+  }
+}
+
+spec fn is_filed(
+  side: Appearance,
+  lineup: [Id],
+  wanted: Set<Id>,
+  found: Map<Id, List<Appearance>>,
+) -> Bool {
+  every player in lineup {
+    if wanted.has(player) { (found.get(player) else []).has(side) }
+  }
 }

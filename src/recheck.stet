@@ -6,6 +6,7 @@ import ./eligibility { Appearance, Career, Reason, applies, are_judged_alike, is
 import ./fixture { Match, Status }
 import ./names { Id }
 import ./plans
+import ./player { Player }
 import ./rulebook { Rulebook }
 import ./state { State }
 import ./suspension { Term }
@@ -29,7 +30,10 @@ pub data Report is Json {
   changed_lineups: List<ChangedVerdict>? = none,
 }
 
-fn report(take changed_verdicts: List<ChangedVerdict>, lineups: [ChangedVerdict]) -> Report {
+fn report_of(take changed_verdicts: List<ChangedVerdict>, lineups: [ChangedVerdict]) -> Report {
+  claim result.changed_verdicts == changed_verdicts
+  claim every it in lineups { (result.changed_lineups else []).has(it) }
+
   Report {
     changed_verdicts,
     changed_lineups: if lineups.is_empty() { none } else { in_order(lineups) },
@@ -51,6 +55,17 @@ pub fn set_status(edit state: State, id: Str, game: Match, status: Status) -> Re
       every it: Appearance {
         if game.starts <= it.starts {
           effect.is_reported(it, state.rulebook(), result.changed_verdicts)
+        }
+      }
+    }
+  }
+
+  // Nor is a change to what a later lineup shows of a player who is planned for it.
+  claim every effect: Effect {
+    if effect.is_of(old state, state) and effect.spares_other_teams(game, state) {
+      every side: Appearance {
+        if game.starts < side.starts and effect.is_planned(side, state) {
+          effect.is_told(side, state.rulebook(), result.changed_lineups else [])
         }
       }
     }
@@ -93,7 +108,8 @@ pub fn set_status(edit state: State, id: Str, game: Match, status: Status) -> Re
     }
   }
 
-  report(in_order(changed), lineups_changed_by_sheet(before, state, rulebook, players, game.starts))
+  lineups = lineups_changed_by_sheet(before, state, rulebook, players, game.starts)
+  report_of(in_order(changed), lineups)
 }
 
 // A sheet counts toward the bars of those who are on it, and toward the suspensions that either
@@ -142,24 +158,95 @@ fn lineups_changed_by_sheet(
   edited: WallTime,
 ) -> List<ChangedVerdict> {
   proved require differ_only_at(before, after, edited)
+  claim every effect: Effect {
+    every side: Appearance {
+      if players.has(effect.player)
+          and effect.is_of(before, after)
+          and edited < side.starts
+          and effect.is_planned(side, after) {
+        effect.is_told(side, rulebook, result)
+      }
+    }
+  }
 
   clubs = players.flat_map(player => own_clubs(after, player, edited))
   planned = plans.of_players(after, clubs, players, edited)
-  players.flat_map(player => {
-    sides = planned.get(player) else return []
-    through = reach_for(before, after, rulebook, player, edited)
-    changed_lineups(
+  prove every effect: Effect {
+    every side: Appearance {
+      if players.has(effect.player)
+          and effect.is_of(before, after)
+          and edited < side.starts
+          and effect.is_planned(side, after) {
+        effect.is_among(planned.get(effect.player) else [], side)
+      }
+    }
+  }
+
+  var found = List<ChangedVerdict>()
+  for done, player in players {
+    invariant every effect: Effect {
+      every side: Appearance {
+        if players[..done].has(effect.player)
+            and effect.is_of(before, after)
+            and edited < side.starts
+            and effect.is_among(planned.get(effect.player) else [], side) {
+          effect.is_told(side, rulebook, found)
+        }
+      }
+    }
+
+    found += lineups_within_reach(
       before,
       after,
       rulebook,
       player,
-      sides.filter(it => edited < it.starts <= through),
+      planned.get(player) else [],
+      edited,
     )
-  })
+  }
+
+  found
+}
+
+fn lineups_within_reach(
+  before: State,
+  after: State,
+  rulebook: Rulebook,
+  player: Id,
+  sides: [Appearance],
+  edited: WallTime,
+) -> List<ChangedVerdict> {
+  proved require differ_only_at(before, after, edited)
+  claim every effect: Effect {
+    every side: Appearance {
+      if effect.player == player
+          and effect.is_of(before, after)
+          and edited < side.starts
+          and effect.is_among(sides, side) {
+        effect.is_told(side, rulebook, result)
+      }
+    }
+  }
+
+  if sides.is_empty() { return [] }
+  through = reach_for(before, after, rulebook, player, edited)
+  changed_lineups(
+    before,
+    after,
+    rulebook,
+    player,
+    sides.filter(it => edited < it.starts <= through),
+  )
 }
 
 // The clubs whose lineups can say more of a player than `not_in_club`, from this time on.
 fn own_clubs(state: State, player: Id, from: WallTime) -> List<Id> {
+  claim every side: Appearance {
+    if state.players.row(player) is some(stored) and from <= side.starts and is_own(stored, side) {
+      result.has(side.team.club)
+    }
+  }
+
   registration = state.player(player).registration
   registration.clubs().filter(club => registration.has_ties_to(club, from.date))
 }
@@ -232,16 +319,67 @@ pub fn edit_player(edit state: State, player: Id, make_edit: fn(edit State)) -> 
     }
   }
 
+  claim every effect: Effect {
+    every side: Appearance {
+      if effect.player == player
+          and effect.is_of(old state, state)
+          and effect.is_planned(side, state) {
+        effect.is_told(side, state.rulebook(), result.changed_lineups else [])
+      }
+    }
+  }
+
   before = copy state
   make_edit(edit state)
-  (rulebook, from) = (state.rulebook(), wall_time.earliest)
-  clubs = own_clubs(before, player, from) + own_clubs(state, player, from)
-  planned = plans.of_players(state, clubs, [player], from)
-  report(
-    changed_verdicts(before, state, rulebook, player, from, wall_time.latest)
-      .sorted_by(it => it.starts),
-    changed_lineups(before, state, rulebook, player, planned.get(player) else []),
-  )
+  changed_for_player(before, state, state.rulebook(), player)
+}
+
+fn changed_for_player(before: State, after: State, rulebook: Rulebook, player: Id) -> Report {
+  claim every effect: Effect {
+    every it: Appearance {
+      if effect.player == player and effect.is_of(before, after) {
+        effect.is_reported(it, rulebook, result.changed_verdicts)
+      }
+    }
+  }
+
+  claim every effect: Effect {
+    every side: Appearance {
+      if effect.player == player
+          and effect.is_of(before, after)
+          and effect.is_planned(side, after) {
+        effect.is_told(side, rulebook, result.changed_lineups else [])
+      }
+    }
+  }
+
+  (from, through) = (wall_time.earliest, wall_time.latest)
+  verdicts = changed_verdicts(before, after, rulebook, player, from, through)
+  clubs = own_clubs(before, player, from) + own_clubs(after, player, from)
+  sides = plans.of_players(after, clubs, [player], from).get(player) else []
+  prove every side: Appearance { from <= side.starts }
+  prove every effect: Effect {
+    every side: Appearance {
+      if effect.player == player
+          and effect.is_of(before, after)
+          and effect.is_planned(side, after) {
+        effect.is_among(sides, side)
+      }
+    }
+  }
+
+  lineups = changed_lineups(before, after, rulebook, player, sides)
+  prove every effect: Effect {
+    every side: Appearance {
+      if effect.player == player
+          and effect.is_of(before, after)
+          and effect.is_planned(side, after) {
+        effect.is_told(side, rulebook, lineups)
+      }
+    }
+  }
+
+  report_of(verdicts.sorted_by(it => it.starts), lineups)
 }
 
 fn changed_lineups(
@@ -251,6 +389,14 @@ fn changed_lineups(
   player: Id,
   sides: [Appearance],
 ) -> List<ChangedVerdict> {
+  claim every effect: Effect {
+    every side in sides {
+      if effect.player == player and effect.is_of(before, after) {
+        effect.is_told(side, rulebook, result)
+      }
+    }
+  }
+
   times = sides.map(side => side.starts)
   (some(from), some(through)) = (times.min(), times.max()) else return []
   old_career = careers.load(before, rulebook, player, from, through)
@@ -271,6 +417,8 @@ fn changed_lineups(
 
 // A lineup says no more than `not_in_club` of a player who isn't the club's own.
 fn reasons_in_lineup(career: Career, rulebook: Rulebook, side: Appearance) -> List<Reason> {
+  claim are_shown(result, side, career, rulebook)
+
   if not career.player.registration.has_ties_to(side.team.club, side.starts.date) {
     return [:not_in_club]
   }
@@ -382,6 +530,51 @@ pub spec fn Effect.is_reported(
       and are_reasons_against(it.was, appearance, @was, rulebook)
       and are_reasons_against(it.now, appearance, @now, rulebook)
   }
+}
+
+pub spec fn Effect.is_planned(self, side: Appearance, state: State) -> Bool {
+  plans.is_indexed(state) and plans.is_planned(state, @player, side)
+}
+
+// A lineup can be left out if it shows the player as a stranger both times.
+spec fn Effect.is_among(self, sides: [Appearance], side: Appearance) -> Bool {
+  sides.has(side) or not (is_own(@was.player, side) or is_own(@now.player, side))
+}
+
+// If the reasons that the lineup shows changed, the report has the old ones and the new.
+pub spec fn Effect.is_told(
+  self,
+  side: Appearance,
+  rulebook: Rulebook,
+  report: [ChangedVerdict],
+) -> Bool {
+  is_unchanged = every reason: Reason {
+    is_shown(reason, side, @was, rulebook) == is_shown(reason, side, @now, rulebook)
+  }
+
+  is_unchanged or any it in report {
+    it.player == @player
+      and it.match_id == side.match_id
+      and it.team == side.team_id
+      and it.starts == side.starts
+      and are_shown(it.was, side, @was, rulebook)
+      and are_shown(it.now, side, @now, rulebook)
+  }
+}
+
+spec fn are_shown(reasons: [Reason], side: Appearance, career: Career, rulebook: Rulebook) -> Bool {
+  every reason: Reason {
+    reasons.has(reason) == is_shown(reason, side, career, rulebook)
+  }
+}
+
+spec fn is_shown(reason: Reason, side: Appearance, career: Career, rulebook: Rulebook) -> Bool {
+  if not is_own(career.player, side) { return reason is :not_in_club }
+  applies(reason, career, rulebook, side.team, side.starts)
+}
+
+spec fn is_own(player: Player, side: Appearance) -> Bool {
+  player.registration.has_ties_to(side.team.club, side.starts.date)
 }
 
 // A sheet changes how a player's suspensions are served only if one is with a team in that match.

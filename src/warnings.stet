@@ -1,6 +1,6 @@
 // What a club's other lineups may mean for a player. A warning never changes who is eligible.
 import json { Json }
-import ./eligibility { Appearance, Career }
+import ./eligibility { Appearance, Career, applies, counts_toward_bar, stronger_matches }
 import ./rulebook { Bar, Rulebook }
 import ./wall_time { WallTime }
 
@@ -23,6 +23,18 @@ pub fn Outlook.new(
   rulebook: Rulebook,
   from: WallTime,
 ) -> Outlook {
+  claim identical(result.career, career) and result.planned == planned
+  claim every side in planned {
+    if from <= side.starts
+        and career.player.registration.has_ties_to(side.team.club, side.starts.date)
+        and eligibility.bar_for(rulebook, side.team, side.starts) is some(bar)
+        and may_be_barred(career, planned, bar, side) {
+      any risk in result.risks { risk.side == side }
+    }
+  }
+
+  claim every risk in result.risks { has_cause(planned, risk.bar, risk.side) }
+
   risks = planned.filter_map(side => {
     // A player who has left the club is only told that, and so can't be warned of a bar.
     is_own = career.player.registration.has_ties_to(side.team.club, side.starts.date)
@@ -35,14 +47,39 @@ pub fn Outlook.new(
 }
 
 fn may_be_barred(career: Career, planned: [Appearance], bar: Bar, side: Appearance) -> Bool {
+  claim if result { has_cause(planned, bar, side) }
+  claim every sheets: List<Appearance> {
+    already = stronger_matches(career, bar, side.team, side.starts)
+    if not result and already < bar.matches and keep_to(sheets, planned) {
+      already + sheets.count(it => counts_toward_bar(it, bar, side.team, side.starts)) < bar.matches
+    }
+  }
+
   played = career.appearances.count(it => it.counts_toward(bar, side.team, side.starts))
   if played >= bar.matches { return false }
 
   // A player can be in both of a match's lineups, but only on one side of its sheet.
   var counted = Set<Text>()
-  for it in planned {
+  for done, it in planned {
+    invariant played + counted.size < bar.matches
+    invariant every other in planned[..done] {
+      if counts_toward_bar(other, bar, side.team, side.starts) { counted.has(other.match_id) }
+    }
+
     if it.counts_toward(bar, side.team, side.starts) { counted.add(it.match_id) }
     if played + counted.size >= bar.matches { return true }
+  }
+
+  prove every sheets: List<Appearance> {
+    if keep_to(sheets, planned) {
+      sheets.count(it => counts_toward_bar(it, bar, side.team, side.starts)) <= counted.size
+    }
+  } by {
+    pigeonhole(
+      sheets.filter(it => counts_toward_bar(it, bar, side.team, side.starts)),
+      it => it.match_id,
+      counted.keys(),
+    )
   }
 
   false
@@ -50,6 +87,19 @@ fn may_be_barred(career: Career, planned: [Appearance], bar: Bar, side: Appearan
 
 // Returns the warnings for one of the places where the player is planned.
 pub fn Outlook.warnings(self, here: Appearance) -> List<Warning> {
+  claim every kind: Kind {
+    every id: Text {
+      names(result, kind, id) == @causes(kind, here).any(it => it.match_id == id)
+    }
+  }
+
+  // A clash names just the matches for the club's other teams that start within 89 minutes.
+  claim every id: Text {
+    names(result, :clash, id)
+      == ((any it in @planned { it.match_id == id and are_at_once(it, here) })
+        or (any it in @career.appearances { it.match_id == id and are_at_once(it, here) }))
+  }
+
   Kind.all
     .map(kind => Warning { kind, matches: match_ids(@causes(kind, here)) })
     .filter(warning => not warning.matches.is_empty())
@@ -57,6 +107,19 @@ pub fn Outlook.warnings(self, here: Appearance) -> List<Warning> {
 
 // The appearances, planned or made, whose matches a warning names.
 fn Outlook.causes(self, kind: Kind, here: Appearance) -> List<Appearance> {
+  claim if kind is :clash {
+    every it: Appearance {
+      result.has(it)
+        == ((@planned.has(it) or @career.appearances.has(it)) and are_at_once(it, here))
+    }
+  }
+
+  claim if kind is :may_be_barred and @risks.any(risk => risk.side == here) and result.is_empty() {
+    any risk in @risks {
+      risk.side == here and not has_cause(@planned, risk.bar, here)
+    }
+  }
+
   match kind {
     :may_be_barred => {
       risk = @risks.first_where(it => it.side == here) else return []
@@ -73,6 +136,8 @@ fn Outlook.causes(self, kind: Kind, here: Appearance) -> List<Appearance> {
 const clash_minutes = 90
 
 fn is_clash(other: Appearance, here: Appearance) -> Bool {
+  claim result == are_at_once(other, here)
+
   other.starts.minutes_until(here.starts).abs() < clash_minutes
     and other.team.club == here.team.club
     and other.team_id != here.team_id
@@ -80,5 +145,66 @@ fn is_clash(other: Appearance, here: Appearance) -> Bool {
 
 // Each match once, in the order of their starts and then their ids.
 fn match_ids(appearances: [Appearance]) -> List<Text> {
+  claim every id: Text { result.has(id) == appearances.any(it => it.match_id == id) }
+
   Set.of(appearances.sorted_by(it => (it.starts, it.match_id[..])).map(it => it.match_id)).keys()
 }
+
+// If one of the club's own players isn't barred, and isn't warned that they may be, then no sheets
+// that keep to the lineups can bar them.
+pub proof fn no_bar_comes_unannounced(
+  career: Career,
+  planned: List<Appearance>,
+  rulebook: Rulebook,
+  from: WallTime,
+  here: Appearance,
+  sheets: List<Appearance>,
+  later: Career,
+) {
+  require planned.has(here), from <= here.starts
+  require career.player.registration.has_ties_to(here.team.club, here.starts.date)
+  require not applies(:played_for_stronger_team, career, rulebook, here.team, here.starts)
+  require Outlook(career, planned, rulebook, from)
+    .warnings(here)
+    .all(it => it.kind is not :may_be_barred)
+  require keep_to(sheets, planned), later.appearances == career.appearances + sheets
+
+  claim not applies(:played_for_stronger_team, later, rulebook, here.team, here.starts)
+
+  if eligibility.bar_for(rulebook, here.team, here.starts) is some(bar) {
+    outlook = Outlook(career, planned, rulebook, from)
+    prove every id: Text { not names(outlook.warnings(here), :may_be_barred, id) }
+    causes = outlook.causes(:may_be_barred, here)
+    if causes.size > 0 {
+      prove names(outlook.warnings(here), :may_be_barred, causes[0].match_id)
+    }
+
+    prove causes.is_empty()
+    prove every risk in outlook.risks { risk.side != here }
+    prove not may_be_barred(career, planned, bar, here)
+    count_join(career.appearances, sheets, it => counts_toward_bar(it, bar, here.team, here.starts))
+  }
+}
+
+// What the claims mean by their terms
+
+// Each of these appearances was planned, and no two are in one match.
+pub spec fn keep_to(sheets: [Appearance], planned: [Appearance]) -> Bool {
+  sheets.all_distinct(it => it.match_id) and every it in sheets { planned.has(it) }
+}
+
+spec fn has_cause(planned: [Appearance], bar: Bar, side: Appearance) -> Bool {
+  any it in planned { counts_toward_bar(it, bar, side.team, side.starts) }
+}
+
+spec fn names(warnings: [Warning], kind: Kind, match_id: Text) -> Bool {
+  any it in warnings { it.kind == kind and it.matches.has(match_id) }
+}
+
+spec fn are_at_once(one: Appearance, other: Appearance) -> Bool {
+  one.team.club == other.team.club
+    and one.team_id != other.team_id
+    and -90 < minute_number(one.starts) - minute_number(other.starts) < 90
+}
+
+spec fn minute_number(at: WallTime) -> Int { at.date.day_number() * 1440 + at.minute }
