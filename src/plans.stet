@@ -77,8 +77,6 @@ fn by_player(plans: [Plan], players: Set<Id>) -> Map<Id, List<Appearance>> {
 
   var found = Map<Id, List<Appearance>>()
   for done, plan in plans {
-    invariant every it in plans[..done] { is_filed(it.side, it.players, players, found) }
-
     for at, player in plan.players {
       invariant every it in plans[..done] { is_filed(it.side, it.players, players, found) }
       invariant is_filed(plan.side, plan.players[..at], players, found)

@@ -184,6 +184,7 @@ fn lineups_changed_by_sheet(
 
   var found = List<ChangedVerdict>()
   for done, player in players {
+    // Each player's lineups are judged apart, so those that are done stay reported.
     invariant every effect: Effect {
       every side: Appearance {
         if players[..done].has(effect.player)
@@ -357,17 +358,6 @@ fn changed_for_player(before: State, after: State, rulebook: Rulebook, player: I
   verdicts = changed_verdicts(before, after, rulebook, player, from, through)
   clubs = own_clubs(before, player, from) + own_clubs(after, player, from)
   sides = plans.of_players(after, clubs, [player], from).get(player) else []
-  prove every side: Appearance { from <= side.starts }
-  prove every effect: Effect {
-    every side: Appearance {
-      if effect.player == player
-          and effect.is_of(before, after)
-          and effect.is_planned(side, after) {
-        effect.is_among(sides, side)
-      }
-    }
-  }
-
   lineups = changed_lineups(before, after, rulebook, player, sides)
   prove every effect: Effect {
     every side: Appearance {

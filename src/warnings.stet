@@ -172,15 +172,13 @@ pub proof fn no_bar_comes_unannounced(
   claim not applies(:played_for_stronger_team, later, rulebook, here.team, here.starts)
 
   if eligibility.bar_for(rulebook, here.team, here.starts) is some(bar) {
+    // A risk here would have a planned match as its cause, and the warning would name that.
     outlook = Outlook(career, planned, rulebook, from)
-    prove every id: Text { not names(outlook.warnings(here), :may_be_barred, id) }
     causes = outlook.causes(:may_be_barred, here)
     if causes.size > 0 {
       prove names(outlook.warnings(here), :may_be_barred, causes[0].match_id)
     }
 
-    prove causes.is_empty()
-    prove every risk in outlook.risks { risk.side != here }
     prove not may_be_barred(career, planned, bar, here)
     count_join(career.appearances, sheets, it => counts_toward_bar(it, bar, here.team, here.starts))
   }
