@@ -41,7 +41,7 @@ None.
 - A match counts once toward `may_be_barred`, even if the player is in both of its lineups. The bar is that of the weaker team's match, by its season, and there's none where `no_rules` applies.
 - `would_bar` doesn't name a match where the player is already barred, or is no longer one of the club's own, since they get no `may_be_barred` there.
 - A clash's 90 minutes are by the clock, also across midnight and when summer time begins or ends. Two matches for the same team don't clash.
-- A club's overview covers up to 31 days, and matches outside them still cause warnings. An empty lineup is `missing`.
+- A club's overview covers up to 31 days, and matches outside them still cause warnings. An empty lineup is `missing`. An overview whose warnings name millions of matches gets 507, so ask for fewer days.
 - `changed_lineups` has the reasons as the lineup shows them, so just `not_in_club` for a player who isn't the club's own. It leaves out a change in warnings alone, and the match whose sheet was recorded or withdrawn. Changing the rules or the calendar, or adding a player, reports no changed lineups, so look at the clubs' overviews afterward.
 - An account opens nothing until the registrar appoints it, to one club. Anyone can take any free login, even an email address, so the registrar should get it from the coach. A coach who forgets their password joins again under a new name.
 - A registrar can dismiss any registrar but themselves. The account is then like one that has just joined, and loses any appointment as a coach that it had. That holds at once, in open sessions and for repeated requests, and a start with its name in `REGISTRAR_NAME` doesn't undo it.
