@@ -1,20 +1,22 @@
 # Notes
 
 ## Open questions
-None.
+- A correction gives a new start, and also puts an ineligible player on the other side, with the same reasons. Should she have no entry, as "none for a player whose reasons in it are the same" could mean? She gets one for each team, as she does without a new start, since it's now the other team that fielded her.
 
 ## What must always hold
 1. A postponed match never counts toward a suspension. A suspension is served only in matches that were played without the player, by the team that it was with at that time, and that they could have been picked for. No match counts twice.
 2. A player is registered to exactly one club on any date from their first license on. Only a recorded loan lets them play for another, and never for two at once.
 3. A coach is told that a player may play exactly when no rule stands in the way: license, club, transfer, age group, category, suspension or matches for a stronger team.
-4. When an old match sheet is corrected, every later appearance that depended on it is checked again, and the registrar is told which verdicts changed.
+4. When an old match sheet is corrected, every later appearance that depended on it, at its old start or its new one, is checked again, and the registrar is told which verdicts changed.
 5. The expected return is the earliest time at which the player could play, if the calendar holds.
 6. Only the registrar changes the federation's records, and a coach sees only their own club's players and lineups.
 7. A correction to a player's licenses, loans, person or suspensions that changes what was served reports every verdict that it changes.
 8. There's always at least one registrar, from the first start with `REGISTRAR_NAME` on. A dismissed one has none of a registrar's rights.
-9. A player who's cleared with no warning is still eligible once the sheets are in, if they list nobody beyond the saved lineups and nothing else has changed.
+9. A player who's cleared with no warning is still eligible once the sheets are in, if they list nobody beyond the saved lineups, give no new start, and nothing else has changed.
 10. A lineup never changes anyone's eligibility, or anything that another club's coach is sent.
 11. When a sheet or a correction to a player makes a planned player ineligible, the registrar is told.
+12. Once a sheet has given a match a new start, the records are as if the match had been scheduled for that time all along.
+13. A refused sheet changes neither the sheet nor the start.
 
 ## Other rules
 - A season's rules stay in force until a later season has its own. A match is judged by the rules of its own season, also when the transfer or the earlier matches were in the season before. Changing the rules reports no changed verdicts, so look at /violations afterward.
@@ -33,7 +35,9 @@ None.
 - Each of a suspension's teams has to belong to a club that the player has a license or a loan with. A correction to a license, a loan or a team's club that would break this is refused, so lift the suspension first, and record it again afterward.
 - Eligibility rests only on matches that have a sheet. One whose sheet is overdue can only cause warnings, through its lineups. The expected return supposes that every scheduled match, including one whose sheet is overdue, is played without the player. It's left out if the records and the calendar give no date.
 - A sheet may list a player who wasn't eligible. It's refused before the match starts, and for a match that's postponed or canceled.
-- A played match can't be edited until its sheet is withdrawn, which makes it scheduled again. A team can't have two matches with the same start, unless one is postponed or canceled.
+- A sheet's `starts` becomes the match's start, earlier or later, when it's recorded or corrected. A new start is checked in place of the old: `not_started`, then `no_rules`, then `double_booked`. Those come after `match_is_off`, and before the 400 for an unknown player. A `starts` that's null, or the one that the match has, is like none, so that sheet needs no rules.
+- In `changed_verdicts`, an entry for a match that the sheet moved has the new start, even for a player who was taken off. `was` is judged at the old start and `now` at the new, and there's no entry if they're the same.
+- Apart from its sheet and the start that it gives, a played match can't be edited until the sheet is withdrawn. That makes it scheduled again, at the start that it then has. A team can't have two matches with the same start, unless one is postponed or canceled.
 - A team that has matches can only be renamed. Clubs, teams, players and matches are never deleted.
 - Lineups and squads are only for scheduled matches. A lineup is saved even if it has ineligible players. It holds up to 50 players, as does each side of a sheet. It's deleted if its team is taken out of the match.
 - A player is planned for a team in a match while they're in its saved lineup and the match is scheduled, even if its sheet is overdue or they're ineligible. If a postponed or canceled match is scheduled again, or a sheet is withdrawn, its lineups count again, at its current start.
