@@ -68,10 +68,15 @@ test "a sheet leaves a player's suspensions alone unless one is with a team in t
   for game in world.matches.filter(it => it.is_on()) {
     before = copy state
     status = pick(edit rng, [model.Status.played, :scheduled])
-    state.matches.put(game.id, match_of(with_status(edit rng, game, status)))
-    for player in world.players {
-      if player.bans.any(ban => game.sides.any(side => ban.has_team(side.team.id))) { continue }
-      expect terms(state, Id(player.id)) == terms(before, Id(player.id))
+    var edited = with_status(edit rng, game, status)
+    for starts in [game.starts, federations.random_new_start(edit rng, world)] {
+      edited.starts = starts
+      if state.matches.has_conflict(game.id, match_of(edited)) { continue }
+      state.matches.put(game.id, match_of(edited))
+      for player in world.players {
+        if player.bans.any(ban => game.sides.any(side => ban.has_team(side.team.id))) { continue }
+        expect terms(state, Id(player.id)) == terms(before, Id(player.id))
+      }
     }
   }
 }

@@ -58,6 +58,12 @@ pub fn pick<T: Copy>(edit rng: Rng, choices: [T]) -> T { choices[rng.below(choic
 
 fn random_throw_off(edit rng: Rng) -> Int { rng.below(36) * day + pick(edit rng, [720, 960]) }
 
+// It's often another match's start, or the minute before or after.
+pub fn random_new_start(edit rng: Rng, world: World) -> Int {
+  if rng.below(3) == 0 { return random_throw_off(edit rng) }
+  pick(edit rng, world.matches).starts + pick(edit rng, [0, 0, -1, 1])
+}
+
 // Most teams differ from an earlier one in their rank alone, or in one thing more, since those are
 // the pairs that a bar has to tell apart. Ranks may be equal.
 fn random_teams(edit rng: Rng) -> List<model.Team> {

@@ -13,6 +13,7 @@ import ./suspension { Term }
 import ./wall_time { WallTime }
 
 // `was` is empty for a player who wasn't on the sheet before, and `now` for one who was taken off.
+// If the edit moved the match, `starts` is its new start.
 pub data ChangedVerdict {
   player: Text,
   match_id: Text,
@@ -44,17 +45,40 @@ fn in_order(changed: [ChangedVerdict]) -> List<ChangedVerdict> {
   changed.sorted_by(it => (it.starts, it.match_id[..], it.player[..], it.team[..]))
 }
 
-// Records, corrects or withdraws a match's sheet.
-pub fn set_status(edit state: State, id: Str, game: Match, status: Status) -> Report {
-  proved require state.matches.row(id) == game
-  claim state.matches.row(id) == Match { ..game, status }
+// The edited match's old start and its new one, in order. They're the same unless it was moved.
+data Starts { early: WallTime, late: WallTime } where early <= late
 
-  // No changed verdict is missed, whoever's it is, in this match or any later one.
+data Span { from: WallTime, through: WallTime }
+
+// Records, corrects or withdraws a match's sheet, and gives the match this start.
+pub fn set_status(
+  edit state: State,
+  id: Str,
+  game: Match,
+  status: Status,
+  starts: WallTime,
+) -> Report {
+  proved require state.matches.row(id) == game
+  claim state.matches.row(id) == Match { ..game, status, starts }
+
+  // No changed verdict is missed, whoever's it is, in this match,
   claim every effect: Effect {
     if effect.is_of(old state, state) and effect.spares_other_teams(game, state) {
       every it: Appearance {
-        if game.starts <= it.starts {
-          effect.is_reported(it, state.rulebook(), result.changed_verdicts)
+        if it.match_id == id and it.starts == starts {
+          formerly = Appearance { ..it, starts: game.starts }
+          effect.is_reported(formerly, it, state.rulebook(), result.changed_verdicts)
+        }
+      }
+    }
+  }
+
+  // or in any other from the earlier of its two starts on.
+  claim every effect: Effect {
+    if effect.is_of(old state, state) and effect.spares_other_teams(game, state) {
+      every it: Appearance {
+        if it.match_id != id and (game.starts <= it.starts or starts <= it.starts) {
+          effect.is_reported(it, it, state.rulebook(), result.changed_verdicts)
         }
       }
     }
@@ -64,7 +88,7 @@ pub fn set_status(edit state: State, id: Str, game: Match, status: Status) -> Re
   claim every effect: Effect {
     if effect.is_of(old state, state) and effect.spares_other_teams(game, state) {
       every side: Appearance {
-        if game.starts < side.starts and effect.is_planned(side, state) {
+        if (game.starts < side.starts or starts < side.starts) and effect.is_planned(side, state) {
           effect.is_told(side, state.rulebook(), result.changed_lineups else [])
         }
       }
@@ -72,12 +96,13 @@ pub fn set_status(edit state: State, id: Str, game: Match, status: Status) -> Re
   }
 
   before = copy state
-  edited = Match { ..game, status }
+  edited = Match { ..game, status, starts }
   state.matches.put(id, edited)
   rulebook = state.rulebook()
   players = players_concerned(state, game, edited)
+  both = Starts { early: min(game.starts, starts), late: max(game.starts, starts) }
 
-  prove differ_only_at(before, state, game.starts)
+  prove differ_only_at(before, state, both)
 
   // Everyone else has the same sheets as before, and so the same verdicts.
   prove every player: Id {
@@ -98,17 +123,21 @@ pub fn set_status(edit state: State, id: Str, game: Match, status: Status) -> Re
     eligibility.only_recent_matches_matter(effect.was, effect.now, rulebook, at)
   }
 
-  changed =
-    players.flat_map(player => changed_by_sheet(before, state, rulebook, player, game.starts))
+  changed = players.flat_map(player => changed_by_sheet(before, state, rulebook, player, both))
   prove every effect: Effect {
-    every it: Appearance {
-      if effect.is_of(before, state) and players.has(effect.player) and game.starts <= it.starts {
-        effect.is_reported(it, rulebook, changed)
+    every was: Appearance {
+      every now: Appearance {
+        if effect.is_of(before, state)
+            and players.has(effect.player)
+            and is_same_side(was, now, before, state)
+            and both.bear_on(was.starts, now.starts) {
+          effect.is_reported(was, now, rulebook, changed)
+        }
       }
     }
   }
 
-  lineups = lineups_changed_by_sheet(before, state, rulebook, players, game.starts)
+  lineups = lineups_changed_by_sheet(before, state, rulebook, players, both)
   report_of(in_order(changed), lineups)
 }
 
@@ -127,25 +156,30 @@ fn players_concerned(state: State, game: Match, edited: Match) -> List<Id> {
   Set.of(game.players() + edited.players() + suspended).keys()
 }
 
-// Neither a bar nor a suspension reaches back in time, so this begins at the edited match.
+// Neither a bar nor a suspension reaches back in time, so this begins at the earlier start.
 fn changed_by_sheet(
   before: State,
   after: State,
   rulebook: Rulebook,
   player: Id,
-  edited: WallTime,
+  edited: Starts,
 ) -> List<ChangedVerdict> {
   proved require differ_only_at(before, after, edited)
   claim every effect: Effect {
-    every it: Appearance {
-      if effect.player == player and effect.is_of(before, after) and edited <= it.starts {
-        effect.is_reported(it, rulebook, result)
+    every was: Appearance {
+      every now: Appearance {
+        if effect.player == player
+            and effect.is_of(before, after)
+            and is_same_side(was, now, before, after)
+            and edited.bear_on(was.starts, now.starts) {
+          effect.is_reported(was, now, rulebook, result)
+        }
       }
     }
   }
 
-  through = reach_for(before, after, rulebook, player, edited)
-  changed_verdicts(before, after, rulebook, player, edited, through)
+  spans = reach_for(before, after, rulebook, player, edited)
+  changed_verdicts(before, after, rulebook, player, spans)
 }
 
 // A sheet only bears on later matches. So this also leaves out its own, which planned nobody either
@@ -155,27 +189,27 @@ fn lineups_changed_by_sheet(
   after: State,
   rulebook: Rulebook,
   players: [Id],
-  edited: WallTime,
+  edited: Starts,
 ) -> List<ChangedVerdict> {
   proved require differ_only_at(before, after, edited)
   claim every effect: Effect {
     every side: Appearance {
       if players.has(effect.player)
           and effect.is_of(before, after)
-          and edited < side.starts
+          and edited.early < side.starts
           and effect.is_planned(side, after) {
         effect.is_told(side, rulebook, result)
       }
     }
   }
 
-  clubs = players.flat_map(player => own_clubs(after, player, edited))
-  planned = plans.of_players(after, clubs, players, edited)
+  clubs = players.flat_map(player => own_clubs(after, player, edited.early))
+  planned = plans.of_players(after, clubs, players, edited.early)
   prove every effect: Effect {
     every side: Appearance {
       if players.has(effect.player)
           and effect.is_of(before, after)
-          and edited < side.starts
+          and edited.early < side.starts
           and effect.is_planned(side, after) {
         effect.is_among(planned.get(effect.player) else [], side)
       }
@@ -189,7 +223,7 @@ fn lineups_changed_by_sheet(
       every side: Appearance {
         if players[..done].has(effect.player)
             and effect.is_of(before, after)
-            and edited < side.starts
+            and edited.early < side.starts
             and effect.is_among(planned.get(effect.player) else [], side) {
           effect.is_told(side, rulebook, found)
         }
@@ -215,14 +249,14 @@ fn lineups_within_reach(
   rulebook: Rulebook,
   player: Id,
   sides: [Appearance],
-  edited: WallTime,
+  edited: Starts,
 ) -> List<ChangedVerdict> {
   proved require differ_only_at(before, after, edited)
   claim every effect: Effect {
     every side: Appearance {
       if effect.player == player
           and effect.is_of(before, after)
-          and edited < side.starts
+          and edited.early < side.starts
           and effect.is_among(sides, side) {
         effect.is_told(side, rulebook, result)
       }
@@ -230,14 +264,10 @@ fn lineups_within_reach(
   }
 
   if sides.is_empty() { return [] }
-  through = reach_for(before, after, rulebook, player, edited)
-  changed_lineups(
-    before,
-    after,
-    rulebook,
-    player,
-    sides.filter(it => edited < it.starts <= through),
-  )
+  reach_for(before, after, rulebook, player, edited).flat_map(span => {
+    within = sides.filter(it => span.from < it.starts <= span.through)
+    changed_lineups(before, after, rulebook, player, within)
+  })
 }
 
 // The clubs whose lineups can say more of a player than `not_in_club`, from this time on.
@@ -252,26 +282,36 @@ fn own_clubs(state: State, player: Id, from: WallTime) -> List<Id> {
   registration.clubs().filter(club => registration.has_ties_to(club, from.date))
 }
 
+// The times at which the edit can matter to a player. A mistyped year moves a match a long way, so
+// this leaves out what lies between the reach of its earlier start and its later one.
 fn reach_for(
   before: State,
   after: State,
   rulebook: Rulebook,
   player: Id,
-  edited: WallTime,
-) -> WallTime {
+  edited: Starts,
+) -> List<Span> {
   proved require differ_only_at(before, after, edited)
+  claim is_within(result, edited.early) and is_within(result, edited.late)
   claim every effect: Effect {
     every at: WallTime {
-      if effect.player == player and effect.is_of(before, after) and result < at {
+      if effect.player == player
+          and effect.is_of(before, after)
+          and edited.early < at
+          and not result.any(span => span.from < at <= span.through) {
         are_judged_alike(effect.was, effect.now, rulebook, at)
       }
     }
   }
 
-  through = reach(careers.terms(before, player), careers.terms(after, player), rulebook, edited)
+  (was, now) = (careers.terms(before, player), careers.terms(after, player))
+  first = Span { from: edited.early, through: reach(was, now, rulebook, edited.early) }
+  second = Span { from: edited.late, through: reach(was, now, rulebook, edited.late) }
   prove every effect: Effect {
     every at: WallTime {
-      if effect.player == player and effect.is_of(before, after) and through < at {
+      if effect.player == player
+          and effect.is_of(before, after)
+          and (first.through < at <= second.from or second.through < at) {
         are_judged_alike(effect.was, effect.now, rulebook, at)
       }
     }
@@ -279,7 +319,8 @@ fn reach_for(
     eligibility.only_recent_matches_matter(effect.was, effect.now, rulebook, at)
   }
 
-  through
+  if first.through < second.from { return [first, second] }
+  [Span { from: first.from, through: second.through }]
 }
 
 // The latest time at which an edit to a sheet can matter to a player: when the match is too old to
@@ -312,10 +353,11 @@ fn reach(was: [Term], now: [Term], rulebook: Rulebook, edited: WallTime) -> Wall
 // Makes an edit to one player's own records, which can't change anyone else's verdicts.
 pub fn edit_player(edit state: State, player: Id, make_edit: fn(edit State)) -> Report {
   claim identical(state.rules_by_season, (old state).rules_by_season)
+  claim identical(state.matches, (old state).matches) and identical(state.teams, (old state).teams)
   claim every effect: Effect {
     if effect.player == player and effect.is_of(old state, state) {
       every it: Appearance {
-        effect.is_reported(it, state.rulebook(), result.changed_verdicts)
+        effect.is_reported(it, it, state.rulebook(), result.changed_verdicts)
       }
     }
   }
@@ -338,8 +380,10 @@ pub fn edit_player(edit state: State, player: Id, make_edit: fn(edit State)) -> 
 fn changed_for_player(before: State, after: State, rulebook: Rulebook, player: Id) -> Report {
   claim every effect: Effect {
     every it: Appearance {
-      if effect.player == player and effect.is_of(before, after) {
-        effect.is_reported(it, rulebook, result.changed_verdicts)
+      if effect.player == player
+          and effect.is_of(before, after)
+          and is_same_side(it, it, before, after) {
+        effect.is_reported(it, it, rulebook, result.changed_verdicts)
       }
     }
   }
@@ -355,7 +399,7 @@ fn changed_for_player(before: State, after: State, rulebook: Rulebook, player: I
   }
 
   (from, through) = (wall_time.earliest, wall_time.latest)
-  verdicts = changed_verdicts(before, after, rulebook, player, from, through)
+  verdicts = changed_verdicts(before, after, rulebook, player, [Span { from, through }])
   clubs = own_clubs(before, player, from) + own_clubs(after, player, from)
   sides = plans.of_players(after, clubs, [player], from).get(player) else []
   lineups = changed_lineups(before, after, rulebook, player, sides)
@@ -421,71 +465,73 @@ fn changed_verdicts(
   after: State,
   rulebook: Rulebook,
   player: Id,
-  from: WallTime,
-  through: WallTime,
+  spans: [Span],
 ) -> List<ChangedVerdict> {
   claim every effect: Effect {
-    every it: Appearance {
-      if effect.player == player and effect.is_of(before, after) and from <= it.starts <= through {
-        effect.is_reported(it, rulebook, result)
+    every was: Appearance {
+      every now: Appearance {
+        if effect.player == player
+            and effect.is_of(before, after)
+            and is_same_side(was, now, before, after)
+            and is_within(spans, was.starts)
+            and is_within(spans, now.starts) {
+          effect.is_reported(was, now, rulebook, result)
+        }
       }
     }
   }
 
-  was = violations(before, rulebook, player, from, through)
-  now = violations(after, rulebook, player, from, through)
-  differing_keys(was, now).map(key => {
+  was = violations(before, rulebook, player, spans)
+  now = violations(after, rulebook, player, spans)
+  differing_keys(was, now).map(side => {
     ChangedVerdict {
       player,
-      match_id: key.match_id,
-      team: key.team_id,
-      starts: key.starts,
-      was: was.get(key) else [],
-      now: now.get(key) else [],
+      match_id: side.match_id,
+      team: side.team_id,
+      starts: after.matches.read(side.match_id, game => game.starts)
+        else panic("matches are never removed"),
+      was: was.get(side) else [],
+      now: now.get(side) else [],
     }
   })
 }
 
-type Violations = Map<Appearance, List<Reason>>
+// It has no start, so that an appearance is still the same one after its match has moved.
+data Side { match_id: Text, team_id: Text }
 
-// The player's appearances between these times that they weren't eligible for.
-fn violations(
-  state: State,
-  rulebook: Rulebook,
-  player: Id,
-  from: WallTime,
-  through: WallTime,
-) -> Violations {
+fn side_of(appearance: Appearance) -> Side {
+  Side { match_id: appearance.match_id, team_id: appearance.team_id }
+}
+
+type Violations = Map<Side, List<Reason>>
+
+// The player's appearances in these spans that they weren't eligible for.
+fn violations(state: State, rulebook: Rulebook, player: Id, spans: [Span]) -> Violations {
   claim every whole: Career {
     every it: Appearance {
-      if careers.is_whole_career(whole, state, player) and from <= it.starts <= through {
-        are_reasons_against(result.get(it) else [], it, whole, rulebook)
+      if careers.is_whole_career(whole, state, player)
+          and is_in_calendar(it, state)
+          and is_within(spans, it.starts) {
+        are_reasons_against(result.get(side_of(it)) else [], it, whole, rulebook)
       }
     }
   }
 
-  career = careers.load(state, rulebook, player, from, through)
   var found = Violations()
-  for done, appearance in career.appearances {
-    invariant every it: Appearance {
-      every reason: Reason {
-        (found.get(it) else []).has(reason)
-          == (career.appearances[..done].has(it)
-            and from <= it.starts
-            and applies(reason, career, rulebook, it.team, it.starts))
-      }
+  for span in spans {
+    career = careers.load(state, rulebook, player, span.from, span.through)
+    for appearance in career.appearances {
+      if appearance.starts < span.from { continue }
+      reasons = career.reasons(rulebook, appearance.team, appearance.starts)
+      if not reasons.is_empty() { found[side_of(appearance)] = reasons }
     }
-
-    if appearance.starts < from { continue }
-    reasons = career.reasons(rulebook, appearance.team, appearance.starts)
-    if not reasons.is_empty() { found[appearance] = reasons }
   }
 
   found
 }
 
-fn differing_keys(was: Violations, now: Violations) -> List<Appearance> {
-  claim every key: Appearance { result.has(key) == (was.get(key) != now.get(key)) }
+fn differing_keys(was: Violations, now: Violations) -> List<Side> {
+  claim every key: Side { result.has(key) == (was.get(key) != now.get(key)) }
 
   was.keys().filter(key => was.get(key) != now.get(key))
     + now.keys().filter(key => not was.has(key))
@@ -501,14 +547,16 @@ pub spec fn Effect.is_of(self, before: State, after: State) -> Bool {
 }
 
 // If the appearance's verdict changed, the report has it, with the old reasons and the new.
+// `formerly` is the same appearance at the start that its match had before the edit.
 pub spec fn Effect.is_reported(
   self,
+  formerly: Appearance,
   appearance: Appearance,
   rulebook: Rulebook,
   report: [ChangedVerdict],
 ) -> Bool {
   is_unchanged = every reason: Reason {
-    counts_against(reason, appearance, @was, rulebook)
+    counts_against(reason, formerly, @was, rulebook)
       == counts_against(reason, appearance, @now, rulebook)
   }
 
@@ -517,9 +565,34 @@ pub spec fn Effect.is_reported(
       and it.match_id == appearance.match_id
       and it.team == appearance.team_id
       and it.starts == appearance.starts
-      and are_reasons_against(it.was, appearance, @was, rulebook)
+      and are_reasons_against(it.was, formerly, @was, rulebook)
       and are_reasons_against(it.now, appearance, @now, rulebook)
   }
+}
+
+// They're for the same team in the same match, as it was before the edit and as it is now.
+spec fn is_same_side(was: Appearance, now: Appearance, before: State, after: State) -> Bool {
+  side_of(was) == side_of(now)
+    and is_in_calendar(was, before)
+    and was.team == now.team
+    and is_in_calendar(now, after)
+}
+
+spec fn is_in_calendar(appearance: Appearance, state: State) -> Bool {
+  state.matches.row(appearance.match_id)?.starts == appearance.starts
+    and state.teams.row(appearance.team_id) == appearance.team
+}
+
+spec fn is_within(spans: [Span], at: WallTime) -> Bool {
+  any span in spans { span.from <= at <= span.through }
+}
+
+// These are the old and new start of a match that moved between the two, or that stayed where the
+// edit can reach it.
+spec fn Starts.bear_on(self, was: WallTime, now: WallTime) -> Bool {
+  (was == @early and now == @late)
+    or (was == @late and now == @early)
+    or (was == now and @early <= now)
 }
 
 pub spec fn Effect.is_planned(self, side: Appearance, state: State) -> Bool {
@@ -602,11 +675,13 @@ spec fn has_suspension_in(game: Match, player: Id, state: State) -> Bool {
   }
 }
 
-// The two have the same players, and the same sheets but for those at this time.
-spec fn differ_only_at(before: State, after: State, edited: WallTime) -> Bool {
+// The two have the same players, and the same sheets but for those at these times.
+spec fn differ_only_at(before: State, after: State, edited: Starts) -> Bool {
   identical(before.players, after.players) and every player: Id {
     every it: Appearance {
-      it.starts == edited or is_on_sheet(it, before, player) == is_on_sheet(it, after, player)
+      it.starts == edited.early
+        or it.starts == edited.late
+        or is_on_sheet(it, before, player) == is_on_sheet(it, after, player)
     }
   }
 }

@@ -45,8 +45,32 @@ test "a corrected sheet reports just the verdicts that change, of all that there
     corrected =
       with_status(edit rng, game, pick(edit rng, [model.Status.played, :played, :scheduled]))
     world.matches[index] = corrected
-    report = recheck.set_status(edit state, game.id, match_of(game), match_of(corrected).status)
-    expect_changes(report, before, world)
+    expect_changes(set_sheet(edit state, game, corrected), before, world)
+  }
+}
+
+fn set_sheet(edit state: State, game: model.Match, corrected: model.Match) -> recheck.Report {
+  edited = match_of(corrected)
+  recheck.set_status(edit state, game.id, match_of(game), edited.status, edited.starts)
+}
+
+test "so does a sheet that moves its match, whether or not it lists the same players" (seed: u64) {
+  var rng = random.new(seed)
+  var world = random_world_with_lineups(edit rng), state = stored(world)
+  for _ in 0..10 {
+    index = rng.below(world.matches.size)
+    game = world.matches[index]
+    if not game.is_on() { continue }
+
+    var corrected = model.Match { ..game, status: :played }
+    if rng.below(2) == 0 { corrected = with_status(edit rng, game, :played) }
+    corrected.starts = federations.random_new_start(edit rng, world)
+    var moved = copy world
+    moved.matches[index] = corrected
+    if moved.is_double_booked() { continue }
+
+    expect_changes(set_sheet(edit state, game, corrected), world, moved)
+    world = moved
   }
 }
 

@@ -81,7 +81,7 @@ fn record_sheet(registrar: Staff<Text>, request: Request, id: Id, input: SheetIn
     check_players(state, "home", input.home)
     check_players(state, "away", input.away)
     sheet = Sheet { home: input.home, away: input.away }
-    http.json_of(200, recheck.set_status(edit state, id, game, :played(sheet)))
+    http.json_of(200, recheck.set_status(edit state, id, game, :played(sheet), game.starts))
   })
 }
 
@@ -95,6 +95,6 @@ fn withdraw_sheet(registrar: Staff<Text>, request: Request, id: Id) -> Response 
   database.write(request, registrar, (state, _) => {
     game = error.found(state.matches.get(id))
     if game.status is not :played(_) { fail error.not_found("the match has no sheet") }
-    http.json_of(200, recheck.set_status(edit state, id, game, :scheduled))
+    http.json_of(200, recheck.set_status(edit state, id, game, :scheduled, game.starts))
   })
 }
