@@ -112,7 +112,11 @@ fn set_up_club(name: Str) -> Customer {
 
   for number in 2..=4 { add_player(registrar, "{player}{number}", club) }
   sheet = json.object().put("home", [player, "{player}2"]).put("away", ["{player}3", "{player}4"])
-  _ = save(registrar, "/matches/{club}-played/sheet", sheet.finish())
+  _ = save(
+    registrar,
+    "/matches/{club}-played/sheet",
+    sheet.put("starts", "2027-02-07T14:00").finish(),
+  )
 
   spare = scenes.appoint_coach(registrar, "{name}-spare", club)
   first_session = scenes.appoint_coach(registrar, name, club)

@@ -95,6 +95,12 @@ pub fn record_sheet(registrar: TestClient, id: Str, players: List<Text>) -> Repl
   save(registrar, "/matches/{id}/sheet", sheet)
 }
 
+// Sends such a sheet with the match's real start. It may be refused.
+pub fn send_sheet_at(client: TestClient, id: Str, starts: Str, players: List<Text>) -> Reply {
+  sheet = json.object().put("home", players).put("away", List<Text>()).put("starts", starts)
+  client.put("/matches/{id}/sheet", sheet.finish())
+}
+
 pub fn play(registrar: TestClient, id: Str, team: Str, starts: Str, players: List<Text>) -> Reply {
   schedule(registrar, id, team, starts)
   record_sheet(registrar, id, players)

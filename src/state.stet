@@ -205,11 +205,17 @@ pub State is saved_state.Stored {
     // Any other edit would change later verdicts, and only a sheet's own routes recheck those.
     played_stays = matches.all_changes(before.matches, (_, old_match, new_match) => {
       was = old_match else return true
-      was.status is not :played(_)
-        or (new_match is some(now) and now.is_on() and Match { ..now, status: was.status } == was)
+      if was.status is not :played(_) { return true }
+      now = new_match else return false
+      now == Match { ..was, status: :scheduled }
+        or (now.status is :played(_)
+          and Match { ..now, status: was.status, starts: was.starts } == was)
     })
 
-    kept_played_stays = tx.keeps_rule("only the sheet of a played match can change", played_stays)
+    kept_played_stays = tx.keeps_rule(
+      "a played match only changes its sheet, and the start that it gives",
+      played_stays,
+    )
     proved require kept_played_stays
 
     only_renamed = teams.all_changes(before.teams, (id, old_team, new_team) => {

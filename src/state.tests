@@ -67,13 +67,15 @@ test "a coach changes only their own club's lineups" {
   expect is_saved == (user == "registrar" or user == "ann")
 }
 
-test "a played match's sheet can be corrected or withdrawn, and nothing else about it can change" {
+test "a played match's sheet and start can be corrected, or its sheet withdrawn, and no more" {
   (edited, may) = each(
     (played_by([]), true),
     (match_that_is(:scheduled), true),
     (match_that_is(:postponed), false),
     (match_that_is(:canceled), false),
-    (Match { ..played_by(["liv"]), starts: wall_time.latest }, false),
+    (Match { ..played_by(["liv"]), starts: wall_time.latest }, true),
+    (Match { ..match_that_is(:scheduled), starts: wall_time.latest }, false),
+    (Match { ..played_by(["liv"]), starts: wall_time.latest, away: "gog-3" }, false),
     (Match { ..played_by(["liv"]), home: "gog-3" }, false),
     (Match { ..match_that_is(:scheduled), away: "gog-3" }, false),
   )

@@ -73,12 +73,7 @@ fn save_match(registrar: Staff<Text>, request: Request, id: Id, input: MatchInpu
       fail error.conflict("the match's sheet has to be withdrawn first", code: "already_played")
     }
 
-    check_team(state, "home", game.home, game)
-    check_team(state, "away", game.away, game)
-    if state.matches.has_conflict(id, game) {
-      fail error.conflict("one of the teams has another match at that time", code: "double_booked")
-    }
-
+    check_fits_calendar(state, id, game)
     drop_lineups_of_replaced_teams(edit state, id, game)
     state.matches.put(id, game)
     http.json_of(200, view(id, game))
@@ -91,6 +86,15 @@ fn drop_lineups_of_replaced_teams(edit state: State, id: Str, game: Match) {
   stored = state.matches.get(id) else return
   for team in [stored.home, stored.away, game.home, game.away] {
     if stored.has_team(team) != game.has_team(team) { state.lineups.remove((id, team)) }
+  }
+}
+
+// Fails unless both teams can have this match at its start.
+pub fn check_fits_calendar(state: State, id: Str, game: Match) {
+  check_team(state, "home", game.home, game)
+  check_team(state, "away", game.away, game)
+  if state.matches.has_conflict(id, game) {
+    fail error.conflict("one of the teams has another match at that time", code: "double_booked")
   }
 }
 

@@ -9,6 +9,7 @@ import /src/eligibility { Reason }
 import /src/fixture { Match, Players, Sheet }
 import /src/names { Id }
 import /src/recheck
+import /src/routes/matches
 import /src/state { State, database }
 import /src/wall_time { WallTime }
 
@@ -63,7 +64,8 @@ fn side_view(
   })
 }
 
-data SheetInput is Json { home: Players, away: Players }
+// `starts` is when the match really began, for one that the clubs moved.
+data SheetInput is Json { home: Players, away: Players, starts: WallTime? = none }
 
 // A sheet says what happened, so it may list a player who wasn't eligible.
 fn record_sheet(registrar: Staff<Text>, request: Request, id: Id, input: SheetInput) -> Response {
@@ -74,14 +76,20 @@ fn record_sheet(registrar: Staff<Text>, request: Request, id: Id, input: SheetIn
       fail error.conflict("the match has to be scheduled again first", code: "match_is_off")
     }
 
-    if game.starts > wall_time.in_denmark(tx.now) {
+    starts = input.starts else game.starts
+    if starts > wall_time.in_denmark(tx.now) {
       fail error.conflict("the match hasn't started yet", code: "not_started")
+    }
+
+    // A match that stays where it is can have its sheet even if its season's rules are gone.
+    if starts != game.starts {
+      matches.check_fits_calendar(state, id, Match { ..game, starts })
     }
 
     check_players(state, "home", input.home)
     check_players(state, "away", input.away)
     sheet = Sheet { home: input.home, away: input.away }
-    http.json_of(200, recheck.set_status(edit state, id, game, :played(sheet), game.starts))
+    http.json_of(200, recheck.set_status(edit state, id, game, :played(sheet), starts))
   })
 }
 
