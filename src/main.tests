@@ -48,6 +48,43 @@ test "when a postponement races with a sheet, the match serves only if the sheet
   })
 }
 
+test "of two sheets that move a team's matches to one start at once, one is refused whole" {
+  with_server(() => {
+    registrar = set_up_federation()
+    for i in 0..2 {
+      schedule(registrar, "m{i}", "gog-1", "2027-02-0{i + 1}T14:00")
+    }
+
+    statuses = simulate(only: [], () => tasks.map_index(2, i => {
+      scenes.send_sheet_at(registrar, "m{i}", "2027-02-06T14:00", []).status()
+    }))
+
+    expect statuses.sorted() == [200, 409]
+    for i, status in statuses {
+      game = registrar.get("/matches/m{i}")
+      expect "{game.text_at("status")} {game.text_at("starts")}"
+        == if status == 200 {
+          "played 2027-02-06T14:00"
+        } else {
+          "scheduled 2027-02-0{i + 1}T14:00"
+        }
+    }
+  })
+}
+
+test "whatever fails, a sheet and its start are saved together or not at all" {
+  with_server(() => {
+    registrar = set_up_federation()
+    schedule(registrar, "m1", "gog-1", "2027-02-06T14:00")
+    reply = simulate(() => scenes.send_sheet_at(registrar, "m1", "2027-02-07T14:00", []))
+
+    game = registrar.get("/matches/m1")
+    is_played = game.text_at("status") == "played"
+    expect is_played or reply.end is not :status(200)
+    expect game.text_at("starts") == if is_played { "2027-02-07T14:00" } else { "2027-02-06T14:00" }
+  })
+}
+
 fn take_ida_off(registrar: TestClient) -> Reply {
   registrar.with_header("idempotency-key", "k").put("/matches/m1/sheet", `{"home":[],"away":[]}`)
 }

@@ -1,6 +1,8 @@
 import tasks
 import server/scenarios { Reply }
-import ./scenes { add_player, play, record_sheet, save, set_up_federation, suspend, with_server }
+import ./scenes {
+  add_player, play, record_sheet, save, send_sheet_at, set_up_federation, suspend, with_server,
+}
 import ./weekend { both, with_weekend }
 
 with scenarios
@@ -50,6 +52,54 @@ test "a sheet that a suspended player isn't on still decides when she was back" 
   })
 }
 
+test "a sheet that moves its match rechecks the matches after both starts, however far apart" {
+  with_server(() => {
+    registrar = set_up_federation()
+    add_player(registrar, "ida", "gog")
+    _ = play(registrar, "a1", "gog-1", "2026-09-05T14:00", ["ida"])
+    _ = play(registrar, "moved", "gog-1", "2026-09-12T14:00", ["ida"])
+    _ = play(registrar, "b1", "gog-2", "2026-09-19T14:00", ["ida"])
+    _ = play(registrar, "a2", "gog-1", "2027-01-09T14:00", ["ida"])
+    _ = play(registrar, "b2", "gog-2", "2027-01-23T14:00", ["ida"])
+
+    expect changes(send_sheet_at(registrar, "moved", "2027-01-16T14:00", ["ida"]))
+      == ["ida in b1: played_for_stronger_team -> ", "ida in b2:  -> played_for_stronger_team"]
+    expect changes(send_sheet_at(registrar, "moved", "2026-09-12T14:00", ["ida"]))
+      == ["ida in b1:  -> played_for_stronger_team", "ida in b2: played_for_stronger_team -> "]
+  })
+}
+
+test "a suspension that a moved match serves lasts until its new start" {
+  with_server(() => {
+    registrar = set_up_federation()
+    add_player(registrar, "ida", "gog")
+    _ = suspend(registrar, "ida", "gog-1", "2026-09-01T00:00", 1)
+    _ = play(registrar, "moved", "gog-1", "2026-09-05T14:00", [])
+    _ = play(registrar, "b1", "gog-2", "2026-11-07T14:00", ["ida"])
+    _ = play(registrar, "b2", "gog-2", "2027-01-23T14:00", ["ida"])
+
+    expect changes(send_sheet_at(registrar, "moved", "2027-01-16T14:00", []))
+      == ["ida in b1:  -> suspended"]
+
+    // Now it was played before the suspension began.
+    expect changes(send_sheet_at(registrar, "moved", "2026-08-29T14:00", []))
+      == ["ida in b2:  -> suspended"]
+  })
+}
+
+test "a player whom a moving sheet puts on the other side is reported for both teams" {
+  with_server(() => {
+    registrar = set_up_federation()
+    scenes.add_club(registrar, "kif")
+    add_player(registrar, "ida", "kif")
+    _ = play(registrar, "m1", "gog-1", "2027-01-09T14:00", ["ida"])
+    swapped = `{"home":[],"away":["ida"],"starts":"2027-01-10T14:00"}`
+    reply = save(registrar, "/matches/m1/sheet", swapped)
+    expect changes(reply) == ["ida in m1:  -> not_in_club", "ida in m1: not_in_club -> "]
+    expect reply.text_at("changed_verdicts.0.team") == "ajax-1"
+  })
+}
+
 test "a backdated transfer, loan, suspension or birth date rechecks the player's appearances" {
   with_server(() => {
     registrar = set_up_federation()
@@ -95,6 +145,17 @@ test "the registrar is told when Saturday's sheet spoils Sunday's lineup, or men
     expect gog.registrar.delete("/matches/a1/sheet").body == `{"changed_verdicts":[]}`
     expect gog.warnings("b1", "gog-2") == ["ida may_be_barred a1"]
     expect gog.warnings("a1", "gog-1") == ["ida would_bar b1"]
+  })
+}
+
+test "and when a sheet moves Saturday's match past Sunday's, or back" {
+  with_weekend(gog => {
+    (after, before) = (each("2026-10-11T14:00", "2026-12-12T14:00"), "2026-10-11T13:59")
+    expect send_sheet_at(gog.registrar, "a1", after, both).body == `{"changed_verdicts":[]}`
+    expect lineup_changes(send_sheet_at(gog.registrar, "a1", before, both))
+      == ["ida in b1:  -> played_for_stronger_team"]
+    expect lineup_changes(send_sheet_at(gog.registrar, "a1", after, both))
+      == ["ida in b1: played_for_stronger_team -> "]
   })
 }
 

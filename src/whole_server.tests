@@ -8,6 +8,7 @@ import ./model { World, day }
 import ./recheck { Report }
 import ./scenes { save, with_server }
 import ./verdicts { Return }
+import ./wall_time { WallTime }
 import ./warnings { Warning }
 
 with scenarios
@@ -36,9 +37,11 @@ test "a correction is refused or rechecked just as the model says" (seed: u64) {
     var rng = random.new(seed)
     var world = random_world(edit rng)
     registrar = enter(world)
-    for _ in 0..30 {
+    for _ in 0..40 {
       var edited = copy world
-      (reply, is_valid) = if rng.below(3) == 0 {
+      (reply, is_valid) = if rng.below(4) == 0 {
+        move_by_sheet(edit rng, registrar, edit edited, rng.below(world.matches.size))
+      } else if rng.below(3) == 0 {
         correct_match(edit rng, registrar, edit edited, rng.below(world.matches.size))
       } else {
         correct_player(
@@ -99,13 +102,28 @@ fn enter(world: World) -> TestClient {
   }
 
   for player in world.players { enter_player(registrar, player) }
-  for game in world.matches {
+  for number, game in world.matches {
     enter_lineups(registrar, world, game)
     expect put_match(registrar, game).status() == 200
-    if game.status is :played { expect put_sheet(registrar, game).status() == 200 }
+    if game.status is not :played { continue }
+    if number % 2 == 0 {
+      expect put_sheet(registrar, game).status() == 200
+    } else {
+      enter_by_detour(registrar, game, is_corrected: number % 4 == 1)
+    }
   }
 
   registrar
+}
+
+// Only a sheet brings the match to its real start. The model knows nothing of that, so the server
+// agrees with it only if it's as if the match had been scheduled there all along.
+fn enter_by_detour(registrar: TestClient, game: model.Match, is_corrected: Bool) {
+  // It's often in the other season, and at a minute at which no other match starts.
+  elsewhere = model.Match { ..game, starts: (game.starts + 18 * day) % (36 * day) + 7 }
+  expect put_match(registrar, elsewhere).status() == 200
+  if is_corrected { expect put_sheet(registrar, elsewhere).status() == 200 }
+  expect put_sheet(registrar, game, time_of(game.starts)).status() == 200
 }
 
 // Only a scheduled match takes a lineup.
@@ -168,8 +186,9 @@ fn put_match(registrar: TestClient, game: model.Match) -> Reply {
   )
 }
 
-fn put_sheet(registrar: TestClient, game: model.Match) -> Reply {
-  body = json.object().put("home", game.sides[0].players).put("away", game.sides[1].players)
+fn put_sheet(registrar: TestClient, game: model.Match, starts: WallTime? = none) -> Reply {
+  var body = json.object().put("home", game.sides[0].players).put("away", game.sides[1].players)
+  if starts is some(at) { body = body.put("starts", at) }
   registrar.put("/matches/{game.id}/sheet", body.finish())
 }
 
@@ -195,6 +214,21 @@ fn correct_match(
   edited.starts = pick(edit rng, [game.starts, pick(edit rng, world.matches).starts])
   world.matches[index] = edited
   (put_match(registrar, edited), game.status is not :played and not world.is_double_booked())
+}
+
+fn move_by_sheet(
+  edit rng: Rng,
+  registrar: TestClient,
+  edit world: World,
+  index: Int,
+) -> (Reply, Bool) {
+  game = copy world.matches[index]
+  var edited = federations.with_status(edit rng, game, :played)
+  if game.status is :played and rng.below(2) == 0 { edited = game }
+  edited.starts = federations.random_new_start(edit rng, world)
+  world.matches[index] = edited
+  reply = put_sheet(registrar, edited, time_of(edited.starts))
+  (reply, game.is_on() and not world.is_double_booked())
 }
 
 type Record = person | license | loan | ban
