@@ -48,6 +48,7 @@ fn in_order(changed: [ChangedVerdict]) -> List<ChangedVerdict> {
 // The edited match's old start and its new one, in order. They're the same unless it was moved.
 data Starts { early: WallTime, late: WallTime } where early <= late
 
+// It includes both of its ends.
 data Span { from: WallTime, through: WallTime }
 
 // Records, corrects or withdraws a match's sheet, and gives the match this start.
@@ -265,7 +266,7 @@ fn lineups_within_reach(
 
   if sides.is_empty() { return [] }
   reach_for(before, after, rulebook, player, edited).flat_map(span => {
-    within = sides.filter(it => span.from < it.starts <= span.through)
+    within = sides.filter(it => edited.early < it.starts and span.from <= it.starts <= span.through)
     changed_lineups(before, after, rulebook, player, within)
   })
 }
@@ -282,8 +283,6 @@ fn own_clubs(state: State, player: Id, from: WallTime) -> List<Id> {
   registration.clubs().filter(club => registration.has_ties_to(club, from.date))
 }
 
-// The times at which the edit can matter to a player. A mistyped year moves a match a long way, so
-// this leaves out what lies between the reach of its earlier start and its later one.
 fn reach_for(
   before: State,
   after: State,
@@ -297,21 +296,20 @@ fn reach_for(
     every at: WallTime {
       if effect.player == player
           and effect.is_of(before, after)
-          and edited.early < at
-          and not result.any(span => span.from < at <= span.through) {
+          and edited.early <= at
+          and not is_within(result, at) {
         are_judged_alike(effect.was, effect.now, rulebook, at)
       }
     }
   }
 
-  (was, now) = (careers.terms(before, player), careers.terms(after, player))
-  first = Span { from: edited.early, through: reach(was, now, rulebook, edited.early) }
-  second = Span { from: edited.late, through: reach(was, now, rulebook, edited.late) }
+  spans = reach(careers.terms(before, player), careers.terms(after, player), rulebook, edited)
   prove every effect: Effect {
     every at: WallTime {
       if effect.player == player
           and effect.is_of(before, after)
-          and (first.through < at <= second.from or second.through < at) {
+          and edited.early <= at
+          and not is_within(spans, at) {
         are_judged_alike(effect.was, effect.now, rulebook, at)
       }
     }
@@ -319,35 +317,61 @@ fn reach_for(
     eligibility.only_recent_matches_matter(effect.was, effect.now, rulebook, at)
   }
 
-  if first.through < second.from { return [first, second] }
-  [Span { from: first.from, through: second.through }]
+  spans
 }
 
-// The latest time at which an edit to a sheet can matter to a player: when the match is too old to
-// count toward a bar, and every suspension that it affects is over, both before and after.
-fn reach(was: [Term], now: [Term], rulebook: Rulebook, edited: WallTime) -> WallTime {
-  claim edited <= result
+// The times at which an edit to a sheet can matter to a player: while the match counts toward a
+// bar, at either start, and during each suspension that it affects. A mistyped year moves a match a
+// long way, so this leaves out the times in between.
+fn reach(was: [Term], now: [Term], rulebook: Rulebook, edited: Starts) -> List<Span> {
+  claim is_within(result, edited.early) and is_within(result, edited.late)
   claim every at: WallTime {
-    if result < at {
-      edited.date.day_number() + rulebook.longest_window() <= at.date.day_number()
+    if edited.early <= at and not is_within(result, at) {
+      is_out_of_window(edited.early, at, rulebook)
+        and is_out_of_window(edited.late, at, rulebook)
         and is_suspended(was, at) == is_suspended(now, at)
     }
   }
 
-  date = edited.date.plus_days(rulebook.longest_window()) else return wall_time.latest
-  var through = WallTime { ..edited, date }
-  for done, term in was + now {
-    invariant every it in (was + now)[..done] {
-      (was.has(it) and now.has(it)) or it.is_over_by(through)
-    }
+  affected = was.filter(term => not now.has(term)) + now.filter(term => not was.has(term))
+  suspended = affected.map(term => Span {
+    from: max(term.suspension.starts, edited.early),
+    through: term.last_match() else wall_time.latest,
+  })
 
-    if was.has(term) and now.has(term) { continue }
-    through = max(through, term.last_match() else return wall_time.latest)
+  merged([window_from(edited.early, rulebook), window_from(edited.late, rulebook)] + suspended)
+}
+
+// It lasts until a match with this start is too old to count toward any bar.
+fn window_from(starts: WallTime, rulebook: Rulebook) -> Span {
+  claim result.from == starts and starts <= result.through
+  claim every at: WallTime {
+    if result.through < at { is_out_of_window(starts, at, rulebook) }
   }
 
-  prove every it in was { now.has(it) or it.is_over_by(through) }
-  prove every it in now { was.has(it) or it.is_over_by(through) }
-  through
+  date = starts.date.plus_days(rulebook.longest_window())
+  Span {
+    from: starts,
+    through: date.map(it => WallTime { ..starts, date: it }) else wall_time.latest,
+  }
+}
+
+// Joins the spans that overlap, so that nothing is reported twice.
+fn merged(spans: [Span]) -> List<Span> {
+  claim every at: WallTime {
+    if is_within(spans, at) { is_within(result, at) }
+  }
+
+  var found = List<Span>()
+  for span in spans.sorted_by(it => it.from) {
+    if found.last() is some(last) and span.from <= last.through {
+      found[found.size - 1].through = max(last.through, span.through)
+    } else {
+      found.push(span)
+    }
+  }
+
+  found
 }
 
 // Makes an edit to one player's own records, which can't change anyone else's verdicts.
@@ -585,6 +609,11 @@ spec fn is_in_calendar(appearance: Appearance, state: State) -> Bool {
 
 spec fn is_within(spans: [Span], at: WallTime) -> Bool {
   any span in spans { span.from <= at <= span.through }
+}
+
+// A match with this start counts toward no bar at that time.
+spec fn is_out_of_window(starts: WallTime, at: WallTime, rulebook: Rulebook) -> Bool {
+  at <= starts or starts.date.day_number() + rulebook.longest_window() <= at.date.day_number()
 }
 
 // These are the old and new start of a match that moved between the two, or that stayed where the

@@ -124,6 +124,18 @@ def check(api):
     assert api.timed("PUT", "/matches/m1-0/sheet", swapped)["changed_verdicts"] == []
     changed = api.timed("PUT", "/matches/m1-1/sheet", swapped)["changed_verdicts"]
     assert [it["match"] for it in changed] == ["m2-1"] * 2 * SIDE + ["m2-2"] * 2 * SIDE
+
+    # One of them is moved by twenty years, and back. There it serves a suspension for each of the
+    # first teams' players.
+    for club in ("gog", "ajax"):
+        for player in side(club):
+            api.call("PUT", f"/players/{player}/suspensions/red-card",
+                     {"team": f"{club}-1", "starts": throw_off(9 * ROUNDS - 3), "matches": 1})
+    away = api.timed("PUT", "/matches/m1-1/sheet", dict(swapped, starts=throw_off(9 * ROUNDS - 1)))
+    assert away["changed_verdicts"] == [dict(it, was=it["now"], now=it["was"]) for it in changed]
+    assert len(away["changed_lineups"]) == SIDE
+    back = api.timed("PUT", "/matches/m1-1/sheet", dict(swapped, starts=throw_off(10)))
+    assert back["changed_verdicts"] == changed
     assert api.timed("DELETE", "/matches/m1-2/sheet")["changed_verdicts"] == []
 
     # The longest suspension goes back and forth between two teams, and she plays for one of them.
@@ -187,6 +199,12 @@ def plan_season(api, club, size, squads, within_days):
                           {"home": players[:size], "away": []})
     weaker, weeks_barred = TEAMS // squads - 1, min((within_days - 1) // 7, WEEKS - 1) - 1
     assert len(sheet.get("changed_lineups", [])) == size * weaker * weeks_barred
+
+    # The second match is moved to after the season, which lifts those bars, and back.
+    for day in (7 * WEEKS, 7):
+        moved = api.timed("PUT", f"/matches/{club}-0-1/sheet",
+                          {"home": players[:size], "away": [], "starts": throw_off(day)})
+        assert len(moved.get("changed_lineups", [])) == size * weaker * weeks_barred
     ban = api.timed("PUT", f"/players/{players[0]}/suspensions/red-card",
                     {"team": f"{club}-0", "starts": throw_off(8), "matches": 1})
     assert len(ban["changed_lineups"]) == (weaker + 1) * (WEEKS - 2)
