@@ -265,10 +265,25 @@ fn lineups_within_reach(
   }
 
   if sides.is_empty() { return [] }
-  reach_for(before, after, rulebook, player, edited).flat_map(span => {
-    within = sides.filter(it => edited.early < it.starts and span.from <= it.starts <= span.through)
-    changed_lineups(before, after, rulebook, player, within)
-  })
+  later = sides.filter(it => edited.early < it.starts)
+  spans = reach_for(before, after, rulebook, player, edited)
+  var found = List<ChangedVerdict>()
+  for done, span in spans {
+    invariant every effect: Effect {
+      every side in later {
+        if effect.player == player
+            and effect.is_of(before, after)
+            and is_within(spans[..done], side.starts) {
+          effect.is_told(side, rulebook, found)
+        }
+      }
+    }
+
+    within = later.filter(it => span.from <= it.starts <= span.through)
+    found += changed_lineups(before, after, rulebook, player, within)
+  }
+
+  found
 }
 
 // The clubs whose lineups can say more of a player than `not_in_club`, from this time on.
@@ -362,8 +377,17 @@ fn merged(spans: [Span]) -> List<Span> {
     if is_within(spans, at) { is_within(result, at) }
   }
 
+  sorted = spans.sorted_by(it => it.from)
   var found = List<Span>()
-  for span in spans.sorted_by(it => it.from) {
+  for done, span in sorted {
+    invariant every it in sorted[..done] {
+      any wider in found { wider.from <= it.from and it.through <= wider.through }
+    }
+
+    invariant every it in sorted[done..] {
+      if found.last() is some(last) { last.from <= it.from }
+    }
+
     if found.last() is some(last) and span.from <= last.through {
       found[found.size - 1].through = max(last.through, span.through)
     } else {
@@ -507,7 +531,7 @@ fn changed_verdicts(
 
   was = violations(before, rulebook, player, spans)
   now = violations(after, rulebook, player, spans)
-  differing_keys(was, now).map(side => {
+  changed = differing_keys(was, now).map(side => {
     ChangedVerdict {
       player,
       match_id: side.match_id,
@@ -518,6 +542,22 @@ fn changed_verdicts(
       now: now.get(side) else [],
     }
   })
+
+  prove every appearance: Appearance {
+    side = side_of(appearance)
+    if is_in_calendar(appearance, after) and was.get(side) != now.get(side) {
+      any it in changed {
+        it.player == player
+          and it.match_id == appearance.match_id
+          and it.team == appearance.team_id
+          and it.starts == appearance.starts
+          and it.was == (was.get(side) else [])
+          and it.now == (now.get(side) else [])
+      }
+    }
+  }
+
+  changed
 }
 
 // It has no start, so that an appearance is still the same one after its match has moved.
@@ -542,16 +582,79 @@ fn violations(state: State, rulebook: Rulebook, player: Id, spans: [Span]) -> Vi
   }
 
   var found = Violations()
-  for span in spans {
-    career = careers.load(state, rulebook, player, span.from, span.through)
-    for appearance in career.appearances {
-      if appearance.starts < span.from { continue }
-      reasons = career.reasons(rulebook, appearance.team, appearance.starts)
-      if not reasons.is_empty() { found[side_of(appearance)] = reasons }
+  for done, span in spans {
+    invariant every whole: Career {
+      every it: Appearance {
+        if careers.is_whole_career(whole, state, player) and is_in_calendar(it, state) {
+          every reason: Reason {
+            (found.get(side_of(it)) else []).has(reason)
+              == (is_within(spans[..done], it.starts)
+                and counts_against(reason, it, whole, rulebook))
+          }
+        }
+      }
     }
+
+    career = careers.load(state, rulebook, player, span.from, span.through)
+    prove every whole: Career {
+      every it: Appearance {
+        if careers.is_whole_career(whole, state, player) and is_in_calendar(it, state) {
+          is_only_one(it, career, span.from)
+        }
+      }
+    }
+
+    prove every whole: Career {
+      every it: Appearance {
+        every reason: Reason {
+          if careers.is_whole_career(whole, state, player) {
+            (span.from <= it.starts and counts_against(reason, it, career, rulebook))
+              == (span.from <= it.starts <= span.through
+                and counts_against(reason, it, whole, rulebook))
+          }
+        }
+      }
+    }
+
+    prove every at: WallTime {
+      is_within(spans[..done + 1], at)
+        == (is_within(spans[..done], at) or span.from <= at <= span.through)
+    }
+
+    add_violations(edit found, career, rulebook, span.from)
   }
 
   found
+}
+
+fn add_violations(edit found: Violations, career: Career, rulebook: Rulebook, from: WallTime) {
+  claim every it: Appearance {
+    if is_only_one(it, career, from) {
+      if from <= it.starts and any reason: Reason { counts_against(reason, it, career, rulebook) } {
+        are_reasons_against(found.get(side_of(it)) else [], it, career, rulebook)
+      } else {
+        found.get(side_of(it)) == (old found).get(side_of(it))
+      }
+    }
+  }
+
+  for done, appearance in career.appearances {
+    invariant every it: Appearance {
+      if is_only_one(it, career, from) {
+        if from <= it.starts
+            and career.appearances[..done].has(it)
+            and not eligibility.is_free(career, rulebook, it.team, it.starts) {
+          are_reasons_against(found.get(side_of(it)) else [], it, career, rulebook)
+        } else {
+          found.get(side_of(it)) == (old found).get(side_of(it))
+        }
+      }
+    }
+
+    if appearance.starts < from { continue }
+    reasons = career.reasons(rulebook, appearance.team, appearance.starts)
+    if not reasons.is_empty() { found[side_of(appearance)] = reasons }
+  }
 }
 
 fn differing_keys(was: Violations, now: Violations) -> List<Side> {
@@ -605,6 +708,13 @@ spec fn is_same_side(was: Appearance, now: Appearance, before: State, after: Sta
 spec fn is_in_calendar(appearance: Appearance, state: State) -> Bool {
   state.matches.row(appearance.match_id)?.starts == appearance.starts
     and state.teams.row(appearance.team_id) == appearance.team
+}
+
+// From this time on, the career has no other appearance for that team in that match.
+spec fn is_only_one(appearance: Appearance, career: Career, from: WallTime) -> Bool {
+  every it in career.appearances {
+    if from <= it.starts and side_of(it) == side_of(appearance) { it == appearance }
+  }
 }
 
 spec fn is_within(spans: [Span], at: WallTime) -> Bool {
