@@ -103,8 +103,6 @@ pub fn set_status(
   players = players_concerned(state, game, edited)
   both = Starts { early: min(game.starts, starts), late: max(game.starts, starts) }
 
-  prove differ_only_at(before, state, both)
-
   // Everyone else has the same sheets as before, and so the same verdicts.
   prove every player: Id {
     every it: Appearance {
@@ -543,6 +541,7 @@ fn changed_verdicts(
     }
   })
 
+  // Each side whose reasons differ has an entry, at the start that its match has now.
   prove every appearance: Appearance {
     side = side_of(appearance)
     if is_in_calendar(appearance, after) and was.get(side) != now.get(side) {
@@ -596,6 +595,8 @@ fn violations(state: State, rulebook: Rulebook, player: Id, spans: [Span]) -> Vi
     }
 
     career = careers.load(state, rulebook, player, span.from, span.through)
+
+    // A match has one start, so no appearance takes another's key.
     prove every whole: Career {
       every it: Appearance {
         if careers.is_whole_career(whole, state, player) and is_in_calendar(it, state) {
@@ -604,6 +605,7 @@ fn violations(state: State, rulebook: Rulebook, player: Id, spans: [Span]) -> Vi
       }
     }
 
+    // Within the span, what was loaded is judged as the whole career is.
     prove every whole: Career {
       every it: Appearance {
         every reason: Reason {
@@ -627,6 +629,7 @@ fn violations(state: State, rulebook: Rulebook, player: Id, spans: [Span]) -> Vi
   found
 }
 
+// Leaves out the appearances before `from`, which were only loaded to count toward bars.
 fn add_violations(edit found: Violations, career: Career, rulebook: Rulebook, from: WallTime) {
   claim every it: Appearance {
     if is_only_one(it, career, from) {
@@ -701,8 +704,8 @@ pub spec fn Effect.is_reported(
 spec fn is_same_side(was: Appearance, now: Appearance, before: State, after: State) -> Bool {
   side_of(was) == side_of(now)
     and is_in_calendar(was, before)
-    and was.team == now.team
     and is_in_calendar(now, after)
+    and was.team == now.team
 }
 
 spec fn is_in_calendar(appearance: Appearance, state: State) -> Bool {
