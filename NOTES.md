@@ -1,7 +1,7 @@
 # Notes
 
 ## Open questions
-- A correction gives a new start, and also puts an ineligible player on the other side, with the same reasons. Should she have no entry, as "none for a player whose reasons in it are the same" could mean? She gets one for each team, as she does without a new start, since it's now the other team that fielded her.
+None.
 
 ## What must always hold
 1. A postponed match never counts toward a suspension. A suspension is served only in matches that were played without the player, by the team that it was with at that time, and that they could have been picked for. No match counts twice.
@@ -36,7 +36,7 @@
 - Eligibility rests only on matches that have a sheet. One whose sheet is overdue can only cause warnings, through its lineups. The expected return supposes that every scheduled match, including one whose sheet is overdue, is played without the player. It's left out if the records and the calendar give no date.
 - A sheet may list a player who wasn't eligible. It's refused before the match starts, and for a match that's postponed or canceled.
 - A sheet's `starts` becomes the match's start, earlier or later, when it's recorded or corrected. A new start is checked in place of the old: `not_started`, then `no_rules`, then `double_booked`. Those come after `match_is_off`, and before the 400 for an unknown player. A `starts` that's null, or the one that the match has, is like none, so that sheet needs no rules.
-- In `changed_verdicts`, an entry for a match that the sheet moved has the new start, even for a player who was taken off. `was` is judged at the old start and `now` at the new, and there's no entry if they're the same.
+- In `changed_verdicts`, an entry for a match that the sheet moved has the new start, even for a player who was taken off. `was` is judged at the old start and `now` at the new, and there's no entry if they're the same. An ineligible player whom the sheet puts on the other side gets an entry for each team, even with the same reasons.
 - Apart from its sheet and the start that it gives, a played match can't be edited until the sheet is withdrawn. That makes it scheduled again, at the start that it then has. A team can't have two matches with the same start, unless one is postponed or canceled.
 - A team that has matches can only be renamed. Clubs, teams, players and matches are never deleted.
 - Lineups and squads are only for scheduled matches. A lineup is saved even if it has ineligible players. It holds up to 50 players, as does each side of a sheet. It's deleted if its team is taken out of the match.
