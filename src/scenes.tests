@@ -1,6 +1,7 @@
 // Helpers for the tests that run the real server on a simulated network, disk and clock. The clock
 // starts on Monday 2027-03-01, just after 10:00 in Denmark.
 import json
+import time
 import server/scenarios { Reply, TestClient, anonymous, as_user }
 import ./main
 import ./samples
@@ -9,6 +10,11 @@ import ./suspension { Continuation }
 pub fn with_server(scene: fn()) {
   settings = ["REGISTRAR_NAME=registrar", "REGISTRAR_PASSWORD=registrar password"]
   scenarios.run(main.main, settings: settings, scene)
+}
+
+pub fn set_clock(to: Str) {
+  moment = time.parse(to) else panic("that isn't a time")
+  scenarios.move_clock(moment - Moment.from_ms(scenarios.checkpoint().at))
 }
 
 pub fn sign_up(name: Str) -> TestClient {
@@ -25,6 +31,13 @@ pub fn save(client: TestClient, path: Str, body: Str) -> Reply {
   reply = client.put(path, body)
   expect reply.status() == 200
   reply
+}
+
+// Adds `"replace": true` to the body of a match or a suspension.
+pub fn replacing(body: Str) -> Text { body.trim_suffix("\}") + `,"replace":true}` }
+
+pub fn expect_refusal(reply: Reply, code: Str) {
+  expect reply.status() == 409 and reply.text_at("error") == code
 }
 
 pub fn team_json(club: Str, age_group: Str, rank: Int, category: Str = "women") -> Text {
@@ -60,13 +73,18 @@ pub fn rules_json_without(age_group: Str) -> Text {
   json.encode(rules)
 }
 
-pub fn player_json(id: Str, club: Str, born: Str = "2000-05-05") -> Text {
+pub fn player_json(
+  id: Str,
+  club: Str,
+  born: Str = "2000-05-05",
+  licensed: Str = "2026-07-01",
+) -> Text {
   json.object()
     .put("id", id)
     .put("name", "{id} Hansen")
     .put("born", born)
     .put("gender", "female")
-    .object("license", json.object().put("club", club).put("from", "2026-07-01"))
+    .object("license", json.object().put("club", club).put("from", licensed))
     .finish()
 }
 

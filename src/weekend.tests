@@ -1,6 +1,9 @@
-// A club's weekend, for the tests of warnings, overviews and changed lineups.
+// A club's weekend, for the tests of warnings, overviews, changed lineups and the registrar's
+// slips.
 import json { Json }
 import server/scenarios { Reply, TestClient }
+import ./rulebook { AgeLimits }
+import ./samples
 import ./scenes { add_player, match_json, save, team_json }
 import ./warnings { Warning }
 
@@ -25,6 +28,30 @@ pub fn with_weekend(scene: fn(Weekend)) {
     weekend.plan("a1", "gog-1", "2026-10-10T14:00", both)
     weekend.plan("b1", "gog-2", "2026-10-11T14:00", both)
     scene(weekend)
+  })
+}
+
+// It's noon on Thursday 2027-01-07, and the calendar is empty. gog and fif also have a u17 team.
+// Ida and Eva were born in 2000 and Mia in 2011, and all have been with gog since the season of
+// 2025.
+pub fn in_january(scene: fn(Weekend)) {
+  scenes.with_server(() => {
+    scenes.set_clock("2027-01-07T11:00:00Z")
+    registrar = scenes.log_in("registrar")
+    var rules = samples.standard_rules()
+    rules.age_groups["u17"] = AgeLimits { max_age: 16 }
+    _ = save(registrar, "/rules/2025", json.encode(rules))
+    for club in ["gog", "fif"] {
+      scenes.add_club(registrar, club)
+      _ = save(registrar, "/teams/{club}-u17", team_json(club, "u17", 1))
+    }
+
+    for (player, year) in [("ida", 2000), ("eva", 2000), ("mia", 2011)] {
+      body = scenes.player_json(player, "gog", "{year}-05-05", licensed: "2025-07-01")
+      expect registrar.post("/players", body).status() == 201
+    }
+
+    scene(Weekend { registrar, coach: scenes.appoint_coach(registrar, "ann", "gog") })
   })
 }
 

@@ -1,6 +1,9 @@
 import server/scenarios
-import /src/scenes { match_json, save, schedule, set_up_federation, team_json, with_server }
+import /src/scenes {
+  expect_refusal, match_json, replacing, save, schedule, set_up_federation, team_json, with_server,
+}
 import /src/state { Lineup }
+import /src/weekend { in_january }
 
 with scenarios
 
@@ -61,6 +64,47 @@ test "a match can be canceled after its age group has been dropped from the rule
     _ = save(registrar, "/rules/2027", scenes.rules_json_without("u15"))
     schedule(registrar, "m1", "gog-u15", "2027-09-04T10:00", "canceled")
     expect registrar.get("/matches/m1").text_at("status") == "canceled"
+  })
+}
+
+test "another match under a match's id is refused, unless it's meant to replace it" {
+  in_january(gog => {
+    gog.plan("a", "gog-1", "2027-01-10T14:00", ["eva"])
+    was = [gog.coach.get("/matches/a").body, gog.lineup("a", "gog-1").body]
+    other = match_json("gog-2", "fif-2", "2027-01-10T14:00")
+    for body in [other, match_json("gog-1", "fif-2", "2027-01-10T14:00")] {
+      expect_refusal(gog.registrar.put("/matches/a", body), "taken")
+      expect [gog.coach.get("/matches/a").body, gog.lineup("a", "gog-1").body] == was
+    }
+
+    _ = save(gog.registrar, "/matches/a", match_json("fif-1", "gog-1", "2027-01-11T14:00"))
+    expect gog.lineup("a", "gog-1").text_at("players.0.player") == "eva"
+
+    expect save(gog.registrar, "/matches/a", replacing(other)).body
+      == `{"id":"a","home":"gog-2","away":"fif-2","starts":"2027-01-10T14:00","status":"scheduled"}`
+  })
+}
+
+test "the id of a match that's off is taken too, and any other refusal comes first" {
+  in_january(gog => {
+    gog.schedule("a", "gog-1", "2027-01-02T14:00", each("postponed", "canceled"))
+    gog.schedule("b", "gog-2", "2027-01-03T14:00")
+    for (starts, code) in [
+      ("2027-01-02T14:00", "taken"),
+      ("2027-01-03T14:00", "double_booked"),
+      ("2025-01-02T14:00", "no_rules"),
+    ] {
+      expect_refusal(gog.registrar.put("/matches/a", match_json("gog-2", "fif-2", starts)), code)
+    }
+
+    unknown = match_json("gog-9", "fif-1", "2027-01-02T14:00")
+    expect gog.registrar.put("/matches/a", unknown).status() == 400
+
+    _ = scenes.record_sheet(gog.registrar, "b", [])
+    other = match_json("gog-1", "fif-1", "2027-01-03T14:00")
+    for body in [other, replacing(other)] {
+      expect_refusal(gog.registrar.put("/matches/b", body), "already_played")
+    }
   })
 }
 

@@ -1,8 +1,12 @@
 import server/scenarios { Reply, TestClient }
 import /src/samples { at }
-import /src/scenes { add_player, play, save, schedule, set_up_federation, suspend, with_server }
+import /src/scenes {
+  add_player, expect_refusal, play, replacing, save, schedule, set_up_federation, suspend,
+  suspension_json, with_server,
+}
 import /src/suspension { Continuation }
 import /src/verdicts { Return, Verdict }
+import /src/weekend { Weekend, in_january }
 
 with scenarios
 
@@ -47,10 +51,8 @@ test "a suspension is for at least one match, of a club that the player has been
     registrar = set_up_federation()
     add_player(registrar, "ida", "gog")
     path = "/players/ida/suspensions/red-card"
-    expect registrar.put(path, scenes.suspension_json("gog-1", "2027-02-01T00:00", 0)).status()
-      == 400
-    expect registrar.put(path, scenes.suspension_json("ajax-1", "2027-02-01T00:00", 1)).status()
-      == 409
+    expect registrar.put(path, suspension_json("gog-1", "2027-02-01T00:00", 0)).status() == 400
+    expect registrar.put(path, suspension_json("ajax-1", "2027-02-01T00:00", 1)).status() == 409
   })
 }
 
@@ -258,7 +260,7 @@ test "a match serves once, even if the suspension moves between its two teams as
 }
 
 fn evas_status(registrar: TestClient, continues: List<Continuation>) -> Int {
-  body = scenes.suspension_json("gog-1", september, 1, continues)
+  body = suspension_json("gog-1", september, 1, continues)
   registrar.put("/players/eva/suspensions/red-card", body).status()
 }
 
@@ -298,5 +300,46 @@ test "a team that a suspension continues with stays tied to the player's clubs" 
 
     expect evas_status(registrar, []) == 200
     expect registrar.delete(loan).status() == 200
+  })
+}
+
+// A reused id
+
+const red_card = "/players/ida/suspensions/red-card"
+
+fn idas_matches_to_serve(gog: Weekend) -> Int {
+  gog.coach.get("/players/ida/teams").int_at("teams.0.matches_to_serve")
+}
+
+test "a second card under the first one's id is refused, unless it's meant to replace it" {
+  in_january(gog => {
+    _ = suspend(gog.registrar, "ida", "gog-1", "2026-10-01T00:00", 3)
+    second = suspension_json("gog-1", "2026-10-08T00:00", 1)
+    for body in [second, replacing(second).replace("true", "false")] {
+      expect_refusal(gog.registrar.put(red_card, body), "taken")
+    }
+
+    expect idas_matches_to_serve(gog) == 3
+
+    _ = suspend(gog.registrar, "ida", "gog-1", "2026-10-01T00:00", 2)
+    expect idas_matches_to_serve(gog) == 2
+
+    replaced = save(gog.registrar, red_card, replacing(second))
+    expect replaced.json_at("suspensions")
+      == `[{"id":"red-card","team":"gog-1","starts":"2026-10-08T00:00","matches":1,"served_in":[]}]`
+    expect not replaced.contains("replace")
+
+    _ = save(gog.registrar, "/players/ida/suspensions/unused", replacing(second))
+    expect idas_matches_to_serve(gog) == 2
+  })
+}
+
+test "a suspension's id is taken only for its own player, and any other refusal comes first" {
+  in_january(gog => {
+    _ = suspend(gog.registrar, "ida", "gog-1", "2026-10-01T00:00", 3)
+    later = "2026-10-08T00:00"
+    _ = suspend(gog.registrar, "eva", "gog-1", later, 1)
+    expect gog.registrar.put(red_card, suspension_json("gog-9", later, 1)).status() == 400
+    expect_refusal(gog.registrar.put(red_card, suspension_json("fif-1", later, 1)), "not_in_club")
   })
 }
