@@ -229,6 +229,19 @@ pub fn World.is_double_booked(self) -> Bool {
   Set.of(bookings).size < bookings.size
 }
 
+// Whether a suspension has another start afterward, or a match has lost one of its teams.
+pub fn replaces_a_record(before: World, after: World) -> Bool {
+  moves_a_ban = any i in 0..before.players.size {
+    before.players[i].bans.any(
+      was => after.players[i].bans.any(now => now.id == was.id and now.starts != was.starts)
+    )
+  }
+
+  moves_a_ban or any i in 0..before.matches.size {
+    before.matches[i].sides.any(was => after.matches[i].sides.all(now => now.team != was.team))
+  }
+}
+
 pub fn World.lineup(self, game: Match, team: Team) -> List<Text> {
   @lineups.get((game.id, team.id)) else []
 }

@@ -39,21 +39,25 @@ test "a correction is refused or rechecked just as the model says" (seed: u64) {
     registrar = enter(world)
     for _ in 0..40 {
       var edited = copy world
+      replaces = rng.below(2) == 0
       (reply, is_valid) = if rng.below(4) == 0 {
         move_by_sheet(edit rng, registrar, edit edited, rng.below(world.matches.size))
       } else if rng.below(3) == 0 {
-        correct_match(edit rng, registrar, edit edited, rng.below(world.matches.size))
+        correct_match(edit rng, registrar, edit edited, rng.below(world.matches.size), replaces)
       } else {
         correct_player(
           edit rng,
           registrar,
           world,
           edit edited.players[rng.below(world.players.size)],
+          replaces,
         )
       }
 
-      expect reply.status() == if is_valid { 200 } else { 409 }
-      if is_valid {
+      is_taken = is_valid and not replaces and model.replaces_a_record(world, edited)
+      expect reply.status() == if is_valid and not is_taken { 200 } else { 409 }
+      expect reply.contains(`"taken"`) == is_taken
+      if reply.status() == 200 {
         if reply.contains("changed_verdicts") {
           federations.expect_changes(json.decode<Report>(reply.body), world, edited)
         } else {
@@ -64,6 +68,7 @@ test "a correction is refused or rechecked just as the model says" (seed: u64) {
         world = edited
       }
 
+      expect_records(registrar, world)
       expect_violations(registrar, world)
     }
   })
@@ -166,24 +171,30 @@ fn put_loan(registrar: TestClient, player: model.Player, loan: model.Loan) -> Re
   registrar.put("/players/{player.id}/loans/{date_of(loan.from)}", body.finish())
 }
 
-fn put_ban(registrar: TestClient, player: model.Player, ban: model.Ban) -> Reply {
+fn put_ban(
+  registrar: TestClient,
+  player: model.Player,
+  ban: model.Ban,
+  replaces: Bool = false,
+) -> Reply {
   body = scenes.suspension_json(
     ban.team,
     "{time_of(ban.starts)}",
     ban.matches,
     federations.continues_of(ban),
   )
-  registrar.put("/players/{player.id}/suspensions/{ban.id}", body)
+  registrar.put(
+    "/players/{player.id}/suspensions/{ban.id}",
+    if replaces { scenes.replacing(body) } else { body },
+  )
 }
 
 // A played match is sent as a scheduled one, and needs its sheet next.
-fn put_match(registrar: TestClient, game: model.Match) -> Reply {
+fn put_match(registrar: TestClient, game: model.Match, replaces: Bool = false) -> Reply {
   status = if game.status is :played { "scheduled" } else { game.status.name }
   (home, away) = (game.sides[0].team.id, game.sides[1].team.id)
-  registrar.put(
-    "/matches/{game.id}",
-    scenes.match_json(home, away, "{time_of(game.starts)}", status),
-  )
+  body = scenes.match_json(home, away, "{time_of(game.starts)}", status)
+  registrar.put("/matches/{game.id}", if replaces { scenes.replacing(body) } else { body })
 }
 
 fn put_sheet(registrar: TestClient, game: model.Match, starts: WallTime? = none) -> Reply {
@@ -195,12 +206,13 @@ fn put_sheet(registrar: TestClient, game: model.Match, starts: WallTime? = none)
 // Correcting it
 
 // Each of these makes a random edit to both the model and the server. It returns the reply, and
-// whether the model allows the edit.
+// whether the model allows the edit, at least with `replace`.
 fn correct_match(
   edit rng: Rng,
   registrar: TestClient,
   edit world: World,
   index: Int,
+  replaces: Bool,
 ) -> (Reply, Bool) {
   game = copy world.matches[index]
   status = pick(edit rng, model.Status.all)
@@ -212,8 +224,18 @@ fn correct_match(
   }
 
   edited.starts = pick(edit rng, [game.starts, pick(edit rng, world.matches).starts])
+  if rng.below(2) == 0 {
+    home = pick(edit rng, [game.sides[rng.below(2)].team, pick(edit rng, world.teams)])
+    away = pick(edit rng, world.teams.filter(it => it != home))
+    edited.sides = [home, away].map(team => model.Side { team, players: [] })
+    world.lineups.retain(((id, team), _) => id != game.id or team == home.id or team == away.id)
+  }
+
   world.matches[index] = edited
-  (put_match(registrar, edited), game.status is not :played and not world.is_double_booked())
+  (
+    put_match(registrar, edited, replaces),
+    game.status is not :played and not world.is_double_booked(),
+  )
 }
 
 fn move_by_sheet(
@@ -238,6 +260,7 @@ fn correct_player(
   registrar: TestClient,
   world: World,
   edit player: model.Player,
+  replaces: Bool,
 ) -> (Reply, Bool) {
   (path, removes) = ("/players/{player.id}", rng.below(3) == 0)
 
@@ -275,9 +298,10 @@ fn correct_player(
       registrar.delete("{path}/suspensions/{removed.id}")
     }
     :ban => {
-      ban = federations.random_ban(edit rng, player, world)
+      var ban = federations.random_ban(edit rng, player, world)
+      ban.id = pick(edit rng, player.bans + [ban]).id
       player.bans = federations.with_ban(player.bans, ban)
-      return (put_ban(registrar, player, ban), may_serve(world, player, ban))
+      return (put_ban(registrar, player, ban, replaces), may_serve(world, player, ban))
     }
   }
 
@@ -302,6 +326,27 @@ data Sent {
 Sent is Json { match_id as "match" }
 
 fn sent_in(reply: Reply, field: Str) -> List<Sent> { json.decode<List<Sent>>(reply.json_at(field)) }
+
+// A suspension or a match, as it's listed.
+data Listed is Json { id: Text, starts: WallTime }
+
+fn listed_in(reply: Reply, field: Str) -> Set<Listed> {
+  Set.of(json.decode<List<Listed>>(reply.json_at(field)))
+}
+
+// Each player has just the model's suspensions, and each team its matches, with the same starts.
+fn expect_records(registrar: TestClient, world: World) {
+  for player in world.players {
+    expect listed_in(registrar.get("/players/{player.id}/suspensions"), "suspensions")
+      == Set.of(player.bans.map(it => Listed { id: it.id, starts: time_of(it.starts) }))
+  }
+
+  for team in world.teams {
+    games = world.matches.filter(it => it.sides.any(side => side.team == team))
+    expect listed_in(registrar.get("/teams/{team.id}/matches"), "matches")
+      == Set.of(games.map(it => Listed { id: it.id, starts: time_of(it.starts) }))
+  }
+}
 
 fn expect_violations(registrar: TestClient, world: World) {
   sent = sent_in(registrar.get("/violations?from={date_of(0)}"), "violations")
