@@ -17,6 +17,7 @@ None.
 11. When a sheet or a correction to a player makes a planned player ineligible, the registrar is told.
 12. Once a sheet has given a match a new start, the records are as if the match had been scheduled for that time all along.
 13. A refused sheet changes neither the sheet nor the start.
+14. Without `replace`, no save changes a suspension's start or takes a team out of a match.
 
 ## Other rules
 - A season's rules stay in force until a later season has its own. A match is judged by the rules of its own season, also when the transfer or the earlier matches were in the season before. Changing the rules reports no changed verdicts, so look at /violations afterward.
@@ -38,6 +39,7 @@ None.
 - A sheet's `starts` becomes the match's start, earlier or later, when it's recorded or corrected. A new start is checked in place of the old: `not_started`, then `no_rules`, then `double_booked`. Those come after `match_is_off`, and before the 400 for an unknown player. A `starts` that's null, or the one that the match has, is like none, so that sheet needs no rules.
 - In `changed_verdicts`, an entry for a match that the sheet moved has the new start, even for a player who was taken off. `was` is judged at the old start and `now` at the new, and there's no entry if they're the same. An ineligible player whom the sheet puts on the other side gets an entry for each team, even with the same reasons.
 - Apart from its sheet and the start that it gives, a played match can't be edited until the sheet is withdrawn. That makes it scheduled again, at the start that it then has. A team can't have two matches with the same start, unless one is postponed or canceled.
+- `taken` for a suspension or a match comes after every other refusal, and also protects a suspension that's been served and a match that's postponed or canceled. A suspension's id is its player's own. `replace` lifts no other refusal, does nothing under an unused id, and is never in a reply.
 - A team that has matches can only be renamed. Clubs, teams, players and matches are never deleted.
 - Lineups and squads are only for scheduled matches. A lineup is saved even if it has ineligible players. It holds up to 50 players, as does each side of a sheet. It's deleted if its team is taken out of the match.
 - A player is planned for a team in a match while they're in its saved lineup and the match is scheduled, even if its sheet is overdue or they're ineligible. If a postponed or canceled match is scheduled again, or a sheet is withdrawn, its lineups count again, at its current start.

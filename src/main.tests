@@ -27,6 +27,21 @@ test "of two overlapping loans that are sent at once, one is refused" {
   })
 }
 
+test "of two cards that are sent at once under one id, one is refused" {
+  with_server(() => {
+    registrar = set_up_federation()
+    add_player(registrar, "ida", "gog")
+    statuses = simulate(only: [], () => tasks.map_index(2, i => {
+      card = scenes.suspension_json("gog-1", "2027-02-0{i + 1}T00:00", i + 1)
+      registrar.put("/players/ida/suspensions/red-card", card).status()
+    }))
+
+    expect statuses.sorted() == [200, 409]
+    expect registrar.get("/players/ida/suspensions").int_at("suspensions.0.matches")
+      == if statuses[0] == 200 { 1 } else { 2 }
+  })
+}
+
 test "when a postponement races with a sheet, the match serves only if the sheet won" {
   with_server(() => {
     registrar = set_up_federation()

@@ -139,11 +139,16 @@ test "the first team's match in the morning counts toward a bar in the afternoon
   })
 }
 
+fn replace_saturday(registrar: scenarios.TestClient, home: Str, away: Str) {
+  body = scenes.match_json(home, away, "2027-03-06T14:00")
+  _ = save(registrar, "/matches/saturday", scenes.replacing(body))
+}
+
 test "a lineup stays when its match changes sides or gets a new opponent" {
   before_saturday((registrar, ann) => {
     _ = save(ann, lineup, `{"players":["ida"]}`)
     (home, away) = each(("ajax-2", "gog-2"), ("gog-2", "ajax-1"))
-    _ = save(registrar, "/matches/saturday", scenes.match_json(home, away, "2027-03-06T14:00"))
+    replace_saturday(registrar, home, away)
     expect ann.get(lineup).text_at("players.0.player") == "ida"
   })
 }
@@ -151,9 +156,9 @@ test "a lineup stays when its match changes sides or gets a new opponent" {
 test "a lineup doesn't pass to another club with a team that was taken out of its match" {
   before_saturday((registrar, ann) => {
     _ = save(ann, lineup, `{"players":["ida"]}`)
-    schedule(registrar, "saturday", "gog-1", "2027-03-06T14:00")
+    replace_saturday(registrar, "gog-1", "ajax-1")
     _ = save(registrar, "/teams/gog-2", scenes.team_json("ajax", "senior", 3))
-    schedule(registrar, "saturday", "gog-2", "2027-03-06T14:00")
+    replace_saturday(registrar, "gog-2", "ajax-2")
     expect appoint_coach(registrar, "bo", "ajax").get(lineup).status() == 404
   })
 }

@@ -62,7 +62,13 @@ table status_of(plan: Plan) -> Status {
   :canceled  => :canceled
 }
 
-data MatchInput is Json { home: Id, away: Id, starts: WallTime, status: Plan = :scheduled }
+data MatchInput is Json {
+  home: Id,
+  away: Id,
+  starts: WallTime,
+  status: Plan = :scheduled,
+  replace: Bool = false,
+}
 
 fn save_match(registrar: Staff<Text>, request: Request, id: Id, input: MatchInput) -> Response {
   error.check(input.home != input.away, "a team can't play itself")
@@ -74,10 +80,31 @@ fn save_match(registrar: Staff<Text>, request: Request, id: Id, input: MatchInpu
     }
 
     check_fits_calendar(state, id, game)
-    drop_lineups_of_replaced_teams(edit state, id, game)
-    state.matches.put(id, game)
+    put_match(edit state, id, game, may_replace: input.replace)
     http.json_of(200, view(id, game))
   })
+}
+
+// A match with other teams is most likely another match, which was given a used id by mistake.
+fn put_match(edit state: State, id: Str, game: Match, may_replace: Bool) {
+  claim if succeeds { state.matches.row(id) == game }
+  claim every key: Text {
+    if not may_replace and (old state).matches.row(key) is some(was) {
+      state.matches.row(key) is some(now) and now.has_team(was.home) and now.has_team(was.away)
+    }
+  }
+
+  if not may_replace
+      and state.matches.get(id) is some(stored)
+      and not (game.has_team(stored.home) and game.has_team(stored.away)) {
+    fail error.conflict(
+      "a match with other teams has that id, so use another or send replace",
+      code: "taken",
+    )
+  }
+
+  drop_lineups_of_replaced_teams(edit state, id, game)
+  state.matches.put(id, game)
 }
 
 // A team that has no matches can move to another club, whose coach mustn't inherit its lineups.

@@ -259,7 +259,11 @@ test "a moved match frees its old start, and keeps its new one when the sheet is
 test "a new start gets the first refusal that applies, and only a new one needs rules" {
   with_m1(registrar => {
     _ = save(registrar, "/teams/fif-u15", scenes.team_json("fif", "u15", 1))
-    _ = save(registrar, "/matches/m1", match_json("gog-1", "fif-u15", "2026-10-17T14:00"))
+    _ = save(
+      registrar,
+      "/matches/m1",
+      scenes.replacing(match_json("gog-1", "fif-u15", "2026-10-17T14:00")),
+    )
     schedule(registrar, "past", "gog-1", "2026-10-24T14:00")
     schedule(registrar, "future", "gog-1", "2099-01-10T14:00")
     expect send_sheet_at(registrar, "m1", "2026-10-24T14:00", ["unknown"]).text_at("error")

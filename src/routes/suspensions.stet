@@ -57,6 +57,7 @@ data SuspensionInput is Json {
   starts: WallTime,
   matches: MatchCount,
   continues: Continuations = [],
+  replace: Bool = false,
 }
 
 fn save_suspension(
@@ -66,7 +67,7 @@ fn save_suspension(
   id: Id,
   input: SuspensionInput,
 ) -> Response {
-  SuspensionInput { team, starts, matches, continues } = input
+  SuspensionInput { team, starts, matches, continues, .. } = input
   error.check(
     suspension.are_in_order(starts, continues),
     "each from must be later than starts, and than the one before",
@@ -80,8 +81,35 @@ fn save_suspension(
       fail error.conflict("the player has never been with that team's club", code: "not_in_club")
     }
 
-    change(edit state, player, draft => draft.suspensions.put((player, id), ban))
+    put_suspension(edit state, player, id, ban, may_replace: input.replace)
   })
+}
+
+// One with another start is most likely for another card, and was given a used id by mistake.
+fn put_suspension(
+  edit state: State,
+  player: Id,
+  id: Id,
+  ban: Suspension,
+  may_replace: Bool,
+) -> Response {
+  claim if succeeds { state.suspensions.row((player, id)) == ban }
+  claim every key: (Text, Text) {
+    if not may_replace and (old state).suspensions.row(key) is some(was) {
+      state.suspensions.row(key)?.starts == was.starts
+    }
+  }
+
+  if not may_replace
+      and state.suspensions.get((player, id)) is some(stored)
+      and stored.starts != ban.starts {
+    fail error.conflict(
+      "a suspension with another start has that id, so use another or send replace",
+      code: "taken",
+    )
+  }
+
+  change(edit state, player, draft => draft.suspensions.put((player, id), ban))
 }
 
 fn check_team(state: State, field: Str, team: Str) {
