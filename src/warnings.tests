@@ -1,7 +1,7 @@
 import server/scenarios
 import ./samples
 import ./scenes { match_json, record_sheet, save }
-import ./weekend { both, with_weekend }
+import ./weekend { Weekend, both, in_january, with_weekend }
 
 with scenarios
 
@@ -170,5 +170,89 @@ test "a match can be planned in the first season that there can be, or the last 
     starts = each("0000-07-01T00:00", "9999-12-31T23:59")
     for team in ["gog-1", "gog-2"] { gog.plan(team, team, starts, ["eva"]) }
     expect gog.warnings("gog-1", "gog-1") == ["eva clash gog-2"]
+  })
+}
+
+// Overdue sheets
+
+// gog-1's matches a and b have neither lineups nor sheets. gog-2 plans Ida and Eva for Saturday's
+// c.
+fn with_overdue_sheets(scene: fn(Weekend)) {
+  in_january(gog => {
+    gog.schedule("a", "gog-1", "2027-01-02T14:00")
+    gog.schedule("b", "gog-1", "2027-01-05T14:00")
+    gog.plan("c", "gog-2", "2027-01-09T14:00", both)
+    scene(gog)
+  })
+}
+
+fn saturdays_status(gog: Weekend) -> Text {
+  gog.coach.get("/clubs/gog/lineups?from=2027-01-09&through=2027-01-09").text_at("lineups.0.status")
+}
+
+const both_warned: List<Text> = ["ida sheet_missing a b", "eva sheet_missing a b"]
+
+test "a stronger team's missing sheets are warned of, until a sheet or a lineup says who played" {
+  with_overdue_sheets(gog => {
+    for reply in [gog.lineup("c", "gog-2"), gog.submit("c", "gog-2", both)] {
+      expect reply.json_at("all_eligible") == "true"
+      expect weekend.warnings_in(reply) == both_warned
+      expect reply.json_at("players.0.warnings") == `[{"kind":"sheet_missing","matches":["a","b"]}]`
+    }
+
+    expect gog.squad_warnings("c", "gog-2")
+      == ["eva", "ida", "mia"].map(player => "{player} sheet_missing a b")
+    expect saturdays_status(gog) == "warning"
+
+    _ = record_sheet(gog.registrar, "a", ["ida"])
+    expect gog.warnings("c", "gog-2") == ["ida sheet_missing b"]
+    _ = gog.submit("b", "gog-1", ["ida"])
+    expect gog.warnings("c", "gog-2") == ["ida may_be_barred b"]
+    _ = gog.submit("b", "gog-1", ["eva"])
+    expect saturdays_status(gog) == "clear"
+    _ = gog.submit("b", "gog-1", [])
+    expect gog.warnings("c", "gog-2") == ["ida sheet_missing b"]
+  })
+}
+
+test "no sheet is missing for a match that's off, still to come, or too long ago to count" {
+  with_overdue_sheets(gog => {
+    (id, starts, status, is_warned) = each(
+      ("b", "2027-01-05T14:00", "postponed", false),
+      ("b", "2027-01-08T14:00", "scheduled", false),
+      ("b", "2027-01-07T12:01", "scheduled", false),
+      ("b", "2027-01-07T12:00", "scheduled", true),
+      ("a", "2026-12-19T14:00", "scheduled", false),
+      ("a", "2026-12-20T14:00", "scheduled", true),
+    )
+
+    gog.schedule(id, "gog-1", starts, status)
+    expect saturdays_status(gog) == if is_warned { "warning" } else { "clear" }
+    for reply in [gog.lineup("c", "gog-2"), gog.submit("c", "gog-2", both)] {
+      expect weekend.warnings_in(reply) == if is_warned { both_warned } else { [] }
+    }
+  })
+}
+
+test "a missing sheet adds to planned matches, is warned of last, and causes no would_bar" {
+  with_overdue_sheets(gog => {
+    gog.plan("b", "gog-1", "2027-01-08T14:00", ["ida"])
+    gog.plan("d", "gog-u17", "2027-01-09T15:00", ["ida"])
+    expect gog.warnings("c", "gog-2") == ["ida clash d", "ida sheet_missing a"]
+    expect gog.warnings("b", "gog-1") == []
+  })
+}
+
+test "a match between two of the club's stronger teams counts once, and is named once" {
+  with_overdue_sheets(gog => {
+    _ = save(gog.registrar, "/teams/gog-3", scenes.team_json("gog", "senior", 3))
+    _ = save(gog.registrar, "/matches/d", match_json("gog-1", "gog-2", "2027-01-20T14:00"))
+    _ = save(gog.registrar, "/matches/e", match_json("gog-3", "fif-2", "2027-01-31T14:00"))
+    _ = gog.submit("d", "gog-1", each<List<Text>>([], ["ida"]))
+    scenes.set_clock("2027-01-29T11:00:00Z")
+    expect gog.squad_warnings("e", "gog-3") == []
+
+    gog.plan("f", "gog-1", "2027-01-30T14:00", ["ida"])
+    expect gog.squad_warnings("e", "gog-3") == ["ida sheet_missing d"]
   })
 }
