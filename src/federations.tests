@@ -134,8 +134,8 @@ pub fn with_lineups(edit rng: Rng, take world: World) -> World {
 }
 
 // Has lineups, and its matches in the twelve days around the change of season. Some are 89 or 90
-// minutes apart, or close to midnight. The model has no expected returns for it, since those times
-// aren't in `every_time`.
+// minutes apart, or close to midnight. One starts now, or in a minute. The model has no expected
+// returns for it, since those times aren't in `every_time`.
 pub fn random_busy_world(edit rng: Rng) -> World {
   var world = random_world(edit rng)
   for game in replace(edit world.matches, []) {
@@ -145,6 +145,8 @@ pub fn random_busy_world(edit rng: Rng) -> World {
     if world.is_double_booked() { _ = world.matches.pop() }
   }
 
+  world.now =
+    max(pick(edit rng, world.matches).starts, pick(edit rng, world.matches).starts) - rng.below(2)
   with_lineups(edit rng, world)
 }
 
@@ -414,5 +416,5 @@ test "and each kind of warning, also for several matches" {
     }
   }
 
-  expect seen.size == 6 and seen.all((_, count) => count >= 10)
+  expect seen.size == 8 and seen.all((_, count) => count >= 10)
 }

@@ -35,6 +35,7 @@ pub data World {
   players: List<Player>,
   matches: List<Match>,
   lineups: Map<(Text, Text), List<Text>> = Map(),  // by match and team
+  now: Int = last_day * day,
 }
 
 // Every time at which anything can change: midnight, a throw-off, and the minute after one.
@@ -250,6 +251,10 @@ fn World.is_planned(self, player: Player, game: Match, team: Team) -> Bool {
   game.status is :scheduled and @lineup(game, team).has(player.id)
 }
 
+pub fn World.is_unreported(self, game: Match, team: Team) -> Bool {
+  game.status is :scheduled and game.starts <= @now and @lineup(game, team).is_empty()
+}
+
 pub data Warning { kind: Text, matches: List<Text> }
 
 // Judges the player as if they were in the team's lineup for the match.
@@ -278,6 +283,7 @@ pub fn World.warnings(self, player: Player, game: Match, team: Team) -> List<War
     ("may_be_barred", world.may_be_barred_by(player, game, team)),
     ("would_bar", would_bar),
     ("clash", clash),
+    ("sheet_missing", world.missing_sheets(player, game, team)),
   ]
   found.filter(it => not it.1.is_empty()).map(((kind, games)) => {
     Warning { kind, matches: games.sorted_by(it => (it.starts, it.id[..])).map(it => it.id) }
@@ -306,6 +312,21 @@ fn World.may_be_barred_by(self, player: Player, game: Match, team: Team) -> List
     other.starts < game.starts
       and other.starts / day > game.starts / day - rules.bar_days
       and other.sides.any(it => @is_planned(player, other, it.team) and is_stronger(it.team, team))
+  })
+}
+
+// Plans the player for every unreported match too, and sees whether that makes the difference.
+fn World.missing_sheets(self, player: Player, game: Match, team: Team) -> List<Match> {
+  if not @may_be_barred_by(player, game, team).is_empty() { return [] }
+  var filled = copy self
+  for other in @matches {
+    for side in other.sides.filter(it => @is_unreported(other, it.team)) {
+      filled.lineups[(other.id, side.team.id)] = [player.id]
+    }
+  }
+
+  filled.may_be_barred_by(player, game, team).filter(other => {
+    other.sides.any(it => @is_unreported(other, it.team) and is_stronger(it.team, team))
   })
 }
 

@@ -275,13 +275,24 @@ test "warnings agree with the model" (seed: u64) {
   })
 }
 
-test "whoever is cleared with no warning is still eligible once the sheets are in" (seed: u64) {
+// Anyone may have played in a match that has begun with no lineup.
+fn may_have_played(world: World, game: model.Match, team: model.Team) -> List<Text> {
+  if world.is_unreported(game, team) {
+    world.players.map(it => it.id)
+  } else {
+    world.lineup(game, team)
+  }
+}
+
+test "once the sheets are in, a player who had no warning has no new reason" (seed: u64) {
   var rng = random.new(seed)
-  world = random_busy_world(edit rng)
+  var world = random_busy_world(edit rng)
+  if rng.below(2) == 0 { world.lineups.retain((_, _) => rng.below(2) == 0) }
   var played = copy world
   for edit game in played.matches {
     if game.status is not :scheduled { continue }
-    (home, away) = (world.lineup(game, game.sides[0].team), world.lineup(game, game.sides[1].team))
+    home = may_have_played(world, game, game.sides[0].team)
+    away = may_have_played(world, game, game.sides[1].team)
     game.status = :played
     game.sides[0].players = home.filter(id => rng.below(if away.has(id) { 2 } else { 8 }) > 0)
     game.sides[1].players = away.filter(id => not game.sides[0].players.has(id))
@@ -290,9 +301,10 @@ test "whoever is cleared with no warning is still eligible once the sheets are i
   (before, after) = (stored(world), stored(played))
   each_side(world, (game, team) => {
     for sent in judge_all(before, world, game, team).players {
-      if not sent.verdict.value.eligible or sent.warnings is not none { continue }
+      if sent.name is none or sent.warnings is not none { continue }
       at = federations.time_of(game.starts)
-      expect verdict_for(after, after.rulebook(), Id(sent.player), team.id, at).eligible
+      later = verdict_for(after, after.rulebook(), Id(sent.player), team.id, at)
+      expect later.reasons.all(it => sent.verdict.value.reasons.has(it))
     }
   })
 }
