@@ -18,6 +18,7 @@ None.
 12. Once a sheet has given a match a new start, the records are as if the match had been scheduled for that time all along.
 13. A refused sheet changes neither the sheet nor the start.
 14. Without `replace`, no save changes a suspension's start or takes a team out of a match.
+15. A player who's cleared with no warning isn't barred by having played in a team's unreported matches, at their scheduled starts.
 
 ## Other rules
 - A season's rules stay in force until a later season has its own. A match is judged by the rules of its own season, also when the transfer or the earlier matches were in the season before. Changing the rules reports no changed verdicts, so look at /violations afterward.
@@ -34,7 +35,7 @@ None.
 - A player could be picked for a match unless `not_in_club`, `wrong_category`, `too_young` or `too_old` applies to that team on that date. No other reason keeps a match from serving a suspension, or from counting toward an expected return. A suspension with a team that the player can't be picked for is accepted.
 - A match that a suspended player takes part in doesn't serve the suspension. Nor does a walkover, which is recorded as canceled. Several suspensions are served one after another, in the order of their starts. The player is free for any match that starts after the last one served, even on the same day.
 - Each of a suspension's teams has to belong to a club that the player has a license or a loan with. A correction to a license, a loan or a team's club that would break this is refused, so lift the suspension first, and record it again afterward.
-- Eligibility rests only on matches that have a sheet. One whose sheet is overdue can only cause warnings, through its lineups. The expected return supposes that every scheduled match, including one whose sheet is overdue, is played without the player. It's left out if the records and the calendar give no date.
+- Eligibility rests only on matches that have a sheet. One whose sheet is overdue can only cause warnings. The expected return supposes that every scheduled match, including one whose sheet is overdue, is played without the player. It's left out if the records and the calendar give no date.
 - A sheet may list a player who wasn't eligible. It's refused before the match starts, and for a match that's postponed or canceled.
 - A sheet's `starts` becomes the match's start, earlier or later, when it's recorded or corrected. A new start is checked in place of the old: `not_started`, then `no_rules`, then `double_booked`. Those come after `match_is_off`, and before the 400 for an unknown player. A `starts` that's null, or the one that the match has, is like none, so that sheet needs no rules.
 - In `changed_verdicts`, an entry for a match that the sheet moved has the new start, even for a player who was taken off. `was` is judged at the old start and `now` at the new, and there's no entry if they're the same. An ineligible player whom the sheet puts on the other side gets an entry for each team, even with the same reasons.
@@ -43,8 +44,9 @@ None.
 - A team that has matches can only be renamed. Clubs, teams, players and matches are never deleted.
 - Lineups and squads are only for scheduled matches. A lineup is saved even if it has ineligible players. It holds up to 50 players, as does each side of a sheet. It's deleted if its team is taken out of the match.
 - A player is planned for a team in a match while they're in its saved lineup and the match is scheduled, even if its sheet is overdue or they're ineligible. If a postponed or canceled match is scheduled again, or a sheet is withdrawn, its lineups count again, at its current start.
-- Warnings come only from the club's own lineups and sides of sheets, and refuse nothing. An ineligible player gets them too, but an id that isn't one of the club's own players gets none. A squad judges each player as if they were in that lineup.
+- Warnings come only from the club's own lineups, unreported matches and sides of sheets, and refuse nothing. `GET /players/:player/teams` has none. An ineligible player gets them too, but an id that isn't one of the club's own players gets none. A squad judges each player as if they were in that lineup.
 - A match counts once toward `may_be_barred`, even if the player is in both of its lineups. The bar is that of the weaker team's match, by its season, and there's none where `no_rules` applies.
+- A match is unreported from the minute that it starts. Any of the club's own players may have played in it, even one who wasn't eligible. A match between two of the club's teams counts once toward `sheet_missing`, which names it if either stronger team's side is unreported, even if the player is planned on the other. Unreported matches cause no `would_bar` and no `clash`.
 - `would_bar` doesn't name a match where the player is already barred, or is no longer one of the club's own, since they get no `may_be_barred` there.
 - A clash's 90 minutes are by the clock, also across midnight and when summer time begins or ends. Two matches for the same team don't clash.
 - A club's overview covers up to 31 days, and matches outside them still cause warnings. An empty lineup is `missing`. An overview whose warnings name millions of matches gets 507, so ask for fewer days.

@@ -90,7 +90,12 @@ fn by_player(plans: [Plan], players: Set<Id>) -> Map<Id, List<Appearance>> {
 
 // Returns an outlook for each known player in these plans, which are one club's and in the order of
 // their starts. They stand in for the lineups that are saved for the same sides.
-pub fn outlooks(state: State, rulebook: Rulebook, asked: [Plan]) -> Map<Id, Outlook> {
+pub fn outlooks(
+  state: State,
+  rulebook: Rulebook,
+  asked: [Plan],
+  now: WallTime,
+) -> Map<Id, Outlook> {
   first = asked.first()?.side else return Map()
   last = asked[asked.size - 1].side
 
@@ -100,12 +105,16 @@ pub fn outlooks(state: State, rulebook: Rulebook, asked: [Plan]) -> Map<Id, Outl
   through = wall_time.end_of(last.starts.date.plus_days(days) else wall_time.latest.date)
   others = between(state, first.team.club, from, through)
     .filter(saved => not asked.any(it => it.side == saved.side))
+  plans = others + asked
+  unreported = Frozen.of(
+    plans.filter(it => it.players.is_empty() and it.side.starts <= now).map(it => it.side)
+  )
 
   var found = Map<Id, Outlook>()
-  for id, planned in by_player(others + asked, Set.of(asked.flat_map(it => it.players))) {
+  for id, planned in by_player(plans, Set.of(asked.flat_map(it => it.players))) {
     player = state.players.get(id) else continue
     career = Career { player, appearances: careers.appearances(state, id, from, through) }
-    found[id] = Outlook(career, planned, rulebook, first.starts)
+    found[id] = Outlook(career, planned, unreported, rulebook, first.starts)
   }
 
   found

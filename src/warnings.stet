@@ -1,11 +1,12 @@
-// What a club's other lineups may mean for a player. A warning never changes who is eligible.
+// What a club's other lineups and overdue sheets may mean for a player. A warning never changes who
+// is eligible.
 import json { Json }
 import ./eligibility { Appearance, Career, applies, counts_toward_bar, stronger_matches }
 import ./rulebook { Bar, Rulebook }
 import ./wall_time { WallTime }
 
 // A player's warnings are sent in this order.
-pub type Kind = may_be_barred | would_bar | clash
+pub type Kind = may_be_barred | would_bar | clash | sheet_missing
 
 pub data Warning is Json { kind: Kind, matches: List<Text> }
 
@@ -13,17 +14,26 @@ pub data Warning is Json { kind: Kind, matches: List<Text> }
 // planned.
 data Risk { side: Appearance, bar: Bar }
 
-// Where a player has played, and where one club plans for them to.
-pub type Outlook { career: Career, planned: List<Appearance>, risks: List<Risk> }
+// Where a player has played, where one club plans for them to, and where they may have.
+pub type Outlook {
+  career: Career,
+  planned: List<Appearance>,
+  // The club's sides in matches that have begun, with neither a sheet nor a lineup to say who
+  // played.
+  unreported: Frozen<List<Appearance>>,
+  risks: List<Risk>,
+}
 
 // It gives the warnings for matches that start at `from` or later.
 pub fn Outlook.new(
   take career: Career,
   take planned: List<Appearance>,
+  take unreported: Frozen<List<Appearance>>,
   rulebook: Rulebook,
   from: WallTime,
 ) -> Outlook {
   claim identical(result.career, career) and result.planned == planned
+  claim result.unreported.value == unreported.value
   claim every side in planned {
     if from <= side.starts
         and career.player.registration.has_ties_to(side.team.club, side.starts.date)
@@ -43,7 +53,7 @@ pub fn Outlook.new(
     if may_be_barred(career, planned, bar, side) { Risk { side, bar } } else { none }
   })
 
-  Outlook { career, planned, risks }
+  Outlook { career, planned, unreported, risks }
 }
 
 fn may_be_barred(career: Career, planned: [Appearance], bar: Bar, side: Appearance) -> Bool {
@@ -86,10 +96,10 @@ fn may_be_barred(career: Career, planned: [Appearance], bar: Bar, side: Appearan
 }
 
 // Returns the warnings for one of the places where the player is planned.
-pub fn Outlook.warnings(self, here: Appearance) -> List<Warning> {
+pub fn Outlook.warnings(self, rulebook: Rulebook, here: Appearance) -> List<Warning> {
   claim every kind: Kind {
     every id: Text {
-      names(result, kind, id) == @causes(kind, here).any(it => it.match_id == id)
+      names(result, kind, id) == @causes(kind, rulebook, here).any(it => it.match_id == id)
     }
   }
 
@@ -101,12 +111,12 @@ pub fn Outlook.warnings(self, here: Appearance) -> List<Warning> {
   }
 
   Kind.all
-    .map(kind => Warning { kind, matches: match_ids(@causes(kind, here)) })
+    .map(kind => Warning { kind, matches: match_ids(@causes(kind, rulebook, here)) })
     .filter(warning => not warning.matches.is_empty())
 }
 
-// The appearances, planned or made, whose matches a warning names.
-fn Outlook.causes(self, kind: Kind, here: Appearance) -> List<Appearance> {
+// The appearances, planned, made or possible, whose matches a warning names.
+fn Outlook.causes(self, kind: Kind, rulebook: Rulebook, here: Appearance) -> List<Appearance> {
   claim if kind is :clash {
     every it: Appearance {
       result.has(it)
@@ -130,6 +140,16 @@ fn Outlook.causes(self, kind: Kind, here: Appearance) -> List<Appearance> {
       .map(it => it.side)
     :clash => @planned.filter(it => is_clash(it, here))
       + @career.appearances.filter(it => is_clash(it, here))
+    :sheet_missing => {
+      if @risks.any(it => it.side == here) { return [] }
+      bar = eligibility.bar_for(rulebook, here.team, here.starts) else return []
+      missing = @unreported.filter(it => it.counts_toward(bar, here.team, here.starts))
+      if missing.is_empty() or not may_be_barred(@career, @planned + missing, bar, here) {
+        return []
+      }
+
+      missing
+    }
   }
 }
 
@@ -155,6 +175,7 @@ fn match_ids(appearances: [Appearance]) -> List<Text> {
 pub proof fn no_bar_comes_unannounced(
   career: Career,
   planned: List<Appearance>,
+  unreported: Frozen<List<Appearance>>,
   rulebook: Rulebook,
   from: WallTime,
   here: Appearance,
@@ -164,8 +185,8 @@ pub proof fn no_bar_comes_unannounced(
   require planned.has(here), from <= here.starts
   require career.player.registration.has_ties_to(here.team.club, here.starts.date)
   require not applies(:played_for_stronger_team, career, rulebook, here.team, here.starts)
-  require Outlook(career, planned, rulebook, from)
-    .warnings(here)
+  require Outlook(career, planned, unreported, rulebook, from)
+    .warnings(rulebook, here)
     .all(it => it.kind is not :may_be_barred)
   require keep_to(sheets, planned), later.appearances == career.appearances + sheets
 
@@ -173,10 +194,10 @@ pub proof fn no_bar_comes_unannounced(
 
   if eligibility.bar_for(rulebook, here.team, here.starts) is some(bar) {
     // A risk here would have a planned match as its cause, and the warning would name that.
-    outlook = Outlook(career, planned, rulebook, from)
-    causes = outlook.causes(:may_be_barred, here)
+    outlook = Outlook(career, planned, unreported, rulebook, from)
+    causes = outlook.causes(:may_be_barred, rulebook, here)
     if causes.size > 0 {
-      prove names(outlook.warnings(here), :may_be_barred, causes[0].match_id)
+      prove names(outlook.warnings(rulebook, here), :may_be_barred, causes[0].match_id)
     }
 
     prove not may_be_barred(career, planned, bar, here)

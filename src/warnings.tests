@@ -248,11 +248,12 @@ test "a match between two of the club's stronger teams counts once, and is named
     _ = save(gog.registrar, "/teams/gog-3", scenes.team_json("gog", "senior", 3))
     _ = save(gog.registrar, "/matches/d", match_json("gog-1", "gog-2", "2027-01-20T14:00"))
     _ = save(gog.registrar, "/matches/e", match_json("gog-3", "fif-2", "2027-01-31T14:00"))
+    _ = gog.submit("e", "gog-3", ["ida"])
     _ = gog.submit("d", "gog-1", each<List<Text>>([], ["ida"]))
     scenes.set_clock("2027-01-29T11:00:00Z")
-    expect gog.squad_warnings("e", "gog-3") == []
+    expect gog.warnings("e", "gog-3") == []
 
-    gog.plan("f", "gog-1", "2027-01-30T14:00", ["ida"])
-    expect gog.squad_warnings("e", "gog-3") == ["ida sheet_missing d"]
+    gog.schedule("f", "gog-1", "2027-01-28T14:00")
+    expect gog.warnings("e", "gog-3") == ["ida sheet_missing d f"]
   })
 }

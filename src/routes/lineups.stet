@@ -47,9 +47,9 @@ data PlayerVerdict is Json {
 
 data Verdicts is Json { starts: WallTime, all_eligible: Bool, players: List<PlayerVerdict> }
 
-fn judge(state: State, side: Appearance, players: [Id]) -> Verdicts {
+fn judge(state: State, side: Appearance, players: [Id], now: WallTime) -> Verdicts {
   rulebook = state.rulebook()
-  outlooks = plans.outlooks(state, rulebook, [Plan { side, players }])
+  outlooks = plans.outlooks(state, rulebook, [Plan { side, players }], now)
   judged = players.map(player => judge_player(state, rulebook, outlooks, side, player))
   all_eligible = judged.all(it => it.verdict.value.eligible)
   Verdicts { starts: side.starts, all_eligible, players: judged }
@@ -69,7 +69,7 @@ fn judge_player(
   }
 
   outlook = outlooks.get(player) else panic("each known player has an outlook")
-  warnings = outlook.warnings(side)
+  warnings = outlook.warnings(rulebook, side)
   PlayerVerdict {
     player,
     name: state.player(player).person.name,
@@ -90,22 +90,24 @@ fn submit_lineup(
   database.write(request, caller, (state, tx) => {
     side = find_side(state, access.writer_for(state, tx), id, team)
     state.lineups.put((id, team), Lineup { players: input.players })
-    http.json_of(200, judge(state, side, input.players))
+    http.json_of(200, judge(state, side, input.players, wall_time.in_denmark(tx.now)))
   })
 }
 
 fn show_lineup(caller: SignedIn<Text>, request: Request, id: Id, team: Id) -> Verdicts {
+  now = wall_time.in_denmark(Clock.now())
   database.read(request, state => {
     side = find_side(state, access.viewer_for(state, caller), id, team)
-    judge(state, side, error.found(state.lineups.get((id, team))).players)
+    judge(state, side, error.found(state.lineups.get((id, team))).players, now)
   })
 }
 
 // The verdicts of all of the club's players, for a coach who has yet to pick a lineup.
 fn show_squad(caller: SignedIn<Text>, request: Request, id: Id, team: Id) -> Verdicts {
+  now = wall_time.in_denmark(Clock.now())
   database.read(request, state => {
     side = find_side(state, access.viewer_for(state, caller), id, team)
-    judge(state, side, state.squad(side.team.club, side.starts.date))
+    judge(state, side, state.squad(side.team.club, side.starts.date), now)
   })
 }
 
@@ -137,18 +139,19 @@ fn show_overview(caller: SignedIn<Text>, request: Request, club: Id, dates: Date
     time.days_between(from, through) < max_overview_days,
     "from and through can cover at most 31 days",
   )
+  now = wall_time.in_denmark(Clock.now())
   database.read(request, state => {
     viewer = access.viewer_for(state, caller)
     _ = error.found(state.clubs.get(club))
     viewer.permit(club)
-    overview(state, club, from, through)
+    overview(state, club, from, through, now)
   })
 }
 
-fn overview(state: State, club: Str, from: Date, through: Date) -> Overview {
+fn overview(state: State, club: Str, from: Date, through: Date, now: WallTime) -> Overview {
   rulebook = state.rulebook()
   asked = plans.between(state, club, WallTime { date: from }, wall_time.end_of(through))
-  outlooks = plans.outlooks(state, rulebook, asked)
+  outlooks = plans.outlooks(state, rulebook, asked, now)
   lineups = asked.map(plan => {
     side = plan.side
     judged = plan.players.map(player => judge_player(state, rulebook, outlooks, side, player))

@@ -1,6 +1,6 @@
 import random
 import server/scenarios
-import /src/federations { pick, random_busy_world, stored }
+import /src/federations { pick, random_busy_world, stored, time_of }
 import /src/model { World }
 import /src/scenes { add_player, appoint_coach, save, schedule, set_up_federation, with_server }
 import /src/weekend { Weekend, with_weekend }
@@ -200,7 +200,12 @@ test "an overview says which of the weekend's lineups need attention, and for wh
 
     _ = gog.submit("b1", "gog-2", ["ida"])
     _ = gog.submit("a1", "gog-1", [])
-    expect entries(gog, saturday, sunday) == ["a1 missing: ", "c1 missing: ", "b1 clear: "]
+    expect entries(gog, saturday, sunday) == ["a1 missing: ", "c1 missing: ", "b1 warning: ida"]
+
+    // Until a1 begins, its sheet isn't missing. Setting the clock back ends the coach's session.
+    scenes.set_clock("2026-10-09T12:00:00Z")
+    friday = Weekend { ..gog, coach: scenes.log_in("ann") }
+    expect entries(friday, saturday, sunday) == ["a1 missing: ", "c1 missing: ", "b1 clear: "]
   })
 }
 
@@ -255,12 +260,12 @@ fn side_of(game: model.Match, team: model.Team) -> Appearance {
     match_id: game.id,
     team_id: team.id,
     team: federations.team_of(team),
-    starts: federations.time_of(game.starts),
+    starts: time_of(game.starts),
   }
 }
 
 fn judge_all(state: State, world: World, game: model.Match, team: model.Team) -> Verdicts {
-  judge(state, side_of(game, team), world.players.map(it => Id(it.id)))
+  judge(state, side_of(game, team), world.players.map(it => Id(it.id)), time_of(world.now))
 }
 
 test "warnings agree with the model" (seed: u64) {
@@ -302,7 +307,7 @@ test "once the sheets are in, a player who had no warning has no new reason" (se
   each_side(world, (game, team) => {
     for sent in judge_all(before, world, game, team).players {
       if sent.name is none or sent.warnings is not none { continue }
-      at = federations.time_of(game.starts)
+      at = time_of(game.starts)
       later = verdict_for(after, after.rulebook(), Id(sent.player), team.id, at)
       expect later.reasons.all(it => sent.verdict.value.reasons.has(it))
     }
@@ -348,12 +353,12 @@ test "an overview shows each lineup on its dates as the lineup's own reply does"
   var rng = random.new(seed)
   world = random_busy_world(edit rng)
   (state, club, first) = (stored(world), pick(edit rng, world.teams).club, 8 + rng.below(12))
-  last = first + rng.below(8)
+  (last, now) = (first + rng.below(8), time_of(world.now))
 
   var expected = List<Entry>()
   each_side(world, (game, team) => {
     if team.club != club or not first <= game.starts / model.day <= last { return }
-    own = judge(state, side_of(game, team), world.lineup(game, team).map(id => Id(id)))
+    own = judge(state, side_of(game, team), world.lineup(game, team).map(id => Id(id)), now)
     players = own.players.filter(it => it.verdict.value.reasons != [] or it.warnings is not none)
     var status = Readiness.clear
     if not players.is_empty() { status = :warning }
@@ -363,6 +368,6 @@ test "an overview shows each lineup on its dates as the lineup's own reply does"
   })
 
   (from, through) = (federations.date_of(first), federations.date_of(last))
-  expect json.encode(overview(state, club, from, through).lineups)
+  expect json.encode(overview(state, club, from, through, now).lineups)
     == json.encode(expected.sorted_by(it => (it.starts, it.match_id[..], it.team[..])))
 }
