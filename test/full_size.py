@@ -143,7 +143,7 @@ def check(api):
              for number in range(1, 11)]
     longest = api.timed("PUT", "/players/ajax0/suspensions/red-card",
                         {"team": "ajax-1", "starts": throw_off(0), "matches": 10_000,
-                         "continues": moves})
+                         "continues": moves, "replace": True})
     assert len(longest["suspensions"][0]["served_in"]) == 2 + 5 * 70
     assert len(longest["changed_verdicts"]) == ROUNDS - 3
 
