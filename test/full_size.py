@@ -1,7 +1,7 @@
 #!/usr/bin/env python3
 """Runs the built server with full sheets and twenty seasons of history, and kills it once.
 
-Then it plans a season for a club of 40 teams."""
+Then it plans a season for a club of 40 teams, and leaves one without any sheets."""
 import datetime
 import http.client
 import json
@@ -153,20 +153,25 @@ def check(api):
     return api.timed("GET", "/violations?from=2001-07-01")
 
 
-def plan_season(api, club, size, squads, within_days):
-    """Each team plays weekly with `size` players. With fewer squads than teams, they share them."""
-    print(f"{TEAMS} teams, {squads} squads of {size}, a bar of {within_days} days")
-    set_rules(api, within_days)
+def add_big_club(api, club, player_count):
     for name in (club, f"{club}-rival"):
         api.call("PUT", f"/clubs/{name}", {"name": name})
         for team in range(TEAMS):
             api.call("PUT", f"/teams/{name}-{team}", {"club": name, "name": name, "rank": team + 1,
                                                      "age_group": "senior", "category": "women"})
-    players = [f"{club}{number}" for number in range(size * squads)]
+    players = [f"{club}{number}" for number in range(player_count)]
     for player in players:
         api.call("POST", "/players", {"id": player, "name": "æ" * 100, "born": "1985-01-01",
                                       "gender": "female",
                                       "license": {"club": club, "from": "2001-07-01"}})
+    return players
+
+
+def plan_season(api, club, size, squads, within_days):
+    """Each team plays weekly with `size` players. With fewer squads than teams, they share them."""
+    print(f"{TEAMS} teams, {squads} squads of {size}, a bar of {within_days} days")
+    set_rules(api, within_days)
+    players = add_big_club(api, club, size * squads)
 
     # The matches are put off while the lineups go in, so that no reply has the others to warn of.
     matches = {f"{club}-{team}-{week}": (team, week)
@@ -210,6 +215,40 @@ def plan_season(api, club, size, squads, within_days):
     assert len(ban["changed_lineups"]) == (weaker + 1) * (WEEKS - 2)
 
 
+def leave_season_unreported(api, club):
+    """Only the last week has lineups, and the bar looks back over the whole season."""
+    print(f"{TEAMS} teams with no sheets, {SQUAD} players, a bar of 365 days")
+    set_rules(api, within_days=365)
+    players, last = add_big_club(api, club, SQUAD), WEEKS - 1
+    for week in range(WEEKS):
+        for team in range(TEAMS):
+            api.call("PUT", f"/matches/{club}-{team}-{week}",
+                     {"home": f"{club}-{team}", "away": f"{club}-rival-{team}",
+                      "starts": throw_off(7 * week)})
+    size = SQUAD // TEAMS
+    for team in range(TEAMS):
+        api.call("PUT", f"/matches/{club}-{team}-{last}/lineups/{club}-{team}",
+                 {"players": players[size * team:][:size]})
+
+    def warning(team):
+        matches = [match for week in range(last)
+                   for match in sorted(f"{club}-{stronger}-{week}" for stronger in range(team))]
+        return {"kind": "sheet_missing", "matches": matches}
+
+    weakest = TEAMS - 1
+    path, longest = f"/matches/{club}-{weakest}-{last}", warning(weakest)
+    squad = api.timed("GET", f"{path}/squads/{club}-{weakest}")["players"]
+    assert len(squad) == SQUAD and all(it["warnings"][-1] == longest for it in squad)
+
+    first, through = (FIRST_DAY + datetime.timedelta(days=7 * last - days) for days in (30, 0))
+    month = api.timed("GET", f"/clubs/{club}/lineups?from={first}&through={through}")["lineups"]
+    statuses = [it["status"] for it in month]
+    assert statuses == ["missing"] * 4 * TEAMS + ["clear"] + ["warning"] * weakest
+
+    lineup = api.timed("PUT", f"{path}/lineups/{club}-{weakest}", {"players": players[:SIDE]})
+    assert lineup["all_eligible"] and all(it["warnings"][-1] == longest for it in lineup["players"])
+
+
 server = start()
 try:
     api = Client()
@@ -225,6 +264,7 @@ try:
     plan_season(api, "big", size=16, squads=TEAMS, within_days=21)
     plan_season(api, "thin", size=16, squads=1, within_days=21)
     plan_season(api, "full", size=SIDE, squads=TEAMS // 2, within_days=365)
+    leave_season_unreported(api, "late")
 
     server.terminate()
     assert server.wait(timeout=30) == 0
