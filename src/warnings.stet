@@ -130,6 +130,14 @@ fn Outlook.causes(self, kind: Kind, rulebook: Rulebook, here: Appearance) -> Lis
     }
   }
 
+  claim if kind is :sheet_missing
+      and not @risks.any(risk => risk.side == here)
+      and eligibility.bar_for(rulebook, here.team, here.starts) is some(bar) {
+    if result.is_empty() and cannot_bar(@career, @planned, bar, here) {
+      cannot_bar(@career, @planned + @unreported.value, bar, here)
+    }
+  }
+
   match kind {
     :may_be_barred => {
       risk = @risks.first_where(it => it.side == here) else return []
@@ -143,14 +151,34 @@ fn Outlook.causes(self, kind: Kind, rulebook: Rulebook, here: Appearance) -> Lis
     :sheet_missing => {
       if @risks.any(it => it.side == here) { return [] }
       bar = eligibility.bar_for(rulebook, here.team, here.starts) else return []
-      missing = @unreported.filter(it => it.counts_toward(bar, here.team, here.starts))
-      if missing.is_empty() or not may_be_barred(@career, @planned + missing, bar, here) {
-        return []
-      }
-
-      missing
+      @missing_sheets(bar, here)
     }
   }
+}
+
+// The unreported matches that count toward the bar, if they'd bar the player together with the
+// planned ones.
+fn Outlook.missing_sheets(self, bar: Bar, here: Appearance) -> List<Appearance> {
+  claim if result.is_empty() and cannot_bar(@career, @planned, bar, here) {
+    cannot_bar(@career, @planned + @unreported.value, bar, here)
+  }
+
+  missing = @unreported.filter(it => it.counts_toward(bar, here.team, here.starts))
+  prove every sheets: List<Appearance> {
+    counted = sheets.filter(it => counts_toward_bar(it, bar, here.team, here.starts))
+    if keep_to(sheets, @planned + @unreported.value) {
+      keep_to(counted, @planned + missing)
+        and counted.count(it => counts_toward_bar(it, bar, here.team, here.starts))
+          == sheets.count(it => counts_toward_bar(it, bar, here.team, here.starts))
+    }
+  }
+
+  would_bar = not missing.is_empty() and may_be_barred(@career, @planned + missing, bar, here)
+  prove if not would_bar and cannot_bar(@career, @planned, bar, here) {
+    cannot_bar(@career, @planned + missing, bar, here)
+  }
+
+  if would_bar { missing } else { [] }
 }
 
 const clash_minutes = 90
@@ -205,11 +233,64 @@ pub proof fn no_bar_comes_unannounced(
   }
 }
 
+// If they aren't warned of a missing sheet either, then nor can having played in unreported
+// matches.
+pub proof fn no_missing_sheet_hides_a_bar(
+  career: Career,
+  planned: List<Appearance>,
+  unreported: Frozen<List<Appearance>>,
+  rulebook: Rulebook,
+  from: WallTime,
+  here: Appearance,
+  sheets: List<Appearance>,
+  later: Career,
+) {
+  require planned.has(here), from <= here.starts
+  require career.player.registration.has_ties_to(here.team.club, here.starts.date)
+  require not applies(:played_for_stronger_team, career, rulebook, here.team, here.starts)
+  require Outlook(career, planned, unreported, rulebook, from)
+    .warnings(rulebook, here)
+    .all(it => it.kind is not :may_be_barred | :sheet_missing)
+  require keep_to(sheets, planned + unreported.value),
+    later.appearances == career.appearances + sheets
+
+  claim not applies(:played_for_stronger_team, later, rulebook, here.team, here.starts)
+
+  if eligibility.bar_for(rulebook, here.team, here.starts) is some(bar) {
+    outlook = Outlook(career, planned, unreported, rulebook, from)
+    at_risk = outlook.causes(:may_be_barred, rulebook, here)
+    if at_risk.size > 0 {
+      prove names(outlook.warnings(rulebook, here), :may_be_barred, at_risk[0].match_id)
+    }
+
+    causes = outlook.causes(:sheet_missing, rulebook, here)
+    if causes.size > 0 {
+      prove names(outlook.warnings(rulebook, here), :sheet_missing, causes[0].match_id)
+    }
+
+    prove not outlook.risks.any(it => it.side == here)
+    prove not may_be_barred(career, planned, bar, here)
+    prove cannot_bar(career, planned, bar, here)
+    prove cannot_bar(career, planned + unreported.value, bar, here)
+    count_join(career.appearances, sheets, it => counts_toward_bar(it, bar, here.team, here.starts))
+  }
+}
+
 // What the claims mean by their terms
 
 // Each of these appearances was planned, and no two are in one match.
 pub spec fn keep_to(sheets: [Appearance], planned: [Appearance]) -> Bool {
   sheets.all_distinct(it => it.match_id) and every it in sheets { planned.has(it) }
+}
+
+// The player stays below the bar, whichever of these they turn out to have played in.
+spec fn cannot_bar(career: Career, possible: [Appearance], bar: Bar, here: Appearance) -> Bool {
+  already = stronger_matches(career, bar, here.team, here.starts)
+  already < bar.matches and every sheets: List<Appearance> {
+    if keep_to(sheets, possible) {
+      already + sheets.count(it => counts_toward_bar(it, bar, here.team, here.starts)) < bar.matches
+    }
+  }
 }
 
 spec fn has_cause(planned: [Appearance], bar: Bar, side: Appearance) -> Bool {
