@@ -343,3 +343,48 @@ test "a suspension's id is taken only for its own player, and any other refusal 
     expect_refusal(gog.registrar.put(red_card, suspension_json("fif-1", later, 1)), "not_in_club")
   })
 }
+
+// Stalled suspensions
+
+const none_stalled = `{"suspensions":[]}`
+
+fn stalled(gog: Weekend, query: Str = "") -> Text {
+  gog.registrar.get("/suspensions/stalled{query}").body
+}
+
+test "a suspension is stalled once she has outgrown its team, until it continues with another" {
+  in_january(gog => {
+    (red, april) = ("/players/mia/suspensions/red", "2026-04-20T00:00")
+    _ = save(gog.registrar, red, suspension_json("gog-u15", april, 1))
+    mia = `{"suspensions":[{"player":"mia","id":"red","team":"gog-u15"}]}`
+    expect stalled(gog) == mia
+    expect stalled(gog, "?at=2026-06-30T23:59") == none_stalled
+    expect stalled(gog, "?at=2026-07-01T00:00") == mia
+    expect gog.coach.get("/suspensions/stalled").status() == 403
+    expect gog.registrar.get("/suspensions/stalled?at=2026-07-01").status() == 400
+
+    moves = [with_team("gog-u17", "2026-07-01T00:00")]
+    _ = save(gog.registrar, red, suspension_json("gog-u15", april, 1, moves))
+    expect stalled(gog) == none_stalled
+    expect gog.coach.get("/players/mia/teams").int_at("teams.0.matches_to_serve") == 1
+    expect stalled(gog, "?at=2028-07-01T00:00") == mia.replace("u15", "u17")
+  })
+}
+
+test "a transfer stalls a suspension, unless it was served before" {
+  in_january(gog => {
+    gog.schedule("a", "gog-1", "2026-10-03T14:00")
+    card = suspension_json("gog-1", "2026-10-01T00:00", 1)
+    for player in ["ida", "eva"] {
+      _ = save(gog.registrar, "/players/{player}/suspensions/red", card)
+      _ = save(gog.registrar, "/players/{player}/licenses/2026-10-05", `{"club":"fif"}`)
+    }
+
+    ida = `{"player":"ida","id":"red","team":"gog-1"}`
+    expect stalled(gog) == `{"suspensions":[` + ida.replace("ida", "eva") + "," + ida + "]\}"
+    expect stalled(gog, "?at=2026-10-04T12:00") == none_stalled
+
+    _ = scenes.record_sheet(gog.registrar, "a", ["ida"])
+    expect stalled(gog) == `{"suspensions":[` + ida + "]\}"
+  })
+}
