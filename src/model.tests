@@ -1,5 +1,6 @@
 // A slow, plain version of the rules, which shares no code with the real ones. Its world is three
 // clubs over ten weeks. Days count from 0, and a time is a number of minutes since day 0 began.
+import json { Json }
 
 pub const day = 24 * 60
 pub const last_day = 70
@@ -136,6 +137,26 @@ pub const picking_reasons: List<Text> = ["not_in_club", "wrong_category", "too_y
 
 pub fn World.reasons_not_to_pick(self, player: Player, team: Team, at: Int) -> List<Text> {
   @reasons(Player { ..player, bans: [] }, team, at, false).filter(it => picking_reasons.has(it))
+}
+
+pub data Stall is Json { player: Text, id: Text, team: Text }
+
+// The open bans whose team couldn't pick the player at this time, by player and then by id.
+pub fn World.stalls(self, at: Int) -> List<Stall> {
+  var found = List<Stall>()
+  for player in @players {
+    served = @served(player, false).filter(it => it.starts < at)
+    for ban in player.bans {
+      is_open = ban.starts <= at and served.count(it => it.ban == ban.id) < ban.matches
+      team_id = ban.moves.last_where(it => it.from <= at)?.team else ban.team
+      team = @teams.first_where(it => it.id == team_id) else panic("a ban has known teams")
+      if is_open and not @reasons_not_to_pick(player, team, at).is_empty() {
+        found.push(Stall { player: player.id, id: ban.id, team: team_id })
+      }
+    }
+  }
+
+  found.sorted_by(it => (it.player[..], it.id[..]))
 }
 
 pub fn World.earliest_return(self, player: Player, team: Team, at: Int) -> Int? {

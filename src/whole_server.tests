@@ -74,6 +74,25 @@ test "a correction is refused or rechecked just as the model says" (seed: u64) {
   })
 }
 
+test "the registrar is shown just the suspensions that the model says are stalled" (seed: u64) {
+  set_time_limit(5m)
+  with_server(() => {
+    var rng = random.new(seed)
+    world = random_world(edit rng)
+    registrar = enter(world)
+
+    // A suspension begins or moves at one of these, and may be served by one.
+    bans = world.players.flat_map(it => it.bans)
+    edges = bans.flat_map(ban => [ban.starts] + ban.moves.map(it => it.from))
+      + world.matches.map(it => it.starts)
+    for at in edges.flat_map(it => [it - 1, it, it + 1]) + [model.next_season_day * day] {
+      reply = registrar.get("/suspensions/stalled?at={time_of(at)}")
+      expect reply.status() == 200
+      expect json.decode<List<model.Stall>>(reply.json_at("suspensions")) == world.stalls(at)
+    }
+  })
+}
+
 // The routes refuse a suspension with a club that the player has never been with.
 fn random_world(edit rng: Rng) -> World {
   drawn = federations.random_world(edit rng)
