@@ -33,6 +33,7 @@ None.
 - A suspension is with the team that the registrar names, and then with each team in its `continues`, from that entry's `from` on. What was served earlier stays served. A transfer or a loan doesn't move it. Until it's served the player may play for no team, and no later suspension of theirs is served.
 - `continues` has up to ten entries, each with a known team and a `from` that's later than `starts` and than the entry before. Replies leave it out if it's empty, and saving a suspension without it removes it.
 - A player could be picked for a match unless `not_in_club`, `wrong_category`, `too_young` or `too_old` applies to that team on that date. No other reason keeps a match from serving a suspension, or from counting toward an expected return. A suspension with a team that the player can't be picked for is accepted.
+- A stalled suspension's matches to serve are counted by the sheets from before `at`, and not by the calendar. One isn't listed just because its team has no matches, or because it waits behind another. A page covers 500 suspensions, stalled or not, so send the same `at` with each `cursor`.
 - A match that a suspended player takes part in doesn't serve the suspension. Nor does a walkover, which is recorded as canceled. Several suspensions are served one after another, in the order of their starts. The player is free for any match that starts after the last one served, even on the same day.
 - Each of a suspension's teams has to belong to a club that the player has a license or a loan with. A correction to a license, a loan or a team's club that would break this is refused, so lift the suspension first, and record it again afterward.
 - Eligibility rests only on matches that have a sheet. One whose sheet is overdue can only cause warnings. The expected return supposes that every scheduled match, including one whose sheet is overdue, is played without the player. It's left out if the records and the calendar give no date.

@@ -152,6 +152,7 @@ fn add_player_with_records(registrar: TestClient, player: Str, club: Str, name: 
 fn set_up_club(name: Str) -> Customer {
   registrar = log_in("registrar")
   (club, player) = ("club-{name[0]}", "player-{name[0]}")
+  _ = save(registrar, "/rules/2026", json.encode(samples.standard_rules()))
   scenes.add_club(registrar, club)
   for category in ["men", "mixed"] {
     _ = save(registrar, "/teams/{club}-{category}", scenes.team_json(club, "senior", 1, category))
@@ -179,6 +180,7 @@ fn set_up_club(name: Str) -> Customer {
   expect coach.get("/matches/{club}-next/squads/{club}-1").status() == 200
   expect coach.get("/clubs/{club}/lineups?from=2027-03-01&through=2027-03-31").status() == 200
   expect coach.get("/players/{player}/teams?at=2027-03-06T14:00").status() == 200
+  expect registrar.get("/suspensions/stalled?at=2027-05-01T00:00").contains(player)
   expect registrar.delete("/registrars/deputy-{name[0]}").status() == 204
 
   Customer {
@@ -188,6 +190,7 @@ fn set_up_club(name: Str) -> Customer {
       "/coaches/*",
       "/registrars/*",
       "/violations",
+      "/suspensions/stalled",
       "PUT DELETE /rules/:season",
       "PUT /clubs/:club",
       "PUT /teams/:team",

@@ -108,6 +108,8 @@ def check(api):
     squad = api.timed("GET", "/matches/next/squads/gog-2")
     assert sum(it["eligible"] for it in squad["players"]) == SQUAD - SIDE
     api.timed("GET", "/players/gog0/teams")
+    stalled = api.timed("GET", "/suspensions/stalled")["suspensions"]
+    assert [it["player"] for it in stalled] == [f"ajax{it}" for it in range(SQUAD - STUCK, SQUAD)]
 
     # The first team's last two sheets are withdrawn, so its lineups count again.
     api.call("DELETE", f"/matches/m1-{ROUNDS - 2}/sheet")

@@ -5,6 +5,7 @@ import json { Json }
 import server/http { Request, Response, Staff }
 import server/verbs { Verbs }
 import /src/careers
+import /src/eligibility { Career }
 import /src/names { Id }
 import /src/recheck { Report }
 import /src/rulebook { MatchCount }
@@ -14,6 +15,7 @@ import /src/wall_time { WallTime }
 
 pub fn add_routes(edit router: http.Router<Text>) {
   router.read("GET /players/:player/suspensions", list_suspensions)
+  router.read("GET /suspensions/stalled", list_stalled)
   router.write("PUT /players/:player/suspensions/:id", save_suspension)
   router.write("DELETE /players/:player/suspensions/:id", lift_suspension)
 }
@@ -50,6 +52,42 @@ fn list_suspensions(_: Staff<Text>, request: Request, player: Id) -> SuspensionL
     _ = error.found(state.players.get(player))
     view(state, player)
   })
+}
+
+// A page covers this many suspensions, however few are stalled, so that its work is bounded.
+const suspensions_per_page = 500
+
+data Wanted is http.Query { at: WallTime? = none, cursor: Text = "" }
+data Stalled is Json { player: Text, id: Text, team: Text }
+data StalledPage is Json { suspensions: List<Stalled>, next: Text? }
+
+fn list_stalled(_: Staff<Text>, request: Request, wanted: Wanted) -> StalledPage {
+  at = wanted.at else wall_time.in_denmark(Clock.now())
+  database.read(request, state => {
+    page = state.suspensions.all().page(wanted.cursor, suspensions_per_page, (key, _) => key)
+
+    // A player's suspensions are served in turn, so they're worked out together.
+    suspensions = Set.of(page.items.map(((player, _)) => Id(player)))
+      .keys()
+      .flat_map(player => stalled_for(state, player, at))
+      .filter(it => page.items.has((it.player, it.id)))
+    StalledPage { suspensions, next: page.next }
+  })
+}
+
+// The suspensions that the player has left to serve, with a team that they can't be picked for.
+fn stalled_for(state: State, player: Id, at: WallTime) -> List<Stalled> {
+  (career, rulebook) = (Career { player: state.player(player) }, state.rulebook())
+  found = careers.terms(state, player).filter_map(term => {
+    team = term.suspension.stint_from(at).team
+    if term.matches_left(at) == 0 or career.can_be_picked(rulebook, state.team(team), at) {
+      return none
+    }
+
+    Stalled { player, id: term.id, team }
+  })
+
+  found.sorted_by(it => it.id[..])
 }
 
 data SuspensionInput is Json {

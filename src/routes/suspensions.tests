@@ -388,3 +388,23 @@ test "a transfer stalls a suspension, unless it was served before" {
     expect stalled(gog) == `{"suspensions":[` + ida + "]\}"
   })
 }
+
+test "a player's stalled suspensions are listed once each, by id, even across pages" {
+  in_january(gog => {
+    // The last ids have the earliest start, and so are served first.
+    ids = List.filled_by(suspensions_per_page + 2, number => "s{number.zero_pad(4)}")
+    for number, id in ids {
+      starts = WallTime { date: samples.date("2026-10-01"), minute: ids.size - number }
+      _ = save(
+        gog.registrar,
+        "/players/mia/suspensions/{id}",
+        suspension_json("gog-u15", "{starts}", 1),
+      )
+    }
+
+    first = json.decode<StalledPage>(stalled(gog))
+    second =
+      json.decode<StalledPage>(stalled(gog, "?cursor={first.next else panic("there are more")}"))
+    expect (first.suspensions + second.suspensions).map(it => it.id) == ids and second.next is none
+  })
+}
