@@ -10,7 +10,7 @@ import /src/names { Id }
 import /src/recheck { Report }
 import /src/rulebook { MatchCount }
 import /src/state { State, database }
-import /src/suspension { Continuations, Suspension }
+import /src/suspension { Continuations, Suspension, Term }
 import /src/wall_time { WallTime }
 
 pub fn add_routes(edit router: http.Router<Text>) {
@@ -75,19 +75,30 @@ fn list_stalled(_: Staff<Text>, request: Request, wanted: Wanted) -> StalledPage
   })
 }
 
-// The suspensions that the player has left to serve, with a team that they can't be picked for.
 fn stalled_for(state: State, player: Id, at: WallTime) -> List<Stalled> {
-  (career, rulebook) = (Career { player: state.player(player) }, state.rulebook())
-  found = careers.terms(state, player).filter_map(term => {
-    team = term.suspension.stint_from(at).team
-    if term.matches_left(at) == 0 or career.can_be_picked(rulebook, state.team(team), at) {
-      return none
-    }
+  careers.terms(state, player)
+    .filter_map(term => Stalled {
+      player,
+      id: term.id,
+      team: try stalled_with(state, player, term, at),
+    })
+    .sorted_by(it => it.id[..])
+}
 
-    Stalled { player, id: term.id, team }
-  })
+// Returns the suspension's team, if it has matches to serve and the player can't be picked for
+// that.
+fn stalled_with(state: State, player: Id, term: Term, at: WallTime) -> Id? {
+  claim every team: Id {
+    (result == team)
+      == (eligibility.is_suspended([term], at)
+        and term.suspension.is_with(team, at)
+        and not careers.is_candidate(player, team, at, state))
+  }
 
-  found.sorted_by(it => it.id[..])
+  if term.matches_left(at) == 0 { return none }
+  team = term.suspension.stint_from(at).team
+  career = Career { player: state.player(player) }
+  if career.can_be_picked(state.rulebook(), state.team(team), at) { none } else { team }
 }
 
 data SuspensionInput is Json {
