@@ -1,5 +1,6 @@
 import server/scenarios
 import /src/scenes { player_json, save, set_up_federation, with_server }
+import /src/weekend { in_january }
 
 with scenarios
 
@@ -56,5 +57,48 @@ test "a coach can't register a player, even to their own club" {
     ann = scenes.appoint_coach(registrar, "ann", "gog")
     expect ann.post("/players", scenes.player_json("ida", "gog")).status() == 403
     expect registrar.get("/players/ida").status() == 404
+  })
+}
+
+fn born_on(date: Str) -> Text {
+  json.object().put("name", "Ida").put("born", date).put("gender", "female").finish()
+}
+
+test "a player who isn't born yet can't be added, and nobody can be corrected into one" {
+  in_january(gog => {
+    ida = gog.registrar.get("/players/ida").body
+    for born in ["2062-01-01", "2027-01-08"] {
+      expect gog.registrar.post("/players", player_json("liv", "gog", born)).status() == 400
+      expect gog.registrar.put("/players/ida", born_on(born)).status() == 400
+    }
+
+    expect gog.registrar.get("/players/ida").body == ida
+    scenes.add_player(gog.registrar, "liv", "gog", born: "2027-01-07")
+  })
+}
+
+test "a day of birth comes at midnight in Denmark, in winter and in summer" {
+  with_server(() => {
+    (midnight, born) = each(("2027-03-02T23", "2027-03-03"), ("2027-07-01T22", "2027-07-02"))
+    scenes.set_clock("{midnight}:00:00Z")
+    scenarios.move_clock(-1m)
+    registrar = set_up_federation()
+    expect registrar.post("/players", player_json("ida", "gog", born)).status() == 400
+    scenarios.wait(1m)
+    scenes.add_player(registrar, "ida", "gog", born)
+  })
+}
+
+test "a player who's stored with a birth date in the future is judged as ever, and can be corrected" {
+  in_january(gog => {
+    scenes.add_player(gog.registrar, "liv", "gog", born: "2027-01-07")
+    scenes.set_clock("2027-01-06T11:00:00Z")
+    registrar = scenes.log_in("registrar")
+
+    expect registrar.get("/players/liv/teams").json_at("teams.3")
+      == `{"team":"gog-u17","eligible":true,"reasons":[]}`
+    _ = save(registrar, "/players/liv/licenses/2027-01-01", `{"club":"gog"}`)
+    expect registrar.put("/players/liv", born_on("2027-01-07")).status() == 400
+    expect save(registrar, "/players/liv", born_on("1962-01-01")).text_at("born") == "1962-01-01"
   })
 }
