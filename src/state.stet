@@ -249,6 +249,16 @@ pub State is saved_state.Stored {
     )
     proved require kept_bans_fit
 
+    // A date that's older than the rule may break it already, and that mustn't block other edits.
+    all_born = players.all_new_values(
+      before.players,
+      player => player.person.born,
+      born => born <= wall_time.in_denmark(tx.now).date,
+    )
+
+    kept_all_born = tx.keeps_rule("no player is given a birth date after today", all_born)
+    proved require kept_all_born
+
     none_deleted = clubs.all_changes(before.clubs, (_, _, club) => club is not none)
       and teams.all_changes(before.teams, (_, _, team) => team is not none)
       and players.all_changes(before.players, (_, _, player) => player is not none)

@@ -1,5 +1,6 @@
 // These tests break each rule in `State.rules` on purpose. The routes never do, so nothing else
 // would notice if a rule were weakened or removed.
+import time
 import server/members
 import ./samples
 
@@ -18,6 +19,13 @@ fn continued_in(team: Id) -> Suspension {
   }
 }
 
+fn born_on(date: Str) -> Player {
+  var player = samples.player("gog")
+  player.person.born = samples.date(date)
+  player
+}
+
+// It's just after midnight on 2027-01-07 in Denmark.
 fn is_allowed(user_id: Str, make_edit: fn(edit State)) -> Bool {
   var before = State {}
   before.teams.put("gog-1", samples.team_of("gog"))
@@ -30,13 +38,15 @@ fn is_allowed(user_id: Str, make_edit: fn(edit State)) -> Bool {
   before.teams.put("kif-1", samples.team_of("kif"))
   before.players.put("sif", samples.player("kif"))
   before.suspensions.put(("sif", "red-card"), continued_in("kif-1"))
+  before.players.put("mistyped", born_on("2062-01-01"))
   before.coaches.put("ann", "gog")
   before.coaches.put("bo", "ajax")
   before.matches.put("off", match_that_is(:postponed))
   before.matches.put("on", match_that_is(:scheduled))
   before.matches.put("played", played_by(["liv"]))
   role = if user_id == "registrar" { registrar_role } else { 0 }
-  var after = copy before, tx = saved_state.fake_tx(user_id, Moment.epoch(), role)
+  now = time.parse("2027-01-06T23:00:00Z") else panic("that's a time")
+  var after = copy before, tx = saved_state.fake_tx(user_id, now, role)
   make_edit(edit after)
   saved_state.run_rules(before, after, edit tx)
   tx.broken_rule is none
@@ -97,6 +107,16 @@ test "a team that has matches can only be renamed" {
   )
   id = each("gog-1", "gog-3")
   expect is_allowed("registrar", state => state.teams.put(id, edited)) == (id == "gog-3")
+}
+
+test "no player is given a birth date after today, but one who has one can be edited" {
+  (id, born) = (each("new", "mistyped"), each("2027-01-07", "2027-01-08", "2062-01-01"))
+  expect is_allowed("registrar", state => state.players.put(id, born_on(born)))
+    == (born == "2027-01-07" or (id == "mistyped" and born == "2062-01-01"))
+
+  var renamed = born_on("2062-01-01")
+  renamed.person.name = "Liv"
+  expect is_allowed("registrar", state => state.players.put("mistyped", renamed))
 }
 
 test "no club, team, player or match is deleted" {
