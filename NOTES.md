@@ -24,6 +24,7 @@ None.
 - A season's rules stay in force until a later season has its own. A match is judged by the rules of its own season, also when the transfer or the earlier matches were in the season before. Changing the rules reports no changed verdicts, so look at /violations afterward.
 - A match can be scheduled only if its season has rules for both teams' age groups, and a team can only be put in an age group that some season has. If those rules are later taken away, the match can still be postponed or canceled, and the team renamed.
 - A player's age is the one that they reach in the year in which the season begins.
+- A player who's already stored with a birth date in the future is judged by it, and their licenses, loans and suspensions can be edited. A correction to their person has to mend the date. A taken id (409) or an unknown player (404) is refused before the date is.
 - A player whose license has expired stays registered to the club, but may not play.
 - The wait after a transfer also applies to a loan during it. A first license, a renewal and a loan start no wait.
 - A loan includes both of its dates. It can't share a day with another loan, begin before the first license, go to the player's own club, or span a transfer. Meanwhile the player may play only for the borrowing club.

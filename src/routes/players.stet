@@ -10,6 +10,7 @@ import /src/player { Gender, Person, Player }
 import /src/recheck { Report }
 import /src/registration { Conflict, License, Loan, Registration }
 import /src/state { State, database }
+import /src/wall_time
 
 pub fn add_routes(edit router: http.Router<Text>) {
   // allow(mass-assignment): the registrar sets every field of a license.
@@ -40,12 +41,17 @@ fn check_club(state: State, club: Str) {
   _ = error.check_field("club", state.clubs.get(club), "isn't a known club")
 }
 
+fn check_born(born: Date, now: Moment) {
+  error.check(born <= wall_time.in_denmark(now).date, "born can't be later than today")
+}
+
 data NewPlayer is Json { id: Id, name: Name, born: Date, gender: Gender, license: License }
 
 fn add_player(registrar: Staff<Text>, request: Request, new: NewPlayer) -> Response {
-  database.write(request, registrar, (state, _) => {
+  database.write(request, registrar, (state, tx) => {
     if state.players.has(new.id) { fail error.conflict("a player has that id", code: "taken") }
     check_club(state, new.license.club)
+    check_born(new.born, tx.now)
     person = Person { name: new.name, born: new.born, gender: new.gender }
     player = Player { person, registration: Registration(new.license) }
     state.players.insert(new.id, player)
@@ -63,8 +69,9 @@ fn correct_person(
   player: Id,
   person: Person,
 ) -> Response {
-  database.write(request, registrar, (state, _) => {
+  database.write(request, registrar, (state, tx) => {
     stored = error.found(state.players.get(player))
+    check_born(person.born, tx.now)
     save_player(edit state, player, Player { ..stored, person })
   })
 }
