@@ -1,5 +1,6 @@
 import tasks
 import server/scenarios { TestClient }
+import /src/main
 import /src/scenes { add_player, appoint_coach, log_in, save, set_up_federation, with_server }
 
 with scenarios
@@ -108,5 +109,27 @@ test "if two registrars dismiss each other at once, exactly one remains" {
     winner = if statuses[0] == 204 { 0 } else { 1 }
     expect logins(clients[winner]) == [names[winner]]
     expect clients[1 - winner].get("/registrars").status() == 403
+  })
+}
+
+// Starting with no registrar
+
+// Expects that a start with these settings fails before it listens, and says what to do.
+fn expect_failed_start(settings: Str) {
+  scenarios.send_sigterm()
+  server = scenarios.start_command(settings)
+  expect server.wait_for_exit(10s) == 2
+  expect server.stdout() == "" and server.stderr().contains("give another name")
+}
+
+test "a start whose registrar's name was taken by someone else fails, unless there's a registrar" {
+  scenarios.run(main.main, () => {
+    squatter = scenes.sign_up("registrar")
+    expect_failed_start("REGISTRAR_NAME=registrar REGISTRAR_PASSWORD='registrar password'")
+
+    kirsten = add_registrar("kirsten")
+    expect logins(kirsten) == ["kirsten"]
+    restart_with("registrar")
+    expect logins(kirsten) == ["kirsten"] and squatter.get("/registrars").status() == 403
   })
 }
