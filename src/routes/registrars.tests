@@ -1,5 +1,7 @@
+import random
 import tasks
 import server/scenarios { TestClient }
+import /src/federations { pick }
 import /src/main
 import /src/scenes { add_player, appoint_coach, log_in, save, set_up_federation, with_server }
 
@@ -131,5 +133,45 @@ test "a start whose registrar's name was taken by someone else fails, unless the
     expect logins(kirsten) == ["kirsten"]
     restart_with("registrar")
     expect logins(kirsten) == ["kirsten"] and squatter.get("/registrars").status() == 403
+  })
+}
+
+test "a start with a registrar's name serves just if someone can then act as one" (seed: u64) {
+  scenarios.run(main.main, () => {
+    scenarios.send_sigterm()
+    var rng = random.new(seed), accounts = Set<Text>(), registrars = List<Text>()
+    for _ in 0..8 {
+      // An empty name is like none.
+      name = pick<Text>(edit rng, ["", "", "ann", "bo", "cy"])
+      password = pick<Text>(edit rng, ["{name} password", "short", ""])
+      if name != "" and password == "{name} password" and not accounts.has(name) {
+        accounts.add(name)
+        registrars.push(name)
+      }
+
+      server = scenarios.start_command("REGISTRAR_NAME={name} REGISTRAR_PASSWORD='{password}'")
+      if name != "" and registrars.is_empty() {
+        expect server.wait_for_exit(2s) == 2 and server.stdout() == ""
+        continue
+      }
+
+      expect server.wait_for_exit(2s) is none
+      if registrars.last() is some(latest) {
+        registrar = log_in(latest)
+        expect logins(registrar) == registrars.sorted()
+        if registrars.size > 1 and rng.below(2) == 0 {
+          expect registrar.delete("/registrars/{registrars.remove(0)}").status() == 204
+        }
+      }
+
+      newcomer = pick<Text>(edit rng, ["ann", "bo", "cy"])
+      if not accounts.has(newcomer) {
+        _ = scenes.sign_up(newcomer)
+        accounts.add(newcomer)
+      }
+
+      server.signal(:term)
+      expect server.wait_for_exit(30s) == 0
+    }
   })
 }
