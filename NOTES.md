@@ -11,7 +11,7 @@ None.
 5. The expected return is the earliest time at which the player could play, if the calendar holds.
 6. Only the registrar changes the federation's records, and a coach sees only their own club's players and lineups.
 7. A correction to a player's licenses, loans, person or suspensions that changes what was served reports every verdict that it changes.
-8. There's always at least one registrar, from the first start with `REGISTRAR_NAME` on. A dismissed one has none of a registrar's rights.
+8. A server that was started with `REGISTRAR_NAME` never serves without a registrar, and from then on there's always at least one. A dismissed one has none of a registrar's rights.
 9. A player who's cleared with no warning is still eligible once the sheets are in, if they list nobody beyond the saved lineups, give no new start, and nothing else has changed.
 10. A lineup never changes anyone's eligibility, or anything that another club's coach is sent.
 11. When a sheet or a correction to a player makes a planned player ineligible, the registrar is told.
@@ -55,5 +55,6 @@ None.
 - `changed_lineups` has the reasons as the lineup shows them, so just `not_in_club` for a player who isn't the club's own. It leaves out a change in warnings alone, and the match whose sheet was recorded or withdrawn. Changing the rules or the calendar, or adding a player, reports no changed lineups, so look at the clubs' overviews afterward.
 - An account opens nothing until the registrar appoints it, to one club. Anyone can take any free login, even an email address, so the registrar should get it from the coach. A coach who forgets their password joins again under a new name.
 - A registrar can dismiss any registrar but themselves. The account is then like one that has just joined, and loses any appointment as a coach that it had. That holds at once, in open sessions and for repeated requests, and a start with its name in `REGISTRAR_NAME` doesn't undo it.
+- An empty `REGISTRAR_NAME` is like none. If there's a registrar already, a start with a taken name or a bad `REGISTRAR_PASSWORD` only logs a warning.
 - Each id is a player, with a club and suspensions of its own. Nothing stops one person from having two.
 - A coach's own players are those who are registered or lent to the club on the date asked about, or later. So a coach can look back to before a player joined the club, and learn of old suspensions. Any other id in a lineup gets just `not_in_club`, whether or not it exists. So does one on the coach's side of a sheet, where only the registrar sees the name and the other reasons.

@@ -43,6 +43,17 @@ fn sign_in(request: http.SignInRequest) -> auth.SignIn<Text> {
   members.identify_caller(request, database.members())
 }
 
+fn add_registrar() {
+  // Once anyone has joined, this only logs a warning if the name is taken or the password won't do.
+  members.add_admin_from_env("REGISTRAR_NAME", "REGISTRAR_PASSWORD", database, registrar_role)
+  if settings.has("REGISTRAR_NAME") and registrars.logins_in(database.members()).is_empty() {
+    fail settings.invalid(
+      "REGISTRAR_NAME",
+      "there would be no registrar, so give another name, with a valid REGISTRAR_PASSWORD",
+    )
+  }
+}
+
 pub fn main() {
   system.private_file_modes()  // so that this machine's other users can't read what it saves
   host = settings.host("HOST") else "127.0.0.1"
@@ -56,7 +67,7 @@ pub fn main() {
   // Check the settings first, since opening the data may upgrade it, and that can't be undone.
   http_config.validate(host)
   with saved_state.Store = database.open() {
-    members.add_admin_from_env("REGISTRAR_NAME", "REGISTRAR_PASSWORD", database, registrar_role)
+    add_registrar()
     cores.each(config.core_count(port), _ => {
       http.serve(
         host,

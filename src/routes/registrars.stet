@@ -15,14 +15,15 @@ pub fn add_routes(edit router: http.Router<Text>) {
 data RegistrarView is Json { login: Text }
 data RegistrarList is Json { registrars: List<RegistrarView> }
 
+pub fn logins_in(accounts: members.Members) -> List<Text> {
+  accounts.list().items.filter(it => it.role >= registrar_role).map(it => it.name).sorted()
+}
+
 fn list_registrars(_: Staff<Text>, request: Request) -> RegistrarList {
   accounts = database.members()
 
   // Anyone can join, so there may be many accounts to go through.
-  logins = request.compute(() => {
-    accounts.list().items.filter(it => it.role >= registrar_role).map(it => it.name).sorted()
-  })
-
+  logins = request.compute(() => logins_in(accounts))
   RegistrarList { registrars: logins.map(login => RegistrarView { login }) }
 }
 
