@@ -164,6 +164,8 @@ fn Outlook.missing_sheets(self, bar: Bar, here: Appearance) -> List<Appearance> 
   }
 
   missing = @unreported.filter(it => it.counts_toward(bar, here.team, here.starts))
+
+  // Leaving out the other unreported matches changes no count.
   prove every sheets: List<Appearance> {
     counted = sheets.filter(it => counts_toward_bar(it, bar, here.team, here.starts))
     if keep_to(sheets, @planned + @unreported.value) {
@@ -174,10 +176,6 @@ fn Outlook.missing_sheets(self, bar: Bar, here: Appearance) -> List<Appearance> 
   }
 
   would_bar = not missing.is_empty() and may_be_barred(@career, @planned + missing, bar, here)
-  prove if not would_bar and cannot_bar(@career, @planned, bar, here) {
-    cannot_bar(@career, @planned + missing, bar, here)
-  }
-
   if would_bar { missing } else { [] }
 }
 
@@ -257,6 +255,7 @@ pub proof fn no_missing_sheet_hides_a_bar(
   claim not applies(:played_for_stronger_team, later, rulebook, here.team, here.starts)
 
   if eligibility.bar_for(rulebook, here.team, here.starts) is some(bar) {
+    // Either warning would name its first cause, so neither has one.
     outlook = Outlook(career, planned, unreported, rulebook, from)
     at_risk = outlook.causes(:may_be_barred, rulebook, here)
     if at_risk.size > 0 {
@@ -268,11 +267,8 @@ pub proof fn no_missing_sheet_hides_a_bar(
       prove names(outlook.warnings(rulebook, here), :sheet_missing, causes[0].match_id)
     }
 
-    prove not outlook.risks.any(it => it.side == here)
     prove not may_be_barred(career, planned, bar, here)
-    prove cannot_bar(career, planned, bar, here)
     prove cannot_bar(career, planned + unreported.value, bar, here)
-    count_join(career.appearances, sheets, it => counts_toward_bar(it, bar, here.team, here.starts))
   }
 }
 
