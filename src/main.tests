@@ -152,7 +152,7 @@ fn add_player_with_records(registrar: TestClient, player: Str, club: Str, name: 
 fn set_up_club(name: Str) -> Customer {
   registrar = log_in("registrar")
   (club, player) = ("club-{name[0]}", "player-{name[0]}")
-  _ = save(registrar, "/rules/2026", json.encode(samples.standard_rules()))
+  _ = save(registrar, "/rules/2025", json.encode(samples.standard_rules()))
   scenes.add_club(registrar, club)
   for category in ["men", "mixed"] {
     _ = save(registrar, "/teams/{club}-{category}", scenes.team_json(club, "senior", 1, category))

@@ -1,9 +1,10 @@
 import tasks
 import server/scenarios { Reply }
 import ./scenes {
-  add_player, play, record_sheet, save, send_sheet_at, set_up_federation, suspend, with_server,
+  add_player, play, record_sheet, save, schedule, send_sheet_at, set_up_federation, suspend,
+  with_server,
 }
-import ./weekend { both, with_weekend }
+import ./club_scenes { both, with_weekend }
 
 with scenarios
 
@@ -161,8 +162,8 @@ test "and when a sheet moves Saturday's match past Sunday's, or back" {
 
 test "a suspension is reported for her own club's lineups, and so is the sheet that serves it" {
   with_weekend(gog => {
-    bo = scenes.appoint_coach(gog.registrar, "bo", "fif")
-    _ = save(bo, "/matches/a1/lineups/fif-1", `{"players":["ida","eva"]}`)
+    bo = scenes.appoint_coach(gog.registrar, "bo", "ajax")
+    _ = save(bo, "/matches/a1/lineups/ajax-1", `{"players":["ida","eva"]}`)
     reply = suspend(gog.registrar, "eva", "gog-1", "2026-10-08T00:00", 1)
     expect changes(reply) == []
     expect lineup_changes(reply) == ["eva in a1:  -> suspended", "eva in b1:  -> suspended"]
@@ -176,8 +177,8 @@ test "a suspension is reported for her own club's lineups, and so is the sheet t
 
 test "a transfer is reported for both clubs' lineups, with the reasons that each shows" {
   with_weekend(gog => {
-    _ = save(gog.registrar, "/matches/b1/lineups/fif-2", `{"players":["eva"]}`)
-    transfer = save(gog.registrar, "/players/eva/licenses/2026-10-11", `{"club":"fif"}`)
+    _ = save(gog.registrar, "/matches/b1/lineups/ajax-2", `{"players":["eva"]}`)
+    transfer = save(gog.registrar, "/players/eva/licenses/2026-10-11", `{"club":"ajax"}`)
     expect lineup_changes(transfer)
       == ["eva in b1: not_in_club -> transfer_wait", "eva in b1:  -> not_in_club"]
     expect lineup_changes(gog.registrar.delete("/players/eva/licenses/2026-10-11"))
@@ -187,7 +188,7 @@ test "a transfer is reported for both clubs' lineups, with the reasons that each
 
 test "when a lineup races with a suspension, either its coach or the registrar is told" {
   with_weekend(gog => {
-    gog.schedule("c1", "gog-3", "2026-12-05T14:00")
+    schedule(gog.registrar, "c1", "gog-3", "2026-12-05T14:00")
     replies = simulate(only: [], () => tasks.map_index(2, i => {
       if i == 0 { return gog.submit("c1", "gog-3", ["eva"]) }
       suspend(gog.registrar, "eva", "gog-1", "2026-12-01T00:00", 1)

@@ -26,6 +26,7 @@ pub fn team_of(club: Id, rank: Rank = 1, age_group: Id = "senior") -> Team {
 pub fn standard_rules() -> Rules {
   var age_groups = Map<Id, AgeLimits>()
   age_groups["u15"] = AgeLimits { max_age: 14 }
+  age_groups["u17"] = AgeLimits { max_age: 16 }
   age_groups["senior"] = AgeLimits { min_age: 16 }
   Rules {
     age_groups,

@@ -50,18 +50,19 @@ pub fn team_json(club: Str, age_group: Str, rank: Int, category: Str = "women") 
     .finish()
 }
 
-// Adds a club with three women's teams, such as gog-1, gog-2 and gog-u15.
+// Adds a club with four women's teams, such as gog-1, gog-2, gog-u15 and gog-u17.
 pub fn add_club(registrar: TestClient, club: Str) {
   _ = save(registrar, "/clubs/{club}", json.object().put("name", club).finish())
   _ = save(registrar, "/teams/{club}-1", team_json(club, "senior", 1))
   _ = save(registrar, "/teams/{club}-2", team_json(club, "senior", 2))
   _ = save(registrar, "/teams/{club}-u15", team_json(club, "u15", 1))
+  _ = save(registrar, "/teams/{club}-u17", team_json(club, "u17", 1))
 }
 
-// Sets the rules from 2026 on, adds the clubs gog and ajax, and returns the registrar.
+// Sets the rules from 2025 on, adds the clubs gog and ajax, and returns the registrar.
 pub fn set_up_federation() -> TestClient {
   registrar = log_in("registrar")
-  _ = save(registrar, "/rules/2026", json.encode(samples.standard_rules()))
+  _ = save(registrar, "/rules/2025", json.encode(samples.standard_rules()))
   for club in ["gog", "ajax"] { add_club(registrar, club) }
 
   registrar
@@ -88,8 +89,14 @@ pub fn player_json(
     .finish()
 }
 
-pub fn add_player(registrar: TestClient, id: Str, club: Str, born: Str = "2000-05-05") {
-  expect registrar.post("/players", player_json(id, club, born)).status() == 201
+pub fn add_player(
+  registrar: TestClient,
+  id: Str,
+  club: Str,
+  born: Str = "2000-05-05",
+  licensed: Str = "2026-07-01",
+) {
+  expect registrar.post("/players", player_json(id, club, born, licensed)).status() == 201
 }
 
 pub fn match_json(home: Str, away: Str, starts: Str, status: Str = "scheduled") -> Text {

@@ -1,7 +1,7 @@
 import server/scenarios
 import ./samples
-import ./scenes { match_json, record_sheet, save }
-import ./weekend { Weekend, both, in_january, with_weekend }
+import ./scenes { match_json, record_sheet, save, schedule }
+import ./club_scenes { ClubScene, both, with_club, with_weekend }
 
 with scenarios
 
@@ -24,23 +24,23 @@ test "Saturday's lineup warns of a bar on Sunday, and a squad does before she's 
 
 test "a postponed match plans nobody, and its lineup counts again at its new start" {
   with_weekend(gog => {
-    gog.schedule("a1", "gog-1", "2026-10-10T14:00", "postponed")
+    schedule(gog.registrar, "a1", "gog-1", "2026-10-10T14:00", "postponed")
     expect gog.warnings("b1", "gog-2") == []
-    gog.schedule("a1", "gog-1", "2026-10-11T12:30")
+    schedule(gog.registrar, "a1", "gog-1", "2026-10-11T12:30")
     expect gog.warnings("b1", "gog-2") == ["ida may_be_barred a1"]
-    gog.schedule("a1", "gog-1", "2026-10-11T12:31")
+    schedule(gog.registrar, "a1", "gog-1", "2026-10-11T12:31")
     expect gog.warnings("b1", "gog-2") == ["ida may_be_barred a1", "ida clash a1", "eva clash a1"]
-    gog.schedule("a1", "gog-1", "2026-10-11T14:00")
+    schedule(gog.registrar, "a1", "gog-1", "2026-10-11T14:00")
     expect gog.warnings("b1", "gog-2") == ["ida clash a1", "eva clash a1"]
   })
 }
 
 test "a warning of a bar looks as far as the bar does, and planned matches alone can cause one" {
   with_weekend(gog => {
-    gog.schedule("b1", "gog-2", "2026-10-23T14:00")
+    schedule(gog.registrar, "b1", "gog-2", "2026-10-23T14:00")
     expect gog.warnings("b1", "gog-2") == ["ida may_be_barred a1"]
     expect gog.warnings("a1", "gog-1") == ["ida would_bar b1"]
-    gog.schedule("b1", "gog-2", "2026-10-24T14:00")
+    schedule(gog.registrar, "b1", "gog-2", "2026-10-24T14:00")
     expect gog.warnings("b1", "gog-2") == [] and gog.warnings("a1", "gog-1") == []
 
     gog.plan("a2", "gog-1", "2026-10-17T14:00", both)
@@ -65,8 +65,8 @@ test "the bar that's warned of is that of the later match's season" {
 
 test "no bar is warned of where there are no rules, or bars are off, but a clash still is" {
   with_weekend(gog => {
-    gog.schedule("a1", "gog-1", "2026-10-10T23:30")
-    gog.schedule("b1", "gog-2", "2026-10-11T00:30")
+    schedule(gog.registrar, "a1", "gog-1", "2026-10-10T23:30")
+    schedule(gog.registrar, "b1", "gog-2", "2026-10-11T00:30")
     var off = samples.standard_rules()
     off.stronger_team_bar.within_days = 0
     rules = each(scenes.rules_json_without("senior"), json.encode(off))
@@ -82,7 +82,7 @@ test "an ineligible player is warned, but not of a match by which she has left t
     expect gog.warnings("a1", "gog-1") == ["ida would_bar b1"]
     expect gog.warnings("b1", "gog-2") == ["ida may_be_barred a1"]
 
-    _ = save(gog.registrar, "/players/ida/licenses/2026-10-11", `{"club":"fif"}`)
+    _ = save(gog.registrar, "/players/ida/licenses/2026-10-11", `{"club":"ajax"}`)
     expect gog.warnings("a1", "gog-1") == [] and gog.warnings("b1", "gog-2") == []
   })
 }
@@ -90,8 +90,8 @@ test "an ineligible player is warned, but not of a match by which she has left t
 test "another club's lineup gets no warnings for the club's players, and causes none" {
   with_weekend(gog => {
     before = [gog.lineup("a1", "gog-1").body, gog.lineup("b1", "gog-2").body]
-    bo = scenes.appoint_coach(gog.registrar, "bo", "fif")
-    for path in ["/matches/b1/lineups/fif-2", "/matches/a1/lineups/fif-1"] {
+    bo = scenes.appoint_coach(gog.registrar, "bo", "ajax")
+    for path in ["/matches/b1/lineups/ajax-2", "/matches/a1/lineups/ajax-1"] {
       sent = save(bo, path, `{"players":["ida","eva"]}`)
       for at, player in both {
         expect sent.json_at("players.{at}")
@@ -126,11 +126,13 @@ test "a clash names sheets and lineups in order, and no match of the same team o
     gog.plan("same-team", "gog-3", "2026-12-05T15:00", ["eva"])
     gog.plan("p", "gog-u15", "2026-12-05T14:30", ["eva"])
     for (id, team, clock) in [("q", "gog-1", "13:00"), ("o", "gog-2", "14:30")] {
-      gog.schedule(id, team, "2026-12-05T{clock}")
+      schedule(gog.registrar, id, team, "2026-12-05T{clock}")
       _ = record_sheet(gog.registrar, id, ["eva"])
     }
 
-    _ = scenes.play(gog.registrar, "other-club", "fif-1", "2026-12-05T14:00", ["eva"])
+    other_club = match_json("ajax-1", "ajax-2", "2026-12-05T14:00")
+    _ = save(gog.registrar, "/matches/other-club", other_club)
+    _ = record_sheet(gog.registrar, "other-club", ["eva"])
     expect gog.warnings("x", "gog-3") == ["eva clash q o p"]
   })
 }
@@ -144,7 +146,7 @@ test "a lineup causes no clash once its match is off, or was played without her"
 
     match each("postponed", "canceled", "played") {
       "played" => _ = record_sheet(gog.registrar, "y", [])
-      status => gog.schedule("y", "gog-1", "2026-12-05T14:00", status)
+      status => schedule(gog.registrar, "y", "gog-1", "2026-12-05T14:00", status)
     }
 
     expect not gog.lineup("x", "gog-3").contains("warnings")
@@ -177,16 +179,17 @@ test "a match can be planned in the first season that there can be, or the last 
 
 // gog-1's matches a and b have neither lineups nor sheets. gog-2 plans Ida and Eva for Saturday's
 // c.
-fn with_overdue_sheets(scene: fn(Weekend)) {
-  in_january(gog => {
-    gog.schedule("a", "gog-1", "2027-01-02T14:00")
-    gog.schedule("b", "gog-1", "2027-01-05T14:00")
+fn with_overdue_sheets(scene: fn(ClubScene)) {
+  with_club(gog => {
+    gog.add_mia()
+    schedule(gog.registrar, "a", "gog-1", "2027-01-02T14:00")
+    schedule(gog.registrar, "b", "gog-1", "2027-01-05T14:00")
     gog.plan("c", "gog-2", "2027-01-09T14:00", both)
     scene(gog)
   })
 }
 
-fn saturdays_status(gog: Weekend) -> Text {
+fn saturdays_status(gog: ClubScene) -> Text {
   gog.coach.get("/clubs/gog/lineups?from=2027-01-09&through=2027-01-09").text_at("lineups.0.status")
 }
 
@@ -196,7 +199,7 @@ test "a stronger team's missing sheets are warned of, until a sheet or a lineup 
   with_overdue_sheets(gog => {
     for reply in [gog.lineup("c", "gog-2"), gog.submit("c", "gog-2", both)] {
       expect reply.json_at("all_eligible") == "true"
-      expect weekend.warnings_in(reply) == both_warned
+      expect club_scenes.warnings_in(reply) == both_warned
       expect reply.json_at("players.0.warnings") == `[{"kind":"sheet_missing","matches":["a","b"]}]`
     }
 
@@ -226,10 +229,10 @@ test "no sheet is missing for a match that's off, still to come, or too long ago
       ("a", "2026-12-20T14:00", "scheduled", true),
     )
 
-    gog.schedule(id, "gog-1", starts, status)
+    schedule(gog.registrar, id, "gog-1", starts, status)
     expect saturdays_status(gog) == if is_warned { "warning" } else { "clear" }
     for reply in [gog.lineup("c", "gog-2"), gog.submit("c", "gog-2", both)] {
-      expect weekend.warnings_in(reply) == if is_warned { both_warned } else { [] }
+      expect club_scenes.warnings_in(reply) == if is_warned { both_warned } else { [] }
     }
   })
 }
@@ -247,13 +250,13 @@ test "a match between two of the club's stronger teams counts once, and is named
   with_overdue_sheets(gog => {
     _ = save(gog.registrar, "/teams/gog-3", scenes.team_json("gog", "senior", 3))
     _ = save(gog.registrar, "/matches/d", match_json("gog-1", "gog-2", "2027-01-20T14:00"))
-    _ = save(gog.registrar, "/matches/e", match_json("gog-3", "fif-2", "2027-01-31T14:00"))
+    _ = save(gog.registrar, "/matches/e", match_json("gog-3", "ajax-2", "2027-01-31T14:00"))
     _ = gog.submit("e", "gog-3", ["ida"])
     _ = gog.submit("d", "gog-1", each<List<Text>>([], ["ida"]))
     scenes.set_clock("2027-01-29T11:00:00Z")
     expect gog.warnings("e", "gog-3") == []
 
-    gog.schedule("f", "gog-1", "2027-01-28T14:00")
+    schedule(gog.registrar, "f", "gog-1", "2027-01-28T14:00")
     expect gog.warnings("e", "gog-3") == ["ida sheet_missing d f"]
   })
 }

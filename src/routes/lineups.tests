@@ -3,7 +3,7 @@ import server/scenarios
 import /src/federations { pick, random_busy_world, stored, time_of }
 import /src/model { World }
 import /src/scenes { add_player, appoint_coach, save, schedule, set_up_federation, with_server }
-import /src/weekend { Weekend, with_weekend }
+import /src/club_scenes { ClubScene, with_weekend }
 
 with scenarios
 
@@ -170,7 +170,7 @@ fn overview_path(from: Str, through: Str, club: Str = "gog") -> Text {
 }
 
 // A line for each entry, such as "a1 warning: ida".
-fn entries(gog: Weekend, from: Str, through: Str) -> List<Text> {
+fn entries(gog: ClubScene, from: Str, through: Str) -> List<Text> {
   reply = gog.coach.get(overview_path(from, through))
   List.filled_by(reply.int_at("lineups.size"), at => {
     players = List.filled_by(
@@ -184,7 +184,7 @@ fn entries(gog: Weekend, from: Str, through: Str) -> List<Text> {
 test "an overview says which of the weekend's lineups need attention, and for whom" {
   with_weekend(gog => {
     (saturday, sunday) = ("2026-10-10", "2026-10-11")
-    gog.schedule("c1", "gog-3", "2026-10-10T14:00")
+    schedule(gog.registrar, "c1", "gog-3", "2026-10-10T14:00")
     expect entries(gog, saturday, sunday) == ["a1 warning: ida", "c1 missing: ", "b1 warning: ida"]
     both_days = gog.coach.get(overview_path(saturday, sunday))
     expect both_days.json_at("lineups.1")
@@ -204,7 +204,7 @@ test "an overview says which of the weekend's lineups need attention, and for wh
 
     // Until a1 begins, its sheet isn't missing. Setting the clock back ends the coach's session.
     scenes.set_clock("2026-10-09T12:00:00Z")
-    friday = Weekend { ..gog, coach: scenes.log_in("ann") }
+    friday = ClubScene { ..gog, coach: scenes.log_in("ann") }
     expect entries(friday, saturday, sunday) == ["a1 missing: ", "c1 missing: ", "b1 clear: "]
   })
 }
@@ -212,7 +212,7 @@ test "an overview says which of the weekend's lineups need attention, and for wh
 test "an overview has its dates from the first minute to the last" {
   with_weekend(gog => {
     for at, starts in ["04T23:59", "05T00:00", "06T23:59", "07T00:00"] {
-      gog.schedule("m{at}", "gog-1", "2026-12-{starts}")
+      schedule(gog.registrar, "m{at}", "gog-1", "2026-12-{starts}")
     }
 
     expect entries(gog, "2026-12-05", "2026-12-06") == ["m1 missing: ", "m2 missing: "]
@@ -238,7 +238,7 @@ test "an overview is for the club's own coach and the registrar" {
   with_weekend(gog => {
     path = overview_path("2026-10-10", "2026-10-11")
     expect gog.registrar.get(path).body == gog.coach.get(path).body
-    expect appoint_coach(gog.registrar, "bo", "fif").get(path).status() == 403
+    expect appoint_coach(gog.registrar, "bo", "ajax").get(path).status() == 403
     expect scenes.sign_up("cy").get(path).status() == 403
     for client in [gog.coach, gog.registrar] {
       expect client.get(overview_path("2026-10-10", "2026-10-11", "kif")).status() == 404

@@ -3,7 +3,7 @@ import /src/scenes {
   expect_refusal, match_json, replacing, save, schedule, set_up_federation, team_json, with_server,
 }
 import /src/state { Lineup }
-import /src/weekend { in_january }
+import /src/club_scenes { with_club }
 
 with scenarios
 
@@ -30,7 +30,7 @@ test "a match needs two known teams, and rules for its season" {
     put = "/matches/m1"
     expect registrar.put(put, match_json("gog-1", "gog-1", "2027-03-06T14:00")).status() == 400
     expect registrar.put(put, match_json("gog-1", "kif-1", "2027-03-06T14:00")).status() == 400
-    too_early = match_json("gog-1", "ajax-1", "2026-06-30T14:00")
+    too_early = match_json("gog-1", "ajax-1", "2025-06-30T14:00")
     expect registrar.put(put, too_early).text_at("error") == "no_rules"
   })
 }
@@ -68,40 +68,40 @@ test "a match can be canceled after its age group has been dropped from the rule
 }
 
 test "another match under a match's id is refused, unless it's meant to replace it" {
-  in_january(gog => {
+  with_club(gog => {
     gog.plan("a", "gog-1", "2027-01-10T14:00", ["eva"])
     was = [gog.coach.get("/matches/a").body, gog.lineup("a", "gog-1").body]
-    other = match_json("gog-2", "fif-2", "2027-01-10T14:00")
-    for body in [other, match_json("gog-1", "fif-2", "2027-01-10T14:00")] {
+    other = match_json("gog-2", "ajax-2", "2027-01-10T14:00")
+    for body in [other, match_json("gog-1", "ajax-2", "2027-01-10T14:00")] {
       expect_refusal(gog.registrar.put("/matches/a", body), "taken")
       expect [gog.coach.get("/matches/a").body, gog.lineup("a", "gog-1").body] == was
     }
 
-    _ = save(gog.registrar, "/matches/a", match_json("fif-1", "gog-1", "2027-01-11T14:00"))
+    _ = save(gog.registrar, "/matches/a", match_json("ajax-1", "gog-1", "2027-01-11T14:00"))
     expect gog.lineup("a", "gog-1").text_at("players.0.player") == "eva"
 
     expect save(gog.registrar, "/matches/a", replacing(other)).body
-      == `{"id":"a","home":"gog-2","away":"fif-2","starts":"2027-01-10T14:00","status":"scheduled"}`
+      == `{"id":"a","home":"gog-2","away":"ajax-2","starts":"2027-01-10T14:00","status":"scheduled"}`
   })
 }
 
 test "the id of a match that's off is taken too, and any other refusal comes first" {
-  in_january(gog => {
-    gog.schedule("a", "gog-1", "2027-01-02T14:00", each("postponed", "canceled"))
-    gog.schedule("b", "gog-2", "2027-01-03T14:00")
+  with_club(gog => {
+    schedule(gog.registrar, "a", "gog-1", "2027-01-02T14:00", each("postponed", "canceled"))
+    schedule(gog.registrar, "b", "gog-2", "2027-01-03T14:00")
     for (starts, code) in [
       ("2027-01-02T14:00", "taken"),
       ("2027-01-03T14:00", "double_booked"),
       ("2025-01-02T14:00", "no_rules"),
     ] {
-      expect_refusal(gog.registrar.put("/matches/a", match_json("gog-2", "fif-2", starts)), code)
+      expect_refusal(gog.registrar.put("/matches/a", match_json("gog-2", "ajax-2", starts)), code)
     }
 
-    unknown = match_json("gog-9", "fif-1", "2027-01-02T14:00")
+    unknown = match_json("gog-9", "ajax-1", "2027-01-02T14:00")
     expect gog.registrar.put("/matches/a", unknown).status() == 400
 
     _ = scenes.record_sheet(gog.registrar, "b", [])
-    other = match_json("gog-1", "fif-1", "2027-01-03T14:00")
+    other = match_json("gog-1", "ajax-1", "2027-01-03T14:00")
     for body in [other, replacing(other)] {
       expect_refusal(gog.registrar.put("/matches/b", body), "already_played")
     }

@@ -1,6 +1,6 @@
 import server/scenarios
 import /src/scenes { player_json, save, set_up_federation, with_server }
-import /src/weekend { in_january }
+import /src/club_scenes { with_club }
 
 with scenarios
 
@@ -65,7 +65,7 @@ fn born_on(date: Str) -> Text {
 }
 
 test "a player who isn't born yet can't be added, and nobody can be corrected into one" {
-  in_january(gog => {
+  with_club(gog => {
     ida = gog.registrar.get("/players/ida").body
     for born in ["2062-01-01", "2027-01-08"] {
       expect gog.registrar.post("/players", player_json("liv", "gog", born)).status() == 400
@@ -90,7 +90,7 @@ test "a day of birth comes at midnight in Denmark, in winter and in summer" {
 }
 
 test "a player who's stored with a birth date in the future is judged as ever, and can be corrected" {
-  in_january(gog => {
+  with_club(gog => {
     scenes.add_player(gog.registrar, "liv", "gog", born: "2027-01-07")
     scenes.set_clock("2027-01-06T11:00:00Z")
     registrar = scenes.log_in("registrar")

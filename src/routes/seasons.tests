@@ -37,12 +37,12 @@ test "a bar looks back up to 365 days, and 0 turns it off" {
     }
 
     days = each(0, 365)
-    _ = save(registrar, "/rules/2026", rules_json().replace(":21", ":{days}"))
+    _ = save(registrar, "/rules/2025", rules_json().replace(":21", ":{days}"))
     teams = registrar.get("/players/ida/teams?at=2027-01-17T18:00")
     expect teams.contains("played_for_stronger_team") == (days > 0)
 
     stored = registrar.get("/rules").body
-    for season in [2026, 2027] {
+    for season in [2025, 2027] {
       expect registrar.put("/rules/{season}", rules_json().replace(":21", ":366")).status() == 400
     }
 
@@ -59,8 +59,8 @@ test "when an age group loses its rules, only new teams and scheduling in it are
 
     without = scenes.rules_json_without("u15")
     match each("withdrawn", "replaced", "followed") {
-      "withdrawn" => expect registrar.delete("/rules/2026").status() == 204
-      "replaced" => _ = save(registrar, "/rules/2026", without)
+      "withdrawn" => expect registrar.delete("/rules/2025").status() == 204
+      "replaced" => _ = save(registrar, "/rules/2025", without)
       else => _ = save(registrar, "/rules/2027", without)
     }
 

@@ -218,7 +218,7 @@ test "a sheet can't move its match onto another of either team's, unless that on
 
 test "a new start needs rules, a real time, the registrar and a match that's on" {
   with_m1(registrar => {
-    expect played_at(registrar, "2026-06-30T14:00").text_at("error") == "no_rules"
+    expect played_at(registrar, "2025-06-30T14:00").text_at("error") == "no_rules"
     for malformed in ["2026-10-17T24:00", "2026-10-17", "2026-10-17T14:00Z", ""] {
       expect played_at(registrar, malformed).status() == 400
     }

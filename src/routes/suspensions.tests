@@ -6,7 +6,7 @@ import /src/scenes {
 }
 import /src/suspension { Continuation }
 import /src/verdicts { Return, Verdict }
-import /src/weekend { Weekend, in_january }
+import /src/club_scenes { ClubScene, with_club }
 
 with scenarios
 
@@ -168,7 +168,7 @@ test "no other reason keeps a match from serving" {
           _ = play(registrar, "m{day}", "gog-1", "2026-08-{day}T14:00", ["eva"])
         }
       }
-      else => expect registrar.delete("/rules/2026").status() == 204
+      else => expect registrar.delete("/rules/2025").status() == 204
     }
 
     expect registrar.get("/players/eva/teams?at=2026-09-12T14:00").contains(reason)
@@ -307,12 +307,12 @@ test "a team that a suspension continues with stays tied to the player's clubs" 
 
 const red_card = "/players/ida/suspensions/red-card"
 
-fn idas_matches_to_serve(gog: Weekend) -> Int {
+fn idas_matches_to_serve(gog: ClubScene) -> Int {
   gog.coach.get("/players/ida/teams").int_at("teams.0.matches_to_serve")
 }
 
 test "a second card under the first one's id is refused, unless it's meant to replace it" {
-  in_january(gog => {
+  with_club(gog => {
     _ = suspend(gog.registrar, "ida", "gog-1", "2026-10-01T00:00", 3)
     second = suspension_json("gog-1", "2026-10-08T00:00", 1)
     for body in [second, replacing(second).replace("true", "false")] {
@@ -335,12 +335,12 @@ test "a second card under the first one's id is refused, unless it's meant to re
 }
 
 test "a suspension's id is taken only for its own player, and any other refusal comes first" {
-  in_january(gog => {
+  with_club(gog => {
     _ = suspend(gog.registrar, "ida", "gog-1", "2026-10-01T00:00", 3)
     later = "2026-10-08T00:00"
     _ = suspend(gog.registrar, "eva", "gog-1", later, 1)
     expect gog.registrar.put(red_card, suspension_json("gog-9", later, 1)).status() == 400
-    expect_refusal(gog.registrar.put(red_card, suspension_json("fif-1", later, 1)), "not_in_club")
+    expect_refusal(gog.registrar.put(red_card, suspension_json("ajax-1", later, 1)), "not_in_club")
   })
 }
 
@@ -348,12 +348,13 @@ test "a suspension's id is taken only for its own player, and any other refusal 
 
 const none_stalled = `{"suspensions":[]}`
 
-fn stalled(gog: Weekend, query: Str = "") -> Text {
+fn stalled(gog: ClubScene, query: Str = "") -> Text {
   gog.registrar.get("/suspensions/stalled{query}").body
 }
 
 test "a suspension is stalled once she has outgrown its team, until it continues with another" {
-  in_january(gog => {
+  with_club(gog => {
+    gog.add_mia()
     (red, april) = ("/players/mia/suspensions/red", "2026-04-20T00:00")
     _ = save(gog.registrar, red, suspension_json("gog-u15", april, 1))
     mia = `{"suspensions":[{"player":"mia","id":"red","team":"gog-u15"}]}`
@@ -372,12 +373,12 @@ test "a suspension is stalled once she has outgrown its team, until it continues
 }
 
 test "a transfer stalls a suspension, unless it was served before" {
-  in_january(gog => {
-    gog.schedule("a", "gog-1", "2026-10-03T14:00")
+  with_club(gog => {
+    schedule(gog.registrar, "a", "gog-1", "2026-10-03T14:00")
     card = suspension_json("gog-1", "2026-10-01T00:00", 1)
     for player in ["ida", "eva"] {
       _ = save(gog.registrar, "/players/{player}/suspensions/red", card)
-      _ = save(gog.registrar, "/players/{player}/licenses/2026-10-05", `{"club":"fif"}`)
+      _ = save(gog.registrar, "/players/{player}/licenses/2026-10-05", `{"club":"ajax"}`)
     }
 
     ida = `{"player":"ida","id":"red","team":"gog-1"}`
@@ -390,7 +391,9 @@ test "a transfer stalls a suspension, unless it was served before" {
 }
 
 test "a player's stalled suspensions are listed once each, by id, even across pages" {
-  in_january(gog => {
+  with_club(gog => {
+    gog.add_mia()
+
     // The last ids have the earliest start, and so are served first.
     ids = List.filled_by(suspensions_per_page + 2, number => "s{number.zero_pad(4)}")
     for number, id in ids {

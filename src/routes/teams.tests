@@ -6,7 +6,7 @@ with scenarios
 test "a club's teams are listed" {
   with_server(() => {
     teams = set_up_federation().get("/clubs/gog/teams")
-    expect teams.int_at("teams.size") == 3
+    expect teams.int_at("teams.size") == 4
     expect teams.text_at("teams.1.id") == "gog-2" and teams.int_at("teams.1.rank") == 2
   })
 }
