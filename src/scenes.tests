@@ -36,8 +36,12 @@ pub fn save(client: TestClient, path: Str, body: Str) -> Reply {
 // Adds `"replace": true` to the body of a match or a suspension.
 pub fn replacing(body: Str) -> Text { body.trim_suffix("\}") + `,"replace":true}` }
 
-pub fn expect_refusal(reply: Reply, code: Str) {
-  expect reply.status() == 409 and reply.text_at("error") == code
+pub fn expect_refusal(reply: Reply, code: Str, status: Int = 409) {
+  expect reply.status() == status and reply.text_at("error") == code
+}
+
+pub fn expect_bad_field(reply: Reply, field: Str) {
+  expect reply.status() == 400 and reply.text_at("field") == field
 }
 
 pub fn team_json(club: Str, age_group: Str, rank: Int, category: Str = "women") -> Text {

@@ -6,7 +6,7 @@ import ./eligibility { Reason }
 import ./federations { date_of, names_of, pick, time_of }
 import ./model { World, day }
 import ./recheck { Report }
-import ./scenes { save, with_server }
+import ./scenes { expect_refusal, save, with_server }
 import ./verdicts { Return }
 import ./wall_time { WallTime }
 import ./warnings { Warning }
@@ -387,7 +387,7 @@ fn expect_match(coach: TestClient, club: Str, world: World, game: model.Match) {
         for it in sent { expect_reasons(it, world, side.team, game.starts) }
       }
       :postponed | :canceled =>
-        expect coach.get("/matches/{game.id}/squads/{side.team.id}").status() == 409
+        expect_refusal(coach.get("/matches/{game.id}/squads/{side.team.id}"), "not_scheduled")
     }
   }
 }

@@ -1,5 +1,5 @@
 import server/scenarios
-import /src/scenes { log_in, sign_up, with_server }
+import /src/scenes { expect_bad_field, expect_refusal, log_in, sign_up, with_server }
 
 with scenarios
 
@@ -7,7 +7,7 @@ test "an account opens nothing before its appointment or after its dismissal" {
   with_server(() => {
     (registrar, ann) = (log_in("registrar"), sign_up("ann"))
     expect registrar.put("/clubs/gog", `{"name":"GOG"}`).status() == 200
-    expect ann.get("/clubs").text_at("error") == "not_a_coach"
+    expect_refusal(ann.get("/clubs"), "not_a_coach", 403)
     expect ann.put("/coaches/ann", `{"club":"gog"}`).status() == 403
 
     expect registrar.put("/coaches/ann", `{"club":"gog"}`).status() == 200
@@ -24,7 +24,7 @@ test "an appointment needs an account and a club" {
     registrar = log_in("registrar")
     expect registrar.put("/coaches/ann", `{"club":"gog"}`).status() == 404
     _ = sign_up("ann")
-    expect registrar.put("/coaches/ann", `{"club":"gog"}`).text_at("field") == "club"
+    expect_bad_field(registrar.put("/coaches/ann", `{"club":"gog"}`), "club")
   })
 }
 

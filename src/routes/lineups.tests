@@ -2,7 +2,9 @@ import random
 import server/scenarios
 import /src/federations { pick, random_busy_world, stored, time_of }
 import /src/model { World }
-import /src/scenes { add_player, appoint_coach, save, schedule, set_up_federation, with_server }
+import /src/scenes {
+  add_player, appoint_coach, expect_refusal, save, schedule, set_up_federation, with_server,
+}
 import /src/club_scenes { ClubScene, with_weekend }
 
 with scenarios
@@ -54,7 +56,7 @@ test "a lineup follows its match through a postponement" {
   before_saturday((registrar, ann) => {
     _ = save(ann, lineup, `{"players":["ida"]}`)
     schedule(registrar, "saturday", "gog-2", "2027-03-06T14:00", "postponed")
-    expect ann.get(lineup).text_at("error") == "not_scheduled"
+    expect_refusal(ann.get(lineup), "not_scheduled")
     schedule(registrar, "saturday", "gog-2", "2027-03-20T14:00")
     expect ann.get(lineup).text_at("starts") == "2027-03-20T14:00"
   })

@@ -31,7 +31,7 @@ test "a match needs two known teams, and rules for its season" {
     expect registrar.put(put, match_json("gog-1", "gog-1", "2027-03-06T14:00")).status() == 400
     expect registrar.put(put, match_json("gog-1", "kif-1", "2027-03-06T14:00")).status() == 400
     too_early = match_json("gog-1", "ajax-1", "2025-06-30T14:00")
-    expect registrar.put(put, too_early).text_at("error") == "no_rules"
+    expect_refusal(registrar.put(put, too_early), "no_rules")
   })
 }
 
@@ -40,7 +40,7 @@ test "a team can't have two matches at once, unless one is off" {
     registrar = set_up_federation()
     schedule(registrar, "m1", "gog-1", "2027-03-06T14:00")
     clash = match_json("gog-2", "ajax-1", "2027-03-06T14:00")
-    expect registrar.put("/matches/m2", clash).text_at("error") == "double_booked"
+    expect_refusal(registrar.put("/matches/m2", clash), "double_booked")
     schedule(registrar, "m1", "gog-1", "2027-03-06T14:00", each("postponed", "canceled"))
     _ = save(registrar, "/matches/m2", clash)
   })
@@ -51,7 +51,7 @@ test "a team that has matches can only be renamed" {
     registrar = set_up_federation()
     _ = save(registrar, "/teams/gog-1", team_json("gog", "senior", 3))
     schedule(registrar, "m1", "gog-1", "2027-03-06T14:00")
-    expect registrar.put("/teams/gog-1", team_json("gog", "senior", 1)).status() == 409
+    expect_refusal(registrar.put("/teams/gog-1", team_json("gog", "senior", 1)), "team_in_use")
     renamed = team_json("gog", "senior", 3).replace("gog senior 3", "Old Girls")
     expect save(registrar, "/teams/gog-1", renamed).text_at("name") == "Old Girls"
   })

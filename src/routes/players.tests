@@ -1,5 +1,5 @@
 import server/scenarios
-import /src/scenes { player_json, save, set_up_federation, with_server }
+import /src/scenes { expect_refusal, player_json, save, set_up_federation, with_server }
 import /src/club_scenes { with_club }
 
 with scenarios
@@ -18,7 +18,7 @@ test "a player is licensed, transferred and corrected" {
 
     expect registrar.delete("/players/ida/licenses/2027-01-01").int_at("licenses.size") == 1
     expect registrar.delete("/players/ida/licenses/2027-01-01").status() == 404
-    expect registrar.delete("/players/ida/licenses/2026-07-01").text_at("error") == "last_license"
+    expect_refusal(registrar.delete("/players/ida/licenses/2026-07-01"), "last_license")
   })
 }
 
@@ -26,7 +26,7 @@ test "a taken id, an unknown club and a license that ends before it begins are r
   with_server(() => {
     registrar = set_up_federation()
     scenes.add_player(registrar, "ida", "gog")
-    expect registrar.post("/players", player_json("ida", "ajax")).status() == 409
+    expect_refusal(registrar.post("/players", player_json("ida", "ajax")), "taken")
     expect registrar.post("/players", player_json("liv", "nowhere")).status() == 400
 
     path = "/players/ida/licenses/2027-01-01"
@@ -42,7 +42,7 @@ test "a transfer has to wait until the loan is shortened" {
     (loan, transfer) = ("/players/ida/loans/2027-02-01", "/players/ida/licenses/2027-03-01")
     expect registrar.put(loan, `{"club":"ajax","through":"2027-01-31"}`).status() == 400
     _ = save(registrar, loan, `{"club":"ajax","through":"2027-04-30"}`)
-    expect registrar.put(transfer, `{"club":"ajax"}`).text_at("error") == "transfer_during_loan"
+    expect_refusal(registrar.put(transfer, `{"club":"ajax"}`), "transfer_during_loan")
 
     _ = save(registrar, loan, `{"club":"ajax","through":"2027-02-28"}`)
     expect save(registrar, transfer, `{"club":"ajax"}`).text_at("loans.0.through") == "2027-02-28"

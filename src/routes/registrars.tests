@@ -3,7 +3,9 @@ import tasks
 import server/scenarios { TestClient }
 import /src/federations { pick }
 import /src/main
-import /src/scenes { add_player, appoint_coach, log_in, save, set_up_federation, with_server }
+import /src/scenes {
+  add_player, appoint_coach, expect_refusal, log_in, save, set_up_federation, with_server,
+}
 
 with scenarios
 
@@ -46,7 +48,7 @@ test "only another registrar can be dismissed" {
     ann = appoint_coach(set_up_federation(), "ann", "gog")
     successor = add_registrar("successor")
     for login in ["successor", "SUCCESSOR"] {
-      expect successor.delete("/registrars/{login}").status() == 409
+      expect_refusal(successor.delete("/registrars/{login}"), "own_account")
     }
 
     for login in ["ann", "nobody"] {
@@ -85,16 +87,17 @@ test "a dismissed registrar who repeats a request isn't sent its reply again" {
     former = set_up_federation()
     add_player(former, "ida", "gog")
     scenes.schedule(former, "m1", "gog-1", "2027-03-06T14:00")
-    (path, body, status) = each(
-      ("/players/ida/licenses/2027-01-01", `{"club":"gog"}`, 403),
-      ("/matches/m1/lineups/gog-1", `{"players":["ida"]}`, 409),
+    (path, body, code, status) = each(
+      ("/players/ida/licenses/2027-01-01", `{"club":"gog"}`, "forbidden", 403),
+      ("/matches/m1/lineups/gog-1", `{"players":["ida"]}`, "role_lowered", 409),
     )
     repeater = former.with_header("idempotency-key", "k")
     expect save(repeater, path, body).contains("ida Hansen")
 
     expect add_registrar("successor").delete("/registrars/registrar").status() == 204
     repeat = repeater.put(path, body)
-    expect repeat.status() == status and not repeat.contains("Hansen")
+    expect_refusal(repeat, code, status)
+    expect not repeat.contains("Hansen")
   })
 }
 

@@ -1,7 +1,7 @@
 import json
 import server/scenarios
 import /src/samples
-import /src/scenes { log_in, save, schedule, with_server }
+import /src/scenes { expect_refusal, log_in, save, schedule, with_server }
 
 with scenarios
 
@@ -75,7 +75,7 @@ test "when an age group loses its rules, only new teams and scheduling in it are
     }
 
     again = scenes.match_json("gog-u15", "ajax-u15", "2027-09-04T10:00")
-    expect registrar.put("/matches/next", again).text_at("error") == "no_rules"
+    expect_refusal(registrar.put("/matches/next", again), "no_rules")
     is_in_a_season = registrar.get("/rules").contains("u15")
     for id in ["new", "gog-2"] {
       expect registrar.put("/teams/{id}", team).status() == if is_in_a_season { 200 } else { 400 }

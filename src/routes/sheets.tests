@@ -1,7 +1,7 @@
 import server/scenarios { TestClient }
 import /src/scenes {
-  add_player, appoint_coach, match_json, play, save, schedule, send_sheet_at, set_up_federation,
-  with_server,
+  add_player, appoint_coach, expect_bad_field, expect_refusal, match_json, play, save, schedule,
+  send_sheet_at, set_up_federation, with_server,
 }
 
 with scenarios
@@ -40,10 +40,10 @@ test "a match that's off, or hasn't started in Denmark, can't have a sheet" {
   with_server(() => {
     (registrar, empty) = (set_up_federation(), `{"home":[],"away":[]}`)
     schedule(registrar, "m1", "gog-1", "2027-02-06T14:00", each("postponed", "canceled"))
-    expect registrar.put("/matches/m1/sheet", empty).text_at("error") == "match_is_off"
+    expect_refusal(registrar.put("/matches/m1/sheet", empty), "match_is_off")
 
     schedule(registrar, "m1", "gog-1", "2027-03-01T10:30")
-    expect registrar.put("/matches/m1/sheet", empty).text_at("error") == "not_started"
+    expect_refusal(registrar.put("/matches/m1/sheet", empty), "not_started")
     schedule(registrar, "m1", "gog-1", "2027-03-01T09:30")
     _ = save(registrar, "/matches/m1/sheet", empty)
   })
@@ -57,7 +57,7 @@ test "a sheet lists known players, once each" {
     path = "/matches/m1/sheet"
     expect registrar.put(path, `{"home":["ida","ida"],"away":[]}`).status() == 400
     expect registrar.put(path, `{"home":["ida"],"away":["ida"]}`).status() == 400
-    expect registrar.put(path, `{"home":["ida","liv"],"away":[]}`).text_at("field") == "home[1]"
+    expect_bad_field(registrar.put(path, `{"home":["ida","liv"],"away":[]}`), "home[1]")
   })
 }
 
@@ -67,7 +67,7 @@ test "a played match can't be changed until its sheet is withdrawn" {
     _ = play(registrar, "m1", "gog-1", "2027-02-06T14:00", [])
     status = each("postponed", "canceled", "scheduled")
     edited = match_json("gog-1", "ajax-1", "2027-02-06T14:00", status)
-    expect registrar.put("/matches/m1", edited).text_at("error") == "already_played"
+    expect_refusal(registrar.put("/matches/m1", edited), "already_played")
     expect registrar.get("/matches/m1/sheet").status() == 200
 
     expect registrar.delete("/matches/m1/sheet").status() == 200
@@ -191,12 +191,10 @@ test "a moved match's own verdicts are reported at its new start, if their reaso
 test "it's the new start that can't be in the future" {
   with_m1(registrar => {
     _ = save(registrar, "/matches/m1", match_json("gog-1", "fif-1", "2099-01-10T14:00"))
-    expect registrar.put("/matches/m1/sheet", `{"home":["ida"],"away":[]}`).text_at("error")
-      == "not_started"
+    expect_refusal(registrar.put("/matches/m1/sheet", `{"home":["ida"],"away":[]}`), "not_started")
     expect played_at(registrar, "2026-11-07T14:00").status() == 200
 
-    expect send_sheet_at(registrar, "m1", "2099-01-10T14:00", ["eva"]).text_at("error")
-      == "not_started"
+    expect_refusal(send_sheet_at(registrar, "m1", "2099-01-10T14:00", ["eva"]), "not_started")
     expect m1(registrar) == "played 2026-11-07T14:00"
     expect registrar.get("/matches/m1/sheet").json_at("home")
       == `[{"player":"ida","name":"ida Hansen","eligible":true,"reasons":[]}]`
@@ -207,7 +205,7 @@ test "a sheet can't move its match onto another of either team's, unless that on
   with_m1(registrar => {
     (home, away) = each(("fif-2", "fif-1"), ("gog-1", "gog-2"))
     _ = save(registrar, "/matches/m2", match_json(home, away, "2026-10-24T14:00"))
-    expect played_at(registrar, "2026-10-24T14:00").text_at("error") == "double_booked"
+    expect_refusal(played_at(registrar, "2026-10-24T14:00"), "double_booked")
     expect m1(registrar) == "scheduled 2026-10-17T14:00"
     expect played_at(registrar, "2026-10-24T14:01").status() == 200
 
@@ -218,7 +216,7 @@ test "a sheet can't move its match onto another of either team's, unless that on
 
 test "a new start needs rules, a real time, the registrar and a match that's on" {
   with_m1(registrar => {
-    expect played_at(registrar, "2025-06-30T14:00").text_at("error") == "no_rules"
+    expect_refusal(played_at(registrar, "2025-06-30T14:00"), "no_rules")
     for malformed in ["2026-10-17T24:00", "2026-10-17", "2026-10-17T14:00Z", ""] {
       expect played_at(registrar, malformed).status() == 400
     }
@@ -229,7 +227,7 @@ test "a new start needs rules, a real time, the registrar and a match that's on"
     off = each("postponed", "canceled")
     _ = save(registrar, "/matches/m1", match_json("gog-1", "fif-1", "2026-10-17T14:00", off))
     for starts in ["2026-10-18T14:00", "2099-01-10T14:00"] {
-      expect played_at(registrar, starts).text_at("error") == "match_is_off"
+      expect_refusal(played_at(registrar, starts), "match_is_off")
     }
 
     expect m1(registrar) == "{off} 2026-10-17T14:00"
@@ -240,13 +238,11 @@ test "a moved match frees its old start, and keeps its new one when the sheet is
   with_m1(registrar => {
     _ = save(registrar, "/matches/m1/lineups/gog-1", `{"players":["ida"]}`)
     expect played_at(registrar, "2026-10-18T14:00").body == no_changes
-    expect registrar.put("/matches/m1", match_json("gog-1", "fif-1", "2026-10-18T14:00"))
-        .text_at("error")
-      == "already_played"
+    same = match_json("gog-1", "fif-1", "2026-10-18T14:00")
+    expect_refusal(registrar.put("/matches/m1", same), "already_played")
     schedule(registrar, "m2", "gog-1", "2026-10-17T14:00")
-    expect registrar.put("/matches/m3", match_json("gog-1", "ajax-1", "2026-10-18T14:00"))
-        .text_at("error")
-      == "double_booked"
+    other = match_json("gog-1", "ajax-1", "2026-10-18T14:00")
+    expect_refusal(registrar.put("/matches/m3", other), "double_booked")
 
     expect registrar.delete("/matches/m1/sheet").body == no_changes
     expect m1(registrar) == "scheduled 2026-10-18T14:00"
@@ -266,12 +262,11 @@ test "a new start gets the first refusal that applies, and only a new one needs 
     )
     schedule(registrar, "past", "gog-1", "2026-10-24T14:00")
     schedule(registrar, "future", "gog-1", "2099-01-10T14:00")
-    expect send_sheet_at(registrar, "m1", "2026-10-24T14:00", ["unknown"]).text_at("error")
-      == "double_booked"
+    expect_refusal(send_sheet_at(registrar, "m1", "2026-10-24T14:00", ["unknown"]), "double_booked")
 
     _ = save(registrar, "/rules/2026", scenes.rules_json_without(each("u15", "senior")))
-    expect played_at(registrar, "2099-01-10T14:00").text_at("error") == "not_started"
-    expect played_at(registrar, "2026-10-24T14:00").text_at("error") == "no_rules"
+    expect_refusal(played_at(registrar, "2099-01-10T14:00"), "not_started")
+    expect_refusal(played_at(registrar, "2026-10-24T14:00"), "no_rules")
     expect played_at(registrar, "2026-10-17T14:00").status() == 200
     _ = scenes.record_sheet(registrar, "m1", [])
   })

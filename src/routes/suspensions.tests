@@ -52,7 +52,10 @@ test "a suspension is for at least one match, of a club that the player has been
     add_player(registrar, "ida", "gog")
     path = "/players/ida/suspensions/red-card"
     expect registrar.put(path, suspension_json("gog-1", "2027-02-01T00:00", 0)).status() == 400
-    expect registrar.put(path, suspension_json("ajax-1", "2027-02-01T00:00", 1)).status() == 409
+    expect_refusal(
+      registrar.put(path, suspension_json("ajax-1", "2027-02-01T00:00", 1)),
+      "not_in_club",
+    )
   })
 }
 
@@ -62,8 +65,7 @@ test "a player's last tie to a suspension's club can't be corrected away until i
     add_player(registrar, "ida", "ajax")
     _ = suspend(registrar, "ida", "ajax-1", "2027-02-01T00:00", 1)
     (license, corrected) = ("/players/ida/licenses/2026-07-01", `{"club":"gog"}`)
-    refusal = registrar.put(license, corrected)
-    expect refusal.status() == 409 and refusal.text_at("error") == "suspended_in_club"
+    expect_refusal(registrar.put(license, corrected), "suspended_in_club")
 
     expect registrar.delete("/players/ida/suspensions/red-card").status() == 200
     _ = save(registrar, license, corrected)
@@ -77,8 +79,7 @@ test "a team can't take a suspension to a club that the player has never been wi
     _ = suspend(registrar, "ida", "gog-2", "2027-02-01T00:00", 1)
     _ = save(registrar, "/teams/gog-2", scenes.team_json("gog", "senior", 3))
     moved = scenes.team_json("ajax", "senior", 3)
-    refusal = registrar.put("/teams/gog-2", moved)
-    expect refusal.status() == 409 and refusal.text_at("error") == "team_in_use"
+    expect_refusal(registrar.put("/teams/gog-2", moved), "team_in_use")
 
     _ = save(registrar, "/players/ida/licenses/2027-01-01", `{"club":"ajax"}`)
     _ = save(registrar, "/teams/gog-2", moved)
@@ -259,28 +260,28 @@ test "a match serves once, even if the suspension moves between its two teams as
   })
 }
 
-fn evas_status(registrar: TestClient, continues: List<Continuation>) -> Int {
+fn send_evas(registrar: TestClient, continues: List<Continuation>) -> Reply {
   body = suspension_json("gog-1", september, 1, continues)
-  registrar.put("/players/eva/suspensions/red-card", body).status()
+  registrar.put("/players/eva/suspensions/red-card", body)
 }
 
 test "a suspension continues up to ten times, in order, and with known teams" {
   with_server(() => {
     registrar = set_up_autumn()
     daily = List.filled_by(11, i => with_team("gog-2", "2026-10-{i + 10}T00:00"))
-    expect evas_status(registrar, [with_team("gog-2", september)]) == 400
-    expect evas_status(registrar, [with_team("gog-2", "2026-08-31T23:59")]) == 400
-    expect evas_status(registrar, [daily[0], daily[0]]) == 400
-    expect evas_status(registrar, [daily[0], daily[2], daily[1]]) == 400
-    expect evas_status(registrar, [
+    expect send_evas(registrar, [with_team("gog-2", september)]).status() == 400
+    expect send_evas(registrar, [with_team("gog-2", "2026-08-31T23:59")]).status() == 400
+    expect send_evas(registrar, [daily[0], daily[0]]).status() == 400
+    expect send_evas(registrar, [daily[0], daily[2], daily[1]]).status() == 400
+    expect send_evas(registrar, [
       with_team("ajax-1", "2026-10-01T00:00"),
       with_team("gog-9", "2026-10-02T00:00"),
-    ]) == 400
-    expect evas_status(registrar, daily) == 400
+    ]).status() == 400
+    expect send_evas(registrar, daily).status() == 400
     expect registrar.get("/players/eva/suspensions").json_at("suspensions") == "[]"
 
-    expect evas_status(registrar, copy daily[..10]) == 200
-    expect evas_status(registrar, [with_team("gog-2", "2026-09-01T00:01")]) == 200
+    expect send_evas(registrar, copy daily[..10]).status() == 200
+    expect send_evas(registrar, [with_team("gog-2", "2026-09-01T00:01")]).status() == 200
   })
 }
 
@@ -288,17 +289,16 @@ test "a team that a suspension continues with stays tied to the player's clubs" 
   with_server(() => {
     registrar = set_up_autumn()
     november = with_team(each(Id("ajax-1"), Id("ajax-2")), "2026-11-01T00:00")
-    expect evas_status(registrar, [november]) == 409
+    expect_refusal(send_evas(registrar, [november]), "not_in_club")
     loan = "/players/eva/loans/2026-11-01"
     _ = save(registrar, loan, `{"club":"ajax","through":"2026-11-30"}`)
-    expect evas_status(registrar, [november]) == 200
+    expect send_evas(registrar, [november]).status() == 200
 
-    refusal = registrar.delete(loan)
-    expect refusal.status() == 409 and refusal.text_at("error") == "suspended_in_club"
+    expect_refusal(registrar.delete(loan), "suspended_in_club")
     moved = registrar.put("/teams/{november.team}", scenes.team_json("fif", "senior", 3))
-    expect moved.status() == 409 and moved.text_at("error") == "team_in_use"
+    expect_refusal(moved, "team_in_use")
 
-    expect evas_status(registrar, []) == 200
+    expect send_evas(registrar, []).status() == 200
     expect registrar.delete(loan).status() == 200
   })
 }

@@ -1,5 +1,5 @@
 import server/scenarios
-import /src/scenes { set_up_federation, team_json, with_server }
+import /src/scenes { expect_bad_field, set_up_federation, team_json, with_server }
 
 with scenarios
 
@@ -14,8 +14,8 @@ test "a club's teams are listed" {
 test "a team needs a known club, a known age group and a rank" {
   with_server(() => {
     registrar = set_up_federation()
-    expect registrar.put("/teams/x", team_json("nowhere", "senior", 1)).text_at("field") == "club"
-    expect registrar.put("/teams/x", team_json("gog", "u16", 1)).text_at("field") == "age_group"
-    expect registrar.put("/teams/x", team_json("gog", "senior", 0)).text_at("field") == "rank"
+    expect_bad_field(registrar.put("/teams/x", team_json("nowhere", "senior", 1)), "club")
+    expect_bad_field(registrar.put("/teams/x", team_json("gog", "u16", 1)), "age_group")
+    expect_bad_field(registrar.put("/teams/x", team_json("gog", "senior", 0)), "rank")
   })
 }
