@@ -13,6 +13,13 @@ import ./suspension { Continuation }
 
 with scenarios
 
+test "the health check needs no account" {
+  with_server(() => {
+    reply = scenarios.anonymous().get("/healthz")
+    expect reply.status() == 200 and reply.body.trim() == "ok"
+  })
+}
+
 test "of two overlapping loans that are sent at once, one is refused" {
   with_server(() => {
     registrar = set_up_federation()

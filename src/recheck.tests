@@ -1,10 +1,10 @@
 import tasks
 import server/scenarios { Reply }
+import ./club_scenes { both, with_club, with_weekend }
 import ./scenes {
   add_player, play, record_sheet, save, schedule, send_sheet_at, set_up_federation, suspend,
   with_server,
 }
-import ./club_scenes { both, with_weekend }
 
 with scenarios
 
@@ -130,6 +130,17 @@ test "an appearance that stays ineligible is reported when its reasons change" {
       == ["ida in m1: not_in_club -> not_in_club suspended"]
     transfer = save(registrar, "/players/ida/licenses/2027-01-01", `{"club":"gog"}`)
     expect changes(transfer) == ["ida in m1: not_in_club suspended -> suspended transfer_wait"]
+  })
+}
+
+test "of a player's changed verdicts with one start, those that were ineligible come first" {
+  with_club(gog => {
+    _ = play(gog.registrar, "a", "gog-1", "2026-10-03T14:00", ["ida"])
+    _ = play(gog.registrar, "b", "gog-u17", "2026-10-03T14:00", ["ida"])
+    expect changes(suspend(gog.registrar, "ida", "gog-1", "2026-10-01T00:00", 1))
+      == ["ida in b: too_old -> suspended too_old", "ida in a:  -> suspended"]
+    expect changes(gog.registrar.delete("/players/ida/suspensions/red-card"))
+      == ["ida in a: suspended -> ", "ida in b: suspended too_old -> too_old"]
   })
 }
 

@@ -1,7 +1,7 @@
 import server/scenarios
+import ./club_scenes { ClubScene, both, with_club, with_weekend }
 import ./samples
 import ./scenes { match_json, record_sheet, save, schedule }
-import ./club_scenes { ClubScene, both, with_club, with_weekend }
 
 with scenarios
 

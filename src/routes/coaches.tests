@@ -1,5 +1,6 @@
 import server/scenarios
-import /src/scenes { expect_bad_field, expect_refusal, log_in, sign_up, with_server }
+import /src/club_scenes { with_club }
+import /src/scenes { expect_bad_field, expect_refusal, log_in, save, sign_up, with_server }
 
 with scenarios
 
@@ -34,5 +35,23 @@ test "a coach whose login is an email address can be appointed and dismissed" {
     ann = scenes.appoint_coach(registrar, "ann@example.com", "gog")
     expect ann.get("/clubs").status() == 200
     expect registrar.delete("/coaches/ann@example.com").status() == 204
+  })
+}
+
+test "a coach who moves to another club isn't sent the old one's lineup, even by a repeat" {
+  with_club(gog => {
+    scenes.schedule(gog.registrar, "m1", "gog-1", "2027-01-09T14:00")
+    (path, lineup) = ("/matches/m1/lineups/gog-1", `{"players":["ida"]}`)
+    repeater = gog.coach.with_header("idempotency-key", "k")
+    first = save(repeater, path, lineup)
+    expect first.contains("ida Hansen") and save(repeater, path, lineup).body == first.body
+
+    _ = save(gog.registrar, "/coaches/ann", `{"club":"ajax"}`)
+    repeat = repeater.put(path, lineup)
+    expect_refusal(repeat, "already_done")
+    expect not repeat.contains("Hansen")
+    expect_refusal(gog.coach.get(path), "other_club", 403)
+    expect gog.coach.get("/matches/m1/squads/ajax-1").status() == 200
+    expect gog.registrar.get(path).text_at("players.0.player") == "ida"
   })
 }

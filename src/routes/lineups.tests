@@ -1,11 +1,11 @@
 import random
 import server/scenarios
+import /src/club_scenes { ClubScene, with_weekend }
 import /src/federations { pick, random_busy_world, stored, time_of }
 import /src/model { World }
 import /src/scenes {
   add_player, appoint_coach, expect_refusal, save, schedule, set_up_federation, with_server,
 }
-import /src/club_scenes { ClubScene, with_weekend }
 
 with scenarios
 
@@ -233,6 +233,8 @@ test "an overview needs two dates, in order, that cover at most 31 days" {
       "/clubs/gog/lineups?through=2026-10-10",
     )
     expect gog.coach.get(path).status() == 400
+    expect gog.coach.get(overview_path("2026-10-01", "2026-11-01")).text_at("message")
+      == "from and through can cover at most 31 days"
   })
 }
 

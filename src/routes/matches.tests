@@ -1,9 +1,11 @@
 import server/scenarios
+import /src/club_scenes { with_club }
+import /src/samples
 import /src/scenes {
-  expect_refusal, match_json, replacing, save, schedule, set_up_federation, team_json, with_server,
+  expect_bad_field, expect_refusal, match_json, replacing, save, schedule, set_up_federation,
+  team_json, with_server,
 }
 import /src/state { Lineup }
-import /src/club_scenes { with_club }
 
 with scenarios
 
@@ -24,6 +26,26 @@ test "a team's matches are listed by their start, and a postponed one can be sch
   })
 }
 
+test "a team's calendar comes in pages of 200 matches" {
+  with_club(gog => {
+    for number in 0..201 {
+      date = samples.date("2026-10-01").plus_days(number) else panic("that's in 2027")
+      schedule(gog.registrar, "m{number}", "gog-1", "{date}T14:00")
+    }
+
+    path = "/teams/gog-1/matches"
+    first = gog.coach.get(path)
+    expect json.decode<MatchPage>(first.body).matches.map(it => it.id)
+      == List.filled_by(200, number => "m{number}")
+
+    second = json.decode<MatchPage>(gog.coach.get("{path}?cursor={first.text_at("next")}").body)
+    expect second.matches.map(it => "{it.starts}") == ["2027-04-19T14:00"] and second.next is none
+
+    later = json.decode<MatchPage>(gog.coach.get("{path}?from=2026-10-02").body)
+    expect later.matches.size == 200 and later.next is none
+  })
+}
+
 test "a match needs two known teams, and rules for its season" {
   with_server(() => {
     registrar = set_up_federation()
@@ -32,6 +54,16 @@ test "a match needs two known teams, and rules for its season" {
     expect registrar.put(put, match_json("gog-1", "kif-1", "2027-03-06T14:00")).status() == 400
     too_early = match_json("gog-1", "ajax-1", "2025-06-30T14:00")
     expect_refusal(registrar.put(put, too_early), "no_rules")
+  })
+}
+
+test "a match's home team is checked, and then its rules, before the away team is" {
+  with_club(gog => {
+    (registrar, path) = (gog.registrar, "/matches/m1")
+    (early, later) = ("2025-01-01T14:00", "2026-01-01T14:00")
+    expect_refusal(registrar.put(path, match_json("gog-1", "ajax-9", early)), "no_rules")
+    expect_bad_field(registrar.put(path, match_json("gog-1", "ajax-9", later)), "away")
+    expect_bad_field(registrar.put(path, match_json("gog-9", "ajax-1", early)), "home")
   })
 }
 

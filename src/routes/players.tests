@@ -1,6 +1,8 @@
-import server/scenarios
-import /src/scenes { expect_refusal, player_json, save, set_up_federation, with_server }
+import server/scenarios { Reply, TestClient }
 import /src/club_scenes { with_club }
+import /src/scenes {
+  expect_bad_field, expect_refusal, player_json, save, set_up_federation, with_server,
+}
 
 with scenarios
 
@@ -50,6 +52,28 @@ test "a transfer has to wait until the loan is shortened" {
   })
 }
 
+fn lend_ida(registrar: TestClient, club: Str, from: Str, through: Str) -> Reply {
+  loan = json.object().put("club", club).put("through", through).finish()
+  registrar.put("/players/ida/loans/{from}", loan)
+}
+
+test "a loan that can't stand is refused with its reason, and leaves her other loan alone" {
+  with_club(gog => {
+    expect lend_ida(gog.registrar, "ajax", "2026-10-01", "2026-10-31").status() == 200
+    for (club, from, through, code) in [
+      ("ajax", "2026-10-31", "2026-11-30", "overlapping_loans"),
+      ("ajax", "2025-06-30", "2025-07-31", "loan_before_license"),
+      ("gog", "2026-11-01", "2026-11-30", "loan_to_own_club"),
+    ] {
+      expect_refusal(lend_ida(gog.registrar, club, from, through), code)
+    }
+
+    expect gog.registrar.delete("/players/ida/loans/2026-10-02").status() == 404
+    expect gog.registrar.get("/players/ida").json_at("loans")
+      == `[{"club":"ajax","from":"2026-10-01","through":"2026-10-31"}]`
+  })
+}
+
 // The access test in main.tests can't try this route, since each of its requests works only once.
 test "a coach can't register a player, even to their own club" {
   with_server(() => {
@@ -74,6 +98,19 @@ test "a player who isn't born yet can't be added, and nobody can be corrected in
 
     expect gog.registrar.get("/players/ida").body == ida
     scenes.add_player(gog.registrar, "liv", "gog", born: "2027-01-07")
+  })
+}
+
+test "a player's record with several faults gets the first refusal that applies" {
+  with_club(gog => {
+    (registrar, born) = (gog.registrar, "2062-01-01")
+    expect_refusal(registrar.post("/players", player_json("ida", "kif", born)), "taken")
+    expect_bad_field(registrar.post("/players", player_json("liv", "kif", born)), "club")
+    expect registrar.put("/players/liv", born_on(born)).status() == 404
+
+    license = "/players/liv/licenses/2027-01-01"
+    expect_bad_field(registrar.put(license, `{"club":"kif"}`), "club")
+    expect registrar.put(license, `{"club":"ajax"}`).status() == 404
   })
 }
 

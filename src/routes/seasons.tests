@@ -43,7 +43,8 @@ test "a bar looks back up to 365 days, and 0 turns it off" {
 
     stored = registrar.get("/rules").body
     for season in [2025, 2027] {
-      expect registrar.put("/rules/{season}", rules_json().replace(":21", ":366")).status() == 400
+      reply = registrar.put("/rules/{season}", rules_json().replace(":21", ":366"))
+      expect reply.status() == 400 and reply.text_at("message") == "within_days can't be above 365"
     }
 
     expect registrar.get("/rules").body == stored

@@ -1,12 +1,12 @@
 import server/scenarios { Reply, TestClient }
+import /src/club_scenes { ClubScene, with_club }
 import /src/samples { at }
 import /src/scenes {
-  add_player, expect_refusal, play, replacing, save, schedule, set_up_federation, suspend,
-  suspension_json, with_server,
+  add_player, expect_bad_field, expect_refusal, play, replacing, save, schedule, set_up_federation,
+  suspend, suspension_json, with_server,
 }
 import /src/suspension { Continuation }
 import /src/verdicts { Return, Verdict }
-import /src/club_scenes { ClubScene, with_club }
 
 with scenarios
 
@@ -285,6 +285,14 @@ test "a suspension continues up to ten times, in order, and with known teams" {
   })
 }
 
+test "an unknown team that a suspension continues with is named by its place in the list" {
+  with_club(gog => {
+    continues = [with_team("gog-2", "2026-10-01T00:00"), with_team("gog-9", "2026-10-02T00:00")]
+    body = suspension_json("gog-1", september, 1, continues)
+    expect_bad_field(gog.registrar.put("/players/ida/suspensions/red", body), "continues[1].team")
+  })
+}
+
 test "a team that a suspension continues with stays tied to the player's clubs" {
   with_server(() => {
     registrar = set_up_autumn()
@@ -387,6 +395,21 @@ test "a transfer stalls a suspension, unless it was served before" {
 
     _ = scenes.record_sheet(gog.registrar, "a", ["ida"])
     expect stalled(gog) == `{"suspensions":[` + ida + "]\}"
+  })
+}
+
+test "a loan stalls each of her suspensions, from its first minute to its last" {
+  with_club(gog => {
+    for (id, team, day) in [("red", "gog-1", "01"), ("blue", "gog-2", "02")] {
+      card = suspension_json(team, "2026-10-{day}T00:00", 1)
+      _ = save(gog.registrar, "/players/ida/suspensions/{id}", card)
+    }
+
+    loan = `{"club":"ajax","through":"2026-11-30"}`
+    _ = save(gog.registrar, "/players/ida/loans/2026-11-01", loan)
+    expect stalled(gog, "?at={each("2026-11-01T00:00", "2026-11-30T23:59")}")
+      == `{"suspensions":[{"player":"ida","id":"blue","team":"gog-2"},{"player":"ida","id":"red","team":"gog-1"}]}`
+    expect stalled(gog, "?at={each("2026-10-31T23:59", "2026-12-01T00:00")}") == none_stalled
   })
 }
 
