@@ -389,7 +389,7 @@ test "generated federations have every kind of reason, tie and loan" {
   }
 }
 
-test "and bans that are served with two teams, or in a match that starts just as they move" {
+test "generated suspensions are served with two teams, or in a match that starts as they move" {
   var rng = random.new(1), with_two_teams = 0, as_it_moves = 0
   for _ in 0..50 {
     world = random_world(edit rng)
@@ -405,7 +405,7 @@ test "and bans that are served with two teams, or in a match that starts just as
   expect with_two_teams >= 25 and as_it_moves >= 25
 }
 
-test "and each kind of warning, also for several matches" {
+test "generated federations have each kind of warning, for one match and for several" {
   var rng = random.new(1), seen = Map<(Text, Bool), Int>()
   for _ in 0..100 {
     world = random_busy_world(edit rng)

@@ -160,7 +160,7 @@ test "the registrar is told when Saturday's sheet spoils Sunday's lineup, or men
   })
 }
 
-test "and when a sheet moves Saturday's match past Sunday's, or back" {
+test "the registrar is told when a sheet moves Saturday's match past Sunday's, or back" {
   with_weekend(gog => {
     (after, before) = (each("2026-10-11T14:00", "2026-12-12T14:00"), "2026-10-11T13:59")
     expect send_sheet_at(gog.registrar, "a1", after, both).body == `{"changed_verdicts":[]}`

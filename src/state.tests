@@ -144,7 +144,7 @@ test "a suspension stays with a club that the player has been with" {
   expect is_allowed("registrar", state => state.players.put("liv", corrected)) == may
 }
 
-test "so does each team that it continues with" {
+test "a team that a suspension continues with stays in a club that the player has been with" {
   club = each(Id("kif"), Id("gog"))
   moved = samples.team_of(club, 4)
   expect is_allowed("registrar", state => state.teams.put("kif-1", moved)) == (club == "kif")

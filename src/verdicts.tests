@@ -54,7 +54,7 @@ fn set_sheet(edit state: State, game: model.Match, corrected: model.Match) -> re
   recheck.set_status(edit state, game.id, match_of(game), edited.status, edited.starts)
 }
 
-test "so does a sheet that moves its match, whether or not it lists the same players" (seed: u64) {
+test "a sheet that moves its match reports just the verdicts that change" (seed: u64) {
   var rng = random.new(seed)
   var world = random_world_with_lineups(edit rng), state = stored(world)
   for _ in 0..10 {
@@ -74,7 +74,7 @@ test "so does a sheet that moves its match, whether or not it lists the same pla
   }
 }
 
-test "so does a correction to a player's licenses, loans, suspensions or person" (seed: u64) {
+test "a correction to any of a player's records reports just the verdicts that change" (seed: u64) {
   var rng = random.new(seed)
   var world = random_world_with_lineups(edit rng), state = stored(world)
   for _ in 0..10 {

@@ -17,7 +17,7 @@ test "every verdict that a coach or the registrar is sent agrees with the model"
   set_time_limit(5m)
   with_server(() => {
     var rng = random.new(seed)
-    world = random_world(edit rng)
+    world = random_enterable_world(edit rng)
     registrar = enter(world)
     expect_violations(registrar, world)
     for club in federations.clubs {
@@ -35,7 +35,7 @@ test "a correction is refused or rechecked just as the model says" (seed: u64) {
   set_time_limit(5m)
   with_server(() => {
     var rng = random.new(seed)
-    var world = random_world(edit rng)
+    var world = random_enterable_world(edit rng)
     registrar = enter(world)
     for _ in 0..40 {
       var edited = copy world
@@ -78,7 +78,7 @@ test "the registrar is shown just the suspensions that the model says are stalle
   set_time_limit(5m)
   with_server(() => {
     var rng = random.new(seed)
-    world = random_world(edit rng)
+    world = random_enterable_world(edit rng)
     registrar = enter(world)
 
     // A suspension begins or moves at one of these, and may be served by one.
@@ -94,7 +94,7 @@ test "the registrar is shown just the suspensions that the model says are stalle
 }
 
 // The routes refuse a suspension with a club that the player has never been with.
-fn random_world(edit rng: Rng) -> World {
+fn random_enterable_world(edit rng: Rng) -> World {
   drawn = federations.random_world(edit rng)
   var world = federations.with_lineups(edit rng, drawn)
   for index, player in copy world.players {

@@ -132,7 +132,7 @@ test "a club's matches from before the player joined it serve nothing" {
   })
 }
 
-test "nor do its matches after she has left, whether they're played or expected" {
+test "a club's matches after the player has left serve nothing, played or expected" {
   with_server(() => {
     registrar = set_up_autumn()
     expect served_in(suspend(registrar, "ida", "gog-1", september, 2)) == `["g1"]`
@@ -152,7 +152,7 @@ test "a match of another category or age group serves nothing" {
   })
 }
 
-test "no other reason keeps a match from serving" {
+test "a match serves despite a lapsed license, a wait, a bar or missing rules" {
   with_server(() => {
     registrar = set_up_autumn()
     _ = play(registrar, "second", "gog-2", "2026-09-12T14:00", [])
