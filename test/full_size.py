@@ -102,7 +102,7 @@ def fill(api):
     schedule(api, "next", 2, 9 * ROUNDS)
 
 
-def check(api):
+def read_verdicts_and_stalls(api):
     lineup = api.timed("PUT", "/matches/next/lineups/gog-2", {"players": side("gog")})
     assert all(it["reasons"] == ["played_for_stronger_team"] for it in lineup["players"])
     squad = api.timed("GET", "/matches/next/squads/gog-2")
@@ -111,7 +111,9 @@ def check(api):
     stalled = api.timed("GET", "/suspensions/stalled")["suspensions"]
     assert [it["player"] for it in stalled] == [f"ajax{it}" for it in range(SQUAD - STUCK, SQUAD)]
 
-    # The first team's last two sheets are withdrawn, so its lineups count again.
+
+def withdraw_and_restore_sheets(api):
+    """The first team's last two sheets are withdrawn, so its lineups count again."""
     api.call("DELETE", f"/matches/m1-{ROUNDS - 2}/sheet")
     assert "changed_lineups" not in api.timed("DELETE", f"/matches/m1-{ROUNDS - 1}/sheet")
     lineup = api.timed("GET", "/matches/next/lineups/gog-2")
@@ -121,26 +123,41 @@ def check(api):
                             {"home": side("gog"), "away": side("ajax")})
     assert len(spoiled["changed_lineups"]) == SIDE
 
-    # The oldest sheets turn out to have had the second teams' players on them.
-    swapped = {"home": side("gog", SIDE), "away": side("ajax", SIDE)}
-    assert api.timed("PUT", "/matches/m1-0/sheet", swapped)["changed_verdicts"] == []
-    changed = api.timed("PUT", "/matches/m1-1/sheet", swapped)["changed_verdicts"]
-    assert [it["match"] for it in changed] == ["m2-1"] * 2 * SIDE + ["m2-2"] * 2 * SIDE
 
-    # One of them is moved by twenty years, and back. There it serves a suspension for each of the
-    # first teams' players.
+def second_teams_sheet(**more):
+    return {"home": side("gog", SIDE), "away": side("ajax", SIDE), **more}
+
+
+def correct_oldest_sheets(api):
+    """They turn out to have had the second teams' players. Returns the verdicts that change."""
+    assert api.timed("PUT", "/matches/m1-0/sheet", second_teams_sheet())["changed_verdicts"] == []
+    changed = api.timed("PUT", "/matches/m1-1/sheet", second_teams_sheet())["changed_verdicts"]
+    assert [it["match"] for it in changed] == ["m2-1"] * 2 * SIDE + ["m2-2"] * 2 * SIDE
+    return changed
+
+
+def move_sheet_twenty_years_and_back(api, changed):
+    """Moving the corrected sheet away undoes the verdicts that it `changed`.
+
+    At its new start it serves a suspension for each of the first teams' players."""
     for club in ("gog", "ajax"):
         for player in side(club):
             api.call("PUT", f"/players/{player}/suspensions/red-card",
                      {"team": f"{club}-1", "starts": throw_off(9 * ROUNDS - 3), "matches": 1})
-    away = api.timed("PUT", "/matches/m1-1/sheet", dict(swapped, starts=throw_off(9 * ROUNDS - 1)))
+    away = api.timed("PUT", "/matches/m1-1/sheet",
+                     second_teams_sheet(starts=throw_off(9 * ROUNDS - 1)))
     assert away["changed_verdicts"] == [dict(it, was=it["now"], now=it["was"]) for it in changed]
     assert len(away["changed_lineups"]) == SIDE
-    back = api.timed("PUT", "/matches/m1-1/sheet", dict(swapped, starts=throw_off(10)))
+    back = api.timed("PUT", "/matches/m1-1/sheet", second_teams_sheet(starts=throw_off(10)))
     assert back["changed_verdicts"] == changed
+
+
+def withdraw_old_sheet(api):
     assert api.timed("DELETE", "/matches/m1-2/sheet")["changed_verdicts"] == []
 
-    # The longest suspension goes back and forth between two teams, and she plays for one of them.
+
+def record_longest_suspension(api):
+    """It goes back and forth between two teams, and she plays for one of them."""
     moves = [{"team": f"ajax-{1 + number % 2}", "from": throw_off(9 * 70 * number)}
              for number in range(1, 11)]
     longest = api.timed("PUT", "/players/ajax0/suspensions/red-card",
@@ -149,10 +166,11 @@ def check(api):
     assert len(longest["suspensions"][0]["served_in"]) == 2 + 5 * 70
     assert len(longest["changed_verdicts"]) == ROUNDS - 3
 
-    # A transfer that was never recorded puts a whole career in the wrong.
+
+def backdate_transfer(api):
+    """A transfer that was never recorded puts a whole career in the wrong."""
     moved = api.timed("PUT", "/players/gog0/licenses/2001-08-01", {"club": "ajax"})
     assert len(moved["changed_verdicts"]) == ROUNDS - 3
-    return api.timed("GET", "/violations?from=2001-07-01")
 
 
 def add_big_club(api, club, player_count):
@@ -212,9 +230,9 @@ def plan_season(api, club, size, squads, within_days):
         moved = api.timed("PUT", f"/matches/{club}-0-1/sheet",
                           {"home": players[:size], "away": [], "starts": throw_off(day)})
         assert len(moved.get("changed_lineups", [])) == size * weaker * weeks_barred
-    ban = api.timed("PUT", f"/players/{players[0]}/suspensions/red-card",
-                    {"team": f"{club}-0", "starts": throw_off(8), "matches": 1})
-    assert len(ban["changed_lineups"]) == (weaker + 1) * (WEEKS - 2)
+    suspended = api.timed("PUT", f"/players/{players[0]}/suspensions/red-card",
+                          {"team": f"{club}-0", "starts": throw_off(8), "matches": 1})
+    assert len(suspended["changed_lineups"]) == (weaker + 1) * (WEEKS - 2)
 
 
 def leave_season_unreported(api, club):
@@ -253,10 +271,18 @@ def leave_season_unreported(api, club):
 
 server = start()
 try:
+    # Each of these goes on from what the one before it left.
     api = Client()
     fill(api)
-    violations = check(api)
+    read_verdicts_and_stalls(api)
+    withdraw_and_restore_sheets(api)
+    changed_verdicts = correct_oldest_sheets(api)
+    move_sheet_twenty_years_and_back(api, changed_verdicts)
+    withdraw_old_sheet(api)
+    record_longest_suspension(api)
+    backdate_transfer(api)
 
+    violations = api.timed("GET", "/violations?from=2001-07-01")
     server.kill()
     server.wait()
     server = start()
