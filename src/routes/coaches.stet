@@ -4,6 +4,7 @@ import error
 import json { Json }
 import server/http { Request, Response, Staff }
 import server/verbs { Verbs }
+import /src/known
 import /src/names { Id }
 import /src/state { database }
 
@@ -31,7 +32,7 @@ fn list_coaches(_: Staff<Text>, request: Request) -> CoachList {
 fn appoint(registrar: Staff<Text>, request: Request, login: Str, input: Appointment) -> Response {
   database.write(request, registrar, (state, tx) => {
     member = error.found(tx.members.any_by_name(login))
-    _ = error.check_field("club", state.clubs.get(input.club), "isn't a known club")
+    known.check_club(state, input.club)
     state.coaches.put(member.id, input.club)
 
     // A repeated request mustn't show a coach the players of a club that they've left.

@@ -137,7 +137,7 @@ fn show_overview(caller: SignedIn<Text>, request: Request, club: Id, dates: Date
   error.check(from <= through, "from can't be after through")
   error.check(
     time.days_between(from, through) < max_overview_days,
-    "from and through can cover at most 31 days",
+    "from and through can cover at most {max_overview_days} days",
   )
   now = wall_time.in_denmark(Clock.now())
   database.read(request, state => {

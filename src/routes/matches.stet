@@ -5,9 +5,9 @@ import time
 import server/http { Request, Response, SignedIn, Staff }
 import server/verbs { Verbs }
 import /src/access
+import /src/calendar
 import /src/fixture { Match, Status }
 import /src/names { Id }
-import /src/rulebook { season_of }
 import /src/state { State, database }
 import /src/wall_time { WallTime }
 
@@ -79,7 +79,7 @@ fn save_match(registrar: Staff<Text>, request: Request, id: Id, input: MatchInpu
       fail error.conflict("the match's sheet has to be withdrawn first", code: "already_played")
     }
 
-    check_fits_calendar(state, id, game)
+    calendar.check_fits(state, id, game)
     put_match(edit state, id, game, may_replace: input.replace)
     http.json_of(200, view(id, game))
   })
@@ -113,25 +113,5 @@ fn drop_lineups_of_replaced_teams(edit state: State, id: Str, game: Match) {
   stored = state.matches.get(id) else return
   for team in [stored.home, stored.away, game.home, game.away] {
     if stored.has_team(team) != game.has_team(team) { state.lineups.remove((id, team)) }
-  }
-}
-
-// Fails unless both teams can have this match at its start.
-pub fn check_fits_calendar(state: State, id: Str, game: Match) {
-  check_team(state, "home", game.home, game)
-  check_team(state, "away", game.away, game)
-  if state.matches.has_conflict(id, game) {
-    fail error.conflict("one of the teams has another match at that time", code: "double_booked")
-  }
-}
-
-fn check_team(state: State, field: Str, id: Str, game: Match) {
-  team = error.check_field(field, state.teams.get(id), "isn't a known team")
-  rulebook = state.rulebook()
-  rules = rulebook.rules_for(season_of(game.starts.date))
-
-  // A match has to be called off if its rules are gone, so only one that's on needs them.
-  if game.is_on() and not (rules?.age_groups.has(team.age_group) else false) {
-    fail error.conflict("that season has no rules for the team's age group", code: "no_rules")
   }
 }

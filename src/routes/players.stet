@@ -5,6 +5,7 @@ import json { Json }
 import time { Date }
 import server/http { Request, Response, Staff }
 import server/verbs { Verbs }
+import /src/known
 import /src/names { Id, Name }
 import /src/player { Gender, Person, Player }
 import /src/recheck { Report }
@@ -37,10 +38,6 @@ fn view(id: Str, player: Player) -> PlayerView {
   PlayerView { id, person: format.Flat(player.person), licenses, loans }
 }
 
-fn check_club(state: State, club: Str) {
-  _ = error.check_field("club", state.clubs.get(club), "isn't a known club")
-}
-
 fn check_born(born: Date, now: Moment) {
   error.check(born <= wall_time.in_denmark(now).date, "born can't be later than today")
 }
@@ -50,7 +47,7 @@ data NewPlayer is Json { id: Id, name: Name, born: Date, gender: Gender, license
 fn add_player(registrar: Staff<Text>, request: Request, new: NewPlayer) -> Response {
   database.write(request, registrar, (state, tx) => {
     if state.players.has(new.id) { fail error.conflict("a player has that id", code: "taken") }
-    check_club(state, new.license.club)
+    known.check_club(state, new.license.club)
     check_born(new.born, tx.now)
     person = Person { name: new.name, born: new.born, gender: new.gender }
     player = Player { person, registration: Registration(new.license) }
@@ -88,7 +85,7 @@ fn save_license(
   error.check(from <= (input.valid_through else from), "a license can't end before it begins")
   license = License { club: input.club, from, valid_through: input.valid_through }
   database.write(request, registrar, (state, _) => {
-    check_club(state, license.club)
+    known.check_club(state, license.club)
     change_registration(edit state, player, registration => registration.with_license(license))
   })
 }
@@ -114,7 +111,7 @@ fn save_loan(
   error.check(from <= input.through, "a loan can't end before it begins")
   loan = Loan { club: input.club, from, through: input.through }
   database.write(request, registrar, (state, _) => {
-    check_club(state, loan.club)
+    known.check_club(state, loan.club)
     change_registration(edit state, player, registration => registration.with_loan(loan))
   })
 }

@@ -30,7 +30,7 @@ fn set_rules(
 ) -> Response {
   error.check(
     rules.stronger_team_bar.within_days <= max_within_days,
-    "within_days can't be above 365",
+    "within_days can't be above {max_within_days}",
   )
   database.write(request, registrar, (state, _) => {
     state.rules_by_season.put(season, rules)

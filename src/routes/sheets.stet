@@ -4,12 +4,13 @@ import json { Json }
 import server/http { Request, Response, SignedIn, Staff }
 import server/verbs { Verbs }
 import /src/access { Viewer }
+import /src/calendar
 import /src/careers
 import /src/eligibility { Reason }
 import /src/fixture { Match, Players, Sheet }
+import /src/known
 import /src/names { Id }
 import /src/recheck
-import /src/routes/matches
 import /src/state { State, database }
 import /src/wall_time { WallTime }
 
@@ -82,9 +83,7 @@ fn record_sheet(registrar: Staff<Text>, request: Request, id: Id, input: SheetIn
     }
 
     // A match that stays where it is can have its sheet even if its season's rules are gone.
-    if starts != game.starts {
-      matches.check_fits_calendar(state, id, Match { ..game, starts })
-    }
+    if starts != game.starts { calendar.check_fits(state, id, Match { ..game, starts }) }
 
     check_players(state, "home", input.home)
     check_players(state, "away", input.away)
@@ -94,9 +93,7 @@ fn record_sheet(registrar: Staff<Text>, request: Request, id: Id, input: SheetIn
 }
 
 fn check_players(state: State, side: Str, players: Players) {
-  for at, player in players {
-    _ = error.check_field("{side}[{at}]", state.players.get(player), "isn't a known player")
-  }
+  for at, player in players { known.check_player(state, "{side}[{at}]", player) }
 }
 
 fn withdraw_sheet(registrar: Staff<Text>, request: Request, id: Id) -> Response {

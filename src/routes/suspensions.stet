@@ -6,6 +6,7 @@ import server/http { Request, Response, Staff }
 import server/verbs { Verbs }
 import /src/careers
 import /src/eligibility { Career }
+import /src/known
 import /src/names { Id }
 import /src/recheck { Report }
 import /src/rulebook { MatchCount }
@@ -124,8 +125,8 @@ fn save_suspension(
   ban = Suspension { team, starts, matches, continues }
   database.write(request, registrar, (state, _) => {
     _ = error.found(state.players.get(player))
-    check_team(state, "team", team)
-    for at, it in continues { check_team(state, "continues[{at}].team", it.team) }
+    _ = known.check_team(state, "team", team)
+    for at, it in continues { _ = known.check_team(state, "continues[{at}].team", it.team) }
     if not ban.teams().all(it => state.may_serve_in(player, it)) {
       fail error.conflict("the player has never been with that team's club", code: "not_in_club")
     }
@@ -159,10 +160,6 @@ fn put_suspension(
   }
 
   change(edit state, player, draft => draft.suspensions.put((player, id), ban))
-}
-
-fn check_team(state: State, field: Str, team: Str) {
-  _ = error.check_field(field, state.teams.get(team), "isn't a known team")
 }
 
 fn lift_suspension(registrar: Staff<Text>, request: Request, player: Id, id: Id) -> Response {

@@ -5,6 +5,7 @@ import json { Json }
 import server/http { Request, Response, SignedIn, Staff }
 import server/verbs { Verbs }
 import /src/access
+import /src/known
 import /src/names { Id }
 import /src/state { database }
 import /src/team { Team }
@@ -30,7 +31,7 @@ fn list_teams(caller: SignedIn<Text>, request: Request, club: Id) -> TeamList {
 
 fn save_team(registrar: Staff<Text>, request: Request, team: Id, input: Team) -> Response {
   database.write(request, registrar, (state, _) => {
-    _ = error.check_field("club", state.clubs.get(input.club), "isn't a known club")
+    known.check_club(state, input.club)
     if state.teams.get(team)?.age_group != input.age_group {
       edition = state.rulebook().editions.find_where(it => it.rules.age_groups.has(input.age_group))
       _ = error.check_field("age_group", edition, "isn't in any season's rules")
