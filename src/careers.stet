@@ -117,7 +117,7 @@ fn fixtures_for(
 ) -> List<Fixture> {
   claim every fixture in result { could_serve(ban, fixture, state, player_id) }
 
-  career = Career { player: state.player(player_id) }
+  player = state.player(player_id)
   rulebook = state.rulebook()
   var found = List<Fixture>(), free = 0, next = some(ban.starts)
   while next is some(from) {
@@ -134,9 +134,9 @@ fn fixtures_for(
       if not stint.covers(fixture.starts) { break }
 
       // Skip ahead, or a suspension that can't be served would read the team's whole calendar.
-      if not career.can_be_picked(rulebook, team, fixture.starts) {
-        next =
-          [stint.until, career.next_chance(team, fixture.starts)].filter_map(time => time).min()
+      if not eligibility.can_be_picked(player, rulebook, team, fixture.starts) {
+        chance = eligibility.next_chance(player, team, fixture.starts)
+        next = [stint.until, chance].filter_map(time => time).min()
         break
       }
 

@@ -44,8 +44,8 @@ pub fn Career.reasons(self, rulebook: Rulebook, team: Team, at: WallTime) -> Lis
   rules = rulebook.rules_for(season) else return found + [:no_rules]
   limits = rules.age_groups.get(team.age_group) else return found + [:no_rules]
   age = age_in(season, person.born)
-  if limits.min_age is some(youngest) and age < youngest { found.push(:too_young) }
-  if limits.max_age is some(oldest) and age > oldest { found.push(:too_old) }
+  if limits.is_too_young(age) { found.push(:too_young) }
+  if limits.is_too_old(age) { found.push(:too_old) }
   if registration.transferred_within(rules.transfer_wait_days, at.date) {
     found.push(:transfer_wait)
   }
@@ -56,29 +56,38 @@ pub fn Career.reasons(self, rulebook: Rulebook, team: Team, at: WallTime) -> Lis
 }
 
 // Whether the team is one for this player at this time, even if something else keeps them out.
-pub fn Career.can_be_picked(self, rulebook: Rulebook, team: Team, at: WallTime) -> Bool {
-  claim result == could_be_picked(@player, rulebook, team, at)
+// That goes by club, category and age alone, so it needs no career.
+pub fn can_be_picked(player: Player, rulebook: Rulebook, team: Team, at: WallTime) -> Bool {
+  claim result == could_be_picked(player, rulebook, team, at)
 
-  not @reasons(rulebook, team, at)
-    .any(it => it is :not_in_club | :wrong_category | :too_young | :too_old)
+  Player { person, registration } = player
+  if not registration.plays_for(team.club, at.date) { return false }
+  if not admits(team.category, person.gender) { return false }
+
+  // Without rules for the age group, nobody is too young or too old for it.
+  season = season_of(at.date)
+  rules = rulebook.rules_for(season) else return true
+  limits = rules.age_groups.get(team.age_group) else return true
+  age = age_in(season, person.born)
+  not limits.is_too_young(age) and not limits.is_too_old(age)
 }
 
 // The next time at which a player who can't be picked for the team may become one who can: when a
 // season, a license or a loan begins, or a loan ends. Returns none if they've left its club for
 // good.
-pub fn Career.next_chance(self, team: Team, at: WallTime) -> WallTime? {
+pub fn next_chance(player: Player, team: Team, at: WallTime) -> WallTime? {
   claim if result is some(next) { at < next }
 
   // Skipping to it passes over no match that they could be picked for.
   claim every rulebook: Rulebook {
     every later: WallTime {
-      if at <= later and could_be_picked(@player, rulebook, team, later) {
-        could_be_picked(@player, rulebook, team, at) or (result is some(next) and next <= later)
+      if at <= later and could_be_picked(player, rulebook, team, later) {
+        could_be_picked(player, rulebook, team, at) or (result is some(next) and next <= later)
       }
     }
   }
 
-  registration = @player.registration
+  registration = player.registration
   if not registration.has_ties_to(team.club, at.date) { return none }
   days = registration.licenses.map(license => license.from)
     + registration.loans.map(loan => loan.from)
@@ -87,11 +96,11 @@ pub fn Career.next_chance(self, team: Team, at: WallTime) -> WallTime? {
   first = days.filter(day => day > at.date).min()
   prove every later: WallTime {
     if at <= later and not (first is some(day) and day <= later.date) {
-      is_picked_alike(@player, at, later)
+      is_picked_alike(player, at, later)
     }
   } by {
     prove every day in days { not at.date < day <= later.date }
-    picked_alike_between(@player, at, later)
+    picked_alike_between(player, at, later)
   }
 
   WallTime { date: try first }

@@ -22,6 +22,9 @@ pub type Age = Int where 0 <= it <= 150
 pub data AgeLimits is Json { min_age: Age? = none, max_age: Age? = none }
   where (min_age else 0) <= (max_age else 150), "min_age can't be above max_age"
 
+pub fn AgeLimits.is_too_young(self, age: Int) -> Bool { @min_age is some(least) and age < least }
+pub fn AgeLimits.is_too_old(self, age: Int) -> Bool { @max_age is some(most) and age > most }
+
 pub type MatchCount = Int where 1 <= it <= 10_000  // more than any career has
 
 // A player is barred from a team while they've played this many matches for the club's stronger

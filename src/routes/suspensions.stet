@@ -5,13 +5,13 @@ import json { Json }
 import server/http { Request, Response, Staff }
 import server/verbs { Verbs }
 import /src/careers
-import /src/eligibility { Career }
 import /src/known
 import /src/names { Id }
 import /src/recheck { Report }
 import /src/rulebook { MatchCount }
+import /src/stalls { stalled_with }
 import /src/state { State, database }
-import /src/suspension { Continuations, Suspension, Term }
+import /src/suspension { Continuations, Suspension }
 import /src/wall_time { WallTime }
 
 pub fn add_routes(edit router: http.Router<Text>) {
@@ -84,22 +84,6 @@ fn stalled_for(state: State, player: Id, at: WallTime) -> List<Stalled> {
       team: try stalled_with(state, player, term, at),
     })
     .sorted_by(it => it.id[..])
-}
-
-// Returns the suspension's team, if it has matches to serve and the player can't be picked for
-// that.
-fn stalled_with(state: State, player: Id, term: Term, at: WallTime) -> Id? {
-  claim every team: Id {
-    (result == team)
-      == (eligibility.is_suspended([term], at)
-        and term.suspension.is_with(team, at)
-        and not careers.is_candidate(player, team, at, state))
-  }
-
-  if term.matches_left(at) == 0 { return none }
-  team = term.suspension.stint_from(at).team
-  career = Career { player: state.player(player) }
-  if career.can_be_picked(state.rulebook(), state.team(team), at) { none } else { team }
 }
 
 data SuspensionInput is Json {
