@@ -1,4 +1,4 @@
-// What a coach is told about one player and one team.
+// What a coach or the registrar is told about one player and one team.
 import json { Json }
 import ./careers
 import ./eligibility { Career, Reason }
@@ -6,6 +6,7 @@ import ./forecast
 import ./names { Id }
 import ./rulebook { Rulebook }
 import ./state { State }
+import ./team { Team }
 import ./wall_time { WallTime }
 
 // `from` is the earliest start of a match that the player could be in. The other two are about the
@@ -17,6 +18,17 @@ pub data Verdict is Json {
   reasons: List<Reason>,
   matches_to_serve: Int? = none,
   expected_return: Return? = none,
+}
+
+// Just the reasons, for a match that has been played, where no return is expected.
+pub fn reasons_for(
+  state: State,
+  rulebook: Rulebook,
+  player: Id,
+  team: Team,
+  at: WallTime,
+) -> List<Reason> {
+  careers.load(state, rulebook, player, at, at).reasons(rulebook, team, at)
 }
 
 pub fn verdict_for(

@@ -5,13 +5,13 @@ import server/http { Request, Response, SignedIn, Staff }
 import server/verbs { Verbs }
 import /src/access { Viewer }
 import /src/calendar
-import /src/careers
 import /src/eligibility { Reason }
 import /src/fixture { Match, Players, Sheet }
 import /src/known
 import /src/names { Id }
 import /src/recheck
 import /src/state { State, database }
+import /src/verdicts { reasons_for }
 import /src/wall_time { WallTime }
 
 pub fn add_routes(edit router: http.Router<Text>) {
@@ -54,14 +54,9 @@ fn side_view(
       return AppearanceView { player, name: none, eligible: false, reasons: [:not_in_club] }
     }
 
-    career = careers.load(state, rulebook, player, starts, starts)
-    reasons = career.reasons(rulebook, team, starts)
-    AppearanceView {
-      player,
-      name: career.player.person.name,
-      eligible: reasons.is_empty(),
-      reasons,
-    }
+    name = state.player(player).person.name
+    reasons = reasons_for(state, rulebook, player, team, starts)
+    AppearanceView { player, name, eligible: reasons.is_empty(), reasons }
   })
 }
 

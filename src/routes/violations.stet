@@ -3,11 +3,11 @@ import json { Json }
 import time { Date }
 import server/http { Request, Staff }
 import server/verbs { Verbs }
-import /src/careers
 import /src/eligibility { Reason }
 import /src/fixture { Match }
 import /src/rulebook { Rulebook }
 import /src/state { State, database }
+import /src/verdicts { reasons_for }
 import /src/wall_time { WallTime }
 
 pub fn add_routes(edit router: http.Router<Text>) {
@@ -38,8 +38,7 @@ fn list_violations(_: Staff<Text>, request: Request, wanted: Wanted) -> Violatio
 fn violations_in(state: State, rulebook: Rulebook, match_id: Str, game: Match) -> List<Violation> {
   game.players().filter_map(player => {
     team = game.team_of(player) else panic("the player is on the sheet")
-    career = careers.load(state, rulebook, player, game.starts, game.starts)
-    reasons = career.reasons(rulebook, state.team(team), game.starts)
+    reasons = reasons_for(state, rulebook, player, state.team(team), game.starts)
     if reasons.is_empty() { return none }
     Violation { player, match_id, team, starts: game.starts, reasons }
   })
