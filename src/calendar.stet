@@ -1,7 +1,7 @@
 // The rules for a match's place in the calendar, whether it's scheduled there or a sheet moves it.
 import error
-import ./fixture { Match }
 import ./known
+import ./matches { Match }
 import ./rulebook { season_of }
 import ./state { State }
 import ./team { Team }

@@ -1,11 +1,11 @@
 // Gathers from the store what a verdict depends on, and no more, since a career can be decades
 // long.
 import ./eligibility { Appearance, Career, are_judged_alike }
-import ./fixture { Match }
+import ./matches { Match }
 import ./names { Id }
 import ./rulebook { Rulebook }
 import ./state { State }
-import ./suspension { Fixture, Sentence, Suspension, Term }
+import ./suspension { Sentence, Suspension, TeamMatch, Term }
 import ./wall_time { WallTime }
 
 // Returns a career that can be judged at any time from `from` to `through`.
@@ -93,15 +93,15 @@ pub fn sentences(state: State, player_id: Id) -> List<Sentence> {
 
   claim every it in result { state.suspensions.row((player_id, it.id)) == it.suspension }
   claim every it in result {
-    every fixture in it.fixtures { could_serve(it.suspension, fixture, state, player_id) }
+    every team_match in it.team_matches { could_serve(it.suspension, team_match, state, player_id) }
   }
 
   bans = state.suspensions.all().under(player_id).to_list().sorted_by(((_, ban)) => ban.starts)
   var found = List<Sentence>(), taken_through = wall_time.earliest
   for ((_, id), ban) in bans {
-    fixtures = fixtures_for(state, player_id, ban, taken_through)
-    if fixtures.last() is some(last) { taken_through = max(taken_through, last.starts) }
-    found.push(Sentence { id, suspension: ban, fixtures })
+    team_matches = team_matches_for(state, player_id, ban, taken_through)
+    if team_matches.last() is some(last) { taken_through = max(taken_through, last.starts) }
+    found.push(Sentence { id, suspension: ban, team_matches })
   }
 
   found
@@ -109,44 +109,44 @@ pub fn sentences(state: State, player_id: Id) -> List<Sentence> {
 
 // Leaves out the matches that the player couldn't have been picked for. Stops once there are enough
 // to serve the suspension, even if earlier suspensions take every one up to `taken_through`.
-fn fixtures_for(
+fn team_matches_for(
   state: State,
   player_id: Id,
   ban: Suspension,
   taken_through: WallTime,
-) -> List<Fixture> {
-  claim every fixture in result { could_serve(ban, fixture, state, player_id) }
+) -> List<TeamMatch> {
+  claim every team_match in result { could_serve(ban, team_match, state, player_id) }
 
   player = state.player(player_id)
   rulebook = state.rulebook()
-  var found = List<Fixture>(), free = 0, next = some(ban.starts)
+  var found = List<TeamMatch>(), free = 0, next = some(ban.starts)
   while next is some(from) {
-    invariant every fixture in found { could_serve(ban, fixture, state, player_id) }
+    invariant every team_match in found { could_serve(ban, team_match, state, player_id) }
 
     stint = ban.stint_from(from)
     team = state.team(stint.team)
     next = stint.until
     for row in state.matches.all_by(it => it.team).under(stint.team).from((stint.team, from)) {
-      invariant every fixture in found { could_serve(ban, fixture, state, player_id) }
+      invariant every team_match in found { could_serve(ban, team_match, state, player_id) }
 
       if free == ban.matches { return found }
-      fixture = row.read(game => suspension.fixture_for(player_id, row.key(), game))
-      if not stint.covers(fixture.starts) { break }
+      team_match = row.read(game => suspension.team_match_for(player_id, row.key(), game))
+      if not stint.covers(team_match.starts) { break }
 
       // Skip ahead, or a suspension that can't be served would read the team's whole calendar.
-      if not eligibility.can_be_picked(player, rulebook, team, fixture.starts) {
-        chance = eligibility.next_chance(player, team, fixture.starts)
+      if not eligibility.can_be_picked(player, rulebook, team, team_match.starts) {
+        chance = eligibility.next_chance(player, team, team_match.starts)
         next = [stint.until, chance].filter_map(time => time).min()
         break
       }
 
-      prove state.matches.row(fixture.id) is some(game)
+      prove state.matches.row(team_match.id) is some(game)
         and game.has_team(stint.team)
-        and is_on_record(fixture, game, player_id)
-      prove ban.is_with(stint.team, fixture.starts)
-      prove is_candidate(player_id, stint.team, fixture.starts, state)
-      if fixture.outcome is :sat_out and fixture.starts > taken_through { free += 1 }
-      found.push(fixture)
+        and is_on_record(team_match, game, player_id)
+      prove ban.is_with(stint.team, team_match.starts)
+      prove is_candidate(player_id, stint.team, team_match.starts, state)
+      if team_match.outcome is :sat_out and team_match.starts > taken_through { free += 1 }
+      found.push(team_match)
     }
   }
 
@@ -229,20 +229,30 @@ pub spec fn are_terms_of(terms: [Term], state: State, player_id: Id) -> Bool {
 
 // The serving team has played the stored match without the player, since the suspension began. So
 // it wasn't postponed or canceled.
-pub spec fn counts_toward(ban: Suspension, fixture: Fixture, state: State, player_id: Id) -> Bool {
-  game = state.matches.row(fixture.id) else return false
+pub spec fn counts_toward(
+  ban: Suspension,
+  team_match: TeamMatch,
+  state: State,
+  player_id: Id,
+) -> Bool {
+  game = state.matches.row(team_match.id) else return false
   :played(sheet) = game.status else return false
   has_serving_team(ban, game, state, player_id)
     and ban.starts <= game.starts
-    and fixture.starts == game.starts
+    and team_match.starts == game.starts
     and not sheet.home.has(player_id)
     and not sheet.away.has(player_id)
 }
 
 // It's a stored match that serves the suspension if the player sits it out.
-pub spec fn could_serve(ban: Suspension, fixture: Fixture, state: State, player_id: Id) -> Bool {
-  game = state.matches.row(fixture.id) else return false
-  is_on_record(fixture, game, player_id) and has_serving_team(ban, game, state, player_id)
+pub spec fn could_serve(
+  ban: Suspension,
+  team_match: TeamMatch,
+  state: State,
+  player_id: Id,
+) -> Bool {
+  game = state.matches.row(team_match.id) else return false
+  is_on_record(team_match, game, player_id) and has_serving_team(ban, game, state, player_id)
 }
 
 // One of the match's teams had the suspension at that time, and could have picked the player.
@@ -259,11 +269,11 @@ pub spec fn is_candidate(player_id: Id, team_id: Id, at: WallTime, state: State)
     and eligibility.could_be_picked(player, state.rulebook(), team, at)
 }
 
-pub spec fn is_on_record(fixture: Fixture, game: Match, player_id: Id) -> Bool {
-  fixture.starts == game.starts and match game.status {
-    :played(sheet) => fixture.outcome
+pub spec fn is_on_record(team_match: TeamMatch, game: Match, player_id: Id) -> Bool {
+  team_match.starts == game.starts and match game.status {
+    :played(sheet) => team_match.outcome
       == if sheet.home.has(player_id) or sheet.away.has(player_id) { :took_part } else { :sat_out }
-    :scheduled => fixture.outcome is :still_to_play
-    :postponed | :canceled => fixture.outcome is :off
+    :scheduled => team_match.outcome is :still_to_play
+    :postponed | :canceled => team_match.outcome is :off
   }
 }

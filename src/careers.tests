@@ -1,7 +1,7 @@
 // Tests what the proofs suppose about the store's indexes, which they can't see into.
 import random
 import ./federations { match_of, pick, random_world, stored, with_status }
-import ./fixture { Match, Sheet, Status }
+import ./matches { Match, Sheet, Status }
 import ./team { Team }
 import ./model
 

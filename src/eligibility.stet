@@ -243,7 +243,7 @@ spec fn age_on(born: Date, date: Date) -> Int {
 }
 
 spec fn is_served_by(term: Term, at: WallTime) -> Bool {
-  term.served.count(fixture => fixture.starts < at) >= term.suspension.matches
+  term.served.count(it => it.starts < at) >= term.suspension.matches
 }
 
 pub spec fn are_judged_alike(one: Career, other: Career, rulebook: Rulebook, at: WallTime) -> Bool {

@@ -2,7 +2,7 @@
 import random { Rng }
 import time { Date }
 import ./eligibility { Reason }
-import ./fixture { Match, Sheet }
+import ./matches { Match, Sheet, Status }
 import ./model { World, day }
 import ./names { Id, Name }
 import ./player { Person, Player }
@@ -277,7 +277,7 @@ pub fn team_of(team: model.Team) -> Team {
 
 pub fn match_of(game: model.Match) -> Match {
   (home, away) = (game.sides[0], game.sides[1])
-  status: fixture.Status = match game.status {
+  status: Status = match game.status {
     :scheduled => :scheduled
     :postponed => :postponed
     :canceled => :canceled

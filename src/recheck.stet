@@ -3,7 +3,7 @@
 import json { Json }
 import ./careers { is_on_sheet }
 import ./eligibility { Appearance, Career, Reason, applies, are_judged_alike, is_suspended }
-import ./fixture { Match, Status }
+import ./matches { Match, Status }
 import ./names { Id }
 import ./plans
 import ./player { Player }

@@ -2,7 +2,7 @@
 import time
 import server/saved_state { Tx }
 import server/store
-import ./fixture { Match, Players }
+import ./matches { Match, Players }
 import ./names { Id, Name }
 import ./player { Player }
 import ./rulebook { Edition, Rulebook, Rules }

@@ -2,13 +2,14 @@
 // would notice if a rule were weakened or removed.
 import time
 import server/members
+import ./matches { Sheet, Status }
 import ./samples
 
-fn match_that_is(status: fixture.Status) -> Match {
+fn match_that_is(status: Status) -> Match {
   Match { home: "gog-1", away: "ajax-1", starts: wall_time.earliest, status }
 }
 
-fn played_by(home: Players) -> Match { match_that_is(:played(fixture.Sheet { home, away: [] })) }
+fn played_by(home: Players) -> Match { match_that_is(:played(Sheet { home, away: [] })) }
 
 fn ban_in(team: Id) -> Suspension { Suspension { team, starts: wall_time.earliest, matches: 1 } }
 
@@ -66,7 +67,7 @@ test "only the registrar changes the federation's records" {
 }
 
 test "only a scheduled match can become a played one" {
-  played = match_that_is(:played(fixture.Sheet { home: [], away: [] }))
+  played = match_that_is(:played(Sheet { home: [], away: [] }))
   id = each("on", "off", "new")
   expect is_allowed("registrar", state => state.matches.put(id, played)) == (id == "on")
 }

@@ -1,6 +1,6 @@
 // How suspensions are served: one after another, each in the matches of one team at a time.
 import json { Json }
-import ./fixture { Match }
+import ./matches { Match }
 import ./names { Id }
 import ./rulebook { MatchCount }
 import ./wall_time { WallTime }
@@ -58,9 +58,9 @@ pub fn Suspension.stint_from(self, from: WallTime) -> Stint {
 pub type Outcome = sat_out | took_part | still_to_play | off
 
 // One of the serving team's matches, as it concerns the suspended player.
-pub data Fixture { id: Text, starts: WallTime, outcome: Outcome }
+pub data TeamMatch { id: Text, starts: WallTime, outcome: Outcome }
 
-pub fn fixture_for(player: Id, id: Str, game: Match) -> Fixture {
+pub fn team_match_for(player: Id, id: Str, game: Match) -> TeamMatch {
   claim result.id == id and result.starts == game.starts
   claim (result.outcome is :sat_out)
     == (game.status is :played(_) and not game.players().has(player))
@@ -73,46 +73,46 @@ pub fn fixture_for(player: Id, id: Str, game: Match) -> Fixture {
     :postponed | :canceled => :off
   }
 
-  Fixture { id, starts: game.starts, outcome }
+  TeamMatch { id, starts: game.starts, outcome }
 }
 
 // A suspension, and its teams' matches that the player could be picked for, in the order of their
 // starts.
-pub data Sentence { id: Text, suspension: Suspension, fixtures: List<Fixture> }
+pub data Sentence { id: Text, suspension: Suspension, team_matches: List<TeamMatch> }
 
 // Supposes that the player sits out each scheduled match.
 pub fn Sentence.as_planned(self) -> Sentence {
   // A postponed match doesn't count toward an expected return either.
-  claim result.fixtures.size == @fixtures.size
-  claim every i in 0..@fixtures.size {
-    if @fixtures[i].outcome is :off { result.fixtures[i].outcome is :off }
+  claim result.team_matches.size == @team_matches.size
+  claim every i in 0..@team_matches.size {
+    if @team_matches[i].outcome is :off { result.team_matches[i].outcome is :off }
   }
 
   claim result.suspension == @suspension
-  claim every i in 0..@fixtures.size {
-    result.fixtures[i].starts == @fixtures[i].starts
-      and (result.fixtures[i].outcome is :sat_out)
-        == (@fixtures[i].outcome is :sat_out | :still_to_play)
+  claim every i in 0..@team_matches.size {
+    result.team_matches[i].starts == @team_matches[i].starts
+      and (result.team_matches[i].outcome is :sat_out)
+        == (@team_matches[i].outcome is :sat_out | :still_to_play)
   }
 
-  fixtures = @fixtures.map(fixture => {
-    Fixture {
-      ..fixture,
-      outcome: if fixture.outcome is :still_to_play { :sat_out } else { fixture.outcome },
+  team_matches = @team_matches.map(team_match => {
+    TeamMatch {
+      ..team_match,
+      outcome: if team_match.outcome is :still_to_play { :sat_out } else { team_match.outcome },
     }
   })
 
-  Sentence { ..self, fixtures }
+  Sentence { ..self, team_matches }
 }
 
 // A suspension, and the matches in which it has been served.
-pub data Term { id: Text, suspension: Suspension, served: List<Fixture> }
+pub data Term { id: Text, suspension: Suspension, served: List<TeamMatch> }
   where served.size <= suspension.matches
 
 // How many matches the player still has to sit out at this time.
 pub fn Term.matches_left(self, at: WallTime) -> Int {
   if at < @suspension.starts { return 0 }
-  @suspension.matches - @served.count(fixture => fixture.starts < at)
+  @suspension.matches - @served.count(it => it.starts < at)
 }
 
 // The start of the match that completed it, if one has.
@@ -123,7 +123,7 @@ pub fn Term.last_match(self) -> WallTime? {
   }
 
   if @served.size < @suspension.matches { return none }
-  @served.map(fixture => fixture.starts).max()
+  @served.map(it => it.starts).max()
 }
 
 // Which matches are free to serve a suspension, once those before it have taken theirs.
@@ -176,15 +176,15 @@ pub fn serve(sentences: [Sentence]) -> List<Term> {
   terms
 }
 
-fn serving_matches(sentence: Sentence, turn: Turn) -> List<Fixture> {
+fn serving_matches(sentence: Sentence, turn: Turn) -> List<TeamMatch> {
   claim if turn is :first { is_credited_in_full(result, sentence) }
   claim is_earned(result, sentence)
 
-  Sentence { suspension, fixtures, .. } = sentence
-  counted = fixtures.filter(fixture => {
-    turn.is_free(fixture.starts)
-      and suspension.starts <= fixture.starts
-      and fixture.outcome is :sat_out
+  Sentence { suspension, team_matches, .. } = sentence
+  counted = team_matches.filter(team_match => {
+    turn.is_free(team_match.starts)
+      and suspension.starts <= team_match.starts
+      and team_match.outcome is :sat_out
   })
 
   copy counted.first_items(suspension.matches)
@@ -209,22 +209,24 @@ pub spec fn Term.is_over_by(self, last: WallTime) -> Bool {
 
 // How many matches the team had played without the player by this time, since the suspension began.
 spec fn Sentence.sat_out_by(self, at: WallTime) -> Int {
-  @fixtures.count(it => it.outcome is :sat_out and @suspension.starts <= it.starts < at)
+  @team_matches.count(it => it.outcome is :sat_out and @suspension.starts <= it.starts < at)
 }
 
 // Each of these is one of the sentence's matches that was sat out, and they never outnumber those.
-pub spec fn is_earned(served: [Fixture], sentence: Sentence) -> Bool {
+pub spec fn is_earned(served: [TeamMatch], sentence: Sentence) -> Bool {
   is_never_ahead = every at: WallTime {
     served.count(it => it.starts < at) <= sentence.sat_out_by(at)
   }
 
   is_never_ahead and every it in served {
-    sentence.fixtures.has(it) and it.outcome is :sat_out and sentence.suspension.starts <= it.starts
+    sentence.team_matches.has(it)
+      and it.outcome is :sat_out
+      and sentence.suspension.starts <= it.starts
   }
 }
 
-spec fn is_credited_in_full(served: [Fixture], sentence: Sentence) -> Bool {
-  sat_out = sentence.fixtures.count(
+spec fn is_credited_in_full(served: [TeamMatch], sentence: Sentence) -> Bool {
+  sat_out = sentence.team_matches.count(
     it => it.outcome is :sat_out and sentence.suspension.starts <= it.starts
   )
   served.size == min(sentence.suspension.matches, sat_out)

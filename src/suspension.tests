@@ -6,8 +6,8 @@ fn sentence(
   outcomes: [Outcome],
   starts: Str = "2027-03-01T00:00",
 ) -> Sentence {
-  fixtures = List.filled_by(outcomes.size, i => {
-    Fixture {
+  team_matches = List.filled_by(outcomes.size, i => {
+    TeamMatch {
       id: "m{i + 1}",
       starts: at("2027-03-{(i + 1).zero_pad(2)}T14:00"),
       outcome: outcomes[i],
@@ -17,12 +17,12 @@ fn sentence(
   Sentence {
     id: "s",
     suspension: Suspension { team: "gog-1", starts: at(starts), matches },
-    fixtures,
+    team_matches,
   }
 }
 
 fn served_in(sentences: [Sentence]) -> List<Text> {
-  serve(sentences).map(term => term.served.map(fixture => fixture.id).join(" "))
+  serve(sentences).map(term => term.served.map(it => it.id).join(" "))
 }
 
 test "only a match that the player sat out serves a suspension" {

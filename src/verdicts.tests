@@ -3,7 +3,7 @@ import random
 import ./federations {
   expect_changes, match_of, names_of, pick, random_world, stored, time_of, with_status,
 }
-import ./fixture { Match, Sheet, Status }
+import ./matches { Match, Sheet, Status }
 import ./model { day }
 import ./recheck
 import ./samples

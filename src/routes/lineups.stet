@@ -8,7 +8,7 @@ import server/http { Request, Response, SignedIn }
 import server/verbs { Verbs }
 import /src/access { Viewer }
 import /src/eligibility { Appearance }
-import /src/fixture { Players }
+import /src/matches { Players }
 import /src/names { Id }
 import /src/plans { Plan }
 import /src/rulebook { Rulebook }

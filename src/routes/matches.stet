@@ -6,7 +6,7 @@ import server/http { Request, Response, SignedIn, Staff }
 import server/verbs { Verbs }
 import /src/access
 import /src/calendar
-import /src/fixture { Match, Status }
+import /src/matches { Match, Status }
 import /src/names { Id }
 import /src/state { State, database }
 import /src/wall_time { WallTime }
@@ -54,9 +54,9 @@ fn show_match(caller: SignedIn<Text>, request: Request, id: Id) -> MatchView {
 }
 
 // The statuses that can be set without a sheet.
-type Plan = scheduled | postponed | canceled
+type UnplayedStatus = scheduled | postponed | canceled
 
-table status_of(plan: Plan) -> Status {
+table status_of(unplayed: UnplayedStatus) -> Status {
   :scheduled => :scheduled
   :postponed => :postponed
   :canceled  => :canceled
@@ -66,7 +66,7 @@ data MatchInput is Json {
   home: Id,
   away: Id,
   starts: WallTime,
-  status: Plan = :scheduled,
+  status: UnplayedStatus = :scheduled,
   replace: Bool = false,
 }
 

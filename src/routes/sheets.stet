@@ -6,8 +6,8 @@ import server/verbs { Verbs }
 import /src/access { Viewer }
 import /src/calendar
 import /src/eligibility { Reason }
-import /src/fixture { Match, Players, Sheet }
 import /src/known
+import /src/matches { Match, Players, Sheet }
 import /src/names { Id }
 import /src/recheck
 import /src/state { State, database }

@@ -4,7 +4,7 @@ import time { Date }
 import server/http { Request, Staff }
 import server/verbs { Verbs }
 import /src/eligibility { Reason }
-import /src/fixture { Match }
+import /src/matches { Match }
 import /src/rulebook { Rulebook }
 import /src/state { State, database }
 import /src/verdicts { reasons_for }

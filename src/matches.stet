@@ -1,4 +1,5 @@
-// A match in the calendar, and its sheet once it has been played.
+// A match in the calendar, and its sheet once it has been played. `match` is a reserved word, so a
+// variable that holds one is called `game`.
 import ./names { Id }
 import ./wall_time { WallTime }
 
