@@ -5,7 +5,7 @@ import ./matches { Match }
 import ./names { Id }
 import ./rulebook { Rulebook }
 import ./state { State }
-import ./suspension { Sentence, Suspension, TeamMatch, Term }
+import ./suspension { Sentence, Suspension, TeamMatch, Term, team_match_for }
 import ./wall_time { WallTime }
 
 // Returns a career that can be judged at any time from `from` to `through`.
@@ -86,8 +86,8 @@ pub fn terms(state: State, player_id: Id) -> List<Term> {
 // starts, and then of their ids.
 pub fn sentences(state: State, player_id: Id) -> List<Sentence> {
   claim every id: Text {
-    if state.suspensions.row((player_id, id)) is some(ban) {
-      any it in result { it.id == id and it.suspension == ban }
+    if state.suspensions.row((player_id, id)) is some(suspension) {
+      any it in result { it.id == id and it.suspension == suspension }
     }
   }
 
@@ -96,12 +96,12 @@ pub fn sentences(state: State, player_id: Id) -> List<Sentence> {
     every team_match in it.team_matches { could_serve(it.suspension, team_match, state, player_id) }
   }
 
-  bans = state.suspensions.all().under(player_id).to_list().sorted_by(((_, ban)) => ban.starts)
+  suspensions = state.suspensions.all().under(player_id).to_list().sorted_by(((_, it)) => it.starts)
   var found = List<Sentence>(), taken_through = wall_time.earliest
-  for ((_, id), ban) in bans {
-    team_matches = team_matches_for(state, player_id, ban, taken_through)
+  for ((_, id), suspension) in suspensions {
+    team_matches = team_matches_for(state, player_id, suspension, taken_through)
     if team_matches.last() is some(last) { taken_through = max(taken_through, last.starts) }
-    found.push(Sentence { id, suspension: ban, team_matches })
+    found.push(Sentence { id, suspension, team_matches })
   }
 
   found
@@ -112,25 +112,25 @@ pub fn sentences(state: State, player_id: Id) -> List<Sentence> {
 fn team_matches_for(
   state: State,
   player_id: Id,
-  ban: Suspension,
+  suspension: Suspension,
   taken_through: WallTime,
 ) -> List<TeamMatch> {
-  claim every team_match in result { could_serve(ban, team_match, state, player_id) }
+  claim every team_match in result { could_serve(suspension, team_match, state, player_id) }
 
   player = state.player(player_id)
   rulebook = state.rulebook()
-  var found = List<TeamMatch>(), free = 0, next = some(ban.starts)
+  var found = List<TeamMatch>(), free = 0, next = some(suspension.starts)
   while next is some(from) {
-    invariant every team_match in found { could_serve(ban, team_match, state, player_id) }
+    invariant every team_match in found { could_serve(suspension, team_match, state, player_id) }
 
-    stint = ban.stint_from(from)
+    stint = suspension.stint_from(from)
     team = state.team(stint.team)
     next = stint.until
     for row in state.matches.all_by(it => it.team).under(stint.team).from((stint.team, from)) {
-      invariant every team_match in found { could_serve(ban, team_match, state, player_id) }
+      invariant every team_match in found { could_serve(suspension, team_match, state, player_id) }
 
-      if free == ban.matches { return found }
-      team_match = row.read(game => suspension.team_match_for(player_id, row.key(), game))
+      if free == suspension.matches { return found }
+      team_match = row.read(game => team_match_for(player_id, row.key(), game))
       if not stint.covers(team_match.starts) { break }
 
       // Skip ahead, or a suspension that can't be served would read the team's whole calendar.
@@ -143,7 +143,7 @@ fn team_matches_for(
       prove state.matches.row(team_match.id) is some(game)
         and game.has_team(stint.team)
         and is_on_record(team_match, game, player_id)
-      prove ban.is_with(stint.team, team_match.starts)
+      prove suspension.is_with(stint.team, team_match.starts)
       prove is_candidate(player_id, stint.team, team_match.starts, state)
       if team_match.outcome is :sat_out and team_match.starts > taken_through { free += 1 }
       found.push(team_match)
@@ -216,8 +216,8 @@ pub spec fn stands_in_for(
 // The terms are the player's stored suspensions, and each was served only in matches that count.
 pub spec fn are_terms_of(terms: [Term], state: State, player_id: Id) -> Bool {
   has_all = every id: Text {
-    if state.suspensions.row((player_id, id)) is some(ban) {
-      any term in terms { term.id == id and term.suspension == ban }
+    if state.suspensions.row((player_id, id)) is some(suspension) {
+      any term in terms { term.id == id and term.suspension == suspension }
     }
   }
 
@@ -230,15 +230,15 @@ pub spec fn are_terms_of(terms: [Term], state: State, player_id: Id) -> Bool {
 // The serving team has played the stored match without the player, since the suspension began. So
 // it wasn't postponed or canceled.
 pub spec fn counts_toward(
-  ban: Suspension,
+  suspension: Suspension,
   team_match: TeamMatch,
   state: State,
   player_id: Id,
 ) -> Bool {
   game = state.matches.row(team_match.id) else return false
   :played(sheet) = game.status else return false
-  has_serving_team(ban, game, state, player_id)
-    and ban.starts <= game.starts
+  has_serving_team(suspension, game, state, player_id)
+    and suspension.starts <= game.starts
     and team_match.starts == game.starts
     and not sheet.home.has(player_id)
     and not sheet.away.has(player_id)
@@ -246,19 +246,25 @@ pub spec fn counts_toward(
 
 // It's a stored match that serves the suspension if the player sits it out.
 pub spec fn could_serve(
-  ban: Suspension,
+  suspension: Suspension,
   team_match: TeamMatch,
   state: State,
   player_id: Id,
 ) -> Bool {
   game = state.matches.row(team_match.id) else return false
-  is_on_record(team_match, game, player_id) and has_serving_team(ban, game, state, player_id)
+  is_on_record(team_match, game, player_id) and has_serving_team(suspension, game, state, player_id)
 }
 
 // One of the match's teams had the suspension at that time, and could have picked the player.
-pub spec fn has_serving_team(ban: Suspension, game: Match, state: State, player_id: Id) -> Bool {
-  (ban.is_with(game.home, game.starts) and is_candidate(player_id, game.home, game.starts, state))
-    or (ban.is_with(game.away, game.starts)
+pub spec fn has_serving_team(
+  suspension: Suspension,
+  game: Match,
+  state: State,
+  player_id: Id,
+) -> Bool {
+  (suspension.is_with(game.home, game.starts)
+      and is_candidate(player_id, game.home, game.starts, state))
+    or (suspension.is_with(game.away, game.starts)
       and is_candidate(player_id, game.away, game.starts, state))
 }
 

@@ -74,7 +74,12 @@ test "a sheet leaves a player's suspensions alone unless one is with a team in t
       if state.matches.has_conflict(game.id, match_of(edited)) { continue }
       state.matches.put(game.id, match_of(edited))
       for player in world.players {
-        if player.bans.any(ban => game.sides.any(side => ban.has_team(side.team.id))) { continue }
+        if player.suspensions.any(
+          suspension => game.sides.any(side => suspension.has_team(side.team.id))
+        ) {
+          continue
+        }
+
         expect terms(state, Id(player.id)) == terms(before, Id(player.id))
       }
     }
@@ -88,6 +93,6 @@ test "each suspension is served in just the matches that the model says" (seed: 
   state = stored(world)
   for player in world.players {
     served = terms(state, Id(player.id)).flat_map(term => term.served.map(it => (term.id, it.id)))
-    expect served == world.served(player, false).map(it => (it.ban, it.match_id))
+    expect served == world.served(player, false).map(it => (it.suspension, it.match_id))
   }
 }

@@ -116,7 +116,7 @@ pub fn random_world(edit rng: Rng) -> World {
   World { ..world, players: player_ids.map(id => random_player(edit rng, id, world)) }
 }
 
-// More players, who are on no sheet. They miss enough matches for a long ban to be served.
+// More players, who are on no sheet. They miss enough matches for a long suspension to be served.
 pub fn random_bench(edit rng: Rng, world: World) -> List<model.Player> {
   List.filled_by(20, number => random_player(edit rng, "reserve{number}", world))
 }
@@ -199,19 +199,20 @@ pub fn random_player(edit rng: Rng, id: Str, world: World) -> model.Player {
 
   born = pick(edit rng, [2000, 2000, 2000, 2011, 2012])  // The last two cross an age limit.
   is_male = (world.teams[0].category is :men) != (rng.below(5) == 0)  // Most suit the first team.
-  var player = model.Player { id, born, is_male, licenses, loans, bans: [] }
+  var player = model.Player { id, born, is_male, licenses, loans, suspensions: [] }
   for _ in 0..rng.below(4) {
-    player.bans = with_ban(player.bans, random_ban(edit rng, player, world))
+    player.suspensions =
+      with_suspension(player.suspensions, random_suspension(edit rng, player, world))
   }
 
   player
 }
 
-// Its id says nothing about its start, which is often that of another ban.
-pub fn random_ban(edit rng: Rng, player: model.Player, world: World) -> model.Ban {
-  is_tied = not player.bans.is_empty() and rng.below(4) == 0
+// Its id says nothing about its start, which is often that of another suspension.
+pub fn random_suspension(edit rng: Rng, player: model.Player, world: World) -> model.Suspension {
+  is_tied = not player.suspensions.is_empty() and rng.below(4) == 0
   early = min(random_throw_off(edit rng), random_throw_off(edit rng))
-  starts = if is_tied { pick(edit rng, player.bans).starts } else { early }
+  starts = if is_tied { pick(edit rng, player.suspensions).starts } else { early }
 
   // It often moves at its new team's throw-off or the minute after. That team may have had it
   // before.
@@ -224,7 +225,7 @@ pub fn random_ban(edit rng: Rng, player: model.Player, world: World) -> model.Ba
     moves.push(model.Move { team, from })
   }
 
-  model.Ban {
+  model.Suspension {
     id: "s{rng.below(10)}",
     team: random_serving_team(edit rng, player, world, starts),
     starts,
@@ -233,15 +234,20 @@ pub fn random_ban(edit rng: Rng, player: model.Player, world: World) -> model.Ba
   }
 }
 
-// It's usually one that the player could be picked for, or few bans would ever be served.
+// It's usually one that the player could be picked for, or few suspensions would ever be served.
 fn random_serving_team(edit rng: Rng, player: model.Player, world: World, at: Int) -> Text {
   own = world.teams.filter(team => world.reasons_not_to_pick(player, team, at).is_empty())
   if own.is_empty() or rng.below(4) == 0 { return pick(edit rng, world.teams).id }
   pick(edit rng, own).id
 }
 
-pub fn with_ban(bans: [model.Ban], ban: model.Ban) -> List<model.Ban> {
-  (bans.filter(it => it.id != ban.id) + [ban]).sorted_by(it => (it.starts, it.id[..]))
+pub fn with_suspension(
+  suspensions: [model.Suspension],
+  suspension: model.Suspension,
+) -> List<model.Suspension> {
+  (suspensions.filter(it => it.id != suspension.id) + [suspension]).sorted_by(
+    it => (it.starts, it.id[..])
+  )
 }
 
 // Storing it
@@ -314,8 +320,8 @@ pub fn person_of(player: model.Player) -> Person {
   }
 }
 
-pub fn continues_of(ban: model.Ban) -> Continuations {
-  ban.moves.map(it => Continuation { team: Id(it.team), from: time_of(it.from) })
+pub fn continues_of(suspension: model.Suspension) -> Continuations {
+  suspension.moves.map(it => Continuation { team: Id(it.team), from: time_of(it.from) })
 }
 
 // Replaces all of the player's records.
@@ -326,12 +332,12 @@ pub fn store_player(edit state: State, player: model.Player) {
     registration: registration_of(player),
   })
 
-  for ban in player.bans {
-    state.suspensions.put((player.id, ban.id), Suspension {
-      team: Id(ban.team),
-      starts: time_of(ban.starts),
-      matches: ban.matches,
-      continues: continues_of(ban),
+  for suspension in player.suspensions {
+    state.suspensions.put((player.id, suspension.id), Suspension {
+      team: Id(suspension.team),
+      starts: time_of(suspension.starts),
+      matches: suspension.matches,
+      continues: continues_of(suspension),
     })
   }
 }
@@ -365,15 +371,20 @@ test "generated federations have every kind of reason, tie and loan" {
 
     for player in world.players {
       if player.loans.size > 1 { kinds.add("several loans") }
-      if Set.of(player.bans.map(ban => ban.starts)).size < player.bans.size {
-        kinds.add("tied bans")
+      if Set.of(player.suspensions.map(it => it.starts)).size < player.suspensions.size {
+        kinds.add("tied suspensions")
       }
 
       served = world.served(player, false)
-      if Set.of(served.map(it => it.ban)).size > 1 { kinds.add("several bans served") }
-      for ban in player.bans {
-        for team in world.teams.filter(it => it.id == ban.team) {
-          kinds.extend(world.reasons_not_to_pick(player, team, ban.starts).map(it => "ban, {it}"))
+      if Set.of(served.map(it => it.suspension)).size > 1 {
+        kinds.add("several suspensions served")
+      }
+
+      for suspension in player.suspensions {
+        for team in world.teams.filter(it => it.id == suspension.team) {
+          kinds.extend(
+            world.reasons_not_to_pick(player, team, suspension.starts).map(it => "suspension, {it}")
+          )
         }
       }
     }
@@ -383,8 +394,9 @@ test "generated federations have every kind of reason, tie and loan" {
 
   // Both seasons have rules for both age groups.
   reasons = Reason.all.filter(it => it is not :no_rules).map(it => copy it.name)
-  bans = model.picking_reasons.map(it => "ban, {it}") + ["tied bans", "several bans served"]
-  for kind in reasons + bans + ["women", "men", "mixed", "equal ranks", "several loans"] {
+  of_suspensions = model.picking_reasons.map(it => "suspension, {it}")
+    + ["tied suspensions", "several suspensions served"]
+  for kind in reasons + of_suspensions + ["women", "men", "mixed", "equal ranks", "several loans"] {
     expect (seen.get(kind) else 0) >= 10
   }
 }
@@ -394,10 +406,12 @@ test "generated suspensions are served with two teams, or in a match that starts
   for _ in 0..50 {
     world = random_world(edit rng)
     for player in random_bench(edit rng, world) {
-      for ban in player.bans {
-        served = world.served(player, false).filter(it => it.ban == ban.id)
+      for suspension in player.suspensions {
+        served = world.served(player, false).filter(it => it.suspension == suspension.id)
         if Set.of(served.map(it => it.team)).size > 1 { with_two_teams += 1 }
-        if served.any(it => ban.moves.any(move => move.from == it.starts)) { as_it_moves += 1 }
+        if served.any(it => suspension.moves.any(move => move.from == it.starts)) {
+          as_it_moves += 1
+        }
       }
     }
   }

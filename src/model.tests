@@ -13,16 +13,17 @@ pub data Rules { wait_days: Int, bar_matches: Int, bar_days: Int, senior_age: In
 pub data License { club: Text, from: Int, through: Int? }
 pub data Loan { club: Text, from: Int, through: Int }
 pub data Move { team: Text, from: Int }
-pub data Ban { id: Text, team: Text, starts: Int, matches: Int, moves: List<Move> }
+pub data Suspension { id: Text, team: Text, starts: Int, matches: Int, moves: List<Move> }
 
-// Licenses are in the order of their starts, and bans in that of their starts and then their ids.
+// Licenses are in the order of their starts, and suspensions in that of their starts and then their
+// ids.
 pub data Player {
   id: Text,
   born: Int,
   is_male: Bool,
   licenses: List<License>,
   loans: List<Loan>,
-  bans: List<Ban>,
+  suspensions: List<Suspension>,
 }
 
 pub type Status = scheduled | postponed | canceled | played
@@ -98,34 +99,41 @@ pub fn World.reasons(self, player: Player, team: Team, at: Int, is_forecast: Boo
 }
 
 pub fn World.matches_to_serve(self, player: Player, at: Int, is_forecast: Bool) -> Int {
-  given = player.bans.filter(ban => ban.starts <= at).sum(ban => ban.matches)
+  given = player.suspensions.filter(it => it.starts <= at).sum(it => it.matches)
   if given == 0 { return 0 }
   given - @served(player, is_forecast).count(it => it.starts < at)
 }
 
-pub fn Ban.has_team(self, id: Str) -> Bool { @team == id or @moves.any(it => it.team == id) }
+pub fn Suspension.has_team(self, id: Str) -> Bool { @team == id or @moves.any(it => it.team == id) }
 
-pub data Served { ban: Text, match_id: Text, team: Text, starts: Int }
+pub data Served { suspension: Text, match_id: Text, team: Text, starts: Int }
 
-// Goes through the throw-offs in order. Each takes at most one match off the oldest open ban.
+// Goes through the throw-offs in order. Each takes at most one match off the oldest open
+// suspension.
 pub fn World.served(self, player: Player, is_forecast: Bool) -> List<Served> {
-  var open = copy player.bans, found = List<Served>()
+  var open = copy player.suspensions, found = List<Served>()
   for game in @matches.sorted_by(it => it.starts) {
-    ban = open.first() else break
-    var serving_team = copy ban.team
-    for move in ban.moves {
+    suspension = open.first() else break
+    var serving_team = copy suspension.team
+    for move in suspension.moves {
       if move.from <= game.starts { serving_team = move.team }
     }
 
     side = game.sides.first_where(it => it.team.id == serving_team) else continue
-    serves = game.starts >= ban.starts
+    serves = game.starts >= suspension.starts
       and found.last()?.starts != game.starts
       and (game.status is :played or (is_forecast and game.status is :scheduled))
       and game.sides.all(it => not it.players.has(player.id))
       and @reasons_not_to_pick(player, side.team, game.starts).is_empty()
     if not serves { continue }
 
-    found.push(Served { ban: ban.id, match_id: game.id, team: side.team.id, starts: game.starts })
+    found.push(Served {
+      suspension: suspension.id,
+      match_id: game.id,
+      team: side.team.id,
+      starts: game.starts,
+    })
+
     open[0].matches -= 1
     open.retain(it => it.matches > 0)
   }
@@ -136,22 +144,24 @@ pub fn World.served(self, player: Player, is_forecast: Bool) -> List<Served> {
 pub const picking_reasons: List<Text> = ["not_in_club", "wrong_category", "too_young", "too_old"]
 
 pub fn World.reasons_not_to_pick(self, player: Player, team: Team, at: Int) -> List<Text> {
-  @reasons(Player { ..player, bans: [] }, team, at, false).filter(it => picking_reasons.has(it))
+  @reasons(Player { ..player, suspensions: [] }, team, at, false)
+    .filter(it => picking_reasons.has(it))
 }
 
 pub data Stall is Json { player: Text, id: Text, team: Text }
 
-// The open bans whose team couldn't pick the player at this time, by player and then by id.
+// The open suspensions whose team couldn't pick the player at this time, by player and then by id.
 pub fn World.stalls(self, at: Int) -> List<Stall> {
   var found = List<Stall>()
   for player in @players {
     served = @served(player, false).filter(it => it.starts < at)
-    for ban in player.bans {
-      is_open = ban.starts <= at and served.count(it => it.ban == ban.id) < ban.matches
-      team_id = ban.moves.last_where(it => it.from <= at)?.team else ban.team
-      team = @teams.first_where(it => it.id == team_id) else panic("a ban has known teams")
+    for suspension in player.suspensions {
+      is_open = suspension.starts <= at
+        and served.count(it => it.suspension == suspension.id) < suspension.matches
+      team_id = suspension.moves.last_where(it => it.from <= at)?.team else suspension.team
+      team = @teams.first_where(it => it.id == team_id) else panic("a suspension has known teams")
       if is_open and not @reasons_not_to_pick(player, team, at).is_empty() {
-        found.push(Stall { player: player.id, id: ban.id, team: team_id })
+        found.push(Stall { player: player.id, id: suspension.id, team: team_id })
       }
     }
   }
@@ -253,13 +263,13 @@ pub fn World.is_double_booked(self) -> Bool {
 
 // Whether a suspension has another start afterward, or a match has lost one of its teams.
 pub fn replaces_a_record(before: World, after: World) -> Bool {
-  moves_a_ban = any i in 0..before.players.size {
-    before.players[i].bans.any(
-      was => after.players[i].bans.any(now => now.id == was.id and now.starts != was.starts)
+  moves_a_suspension = any i in 0..before.players.size {
+    before.players[i].suspensions.any(
+      was => after.players[i].suspensions.any(now => now.id == was.id and now.starts != was.starts)
     )
   }
 
-  moves_a_ban or any i in 0..before.matches.size {
+  moves_a_suspension or any i in 0..before.matches.size {
     before.matches[i].sides.any(was => after.matches[i].sides.all(now => now.team != was.team))
   }
 }

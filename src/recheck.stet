@@ -812,8 +812,8 @@ spec fn counts_against(
 
 spec fn has_suspension_in(game: Match, player: Id, state: State) -> Bool {
   any id: Text {
-    state.suspensions.row((player, id)) is some(ban)
-      and (ban.names(game.home) or ban.names(game.away))
+    state.suspensions.row((player, id)) is some(suspension)
+      and (suspension.names(game.home) or suspension.names(game.away))
   }
 }
 

@@ -121,7 +121,9 @@ pub fn State.has_player(self, club: Str, player_id: Str, from: time.Date) -> Boo
 pub fn State.suspended_in(self, team: Str) -> List<Id> {
   claim every player: Id {
     every id: Text {
-      if @suspensions.row((player, id)) is some(ban) and ban.names(team) { result.has(player) }
+      if @suspensions.row((player, id)) is some(suspension) and suspension.names(team) {
+        result.has(player)
+      }
     }
   }
 
@@ -229,25 +231,28 @@ pub State is saved_state.Stored {
 
     // An edit to any of three tables can break this. A suspension that's older than the rule may
     // break it already, and that mustn't block other edits.
-    bans_fit = suspensions.all_changes(before.suspensions, ((player, _), _, new_ban) => {
-      ban = new_ban else return true
-      ban.teams().all(team => after.may_serve_in(player, team))
-    })
+    suspensions_fit = suspensions.all_changes(
+      before.suspensions,
+      ((player, _), _, new_suspension) => {
+        suspension = new_suspension else return true
+        suspension.teams().all(team => after.may_serve_in(player, team))
+      },
+    )
 
     players_fit = players.all_changes(before.players, (player, _, _) => {
       after.suspensions_of(player)
-        .all(ban => ban.teams().all(team => keeps_tie(before, after, player, team)))
+        .all(suspension => suspension.teams().all(team => keeps_tie(before, after, player, team)))
     })
 
     teams_fit = teams.all_changes(before.teams, (team, _, _) => {
       after.suspended_in(team).all(player => keeps_tie(before, after, player, team))
     })
 
-    kept_bans_fit = tx.keeps_rule(
+    kept_suspensions_fit = tx.keeps_rule(
       "a suspension stays with a club that the player has been with",
-      bans_fit and players_fit and teams_fit,
+      suspensions_fit and players_fit and teams_fit,
     )
-    proved require kept_bans_fit
+    proved require kept_suspensions_fit
 
     // A date that's older than the rule may break it already, and that mustn't block other edits.
     all_born = players.all_new_values(

@@ -11,11 +11,13 @@ fn match_that_is(status: Status) -> Match {
 
 fn played_by(home: Players) -> Match { match_that_is(:played(Sheet { home, away: [] })) }
 
-fn ban_in(team: Id) -> Suspension { Suspension { team, starts: wall_time.earliest, matches: 1 } }
+fn suspension_in(team: Id) -> Suspension {
+  Suspension { team, starts: wall_time.earliest, matches: 1 }
+}
 
 fn continued_in(team: Id) -> Suspension {
   Suspension {
-    ..ban_in("ajax-2"),
+    ..suspension_in("ajax-2"),
     continues: [suspension.Continuation { team, from: wall_time.latest }],
   }
 }
@@ -34,8 +36,8 @@ fn is_allowed(user_id: Str, make_edit: fn(edit State)) -> Bool {
   before.clubs.put("ajax", Club { name: "Ajax" })
   before.players.put("liv", samples.player("ajax"))
   before.teams.put("ajax-2", samples.team_of("ajax", 2))
-  before.suspensions.put(("liv", "red-card"), ban_in("ajax-2"))
-  before.suspensions.put(("liv", "older-than-its-rule"), ban_in("gog-3"))
+  before.suspensions.put(("liv", "red-card"), suspension_in("ajax-2"))
+  before.suspensions.put(("liv", "older-than-its-rule"), suspension_in("gog-3"))
   before.teams.put("kif-1", samples.team_of("kif"))
   before.players.put("sif", samples.player("kif"))
   before.suspensions.put(("sif", "red-card"), continued_in("kif-1"))
@@ -55,7 +57,7 @@ fn is_allowed(user_id: Str, make_edit: fn(edit State)) -> Bool {
 
 test "only the registrar changes the federation's records" {
   user = each("registrar", "ann", "")
-  ban = ban_in("ajax-2")
+  suspension = suspension_in("ajax-2")
   may = user == "registrar"
   expect is_allowed(user, state => state.clubs.put("gog", Club { name: "GOG" })) == may
   expect is_allowed(user, state => state.coaches.put("ann", "ajax")) == may
@@ -63,7 +65,7 @@ test "only the registrar changes the federation's records" {
   expect is_allowed(user, state => state.teams.put("gog-2", samples.team_of("gog"))) == may
   expect is_allowed(user, state => state.players.put("ida", samples.player("gog"))) == may
   expect is_allowed(user, state => state.matches.put("on", match_that_is(:canceled))) == may
-  expect is_allowed(user, state => state.suspensions.put(("liv", "blue-card"), ban)) == may
+  expect is_allowed(user, state => state.suspensions.put(("liv", "blue-card"), suspension)) == may
 }
 
 test "only a scheduled match can become a played one" {
@@ -130,8 +132,9 @@ test "no club, team, player or match is deleted" {
 test "a suspension stays with a club that the player has been with" {
   (club, team) = each((Id("ajax"), Id("ajax-2")), (Id("gog"), Id("gog-1")))
   may = club == "ajax"
-  ban = ban_in(team)
-  expect is_allowed("registrar", state => state.suspensions.put(("liv", "blue-card"), ban)) == may
+  suspension = suspension_in(team)
+  expect is_allowed("registrar", state => state.suspensions.put(("liv", "blue-card"), suspension))
+    == may
 
   continued = continued_in(team)
   expect is_allowed("registrar", state => state.suspensions.put(("liv", "blue-card"), continued))

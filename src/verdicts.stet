@@ -57,11 +57,13 @@ pub fn verdict_for(
 
   // Nor is anyone cleared by a match that was postponed, or that is still to be played.
   claim every id: Text {
-    if result.eligible and state.suspensions.row((player, id)) is some(ban) and ban.starts <= at {
+    if result.eligible
+        and state.suspensions.row((player, id)) is some(suspension)
+        and suspension.starts <= at {
       any term in careers.terms(state, player) {
         term.id == id
-          and ban.matches <= term.served.count(it => it.starts < at)
-          and every it in term.served { careers.counts_toward(ban, it, state, player) }
+          and suspension.matches <= term.served.count(it => it.starts < at)
+          and every it in term.served { careers.counts_toward(suspension, it, state, player) }
       }
     }
   }

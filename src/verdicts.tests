@@ -84,7 +84,7 @@ test "a correction to any of a player's records reports just the verdicts that c
     corrected = pick(edit rng, [
       model.Player { ..player, licenses: other.licenses, loans: other.loans },
       model.Player { ..player, loans: [] },
-      model.Player { ..player, bans: other.bans },
+      model.Player { ..player, suspensions: other.suspensions },
       model.Player { ..player, born: other.born, is_male: other.is_male },
     ])
 

@@ -82,9 +82,10 @@ test "the registrar is shown just the suspensions that the model says are stalle
     registrar = enter(world)
 
     // A suspension begins or moves at one of these, and may be served by one.
-    bans = world.players.flat_map(it => it.bans)
-    edges = bans.flat_map(ban => [ban.starts] + ban.moves.map(it => it.from))
-      + world.matches.map(it => it.starts)
+    suspensions = world.players.flat_map(it => it.suspensions)
+    edges = suspensions.flat_map(
+      suspension => [suspension.starts] + suspension.moves.map(it => it.from)
+    ) + world.matches.map(it => it.starts)
     for at in edges.flat_map(it => [it - 1, it, it + 1]) + [model.next_season_day * day] {
       reply = registrar.get("/suspensions/stalled?at={time_of(at)}")
       expect reply.status() == 200
@@ -98,14 +99,14 @@ fn random_enterable_world(edit rng: Rng) -> World {
   drawn = federations.random_world(edit rng)
   var world = federations.with_lineups(edit rng, drawn)
   for index, player in copy world.players {
-    world.players[index].bans = player.bans.filter(ban => may_serve(world, player, ban))
+    world.players[index].suspensions = player.suspensions.filter(it => may_serve(world, player, it))
   }
 
   world
 }
 
-fn may_serve(world: World, player: model.Player, ban: model.Ban) -> Bool {
-  world.teams.all(team => not ban.has_team(team.id) or player.is_tied_to(team.club, 0))
+fn may_serve(world: World, player: model.Player, suspension: model.Suspension) -> Bool {
+  world.teams.all(team => not suspension.has_team(team.id) or player.is_tied_to(team.club, 0))
 }
 
 // Entering a federation
@@ -173,7 +174,9 @@ fn enter_player(registrar: TestClient, player: model.Player) {
 
   expect registrar.delete("/players/{player.id}/licenses/2026-07-01").status() == 200
   for loan in player.loans { expect put_loan(registrar, player, loan).status() == 200 }
-  for ban in player.bans { expect put_ban(registrar, player, ban).status() == 200 }
+  for suspension in player.suspensions {
+    expect put_suspension(registrar, player, suspension).status() == 200
+  }
 }
 
 fn put_person(registrar: TestClient, player: model.Player) -> Reply {
@@ -190,20 +193,20 @@ fn put_loan(registrar: TestClient, player: model.Player, loan: model.Loan) -> Re
   registrar.put("/players/{player.id}/loans/{date_of(loan.from)}", body.finish())
 }
 
-fn put_ban(
+fn put_suspension(
   registrar: TestClient,
   player: model.Player,
-  ban: model.Ban,
+  suspension: model.Suspension,
   replaces: Bool = false,
 ) -> Reply {
   body = scenes.suspension_json(
-    ban.team,
-    "{time_of(ban.starts)}",
-    ban.matches,
-    federations.continues_of(ban),
+    suspension.team,
+    "{time_of(suspension.starts)}",
+    suspension.matches,
+    federations.continues_of(suspension),
   )
   registrar.put(
-    "/players/{player.id}/suspensions/{ban.id}",
+    "/players/{player.id}/suspensions/{suspension.id}",
     if replaces { scenes.replacing(body) } else { body },
   )
 }
@@ -272,7 +275,7 @@ fn move_by_sheet(
   (reply, game.is_on() and not world.is_double_booked())
 }
 
-type Record = person | license | loan | ban
+type Record = person | license | loan | suspension
 
 fn correct_player(
   edit rng: Rng,
@@ -312,19 +315,22 @@ fn correct_player(
       player.loans = player.loans.filter(it => it.from != from) + [loan]
       put_loan(registrar, player, loan)
     }
-    :ban if removes and not player.bans.is_empty() => {
-      removed = player.bans.remove(rng.below(player.bans.size))
+    :suspension if removes and not player.suspensions.is_empty() => {
+      removed = player.suspensions.remove(rng.below(player.suspensions.size))
       registrar.delete("{path}/suspensions/{removed.id}")
     }
-    :ban => {
-      var ban = federations.random_ban(edit rng, player, world)
-      ban.id = pick(edit rng, player.bans + [ban]).id
-      player.bans = federations.with_ban(player.bans, ban)
-      return (put_ban(registrar, player, ban, replaces), may_serve(world, player, ban))
+    :suspension => {
+      var suspension = federations.random_suspension(edit rng, player, world)
+      suspension.id = pick(edit rng, player.suspensions + [suspension]).id
+      player.suspensions = federations.with_suspension(player.suspensions, suspension)
+      return (
+        put_suspension(registrar, player, suspension, replaces),
+        may_serve(world, player, suspension),
+      )
     }
   }
 
-  (reply, player.is_consistent() and player.bans.all(ban => may_serve(world, player, ban)))
+  (reply, player.is_consistent() and player.suspensions.all(it => may_serve(world, player, it)))
 }
 
 // Comparing the replies
@@ -357,7 +363,7 @@ fn listed_in(reply: Reply, field: Str) -> Set<Listed> {
 fn expect_records(registrar: TestClient, world: World) {
   for player in world.players {
     expect listed_in(registrar.get("/players/{player.id}/suspensions"), "suspensions")
-      == Set.of(player.bans.map(it => Listed { id: it.id, starts: time_of(it.starts) }))
+      == Set.of(player.suspensions.map(it => Listed { id: it.id, starts: time_of(it.starts) }))
   }
 
   for team in world.teams {

@@ -132,7 +132,7 @@ fn change_registration(
 ) -> Response {
   stored = error.found(state.players.get(id))
   registration = change(stored.registration) catch Conflict(conflict) { fail refusal(conflict) }
-  for team in state.suspensions_of(id).flat_map(ban => ban.teams()) {
+  for team in state.suspensions_of(id).flat_map(it => it.teams()) {
     club = state.team(team).club
     if stored.registration.clubs().has(club) and not registration.clubs().has(club) {
       fail error.conflict(

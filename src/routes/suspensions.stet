@@ -106,16 +106,16 @@ fn save_suspension(
     suspension.are_in_order(starts, continues),
     "each from must be later than starts, and than the one before",
   )
-  ban = Suspension { team, starts, matches, continues }
+  suspension = Suspension { team, starts, matches, continues }
   database.write(request, registrar, (state, _) => {
     _ = error.found(state.players.get(player))
     _ = known.check_team(state, "team", team)
     for at, it in continues { _ = known.check_team(state, "continues[{at}].team", it.team) }
-    if not ban.teams().all(it => state.may_serve_in(player, it)) {
+    if not suspension.teams().all(it => state.may_serve_in(player, it)) {
       fail error.conflict("the player has never been with that team's club", code: "not_in_club")
     }
 
-    put_suspension(edit state, player, id, ban, may_replace: input.replace)
+    put_suspension(edit state, player, id, suspension, may_replace: input.replace)
   })
 }
 
@@ -124,10 +124,10 @@ fn put_suspension(
   edit state: State,
   player: Id,
   id: Id,
-  ban: Suspension,
+  suspension: Suspension,
   may_replace: Bool,
 ) -> Response {
-  claim if succeeds { state.suspensions.row((player, id)) == ban }
+  claim if succeeds { state.suspensions.row((player, id)) == suspension }
   claim every key: (Text, Text) {
     if not may_replace and (old state).suspensions.row(key) is some(was) {
       state.suspensions.row(key)?.starts == was.starts
@@ -136,14 +136,14 @@ fn put_suspension(
 
   if not may_replace
       and state.suspensions.get((player, id)) is some(stored)
-      and stored.starts != ban.starts {
+      and stored.starts != suspension.starts {
     fail error.conflict(
       "a suspension with another start has that id, so use another or send replace",
       code: "taken",
     )
   }
 
-  change(edit state, player, draft => draft.suspensions.put((player, id), ban))
+  change(edit state, player, draft => draft.suspensions.put((player, id), suspension))
 }
 
 fn lift_suspension(registrar: Staff<Text>, request: Request, player: Id, id: Id) -> Response {
