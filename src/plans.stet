@@ -8,8 +8,8 @@ import ./state { State }
 import ./wall_time { WallTime }
 import ./warnings { Outlook }
 
-// One team's lineup for a scheduled match. `side` is the appearance that each player would make.
-pub data Plan { side: Appearance, players: List<Id> }
+// One team's lineup for a scheduled match. Each of its players would make this `appearance`.
+pub data Plan { appearance: Appearance, players: List<Id> }
 
 // Returns a plan for each of the club's teams in each scheduled match between these times, in the
 // order of start, match and team. It has no players if no lineup was saved.
@@ -18,12 +18,15 @@ pub fn between(state: State, club: Str, from: WallTime, through: WallTime) -> Li
   for (team_id, team) in state.teams_of(club) {
     scheduled = state.matches.all_by(it => it.scheduled)
     for row in scheduled.from((team_id, from)).through((team_id, through)) {
-      side = Appearance { match_id: row.key(), team_id, team, starts: row.value().starts }
-      found.push(Plan { side, players: state.lineups.get((row.key(), team_id))?.players else [] })
+      appearance = Appearance { match_id: row.key(), team_id, team, starts: row.value().starts }
+      found.push(Plan {
+        appearance,
+        players: state.lineups.get((row.key(), team_id))?.players else [],
+      })
     }
   }
 
-  found.sort_by(it => (it.side.starts, it.side.match_id[..], it.side.team_id[..]))
+  found.sort_by(it => (it.appearance.starts, it.appearance.match_id[..], it.appearance.team_id[..]))
   found
 }
 
@@ -35,13 +38,13 @@ pub fn of_players(
   from: WallTime,
 ) -> Map<Id, List<Appearance>> {
   claim every player: Id {
-    every side: Appearance {
+    every appearance: Appearance {
       if is_indexed(state)
-          and is_planned(state, player, side)
-          and clubs.has(side.team.club)
+          and is_planned(state, player, appearance)
+          and clubs.has(appearance.team.club)
           and players.has(player)
-          and from <= side.starts {
-        (result.get(player) else []).has(side)
+          and from <= appearance.starts {
+        (result.get(player) else []).has(appearance)
       }
     }
   }
@@ -53,18 +56,18 @@ pub fn of_players(
   }
 
   prove every player: Id {
-    every side: Appearance {
+    every appearance: Appearance {
       if is_indexed(state)
-          and is_planned(state, player, side)
-          and clubs.has(side.team.club)
-          and from <= side.starts {
-        any plan in plans { plan.side == side and plan.players.has(player) }
+          and is_planned(state, player, appearance)
+          and clubs.has(appearance.team.club)
+          and from <= appearance.starts {
+        any plan in plans { plan.appearance == appearance and plan.players.has(player) }
       }
     }
   } by {
-    prove distinct_clubs.has(side.team.club)
-    prove any plan in between(state, side.team.club, from, wall_time.latest) {
-      plan.side == side and plan.players.has(player)
+    prove distinct_clubs.has(appearance.team.club)
+    prove any plan in between(state, appearance.team.club, from, wall_time.latest) {
+      plan.appearance == appearance and plan.players.has(player)
     }
   }
 
@@ -73,15 +76,15 @@ pub fn of_players(
 
 // Where each of these players is planned. It leaves out those who aren't.
 fn by_player(plans: [Plan], players: Set<Id>) -> Map<Id, List<Appearance>> {
-  claim every plan in plans { is_filed(plan.side, plan.players, players, result) }
+  claim every plan in plans { is_filed(plan.appearance, plan.players, players, result) }
 
   var found = Map<Id, List<Appearance>>()
   for done, plan in plans {
     for at, player in plan.players {
-      invariant every it in plans[..done] { is_filed(it.side, it.players, players, found) }
-      invariant is_filed(plan.side, plan.players[..at], players, found)
+      invariant every it in plans[..done] { is_filed(it.appearance, it.players, players, found) }
+      invariant is_filed(plan.appearance, plan.players[..at], players, found)
 
-      if players.has(player) { found.get_or_insert(player, []).push(plan.side) }
+      if players.has(player) { found.get_or_insert(player, []).push(plan.appearance) }
     }
   }
 
@@ -89,25 +92,27 @@ fn by_player(plans: [Plan], players: Set<Id>) -> Map<Id, List<Appearance>> {
 }
 
 // Returns an outlook for each known player in these plans, which are one club's and in the order of
-// their starts. They stand in for the lineups that are saved for the same sides.
+// their starts. They stand in for the lineups that are saved for the same teams and matches.
 pub fn outlooks(
   state: State,
   rulebook: Rulebook,
   asked: [Plan],
   now: WallTime,
 ) -> Map<Id, Outlook> {
-  first = asked.first()?.side else return Map()
-  last = asked[asked.size - 1].side
+  first = asked.first()?.appearance else return Map()
+  last = asked[asked.size - 1].appearance
 
   // Bars link matches up to a window apart, and a clash can cross midnight even if they're off.
   days = max(rulebook.longest_window(), 1)
   from = WallTime { date: first.starts.date.plus_days(-days) else wall_time.earliest.date }
   through = wall_time.end_of(last.starts.date.plus_days(days) else wall_time.latest.date)
   others = between(state, first.team.club, from, through)
-    .filter(saved => not asked.any(it => it.side == saved.side))
+    .filter(saved => not asked.any(it => it.appearance == saved.appearance))
   plans = others + asked
   unreported = Frozen.of(
-    plans.filter(it => it.players.is_empty() and it.side.starts <= now).map(it => it.side)
+    plans
+      .filter(it => it.players.is_empty() and it.appearance.starts <= now)
+      .map(it => it.appearance)
   )
 
   var found = Map<Id, Outlook>()
@@ -123,13 +128,13 @@ pub fn outlooks(
 // What the claims mean by their terms
 
 // The player is in the team's saved lineup, and the match is scheduled.
-pub spec fn is_planned(state: State, player: Id, side: Appearance) -> Bool {
-  game = state.matches.row(side.match_id) else return false
-  lineup = state.lineups.row((side.match_id, side.team_id)) else return false
+pub spec fn is_planned(state: State, player: Id, appearance: Appearance) -> Bool {
+  game = state.matches.row(appearance.match_id) else return false
+  lineup = state.lineups.row((appearance.match_id, appearance.team_id)) else return false
   game.status is :scheduled
-    and game.starts == side.starts
-    and game.has_team(side.team_id)
-    and state.teams.row(side.team_id) == side.team
+    and game.starts == appearance.starts
+    and game.has_team(appearance.team_id)
+    and state.teams.row(appearance.team_id) == appearance.team
     and lineup.players.has(player)
 }
 
@@ -138,10 +143,10 @@ pub spec fn is_planned(state: State, player: Id, side: Appearance) -> Bool {
 pub spec fn is_indexed(state: State) -> Bool {
   every from: WallTime {
     every player: Id {
-      every side: Appearance {
-        if is_planned(state, player, side) and from <= side.starts {
-          any plan in between(state, side.team.club, from, wall_time.latest) {
-            plan.side == side and plan.players.has(player)
+      every appearance: Appearance {
+        if is_planned(state, player, appearance) and from <= appearance.starts {
+          any plan in between(state, appearance.team.club, from, wall_time.latest) {
+            plan.appearance == appearance and plan.players.has(player)
           }
         }
       }
@@ -150,12 +155,12 @@ pub spec fn is_indexed(state: State) -> Bool {
 }
 
 spec fn is_filed(
-  side: Appearance,
+  appearance: Appearance,
   lineup: [Id],
   wanted: Set<Id>,
   found: Map<Id, List<Appearance>>,
 ) -> Bool {
   every player in lineup {
-    if wanted.has(player) { (found.get(player) else []).has(side) }
+    if wanted.has(player) { (found.get(player) else []).has(appearance) }
   }
 }

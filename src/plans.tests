@@ -8,14 +8,17 @@ fn in_calendar(state: State, club: Str) -> List<Plan> {
   var found = List<Plan>()
   for (match_id, game) in state.matches.all().to_list() {
     for team_id in [game.home, game.away].sorted() {
-      side = Appearance { match_id, team_id, team: state.team(team_id), starts: game.starts }
-      if game.status is :scheduled and side.team.club == club {
-        found.push(Plan { side, players: state.lineups.get((match_id, team_id))?.players else [] })
+      appearance = Appearance { match_id, team_id, team: state.team(team_id), starts: game.starts }
+      if game.status is :scheduled and appearance.team.club == club {
+        found.push(Plan {
+          appearance,
+          players: state.lineups.get((match_id, team_id))?.players else [],
+        })
       }
     }
   }
 
-  found.sorted_by(it => it.side.starts)
+  found.sorted_by(it => it.appearance.starts)
 }
 
 test "the index gives each of a club's plans between two times, however matches are edited" (
@@ -33,7 +36,7 @@ test "the index gives each of a club's plans between two times, however matches 
     (club, from) = (pick(edit rng, world.teams).club, pick(edit rng, times))
     for through in [pick(edit rng, times), wall_time.latest] {
       expect between(state, club, from, through)
-        == in_calendar(state, club).filter(it => from <= it.side.starts <= through)
+        == in_calendar(state, club).filter(it => from <= it.appearance.starts <= through)
     }
   }
 }

@@ -88,9 +88,10 @@ pub fn set_status(
   // Nor is a change to what a later lineup shows of a player who is planned for it.
   claim every effect: Effect {
     if effect.is_of(old state, state) and effect.spares_other_teams(game, state) {
-      every side: Appearance {
-        if (game.starts < side.starts or starts < side.starts) and effect.is_planned(side, state) {
-          effect.is_told(side, state.rulebook(), result.changed_lineups else [])
+      every appearance: Appearance {
+        if (game.starts < appearance.starts or starts < appearance.starts)
+            and effect.is_planned(appearance, state) {
+          effect.is_told(appearance, state.rulebook(), result.changed_lineups else [])
         }
       }
     }
@@ -128,7 +129,7 @@ pub fn set_status(
       every now: Appearance {
         if effect.is_of(before, state)
             and players.has(effect.player)
-            and is_same_side(was, now, before, state)
+            and is_same_appearance(was, now, before, state)
             and both.bear_on(was.starts, now.starts) {
           effect.is_reported(was, now, rulebook, changed)
         }
@@ -169,7 +170,7 @@ fn changed_by_sheet(
       every now: Appearance {
         if effect.player == player
             and effect.is_of(before, after)
-            and is_same_side(was, now, before, after)
+            and is_same_appearance(was, now, before, after)
             and edited.bear_on(was.starts, now.starts) {
           effect.is_reported(was, now, rulebook, result)
         }
@@ -192,12 +193,12 @@ fn lineups_changed_by_sheet(
 ) -> List<ChangedVerdict> {
   proved require differ_only_at(before, after, edited)
   claim every effect: Effect {
-    every side: Appearance {
+    every appearance: Appearance {
       if players.has(effect.player)
           and effect.is_of(before, after)
-          and edited.early < side.starts
-          and effect.is_planned(side, after) {
-        effect.is_told(side, rulebook, result)
+          and edited.early < appearance.starts
+          and effect.is_planned(appearance, after) {
+        effect.is_told(appearance, rulebook, result)
       }
     }
   }
@@ -205,12 +206,12 @@ fn lineups_changed_by_sheet(
   clubs = players.flat_map(player => own_clubs(after, player, edited.early))
   planned = plans.of_players(after, clubs, players, edited.early)
   prove every effect: Effect {
-    every side: Appearance {
+    every appearance: Appearance {
       if players.has(effect.player)
           and effect.is_of(before, after)
-          and edited.early < side.starts
-          and effect.is_planned(side, after) {
-        effect.is_among(planned.get(effect.player) else [], side)
+          and edited.early < appearance.starts
+          and effect.is_planned(appearance, after) {
+        effect.is_among(planned.get(effect.player) else [], appearance)
       }
     }
   }
@@ -219,12 +220,12 @@ fn lineups_changed_by_sheet(
   for done, player in players {
     // Each player's lineups are judged apart, so those that are done stay reported.
     invariant every effect: Effect {
-      every side: Appearance {
+      every appearance: Appearance {
         if players[..done].has(effect.player)
             and effect.is_of(before, after)
-            and edited.early < side.starts
-            and effect.is_among(planned.get(effect.player) else [], side) {
-          effect.is_told(side, rulebook, found)
+            and edited.early < appearance.starts
+            and effect.is_among(planned.get(effect.player) else [], appearance) {
+          effect.is_told(appearance, rulebook, found)
         }
       }
     }
@@ -247,32 +248,32 @@ fn lineups_within_reach(
   after: State,
   rulebook: Rulebook,
   player: Id,
-  sides: [Appearance],
+  appearances: [Appearance],
   edited: Starts,
 ) -> List<ChangedVerdict> {
   proved require differ_only_at(before, after, edited)
   claim every effect: Effect {
-    every side: Appearance {
+    every appearance: Appearance {
       if effect.player == player
           and effect.is_of(before, after)
-          and edited.early < side.starts
-          and effect.is_among(sides, side) {
-        effect.is_told(side, rulebook, result)
+          and edited.early < appearance.starts
+          and effect.is_among(appearances, appearance) {
+        effect.is_told(appearance, rulebook, result)
       }
     }
   }
 
-  if sides.is_empty() { return [] }
-  later = sides.filter(it => edited.early < it.starts)
+  if appearances.is_empty() { return [] }
+  later = appearances.filter(it => edited.early < it.starts)
   spans = reach_for(before, after, rulebook, player, edited)
   var found = List<ChangedVerdict>()
   for done, span in spans {
     invariant every effect: Effect {
-      every side in later {
+      every appearance in later {
         if effect.player == player
             and effect.is_of(before, after)
-            and is_within(spans[..done], side.starts) {
-          effect.is_told(side, rulebook, found)
+            and is_within(spans[..done], appearance.starts) {
+          effect.is_told(appearance, rulebook, found)
         }
       }
     }
@@ -286,9 +287,11 @@ fn lineups_within_reach(
 
 // The clubs whose lineups can say more of a player than `not_in_club`, from this time on.
 fn own_clubs(state: State, player: Id, from: WallTime) -> List<Id> {
-  claim every side: Appearance {
-    if state.players.row(player) is some(stored) and from <= side.starts and is_own(stored, side) {
-      result.has(side.team.club)
+  claim every appearance: Appearance {
+    if state.players.row(player) is some(stored)
+        and from <= appearance.starts
+        and is_own(stored, appearance) {
+      result.has(appearance.team.club)
     }
   }
 
@@ -409,11 +412,11 @@ pub fn edit_player(edit state: State, player: Id, make_edit: fn(edit State)) -> 
   }
 
   claim every effect: Effect {
-    every side: Appearance {
+    every appearance: Appearance {
       if effect.player == player
           and effect.is_of(old state, state)
-          and effect.is_planned(side, state) {
-        effect.is_told(side, state.rulebook(), result.changed_lineups else [])
+          and effect.is_planned(appearance, state) {
+        effect.is_told(appearance, state.rulebook(), result.changed_lineups else [])
       }
     }
   }
@@ -428,18 +431,18 @@ fn changed_for_player(before: State, after: State, rulebook: Rulebook, player: I
     every it: Appearance {
       if effect.player == player
           and effect.is_of(before, after)
-          and is_same_side(it, it, before, after) {
+          and is_same_appearance(it, it, before, after) {
         effect.is_reported(it, it, rulebook, result.changed_verdicts)
       }
     }
   }
 
   claim every effect: Effect {
-    every side: Appearance {
+    every appearance: Appearance {
       if effect.player == player
           and effect.is_of(before, after)
-          and effect.is_planned(side, after) {
-        effect.is_told(side, rulebook, result.changed_lineups else [])
+          and effect.is_planned(appearance, after) {
+        effect.is_told(appearance, rulebook, result.changed_lineups else [])
       }
     }
   }
@@ -447,14 +450,14 @@ fn changed_for_player(before: State, after: State, rulebook: Rulebook, player: I
   (from, through) = (wall_time.earliest, wall_time.latest)
   verdicts = changed_verdicts(before, after, rulebook, player, [Span { from, through }])
   clubs = own_clubs(before, player, from) + own_clubs(after, player, from)
-  sides = plans.of_players(after, clubs, [player], from).get(player) else []
-  lineups = changed_lineups(before, after, rulebook, player, sides)
+  appearances = plans.of_players(after, clubs, [player], from).get(player) else []
+  lineups = changed_lineups(before, after, rulebook, player, appearances)
   prove every effect: Effect {
-    every side: Appearance {
+    every appearance: Appearance {
       if effect.player == player
           and effect.is_of(before, after)
-          and effect.is_planned(side, after) {
-        effect.is_told(side, rulebook, lineups)
+          and effect.is_planned(appearance, after) {
+        effect.is_told(appearance, rulebook, lineups)
       }
     }
   }
@@ -467,43 +470,43 @@ fn changed_lineups(
   after: State,
   rulebook: Rulebook,
   player: Id,
-  sides: [Appearance],
+  appearances: [Appearance],
 ) -> List<ChangedVerdict> {
   claim every effect: Effect {
-    every side in sides {
+    every appearance in appearances {
       if effect.player == player and effect.is_of(before, after) {
-        effect.is_told(side, rulebook, result)
+        effect.is_told(appearance, rulebook, result)
       }
     }
   }
 
-  times = sides.map(side => side.starts)
+  times = appearances.map(appearance => appearance.starts)
   (some(from), some(through)) = (times.min(), times.max()) else return []
   old_career = careers.load(before, rulebook, player, from, through)
   new_career = careers.load(after, rulebook, player, from, through)
-  sides
-    .map(side => {
+  appearances
+    .map(appearance => {
       ChangedVerdict {
         player,
-        match_id: side.match_id,
-        team: side.team_id,
-        starts: side.starts,
-        was: reasons_in_lineup(old_career, rulebook, side),
-        now: reasons_in_lineup(new_career, rulebook, side),
+        match_id: appearance.match_id,
+        team: appearance.team_id,
+        starts: appearance.starts,
+        was: reasons_in_lineup(old_career, rulebook, appearance),
+        now: reasons_in_lineup(new_career, rulebook, appearance),
       }
     })
     .filter(it => it.was != it.now)
 }
 
 // A lineup says no more than `not_in_club` of a player who isn't the club's own.
-fn reasons_in_lineup(career: Career, rulebook: Rulebook, side: Appearance) -> List<Reason> {
-  claim are_shown(result, side, career, rulebook)
+fn reasons_in_lineup(career: Career, rulebook: Rulebook, appearance: Appearance) -> List<Reason> {
+  claim are_shown(result, appearance, career, rulebook)
 
-  if not career.player.registration.has_ties_to(side.team.club, side.starts.date) {
+  if not career.player.registration.has_ties_to(appearance.team.club, appearance.starts.date) {
     return [:not_in_club]
   }
 
-  career.reasons(rulebook, side.team, side.starts)
+  career.reasons(rulebook, appearance.team, appearance.starts)
 }
 
 fn changed_verdicts(
@@ -518,7 +521,7 @@ fn changed_verdicts(
       every now: Appearance {
         if effect.player == player
             and effect.is_of(before, after)
-            and is_same_side(was, now, before, after)
+            and is_same_appearance(was, now, before, after)
             and is_within(spans, was.starts)
             and is_within(spans, now.starts) {
           effect.is_reported(was, now, rulebook, result)
@@ -529,29 +532,29 @@ fn changed_verdicts(
 
   was = violations(before, rulebook, player, spans)
   now = violations(after, rulebook, player, spans)
-  changed = differing_keys(was, now).map(side => {
+  changed = differing_keys(was, now).map(key => {
     ChangedVerdict {
       player,
-      match_id: side.match_id,
-      team: side.team_id,
-      starts: after.matches.read(side.match_id, game => game.starts)
+      match_id: key.match_id,
+      team: key.team_id,
+      starts: after.matches.read(key.match_id, game => game.starts)
         else panic("matches are never removed"),
-      was: was.get(side) else [],
-      now: now.get(side) else [],
+      was: was.get(key) else [],
+      now: now.get(key) else [],
     }
   })
 
-  // Each side whose reasons differ has an entry, at the start that its match has now.
+  // Each appearance whose reasons differ has an entry, at the start that its match has now.
   prove every appearance: Appearance {
-    side = side_of(appearance)
-    if is_in_calendar(appearance, after) and was.get(side) != now.get(side) {
+    key = key_of(appearance)
+    if is_in_calendar(appearance, after) and was.get(key) != now.get(key) {
       any it in changed {
         it.player == player
           and it.match_id == appearance.match_id
           and it.team == appearance.team_id
           and it.starts == appearance.starts
-          and it.was == (was.get(side) else [])
-          and it.now == (now.get(side) else [])
+          and it.was == (was.get(key) else [])
+          and it.now == (now.get(key) else [])
       }
     }
   }
@@ -560,13 +563,13 @@ fn changed_verdicts(
 }
 
 // It has no start, so that an appearance is still the same one after its match has moved.
-data Side { match_id: Text, team_id: Text }
+data AppearanceKey { match_id: Text, team_id: Text }
 
-fn side_of(appearance: Appearance) -> Side {
-  Side { match_id: appearance.match_id, team_id: appearance.team_id }
+fn key_of(appearance: Appearance) -> AppearanceKey {
+  AppearanceKey { match_id: appearance.match_id, team_id: appearance.team_id }
 }
 
-type Violations = Map<Side, List<Reason>>
+type Violations = Map<AppearanceKey, List<Reason>>
 
 // The player's appearances in these spans that they weren't eligible for.
 fn violations(state: State, rulebook: Rulebook, player: Id, spans: [Span]) -> Violations {
@@ -575,7 +578,7 @@ fn violations(state: State, rulebook: Rulebook, player: Id, spans: [Span]) -> Vi
       if careers.is_whole_career(whole, state, player)
           and is_in_calendar(it, state)
           and is_within(spans, it.starts) {
-        are_reasons_against(result.get(side_of(it)) else [], it, whole, rulebook)
+        are_reasons_against(result.get(key_of(it)) else [], it, whole, rulebook)
       }
     }
   }
@@ -586,7 +589,7 @@ fn violations(state: State, rulebook: Rulebook, player: Id, spans: [Span]) -> Vi
       every it: Appearance {
         if careers.is_whole_career(whole, state, player) and is_in_calendar(it, state) {
           every reason: Reason {
-            (found.get(side_of(it)) else []).has(reason)
+            (found.get(key_of(it)) else []).has(reason)
               == (is_within(spans[..done], it.starts)
                 and counts_against(reason, it, whole, rulebook))
           }
@@ -634,9 +637,9 @@ fn add_violations(edit found: Violations, career: Career, rulebook: Rulebook, fr
   claim every it: Appearance {
     if is_only_one(it, career, from) {
       if from <= it.starts and any reason: Reason { counts_against(reason, it, career, rulebook) } {
-        are_reasons_against(found.get(side_of(it)) else [], it, career, rulebook)
+        are_reasons_against(found.get(key_of(it)) else [], it, career, rulebook)
       } else {
-        found.get(side_of(it)) == (old found).get(side_of(it))
+        found.get(key_of(it)) == (old found).get(key_of(it))
       }
     }
   }
@@ -647,21 +650,21 @@ fn add_violations(edit found: Violations, career: Career, rulebook: Rulebook, fr
         if from <= it.starts
             and career.appearances[..done].has(it)
             and not eligibility.is_free(career, rulebook, it.team, it.starts) {
-          are_reasons_against(found.get(side_of(it)) else [], it, career, rulebook)
+          are_reasons_against(found.get(key_of(it)) else [], it, career, rulebook)
         } else {
-          found.get(side_of(it)) == (old found).get(side_of(it))
+          found.get(key_of(it)) == (old found).get(key_of(it))
         }
       }
     }
 
     if appearance.starts < from { continue }
     reasons = career.reasons(rulebook, appearance.team, appearance.starts)
-    if not reasons.is_empty() { found[side_of(appearance)] = reasons }
+    if not reasons.is_empty() { found[key_of(appearance)] = reasons }
   }
 }
 
-fn differing_keys(was: Violations, now: Violations) -> List<Side> {
-  claim every key: Side { result.has(key) == (was.get(key) != now.get(key)) }
+fn differing_keys(was: Violations, now: Violations) -> List<AppearanceKey> {
+  claim every key: AppearanceKey { result.has(key) == (was.get(key) != now.get(key)) }
 
   was.keys().filter(key => was.get(key) != now.get(key))
     + now.keys().filter(key => not was.has(key))
@@ -701,8 +704,8 @@ pub spec fn Effect.is_reported(
 }
 
 // They're for the same team in the same match, as it was before the edit and as it is now.
-spec fn is_same_side(was: Appearance, now: Appearance, before: State, after: State) -> Bool {
-  side_of(was) == side_of(now)
+spec fn is_same_appearance(was: Appearance, now: Appearance, before: State, after: State) -> Bool {
+  key_of(was) == key_of(now)
     and is_in_calendar(was, before)
     and is_in_calendar(now, after)
     and was.team == now.team
@@ -716,7 +719,7 @@ spec fn is_in_calendar(appearance: Appearance, state: State) -> Bool {
 // From this time on, the career has no other appearance for that team in that match.
 spec fn is_only_one(appearance: Appearance, career: Career, from: WallTime) -> Bool {
   every it in career.appearances {
-    if from <= it.starts and side_of(it) == side_of(appearance) { it == appearance }
+    if from <= it.starts and key_of(it) == key_of(appearance) { it == appearance }
   }
 }
 
@@ -737,49 +740,60 @@ spec fn Starts.bear_on(self, was: WallTime, now: WallTime) -> Bool {
     or (was == now and @early <= now)
 }
 
-pub spec fn Effect.is_planned(self, side: Appearance, state: State) -> Bool {
-  plans.is_indexed(state) and plans.is_planned(state, @player, side)
+pub spec fn Effect.is_planned(self, appearance: Appearance, state: State) -> Bool {
+  plans.is_indexed(state) and plans.is_planned(state, @player, appearance)
 }
 
 // A lineup can be left out if it shows the player as a stranger both times.
-spec fn Effect.is_among(self, sides: [Appearance], side: Appearance) -> Bool {
-  sides.has(side) or not (is_own(@was.player, side) or is_own(@now.player, side))
+spec fn Effect.is_among(self, appearances: [Appearance], appearance: Appearance) -> Bool {
+  appearances.has(appearance)
+    or not (is_own(@was.player, appearance) or is_own(@now.player, appearance))
 }
 
 // If the reasons that the lineup shows changed, the report has the old ones and the new.
 pub spec fn Effect.is_told(
   self,
-  side: Appearance,
+  appearance: Appearance,
   rulebook: Rulebook,
   report: [ChangedVerdict],
 ) -> Bool {
   is_unchanged = every reason: Reason {
-    is_shown(reason, side, @was, rulebook) == is_shown(reason, side, @now, rulebook)
+    is_shown(reason, appearance, @was, rulebook) == is_shown(reason, appearance, @now, rulebook)
   }
 
   is_unchanged or any it in report {
     it.player == @player
-      and it.match_id == side.match_id
-      and it.team == side.team_id
-      and it.starts == side.starts
-      and are_shown(it.was, side, @was, rulebook)
-      and are_shown(it.now, side, @now, rulebook)
+      and it.match_id == appearance.match_id
+      and it.team == appearance.team_id
+      and it.starts == appearance.starts
+      and are_shown(it.was, appearance, @was, rulebook)
+      and are_shown(it.now, appearance, @now, rulebook)
   }
 }
 
-spec fn are_shown(reasons: [Reason], side: Appearance, career: Career, rulebook: Rulebook) -> Bool {
+spec fn are_shown(
+  reasons: [Reason],
+  appearance: Appearance,
+  career: Career,
+  rulebook: Rulebook,
+) -> Bool {
   every reason: Reason {
-    reasons.has(reason) == is_shown(reason, side, career, rulebook)
+    reasons.has(reason) == is_shown(reason, appearance, career, rulebook)
   }
 }
 
-spec fn is_shown(reason: Reason, side: Appearance, career: Career, rulebook: Rulebook) -> Bool {
-  if not is_own(career.player, side) { return reason is :not_in_club }
-  applies(reason, career, rulebook, side.team, side.starts)
+spec fn is_shown(
+  reason: Reason,
+  appearance: Appearance,
+  career: Career,
+  rulebook: Rulebook,
+) -> Bool {
+  if not is_own(career.player, appearance) { return reason is :not_in_club }
+  applies(reason, career, rulebook, appearance.team, appearance.starts)
 }
 
-spec fn is_own(player: Player, side: Appearance) -> Bool {
-  player.registration.has_ties_to(side.team.club, side.starts.date)
+spec fn is_own(player: Player, appearance: Appearance) -> Bool {
+  player.registration.has_ties_to(appearance.team.club, appearance.starts.date)
 }
 
 // A sheet changes how a player's suspensions are served only if one is with a team in that match.

@@ -12,13 +12,13 @@ pub data Warning is Json { kind: Kind, matches: List<Text> }
 
 // A planned match that the player isn't barred from, but would be if they played wherever they're
 // planned.
-data Risk { side: Appearance, bar: Bar }
+data Risk { appearance: Appearance, bar: Bar }
 
 // Where a player has played, where one club plans for them to, and where they may have.
 pub type Outlook {
   career: Career,
   planned: List<Appearance>,
-  // The club's sides in matches that have begun, with neither a sheet nor a lineup to say who
+  // The club's teams in matches that have begun, with neither a sheet nor a lineup to say who
   // played.
   unreported: Frozen<List<Appearance>>,
   risks: List<Risk>,
@@ -34,59 +34,63 @@ pub fn Outlook.new(
 ) -> Outlook {
   claim identical(result.career, career) and result.planned == planned
   claim result.unreported.value == unreported.value
-  claim every side in planned {
-    if from <= side.starts
-        and career.player.registration.has_ties_to(side.team.club, side.starts.date)
-        and eligibility.bar_for(rulebook, side.team, side.starts) is some(bar)
-        and may_be_barred(career, planned, bar, side) {
-      any risk in result.risks { risk.side == side }
+  claim every appearance in planned {
+    if from <= appearance.starts
+        and career.player.registration.has_ties_to(appearance.team.club, appearance.starts.date)
+        and eligibility.bar_for(rulebook, appearance.team, appearance.starts) is some(bar)
+        and may_be_barred(career, planned, bar, appearance) {
+      any risk in result.risks { risk.appearance == appearance }
     }
   }
 
-  claim every risk in result.risks { has_cause(planned, risk.bar, risk.side) }
+  claim every risk in result.risks { has_cause(planned, risk.bar, risk.appearance) }
 
-  risks = planned.filter_map(side => {
+  risks = planned.filter_map(appearance => {
     // A player who has left the club is only told that, and so can't be warned of a bar.
-    is_own = career.player.registration.has_ties_to(side.team.club, side.starts.date)
-    if side.starts < from or not is_own { return none }
-    bar = try eligibility.bar_for(rulebook, side.team, side.starts)
-    if may_be_barred(career, planned, bar, side) { Risk { side, bar } } else { none }
+    is_own = career.player.registration.has_ties_to(appearance.team.club, appearance.starts.date)
+    if appearance.starts < from or not is_own { return none }
+    bar = try eligibility.bar_for(rulebook, appearance.team, appearance.starts)
+    if may_be_barred(career, planned, bar, appearance) { Risk { appearance, bar } } else { none }
   })
 
   Outlook { career, planned, unreported, risks }
 }
 
-fn may_be_barred(career: Career, planned: [Appearance], bar: Bar, side: Appearance) -> Bool {
-  claim if result { has_cause(planned, bar, side) }
+fn may_be_barred(career: Career, planned: [Appearance], bar: Bar, appearance: Appearance) -> Bool {
+  claim if result { has_cause(planned, bar, appearance) }
   claim every sheets: List<Appearance> {
-    already = stronger_matches(career, bar, side.team, side.starts)
+    already = stronger_matches(career, bar, appearance.team, appearance.starts)
     if not result and already < bar.matches and keep_to(sheets, planned) {
-      already + sheets.count(it => counts_toward_bar(it, bar, side.team, side.starts)) < bar.matches
+      already + sheets.count(it => counts_toward_bar(it, bar, appearance.team, appearance.starts))
+        < bar.matches
     }
   }
 
-  played = career.appearances.count(it => it.counts_toward(bar, side.team, side.starts))
+  played = career.appearances.count(it => it.counts_toward(bar, appearance.team, appearance.starts))
   if played >= bar.matches { return false }
 
-  // A player can be in both of a match's lineups, but only on one side of its sheet.
+  // A player can be in both of a match's lineups, but only on one appearance of its sheet.
   var counted = Set<Text>()
   for done, it in planned {
     invariant played + counted.size < bar.matches
     invariant every other in planned[..done] {
-      if counts_toward_bar(other, bar, side.team, side.starts) { counted.has(other.match_id) }
+      if counts_toward_bar(other, bar, appearance.team, appearance.starts) {
+        counted.has(other.match_id)
+      }
     }
 
-    if it.counts_toward(bar, side.team, side.starts) { counted.add(it.match_id) }
+    if it.counts_toward(bar, appearance.team, appearance.starts) { counted.add(it.match_id) }
     if played + counted.size >= bar.matches { return true }
   }
 
   prove every sheets: List<Appearance> {
     if keep_to(sheets, planned) {
-      sheets.count(it => counts_toward_bar(it, bar, side.team, side.starts)) <= counted.size
+      sheets.count(it => counts_toward_bar(it, bar, appearance.team, appearance.starts))
+        <= counted.size
     }
   } by {
     pigeonhole(
-      sheets.filter(it => counts_toward_bar(it, bar, side.team, side.starts)),
+      sheets.filter(it => counts_toward_bar(it, bar, appearance.team, appearance.starts)),
       it => it.match_id,
       counted.keys(),
     )
@@ -124,14 +128,16 @@ fn Outlook.causes(self, kind: Kind, rulebook: Rulebook, here: Appearance) -> Lis
     }
   }
 
-  claim if kind is :may_be_barred and @risks.any(risk => risk.side == here) and result.is_empty() {
+  claim if kind is :may_be_barred
+      and @risks.any(risk => risk.appearance == here)
+      and result.is_empty() {
     any risk in @risks {
-      risk.side == here and not has_cause(@planned, risk.bar, here)
+      risk.appearance == here and not has_cause(@planned, risk.bar, here)
     }
   }
 
   claim if kind is :sheet_missing
-      and not @risks.any(risk => risk.side == here)
+      and not @risks.any(risk => risk.appearance == here)
       and eligibility.bar_for(rulebook, here.team, here.starts) is some(bar) {
     if result.is_empty() and cannot_bar(@career, @planned, bar, here) {
       cannot_bar(@career, @planned + @unreported.value, bar, here)
@@ -140,16 +146,16 @@ fn Outlook.causes(self, kind: Kind, rulebook: Rulebook, here: Appearance) -> Lis
 
   match kind {
     :may_be_barred => {
-      risk = @risks.first_where(it => it.side == here) else return []
+      risk = @risks.first_where(it => it.appearance == here) else return []
       @planned.filter(it => it.counts_toward(risk.bar, here.team, here.starts))
     }
     :would_bar => @risks
-      .filter(it => here.counts_toward(it.bar, it.side.team, it.side.starts))
-      .map(it => it.side)
+      .filter(it => here.counts_toward(it.bar, it.appearance.team, it.appearance.starts))
+      .map(it => it.appearance)
     :clash => @planned.filter(it => is_clash(it, here))
       + @career.appearances.filter(it => is_clash(it, here))
     :sheet_missing => {
-      if @risks.any(it => it.side == here) { return [] }
+      if @risks.any(it => it.appearance == here) { return [] }
       bar = eligibility.bar_for(rulebook, here.team, here.starts) else return []
       @missing_sheets(bar, here)
     }
@@ -289,8 +295,10 @@ spec fn cannot_bar(career: Career, possible: [Appearance], bar: Bar, here: Appea
   }
 }
 
-spec fn has_cause(planned: [Appearance], bar: Bar, side: Appearance) -> Bool {
-  any it in planned { counts_toward_bar(it, bar, side.team, side.starts) }
+spec fn has_cause(planned: [Appearance], bar: Bar, appearance: Appearance) -> Bool {
+  any it in planned {
+    counts_toward_bar(it, bar, appearance.team, appearance.starts)
+  }
 }
 
 spec fn names(warnings: [Warning], kind: Kind, match_id: Text) -> Bool {

@@ -24,8 +24,8 @@ pub fn add_routes(edit router: http.Router<Text>) {
   router.read("GET /clubs/:club/lineups", show_overview)
 }
 
-// One team's part in a match that's still to be played.
-fn find_side(state: State, viewer: Viewer, match_id: Str, team_id: Str) -> Appearance {
+// The appearance that a player would make for this team, in a match that's still to be played.
+fn planned_appearance(state: State, viewer: Viewer, match_id: Str, team_id: Str) -> Appearance {
   team = error.found(state.teams.get(team_id))
   viewer.permit(team.club)
   game = error.found(state.matches.get(match_id))
@@ -47,33 +47,35 @@ data PlayerVerdict is Json {
 
 data Verdicts is Json { starts: WallTime, all_eligible: Bool, players: List<PlayerVerdict> }
 
-fn judge(state: State, side: Appearance, players: [Id], now: WallTime) -> Verdicts {
+fn judge(state: State, appearance: Appearance, players: [Id], now: WallTime) -> Verdicts {
   rulebook = state.rulebook()
-  outlooks = plans.outlooks(state, rulebook, [Plan { side, players }], now)
-  judged = players.map(player => judge_player(state, rulebook, outlooks, side, player))
+  outlooks = plans.outlooks(state, rulebook, [Plan { appearance, players }], now)
+  judged = players.map(player => judge_player(state, rulebook, outlooks, appearance, player))
   all_eligible = judged.all(it => it.verdict.value.eligible)
-  Verdicts { starts: side.starts, all_eligible, players: judged }
+  Verdicts { starts: appearance.starts, all_eligible, players: judged }
 }
 
 fn judge_player(
   state: State,
   rulebook: Rulebook,
   outlooks: Map<Id, Outlook>,
-  side: Appearance,
+  appearance: Appearance,
   player: Id,
 ) -> PlayerVerdict {
   // A coach can type any id, so another club's player looks the same as one who doesn't exist.
-  if not state.has_player(side.team.club, player, side.starts.date) {
+  if not state.has_player(appearance.team.club, player, appearance.starts.date) {
     stranger = Verdict { eligible: false, reasons: [:not_in_club] }
     return PlayerVerdict { player, name: none, verdict: format.Flat(stranger) }
   }
 
   outlook = outlooks.get(player) else panic("each known player has an outlook")
-  warnings = outlook.warnings(rulebook, side)
+  warnings = outlook.warnings(rulebook, appearance)
   PlayerVerdict {
     player,
     name: state.player(player).person.name,
-    verdict: format.Flat(verdict_for(state, rulebook, player, side.team_id, side.starts)),
+    verdict: format.Flat(
+      verdict_for(state, rulebook, player, appearance.team_id, appearance.starts)
+    ),
     warnings: if warnings.is_empty() { none } else { warnings },
   }
 }
@@ -88,17 +90,17 @@ fn submit_lineup(
   input: LineupInput,
 ) -> Response {
   database.write(request, caller, (state, tx) => {
-    side = find_side(state, access.writer_for(state, tx), id, team)
+    appearance = planned_appearance(state, access.writer_for(state, tx), id, team)
     state.lineups.put((id, team), Lineup { players: input.players })
-    http.json_of(200, judge(state, side, input.players, wall_time.in_denmark(tx.now)))
+    http.json_of(200, judge(state, appearance, input.players, wall_time.in_denmark(tx.now)))
   })
 }
 
 fn show_lineup(caller: SignedIn<Text>, request: Request, id: Id, team: Id) -> Verdicts {
   now = wall_time.in_denmark(Clock.now())
   database.read(request, state => {
-    side = find_side(state, access.viewer_for(state, caller), id, team)
-    judge(state, side, error.found(state.lineups.get((id, team))).players, now)
+    appearance = planned_appearance(state, access.viewer_for(state, caller), id, team)
+    judge(state, appearance, error.found(state.lineups.get((id, team))).players, now)
   })
 }
 
@@ -106,8 +108,8 @@ fn show_lineup(caller: SignedIn<Text>, request: Request, id: Id, team: Id) -> Ve
 fn show_squad(caller: SignedIn<Text>, request: Request, id: Id, team: Id) -> Verdicts {
   now = wall_time.in_denmark(Clock.now())
   database.read(request, state => {
-    side = find_side(state, access.viewer_for(state, caller), id, team)
-    judge(state, side, state.squad(side.team.club, side.starts.date), now)
+    appearance = planned_appearance(state, access.viewer_for(state, caller), id, team)
+    judge(state, appearance, state.squad(appearance.team.club, appearance.starts.date), now)
   })
 }
 
@@ -153,12 +155,12 @@ fn overview(state: State, club: Str, from: Date, through: Date, now: WallTime) -
   asked = plans.between(state, club, WallTime { date: from }, wall_time.end_of(through))
   outlooks = plans.outlooks(state, rulebook, asked, now)
   lineups = asked.map(plan => {
-    side = plan.side
-    judged = plan.players.map(player => judge_player(state, rulebook, outlooks, side, player))
+    appearance = plan.appearance
+    judged = plan.players.map(player => judge_player(state, rulebook, outlooks, appearance, player))
     Entry {
-      match_id: side.match_id,
-      team: side.team_id,
-      starts: side.starts,
+      match_id: appearance.match_id,
+      team: appearance.team_id,
+      starts: appearance.starts,
       status: readiness(judged),
       players: judged.filter(it => not it.verdict.value.eligible or it.warnings is not none),
     }

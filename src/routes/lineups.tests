@@ -259,7 +259,7 @@ fn each_side(world: World, check: fn(model.Match, model.Team)) {
   }
 }
 
-fn side_of(game: model.Match, team: model.Team) -> Appearance {
+fn appearance_for(game: model.Match, team: model.Team) -> Appearance {
   Appearance {
     match_id: game.id,
     team_id: team.id,
@@ -269,7 +269,7 @@ fn side_of(game: model.Match, team: model.Team) -> Appearance {
 }
 
 fn judge_all(state: State, world: World, game: model.Match, team: model.Team) -> Verdicts {
-  judge(state, side_of(game, team), world.players.map(it => Id(it.id)), time_of(world.now))
+  judge(state, appearance_for(game, team), world.players.map(it => Id(it.id)), time_of(world.now))
 }
 
 test "warnings agree with the model" (seed: u64) {
@@ -362,7 +362,7 @@ test "an overview shows each lineup on its dates as the lineup's own reply does"
   var expected = List<Entry>()
   each_side(world, (game, team) => {
     if team.club != club or not first <= game.starts / model.day <= last { return }
-    own = judge(state, side_of(game, team), world.lineup(game, team).map(id => Id(id)), now)
+    own = judge(state, appearance_for(game, team), world.lineup(game, team).map(id => Id(id)), now)
     players = own.players.filter(it => it.verdict.value.reasons != [] or it.warnings is not none)
     var status = Readiness.clear
     if not players.is_empty() { status = :warning }
