@@ -115,11 +115,12 @@ pub fn outlooks(
       .map(it => it.appearance)
   )
 
+  shared_rulebook = Frozen.of(rulebook)
   var found = Map<Id, Outlook>()
   for id, planned in by_player(plans, Set.of(asked.flat_map(it => it.players))) {
     player = state.players.get(id) else continue
     career = Career { player, appearances: careers.appearances(state, id, from, through) }
-    found[id] = Outlook(career, planned, unreported, rulebook, first.starts)
+    found[id] = Outlook(career, planned, unreported, shared_rulebook, first.starts)
   }
 
   found

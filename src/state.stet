@@ -1,4 +1,4 @@
-// The stored data, and the rules that every change to it has to follow.
+// The stored data. store_rules.stet has the rules that every change to it has to follow.
 import time
 import server/saved_state { Tx }
 import server/store
@@ -9,6 +9,8 @@ import ./rulebook { Edition, Rulebook, Rules }
 import ./suspension { Suspension }
 import ./team { Team }
 import ./wall_time { WallTime }
+
+part store_rules
 
 pub const registrar_role = 1
 
@@ -143,136 +145,4 @@ pub fn State.may_serve_in(self, player_id: Str, team_id: Str) -> Bool {
 
 pub fn State.has_matches(self, team: Str) -> Bool {
   @matches.all_by(it => it.team).under(team).limit(1).count() > 0
-}
-
-pub State is saved_state.Stored {
-  keeps_members = true
-
-  fn rules(before: State, after: State, edit tx: Tx) {
-    // A new table won't compile until it's listed here.
-    State { clubs, coaches, rules_by_season, teams, players, matches, lineups, suspensions } = after
-
-    records_untouched = clubs.all_changes(before.clubs, (_, _, _) => false)
-      and coaches.all_changes(before.coaches, (_, _, _) => false)
-      and rules_by_season.all_changes(before.rules_by_season, (_, _, _) => false)
-      and teams.all_changes(before.teams, (_, _, _) => false)
-      and players.all_changes(before.players, (_, _, _) => false)
-      and matches.all_changes(before.matches, (_, _, _) => false)
-      and suspensions.all_changes(before.suspensions, (_, _, _) => false)
-    is_registrar = tx.role >= registrar_role
-    kept_records = tx.keeps_rule(
-      "only the registrar changes the federation's records",
-      is_registrar or records_untouched,
-    )
-    proved require kept_records
-
-    // This is only guarded, since a proof doesn't know that a change begins with no new roles.
-    by_another = tx.members.new_roles().all(it => {
-      it.role >= registrar_role
-        or (tx.members.get(tx.user_id) is some(caller)
-          and caller.role >= registrar_role
-          and not coaches.has(it.id))
-    })
-
-    tx.guard_rule("a registrar is dismissed by one who remains, and isn't left a coach", by_another)
-
-    own_lineups = lineups.all_changes(before.lineups, ((_, team), _, _) => {
-      before.coaches.get(tx.user_id) is some(club) and before.teams.get(team)?.club == club
-    })
-
-    kept_own_lineups =
-      tx.keeps_rule("a coach changes only their own club's lineups", is_registrar or own_lineups)
-    proved require kept_own_lineups
-
-    none_inherited = matches.all_changes(before.matches, (id, old_match, new_match) => {
-      was = old_match else return true
-      now = new_match else return true
-      [was.home, was.away, now.home, now.away].all(
-        team => (was.has_team(team) and now.has_team(team)) or not lineups.has((id, team))
-      )
-    })
-
-    kept_none_inherited =
-      tx.keeps_rule("a team that enters or leaves a match has no lineup for it", none_inherited)
-    proved require kept_none_inherited
-
-    sheets_fit = matches.all_changes(before.matches, (_, old_match, new_match) => {
-      new_match?.status is not some(:played(_))
-        or old_match?.status is some(:scheduled | :played(_))
-    })
-
-    kept_sheets_fit = tx.keeps_rule("only a scheduled match can become a played one", sheets_fit)
-    proved require kept_sheets_fit
-
-    // Any other edit would change later verdicts, and only a sheet's own routes recheck those.
-    played_stays = matches.all_changes(before.matches, (_, old_match, new_match) => {
-      was = old_match else return true
-      if was.status is not :played(_) { return true }
-      now = new_match else return false
-      now == Match { ..was, status: :scheduled }
-        or (now.status is :played(_)
-          and Match { ..now, status: was.status, starts: was.starts } == was)
-    })
-
-    kept_played_stays = tx.keeps_rule(
-      "a played match only changes its sheet, and the start that it gives",
-      played_stays,
-    )
-    proved require kept_played_stays
-
-    only_renamed = teams.all_changes(before.teams, (id, old_team, new_team) => {
-      was = old_team else return true
-      not before.has_matches(id)
-        or (new_team is some(now) and Team { ..was, name: now.name } == now)
-    })
-
-    kept_only_renamed = tx.keeps_rule("a team that has matches can only be renamed", only_renamed)
-    proved require kept_only_renamed
-
-    // An edit to any of three tables can break this. A suspension that's older than the rule may
-    // break it already, and that mustn't block other edits.
-    suspensions_fit = suspensions.all_changes(
-      before.suspensions,
-      ((player, _), _, new_suspension) => {
-        suspension = new_suspension else return true
-        suspension.teams().all(team => after.may_serve_in(player, team))
-      },
-    )
-
-    players_fit = players.all_changes(before.players, (player, _, _) => {
-      after.suspensions_of(player)
-        .all(suspension => suspension.teams().all(team => keeps_tie(before, after, player, team)))
-    })
-
-    teams_fit = teams.all_changes(before.teams, (team, _, _) => {
-      after.suspended_in(team).all(player => keeps_tie(before, after, player, team))
-    })
-
-    kept_suspensions_fit = tx.keeps_rule(
-      "a suspension stays with a club that the player has been with",
-      suspensions_fit and players_fit and teams_fit,
-    )
-    proved require kept_suspensions_fit
-
-    // A date that's older than the rule may break it already, and that mustn't block other edits.
-    all_born = players.all_new_values(
-      before.players,
-      player => player.person.born,
-      born => born <= wall_time.in_denmark(tx.now).date,
-    )
-
-    kept_all_born = tx.keeps_rule("no player is given a birth date after today", all_born)
-    proved require kept_all_born
-
-    none_deleted = clubs.all_changes(before.clubs, (_, _, club) => club is not none)
-      and teams.all_changes(before.teams, (_, _, team) => team is not none)
-      and players.all_changes(before.players, (_, _, player) => player is not none)
-      and matches.all_changes(before.matches, (_, _, game) => game is not none)
-    kept_none_deleted = tx.keeps_rule("no club, team, player or match is deleted", none_deleted)
-    proved require kept_none_deleted
-  }
-}
-
-fn keeps_tie(before: State, after: State, player: Str, team: Str) -> Bool {
-  after.may_serve_in(player, team) or not before.may_serve_in(player, team)
 }

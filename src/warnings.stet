@@ -1,7 +1,7 @@
 // What a club's other lineups and overdue sheets may mean for a player. A warning never changes who
 // is eligible.
 import json { Json }
-import ./eligibility { Appearance, Career, applies, counts_toward_bar, stronger_matches }
+import ./eligibility { Appearance, Career, applies, bar_for, counts_toward_bar, stronger_matches }
 import ./rulebook { Bar, Rulebook }
 import ./wall_time { WallTime }
 
@@ -14,83 +14,80 @@ pub data Warning is Json { kind: Kind, matches: List<Text> }
 // planned.
 data Risk { appearance: Appearance, bar: Bar }
 
-// Where a player has played, where one club plans for them to, and where they may have.
+// Where a player has played, where one club plans for them to, and where they may have. It gives
+// the warnings for matches that start at `from` or later.
 pub type Outlook {
   career: Career,
   planned: List<Appearance>,
   // The club's teams in matches that have begun, with neither a sheet nor a lineup to say who
   // played.
   unreported: Frozen<List<Appearance>>,
+  rulebook: Frozen<Rulebook>,
+  from: WallTime,
   risks: List<Risk>,
 }
+  // Wherever the plans could bar a player who isn't barred yet, there's a risk.
+  claim every here in @planned {
+    if is_warnable(@career, here, @from)
+        and bar_for(@rulebook.value, here.team, here.starts) is some(bar)
+        and stronger_matches(@career, bar, here.team, here.starts) < bar.matches {
+      cannot_bar(@career, @planned, bar, here) or any risk in @risks { risk.appearance == here }
+    }
+  }
+  claim every risk in @risks { has_cause(@planned, risk.bar, risk.appearance) }
 
-// It gives the warnings for matches that start at `from` or later.
+// The club's players share `unreported` and `rulebook`.
 pub fn Outlook.new(
   take career: Career,
   take planned: List<Appearance>,
   take unreported: Frozen<List<Appearance>>,
-  rulebook: Rulebook,
+  take rulebook: Frozen<Rulebook>,
   from: WallTime,
 ) -> Outlook {
   claim identical(result.career, career) and result.planned == planned
   claim result.unreported.value == unreported.value
-  claim every appearance in planned {
-    if from <= appearance.starts
-        and career.player.registration.has_ties_to(appearance.team.club, appearance.starts.date)
-        and eligibility.bar_for(rulebook, appearance.team, appearance.starts) is some(bar)
-        and may_be_barred(career, planned, bar, appearance) {
-      any risk in result.risks { risk.appearance == appearance }
-    }
-  }
+  claim identical(result.rulebook.value, rulebook.value) and result.from == from
 
-  claim every risk in result.risks { has_cause(planned, risk.bar, risk.appearance) }
-
-  risks = planned.filter_map(appearance => {
+  risks = planned.filter_map(here => {
     // A player who has left the club is only told that, and so can't be warned of a bar.
-    is_own = career.player.registration.has_ties_to(appearance.team.club, appearance.starts.date)
-    if appearance.starts < from or not is_own { return none }
-    bar = try eligibility.bar_for(rulebook, appearance.team, appearance.starts)
-    if may_be_barred(career, planned, bar, appearance) { Risk { appearance, bar } } else { none }
+    is_own = career.player.registration.has_ties_to(here.team.club, here.starts.date)
+    if here.starts < from or not is_own { return none }
+    bar = try bar_for(rulebook.value, here.team, here.starts)
+    if reaches_bar_with(career, planned, bar, here) { Risk { appearance: here, bar } } else { none }
   })
 
-  Outlook { career, planned, unreported, risks }
+  Outlook { career, planned, unreported, rulebook, from, risks }
 }
 
-fn may_be_barred(career: Career, planned: [Appearance], bar: Bar, appearance: Appearance) -> Bool {
-  claim if result { has_cause(planned, bar, appearance) }
-  claim every sheets: List<Appearance> {
-    already = stronger_matches(career, bar, appearance.team, appearance.starts)
-    if not result and already < bar.matches and keep_to(sheets, planned) {
-      already + sheets.count(it => counts_toward_bar(it, bar, appearance.team, appearance.starts))
-        < bar.matches
-    }
+// Whether the player is below the bar here, but would reach it by making all of these appearances.
+fn reaches_bar_with(career: Career, possible: [Appearance], bar: Bar, here: Appearance) -> Bool {
+  claim if result { has_cause(possible, bar, here) }
+  claim if not result and stronger_matches(career, bar, here.team, here.starts) < bar.matches {
+    cannot_bar(career, possible, bar, here)
   }
 
-  played = career.appearances.count(it => it.counts_toward(bar, appearance.team, appearance.starts))
+  played = career.appearances.count(it => it.counts_toward(bar, here.team, here.starts))
   if played >= bar.matches { return false }
 
-  // A player can be in both of a match's lineups, but only on one appearance of its sheet.
+  // A player can be in both of a match's lineups, but only on one side of its sheet.
   var counted = Set<Text>()
-  for done, it in planned {
+  for done, it in possible {
     invariant played + counted.size < bar.matches
-    invariant every other in planned[..done] {
-      if counts_toward_bar(other, bar, appearance.team, appearance.starts) {
-        counted.has(other.match_id)
-      }
+    invariant every other in possible[..done] {
+      if counts_toward_bar(other, bar, here.team, here.starts) { counted.has(other.match_id) }
     }
 
-    if it.counts_toward(bar, appearance.team, appearance.starts) { counted.add(it.match_id) }
+    if it.counts_toward(bar, here.team, here.starts) { counted.add(it.match_id) }
     if played + counted.size >= bar.matches { return true }
   }
 
   prove every sheets: List<Appearance> {
-    if keep_to(sheets, planned) {
-      sheets.count(it => counts_toward_bar(it, bar, appearance.team, appearance.starts))
-        <= counted.size
+    if keep_to(sheets, possible) {
+      sheets.count(it => counts_toward_bar(it, bar, here.team, here.starts)) <= counted.size
     }
   } by {
     pigeonhole(
-      sheets.filter(it => counts_toward_bar(it, bar, appearance.team, appearance.starts)),
+      sheets.filter(it => counts_toward_bar(it, bar, here.team, here.starts)),
       it => it.match_id,
       counted.keys(),
     )
@@ -100,10 +97,10 @@ fn may_be_barred(career: Career, planned: [Appearance], bar: Bar, appearance: Ap
 }
 
 // Returns the warnings for one of the places where the player is planned.
-pub fn Outlook.warnings(self, rulebook: Rulebook, here: Appearance) -> List<Warning> {
+pub fn Outlook.warnings(self, here: Appearance) -> List<Warning> {
   claim every kind: Kind {
     every id: Text {
-      names(result, kind, id) == @causes(kind, rulebook, here).any(it => it.match_id == id)
+      names(result, kind, id) == @causes(kind, here).any(it => it.match_id == id)
     }
   }
 
@@ -115,75 +112,72 @@ pub fn Outlook.warnings(self, rulebook: Rulebook, here: Appearance) -> List<Warn
   }
 
   Kind.all
-    .map(kind => Warning { kind, matches: match_ids(@causes(kind, rulebook, here)) })
+    .map(kind => Warning { kind, matches: match_ids(@causes(kind, here)) })
     .filter(warning => not warning.matches.is_empty())
 }
 
 // The appearances, planned, made or possible, whose matches a warning names.
-fn Outlook.causes(self, kind: Kind, rulebook: Rulebook, here: Appearance) -> List<Appearance> {
-  claim if kind is :clash {
-    every it: Appearance {
-      result.has(it)
-        == ((@planned.has(it) or @career.appearances.has(it)) and are_at_once(it, here))
-    }
-  }
-
-  claim if kind is :may_be_barred
-      and @risks.any(risk => risk.appearance == here)
-      and result.is_empty() {
-    any risk in @risks {
-      risk.appearance == here and not has_cause(@planned, risk.bar, here)
-    }
-  }
-
-  claim if kind is :sheet_missing
-      and not @risks.any(risk => risk.appearance == here)
-      and eligibility.bar_for(rulebook, here.team, here.starts) is some(bar) {
-    if result.is_empty() and cannot_bar(@career, @planned, bar, here) {
-      cannot_bar(@career, @planned + @unreported.value, bar, here)
-    }
-  }
-
+fn Outlook.causes(self, kind: Kind, here: Appearance) -> List<Appearance> {
   match kind {
-    :may_be_barred => {
-      risk = @risks.first_where(it => it.appearance == here) else return []
-      @planned.filter(it => it.counts_toward(risk.bar, here.team, here.starts))
-    }
-    :would_bar => @risks
-      .filter(it => here.counts_toward(it.bar, it.appearance.team, it.appearance.starts))
-      .map(it => it.appearance)
-    :clash => @planned.filter(it => is_clash(it, here))
-      + @career.appearances.filter(it => is_clash(it, here))
-    :sheet_missing => {
-      if @risks.any(it => it.appearance == here) { return [] }
-      bar = eligibility.bar_for(rulebook, here.team, here.starts) else return []
-      @missing_sheets(bar, here)
-    }
+    :may_be_barred => @plans_that_bar(here)
+    :would_bar => @plans_barred_by(here)
+    :clash => @clashes(here)
+    :sheet_missing => @unreported_that_bar(here)
   }
 }
 
-// The unreported matches that count toward the bar, if they'd bar the player together with the
-// planned ones.
-fn Outlook.missing_sheets(self, bar: Bar, here: Appearance) -> List<Appearance> {
-  claim if result.is_empty() and cannot_bar(@career, @planned, bar, here) {
+// The planned matches that count toward the bar here, if they'd bar the player.
+fn Outlook.plans_that_bar(self, here: Appearance) -> List<Appearance> {
+  claim result.is_empty() == not @is_at_risk(here)
+
+  risk = @risks.first_where(it => it.appearance == here) else return []
+  @planned.filter(it => it.counts_toward(risk.bar, here.team, here.starts))
+}
+
+// The later planned matches that are at risk from a bar that this one counts toward.
+fn Outlook.plans_barred_by(self, here: Appearance) -> List<Appearance> {
+  @risks
+    .filter(it => here.counts_toward(it.bar, it.appearance.team, it.appearance.starts))
+    .map(it => it.appearance)
+}
+
+fn Outlook.clashes(self, here: Appearance) -> List<Appearance> {
+  claim every it: Appearance {
+    result.has(it) == ((@planned.has(it) or @career.appearances.has(it)) and are_at_once(it, here))
+  }
+
+  @planned.filter(it => is_clash(it, here)) + @career.appearances.filter(it => is_clash(it, here))
+}
+
+// The unreported matches that count toward the bar here, if it takes them as well as the planned
+// ones to bar the player.
+fn Outlook.unreported_that_bar(self, here: Appearance) -> List<Appearance> {
+  claim if result.is_empty()
+      and not @is_at_risk(here)
+      and bar_for(@rulebook.value, here.team, here.starts) is some(bar)
+      and cannot_bar(@career, @planned, bar, here) {
     cannot_bar(@career, @planned + @unreported.value, bar, here)
   }
 
-  missing = @unreported.filter(it => it.counts_toward(bar, here.team, here.starts))
+  if @is_at_risk(here) { return [] }
+  bar = bar_for(@rulebook.value, here.team, here.starts) else return []
+  counting = @unreported.filter(it => it.counts_toward(bar, here.team, here.starts))
 
   // Leaving out the other unreported matches changes no count.
   prove every sheets: List<Appearance> {
     counted = sheets.filter(it => counts_toward_bar(it, bar, here.team, here.starts))
     if keep_to(sheets, @planned + @unreported.value) {
-      keep_to(counted, @planned + missing)
+      keep_to(counted, @planned + counting)
         and counted.count(it => counts_toward_bar(it, bar, here.team, here.starts))
           == sheets.count(it => counts_toward_bar(it, bar, here.team, here.starts))
     }
   }
 
-  would_bar = not missing.is_empty() and may_be_barred(@career, @planned + missing, bar, here)
-  if would_bar { missing } else { [] }
+  if counting.is_empty() { return [] }
+  if reaches_bar_with(@career, @planned + counting, bar, here) { counting } else { [] }
 }
+
+fn Outlook.is_at_risk(self, here: Appearance) -> Bool { @risks.any(it => it.appearance == here) }
 
 const clash_minutes = 90
 
@@ -202,83 +196,60 @@ fn match_ids(appearances: [Appearance]) -> List<Text> {
   Set.of(appearances.sorted_by(it => (it.starts, it.match_id[..])).map(it => it.match_id)).keys()
 }
 
-// If one of the club's own players isn't barred, and isn't warned that they may be, then no sheets
-// that keep to the lineups can bar them.
+// One of the club's own players is planned here, isn't barred, and isn't warned that they may be.
+// `later` is their career once these `sheets` have come in.
 pub proof fn no_bar_comes_unannounced(
-  career: Career,
-  planned: List<Appearance>,
-  unreported: Frozen<List<Appearance>>,
-  rulebook: Rulebook,
-  from: WallTime,
+  outlook: Outlook,
   here: Appearance,
   sheets: List<Appearance>,
   later: Career,
 ) {
-  require planned.has(here), from <= here.starts
-  require career.player.registration.has_ties_to(here.team.club, here.starts.date)
-  require not applies(:played_for_stronger_team, career, rulebook, here.team, here.starts)
-  require Outlook(career, planned, unreported, rulebook, from)
-    .warnings(rulebook, here)
-    .all(it => it.kind is not :may_be_barred)
-  require keep_to(sheets, planned), later.appearances == career.appearances + sheets
+  require outlook.planned.has(here), is_warnable(outlook.career, here, outlook.from)
+  require not is_barred(outlook.career, outlook.rulebook.value, here)
+  require outlook.warnings(here).all(it => it.kind is not :may_be_barred)
+  require later.appearances == outlook.career.appearances + sheets
 
-  claim not applies(:played_for_stronger_team, later, rulebook, here.team, here.starts)
+  // No sheets that keep to the lineups can bar them.
+  claim if keep_to(sheets, outlook.planned) { not is_barred(later, outlook.rulebook.value, here) }
 
-  if eligibility.bar_for(rulebook, here.team, here.starts) is some(bar) {
-    // A risk here would have a planned match as its cause, and the warning would name that.
-    outlook = Outlook(career, planned, unreported, rulebook, from)
-    causes = outlook.causes(:may_be_barred, rulebook, here)
-    if causes.size > 0 {
-      prove names(outlook.warnings(rulebook, here), :may_be_barred, causes[0].match_id)
-    }
+  // If they aren't warned of a missing sheet either, nor can having played in unreported matches.
+  claim if outlook.warnings(here).all(it => it.kind is not :sheet_missing)
+      and keep_to(sheets, outlook.planned + outlook.unreported.value) {
+    not is_barred(later, outlook.rulebook.value, here)
+  }
 
-    prove not may_be_barred(career, planned, bar, here)
-    count_join(career.appearances, sheets, it => counts_toward_bar(it, bar, here.team, here.starts))
+  if bar_for(outlook.rulebook.value, here.team, here.starts) is some(bar) {
+    a_cause_is_warned_of(outlook, :may_be_barred, here)
+    a_cause_is_warned_of(outlook, :sheet_missing, here)
+    prove cannot_bar(outlook.career, outlook.planned, bar, here)
+    count_join(
+      outlook.career.appearances,
+      sheets,
+      it => counts_toward_bar(it, bar, here.team, here.starts),
+    )
   }
 }
 
-// If they aren't warned of a missing sheet either, then nor can having played in unreported
-// matches.
-pub proof fn no_missing_sheet_hides_a_bar(
-  career: Career,
-  planned: List<Appearance>,
-  unreported: Frozen<List<Appearance>>,
-  rulebook: Rulebook,
-  from: WallTime,
-  here: Appearance,
-  sheets: List<Appearance>,
-  later: Career,
-) {
-  require planned.has(here), from <= here.starts
-  require career.player.registration.has_ties_to(here.team.club, here.starts.date)
-  require not applies(:played_for_stronger_team, career, rulebook, here.team, here.starts)
-  require Outlook(career, planned, unreported, rulebook, from)
-    .warnings(rulebook, here)
-    .all(it => it.kind is not :may_be_barred | :sheet_missing)
-  require keep_to(sheets, planned + unreported.value),
-    later.appearances == career.appearances + sheets
+proof fn a_cause_is_warned_of(outlook: Outlook, kind: Kind, here: Appearance) {
+  claim outlook.causes(kind, here).is_empty() or outlook.warnings(here).any(it => it.kind == kind)
 
-  claim not applies(:played_for_stronger_team, later, rulebook, here.team, here.starts)
-
-  if eligibility.bar_for(rulebook, here.team, here.starts) is some(bar) {
-    // Either warning would name its first cause, so neither has one.
-    outlook = Outlook(career, planned, unreported, rulebook, from)
-    at_risk = outlook.causes(:may_be_barred, rulebook, here)
-    if at_risk.size > 0 {
-      prove names(outlook.warnings(rulebook, here), :may_be_barred, at_risk[0].match_id)
-    }
-
-    causes = outlook.causes(:sheet_missing, rulebook, here)
-    if causes.size > 0 {
-      prove names(outlook.warnings(rulebook, here), :sheet_missing, causes[0].match_id)
-    }
-
-    prove not may_be_barred(career, planned, bar, here)
-    prove cannot_bar(career, planned + unreported.value, bar, here)
+  // The warning names the first cause.
+  causes = outlook.causes(kind, here)
+  if causes.size > 0 {
+    prove names(outlook.warnings(here), kind, causes[0].match_id)
   }
 }
 
 // What the claims mean by their terms
+
+// The player is one of the club's own, and the match isn't before those that were asked about.
+spec fn is_warnable(career: Career, here: Appearance, from: WallTime) -> Bool {
+  from <= here.starts and career.player.registration.has_ties_to(here.team.club, here.starts.date)
+}
+
+spec fn is_barred(career: Career, rulebook: Rulebook, here: Appearance) -> Bool {
+  applies(:played_for_stronger_team, career, rulebook, here.team, here.starts)
+}
 
 // Each of these appearances was planned, and no two are in one match.
 pub spec fn keep_to(sheets: [Appearance], planned: [Appearance]) -> Bool {

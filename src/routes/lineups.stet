@@ -69,7 +69,7 @@ fn judge_player(
   }
 
   outlook = outlooks.get(player) else panic("each known player has an outlook")
-  warnings = outlook.warnings(rulebook, appearance)
+  warnings = outlook.warnings(appearance)
   PlayerVerdict {
     player,
     name: state.player(player).person.name,
