@@ -6,7 +6,7 @@ import ./matches { Match, Sheet, Status }
 import ./model { World, day }
 import ./names { Id, Name }
 import ./player { Person, Player }
-import ./recheck { ChangedVerdict, Report }
+import ./recheck/report { ChangedVerdict, Report }
 import ./registration { License, Loan, Registration }
 import ./rulebook { AgeLimits, Bar, Rules }
 import ./samples
@@ -147,6 +147,12 @@ pub fn random_busy_world(edit rng: Rng) -> World {
 
   world.now =
     max(pick(edit rng, world.matches).starts, pick(edit rng, world.matches).starts) - rng.below(2)
+  with_lineups(edit rng, world)
+}
+
+pub fn random_world_with_lineups(edit rng: Rng) -> World {
+  if rng.below(2) == 0 { return random_busy_world(edit rng) }
+  world = random_world(edit rng)
   with_lineups(edit rng, world)
 }
 

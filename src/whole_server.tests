@@ -5,7 +5,7 @@ import server/scenarios { Reply, TestClient }
 import ./eligibility { Reason }
 import ./federations { date_of, names_of, pick, time_of }
 import ./model { World, day }
-import ./recheck { Report }
+import ./recheck/report { Report }
 import ./scenes { expect_refusal, save, with_server }
 import ./verdicts { Return }
 import ./wall_time { WallTime }

@@ -8,7 +8,8 @@ import server/verbs { Verbs }
 import /src/known
 import /src/names { Id, Name }
 import /src/player { Gender, Person, Player }
-import /src/recheck { Report }
+import /src/recheck/player_edits { edit_player }
+import /src/recheck/report { Report }
 import /src/registration { Conflict, License, Loan, Registration }
 import /src/state { State, database }
 import /src/wall_time
@@ -161,7 +162,7 @@ fn refusal(conflict: Conflict) -> error.Error {
 data Rechecked is Json { player: format.Flat<PlayerView>, report: format.Flat<Report> }
 
 fn save_player(edit state: State, id: Id, player: Player) -> Response {
-  report = recheck.edit_player(edit state, id, draft => draft.players.put(id, player))
+  report = edit_player(edit state, id, draft => draft.players.put(id, player))
   http.json_of(200, Rechecked {
     player: format.Flat(view(id, player)),
     report: format.Flat(report),

@@ -7,7 +7,8 @@ import server/verbs { Verbs }
 import /src/careers
 import /src/known
 import /src/names { Id }
-import /src/recheck { Report }
+import /src/recheck/player_edits { edit_player }
+import /src/recheck/report { Report }
 import /src/rulebook { MatchCount }
 import /src/stalls { stalled_with }
 import /src/state { State, database }
@@ -156,6 +157,6 @@ fn lift_suspension(registrar: Staff<Text>, request: Request, player: Id, id: Id)
 data Rechecked is Json { suspensions: List<SuspensionView>, report: format.Flat<Report> }
 
 fn change(edit state: State, player: Id, make_edit: fn(edit State)) -> Response {
-  report = format.Flat(recheck.edit_player(edit state, player, make_edit))
+  report = format.Flat(edit_player(edit state, player, make_edit))
   http.json_of(200, Rechecked { suspensions: view(state, player).suspensions, report })
 }

@@ -1,24 +1,16 @@
-import tasks
-import server/scenarios { Reply }
-import ./club_scenes { both, with_club, with_weekend }
-import ./scenes {
-  add_player, play, record_sheet, save, schedule, send_sheet_at, set_up_federation, suspend,
-  with_server,
+import random
+import server/scenarios
+import /src/club_scenes { both, with_weekend }
+import /src/federations {
+  expect_changes, match_of, pick, random_world_with_lineups, stored, with_status,
 }
+import /src/model
+import /src/scenes {
+  add_player, play, record_sheet, save, send_sheet_at, set_up_federation, suspend, with_server,
+}
+import ./report { changes, lineup_changes }
 
 with scenarios
-
-fn changes(reply: Reply) -> List<Text> { lines(json.decode<Report>(reply.body).changed_verdicts) }
-
-fn lineup_changes(reply: Reply) -> List<Text> {
-  lines(json.decode<Report>(reply.body).changed_lineups else [])
-}
-
-fn lines(changed: [ChangedVerdict]) -> List<Text> {
-  changed.map(it => {
-    "{it.player} in {it.match_id}: {it.was.map(r => r.name).join(" ")} -> {it.now.map(r => r.name).join(" ")}"
-  })
-}
 
 test "correcting a first team's sheet rechecks the second team's later matches" {
   with_server(() => {
@@ -101,49 +93,6 @@ test "a player whom a moving sheet puts on the other side is reported for both t
   })
 }
 
-test "a backdated transfer, loan, suspension or birth date rechecks the player's appearances" {
-  with_server(() => {
-    registrar = set_up_federation()
-    add_player(registrar, "ida", "gog")
-    _ = play(registrar, "m1", "gog-1", "2027-01-09T14:00", ["ida"])
-
-    transfer = save(registrar, "/players/ida/licenses/2026-12-01", `{"club":"ajax"}`)
-    expect changes(transfer) == ["ida in m1:  -> not_in_club"]
-    loan = save(registrar, "/players/ida/loans/2027-01-01", `{"club":"gog","through":"2027-01-31"}`)
-    expect changes(loan) == ["ida in m1: not_in_club -> "]
-    expect changes(suspend(registrar, "ida", "gog-1", "2027-01-01T00:00", 1))
-      == ["ida in m1:  -> suspended"]
-    expect changes(registrar.delete("/players/ida/suspensions/red-card"))
-      == ["ida in m1: suspended -> "]
-    birth = save(registrar, "/players/ida", `{"name":"Ida","born":"2012-01-01","gender":"female"}`)
-    expect changes(birth) == ["ida in m1:  -> too_young"]
-  })
-}
-
-test "an appearance that stays ineligible is reported when its reasons change" {
-  with_server(() => {
-    registrar = set_up_federation()
-    add_player(registrar, "ida", "ajax")
-    _ = play(registrar, "m1", "gog-1", "2027-01-09T14:00", ["ida"])
-
-    expect changes(suspend(registrar, "ida", "ajax-1", "2027-01-01T00:00", 1))
-      == ["ida in m1: not_in_club -> not_in_club suspended"]
-    transfer = save(registrar, "/players/ida/licenses/2027-01-01", `{"club":"gog"}`)
-    expect changes(transfer) == ["ida in m1: not_in_club suspended -> suspended transfer_wait"]
-  })
-}
-
-test "of a player's changed verdicts with one start, those that were ineligible come first" {
-  with_club(gog => {
-    _ = play(gog.registrar, "a", "gog-1", "2026-10-03T14:00", ["ida"])
-    _ = play(gog.registrar, "b", "gog-u17", "2026-10-03T14:00", ["ida"])
-    expect changes(suspend(gog.registrar, "ida", "gog-1", "2026-10-01T00:00", 1))
-      == ["ida in b: too_old -> suspended too_old", "ida in a:  -> suspended"]
-    expect changes(gog.registrar.delete("/players/ida/suspensions/red-card"))
-      == ["ida in a: suspended -> ", "ida in b: suspended too_old -> too_old"]
-  })
-}
-
 test "the registrar is told when Saturday's sheet spoils Sunday's lineup, or mends it" {
   with_weekend(gog => {
     expect record_sheet(gog.registrar, "a1", both).json_at("changed_lineups")
@@ -171,41 +120,45 @@ test "the registrar is told when a sheet moves Saturday's match past Sunday's, o
   })
 }
 
-test "a suspension is reported for her own club's lineups, and so is the sheet that serves it" {
-  with_weekend(gog => {
-    bo = scenes.appoint_coach(gog.registrar, "bo", "ajax")
-    _ = save(bo, "/matches/a1/lineups/ajax-1", `{"players":["ida","eva"]}`)
-    reply = suspend(gog.registrar, "eva", "gog-1", "2026-10-08T00:00", 1)
-    expect changes(reply) == []
-    expect lineup_changes(reply) == ["eva in a1:  -> suspended", "eva in b1:  -> suspended"]
-    expect reply.text_at("changed_lineups.0.team") == "gog-1"
-    expect gog.lineup("b1", "gog-2").text_at("players.1.expected_return.from") == "2026-10-11T14:00"
+// Generated federations
 
-    expect lineup_changes(record_sheet(gog.registrar, "a1", [])) == ["eva in b1: suspended -> "]
-    expect lineup_changes(gog.registrar.delete("/matches/a1/sheet")) == ["eva in b1:  -> suspended"]
-  })
+test "a corrected sheet reports just the verdicts that change, of all that there are" (seed: u64) {
+  var rng = random.new(seed)
+  var world = random_world_with_lineups(edit rng), state = stored(world)
+  for _ in 0..10 {
+    index = rng.below(world.matches.size)
+    game = world.matches[index]
+    if game.status is :postponed | :canceled { continue }
+
+    before = copy world
+    corrected =
+      with_status(edit rng, game, pick(edit rng, [model.Status.played, :played, :scheduled]))
+    world.matches[index] = corrected
+    expect_changes(set_sheet(edit state, game, corrected), before, world)
+  }
 }
 
-test "a transfer is reported for both clubs' lineups, with the reasons that each shows" {
-  with_weekend(gog => {
-    _ = save(gog.registrar, "/matches/b1/lineups/ajax-2", `{"players":["eva"]}`)
-    transfer = save(gog.registrar, "/players/eva/licenses/2026-10-11", `{"club":"ajax"}`)
-    expect lineup_changes(transfer)
-      == ["eva in b1: not_in_club -> transfer_wait", "eva in b1:  -> not_in_club"]
-    expect lineup_changes(gog.registrar.delete("/players/eva/licenses/2026-10-11"))
-      == ["eva in b1: transfer_wait -> not_in_club", "eva in b1: not_in_club -> "]
-  })
+fn set_sheet(edit state: State, game: model.Match, corrected: model.Match) -> Report {
+  edited = match_of(corrected)
+  set_status(edit state, game.id, match_of(game), edited.status, edited.starts)
 }
 
-test "when a lineup races with a suspension, either its coach or the registrar is told" {
-  with_weekend(gog => {
-    schedule(gog.registrar, "c1", "gog-3", "2026-12-05T14:00")
-    replies = simulate(only: [], () => tasks.map_index(2, i => {
-      if i == 0 { return gog.submit("c1", "gog-3", ["eva"]) }
-      suspend(gog.registrar, "eva", "gog-1", "2026-12-01T00:00", 1)
-    }))
+test "a sheet that moves its match reports just the verdicts that change" (seed: u64) {
+  var rng = random.new(seed)
+  var world = random_world_with_lineups(edit rng), state = stored(world)
+  for _ in 0..10 {
+    index = rng.below(world.matches.size)
+    game = world.matches[index]
+    if not game.is_on() { continue }
 
-    was_cleared = replies[0].json_at("all_eligible") == "true"
-    expect lineup_changes(replies[1]) == if was_cleared { ["eva in c1:  -> suspended"] } else { [] }
-  })
+    var corrected = model.Match { ..game, status: :played }
+    if rng.below(2) == 0 { corrected = with_status(edit rng, game, :played) }
+    corrected.starts = federations.random_new_start(edit rng, world)
+    var moved = copy world
+    moved.matches[index] = corrected
+    if moved.is_double_booked() { continue }
+
+    expect_changes(set_sheet(edit state, game, corrected), world, moved)
+    world = moved
+  }
 }
