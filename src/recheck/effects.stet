@@ -18,7 +18,7 @@ pub spec fn Effect.is_of(self, before: State, after: State) -> Bool {
 
 // If the appearance's verdict changed, the report has it, with the old reasons and the new.
 // `formerly` is the same appearance at the start that its match had before the edit.
-pub spec fn Effect.is_reported(
+pub spec fn Effect.sheet_change_is_listed(
   self,
   formerly: Appearance,
   appearance: Appearance,
@@ -73,7 +73,7 @@ internal spec fn Effect.is_among(self, appearances: [Appearance], appearance: Ap
 }
 
 // If the reasons that the lineup shows changed, the report has the old ones and the new.
-pub spec fn Effect.is_told(
+pub spec fn Effect.lineup_change_is_listed(
   self,
   appearance: Appearance,
   rulebook: Rulebook,

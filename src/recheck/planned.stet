@@ -32,7 +32,7 @@ internal fn changed_lineups(
   claim every effect: Effect {
     every appearance in appearances {
       if effect.player == player and effect.is_of(before, after) {
-        effect.is_told(appearance, rulebook, result)
+        effect.lineup_change_is_listed(appearance, rulebook, result)
       }
     }
   }

@@ -8,7 +8,7 @@ import /src/wall_time
 import ./effects { Effect }
 import ./planned { changed_lineups, own_clubs }
 import ./recorded { changed_verdicts, is_same_appearance }
-import ./report { Report, report_of }
+import ./report { Report, by_start_alone, report_of }
 import ./spans { Span }
 
 // Makes an edit to one player's own records, which can't change anyone else's verdicts.
@@ -18,7 +18,7 @@ pub fn edit_player(edit state: State, player: Id, make_edit: fn(edit State)) -> 
   claim every effect: Effect {
     if effect.player == player and effect.is_of(old state, state) {
       every it: Appearance {
-        effect.is_reported(it, it, state.rulebook(), result.changed_verdicts)
+        effect.sheet_change_is_listed(it, it, state.rulebook(), result.changed_verdicts)
       }
     }
   }
@@ -28,23 +28,23 @@ pub fn edit_player(edit state: State, player: Id, make_edit: fn(edit State)) -> 
       if effect.player == player
           and effect.is_of(old state, state)
           and effect.is_planned(appearance, state) {
-        effect.is_told(appearance, state.rulebook(), result.changed_lineups else [])
+        effect.lineup_change_is_listed(appearance, state.rulebook(), result.changed_lineups else [])
       }
     }
   }
 
   before = copy state
   make_edit(edit state)
-  changed_for_player(before, state, state.rulebook(), player)
+  report_player_edit(before, state, state.rulebook(), player)
 }
 
-fn changed_for_player(before: State, after: State, rulebook: Rulebook, player: Id) -> Report {
+fn report_player_edit(before: State, after: State, rulebook: Rulebook, player: Id) -> Report {
   claim every effect: Effect {
     every it: Appearance {
       if effect.player == player
           and effect.is_of(before, after)
           and is_same_appearance(it, it, before, after) {
-        effect.is_reported(it, it, rulebook, result.changed_verdicts)
+        effect.sheet_change_is_listed(it, it, rulebook, result.changed_verdicts)
       }
     }
   }
@@ -54,7 +54,7 @@ fn changed_for_player(before: State, after: State, rulebook: Rulebook, player: I
       if effect.player == player
           and effect.is_of(before, after)
           and effect.is_planned(appearance, after) {
-        effect.is_told(appearance, rulebook, result.changed_lineups else [])
+        effect.lineup_change_is_listed(appearance, rulebook, result.changed_lineups else [])
       }
     }
   }
@@ -69,10 +69,10 @@ fn changed_for_player(before: State, after: State, rulebook: Rulebook, player: I
       if effect.player == player
           and effect.is_of(before, after)
           and effect.is_planned(appearance, after) {
-        effect.is_told(appearance, rulebook, lineups)
+        effect.lineup_change_is_listed(appearance, rulebook, lineups)
       }
     }
   }
 
-  report_of(verdicts.sorted_by(it => it.starts), lineups)
+  report_of(by_start_alone(verdicts), lineups)
 }

@@ -24,7 +24,7 @@ internal fn changed_verdicts(
             and is_same_appearance(was, now, before, after)
             and is_within(spans, was.starts)
             and is_within(spans, now.starts) {
-          effect.is_reported(was, now, rulebook, result)
+          effect.sheet_change_is_listed(was, now, rulebook, result)
         }
       }
     }
@@ -163,6 +163,7 @@ fn add_violations(edit found: Violations, career: Career, rulebook: Rulebook, fr
   }
 }
 
+// Those that `was` has come first, which shows in the order of a player's changed verdicts.
 fn differing_keys(was: Violations, now: Violations) -> List<AppearanceKey> {
   claim every key: AppearanceKey { result.has(key) == (was.get(key) != now.get(key)) }
 

@@ -32,10 +32,17 @@ internal fn report_of(
 
   Report {
     changed_verdicts,
-    changed_lineups: if lineups.is_empty() { none } else { in_order(lineups) },
+    changed_lineups: if lineups.is_empty() { none } else { by_start_and_ids(lineups) },
   }
 }
 
-internal fn in_order(changed: [ChangedVerdict]) -> List<ChangedVerdict> {
+// The order of a sheet's changed verdicts, and of all changed lineups.
+internal fn by_start_and_ids(changed: [ChangedVerdict]) -> List<ChangedVerdict> {
   changed.sorted_by(it => (it.starts, it.match_id[..], it.player[..], it.team[..]))
+}
+
+// The order of a player's changed verdicts. It differs from the one above only for two matches with
+// one start, which stay as they were found: first those that had a reason against them before.
+internal fn by_start_alone(changed: [ChangedVerdict]) -> List<ChangedVerdict> {
+  changed.sorted_by(it => it.starts)
 }

@@ -1,7 +1,7 @@
 // Rechecks whatever depended on a match's sheet, when that's recorded, corrected or withdrawn.
 import /src/careers { is_on_sheet }
 import /src/eligibility { Appearance, are_judged_alike }
-import /src/matches { Match, Status }
+import /src/matches { Match }
 import /src/names { Id }
 import /src/plans
 import /src/rulebook { Rulebook }
@@ -10,73 +10,47 @@ import /src/wall_time { WallTime }
 import ./effects { Effect, has_suspension_in }
 import ./planned { changed_lineups, own_clubs }
 import ./recorded { changed_verdicts, is_same_appearance }
-import ./report { ChangedVerdict, Report, in_order, report_of }
+import ./report { ChangedVerdict, Report, by_start_and_ids, report_of }
 import ./spans { Span, Starts, is_within, reach }
 
-// Records, corrects or withdraws a match's sheet, and gives the match this start.
-pub fn set_status(
-  edit state: State,
-  id: Str,
-  game: Match,
-  status: Status,
-  starts: WallTime,
-) -> Report {
+// Saves `edited` in place of `game`. Recording, correcting or withdrawing a sheet changes the
+// match's status, and may change its start.
+pub fn edit_sheet(edit state: State, id: Str, game: Match, edited: Match) -> Report {
   proved require state.matches.row(id) == game
-  claim state.matches.row(id) == Match { ..game, status, starts }
-
-  // No changed verdict is missed, whoever's it is, in this match,
-  claim every effect: Effect {
-    if effect.is_of(old state, state) and effect.spares_other_teams(game, state) {
-      every it: Appearance {
-        if it.match_id == id and it.starts == starts {
-          formerly = Appearance { ..it, starts: game.starts }
-          effect.is_reported(formerly, it, state.rulebook(), result.changed_verdicts)
-        }
-      }
-    }
-  }
-
-  // or in any other from the earlier of its two starts on.
-  claim every effect: Effect {
-    if effect.is_of(old state, state) and effect.spares_other_teams(game, state) {
-      every it: Appearance {
-        if it.match_id != id and (game.starts <= it.starts or starts <= it.starts) {
-          effect.is_reported(it, it, state.rulebook(), result.changed_verdicts)
-        }
-      }
-    }
-  }
-
-  // Nor is a change to what a later lineup shows of a player who is planned for it.
-  claim every effect: Effect {
-    if effect.is_of(old state, state) and effect.spares_other_teams(game, state) {
-      every appearance: Appearance {
-        if (game.starts < appearance.starts or starts < appearance.starts)
-            and effect.is_planned(appearance, state) {
-          effect.is_told(appearance, state.rulebook(), result.changed_lineups else [])
-        }
-      }
-    }
-  }
+  proved require edited.home == game.home and edited.away == game.away
+  claim state.matches.row(id) == edited
+  claim misses_nothing(result, old state, state, state.rulebook(), id, game, edited)
 
   before = copy state
-  edited = Match { ..game, status, starts }
   state.matches.put(id, edited)
-  rulebook = state.rulebook()
-  players = players_concerned(state, game, edited)
-  both = Starts { early: min(game.starts, starts), late: max(game.starts, starts) }
+  report_sheet_edit(before, state, state.rulebook(), id, game, edited)
+}
+
+fn report_sheet_edit(
+  before: State,
+  after: State,
+  rulebook: Rulebook,
+  id: Str,
+  game: Match,
+  edited: Match,
+) -> Report {
+  proved require is_sheet_edit(before, after, id, game, edited)
+  claim misses_nothing(result, before, after, rulebook, id, game, edited)
+
+  players = players_concerned(after, game, edited)
+  both = Starts { early: min(game.starts, edited.starts), late: max(game.starts, edited.starts) }
 
   // Everyone else has the same sheets as before, and so the same verdicts.
   prove every player: Id {
     every it: Appearance {
-      players.has(player) or is_on_sheet(it, before, player) == is_on_sheet(it, state, player)
+      players.has(player) or is_on_sheet(it, before, player) == is_on_sheet(it, after, player)
     }
   }
 
   prove every effect: Effect {
     every at: WallTime {
-      if effect.is_of(before, state)
-          and effect.spares_other_teams(game, state)
+      if effect.is_of(before, after)
+          and effect.spares_other_teams(game, after)
           and not players.has(effect.player) {
         are_judged_alike(effect.was, effect.now, rulebook, at)
       }
@@ -85,22 +59,22 @@ pub fn set_status(
     eligibility.only_recent_matches_matter(effect.was, effect.now, rulebook, at)
   }
 
-  changed = players.flat_map(player => changed_by_sheet(before, state, rulebook, player, both))
+  changed = players.flat_map(player => changed_by_sheet(before, after, rulebook, player, both))
   prove every effect: Effect {
     every was: Appearance {
       every now: Appearance {
-        if effect.is_of(before, state)
+        if effect.is_of(before, after)
             and players.has(effect.player)
-            and is_same_appearance(was, now, before, state)
+            and is_same_appearance(was, now, before, after)
             and both.bear_on(was.starts, now.starts) {
-          effect.is_reported(was, now, rulebook, changed)
+          effect.sheet_change_is_listed(was, now, rulebook, changed)
         }
       }
     }
   }
 
-  lineups = lineups_changed_by_sheet(before, state, rulebook, players, both)
-  report_of(in_order(changed), lineups)
+  lineups = lineups_changed_by_sheet(before, after, rulebook, players, both)
+  report_of(by_start_and_ids(changed), lineups)
 }
 
 // A sheet counts toward the bars of those who are on it, and toward the suspensions that either
@@ -134,7 +108,7 @@ fn changed_by_sheet(
             and effect.is_of(before, after)
             and is_same_appearance(was, now, before, after)
             and edited.bear_on(was.starts, now.starts) {
-          effect.is_reported(was, now, rulebook, result)
+          effect.sheet_change_is_listed(was, now, rulebook, result)
         }
       }
     }
@@ -160,7 +134,7 @@ fn lineups_changed_by_sheet(
           and effect.is_of(before, after)
           and edited.early < appearance.starts
           and effect.is_planned(appearance, after) {
-        effect.is_told(appearance, rulebook, result)
+        effect.lineup_change_is_listed(appearance, rulebook, result)
       }
     }
   }
@@ -187,7 +161,7 @@ fn lineups_changed_by_sheet(
             and effect.is_of(before, after)
             and edited.early < appearance.starts
             and effect.is_among(planned.get(effect.player) else [], appearance) {
-          effect.is_told(appearance, rulebook, found)
+          effect.lineup_change_is_listed(appearance, rulebook, found)
         }
       }
     }
@@ -220,7 +194,7 @@ fn lineups_within_reach(
           and effect.is_of(before, after)
           and edited.early < appearance.starts
           and effect.is_among(appearances, appearance) {
-        effect.is_told(appearance, rulebook, result)
+        effect.lineup_change_is_listed(appearance, rulebook, result)
       }
     }
   }
@@ -235,7 +209,7 @@ fn lineups_within_reach(
         if effect.player == player
             and effect.is_of(before, after)
             and is_within(spans[..done], appearance.starts) {
-          effect.is_told(appearance, rulebook, found)
+          effect.lineup_change_is_listed(appearance, rulebook, found)
         }
       }
     }
@@ -285,6 +259,54 @@ fn reach_for(
 }
 
 // What the claims mean by their terms
+
+// The report has every verdict that the edit changed, whoever's it is.
+spec fn misses_nothing(
+  report: Report,
+  before: State,
+  after: State,
+  rulebook: Rulebook,
+  id: Str,
+  game: Match,
+  edited: Match,
+) -> Bool {
+  every effect: Effect {
+    if effect.is_of(before, after) and effect.spares_other_teams(game, after) {
+      has_this_match = every it: Appearance {
+        if it.match_id == id and it.starts == edited.starts {
+          formerly = Appearance { ..it, starts: game.starts }
+          effect.sheet_change_is_listed(formerly, it, rulebook, report.changed_verdicts)
+        }
+      }
+
+      has_later_sheets = every it: Appearance {
+        if it.match_id != id and (game.starts <= it.starts or edited.starts <= it.starts) {
+          effect.sheet_change_is_listed(it, it, rulebook, report.changed_verdicts)
+        }
+      }
+
+      has_later_lineups = every it: Appearance {
+        if (game.starts < it.starts or edited.starts < it.starts) and effect.is_planned(it, after) {
+          effect.lineup_change_is_listed(it, rulebook, report.changed_lineups else [])
+        }
+      }
+
+      has_this_match and has_later_sheets and has_later_lineups
+    }
+  }
+}
+
+// The match went from `game` to `edited`, with the same teams, and no other match, team or player
+// changed.
+spec fn is_sheet_edit(before: State, after: State, id: Str, game: Match, edited: Match) -> Bool {
+  before.matches.row(id) == game
+    and after.matches.row(id) == edited
+    and edited.home == game.home
+    and edited.away == game.away
+    and after.matches.differs_only_at(before.matches, id)
+    and identical(before.teams, after.teams)
+    and identical(before.players, after.players)
+}
 
 // The two have the same players, and the same sheets but for those at these times.
 spec fn differ_only_at(before: State, after: State, edited: Starts) -> Bool {

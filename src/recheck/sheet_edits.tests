@@ -134,13 +134,9 @@ test "a corrected sheet reports just the verdicts that change, of all that there
     corrected =
       with_status(edit rng, game, pick(edit rng, [model.Status.played, :played, :scheduled]))
     world.matches[index] = corrected
-    expect_changes(set_sheet(edit state, game, corrected), before, world)
+    report = edit_sheet(edit state, game.id, match_of(game), match_of(corrected))
+    expect_changes(report, before, world)
   }
-}
-
-fn set_sheet(edit state: State, game: model.Match, corrected: model.Match) -> Report {
-  edited = match_of(corrected)
-  set_status(edit state, game.id, match_of(game), edited.status, edited.starts)
 }
 
 test "a sheet that moves its match reports just the verdicts that change" (seed: u64) {
@@ -158,7 +154,8 @@ test "a sheet that moves its match reports just the verdicts that change" (seed:
     moved.matches[index] = corrected
     if moved.is_double_booked() { continue }
 
-    expect_changes(set_sheet(edit state, game, corrected), world, moved)
+    report = edit_sheet(edit state, game.id, match_of(game), match_of(corrected))
+    expect_changes(report, world, moved)
     world = moved
   }
 }

@@ -9,7 +9,7 @@ import /src/eligibility { Reason }
 import /src/known
 import /src/matches { Match, Players, Sheet }
 import /src/names { Id }
-import /src/recheck/sheet_edits { set_status }
+import /src/recheck/sheet_edits { edit_sheet }
 import /src/state { State, database }
 import /src/verdicts { reasons_for }
 import /src/wall_time { WallTime }
@@ -83,7 +83,8 @@ fn record_sheet(registrar: Staff<Text>, request: Request, id: Id, input: SheetIn
     check_players(state, "home", input.home)
     check_players(state, "away", input.away)
     sheet = Sheet { home: input.home, away: input.away }
-    http.json_of(200, set_status(edit state, id, game, :played(sheet), starts))
+    played = Match { ..game, status: :played(sheet), starts }
+    http.json_of(200, edit_sheet(edit state, id, game, played))
   })
 }
 
@@ -95,6 +96,6 @@ fn withdraw_sheet(registrar: Staff<Text>, request: Request, id: Id) -> Response 
   database.write(request, registrar, (state, _) => {
     game = error.found(state.matches.get(id))
     if game.status is not :played(_) { fail error.not_found("the match has no sheet") }
-    http.json_of(200, set_status(edit state, id, game, :scheduled, game.starts))
+    http.json_of(200, edit_sheet(edit state, id, game, Match { ..game, status: :scheduled }))
   })
 }
