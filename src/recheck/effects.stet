@@ -8,17 +8,20 @@ import /src/player { Player }
 import /src/rulebook { Rulebook }
 import /src/state { State }
 import ./report { ChangedVerdict }
+import ./revision { Revision }
 
 // One player's whole career, before an edit and after it.
-pub spec data Effect { player: Id, was: Career, now: Career }
+internal spec data Effect { player: Id, was: Career, now: Career }
 
-pub spec fn Effect.is_of(self, before: State, after: State) -> Bool {
-  careers.is_whole_career(@was, before, @player) and careers.is_whole_career(@now, after, @player)
+internal spec fn Effect.is_of(self, revision: Revision, player: Id) -> Bool {
+  @player == player
+    and careers.is_whole_career(@was, revision.before, player)
+    and careers.is_whole_career(@now, revision.after, player)
 }
 
 // If the appearance's verdict changed, the report has it, with the old reasons and the new.
 // `formerly` is the same appearance at the start that its match had before the edit.
-pub spec fn Effect.sheet_change_is_listed(
+internal spec fn Effect.sheet_change_is_listed(
   self,
   formerly: Appearance,
   appearance: Appearance,
@@ -62,18 +65,12 @@ internal spec fn counts_against(
     and applies(reason, career, rulebook, appearance.team, appearance.starts)
 }
 
-pub spec fn Effect.is_planned(self, appearance: Appearance, state: State) -> Bool {
+internal spec fn Effect.is_planned(self, appearance: Appearance, state: State) -> Bool {
   plans.is_indexed(state) and plans.is_planned(state, @player, appearance)
 }
 
-// A lineup can be left out if it shows the player as a stranger both times.
-internal spec fn Effect.is_among(self, appearances: [Appearance], appearance: Appearance) -> Bool {
-  appearances.has(appearance)
-    or not (is_own(@was.player, appearance) or is_own(@now.player, appearance))
-}
-
 // If the reasons that the lineup shows changed, the report has the old ones and the new.
-pub spec fn Effect.lineup_change_is_listed(
+internal spec fn Effect.lineup_change_is_listed(
   self,
   appearance: Appearance,
   rulebook: Rulebook,
@@ -120,7 +117,7 @@ internal spec fn is_own(player: Player, appearance: Appearance) -> Bool {
 
 // A sheet changes how a player's suspensions are served only if one is with a team in that match.
 // A proof doesn't know the order of a team's index, so careers.tests shows that this always holds.
-pub spec fn Effect.spares_other_teams(self, game: Match, state: State) -> Bool {
+internal spec fn Effect.spares_other_teams(self, game: Match, state: State) -> Bool {
   @was.terms == @now.terms or has_suspension_in(game, @player, state)
 }
 

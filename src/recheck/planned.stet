@@ -2,20 +2,43 @@
 import /src/careers
 import /src/eligibility { Appearance, Career, Reason }
 import /src/names { Id }
+import /src/plans
 import /src/rulebook { Rulebook }
 import /src/state { State }
 import /src/wall_time { WallTime }
 import ./effects { Effect, are_shown, is_own }
 import ./report { ChangedVerdict }
+import ./revision { Revision }
+
+// Where each of these players is planned from this time on. It leaves out the clubs whose lineups
+// show a player as a stranger both times.
+internal fn plans_for(
+  revision: Revision,
+  players: [Id],
+  from: WallTime,
+) -> Map<Id, List<Appearance>> {
+  claim every player in players {
+    has_every_plan(result.get(player) else [], revision, player, from)
+  }
+
+  Revision { before, after, .. } = revision
+  clubs =
+    players.flat_map(player => own_clubs(before, player, from) + own_clubs(after, player, from))
+  prove every player in players {
+    every it: Appearance {
+      if from <= it.starts and (is_own_in(before, player, it) or is_own_in(after, player, it)) {
+        clubs.has(it.team.club)
+      }
+    }
+  }
+
+  plans.of_players(after, clubs, players, from)
+}
 
 // The clubs whose lineups can say more of a player than `not_in_club`, from this time on.
-internal fn own_clubs(state: State, player: Id, from: WallTime) -> List<Id> {
-  claim every appearance: Appearance {
-    if state.players.row(player) is some(stored)
-        and from <= appearance.starts
-        and is_own(stored, appearance) {
-      result.has(appearance.team.club)
-    }
+fn own_clubs(state: State, player: Id, from: WallTime) -> List<Id> {
+  claim every it: Appearance {
+    if from <= it.starts and is_own_in(state, player, it) { result.has(it.team.club) }
   }
 
   registration = state.player(player).registration
@@ -23,25 +46,18 @@ internal fn own_clubs(state: State, player: Id, from: WallTime) -> List<Id> {
 }
 
 internal fn changed_lineups(
-  before: State,
-  after: State,
-  rulebook: Rulebook,
+  revision: Revision,
   player: Id,
-  appearances: [Appearance],
+  planned: [Appearance],
 ) -> List<ChangedVerdict> {
-  claim every effect: Effect {
-    every appearance in appearances {
-      if effect.player == player and effect.is_of(before, after) {
-        effect.lineup_change_is_listed(appearance, rulebook, result)
-      }
-    }
-  }
+  claim lists_lineups(result, revision, player, planned)
 
-  times = appearances.map(appearance => appearance.starts)
+  Revision { before, after, rulebook } = revision
+  times = planned.map(it => it.starts)
   (some(from), some(through)) = (times.min(), times.max()) else return []
   old_career = careers.load(before, rulebook, player, from, through)
   new_career = careers.load(after, rulebook, player, from, through)
-  appearances
+  planned
     .map(appearance => {
       ChangedVerdict {
         player,
@@ -64,4 +80,44 @@ fn reasons_in_lineup(career: Career, rulebook: Rulebook, appearance: Appearance)
   }
 
   career.reasons(rulebook, appearance.team, appearance.starts)
+}
+
+// What the claims mean by their terms
+
+// It has each of these lineups that shows other reasons for the player than it did.
+spec fn lists_lineups(
+  changed: [ChangedVerdict],
+  revision: Revision,
+  player: Id,
+  planned: [Appearance],
+) -> Bool {
+  every effect: Effect {
+    every it in planned {
+      if effect.is_of(revision, player) {
+        effect.lineup_change_is_listed(it, revision.rulebook, changed)
+      }
+    }
+  }
+}
+
+// It has each lineup that the player is planned in from this time on, if its club is or was theirs.
+internal spec fn has_every_plan(
+  found: [Appearance],
+  revision: Revision,
+  player: Id,
+  from: WallTime,
+) -> Bool {
+  Revision { before, after, .. } = revision
+  every it: Appearance {
+    if from <= it.starts
+        and plans.is_indexed(after)
+        and plans.is_planned(after, player, it)
+        and (is_own_in(before, player, it) or is_own_in(after, player, it)) {
+      found.has(it)
+    }
+  }
+}
+
+spec fn is_own_in(state: State, player: Id, appearance: Appearance) -> Bool {
+  state.players.row(player) is some(stored) and is_own(stored, appearance)
 }

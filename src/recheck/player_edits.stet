@@ -1,78 +1,60 @@
 // Rechecks a player's appearances after an edit to their person, licenses, loans or suspensions.
 import /src/eligibility { Appearance }
 import /src/names { Id }
-import /src/plans
-import /src/rulebook { Rulebook }
 import /src/state { State }
 import /src/wall_time
 import ./effects { Effect }
-import ./planned { changed_lineups, own_clubs }
-import ./recorded { changed_verdicts, is_same_appearance }
+import ./planned { changed_lineups, plans_for }
+import ./recorded { changed_verdicts }
 import ./report { Report, by_start_alone, report_of }
+import ./revision { Revision }
 import ./spans { Span }
 
 // Makes an edit to one player's own records, which can't change anyone else's verdicts.
 pub fn edit_player(edit state: State, player: Id, make_edit: fn(edit State)) -> Report {
   claim identical(state.rules_by_season, (old state).rules_by_season)
-  claim identical(state.matches, (old state).matches) and identical(state.teams, (old state).teams)
-  claim every effect: Effect {
-    if effect.player == player and effect.is_of(old state, state) {
-      every it: Appearance {
-        effect.sheet_change_is_listed(it, it, state.rulebook(), result.changed_verdicts)
-      }
-    }
-  }
-
-  claim every effect: Effect {
-    every appearance: Appearance {
-      if effect.player == player
-          and effect.is_of(old state, state)
-          and effect.is_planned(appearance, state) {
-        effect.lineup_change_is_listed(appearance, state.rulebook(), result.changed_lineups else [])
-      }
-    }
-  }
+  claim has_same_calendar(old state, state)
+  claim misses_nothing(result, Revision(old state, state), player)
 
   before = copy state
   make_edit(edit state)
-  report_player_edit(before, state, state.rulebook(), player)
+  report_player_edit(Revision(before, state), player)
 }
 
-fn report_player_edit(before: State, after: State, rulebook: Rulebook, player: Id) -> Report {
-  claim every effect: Effect {
-    every it: Appearance {
-      if effect.player == player
-          and effect.is_of(before, after)
-          and is_same_appearance(it, it, before, after) {
-        effect.sheet_change_is_listed(it, it, rulebook, result.changed_verdicts)
-      }
-    }
-  }
-
-  claim every effect: Effect {
-    every appearance: Appearance {
-      if effect.player == player
-          and effect.is_of(before, after)
-          and effect.is_planned(appearance, after) {
-        effect.lineup_change_is_listed(appearance, rulebook, result.changed_lineups else [])
-      }
-    }
+fn report_player_edit(revision: Revision, player: Id) -> Report {
+  claim if has_same_calendar(revision.before, revision.after) {
+    misses_nothing(result, revision, player)
   }
 
   (from, through) = (wall_time.earliest, wall_time.latest)
-  verdicts = changed_verdicts(before, after, rulebook, player, [Span { from, through }])
-  clubs = own_clubs(before, player, from) + own_clubs(after, player, from)
-  appearances = plans.of_players(after, clubs, [player], from).get(player) else []
-  lineups = changed_lineups(before, after, rulebook, player, appearances)
-  prove every effect: Effect {
-    every appearance: Appearance {
-      if effect.player == player
-          and effect.is_of(before, after)
-          and effect.is_planned(appearance, after) {
-        effect.lineup_change_is_listed(appearance, rulebook, lineups)
+  verdicts = changed_verdicts(revision, player, [Span { from, through }])
+  lineups =
+    changed_lineups(revision, player, plans_for(revision, [player], from).get(player) else [])
+  report_of(by_start_alone(verdicts), lineups)
+}
+
+// What the claims mean by their terms
+
+// The report has every verdict of the player's that the edit changed, on a sheet or in a lineup.
+spec fn misses_nothing(report: Report, revision: Revision, player: Id) -> Bool {
+  Revision { after, rulebook, .. } = revision
+  every effect: Effect {
+    if effect.is_of(revision, player) {
+      has_sheets = every it: Appearance {
+        effect.sheet_change_is_listed(it, it, rulebook, report.changed_verdicts)
       }
+
+      has_lineups = every it: Appearance {
+        if effect.is_planned(it, after) {
+          effect.lineup_change_is_listed(it, rulebook, report.changed_lineups else [])
+        }
+      }
+
+      has_sheets and has_lineups
     }
   }
+}
 
-  report_of(by_start_alone(verdicts), lineups)
+spec fn has_same_calendar(before: State, after: State) -> Bool {
+  identical(after.matches, before.matches) and identical(after.teams, before.teams)
 }

@@ -7,29 +7,17 @@ import /src/state { State }
 import /src/wall_time { WallTime }
 import ./effects { Effect, are_reasons_against, counts_against }
 import ./report { ChangedVerdict }
+import ./revision { Revision }
 import ./spans { Span, is_within }
 
 internal fn changed_verdicts(
-  before: State,
-  after: State,
-  rulebook: Rulebook,
+  revision: Revision,
   player: Id,
   spans: [Span],
 ) -> List<ChangedVerdict> {
-  claim every effect: Effect {
-    every was: Appearance {
-      every now: Appearance {
-        if effect.player == player
-            and effect.is_of(before, after)
-            and is_same_appearance(was, now, before, after)
-            and is_within(spans, was.starts)
-            and is_within(spans, now.starts) {
-          effect.sheet_change_is_listed(was, now, rulebook, result)
-        }
-      }
-    }
-  }
+  claim lists_sheets_within(result, revision, player, spans)
 
+  Revision { before, after, rulebook } = revision
   was = violations(before, rulebook, player, spans)
   now = violations(after, rulebook, player, spans)
   changed = differing_keys(was, now).map(key => {
@@ -173,16 +161,32 @@ fn differing_keys(was: Violations, now: Violations) -> List<AppearanceKey> {
 
 // What the claims mean by their terms
 
-// They're for the same team in the same match, as it was before the edit and as it is now.
-internal spec fn is_same_appearance(
-  was: Appearance,
-  now: Appearance,
-  before: State,
-  after: State,
+// It has each changed verdict of the player's on a sheet whose old and new starts are in the spans.
+internal spec fn lists_sheets_within(
+  changed: [ChangedVerdict],
+  revision: Revision,
+  player: Id,
+  spans: [Span],
 ) -> Bool {
+  every effect: Effect {
+    every was: Appearance {
+      every now: Appearance {
+        if effect.is_of(revision, player)
+            and is_same_appearance(was, now, revision)
+            and is_within(spans, was.starts)
+            and is_within(spans, now.starts) {
+          effect.sheet_change_is_listed(was, now, revision.rulebook, changed)
+        }
+      }
+    }
+  }
+}
+
+// They're for the same team in the same match, as it was before the edit and as it is now.
+internal spec fn is_same_appearance(was: Appearance, now: Appearance, revision: Revision) -> Bool {
   key_of(was) == key_of(now)
-    and is_in_calendar(was, before)
-    and is_in_calendar(now, after)
+    and is_in_calendar(was, revision.before)
+    and is_in_calendar(now, revision.after)
     and was.team == now.team
 }
 
