@@ -13,23 +13,23 @@ internal data Span { from: WallTime, through: WallTime }
 // The times at which an edit to a sheet can matter to a player: while the match counts toward a
 // bar, at either start, and during each suspension that it affects. A mistyped year moves a match a
 // long way, so this leaves out the times in between.
-internal fn reach(was: [Term], now: [Term], rulebook: Rulebook, edited: Starts) -> List<Span> {
-  claim is_within(result, edited.early) and is_within(result, edited.late)
+internal fn reach(was: [Term], now: [Term], rulebook: Rulebook, starts: Starts) -> List<Span> {
+  claim is_within(result, starts.early) and is_within(result, starts.late)
   claim every at: WallTime {
-    if edited.early <= at and not is_within(result, at) {
-      is_out_of_window(edited.early, at, rulebook)
-        and is_out_of_window(edited.late, at, rulebook)
+    if starts.early <= at and not is_within(result, at) {
+      is_out_of_window(starts.early, at, rulebook)
+        and is_out_of_window(starts.late, at, rulebook)
         and is_suspended(was, at) == is_suspended(now, at)
     }
   }
 
   affected = was.filter(term => not now.has(term)) + now.filter(term => not was.has(term))
   suspended = affected.map(term => Span {
-    from: max(term.suspension.starts, edited.early),
+    from: max(term.suspension.starts, starts.early),
     through: term.last_match() else wall_time.latest,
   })
 
-  merged([window_from(edited.early, rulebook), window_from(edited.late, rulebook)] + suspended)
+  merged([window_from(starts.early, rulebook), window_from(starts.late, rulebook)] + suspended)
 }
 
 // It lasts until a match with this start is too old to count toward any bar.
